@@ -1,0 +1,100 @@
+// A group is a test that each member of a population passes or fails. A member is a person or a
+// household, and has a level on every axis: years on the axis of age, and 0 or 1 on an axis such as
+// "has shelter".
+
+pub data Member { levels: Map<Text, Int> = Map() }
+
+pub fn Member.level(self, axis: Str) -> Int { @levels.get(axis) else 0 }
+
+pub data Threshold { axis: Text, level: Int }
+
+pub fn Member.reaches(self, threshold: Threshold) -> Bool {
+  @level(threshold.axis) >= threshold.level
+}
+
+pub type Group =
+  | everyone
+  | reaching(Threshold)
+  | outside(Group)
+  | both(Group, Group)
+  | either(Group, Group)
+
+// What a group means. Every claim about a count comes down to this and `head_count`.
+pub spec fn is_in(member: Member, group: Group) -> Bool {
+  match group {
+    :everyone => true
+    :reaching(threshold) => member.reaches(threshold)
+    :outside(other) => not is_in(member, other)
+    :both(a, b) => is_in(member, a) and is_in(member, b)
+    :either(a, b) => is_in(member, a) or is_in(member, b)
+  }
+}
+
+pub spec fn head_count(group: Group, population: [Member]) -> Int {
+  population.count(member => is_in(member, group))
+}
+
+// Those of whom something is true, such as being injured.
+pub fn having(axis: Str) -> Group { :reaching(Threshold { axis, level: 1 }) }
+
+pub fn Group.includes(self, member: Member) -> Bool {
+  claim result == is_in(member, self)
+
+  match self {
+    :everyone => true
+    :reaching(threshold) => member.reaches(threshold)
+    :outside(other) => not other.includes(member)
+    :both(a, b) => a.includes(member) and b.includes(member)
+    :either(a, b) => a.includes(member) or b.includes(member)
+  }
+}
+
+// One thing that's known of a member.
+pub data Clue { threshold: Threshold, is_reached: Bool }
+
+pub spec fn matches(member: Member, clues: [Clue]) -> Bool {
+  every clue in clues { member.reaches(clue.threshold) == clue.is_reached }
+}
+
+pub type Verdict = yes | no | depends_on(Threshold)
+
+// Whether the clues settle that a member is in the group, and if not, what to ask next.
+pub fn Group.verdict(self, clues: [Clue]) -> Verdict {
+  claim every member: Member {
+    if matches(member, clues) and result is :yes { is_in(member, self) }
+  }
+
+  claim every member: Member {
+    if matches(member, clues) and result is :no { not is_in(member, self) }
+  }
+
+  match self {
+    :everyone => :yes
+    :reaching(threshold) => threshold.verdict(clues)
+    :outside(other) => match other.verdict(clues) {
+      :yes => :no
+      :no => :yes
+      open => open
+    }
+    :both(a, b) => match a.verdict(clues) {
+      :yes => b.verdict(clues)
+      :no => :no
+      open => if b.verdict(clues) is :no { :no } else { open }
+    }
+    :either(a, b) => match a.verdict(clues) {
+      :yes => :yes
+      :no => b.verdict(clues)
+      open => if b.verdict(clues) is :yes { :yes } else { open }
+    }
+  }
+}
+
+fn Threshold.verdict(self, clues: [Clue]) -> Verdict {
+  for clue in clues {
+    if clue.threshold.axis != @axis { continue }
+    if clue.is_reached and clue.threshold.level >= @level { return :yes }
+    if not clue.is_reached and clue.threshold.level <= @level { return :no }
+  }
+
+  :depends_on(self)
+}
