@@ -1,0 +1,42 @@
+// Every figure that the page derives is one of these, so it's whole and never negative.
+pub type Count = Int where it >= 0
+
+// `high` is none when nothing limits the count from above.
+pub data Range { low: Count, high: Count? } where (high else low) >= low
+
+pub fn Range.exactly(count: Count) -> Range { Range { low: count, high: count } }
+
+// Returns none if no count lies between the two.
+pub fn Range.between(low: Count, high: Count?) -> Range? {
+  if (high else low) < low { return none }
+  Range { low, high }
+}
+
+pub fn Range.is_exact(self) -> Bool { @high == @low }
+
+pub spec fn covers(range: Range, count: Int) -> Bool {
+  range.low <= count and (range.high is not some(high) or count <= high)
+}
+
+// The range as it's written in a sentence.
+pub fn Range.in_words(self) -> Text {
+  low = @low.with_commas()
+  high = @high else return "at least {low}"
+  if high == @low { return low }
+  if @low == 0 { "at most {high.with_commas()}" } else { "between {low} and {high.with_commas()}" }
+}
+
+// The range as it's written in a column of figures.
+pub fn Range.in_figures(self) -> Text {
+  low = @low.with_commas()
+  high = @high else return "{low}+"
+  if high == @low { low } else { "{low}–{high.with_commas()}" }
+}
+
+expect Range.exactly(1200).in_words() == "1,200"
+expect Range { low: 230, high: 320 }.in_words() == "between 230 and 320"
+expect Range { low: 0, high: 90 }.in_words() == "at most 90"
+expect Range { low: 90, high: none }.in_words() == "at least 90"
+expect Range { low: 0, high: 90 }.in_figures() == "0–90"
+expect Range { low: 90, high: none }.in_figures() == "90+"
+expect Range.between(5, 4) is none
