@@ -8,6 +8,15 @@ pub table Side | sign: Int {
   at_least     | -1
 }
 
+pub fn Side.opposite(self) -> Side {
+  if self == :at_most { :at_least } else { :at_most }
+}
+
+// Whether a limit of `count` on this side rules out more than a limit of `other`.
+pub fn Side.is_tighter(self, count: Count, other: Count) -> Bool {
+  if self == :at_most { count < other } else { count > other }
+}
+
 // One side of a count, such as "at most 230 were children".
 pub data Limit { group: Group, side: Side, count: Count }
 

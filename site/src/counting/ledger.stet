@@ -1,0 +1,123 @@
+// The counts that have been accepted for one population, and all that follows from them.
+import ./bound { Bound, Fact, Limit, Side, Step, Working, check, fits, obeys }
+import ./group { Group, Member, head_count }
+import ./range { Range, covers }
+import ./scoring { is_within }
+import ./solver { Solver }
+
+pub type Ledger { pub readonly facts: List<Fact> = [], solver: Solver = Solver() }
+
+// A stated limit, and the bound from earlier counts that rules it out.
+pub data Conflict { stated: Fact, bound: Bound }
+
+// The size of a group, with the working for each end of its range.
+pub data Measure { range: Range, low_working: Working, high_working: Working }
+
+pub fn Ledger.new() -> Ledger { Ledger {} }
+
+// Accepts a fact, unless the earlier ones make it impossible.
+pub fn Ledger.add(edit self, fact: Fact) -> Conflict? {
+  claim @facts == if result is none { old @facts + [fact] } else { old @facts }
+
+  // There are no false alarms.
+  claim every population: List<Member> {
+    if result is not none and fits(population, old @facts) { not obeys(population, fact.limit) }
+  }
+
+  // A part that's larger than its whole never gets by, whichever of them was stated first.
+  claim every earlier in old @facts {
+    if outgrows(fact.limit, earlier.limit) or outgrows(earlier.limit, fact.limit) {
+      result is not none
+    }
+  }
+
+  Limit { group, side, count } = fact.limit
+  if @bound(group, side.opposite()) is some(bound) and side.is_tighter(count, bound.count) {
+    return Conflict { stated: fact, bound }
+  }
+
+  @solver.impose(fact.limit)
+  @facts.push(fact)
+  none
+}
+
+spec fn outgrows(part: Limit, whole: Limit) -> Bool {
+  part.side == :at_least
+    and whole.side == :at_most
+    and part.count > whole.count
+    and is_within(part.group, whole.group)
+}
+
+// Returns none if no whole number fits, which means that the facts can't all be true.
+pub fn Ledger.measure(self, group: Group) -> Measure? {
+  // However the groups really overlap, the true count is in the range.
+  claim every population: List<Member> {
+    if fits(population, @facts) {
+      result is some(measure) and covers(measure.range, head_count(group, population))
+    }
+  }
+
+  low = @bound(group, :at_least) else Bound { count: 0, working: Working {} }
+  high = @bound(group, :at_most)
+  Measure {
+    range: try Range.between(low.count, high?.count),
+    low_working: low.working,
+    high_working: high?.working else Working {},
+  }
+}
+
+spec fn is_sound(bound: Bound?, facts: [Fact], group: Group, side: Side) -> Bool {
+  every population: List<Member> {
+    if bound is some(found) and fits(population, facts) {
+      obeys(population, Limit { group, side, count: found.count })
+    }
+  }
+}
+
+fn Ledger.bound(self, group: Group, side: Side) -> Bound? {
+  solved = @solved_bound(group, side)
+  direct = @direct_bound(group, side) else return solved
+  if solved is some(bound) and side.is_tighter(bound.count, direct.count) { bound } else { direct }
+}
+
+// The best bound that one fact gives by itself. It doesn't depend on the solver's success.
+fn Ledger.direct_bound(self, group: Group, side: Side) -> Bound? {
+  claim is_sound(result, @facts, group, side)
+  claim every fact in @facts {
+    if applies_to(fact.limit, group, side) {
+      result is some(bound) and not side.is_tighter(fact.limit.count, bound.count)
+    }
+  }
+
+  var best: Bound? = none
+  for fact in @facts {
+    if best is some(bound) and not side.is_tighter(fact.limit.count, bound.count) { continue }
+    if not applies_to(fact.limit, group, side) { continue }
+    best = Bound { count: fact.limit.count, working: Working { steps: [Step { fact, times: 1 }] } }
+  }
+
+  best
+}
+
+fn Ledger.solved_bound(self, group: Group, side: Side) -> Bound? {
+  claim is_sound(result, @facts, group, side)
+
+  proposal = try @solver.propose(group, side)
+  var steps = List<Step>()
+  for at, times in proposal.times {
+    invariant every step in steps { @facts.has(step.fact) }
+
+    if times > 0 { steps.push(Step { fact: @facts[at], times }) }
+  }
+
+  :proved(bound) = check(Working { steps, divisor: proposal.divisor }, group, side) else return none
+  bound
+}
+
+// An upper limit carries over to the parts of its group, and a lower one to whatever holds it.
+fn applies_to(limit: Limit, group: Group, side: Side) -> Bool {
+  limit.side == side and match side {
+    :at_most => is_within(group, limit.group)
+    :at_least => is_within(limit.group, group)
+  }
+}
