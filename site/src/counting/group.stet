@@ -56,9 +56,9 @@ pub spec fn matches(member: Member, clues: [Clue]) -> Bool {
   every clue in clues { member.reaches(clue.threshold) == clue.is_reached }
 }
 
-pub type Verdict = yes | no | depends_on(Threshold)
+pub type Verdict = yes | no | unknown
 
-// Whether the clues settle that a member is in the group, and if not, what to ask next.
+// Whether the clues settle that a member is in the group.
 pub fn Group.verdict(self, clues: [Clue]) -> Verdict {
   claim every member: Member {
     if matches(member, clues) and result is :yes { is_in(member, self) }
@@ -74,20 +74,32 @@ pub fn Group.verdict(self, clues: [Clue]) -> Verdict {
     :outside(other) => match other.verdict(clues) {
       :yes => :no
       :no => :yes
-      open => open
+      :unknown => :unknown
     }
     :both(a, b) => match a.verdict(clues) {
       :yes => b.verdict(clues)
       :no => :no
-      open => if b.verdict(clues) is :no { :no } else { open }
+      :unknown => if b.verdict(clues) is :no { :no } else { :unknown }
     }
     :either(a, b) => match a.verdict(clues) {
       :yes => :yes
       :no => b.verdict(clues)
-      open => if b.verdict(clues) is :yes { :yes } else { open }
+      :unknown => if b.verdict(clues) is :yes { :yes } else { :unknown }
     }
   }
 }
+
+// The thresholds in the group that the clues don't settle.
+pub fn Group.open_thresholds(self, clues: [Clue]) -> List<Threshold> {
+  match self {
+    :everyone => []
+    :reaching(threshold) => if threshold.verdict(clues) is :unknown { [threshold] } else { [] }
+    :outside(other) => other.open_thresholds(clues)
+    :both(a, b) | :either(a, b) => a.open_thresholds(clues) + b.open_thresholds(clues)
+  }
+}
+
+pub fn Group.axes(self) -> List<Text> { @open_thresholds([]).map(threshold => threshold.axis) }
 
 fn Threshold.verdict(self, clues: [Clue]) -> Verdict {
   for clue in clues {
@@ -96,5 +108,5 @@ fn Threshold.verdict(self, clues: [Clue]) -> Verdict {
     if not clue.is_reached and clue.threshold.level <= @level { return :no }
   }
 
-  :depends_on(self)
+  :unknown
 }

@@ -2,7 +2,7 @@
 import ./bound { Bound, Fact, Limit, Side, Step, Working, check, fits, obeys }
 import ./group { Group, Member, head_count }
 import ./range { Range, covers }
-import ./scoring { is_within }
+import ./nesting { is_within }
 import ./solver { Solver }
 
 pub type Ledger { pub readonly facts: List<Fact> = [], solver: Solver = Solver() }
@@ -32,11 +32,19 @@ pub fn Ledger.add(edit self, fact: Fact) -> Conflict? {
   }
 
   Limit { group, side, count } = fact.limit
-  if @bound(group, side.opposite()) is some(bound) and side.is_tighter(count, bound.count) {
+  var next_solver = copy @solver
+  is_met = next_solver.impose(fact.limit)
+  objection = if is_met {
+    @direct_bound(group, side.opposite())
+  } else {
+    @bound(group, side.opposite())
+  }
+
+  if objection is some(bound) and side.is_tighter(count, bound.count) {
     return Conflict { stated: fact, bound }
   }
 
-  @solver.impose(fact.limit)
+  @solver = next_solver
   @facts.push(fact)
   none
 }
@@ -57,6 +65,26 @@ pub fn Ledger.measure(self, group: Group) -> Measure? {
     }
   }
 
+  // A remainder is usually settled by a few facts, and the solver is much quicker with just those.
+  if @about(group).measure_fully(group) is some(measure) and measure.range.is_exact() {
+    return measure
+  }
+
+  @measure_fully(group)
+}
+
+// Keeps just the facts that mention no axis but the group's own.
+fn Ledger.about(self, group: Group) -> Ledger {
+  claim every fact in result.facts { @facts.has(fact) }
+
+  axes = group.axes()
+  facts = @facts.filter(fact => fact.limit.group.axes().all(axis => axes.has(axis)))
+  var small_solver = Solver()
+  for fact in facts { _ = small_solver.impose(fact.limit) }
+  Ledger { facts, solver: small_solver }
+}
+
+fn Ledger.measure_fully(self, group: Group) -> Measure? {
   low = @bound(group, :at_least) else Bound { count: 0, working: Working {} }
   high = @bound(group, :at_most)
   Measure {

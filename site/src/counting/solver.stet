@@ -10,7 +10,7 @@ import ./range { Count }
 import ./scoring { Term, find_negative }
 
 const noise = 0.000_000_1
-const max_trades = 2000
+const max_trades = 500
 const max_divisor = 720
 
 // Prices are made whole at this scale for scoring, with a margin to cover their rounding.
@@ -29,7 +29,8 @@ pub data Proposal { times: List<Count>, divisor: Divisor }
 
 pub fn Solver.new() -> Solver { Solver {} }
 
-pub fn Solver.impose(edit self, limit: Limit) {
+// Returns false if it found no population that obeys this limit as well as the earlier ones.
+pub fn Solver.impose(edit self, limit: Limit) -> Bool {
   // Each limit is loosened by a different sliver. That breaks the ties on which the method could
   // cycle, and makes a short working a little cheaper than a long one with the same answer.
   sliver = 0.0001 * (1.0 + F64(@limits.size + 2).sqrt() / 20.0)
@@ -45,13 +46,14 @@ pub fn Solver.impose(edit self, limit: Limit) {
   @limits.push(limit)
 
   for _ in 0..max_trades {
-    if @rows[last].amount >= 0.0 { return }
+    if @rows[last].amount >= 0.0 { return true }
     column = @find_improvement(limit.group, limit.side.opposite()) else break
     if not @trade_in(column) { break }
   }
 
   // Loosening a limit that couldn't be met can make later bounds wider, but never wrong.
   @rows[last].amount = 0.0
+  false
 }
 
 // Returns none if the group has no bound on that side, or the search gave up.
@@ -82,19 +84,23 @@ fn Solver.prices(self, group: Group, side: Side) -> List<F64> {
 
 fn Solver.find_improvement(self, group: Group, side: Side) -> Column? {
   prices = @prices(group, side)
-  if prices.find_where(price => price < -noise) is some(at) { return :slack(at) }
-
   var terms: List<Term> = [
     Term { group, weight: scaled(F64(-side.sign)) },
     Term { group: :everyone, weight: price_margin },
   ]
   for at, price in prices {
-    if price > noise {
+    if price.abs() > noise {
       terms.push(Term { group: @limits[at].group, weight: @limits[at].side.sign * scaled(price) })
     }
   }
 
-  :members(try find_negative(terms))
+  // Slack comes last, since that of an exact count is only a sliver and gains almost nothing.
+  if find_negative(terms) is some(member) and is_negative(terms, member) { return :members(member) }
+  :slack(try prices.find_where(price => price < -noise))
+}
+
+fn is_negative(terms: [Term], member: Member) -> Bool {
+  terms.sum(term => if term.group.includes(member) { term.weight } else { 0 }) < 0
 }
 
 fn scaled(price: F64) -> Int {
