@@ -1,0 +1,4 @@
+pub table Unit | one: Str {
+  people       | "person"
+  households   | "household"
+}

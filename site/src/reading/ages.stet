@@ -1,0 +1,118 @@
+// Reads ages, such as "under five", "aged 6 to 59 months" and "60 or older".
+import ./numbers { Found, read_number, word_at }
+import ./vocabulary { Ages, is_be, noun }
+
+const oldest = 120
+
+// Reads the age that starts at `at`. The words before it tell "children under five" from "under
+// five people were injured".
+pub fn read_age(words: [Text], at: Int) -> Found<Ages>? {
+  is_aged = word_at(words, at) is "aged" | "age" | "ages"
+  start = if is_aged { at + 1 } else { at }
+  years = try read_years(words[start..])
+  unit = read_unit(words[start + years.size..])
+  after = start + years.size + (unit?.size else 0)
+  ending = read_open_end(words[after..])
+
+  is_age = is_aged
+    or (ending is not none
+      and not is_people(word_at(words, after + 1))
+      and reads_as_age(words, at, after))
+    or (years.value.is_comparison and (unit is not none or reads_as_age(words, at, after)))
+    or (unit is not none and word_at(words, after - 1) is "old" | "age")
+  if not is_age { return none }
+
+  scale = unit?.value else 12
+  var ages = Ages { from: years.value.from * scale, until: years.value.until.map(it => it * scale) }
+  if ending?.value is some(:upward) { ages.until = none }
+  if ending?.value is some(:downward) { ages.from = 0 }
+  Found { value: ages, size: after + (ending?.size else 0) - at }
+}
+
+data Years { from: Int = 0, until: Int? = none, is_comparison: Bool = true }
+
+fn read_years(words: [Text]) -> Found<Years>? {
+  (is_under, size) = match words {
+    ["under" | "below", "the", "age", "of", ..] => (true, 4)
+    ["over" | "above", "the", "age", "of", ..] => (false, 4)
+    ["younger", "than", ..] | ["under", "age", ..] => (true, 2)
+    ["older", "than", ..] | ["over", "age", ..] => (false, 2)
+    ["under" | "below", ..] => (true, 1)
+    ["over" | "above", ..] => (false, 1)
+    else => return read_span_of_years(words)
+  }
+
+  // Someone is "over five" from their fifth birthday, so that nobody falls between the two.
+  limit = try read_year(words[size..])
+  years = if is_under { Years { until: limit.value } } else { Years { from: limit.value } }
+  Found { value: years, size: size + limit.size }
+}
+
+fn read_span_of_years(words: [Text]) -> Found<Years>? {
+  start = if word_at(words, 0) == "between" { 1 } else { 0 }
+  first = try read_year(words[start..])
+  middle = start + first.size
+  is_span =
+    word_at(words, middle) is "to" | "-" | "–" or (start == 1 and word_at(words, middle) == "and")
+  if is_span and read_year(words[middle + 1..]) is some(last) {
+    return Found {
+      value: Years { from: first.value, until: last.value + 1 },
+      size: middle + 1 + last.size,
+    }
+  }
+
+  Found {
+    value: Years { from: first.value, until: first.value + 1, is_comparison: false },
+    size: middle,
+  }
+}
+
+// The number may be a plural, as in "the under-fives".
+fn read_year(words: [Text]) -> Found<Int>? {
+  found = try match word_at(words, 0).strip_suffix("s") {
+    some(singular) => read_number([Text(singular)])
+    none => read_number(words)
+  }
+
+  if found.value > oldest { none } else { Found { value: Int(found.value), size: found.size } }
+}
+
+// Gives the months in the unit.
+fn read_unit(words: [Text]) -> Found<Int>? {
+  months = match word_at(words, 0) {
+    "years" | "year" | "yrs" => 12
+    "months" | "month" => 1
+    else => return none
+  }
+
+  match words[1..] {
+    ["old", ..] => Found { value: months, size: 2 }
+    ["of", "age", ..] => Found { value: months, size: 3 }
+    else => Found { value: months, size: 1 }
+  }
+}
+
+type OpenEnd = upward | downward
+
+fn read_open_end(words: [Text]) -> Found<OpenEnd>? {
+  // In "under five and over 60", the second half is an age of its own.
+  if words.size > 2 and words[0] != "+" and read_years(words[1..]) is not none { return none }
+  match words {
+    ["+", ..] => Found { value: OpenEnd.upward, size: 1 }
+    ["and" | "or", "over" | "older" | "above", ..] => Found { value: OpenEnd.upward, size: 2 }
+    ["and" | "or", "under" | "younger" | "below", ..] => Found { value: OpenEnd.downward, size: 2 }
+    else => none
+  }
+}
+
+fn reads_as_age(words: [Text], at: Int, after: Int) -> Bool {
+  before = word_at(words, at - 1)
+  is_people(before)
+    or before is "the" | "those" | "many" | "not" | "them" | "either" | "both"
+    or (is_be(before) and word_at(words, at - 2) != "there")
+    or (at > 0 and read_number(words[at - 1..at]) is not none)
+    or word_at(words, after - 1).ends_with("s")
+    or word_at(words, after) is "" | "." | "," | ";" | "?" | ")" | "and" | "or" | "nor"
+}
+
+fn is_people(word: Str) -> Bool { noun(word)?.unit is some(:people) }

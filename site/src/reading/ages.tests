@@ -1,0 +1,22 @@
+// The age that starts at the third word, in months, with how many words it takes.
+fn age_in(text: Str) -> Text {
+  found = read_age(text.words().list().map(word => Text(word)), 2) else return "no age"
+  "{found.value.from}..{found.value.until else 9999} in {found.size}"
+}
+
+expect age_in("60 were under five and 90 people") == "0..60 in 2"
+expect age_in("60 children under the age of 5 were ill") == "0..60 in 5"
+expect age_in("of the under fives were ill") == "0..60 in 2"
+expect age_in("40 were over 60 years old") == "720..9999 in 4"
+expect age_in("40 were 60 or older") == "720..9999 in 3"
+expect age_in("40 people aged 60 +") == "720..9999 in 3"
+expect age_in("170 were aged 5 to 17") == "60..216 in 4"
+expect age_in("50 children 6 - 59 months") == "6..60 in 4"
+expect age_in("70 were five and under") == "0..72 in 3"
+expect age_in("100 were under five or over 60") == "0..60 in 2"
+
+expect age_in("there were over 60 people") == "no age"
+expect age_in("we counted over 60 people") == "no age"
+expect age_in("we counted 60 + people") == "no age"
+expect age_in("we counted between 40 and 50 people") == "no age"
+expect age_in("ill and over 60 were injured") == "no age"
