@@ -29,7 +29,7 @@ pub fn plural(word: Str) -> Text {
 
 fn plural_noun(word: Str) -> Noun? {
   match word {
-    "people" | "persons" | "individuals" | "residents" | "inhabitants" => Noun {}
+    "people" | "persons" | "individuals" | "residents" | "inhabitants" | "members" => Noun {}
     "households" | "families" | "hhs" => Noun { unit: :households }
     "children" | "minors" | "kids" => Noun { ages: childhood }
     "adults" => Noun { ages: adulthood }
@@ -40,7 +40,9 @@ fn plural_noun(word: Str) -> Noun? {
     "females" => Noun { sex: :female }
     "males" => Noun { sex: :male }
     "infants" | "babies" => Noun { ages: Ages { until: 12 } }
-    "elderly" => Noun { ages: Ages { from: 60 * 12 } }
+    "elderly" | "older-people" | "older-persons" | "older-adults" => Noun {
+      ages: Ages { from: 60 * 12 },
+    }
     "mothers" | "widows" => Noun { sex: :female, role: word }
     "orphans" => Noun { ages: childhood, role: word }
     "refugees" | "returnees" | "idps" | "migrants" | "evacuees" | "survivors" | "arrivals" => Noun {
@@ -68,4 +70,21 @@ pub fn is_month(word: Str) -> Bool {
 pub fn is_label(word: Str) -> Bool {
   word is "block" | "zone" | "sector" | "ward" | "camp" | "site" | "day" | "week" | "phase"
     | "round"
+}
+
+pub fn is_article(word: Str) -> Bool { word is "a" | "an" | "the" | "any" | "their" }
+
+pub fn is_negation(word: Str) -> Bool { word is "no" | "not" | "never" | "without" }
+
+pub fn is_conjunction(word: Str) -> Bool { word is "and" | "or" | "but" | "nor" }
+
+pub fn is_preposition(word: Str) -> Bool {
+  word is "in" | "at" | "on" | "of" | "to" | "for" | "from" | "by" | "with" | "without" | "per"
+    or word is "under" | "near" | "outside" | "inside" | "across" | "among" | "than"
+}
+
+// These change nothing about which group is meant.
+pub fn is_filler(word: Str) -> Bool {
+  word is "who" | "that" | "which" | "also" | "still" | "already" | "now" | "currently" | "yet"
+    or word is "reportedly" | "either" | "both"
 }

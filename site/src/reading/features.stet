@@ -1,0 +1,80 @@
+// A feature is one thing that a report says of people or households, with the group that it means.
+import ../counting/group { Group, Threshold, having }
+import ../counting/units { Unit }
+import ./vocabulary { Ages, Noun }
+
+pub data Feature {
+  group: Group,
+  affirmed: Text,             // For example, "had no shelter".
+  denied: Text,               // For example, "had shelter".
+  unit: Unit? = none,         // Set if it can be said of only one unit, as an age can.
+  households: Group? = none,  // For "lived in households that…", which households those are.
+  parts: List<Feature> = [],  // What it's made of, if it has an "and" or an "or".
+}
+
+pub fn being(group: Group, words: Str, unit: Unit? = none) -> Feature {
+  Feature { group, affirmed: "were {words}", denied: "were not {words}", unit }
+}
+
+pub fn Feature.label(self) -> Text { @affirmed.strip_prefix("were ") else @affirmed }
+
+pub fn Feature.negated(self) -> Feature {
+  Feature { group: :outside(@group), affirmed: @denied, denied: @affirmed, parts: [self] }
+}
+
+// The simple features that this one is built from.
+pub fn Feature.leaves(self) -> List<Feature> {
+  if @parts.is_empty() { [self] } else { @parts.flat_map(part => part.leaves()) }
+}
+
+pub fn group_of(features: [Feature]) -> Group {
+  var group = Group.everyone
+  for feature in features { group = narrowed(group, feature.group) }
+  group
+}
+
+pub fn all_of(features: [Feature]) -> Feature {
+  if features is [only] { return only }
+  Feature {
+    group: group_of(features),
+    affirmed: features.map(it => it.affirmed).join(" and "),
+    denied: features.map(it => it.denied).join(" or "),
+    parts: features,
+  }
+}
+
+pub fn any_of(features: [Feature]) -> Feature {
+  if features is [only] { return only }
+  var group = Group.outside(:everyone)
+  for feature in features { group = :either(group, feature.group) }
+  Feature {
+    group,
+    affirmed: features.map(it => it.affirmed).join(" or "),
+    denied: features.map(it => it.denied).join(" and "),
+    parts: features,
+  }
+}
+
+pub fn age_group(ages: Ages) -> Group {
+  older = aged(ages.from)
+  narrowed(older, :outside(aged(ages.until else return older)))
+}
+
+pub fn noun_group(noun: Noun) -> Group {
+  sex: Group = match noun.sex {
+    some(:female) => having("female")
+    some(:male) => :outside(having("female"))
+    none => :everyone
+  }
+
+  role = noun.role.map(name => having("role {name}")) else Group.everyone
+  narrowed(narrowed(age_group(noun.ages), sex), role)
+}
+
+fn aged(months: Int) -> Group {
+  if months == 0 { :everyone } else { :reaching(Threshold { axis: "age", level: months }) }
+}
+
+fn narrowed(a: Group, b: Group) -> Group {
+  if a is :everyone { b } else if b is :everyone { a } else { :both(a, b) }
+}

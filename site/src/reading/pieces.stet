@@ -1,0 +1,64 @@
+// Folds each age and amount in a sentence into one piece, so that later steps never have to ask
+// what a number is doing there.
+import ./ages { read_age }
+import ./amounts { Amount, read_amount }
+import ./numbers { read_number, word_at }
+import ./tokens { Span, Token }
+import ./vocabulary { Ages, is_label, is_month, noun }
+
+pub type Meaning = word | age(Ages) | amount(Amount)
+
+pub data Piece { word: Text, written: Text, span: Span, meaning: Meaning = :word }
+
+pub fn Piece.reworded(self, word: Str) -> Piece { Piece { word, written: word, span: @span } }
+
+pub fn word_of(pieces: [Piece], at: Int) -> Str {
+  if 0 <= at < pieces.size { pieces[at].word } else { "" }
+}
+
+pub fn written(pieces: [Piece]) -> Text { pieces.map(piece => piece.written).join(" ") }
+
+pub fn fold(tokens: [Token]) -> List<Piece> {
+  words = tokens.map(token => token.word)
+  var pieces = List<Piece>(), at = 0
+  while at < tokens.size {
+    (meaning, size) = meaning_at(words, at)
+    piece = Piece {
+      word: words[at..at + size].join("-"),
+      written: tokens[at..at + size].map(token => token.written).join(" "),
+      span: Span { start: tokens[at].span.start, end: tokens[at + size - 1].span.end },
+      meaning,
+    }
+
+    match piece.word.strip_suffix("n't") {
+      some(verb) => pieces.extend([piece.reworded(verb), piece.reworded("not")])
+      none => pieces.push(piece)
+    }
+
+    at += size
+  }
+
+  pieces
+}
+
+fn meaning_at(words: [Text], at: Int) -> (Meaning, Int) {
+  if is_date_or_name(words, at) { return (:word, 1) }
+  if words[at] == "all" and read_number(words[at + 1..]) is not none { return (:word, 1) }
+  if read_age(words, at) is some(found) { return (:age(found.value), found.size) }
+  if read_amount(words[at..]) is some(found) { return (:amount(found.value), found.size) }
+  if words[at..] is ["older", "people" | "persons" | "adults", ..] | [_, "headed", ..] {
+    return (:word, 2)
+  }
+
+  (:word, 1)
+}
+
+fn is_date_or_name(words: [Text], at: Int) -> Bool {
+  number = words[at].parse_digits(10) else return false
+  (before, after) = (word_at(words, at - 1), word_at(words, at + 1))
+  if noun(after) is not none { return false }
+
+  is_day = number <= 31 and (is_month(before) or is_month(after))
+  is_year = 1900 <= number <= 2100 and (is_month(before) or before is "in" | "since" | "during")
+  is_day or is_year or is_label(before)
+}
