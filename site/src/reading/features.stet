@@ -9,6 +9,7 @@ pub data Feature {
   denied: Text,               // For example, "had shelter".
   unit: Unit? = none,         // Set if it can be said of only one unit, as an age can.
   households: Group? = none,  // For "lived in households that…", which households those are.
+  place: Text? = none,        // For "were in Kalma camp", the name of the place.
   parts: List<Feature> = [],  // What it's made of, if it has an "and" or an "or".
 }
 
@@ -35,10 +36,11 @@ pub fn group_of(features: [Feature]) -> Group {
 
 pub fn all_of(features: [Feature]) -> Feature {
   if features is [only] { return only }
+  telling = features.filter(it => it.group is not :everyone)
   Feature {
     group: group_of(features),
-    affirmed: features.map(it => it.affirmed).join(" and "),
-    denied: features.map(it => it.denied).join(" or "),
+    affirmed: telling.map(it => it.affirmed).join(" and "),
+    denied: telling.map(it => it.denied).join(" or "),
     parts: features,
   }
 }

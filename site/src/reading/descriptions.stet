@@ -1,0 +1,84 @@
+// Reads what follows a number or a "how many": who is meant, and what is said of them.
+import ../counting/units { Unit }
+import ./features { Feature }
+import ./pieces { Piece, word_of }
+import ./predicates { main_verb, read_predicate }
+import ./subjects { read_subject }
+import ./verbs { is_sure_verb, is_verb }
+import ./vocabulary { is_conjunction, is_filler, is_preposition }
+
+// "Of these" points to the count just before. "Of them" may skip others that also said "of them".
+pub type Pointer = these | them
+
+pub data Description {
+  unit: Unit? = none,  // It's none if there's no noun, as in "60 were under five".
+  pointer: Pointer? = none,
+  has_subject: Bool = false,
+  subject: List<Feature> = [],
+  predicate: List<Feature> = [],
+}
+
+pub fn Description.features(self) -> List<Feature> { @subject + @predicate }
+
+// Returns none if the words aren't about people or households, as with "latrines were full".
+pub fn read_description(pieces: [Piece]) -> Description? {
+  is_partitive = word_of(pieces, 0) == "of"
+  determiner = if is_partitive { word_of(pieces, 1) } else { "" }
+  rest = pieces[skip_determiners(pieces)..]
+  pointer = pointer_of(determiner)
+  if read_subject(rest) is some(found) {
+    after = rest[found.size..]
+    if is_conjunction(word_of(after, 0)) { return none }
+    (modifiers, predicate) = read_rest(after)
+    subject = found.value.features + modifiers
+    return Description { unit: found.value.unit, pointer, has_subject: true, subject, predicate }
+  }
+
+  if pointer is none and not stands_without_noun(rest) { return none }
+  (subject, predicate) = read_rest(rest)
+
+  // In "20 of the injured were girls" and "20 of those in tents were ill", the modifier is the
+  // subject.
+  if determiner is "the" | "those" and not subject.is_empty() {
+    return Description { has_subject: true, subject, predicate }
+  }
+
+  Description { pointer, predicate: subject + predicate }
+}
+
+pub table pointer_of(word: Str) -> Pointer? {
+  "whom" or "which" or "these" or "those" => :these
+  "them"                                  => :them
+  else                                    => none
+}
+
+fn skip_determiners(pieces: [Piece]) -> Int {
+  start = if word_of(pieces, 0) == "of" { 1 } else { 0 }
+  word = word_of(pieces, start)
+  if word is "the" | "all" or pointer_of(word) is not none { start + 1 } else { start }
+}
+
+// Parts "without shelter were ill" into what narrows the subject and what is said of it.
+fn read_rest(pieces: [Piece]) -> (List<Feature>, List<Feature>) {
+  first = pieces.first_where(it => it.word is "who" | "that" | "which" or not is_filler(it.word))
+  is_verb_first = first is some(piece) and (is_verb(piece.word) or piece.word == "neither")
+  at = if is_verb_first { 0 } else { main_verb(pieces) else pieces.size }
+  (read_predicate(pieces[..at]), read_predicate(pieces[at..]))
+}
+
+fn stands_without_noun(pieces: [Piece]) -> Bool {
+  first = pieces.first() else return false
+  (word, next) = (first.word, word_of(pieces, 1))
+  if first.meaning is :age(_)
+      or is_sure_verb(word)
+      or word is "with" | "without" | "in" | "neither" {
+    return true
+  }
+
+  if is_filler(word) or word.ends_with("ly") { return stands_without_noun(pieces[1..]) }
+
+  is_condition =
+    word.ends_with("ed") or word is "sick" | "ill" | "missing" | "dead" | "pregnant" | "homeless"
+  is_condition
+    and (next == "" or is_sure_verb(next) or is_conjunction(next) or is_preposition(next))
+}

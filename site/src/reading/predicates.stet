@@ -1,0 +1,161 @@
+// Reads what is said of a subject, with its ands and ors. An "or" before a verb binds loosest, so
+// "were girls and were ill or had no shelter" has two alternatives.
+import ../counting/group { having }
+import ./conditions { read_condition, read_opening }
+import ./features { Feature, age_group, all_of, any_of, being, group_of }
+import ./pieces { Piece, word_of, written }
+import ./settings { is_only_setting, place_name }
+import ./subjects { read_noun_phrase, read_subject }
+import ./verbs { is_sure_verb, known_verb }
+import ./vocabulary { is_article, is_conjunction, is_filler, is_negation, is_preposition }
+
+// All of the features that it returns are true of the subject.
+pub fn read_predicate(pieces: [Piece]) -> List<Feature> {
+  if pieces.any(piece => piece.word == "neither") {
+    either = pieces
+      .filter(it => it.word != "neither")
+      .map(it => if it.word == "nor" { it.reworded("or") } else { it })
+    return [all_of(read_predicate(either)).negated()]
+  }
+
+  if find_joint(pieces, at => pieces[at].word == "or" and is_sure_verb(word_of(pieces, at + 1)))
+      is some(at) {
+    return [either_of(pieces[..at], pieces[at + 1..])]
+  }
+
+  if find_joint(
+    pieces,
+    at => pieces[at].word is "and" | "but" and is_sure_verb(word_of(pieces, at + 1)),
+  ) is some(at) {
+    return read_predicate(pieces[..at]) + read_predicate(pieces[at + 1..])
+  }
+
+  if main_verb(pieces) is some(at) {
+    return read_predicate(pieces[..at]) + read_predicate(pieces[at..])
+  }
+
+  read_verb_phrase(pieces)
+}
+
+// Finds a verb that starts a new phrase, as "were" does in "without shelter were ill".
+pub fn main_verb(pieces: [Piece]) -> Int? {
+  find_joint(pieces, at => {
+    before = pieces[at - 1].word
+    is_attached = is_sure_verb(before)
+      or is_filler(before)
+      or is_negation(before)
+      or is_conjunction(before)
+      or is_article(before)
+      or is_preposition(before)
+      or before == "neither"
+    is_sure_verb(pieces[at].word) and not is_attached
+  })
+}
+
+fn find_joint(pieces: [Piece], is_joint: fn(Int) -> Bool) -> Int? {
+  for at in 1..pieces.size {
+    if is_joint(at) { return at }
+  }
+
+  none
+}
+
+fn either_of(a: [Piece], b: [Piece]) -> Feature {
+  any_of([all_of(read_predicate(a)), all_of(read_predicate(b))])
+}
+
+// Reads a phrase that has one verb at most.
+fn read_verb_phrase(pieces: [Piece]) -> List<Feature> {
+  opening = read_opening(pieces)
+  rest = pieces[opening.size..]
+  if not opening.is_negative and is_only_setting(rest) { return [] }
+
+  features = if read_membership(rest) is some(membership) {
+    [membership]
+  } else if read_list(pieces) is some(listed) {
+    return listed
+  } else if opening.helper is none | some(:be) and read_kind(rest) is some(kind) {
+    kind
+  } else {
+    condition = read_condition(pieces) else return []
+    return [
+      Feature { ..condition, place: if opening.is_negative { none } else { place_name(rest) } },
+    ]
+  }
+
+  if opening.is_negative { [all_of(features).negated()] } else { features }
+}
+
+// Reads two things that share a verb, as in "were sick or injured" and "had no food and no water".
+fn read_list(pieces: [Piece]) -> List<Feature>? {
+  opening = read_opening(pieces)
+  at = try find_joint(
+    pieces,
+    at => opening.size < at < pieces.size - 1 and is_conjunction(pieces[at].word),
+  )
+  (left, right) = (pieces[..at], pieces[at + 1..])
+
+  // "No food or water" can be read two ways, so it's left as one need.
+  has_own_opening = read_opening(right).size > 0
+  if not has_own_opening and (opening.is_negative or left.any(it => is_negation(it.word))) {
+    return none
+  }
+
+  is_both = left.any(it => it.word == "both")
+  if not is_both
+      and opening.helper is none | some(:be)
+      and read_subject(pieces[opening.size..])?.size == pieces.size - opening.size {
+    return none
+  }
+
+  shared = shared_words(left, right)
+  is_places = shared.any(it => it.word is "in" | "at")
+  if pieces[at].word == "or" or (is_places and not is_both) {
+    return [either_of(left, shared + right)]
+  }
+
+  read_predicate(left) + read_predicate(shared + right)
+}
+
+// The words that the second item of a list leaves out: "lived in" for "lived in tents or huts".
+fn shared_words(left: [Piece], right: [Piece]) -> List<Piece> {
+  if read_opening(right).helper is not none or is_filler(right[0].word) { return [] }
+  var size = read_opening(left).size
+  if known_verb(word_of(left, size)) is not none and size + 1 < left.size { size += 1 }
+  if word_of(left, size) is "in" | "at" and not is_preposition(right[0].word) { size += 1 }
+
+  // The second item has its own "no" if it needs one.
+  shared = left[..size].filter(it => it.word is not "no" | "not" | "never")
+  if read_opening(shared).is_negative { [left[0].reworded("had")] } else { shared }
+}
+
+// Reads "children", "under five" or "pregnant women without shelter".
+fn read_kind(pieces: [Piece]) -> List<Feature>? {
+  if read_subject(pieces) is some(found) {
+    unit = found.value.unit
+    return [being(:everyone, unit.name, unit)]
+      + found.value.features
+      + read_predicate(pieces[found.size..])
+  }
+
+  :age(ages) = (try pieces.first()).meaning else return none
+  [being(age_group(ages), pieces[0].written, unit: :people)] + read_predicate(pieces[1..])
+}
+
+// Reads "lived in households that had no latrine", which is said of people but is about households.
+fn read_membership(pieces: [Piece]) -> Feature? {
+  var at = if known_verb(word_of(pieces, 0))?.base == "live" { 1 } else { 0 }
+  if word_of(pieces, at) is not "in" | "from" { return none }
+  at += if is_article(word_of(pieces, at + 1)) { 2 } else { 1 }
+  found = try read_noun_phrase(pieces[at..])
+  if found.value.unit != :households { return none }
+
+  features = found.value.features + read_predicate(pieces[at + found.size..])
+  Feature {
+    group: having("household {features.map(it => it.affirmed).join(" and ")}"),
+    affirmed: "lived in {written(pieces[at..])}",
+    denied: "did not live in {written(pieces[at..])}",
+    unit: :people,
+    households: group_of(features),
+  }
+}
