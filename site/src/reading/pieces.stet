@@ -12,6 +12,18 @@ pub data Piece { word: Text, written: Text, span: Span, meaning: Meaning = :word
 
 pub fn Piece.reworded(self, word: Str) -> Piece { Piece { word, written: word, span: @span } }
 
+pub fn Piece.is_amount(self) -> Bool { @meaning is :amount(_) }
+
+// The stretch of the report that covers the pieces, in whatever order they are.
+pub fn span_of(pieces: [Piece]) -> Span {
+  var span = pieces[0].span
+  for piece in pieces {
+    span = Span { start: min(span.start, piece.span.start), end: max(span.end, piece.span.end) }
+  }
+
+  span
+}
+
 pub fn word_of(pieces: [Piece], at: Int) -> Str {
   if 0 <= at < pieces.size { pieces[at].word } else { "" }
 }

@@ -1,0 +1,60 @@
+// The words before a number decide whether it's a head count. "We counted 30 women" says how many
+// women there are, and "We spoke to 30 women" doesn't.
+import ./conditions { state }
+import ./features { Feature }
+import ./pieces { Piece }
+import ./vocabulary { is_be, is_filler, is_have, is_negation, is_preposition, noun }
+
+pub type Lead =
+  | counting
+  | narrowing(Feature)  // "We treated 40 children" counts the children who were treated.
+  | neutral             // "Yesterday" or "Leaders said" will do if the count has a verb of its own.
+  | not_counting
+
+pub fn read_lead(pieces: [Piece]) -> Lead {
+  if pieces.any(piece => is_negation(piece.word) or is_hypothetical(piece.written)) {
+    return :not_counting
+  }
+
+  words = pieces.filter(
+    it => not is_filler(it.word) and it.word is not "a" | "the" | "all" | "only" | "just"
+  )
+  last = words.last() else return :counting
+  if words.reversed()[..min(2, words.size)].any(it => it.word is "total" | "population" | "home") {
+    return :counting
+  }
+
+  if is_counting_verb(last.word) {
+    // In "Many women had three children", the three isn't a count of the site.
+    if is_have(last.word) and words.any(it => noun(it.word) is not none) {
+      :not_counting
+    } else {
+      :counting
+    }
+  } else if is_service(last.word) {
+    :narrowing(state([last]))
+  } else if is_preposition(last.word) {
+    :not_counting
+  } else {
+    :neutral
+  }
+}
+
+fn is_hypothetical(written: Str) -> Bool {
+  written is "if" | "If" | "would" | "could" | "will" | "may" | "might" | "should"
+    or written is "expect" | "expects" | "expected"
+}
+
+fn is_counting_verb(word: Str) -> Bool {
+  word is "counted" | "count" | "found" | "recorded" | "identified" | "listed" | "lists"
+      | "estimate"
+    or word is "registered" | "surveyed" | "assessed" | "hosts" | "hosted" | "holds" | "held"
+    or word is "houses" | "housed" | "shelters" | "sheltered"
+    or is_be(word)
+    or is_have(word)
+}
+
+fn is_service(word: Str) -> Bool {
+  word is "interviewed" | "treated" | "vaccinated" | "screened" | "reached" | "assisted"
+    or word is "evacuated" | "visited" | "referred" | "admitted"
+}

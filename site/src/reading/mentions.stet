@@ -1,0 +1,150 @@
+// Finds the counts in one sentence, without yet asking which earlier count each is a part of.
+import ../counting/range { Range }
+import ./amounts { Amount }
+import ./clauses { Clause, Joint, split_clauses }
+import ./descriptions { Description, pointer_of, read_description }
+import ./features { Feature }
+import ./leads { read_lead }
+import ./pieces { Piece, span_of, word_of }
+import ./predicates { main_verb, read_predicate }
+import ./settings { is_only_setting }
+import ./subjects { read_subject }
+import ./tokens { Span }
+import ./verbs { is_sure_verb }
+
+pub type Sense =
+  | count(Amount, Description)
+  | frame(Amount?, Description)  // "Of the 230 children, …", within which the next counts fall.
+  | other                        // A number that isn't a head count.
+
+pub data Mention { span: Span, joint: Joint, is_aside: Bool, sense: Sense }
+
+pub fn find_mentions(sentence: [Piece]) -> List<Mention> {
+  clauses = split_clauses(sentence)
+  var mentions = List<Mention>()
+  for at, clause in clauses {
+    mentions.extend(read_clause(Clause { ..clause, pieces: completed(clauses, at) }))
+  }
+
+  mentions
+}
+
+// The place that opens a sentence such as "In the school, 40 people were ill".
+pub fn opening_place(sentence: [Piece]) -> List<Feature> {
+  if word_of(sentence, 0) is not "in" | "at" { return [] }
+  end = sentence.find_where(it => it.is_amount() or it.word is "," | "we" | "there") else return []
+  read_predicate([sentence[0].reworded(sentence[0].word)] + sentence[1..end])
+    .filter(it => it.place is not none)
+}
+
+// Puts a clause in the usual order, with any words of its own that stand in another clause.
+fn completed(clauses: [Clause], at: Int) -> List<Piece> {
+  Clause { pieces, joint, .. } = clauses[at]
+
+  // "Children: 230"
+  if pieces.size == 1
+      and joint == :breakdown
+      and at > 0
+      and not has_amount(clauses[at - 1].pieces) {
+    label = clauses[at - 1].pieces
+      .filter(it => it.word != "total")
+      .map(it => Piece { ..it, written: it.written.lower_ascii() })
+    return if label.any(it => it.word == "population") { label + pieces } else { pieces + label }
+  }
+
+  // "No children were hurt"
+  if pieces[0].word == "no" and read_subject(pieces[1..]) is not none {
+    return [Piece { ..pieces[0], meaning: :amount(Amount { quantity: :count(Range.exactly(0)) }) }]
+      + pieces[1..]
+  }
+
+  // "90 people, including 40 children, had no shelter"
+  if has_amount(pieces)
+      and not clauses[..at].any(it => has_amount(it.pieces))
+      and main_verb(pieces) is none
+      and clauses[at + 1..].first_where(it => is_sure_verb(it.pieces[0].word)) is some(ending) {
+    return pieces + ending.pieces.map(it => Piece { ..it, span: span_of(pieces) })
+  }
+
+  pieces
+}
+
+fn has_amount(pieces: [Piece]) -> Bool { pieces.any(piece => piece.is_amount()) }
+
+fn read_clause(clause: Clause) -> List<Mention> {
+  pieces = if clause.pieces[0].word == "out" { clause.pieces[1..] } else { clause.pieces[..] }
+  if read_frame(pieces) is some(frame) { return [mention_in(clause, span_of(pieces[1..]), frame)] }
+
+  var others = List<Mention>()
+  for at, piece in pieces {
+    :amount(amount) = piece.meaning else continue
+    (lead, rest) = (pieces[..at], pieces[at + 1..])
+    if read_part_of_whole(clause, piece, rest) is some(both) { return both }
+    if read_count(lead, rest) is some(description) {
+      return [mention_in(clause, span_of(pieces[at..]), :count(amount, description))]
+    }
+
+    // A stray "all" or a "(55%)" isn't worth a remark.
+    if amount.quantity is :count(_) or rest.size > 1 {
+      others.push(mention_in(clause, span_of(pieces[at..at + 1 + thing_size(rest)]), :other))
+    }
+  }
+
+  others
+}
+
+// How many of the words after a number name what it counts, as "of the wells" does.
+fn thing_size(pieces: [Piece]) -> Int {
+  at = pieces.find_where(piece => piece.word is not "of" | "the") else return 0
+  if pieces[at].is_amount() { 0 } else { at + 1 }
+}
+
+fn mention_in(clause: Clause, span: Span, sense: Sense) -> Mention {
+  Mention { span, joint: clause.joint, is_aside: clause.is_aside, sense }
+}
+
+fn read_frame(pieces: [Piece]) -> Sense? {
+  if word_of(pieces, 0) is not "of" | "among" { return none }
+  at = if word_of(pieces, 1) == "the" { 2 } else { 1 }
+  of = pieces[0].reworded("of")
+  if (try pieces.get(at)).meaning is :amount(amount) {
+    return :frame(amount, try read_description([of] + pieces[1..at] + pieces[at + 1..]))
+  }
+
+  if has_amount(pieces) { none } else { :frame(none, try read_description([of] + pieces[1..])) }
+}
+
+// Reads "60 of the 230 children were ill" as "Of the 230 children, 60 were ill".
+fn read_part_of_whole(clause: Clause, first: Piece, rest: [Piece]) -> List<Mention>? {
+  :amount(amount) = first.meaning else return none
+  start = if word_of(rest, 0) == "out" { 1 } else { 0 }
+  verb = try main_verb(rest)
+  :frame(some(total), whole) = try read_frame(rest[start..verb]) else return none
+  part = Sense.count(amount, Description { predicate: read_predicate(rest[verb..]) })
+  [
+    mention_in(clause, span_of(rest[start + 1..verb]), :frame(total, whole)),
+    Mention { ..mention_in(clause, span_of([first] + rest), part), joint: :comma },
+  ]
+}
+
+fn read_count(lead: [Piece], rest: [Piece]) -> Description? {
+  is_population = lead.any(piece => piece.word == "population") and is_only_setting(rest)
+  var description = if is_population {
+    Description { unit: :people, has_subject: true }
+  } else {
+    try read_description(rest)
+  }
+
+  if word_of(lead, 0) is "of" | "among" and pointer_of(word_of(lead, 1)) is some(pointer) {
+    return Description { ..description, pointer }
+  }
+
+  match read_lead(lead) {
+    :counting => {}
+    :narrowing(feature) => description.subject.push(feature)
+    :neutral => if description.predicate.is_empty() { return none }
+    :not_counting => return none
+  }
+
+  description
+}
