@@ -7,13 +7,15 @@ import ./subjects { read_subject }
 import ./verbs { is_sure_verb, is_verb }
 import ./vocabulary { is_conjunction, is_filler, is_preposition }
 
-// "Of these" points to the count just before. "Of them" may skip others that also said "of them".
-pub type Pointer = these | them
+// "Of these" points to the count just before. "Of them" may skip others that also said "of them",
+// and "of which" prefers households.
+pub type Pointer = these | them | which
 
 pub data Description {
   unit: Unit? = none,  // It's none if there's no noun, as in "60 were under five".
   pointer: Pointer? = none,
   has_subject: Bool = false,
+  is_definite: Bool = false,  // "Of the children" means some that were counted earlier.
   subject: List<Feature> = [],
   predicate: List<Feature> = [],
 }
@@ -26,12 +28,20 @@ pub fn read_description(pieces: [Piece]) -> Description? {
   determiner = if is_partitive { word_of(pieces, 1) } else { "" }
   rest = pieces[skip_determiners(pieces)..]
   pointer = pointer_of(determiner)
+  is_definite = determiner == "the"
   if read_subject(rest) is some(found) {
     after = rest[found.size..]
     if is_conjunction(word_of(after, 0)) { return none }
     (modifiers, predicate) = read_rest(after)
     subject = found.value.features + modifiers
-    return Description { unit: found.value.unit, pointer, has_subject: true, subject, predicate }
+    return Description {
+      unit: found.value.unit,
+      pointer,
+      has_subject: true,
+      is_definite,
+      subject,
+      predicate,
+    }
   }
 
   if pointer is none and not stands_without_noun(rest) { return none }
@@ -40,16 +50,17 @@ pub fn read_description(pieces: [Piece]) -> Description? {
   // In "20 of the injured were girls" and "20 of those in tents were ill", the modifier is the
   // subject.
   if determiner is "the" | "those" and not subject.is_empty() {
-    return Description { has_subject: true, subject, predicate }
+    return Description { has_subject: true, is_definite, subject, predicate }
   }
 
   Description { pointer, predicate: subject + predicate }
 }
 
 pub table pointer_of(word: Str) -> Pointer? {
-  "whom" or "which" or "these" or "those" => :these
-  "them"                                  => :them
-  else                                    => none
+  "which"                      => :which
+  "whom" or "these" or "those" => :these
+  "them"                       => :them
+  else                         => none
 }
 
 fn skip_determiners(pieces: [Piece]) -> Int {

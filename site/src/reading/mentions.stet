@@ -80,7 +80,7 @@ fn read_clause(clause: Clause) -> List<Mention> {
     :amount(amount) = piece.meaning else continue
     (lead, rest) = (pieces[..at], pieces[at + 1..])
     if read_part_of_whole(clause, piece, rest) is some(both) { return both }
-    if read_count(lead, rest) is some(description) {
+    if read_count(lead, amount, rest) is some(description) {
       return [mention_in(clause, span_of(pieces[at..]), :count(amount, description))]
     }
 
@@ -127,7 +127,7 @@ fn read_part_of_whole(clause: Clause, first: Piece, rest: [Piece]) -> List<Menti
   ]
 }
 
-fn read_count(lead: [Piece], rest: [Piece]) -> Description? {
+fn read_count(lead: [Piece], amount: Amount, rest: [Piece]) -> Description? {
   is_population = lead.any(piece => piece.word == "population") and is_only_setting(rest)
   var description = if is_population {
     Description { unit: :people, has_subject: true }
@@ -141,7 +141,8 @@ fn read_count(lead: [Piece], rest: [Piece]) -> Description? {
 
   match read_lead(lead) {
     :counting => {}
-    :narrowing(feature) => description.subject.push(feature)
+    :narrowing(feature) if amount.quantity is :count(_) => description.subject.push(feature)
+    :narrowing(feature) => description.predicate.push(feature)
     :neutral => if description.predicate.is_empty() { return none }
     :not_counting => return none
   }

@@ -1,0 +1,226 @@
+// Works out which earlier count each new one is a part of, from "of whom", "including", "the
+// children" and the like.
+import ../counting/nesting { is_same, is_within }
+import ../counting/units { Unit }
+import ./amounts { Amount }
+import ./descriptions { Description, Pointer }
+import ./features { Feature, all_of, group_of }
+import ./mentions { Mention, find_mentions, opening_place }
+import ./pieces { Piece }
+import ./tokens { Span }
+
+// Says how many have all of the features. `whole` is what a share or an "all" is taken of.
+pub data Statement {
+  span: Span,
+  unit: Unit,
+  amount: Amount,
+  features: List<Feature>,
+  whole: List<Feature>,
+  has_verb: Bool,
+}
+
+pub type Doubt = not_a_head_count | not_whole | no_antecedent | mixed_units
+
+// A number that wasn't taken as a count, and why.
+pub data Skipped { span: Span, doubt: Doubt }
+
+// What a later count may refer to. `unit` is none for a number that wasn't a head count.
+data Antecedent {
+  unit: Unit? = none,
+  parent: List<Feature> = [],
+  subject: List<Feature> = [],
+  predicate: List<Feature> = [],
+  pointer: Pointer? = none,
+  is_listed: Bool = false,
+  is_frame: Bool = false,
+  is_aside: Bool = false,
+}
+
+fn Antecedent.features(self) -> List<Feature> { @parent + @subject + @predicate }
+
+// What a new count falls within. It `is_listed` if it's an item in that group's breakdown.
+data Parent { unit: Unit?, features: List<Feature> = [], is_listed: Bool = false }
+
+pub type Narrative {
+  pub readonly statements: List<Statement> = [],
+  pub readonly skipped: List<Skipped> = [],
+  earlier: List<Antecedent> = [],
+  sentence_start: Int = 0,
+}
+
+pub fn Narrative.new() -> Narrative { Narrative {} }
+
+pub fn Narrative.read(edit self, sentence: [Piece]) {
+  mentions = find_mentions(sentence)
+
+  // "The rest were women" carries on from the sentence before.
+  carries_on = mentions.first()?.sense is some(:count(amount, _)) and amount.is_further
+  if not carries_on { @sentence_start = @earlier.size }
+
+  place = opening_place(sentence)
+  for mention in mentions {
+    antecedent = @record(mention, place) catch doubt {
+      @skipped.push(Skipped { span: mention.span, doubt })
+      Antecedent {}
+    }
+
+    @earlier.push(Antecedent { ..antecedent, is_aside: mention.is_aside })
+  }
+}
+
+fn Narrative.record(edit self, mention: Mention, place: [Feature]) -> Antecedent {
+  (stated, description) = match mention.sense {
+    :count(amount, description) => (some(amount), description)
+    :frame(amount, description) => (amount, description)
+    :other => fail Doubt.not_a_head_count
+  }
+
+  parent = @parent_of(mention, description) else fail Doubt.no_antecedent
+  unit = unit_of(description, parent)
+  subject = if description.is_definite {
+    @recall(description.subject, unit)
+  } else {
+    description.subject
+  }
+
+  if stated is some(amount) {
+    if amount.quantity is :invalid { fail Doubt.not_whole }
+    has_verb = not description.predicate.is_empty()
+    if amount.quantity is not :count(_) and not has_verb and not parent.is_listed {
+      fail Doubt.no_antecedent
+    }
+
+    around = place
+      + parent.features
+      + if amount.is_further { @all_but_the_last(parent.features + subject) } else { [] }
+    features = telling(around + subject + description.predicate)
+    whole = telling(if has_verb { around + subject } else { around })
+    @statements.push(Statement { span: mention.span, unit, amount, features, whole, has_verb })
+  }
+
+  Antecedent {
+    unit,
+    parent: parent.features,
+    subject,
+    predicate: description.predicate,
+    pointer: description.pointer,
+    is_listed: parent.is_listed,
+    is_frame: mention.sense is :frame(_, _),
+  }
+}
+
+fn telling(features: [Feature]) -> List<Feature> {
+  features.filter(it => it.group is not :everyone)
+}
+
+// A count of people can't be a part of a group of households, or the other way round.
+fn unit_of(description: Description, parent: Parent) -> Unit {
+  needed = all_of(description.features()).leaves().filter_map(feature => feature.unit)
+  inherited = if parent.is_listed or not parent.features.is_empty() { parent.unit } else { none }
+  unit = description.unit
+    else inherited
+    else needed.first()
+    else parent.unit
+    else fail Doubt.no_antecedent
+  if needed.any(other => other != unit) { fail Doubt.mixed_units }
+  if parent.unit != unit and not parent.features.is_empty() { fail Doubt.mixed_units }
+  unit
+}
+
+// Returns none if the count leans on something that wasn't read as a head count.
+fn Narrative.parent_of(self, mention: Mention, description: Description) -> Parent? {
+  in_sentence = @earlier[@sentence_start..].filter(it => mention.is_aside or not it.is_aside)
+  if description.pointer is some(pointer) { return @pointed_to(pointer, mention) }
+
+  previous = in_sentence.last() else return @at_top()
+  is_all = mention.sense is :count(amount, _) and amount.quantity is :all and not amount.is_further
+  if mention.joint == :breakdown or (is_all and not description.has_subject) {
+    return Parent { unit: try previous.unit, features: previous.features(), is_listed: true }
+  }
+
+  // A count that has both a noun and a verb stands by itself, and any other carries on the list.
+  stands_alone = description.has_subject
+    and (not description.predicate.is_empty() or mention.joint == :semicolon)
+  if previous.is_listed
+      and not previous.is_frame
+      and not stands_alone
+      and mention.sense is :count(_, _) {
+    return Parent { unit: previous.unit, features: previous.parent, is_listed: true }
+  }
+
+  if not description.has_subject {
+    return subject_left_out(previous, is_only: in_sentence.size == 1)
+  }
+
+  if in_sentence.last_where(it => it.is_frame) is some(frame)
+      and mention.joint != :semicolon
+      and mention.sense is :count(_, _)
+      and (previous.is_frame or not stands_alone) {
+    return Parent { unit: frame.unit, features: frame.features() }
+  }
+
+  @at_top()
+}
+
+// A count with no noun, as in "30 had no latrine", is of whatever was counted last.
+fn Narrative.at_top(self) -> Parent {
+  last = @earlier.last_where(it => not it.is_aside) else return Parent { unit: :people }
+  Parent { unit: last.unit }
+}
+
+fn Narrative.pointed_to(self, pointer: Pointer, mention: Mention) -> Parent? {
+  previous = try @earlier.last_where(it => {
+    mention.is_aside or not it.is_aside or (pointer == :which and it.unit == :households)
+  })
+
+  // In "230 of them were children and 90 of them were ill", both are parts of the same whole.
+  is_parallel = previous.pointer is not none
+    and (mention.joint == :conjunction or (pointer == :them and previous.pointer == :them))
+  features = if is_parallel { previous.parent } else { previous.features() }
+  Parent { unit: try previous.unit, features, is_listed: true }
+}
+
+// In "30 children were ill and 12 were injured", the 12 are children. In "110 women and 80 men; 12
+// were injured", they aren't taken for men.
+fn subject_left_out(previous: Antecedent, is_only: Bool = false) -> Parent? {
+  is_topic = is_only or previous.is_frame or not previous.predicate.is_empty()
+  Parent {
+    unit: try previous.unit,
+    features: previous.parent + if is_topic { previous.subject } else { [] },
+  }
+}
+
+// "The children" are the ones counted in this sentence, or else all of them if they've been
+// counted, or else the last that were.
+fn Narrative.recall(self, subject: [Feature], unit: Unit) -> List<Feature> {
+  if subject.is_empty() { return subject }
+  named = group_of(subject)
+  var found: List<Feature>? = none
+  for at, it in @earlier {
+    if it.unit != unit { continue }
+    if not is_same(group_of(it.subject + it.predicate), named)
+        and not is_same(group_of(it.predicate), named) {
+      continue
+    }
+
+    has_them_all = found is some(features) and is_same(group_of(features), named)
+    if at >= @sentence_start or not has_them_all { found = it.features() }
+  }
+
+  found else subject
+}
+
+// What "another 40" and "the rest" leave out: the last count, and those that stand beside it.
+fn Narrative.all_but_the_last(self, within: [Feature]) -> List<Feature> {
+  last = @earlier.last_where(it => not it.is_aside) else fail Doubt.no_antecedent
+  beside = @earlier[@sentence_start..].filter(it => {
+    it.unit == last.unit
+      and it.parent == last.parent
+      and not is_within(group_of(within), group_of(it.features()))
+  })
+
+  if beside.is_empty() { fail Doubt.no_antecedent }
+  beside.map(
+    it => all_of(telling(it.features()).filter(feature => not within.has(feature))).negated()
+  )
+}

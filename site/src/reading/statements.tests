@@ -1,0 +1,82 @@
+import ./pieces { fold }
+import ./tokens { sentences }
+
+fn read(text: Str) -> List<Text> {
+  var narrative = Narrative()
+  for sentence in sentences(text, Span { start: 0, end: text.size }) {
+    narrative.read(fold(sentence.filter(token => token.word != ".")))
+  }
+
+  narrative.statements.map(statement => {
+    count = if statement.amount.quantity is :count(range) { range.in_figures() } else { "some" }
+    "{count} {statement.unit.name} {statement.features.map(it => it.label()).join(", ")}".trim()
+  }) + narrative.skipped.map(skipped => "{skipped.doubt.name}: {skipped.span.of(text)}")
+}
+
+test "the brief's people without shelter aren't taken for children" {
+  text = "We counted 420 people, of whom 230 were children; 60 of the children were under five, "
+    + "and 90 people had no shelter."
+  expect read(text) == [
+    "420 people",
+    "230 people children",
+    "60 people children, under five",
+    "90 people had no shelter",
+  ]
+}
+
+test "the items of a breakdown share its whole" {
+  expect read("90 people, including 40 children and 20 women, were ill")
+    == ["90 people ill", "40 people ill, children", "20 people ill, women"]
+  expect read("90 were ill, of whom 40 were boys and 20 were men")[2] == "20 people ill, men"
+  expect read("90 were ill. 40 of them were boys. 20 of them were men")[2] == "20 people ill, men"
+  expect read("Of the 50 injured, 6 were girls and 7 were men")[2] == "7 people injured, men"
+}
+
+test "a pointer takes the count just before it" {
+  expect read("90 were ill, of whom 40 were boys, of whom 5 died")[2] == "5 people ill, boys, died"
+  expect read("40 boys were ill. Of these, 5 died")[1] == "5 people boys, ill, died"
+  expect read("420 people in 85 households, of whom 90 were ill")[2] == "90 people ill"
+  expect read("420 people in 85 households, of which 30 fled")[2] == "30 households fled"
+}
+
+test "a list goes on after a bracket" {
+  expect read("230 children (20 injured) and 190 adults")
+    == ["230 people children", "20 people children, injured", "190 people adults"]
+}
+
+test "a subject that's left out is the last one" {
+  expect read("30 children were ill and 12 were injured")[1] == "12 people children, injured"
+  expect read("We counted 110 women and 80 men; 12 were injured")[2] == "12 people injured"
+  expect read("We counted 85 households. 30 had no latrine")[1] == "30 households had no latrine"
+}
+
+test "\"the children\" are the ones that were counted" {
+  expect read("300 refugees, of whom 120 were children; 60 of the children were ill")[2]
+    == "60 people refugees, children, ill"
+  expect read("230 children. 50 injured, of whom 9 were children. 60 of the children were ill")[3]
+    == "60 people children, ill"
+}
+
+test "\"another\" and \"the rest\" leave out those just counted" {
+  expect read("200 were in tents and another 100 were in huts")[1]
+    == "100 people not in tents, in huts"
+  expect read("50 were ill, of whom 9 were boys, 8 were men and the rest were refugees")[3]
+    == "some people ill, not boys, not men, refugees"
+  expect read("50 were ill, of whom 9 were boys. The rest were women")[2]
+    == "some people ill, not boys, women"
+}
+
+test "a part of something that wasn't counted isn't counted" {
+  expect read("85 households. There are 12 wells, of which 4 were dry")
+    == ["85 households", "not_a_head_count: 12 wells", "no_antecedent: 4 were dry"]
+  expect read("There are 12 wells. 4 were dry")[1] == "no_antecedent: 4 were dry"
+  expect read("12 of them were ill") == ["no_antecedent: 12 of them were ill"]
+  expect read("12.5 people were ill") == ["not_whole: 12.5 people were ill"]
+}
+
+test "people are never a part of households, nor households of people" {
+  expect read("40 households, of which 12 were children")[1] == "mixed_units: 12 were children"
+  expect read("90 people were ill, including 12 families")[1] == "mixed_units: 12 families"
+  expect read("30 households had no latrine (150 people)")[1] == "mixed_units: 150 people"
+  expect read("85 households (420 people)") == ["85 households", "420 people"]
+}
