@@ -15,6 +15,7 @@ pub data Description {
   unit: Unit? = none,  // It's none if there's no noun, as in "60 were under five".
   pointer: Pointer? = none,
   has_subject: Bool = false,
+  has_verb: Bool = true,      // It's false for a fragment such as "220 in the church".
   is_definite: Bool = false,  // "Of the children" means some that were counted earlier.
   subject: List<Feature> = [],
   predicate: List<Feature> = [],
@@ -31,7 +32,7 @@ pub fn read_description(pieces: [Piece]) -> Description? {
   is_definite = determiner == "the"
   if read_subject(rest) is some(found) {
     after = rest[found.size..]
-    if is_conjunction(word_of(after, 0)) { return none }
+    if is_conjunction(word_of(after, 0)) or word_of(after, 0) is "per" | "each" { return none }
     (modifiers, predicate) = read_rest(after)
     subject = found.value.features + modifiers
     return Description {
@@ -53,7 +54,7 @@ pub fn read_description(pieces: [Piece]) -> Description? {
     return Description { has_subject: true, is_definite, subject, predicate }
   }
 
-  Description { pointer, predicate: subject + predicate }
+  Description { pointer, has_verb: not predicate.is_empty(), predicate: subject + predicate }
 }
 
 pub table pointer_of(word: Str) -> Pointer? {

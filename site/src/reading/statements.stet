@@ -68,6 +68,13 @@ pub fn Narrative.read(edit self, sentence: [Piece]) {
   }
 }
 
+// Reads "of the children" in a question as it would be read in a statement.
+pub fn Narrative.in_context(self, description: Description) -> Description {
+  if not description.is_definite { return description }
+  unit = description.unit else :people
+  Description { ..description, subject: @recall(description.subject, unit, @earlier.size) }
+}
+
 fn Narrative.record(edit self, mention: Mention, place: [Feature]) -> Antecedent {
   (stated, description) = match mention.sense {
     :count(amount, description) => (some(amount), description)
@@ -77,36 +84,51 @@ fn Narrative.record(edit self, mention: Mention, place: [Feature]) -> Antecedent
 
   parent = @parent_of(mention, description) else fail Doubt.no_antecedent
   unit = unit_of(description, parent)
+  Description { predicate, pointer, .. } = description
   subject = if description.is_definite {
-    @recall(description.subject, unit)
+    @recall(description.subject, unit, @sentence_start)
   } else {
     description.subject
   }
 
-  if stated is some(amount) {
-    if amount.quantity is :invalid { fail Doubt.not_whole }
-    has_verb = not description.predicate.is_empty()
-    if amount.quantity is not :count(_) and not has_verb and not parent.is_listed {
-      fail Doubt.no_antecedent
-    }
-
-    around = place
-      + parent.features
-      + if amount.is_further { @all_but_the_last(parent.features + subject) } else { [] }
-    features = telling(around + subject + description.predicate)
-    whole = telling(if has_verb { around + subject } else { around })
-    @statements.push(Statement { span: mention.span, unit, amount, features, whole, has_verb })
-  }
-
-  Antecedent {
+  is_frame = mention.sense is :frame(_, _)
+  counted = Antecedent {
     unit,
     parent: parent.features,
     subject,
-    predicate: description.predicate,
-    pointer: description.pointer,
+    predicate,
+    pointer,
     is_listed: parent.is_listed,
-    is_frame: mention.sense is :frame(_, _),
+    is_frame,
   }
+
+  if stated is some(amount) {
+    (features, whole) = @part_and_whole(counted, amount, place)
+    has_verb = description.has_verb and not predicate.is_empty()
+    @statements.push(Statement { span: mention.span, unit, amount, features, whole, has_verb })
+  }
+
+  counted
+}
+
+fn Narrative.part_and_whole(
+  self,
+  counted: Antecedent,
+  amount: Amount,
+  place: [Feature],
+) -> (List<Feature>, List<Feature>) {
+  Antecedent { parent, subject, predicate, .. } = counted
+  if amount.quantity is :invalid { fail Doubt.not_whole }
+  if amount.quantity is not :count(_) and predicate.is_empty() and not counted.is_listed {
+    fail Doubt.no_antecedent
+  }
+
+  left_out = if amount.is_further { @all_but_the_last(parent + subject) } else { [] }
+  around = place + parent + left_out
+
+  // In "half of them women", the noun names the part and not the whole.
+  whole = if predicate.is_empty() { around } else { around + subject }
+  (telling(around + subject + predicate), telling(whole))
 }
 
 fn telling(features: [Feature]) -> List<Feature> {
@@ -149,7 +171,10 @@ fn Narrative.parent_of(self, mention: Mention, description: Description) -> Pare
   }
 
   if not description.has_subject {
-    return subject_left_out(previous, is_only: in_sentence.size == 1)
+    return subject_left_out(
+      previous,
+      is_only: in_sentence.size == 1 and (mention.joint != :conjunction or description.has_verb),
+    )
   }
 
   if in_sentence.last_where(it => it.is_frame) is some(frame)
@@ -192,7 +217,7 @@ fn subject_left_out(previous: Antecedent, is_only: Bool = false) -> Parent? {
 
 // "The children" are the ones counted in this sentence, or else all of them if they've been
 // counted, or else the last that were.
-fn Narrative.recall(self, subject: [Feature], unit: Unit) -> List<Feature> {
+fn Narrative.recall(self, subject: [Feature], unit: Unit, sentence_start: Int) -> List<Feature> {
   if subject.is_empty() { return subject }
   named = group_of(subject)
   var found: List<Feature>? = none
@@ -204,7 +229,7 @@ fn Narrative.recall(self, subject: [Feature], unit: Unit) -> List<Feature> {
     }
 
     has_them_all = found is some(features) and is_same(group_of(features), named)
-    if at >= @sentence_start or not has_them_all { found = it.features() }
+    if at >= sentence_start or not has_them_all { found = it.features() }
   }
 
   found else subject

@@ -1,0 +1,57 @@
+// Reads a question, or the sentence that answers one. An answer repeats its question's own words,
+// so it can be read again and checked whenever the counts change.
+import ../counting/units { HouseholdSize }
+import ./amounts { Amount, read_amount }
+import ./descriptions { Description, read_description }
+import ./pieces { fold }
+import ./sizes { find_size }
+import ./tokens { Span, Token, tokenize }
+
+pub const answer_opening = "It follows that"
+
+// What an answer that's already in the report says.
+pub data Given { amount: Amount, size: HouseholdSize? }
+
+pub data Question {
+  span: Span,
+  wording: Text,  // For example, "people were children or had no shelter".
+  description: Description?,
+  given: Given? = none,
+}
+
+pub fn read_question(text: Str, sentence: [Token]) -> Question? {
+  words = sentence.map(token => token.word)
+  span = Span { start: sentence[0].span.start, end: sentence[sentence.size - 1].span.end }
+  mark = words[words.size - 1]
+  end = if mark is "." | "?" | "!" { words.size - 1 } else { words.size }
+  if words is ["how", "many", ..] and mark == "?" {
+    return question_about(text, sentence[2..end], span)
+  }
+
+  if words is not ["it", "follows", "that", ..] { return none }
+
+  amount = try read_amount(words[3..end])
+  start = 3 + amount.size
+  phrase = find_size(words[start..end])
+  until = if phrase is some(found) { start + max(found.from - [",", "at"].size, 0) } else { end }
+  given = Given { amount: amount.value, size: phrase?.size }
+  Question { ..question_about(text, sentence[start..until], span), given }
+}
+
+fn question_about(text: Str, tokens: [Token], span: Span) -> Question {
+  if tokens.is_empty() { return Question { span, wording: "", description: none } }
+  wording = text[tokens[0].span.start..tokens[tokens.size - 1].span.end]
+  Question { span, wording, description: describe_wording(wording) }
+}
+
+// What "How many {wording}?" asks about.
+pub fn describe_wording(wording: Str) -> Description? {
+  text = "many {wording}"
+  var pieces = fold(tokenize(text, Span { start: 0, end: text.size }))[1..]
+    .filter(it => it.word is not "," | "\n")
+
+  // The 230 in "of the 230 children" only helps to name them.
+  if pieces.size > 2 and pieces[1].word == "the" and pieces[2].is_amount() { _ = pieces.remove(2) }
+  description = try read_description(pieces)
+  if description.pointer is none { description } else { none }
+}

@@ -1,0 +1,103 @@
+// Reads a whole report. A line that starts with # begins another site, with a population of its
+// own.
+import ../counting/units { HouseholdSize }
+import ./pieces { fold }
+import ./questions { Question, read_question }
+import ./sizes { find_size }
+import ./statements { Narrative, Skipped, Statement }
+import ./tokens { Span, Token, sentences }
+
+pub data StatedSize { span: Span, size: HouseholdSize? }
+
+// What the report says of one site.
+pub data Section {
+  heading: Span?,
+  name: Text,
+  span: Span,
+  statements: List<Statement>,
+  skipped: List<Skipped>,
+  sizes: List<StatedSize>,
+  questions: List<Question>,
+}
+
+// There's always at least one section.
+pub fn read_sections(text: Str) -> List<Section> {
+  var sections = List<Section>(), start = 0
+  var heading: Span? = none
+  for line in text.split('\n') {
+    if line.starts_with("#") {
+      sections.push(read_section(text, heading, start))
+      heading = Span { start, end: start + line.size }
+    }
+
+    start += line.size + 1
+  }
+
+  sections.push(read_section(text, heading, text.size))
+  if sections.size > 1 and sections[0].is_empty() { sections[1..] } else { sections }
+}
+
+fn Section.is_empty(self) -> Bool {
+  @statements.is_empty() and @skipped.is_empty() and @sizes.is_empty() and @questions.is_empty()
+}
+
+fn read_section(text: Str, heading: Span?, end: Int) -> Section {
+  var narrative = Narrative(), sizes = List<StatedSize>(), questions = List<Question>()
+  for sentence in sentences(text, Span { start: heading?.end else 0, end }) {
+    if read_question(text, sentence) is some(question) {
+      description = question.description.map(it => narrative.in_context(it))
+      questions.push(Question { ..question, description })
+    } else if sentence[0].word != "how" and sentence.last()?.word != "?" {
+      var tokens = sentence.filter(token => token.word is not "." | "!")
+      while take_size(edit tokens) is some(size) { sizes.push(size) }
+      narrative.read(fold(tokens))
+    }
+  }
+
+  Section {
+    heading,
+    name: (heading?.of(text) else "").replace("#", "").trim(),
+    span: Span { start: heading?.start else 0, end },
+    statements: without_site_name(narrative.statements),
+    skipped: narrative.skipped,
+    sizes,
+    questions,
+  }
+}
+
+// Takes a household size out of the sentence, so that its number isn't read as a count.
+fn take_size(edit tokens: List<Token>) -> StatedSize? {
+  phrase = try find_size(tokens.map(token => token.word))
+  span = Span { start: tokens[phrase.from].span.start, end: tokens[phrase.until - 1].span.end }
+  tokens.remove_range(phrase.from, phrase.until)
+  StatedSize { span, size: phrase.size }
+}
+
+// If a report opens with "We counted 420 people in Kalma", Kalma is the whole site. But if it goes
+// on "and 300 people in Otash", each place is just a group.
+fn without_site_name(statements: [Statement]) -> List<Statement> {
+  first = statements.first() else return []
+  site = only_place(first) else return statements
+  has_rival = statements[1..].any(other => {
+    is_elsewhere =
+      only_place(other) is some(place) and place != site and (first.has_verb or not other.has_verb)
+    other.unit == first.unit
+      and (is_elsewhere or (other.features.is_empty() and other.amount != first.amount))
+  })
+
+  if has_rival { return statements }
+
+  statements.map(statement => Statement {
+    ..statement,
+    features: statement.features.filter(feature => feature.place != site),
+    whole: statement.whole.filter(feature => feature.place != site),
+  })
+}
+
+fn only_place(statement: Statement) -> Text? {
+  if statement.features is [feature] and statement.amount.quantity is :count(_) {
+    feature.place
+  } else {
+    none
+  }
+}
