@@ -49,6 +49,20 @@ pub fn Ledger.add(edit self, fact: Fact) -> Conflict? {
   none
 }
 
+// Accepts both ends of a range, and stops at the first that's impossible.
+pub fn Ledger.add_range(edit self, group: Group, range: Range, source: Int) -> Conflict? {
+  // A population that the range is true of goes on fitting, and raises no flag.
+  claim every population: List<Member> {
+    if fits(population, old @facts) and covers(range, head_count(group, population)) {
+      result is none and fits(population, @facts)
+    }
+  }
+
+  lower = Fact { limit: Limit { group, side: :at_least, count: range.low }, source }
+  if range.low > 0 and @add(lower) is some(conflict) { return conflict }
+  @add(Fact { limit: Limit { group, side: :at_most, count: try range.high }, source })
+}
+
 spec fn outgrows(part: Limit, whole: Limit) -> Bool {
   part.side == :at_least
     and whole.side == :at_most

@@ -1,14 +1,8 @@
-import ./group { having }
 import ./range { Count }
 import ./small_world { Basic, Shape, all_members }
 
 fn state(edit ledger: Ledger, group: Group, count: Count) -> Conflict? {
-  for side in Side.all {
-    fact = Fact { limit: Limit { group, side, count }, source: 0 }
-    if ledger.add(fact) is some(conflict) { return conflict }
-  }
-
-  none
+  ledger.add_range(group, Range.exactly(count), 0)
 }
 
 fn ledger_of(counts: [(Shape, Count)]) -> Ledger {

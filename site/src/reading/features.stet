@@ -77,6 +77,6 @@ fn aged(months: Int) -> Group {
   if months == 0 { :everyone } else { :reaching(Threshold { axis: "age", level: months }) }
 }
 
-fn narrowed(a: Group, b: Group) -> Group {
+fn narrowed(take a: Group, b: Group) -> Group {
   if a is :everyone { b } else if b is :everyone { a } else { :both(a, b) }
 }

@@ -1,0 +1,108 @@
+// All that one site's statements say in one unit. People and households each have their own census,
+// so no sum can have both in it.
+import ../counting/bound { fits }
+import ../counting/group { Group, Member, head_count }
+import ../counting/ledger { Conflict, Ledger, Measure }
+import ../counting/range { Range, covers }
+import ../counting/units { Unit }
+import ../reading/features { group_of }
+import ../reading/statements { Statement }
+
+// A statement, and what came of it. A fact's `source` is the position of its entry.
+pub data Entry {
+  statement: Statement,
+  group: Group,
+  range: Range,
+  rests_on: List<Int> = [],  // For a share, the entries that gave the size of its whole.
+  conflict: Conflict? = none,
+}
+
+pub type Census {
+  pub readonly unit: Unit,
+  pub readonly entries: List<Entry> = [],
+  pub readonly ledger: Ledger = Ledger(),
+}
+  claim every entry in @entries { entry.statement.unit == @unit }
+
+// The size of a group, and the entries that it rests on. It's rough if any of those is.
+pub data Figure { measure: Measure, sources: List<Int>, is_rough: Bool }
+
+pub fn Census.new(unit: Unit, statements: [Statement]) -> Census {
+  var census = Census { unit }
+
+  // Shares go last, since the whole may be given later in the report.
+  for statement in statements.sorted_by(it => it.amount.quantity is :share(_)) {
+    if statement.unit == census.unit { census.enter(statement) }
+  }
+
+  census
+}
+
+fn Census.enter(edit self, statement: Statement) {
+  proved require statement.unit == @unit
+
+  (group, whole, source) = (group_of(statement.features), group_of(statement.whole), @entries.size)
+  var entry = Entry { statement, group, range: Range { low: 0, high: none } }
+  quantity = statement.amount.quantity
+  if quantity is :count(range) {
+    entry.range = range
+  } else if @ledger.measure(whole) is some(measure) {
+    entry.range = if quantity is :share(share) {
+      share.of_whole(measure.range)
+    } else {
+      measure.range
+    }
+
+    if quantity is :share(_) { entry.rests_on = @sources_of(measure) }
+  }
+
+  entry.conflict = if quantity is :all {
+    @ledger.add_range(:both(whole, :outside(group)), Range.exactly(0), source)
+  } else {
+    @ledger.add_range(group, entry.range, source)
+  }
+
+  @entries.push(entry)
+}
+
+// Returns none if the figure would rest on a count that's in dispute.
+pub fn Census.figure(self, group: Group) -> Figure? {
+  claim every population: List<Member> {
+    if result is some(figure) and fits(population, @ledger.facts) {
+      covers(figure.measure.range, head_count(group, population))
+    }
+  }
+
+  @vouch_for(try @ledger.measure(group))
+}
+
+pub fn Census.vouch_for(self, measure: Measure) -> Figure? {
+  sources = @sources_of(measure)
+  if sources.any(source => @is_disputed(source)) { return none }
+  Figure {
+    measure,
+    sources,
+    is_rough: sources.any(source => @entries[source].statement.amount.is_rough),
+  }
+}
+
+// When counts clash, there's no telling which is wrong, so every one of them is in doubt.
+pub fn Census.is_disputed(self, source: Int) -> Bool {
+  @entries.any(entry => entry.conflict is some(conflict) and parties(conflict).has(source))
+}
+
+pub fn parties(conflict: Conflict) -> List<Int> {
+  [conflict.stated.source] + conflict.bound.working.steps.map(step => step.fact.source)
+}
+
+// A fact that was only supposed, for an estimate, has no entry.
+fn Census.sources_of(self, measure: Measure) -> List<Int> {
+  steps = measure.low_working.steps + measure.high_working.steps
+  direct = steps.map(step => step.fact.source).filter(source => source < @entries.size)
+  direct + direct.flat_map(source => @entries[source].rests_on)
+}
+
+// Whether the report has counted anything on each of the group's axes.
+pub fn Census.knows(self, group: Group) -> Bool {
+  group.axes().all(axis => @entries.any(entry => entry.group.axes().has(axis)))
+}

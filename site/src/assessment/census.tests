@@ -1,0 +1,36 @@
+import ./reports { brief, group_named, people_in }
+
+fn count(text: Str, wording: Str) -> Text {
+  figure = people_in(text).figure(group_named(wording)) else return "withheld"
+  (if figure.is_rough { "about " } else { "" }) + figure.measure.range.in_figures()
+}
+
+expect count(brief, "adults") == "190"
+expect count(brief, "were children or had no shelter") == "230–320"
+
+expect count("{brief} 25 of the under-fives had no shelter.", "were children or had no shelter")
+  == "230–295"
+
+expect count("{brief} 40 children had no shelter.", "were children or had no shelter") == "280"
+
+expect count("{brief} No children were without shelter.", "were children or had no shelter")
+  == "320"
+
+expect count(
+  "{brief} All of those without shelter were children.",
+  "were children or had no shelter",
+) == "230"
+
+expect count("{brief} 30 households had no shelter.", "had no shelter") == "90"
+
+expect count("{brief} 40% of the children were ill.", "ill children") == "91–93"
+expect count("55% were children. We counted 1,000 people.", "adults") == "445–455"
+expect count("About 400 people, including 230 children.", "adults") == "about 170"
+expect count("About 400 people, including 230 children.", "children") == "230"
+expect count("About 400 people. 50% were ill.", "were ill") == "about 198–202"
+
+test "nothing is derived from counts that clash, and the rest still is" {
+  text = "{brief} 250 of the children were ill."
+  expect count(text, "adults") == "withheld"
+  expect count(text, "had shelter") == "330"
+}

@@ -1,0 +1,15 @@
+// What the assessment's tests share.
+import ../counting/group { Group }
+import ../reading/features { group_of }
+import ../reading/questions { describe_wording }
+import ../reading/sections { read_sections }
+import ./census { Census }
+
+pub const brief = "We counted 420 people, of whom 230 were children; 60 of the children were under "
+  + "five, and 90 people had no shelter."
+
+pub fn people_in(text: Str) -> Census { Census(:people, read_sections(text)[0].statements) }
+
+pub fn group_named(wording: Str) -> Group {
+  group_of((describe_wording(wording) else panic("unread")).features())
+}
