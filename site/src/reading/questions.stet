@@ -7,8 +7,6 @@ import ./pieces { fold }
 import ./sizes { find_size }
 import ./tokens { Span, Token, tokenize }
 
-pub const answer_opening = "It follows that"
-
 // What an answer that's already in the report says.
 pub data Given { amount: Amount, size: HouseholdSize? }
 

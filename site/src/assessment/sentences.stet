@@ -1,0 +1,54 @@
+// The sentences that the page writes into a report, and what it says when it can't.
+import ../reading/questions { Given }
+import ./answers { Answer, Refusal }
+
+pub fn answer_sentence(answer: Answer, wording: Str) -> Text {
+  claim if answer.is_estimate() { result.starts_with("It follows that an estimated ") }
+
+  opening = if answer.is_estimate() { "It follows that an estimated " } else { "It follows that " }
+  basis = if answer.size is some(size) { ", at {size.in_words()}" } else { "" }
+  opening + "{amount_in_words(answer)} {agree(wording, answer)}{basis}."
+}
+
+fn amount_in_words(answer: Answer) -> Text {
+  range = answer.range()
+  if range.is_exact() or not answer.is_estimate() { return range.in_words() }
+  range.in_figures().replace("–", " to ").replace("+", " or more")
+}
+
+// Whether an answer that's in the report still says what the counts do.
+pub fn is_current(given: Given, answer: Answer) -> Bool {
+  given.amount.quantity == :count(answer.range())
+    and given.amount.is_rough == answer.is_estimate()
+    and given.size == answer.size
+}
+
+const singulars: List<(Text, Text)> = [
+  ("people were ", "person was "), ("people ", "person "), ("households were ", "household was "),
+  ("households ", "household "), ("children were ", "child was "), ("children ", "child "),
+  ("were ", "was "),
+]
+
+// Makes the wording singular after a 1, and plural again after anything else.
+fn agree(wording: Str, answer: Answer) -> Text {
+  is_one = (answer.range().high else answer.range().low) == 1
+  for (plural, singular) in singulars {
+    (from, to) = if is_one { (plural[..], singular[..]) } else { (singular[..], plural[..]) }
+    if wording.strip_prefix(from) is some(rest) { return "{to}{rest}" }
+  }
+
+  wording
+}
+
+pub fn explain_refusal(refusal: Refusal) -> Text {
+  match refusal {
+    :unreadable => "Name the groups, as in “How many people were children or had no shelter?”"
+    :never_counted(words) => "Nothing in the report says how many {words}."
+    :wrong_unit(words) =>
+      "“{words}” was counted in the other unit. Ask how many people “lived in households that…”"
+    :needs_household_size => "This mixes people with households. State one household size first, as in “The average household size was 5.”"
+    :estimate_too_large =>
+      "At the stated size, those households would hold more people than were counted."
+    :disputed => "The answer would rest on counts that clash. Settle those first."
+  }
+}
