@@ -1,0 +1,21 @@
+// Everything that the page works out from a report, a site at a time.
+import ../reading/sections { Section, read_sections }
+import ../reading/tokens { Span }
+import ./answers { Counts }
+import ./outline { Row, outline_of }
+
+pub data Site { section: Section, counts: Counts, rows: List<Row> }
+
+// There's always at least one site.
+pub fn assess(text: Str) -> List<Site> {
+  read_sections(text).map(section => {
+    counts = Counts(section)
+    Site { section, counts, rows: outline_of(counts.people) + outline_of(counts.households) }
+  })
+}
+
+// Where the report states the row's count.
+pub fn Site.spans_of(self, row: Row) -> List<Span> {
+  census = @counts.census(row.cohort.unit)
+  row.cohort.sources.map(source => census.entries[source].statement.span)
+}

@@ -1,0 +1,76 @@
+// The tree of one census, with a bar for each group.
+import icons { Icon }
+import extra/tree_view
+import ../assessment/outline { Row }
+import ./bars { Stretch, bar_for }
+
+pub view Structure(rows: List<Row>, selected: Str?, on.select: Text) {
+  live items = items_under(none, rows)
+
+  <tree_view.Tree
+    class="structure"
+    items={@items}
+    label="Groups of {rows[0].label}"
+    selected={selected}
+    selects_branches={true}
+    on.select={on.select(value)}
+  >
+    view text(item) {
+      row = rows.first_where(it => it.cohort.id == item.id) else return
+      <GroupRow row={row} rows={rows}/>
+    }
+  </tree_view.Tree>
+}
+
+fn items_under(parent: Str?, rows: [Row]) -> List<tree_view.Item> {
+  rows.filter(row => row.position.parent == parent).map(row => tree_view.Item {
+    id: row.cohort.id,
+    label: row.label,
+    children: items_under(row.cohort.id, rows),
+    starts_open: true,
+  })
+}
+
+view GroupRow(row: Row, rows: List<Row>) {
+  live bar = bar_for(row, rows)
+
+  <span
+    class="group group-{row.kind.name} tint-{tint(row)}"
+    class.disputed={row.is_disputed}
+    class.overlapping={row.position.may_overlap}
+  >
+    <span class="group-label">
+      <span class="group-name" title={row.cohort.name()}>{row.label}</span>
+      if row.kind == :remainder { <span class="tag">"remainder"</span> }
+      if row.position.may_overlap {
+        <span class="tag overlap"><Icon name={icons.blend}/>"may overlap"</span>
+      }
+      if row.is_disputed { <span class="tag clash">"clash"</span> }
+    </span>
+    <span class="group-count">{count_of(row)}</span>
+    <span class="bar" aria-hidden="true">
+      <Band class="frame" stretch={@bar.frame}/>
+      <Band class="certain" stretch={@bar.certain}/>
+      <Band class="possible" stretch={@bar.possible}/>
+      <Band class="excess" stretch={@bar.excess}/>
+    </span>
+  </span>
+}
+
+view Band(stretch: Stretch, ...span) {
+  if stretch.width > 0.0 {
+    <span style.left="{stretch.left}%" style.width="{stretch.width}%" ...></span>
+  }
+}
+
+// Which of the style sheet's colors a row has. The first is kept for totals.
+pub fn tint(row: Row) -> Int {
+  if row.kind == :total { return 0 }
+  offset = if row.cohort.unit == :households { 3 } else { 0 }
+  (row.position.hue - 1 + offset) % 5 + 1
+}
+
+pub fn count_of(row: Row) -> Text {
+  figures = row.range()?.in_figures() else return "?"
+  if row.figure?.is_rough else false { "≈ {figures}" } else { figures }
+}
