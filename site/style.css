@@ -18,7 +18,8 @@
 .tint-4 { --tint: light-dark(#3574c4, #6ea5ea) }
 .tint-5 { --tint: light-dark(#77922a, #a3bf54) }
 
-body { background: var(--desk) }
+html, body { background: var(--desk) }
+.page :where(h1, h2, h3, p, dl, dd, figure) { margin: 0 }
 
 .page { max-width: 88rem; margin-inline: auto; padding: 0 clamp(0.75rem, 2.5vw, 2rem) 3rem }
 

@@ -1,6 +1,8 @@
 import icons { Icon }
 import ./counting/units { Unit }
 import ./draft
+import ./views/editor { Editor }
+import ./views/notes { Notes }
 import ./views/structure { Structure }
 
 view Page() {
@@ -14,11 +16,9 @@ view Page() {
     </header>
     <main>
       <section class="writing" aria-label="Report">
-        <textarea
-          aria-label="Narrative"
-          value={draft.text}
-          on.input={draft.write(value)}
-        ></textarea>
+        <h2>"Narrative"</h2>
+        <Editor/>
+        <Notes/>
       </section>
       <section class="figures" aria-label="Structure">
         <h2>"Who sits inside whom"</h2>

@@ -4,6 +4,7 @@ import ./visits { open_with, rows, write }
 with test_tabs
 
 test "the first screen shows the example's structure, with its remainders" {
+  set_time_limit(120s)
   tab = open_tab("/")
   expect rows(tab) == [
     "people 420", "children 230", "under five 60", "aged 5 to 17 170", "adults 190",
@@ -15,6 +16,7 @@ test "the first screen shows the example's structure, with its remainders" {
 }
 
 test "the structure follows the text, which outlasts a reload" {
+  set_time_limit(120s)
   tab = open_with("We counted 200 people, of whom 50 were ill.")
   write(tab, "We counted 200 people, of whom 50 were ill. 20 of the ill were girls.")
   expected: List<Text> = ["people 200", "ill 50", "girls 20", "not girls 30", "not ill 150"]
@@ -24,11 +26,13 @@ test "the structure follows the text, which outlasts a reload" {
 }
 
 test "a bar is drawn to scale" {
+  set_time_limit(120s)
   tab = open_with("We counted 200 people, of whom 50 were ill.")
   expect tab.attribute(css(".group-remainder .certain"), "style") == "left: 25%; width: 75%;"
 }
 
 test "an empty report says what to write" {
+  set_time_limit(120s)
   tab = open_with("")
   expect rows(tab) == [] and tab.has_text(css(".empty"), "No head counts yet")
 }

@@ -2,15 +2,17 @@
 import ../reading/sections { Section, read_sections }
 import ../reading/tokens { Span }
 import ./answers { Counts }
+import ./findings { Finding, findings_of }
 import ./outline { Row, outline_of }
 
-pub data Site { section: Section, counts: Counts, rows: List<Row> }
+pub data Site { section: Section, counts: Counts, rows: List<Row>, findings: List<Finding> }
 
 // There's always at least one site.
 pub fn assess(text: Str) -> List<Site> {
   read_sections(text).map(section => {
     counts = Counts(section)
-    Site { section, counts, rows: outline_of(counts.people) + outline_of(counts.households) }
+    rows = outline_of(counts.people) + outline_of(counts.households)
+    Site { section, counts, rows, findings: findings_of(section, counts) }
   })
 }
 

@@ -1,0 +1,101 @@
+// What the page has to tell the writer about a site: flags, answers and numbers that it passed
+// over.
+import ../counting/ledger { Conflict }
+import ../reading/questions { Question }
+import ../reading/sections { Section, StatedSize }
+import ../reading/statements { Doubt, Skipped }
+import ../reading/tokens { Span }
+import ./answers { Counts, Refusal }
+import ./census { Census }
+import ./sentences { answer_sentence, explain_refusal, is_current }
+import ./workings { explain_conflict, explain_measure }
+
+// In the order that they're listed.
+pub table Topic | title: Str                 | is_problem: Bool {
+  impossible    | "Impossible count"         | true
+  out_of_date   | "This no longer follows"   | true
+  answered      | "Ready to insert"          | false
+  unanswered    | "Can't answer yet"         | true
+  left_out      | "Left out of the counts"   | true
+  passed_over   | "Not read as a head count" | false
+}
+
+// `replacement` is a sentence to put in the place of the span.
+pub data Finding { topic: Topic, span: Span, reasons: List<Text> = [], replacement: Text? = none }
+
+pub fn findings_of(section: Section, counts: Counts) -> List<Finding> {
+  clashes(counts.people)
+    + clashes(counts.households)
+    + size_problems(section.sizes)
+    + section.questions.filter_map(question => respond(question, counts))
+    + section.skipped.map(skipped => explain_skip(skipped))
+}
+
+fn clashes(census: Census) -> List<Finding> {
+  census.entries.filter_map(entry => entry.conflict.map(conflict => Finding {
+    topic: :impossible,
+    span: entry.statement.span,
+    reasons: [explain_conflict(census, conflict)]
+      + if is_second_total(conflict) { [another_site] } else { [] },
+  }))
+}
+
+const another_site: Text = "If this is another site, put a heading such as “# North camp” above it."
+
+fn is_second_total(conflict: Conflict) -> Bool {
+  conflict.stated.limit.group is :everyone
+    and conflict.bound.working.steps.all(step => step.fact.limit.group is :everyone)
+}
+
+fn size_problems(sizes: [StatedSize]) -> List<Finding> {
+  var findings = List<Finding>()
+  for StatedSize { span, size } in sizes {
+    if size is none {
+      findings.push(Finding {
+        topic: :impossible,
+        span,
+        reasons: ["A household size is a number from 1 to 100, such as 5.2."],
+      })
+    } else if sizes[0].size is some(first) and size != first {
+      reason = "The size was already given as {first.in_words()}. Neither is used until they agree."
+      findings.push(Finding { topic: :impossible, span, reasons: [reason] })
+    }
+  }
+
+  findings
+}
+
+// Returns none for an answer that's already in the report and still right.
+fn respond(question: Question, counts: Counts) -> Finding? {
+  description = question.description else return refuse(question, :unreadable)
+  answer = counts.how_many(description.unit, description.features()) catch refusal {
+    return refuse(question, refusal)
+  }
+
+  if question.given is some(given) and is_current(given, answer) { return none }
+  Finding {
+    topic: if question.given is none { :answered } else { :out_of_date },
+    span: question.span,
+    reasons: explain_measure(counts.census(answer.unit), answer.figure.measure),
+    replacement: answer_sentence(answer, question.wording),
+  }
+}
+
+fn refuse(question: Question, refusal: Refusal) -> Finding {
+  Finding {
+    topic: if question.given is none { :unanswered } else { :out_of_date },
+    span: question.span,
+    reasons: [explain_refusal(refusal)],
+  }
+}
+
+fn explain_skip(skipped: Skipped) -> Finding {
+  reason = reason_for(skipped.doubt) else return Finding { topic: :passed_over, span: skipped.span }
+  Finding { topic: :left_out, span: skipped.span, reasons: [reason] }
+}
+
+table reason_for(doubt: Doubt) -> Str? {
+  :not_a_head_count or :no_antecedent => none
+  :not_whole                          => "A head count has to be a whole number, zero or more."
+  :mixed_units                        => "People and households can't be parts of each other."
+}

@@ -1,0 +1,81 @@
+import test_tabs { css, open_tab, wait }
+import ./assessment/reports { brief }
+import ./visits { open_with, rows, write }
+
+with test_tabs
+
+const question = "How many people were children or had no shelter?"
+const answer = "It follows that between 230 and 320 people were children or had no shelter."
+
+test "parts that outgrow their whole are flagged until they're corrected" {
+  set_time_limit(120s)
+  tab = open_with("{brief} There were 120 women and 80 men.")
+  expect tab.texts(css(".reason"))
+    == ["230 children + 120 women + 80 men = 430, which is 10 more than the 420 people."]
+  expect tab.texts(css(".disputed .group-name")) == ["people", "children", "women", "men"]
+  expect tab.texts(css(".verdict")) == ["6 counts read, 1 to look at"]
+  expect rows(tab).has("had shelter ?")
+
+  write(tab, "{brief} There were 110 women and 80 men.")
+  expect tab.count(css(".note")) == 0 and rows(tab).has("had shelter 330")
+  expect tab.texts(css(".verdict")) == ["6 counts read, no clash found"]
+}
+
+test "a question is replaced by its honest range" {
+  set_time_limit(120s)
+  tab = open_with("Café notes. {brief} {question} It rained.")
+  tab.click("Insert answer")
+  expect tab.value("Narrative") == "Café notes. {brief} {answer} It rained."
+  expect tab.count(css(".note")) == 0 and tab.is_focused("Narrative")
+}
+
+test "Enter answers a question at once, and otherwise starts a line" {
+  set_time_limit(120s)
+  tab = open_tab("/")
+  tab.type("Narrative", "{brief} {question}")
+  tab.press("enter")
+  expect tab.value("Narrative") == "{brief} {answer}"
+  tab.press("enter")
+  expect tab.value("Narrative") == "{brief} {answer}\n"
+}
+
+test "an answer uses the text as it is, even if the note hasn't caught up" {
+  set_time_limit(120s)
+  tab = open_with("{brief} {question}")
+  changed = brief.replace("90 people", "100 people")
+  tab.type("Narrative", "{changed} {question}")
+  tab.click("Insert answer")
+  expect tab.value("Narrative") == "{changed} {answer.replace("320", "330")}"
+}
+
+test "an inserted answer is flagged when the counts change" {
+  set_time_limit(120s)
+  tab = open_with("{brief} {answer} 40 of the children had no shelter.")
+  expect tab.texts(css(".note h3")) == ["This no longer follows"]
+  tab.click("Update")
+  expect tab.value("Narrative")
+    .contains("It follows that 280 people were children or had no shelter.")
+}
+
+test "mixing households with people waits for a household size" {
+  set_time_limit(120s)
+  text = "{brief} 30 households had no latrine. How many were children or had no latrine?"
+  tab = open_with(text)
+  expect tab.has_text(css(".note"), "State one household size")
+    and not tab.is_visible("Insert answer")
+
+  write(tab, "{text} Household size was 5.")
+  expect tab.texts(css(".proposal")) == [
+    "It follows that an estimated 230 to 380 were children or had no latrine, at 5 people per household.",
+  ]
+
+  write(tab, "{text} Household size was 5. Family size was 6.")
+  expect tab.texts(css(".note h3")) == ["Impossible count", "Can't answer yet"]
+}
+
+test "numbers that weren't counted are listed" {
+  set_time_limit(120s)
+  tab = open_with("We counted 9 people. There are 2 wells. -3 people were ill.")
+  expect tab.texts(css(".passed-over")) == ["Not read as a head count: “2 wells”"]
+  expect tab.texts(css(".reason")) == ["A head count has to be a whole number, zero or more."]
+}
