@@ -19,7 +19,7 @@
 .tint-5 { --tint: light-dark(#77922a, #a3bf54) }
 
 html, body { background: var(--desk) }
-.page :where(h1, h2, h3, p, dl, dd, figure) { margin: 0 }
+:where(.page) :where(h1, h2, h3, p, dl, dd, figure) { margin: 0 }
 
 .page { max-width: 88rem; margin-inline: auto; padding: 0 clamp(0.75rem, 2.5vw, 2rem) 3rem }
 
@@ -29,7 +29,10 @@ html, body { background: var(--desk) }
 .masthead p { color: var(--muted-foreground) }
 
 main { display: grid; grid-template-columns: minmax(0, 1fr) minmax(0, 1.1fr); align-items: start; gap: 2rem }
-main > section { display: grid; grid-template-columns: minmax(0, 1fr); gap: 0.75rem }
+.column { display: grid; grid-template-columns: minmax(0, 1fr); gap: 0.75rem }
+
+[role=tabpanel].column { margin: 0; padding: 0 }
+.hint { color: var(--muted-foreground); font-size: 0.8125rem }
 
 main h2 {
   color: var(--muted-foreground);
@@ -37,6 +40,10 @@ main h2 {
   font-weight: 600;
   letter-spacing: 0.07em;
   text-transform: uppercase;
+}
+
+@media (min-width: 56.01rem) {
+  .writing { position: sticky; top: 1rem }
 }
 
 @media (max-width: 56rem) {

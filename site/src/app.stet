@@ -1,39 +1,65 @@
 import icons { Icon }
+import widgets/tabs
 import ./counting/units { Unit }
 import ./draft
+import ./selection
+import ./views/details { Details }
 import ./views/editor { Editor }
 import ./views/notes { Notes }
 import ./views/structure { Structure }
 
 view Page() {
-  var selected: Text? = none
-  live site = draft.sites[0]
-
   <div class="page">
     <header class="masthead">
       <h1><Icon name={icons.tally_5}/>"Head Counts"</h1>
       <p>"Write the field report. The numbers in it are checked as you go."</p>
     </header>
     <main>
-      <section class="writing" aria-label="Report">
+      <section class="column writing" aria-label="Report">
         <h2>"Narrative"</h2>
         <Editor/>
         <Notes/>
       </section>
-      <section class="figures" aria-label="Structure">
+      <section class="column" aria-label="Structure">
         <h2>"Who sits inside whom"</h2>
-        for unit in Unit.all {
-          rows = @site.rows.filter(row => row.cohort.unit == unit)
-          if not rows.is_empty() {
-            <Structure rows={rows} selected={@selected} on.select={@selected = value}/>
-          }
-        }
-        if @site.rows.is_empty() {
-          <p class="empty">
-            "No head counts yet. Try “We counted 420 people, of whom 230 were children.”"
-          </p>
-        }
+        if draft.sites.size == 1 { <SiteFigures/> } else { <SiteTabs/> }
       </section>
     </main>
   </div>
+}
+
+view SiteTabs() {
+  live numbers = List.filled_by(draft.sites.size, number => Int(number))
+
+  <tabs.Tabs
+    id="sites"
+    aria-label="Sites"
+    items={@numbers}
+    selected={selection.site_number}
+    on.select={selection.choose_site(value)}
+  >
+    view label(number) {
+      name = draft.sites.get(number)?.section.name else ""
+      if name.is_empty() { "Site {number + 1}" } else { {name} }
+    }
+  </tabs.Tabs>
+  <tabs.Panel id="sites" class="column"><SiteFigures key={selection.site_number}/></tabs.Panel>
+}
+
+view SiteFigures() {
+  for unit in Unit.all {
+    rows = selection.site.rows.filter(row => row.cohort.unit == unit)
+    if rows.is_empty() { continue }
+    <Structure rows={rows} selected={selection.group_id} on.select={selection.choose_group(value)}/>
+    if selection.row is some(row) and row.cohort.unit == unit {
+      <Details site={selection.site} row={row}/>
+    }
+  }
+  if selection.site.rows.is_empty() {
+    <p class="empty">
+      "No head counts yet. Try “We counted 420 people, of whom 230 were children.”"
+    </p>
+  } else if selection.row is none {
+    <p class="hint">"Pick a row to see where its figure comes from, and what it may overlap."</p>
+  }
 }

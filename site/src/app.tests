@@ -36,3 +36,33 @@ test "an empty report says what to write" {
   tab = open_with("")
   expect rows(tab) == [] and tab.has_text(css(".empty"), "No head counts yet")
 }
+
+test "a remainder shows its working, and lights up the counts that it comes from" {
+  set_time_limit(120s)
+  tab = open_tab("/")
+  tab.click(css(".group-name", text: "aged 5 to 17"))
+  expect tab.texts(css(".details dt")) == ["Count", "Inside", "Can't overlap", "May overlap"]
+  expect tab.texts(css(".details dd")) == [
+    "170 = 230 children − 60 children under five",
+    "children",
+    "children under five",
+    "people with no shelter",
+  ]
+  expect tab.texts(css("mark.chosen"))
+    == ["230 were children", "60 of the children were under five"]
+
+  write(tab, "We counted 9 people.")
+  expect tab.count(css(".details")) == 0
+}
+
+test "each site has its own structure, and the one at the caret is shown" {
+  set_time_limit(120s)
+  tab = open_with("# Béré\n100 people.\n# Otash\n50 people, of whom 9 were ill")
+  expect rows(tab) == ["people 50", "ill 9", "not ill 41"]
+  expect tab.texts(css(".details h3")) == ["Ill people"]
+  tab.click("Béré")
+  expect rows(tab) == ["people 100"]
+  tab.click("Otash")
+  write(tab, "7 people.")
+  expect rows(tab) == ["people 7"]
+}

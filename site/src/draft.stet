@@ -28,7 +28,11 @@ pub fn write(typed: Str) { @saved.set(typed) }
 
 pub fn quote(finding: Finding) -> Text { finding.span.of(@assessed_text) }
 
+// Where the caret last was, and where it has been asked to go.
+pub var caret: Int? = none
 var wanted_caret: Int? = none
+
+pub fn note_caret(at: Int) { @caret = at }
 
 pub fn put_caret(at: Int) { @wanted_caret = at }
 
@@ -39,6 +43,7 @@ task move_caret {
   at = @wanted_caret else return
   Window.focus("narrative")
   Window.place_caret("narrative", @text.first_bytes(Size(at)))
+  @caret = at
   @wanted_caret = none
 }
 

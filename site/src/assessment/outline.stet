@@ -33,6 +33,8 @@ pub fn Row.range(self) -> Range? {
   if @figure is some(figure) and not @is_disputed { figure.measure.range } else { @stated }
 }
 
+pub fn Row.is_as_stated(self) -> Bool { @stated is not none and @range() == @stated }
+
 // The rows in order from the top, with each whole before its parts.
 pub fn outline_of(census: Census) -> List<Row> {
   if census.entries.is_empty() { return [] }

@@ -21,3 +21,14 @@ pub fn Site.spans_of(self, row: Row) -> List<Span> {
   census = @counts.census(row.cohort.unit)
   row.cohort.sources.map(source => census.entries[source].statement.span)
 }
+
+// Where the report states the counts that the row's figure comes from.
+pub fn Site.evidence_for(self, row: Row) -> List<Span> {
+  census = @counts.census(row.cohort.unit)
+  sources = if row.is_as_stated() { [] } else { row.figure?.sources else [] }
+  @spans_of(row) + sources.map(source => census.entries[source].statement.span)
+}
+
+pub fn Site.row_at(self, position: Int) -> Row? {
+  @rows.first_where(row => @spans_of(row).any(span => span.start <= position <= span.end))
+}

@@ -3,6 +3,7 @@ import icons { Icon }
 import extra/tree_view
 import ../assessment/outline { Row }
 import ./bars { Stretch, bar_for }
+import ./tints { tint }
 
 pub view Structure(rows: List<Row>, selected: Str?, on.select: Text) {
   live items = items_under(none, rows)
@@ -61,13 +62,6 @@ view Band(stretch: Stretch, ...span) {
   if stretch.width > 0.0 {
     <span style.left="{stretch.left}%" style.width="{stretch.width}%" ...></span>
   }
-}
-
-// Which of the style sheet's colors a row has. The first is kept for totals.
-pub fn tint(row: Row) -> Int {
-  if row.kind == :total { return 0 }
-  offset = if row.cohort.unit == :households { 3 } else { 0 }
-  (row.position.hue - 1 + offset) % 5 + 1
 }
 
 pub fn count_of(row: Row) -> Text {
