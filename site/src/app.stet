@@ -3,6 +3,7 @@ import widgets/tabs
 import ./counting/units { Unit }
 import ./draft
 import ./selection
+import ./views/asking { Asking }
 import ./views/details { Details }
 import ./views/editor { Editor }
 import ./views/notes { Notes }
@@ -62,4 +63,5 @@ view SiteFigures() {
   } else if selection.row is none {
     <p class="hint">"Pick a row to see where its figure comes from, and what it may overlap."</p>
   }
+  <Asking/>
 }

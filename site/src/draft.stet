@@ -1,7 +1,7 @@
 // The report that's being written, and what has been worked out from it.
 import storage
 import ./assessment/findings { Finding }
-import ./assessment/sites { assess }
+import ./assessment/sites { Site, assess }
 import ./examples { first_report }
 import ./reading/tokens { Span }
 
@@ -21,8 +21,10 @@ task assess_at_pauses {
   restart on @text
 
   await sleep(pause)
-  @assessed_text = @text
+  catch_up()
 }
+
+pub fn catch_up() { @assessed_text = @text }
 
 pub fn write(typed: Str) { @saved.set(typed) }
 
@@ -50,7 +52,7 @@ task move_caret {
 // The text may have changed since the finding was drawn, so it's looked up afresh.
 pub fn accept(drawn: Finding) {
   quoted = quote(drawn)
-  @assessed_text = @text
+  catch_up()
   same = @findings.filter(finding => quote(finding) == quoted)
   finding = same.min_by(it => (it.span.start - drawn.span.start).abs()) else return
   if finding.replacement is some(sentence) { rewrite(finding.span, sentence) }
@@ -61,15 +63,26 @@ pub fn answer_question_at(caret: Int) -> Bool {
   before = Text(@text.first_bytes(Size(caret)).trim_end())
   if not before.ends_with("?") or @text[before.size..caret].has('\n') { return false }
 
-  @assessed_text = @text
+  catch_up()
   finding = copy (@findings.first_where(it => it.topic == :answered and it.span.end == before.size)
     else return false)
   accept(finding)
   true
 }
 
+pub fn site_says(site: Site, sentence: Str) -> Bool {
+  site.section.span.of(@assessed_text).contains(sentence)
+}
+
+// Adds a paragraph at the end of the site's part of the report.
+pub fn add_to_site(site: Site, sentence: Str) {
+  if site_says(site, sentence) { return }
+  end = @text[..site.section.span.end].trim_end().size
+  rewrite(Span { start: end, end }, "\n\n{sentence}")
+}
+
 fn rewrite(span: Span, replacement: Str) {
   @saved.set("{@text[..span.start]}{replacement}{@text[span.end..]}")
-  @assessed_text = @text
+  catch_up()
   put_caret(span.start + replacement.size)
 }

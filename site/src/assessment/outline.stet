@@ -8,6 +8,8 @@ import ./census { Census, Figure }
 import ./cohorts { Cohort, cohorts_of, has_nobody, relation }
 import ./names { essentials, full_name, short_name, word_for_rest }
 
+pub const nameless_remainder: Text = "all others"
+
 pub type Kind = total | part | remainder
 
 // Where a row stands in the tree.
@@ -148,7 +150,7 @@ fn remainder_row(census: Census, whole: Cohort, parts: [Branch], position: Posit
     sources: [],
   }
 
-  label = if words is [word] { word.label() } else { "all others" }
+  label = if words is [word] { word.label() } else { nameless_remainder }
   row = row_for(census, rest, :remainder, label, position)
   if row.range() is some(range) and (range.high else range.low) == 0 { none } else { row }
 }

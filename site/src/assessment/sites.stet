@@ -3,7 +3,7 @@ import ../reading/sections { Section, read_sections }
 import ../reading/tokens { Span }
 import ./answers { Counts }
 import ./findings { Finding, findings_of }
-import ./outline { Row, outline_of }
+import ./outline { Row, nameless_remainder, outline_of }
 
 pub data Site { section: Section, counts: Counts, rows: List<Row>, findings: List<Finding> }
 
@@ -31,4 +31,9 @@ pub fn Site.evidence_for(self, row: Row) -> List<Span> {
 
 pub fn Site.row_at(self, position: Int) -> Row? {
   @rows.first_where(row => @spans_of(row).any(span => span.start <= position <= span.end))
+}
+
+// The groups that can be asked about: the stated parts, and the remainders that have a name.
+pub fn Site.choices(self) -> List<Row> {
+  @rows.filter(row => row.kind != :total and row.label != nameless_remainder)
 }
