@@ -77,5 +77,6 @@ test "numbers that weren't counted are listed" {
   set_time_limit(120s)
   tab = open_with("We counted 9 people. There are 2 wells. -3 people were ill.")
   expect tab.texts(css(".passed-over")) == ["Not read as a head count: “2 wells”"]
-  expect tab.texts(css(".reason")) == ["A head count has to be a whole number, zero or more."]
+  expect tab.texts(css(".reason"))
+    == ["A count is a whole number, zero or more, and a share is at most 100%."]
 }

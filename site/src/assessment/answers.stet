@@ -89,7 +89,8 @@ fn Counts.estimate(self, query: Query, size: HouseholdSize) -> Figure fails Refu
 // Answers how many have all of the features. If no unit is named, the features decide it.
 pub fn Counts.how_many(self, named: Unit?, features: [Feature]) -> Answer fails Refusal {
   leaves = if features.is_empty() { [] } else { all_of(features).leaves() }
-  is_about_people = leaves.is_empty() or leaves.any(leaf => @is_in_unit(leaf, :people))
+  is_about_people =
+    leaves.is_empty() or leaves.any(leaf => leaf.unit == :people or @is_in_unit(leaf, :people))
   unit = named else if is_about_people { Unit.people } else { Unit.households }
 
   var conversions = List<Conversion>()
@@ -109,7 +110,7 @@ pub fn Counts.how_many(self, named: Unit?, features: [Feature]) -> Answer fails 
 }
 
 fn Counts.is_in_unit(self, feature: Feature, unit: Unit) -> Bool {
-  if feature.unit is some(only) { only == unit } else { @census(unit).knows(feature.group) }
+  (feature.unit else unit) == unit and @census(unit).knows(feature.group)
 }
 
 // Returns none if the feature can be counted in this unit as it is.

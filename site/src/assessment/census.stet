@@ -5,7 +5,7 @@ import ../counting/group { Group, Member, head_count }
 import ../counting/ledger { Conflict, Ledger, Measure }
 import ../counting/range { Range, covers }
 import ../counting/units { Unit }
-import ../reading/features { group_of }
+import ../reading/features { age_axis, female_axis, group_of }
 import ../reading/statements { Statement }
 
 // A statement, and what came of it. A fact's `source` is the position of its entry.
@@ -102,7 +102,11 @@ fn Census.sources_of(self, measure: Measure) -> List<Int> {
   direct + direct.flat_map(source => @entries[source].rests_on)
 }
 
-// Whether the report has counted anything on each of the group's axes.
+// Whether the report has counted anything on each of the group's axes. Every person has an age and
+// a sex, so those needn't have been.
 pub fn Census.knows(self, group: Group) -> Bool {
-  group.axes().all(axis => @entries.any(entry => entry.group.axes().has(axis)))
+  group.axes().all(axis => {
+    is_inborn = @unit == :people and (axis == age_axis or axis == female_axis)
+    is_inborn or @entries.any(entry => entry.group.axes().has(axis))
+  })
 }

@@ -96,6 +96,6 @@ fn explain_skip(skipped: Skipped) -> Finding {
 
 table reason_for(doubt: Doubt) -> Str? {
   :not_a_head_count or :no_antecedent => none
-  :not_whole                          => "A head count has to be a whole number, zero or more."
+  :not_whole                          => "A count is a whole number, zero or more, and a share is at most 100%."
   :mixed_units                        => "People and households can't be parts of each other."
 }

@@ -2,7 +2,7 @@
 import ../counting/group { Group }
 import ../counting/nesting { is_same, is_within }
 import ../counting/units { Unit }
-import ../reading/features { Feature, age_group, being, group_of, noun_group }
+import ../reading/features { Feature, age_axis, age_group, being, group_of, noun_group }
 import ../reading/vocabulary { Ages, noun }
 
 // A name that can stand by itself, such as "injured children with no shelter".
@@ -61,7 +61,7 @@ pub fn word_for_rest(rest: Group, whole: Group) -> Feature? {
 
 fn age_bands(group: Group) -> List<Feature> {
   birthdays = group.open_thresholds([])
-    .filter(it => it.axis == "age" and it.level % 12 == 0)
+    .filter(it => it.axis == age_axis and it.level % 12 == 0)
     .map(it => it.level)
   var bands = List<Feature>()
   for from in birthdays {

@@ -71,3 +71,7 @@ expect reply(brief, "How many were children or injured?")
 
 expect reply("{brief} 200 were adults.", "How many had shelter?") == explain_refusal(:disputed)
 expect reply(brief, "How many wells?") == "unreadable"
+expect reply(brief, "How many are in either group?") == "unreadable"
+
+expect reply(brief, "So how many children or people without shelter are there?")
+  == "between 230 and 320 children or people without shelter are there."

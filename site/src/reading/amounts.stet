@@ -133,7 +133,10 @@ fn read_figure(words: [Text]) -> (Quantity, Int)? {
     else => 0
   }
 
-  if sign_size > 0 and percentage(words[0]) is some(share) { return (:share(share), 1 + sign_size) }
+  if sign_size > 0 {
+    return (percentage(words[0]).map(share => Quantity.share(share)) else :invalid, 1 + sign_size)
+  }
+
   if read_number(words) is some(found) { return (:count(Range.exactly(found.value)), found.size) }
   if is_numeral(word_at(words, 0)) { (:invalid, 1) } else { none }
 }
@@ -141,7 +144,7 @@ fn read_figure(words: [Text]) -> (Quantity, Int)? {
 // A percentage stands for every share that would round to it.
 fn percentage(word: Str) -> Share? {
   thousandths = (try read_hundredths(word)) * 10
-  if thousandths > 1_000_000 { return none }
+  if thousandths > 100_000 { return none }
   margin = 500 / 10.pow(word.cut('.').1?.size else 0)
   Share { least: max(thousandths - margin, 0), most: thousandths + margin, out_of: 100_000 }
 }

@@ -39,3 +39,4 @@ expect amount_in("50 to 40") == "invalid"
 expect amount_in("fewer than 0") == "invalid"
 expect amount_in("almost all") == "invalid rough"
 expect amount_in("some") == "no amount"
+expect amount_in("120 %") == "invalid"

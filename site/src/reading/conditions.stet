@@ -1,12 +1,15 @@
 // Reads a phrase whose meaning isn't in the vocabulary, such as "had no shelter". Its words become
 // the name of an axis, so two phrases are the same group only if they come down to the same words.
 import ../counting/group { Group, having }
+import ../counting/units { Unit }
 import ./features { Feature, being }
 import ./pieces { Piece, word_of, written }
 import ./verbs { Verb, is_do, is_lack, known_verb, regular_verb, stem }
-import ./vocabulary { is_article, is_be, is_filler, is_have, is_negation, is_preposition }
+import ./vocabulary {
+  is_article, is_be, is_bodily, is_filler, is_have, is_negation, is_preposition,
+}
 
-pub type Helper = be | have | do
+pub type Helper = be | have | do | can
 
 // The small words that open a phrase, as "who did not have" does.
 pub data Opening { size: Int = 0, helper: Helper? = none, is_negative: Bool = false }
@@ -20,6 +23,8 @@ pub fn read_opening(pieces: [Piece]) -> Opening {
       opening.helper = :have
     } else if is_do(word) {
       opening.helper = :do
+    } else if word is "can" | "could" {
+      opening.helper = :can
     } else if not is_negation(word) and not is_filler(word) {
       break
     }
@@ -39,6 +44,12 @@ pub fn read_condition(pieces: [Piece]) -> Feature? {
     doing(verb, rest[1..])
   } else if opening.helper == :have {
     owning(rest)
+  } else if opening.helper == :can {
+    Feature {
+      group: axis("can", rest),
+      affirmed: "could {written(rest)}",
+      denied: "could not {written(rest)}",
+    }
   } else {
     state(rest)
   }
@@ -48,7 +59,12 @@ pub fn read_condition(pieces: [Piece]) -> Feature? {
 
 // Unlike `negated`, this leaves a simple feature, since "had no shelter" is what the report counts.
 fn flipped(feature: Feature) -> Feature {
-  Feature { group: :outside(feature.group), affirmed: feature.denied, denied: feature.affirmed }
+  Feature {
+    group: :outside(feature.group),
+    affirmed: feature.denied,
+    denied: feature.affirmed,
+    unit: feature.unit,
+  }
 }
 
 fn leading_verb(pieces: [Piece], helper: Helper?) -> Verb? {
@@ -61,7 +77,7 @@ fn leading_verb(pieces: [Piece], helper: Helper?) -> Verb? {
     // "12 injured in the fire" says what they were, and "12 owed money" says what they did.
     none if pieces.size > 1 and not is_preposition(pieces[1].word) =>
       regular_verb(try word.strip_suffix("ed"))
-    none => none
+    some(:can) | none => none
   }
 }
 
@@ -96,7 +112,25 @@ pub fn state(pieces: [Piece]) -> Feature {
   // The severely malnourished are among the malnourished.
   is_degree = first is "severely" | "seriously" | "acutely" | "badly" | "critically" | "moderately"
   group = axis("be", pieces)
-  being(if is_degree { :both(group, axis("be", pieces[1..])) } else { group }, written(pieces))
+  unit = if is_bodily(pieces[pieces.size - 1].word) and (is_degree or pieces.size == 1) {
+    some(Unit.people)
+  } else {
+    none
+  }
+
+  being(
+    if is_degree { :both(group, axis("be", pieces[1..])) } else { group },
+    written(pieces),
+    unit,
+  )
+}
+
+fn singular(word: Str) -> Text {
+  if word.strip_suffix("ies") is some(start) {
+    "{start}y"
+  } else {
+    word.strip_suffix("s") else word
+  }
 }
 
 fn opposite_of(word: Str) -> Str? {
@@ -109,8 +143,6 @@ fn opposite_of(word: Str) -> Str? {
 
 fn axis(verb: Str, pieces: [Piece]) -> Group {
   // This goes by the written word, since the A of "Block A" is no article.
-  words = pieces
-    .filter(piece => not is_article(piece.written))
-    .map(piece => Text(piece.word.strip_suffix("s") else piece.word))
+  words = pieces.filter(piece => not is_article(piece.written)).map(piece => singular(piece.word))
   having("{verb} {words.join(" ")}")
 }

@@ -26,3 +26,6 @@ expect not is_within(condition("were ill").group, condition("severely ill").grou
 expect condition("without a latrine").affirmed == "had no latrine"
 expect condition("had no latrine").denied == "had a latrine"
 expect condition("were sleeping outside").denied == "did not sleep outside"
+expect mean_the_same("can't walk", "could not walk")
+expect mean_the_same("had disabilities", "with a disability")
+expect condition("were headed by women").affirmed == "were headed by women"

@@ -3,6 +3,9 @@ import ../counting/group { Group, Threshold, having }
 import ../counting/units { Unit }
 import ./vocabulary { Ages, Noun }
 
+pub const age_axis = "age"
+pub const female_axis = "female"
+
 pub data Feature {
   group: Group,
   affirmed: Text,             // For example, "had no shelter".
@@ -64,8 +67,8 @@ pub fn age_group(ages: Ages) -> Group {
 
 pub fn noun_group(noun: Noun) -> Group {
   sex: Group = match noun.sex {
-    some(:female) => having("female")
-    some(:male) => :outside(having("female"))
+    some(:female) => having(female_axis)
+    some(:male) => :outside(having(female_axis))
     none => :everyone
   }
 
@@ -74,7 +77,7 @@ pub fn noun_group(noun: Noun) -> Group {
 }
 
 fn aged(months: Int) -> Group {
-  if months == 0 { :everyone } else { :reaching(Threshold { axis: "age", level: months }) }
+  if months == 0 { :everyone } else { :reaching(Threshold { axis: age_axis, level: months }) }
 }
 
 fn narrowed(take a: Group, b: Group) -> Group {

@@ -128,6 +128,10 @@ fn read_part_of_whole(clause: Clause, first: Piece, rest: [Piece]) -> List<Menti
 }
 
 fn read_count(lead: [Piece], amount: Amount, rest: [Piece]) -> Description? {
+  if word_of(rest, 1) is "will" | "would" | "may" | "might" or word_of(rest, 2) == "expected" {
+    return none
+  }
+
   is_population = lead.any(piece => piece.word == "population") and is_only_setting(rest)
   var description = if is_population {
     Description { unit: :people, has_subject: true }

@@ -37,20 +37,36 @@ pub fn fold(tokens: [Token]) -> List<Piece> {
     (meaning, size) = meaning_at(words, at)
     piece = Piece {
       word: words[at..at + size].join("-"),
-      written: tokens[at..at + size].map(token => token.written).join(" "),
+      written: rejoined(tokens[at..at + size]),
       span: Span { start: tokens[at].span.start, end: tokens[at + size - 1].span.end },
       meaning,
     }
 
-    match piece.word.strip_suffix("n't") {
-      some(verb) => pieces.extend([piece.reworded(verb), piece.reworded("not")])
-      none => pieces.push(piece)
-    }
-
+    pieces.extend(spelled_out(piece))
     at += size
   }
 
   pieces
+}
+
+fn rejoined(tokens: [Token]) -> Text {
+  var text = ""
+  for at, token in tokens {
+    if at > 0 and token.span.start > tokens[at - 1].span.end { text.add(" ") }
+    text.add(token.written)
+  }
+
+  text
+}
+
+fn spelled_out(piece: Piece) -> List<Piece> {
+  verb = match piece.word {
+    "can't" | "cannot" => "can"
+    "won't" => "will"
+    else => piece.word.strip_suffix("n't") else return [piece]
+  }
+
+  [piece.reworded(verb), piece.reworded("not")]
 }
 
 fn meaning_at(words: [Text], at: Int) -> (Meaning, Int) {
@@ -58,7 +74,8 @@ fn meaning_at(words: [Text], at: Int) -> (Meaning, Int) {
   if words[at] == "all" and read_number(words[at + 1..]) is not none { return (:word, 1) }
   if read_age(words, at) is some(found) { return (:age(found.value), found.size) }
   if read_amount(words[at..]) is some(found) { return (:amount(found.value), found.size) }
-  if words[at..] is ["older", "people" | "persons" | "adults", ..] | [_, "headed", ..] {
+  if words[at..] is ["older", "people" | "persons" | "adults", ..]
+      | ["female" | "male" | "woman" | "child", "headed", ..] {
     return (:word, 2)
   }
 

@@ -3,8 +3,9 @@
 import ../counting/units { HouseholdSize }
 import ./amounts { Amount, read_amount }
 import ./descriptions { Description, read_description }
-import ./pieces { fold }
+import ./pieces { fold, word_of }
 import ./sizes { find_size }
+import ./subjects { read_subject }
 import ./tokens { Span, Token, tokenize }
 
 // What an answer that's already in the report says.
@@ -22,8 +23,11 @@ pub fn read_question(text: Str, sentence: [Token]) -> Question? {
   span = Span { start: sentence[0].span.start, end: sentence[sentence.size - 1].span.end }
   mark = words[words.size - 1]
   end = if mark is "." | "?" | "!" { words.size - 1 } else { words.size }
-  if words is ["how", "many", ..] and mark == "?" {
-    return question_about(text, sentence[2..end], span)
+  if mark == "?"
+      and words.find("how") is some(at)
+      and words[at + 1] == "many"
+      and words[..at].all(word => word is "so" | "and" | "then" | ",") {
+    return question_about(text, sentence[at + 2..end], span)
   }
 
   if words is not ["it", "follows", "that", ..] { return none }
@@ -50,6 +54,13 @@ pub fn describe_wording(wording: Str) -> Description? {
 
   // The 230 in "of the 230 children" only helps to name them.
   if pieces.size > 2 and pieces[1].word == "the" and pieces[2].is_amount() { _ = pieces.remove(2) }
+  if pieces.any(piece => piece.word is "group" | "groups") { return none }
+
+  // "Children or people without shelter" is read as "were children or people without shelter".
+  if read_subject(pieces) is some(subject) and word_of(pieces, subject.size) == "or" {
+    pieces.insert(0, pieces[0].reworded("were"))
+  }
+
   description = try read_description(pieces)
   if description.pointer is none { description } else { none }
 }

@@ -32,6 +32,8 @@ test "a household size can be put in several ways" {
   expect groups_in(text) == []
 }
 
+expect groups_in("420 people were registered. 9 were ill.") == ["", "ill"]
+expect groups_in("420 people. 9 people were registered.") == ["", "registered"]
 expect sizes_in("5 to 6 people per family") == ["5 to 6 people per household"]
 expect sizes_in("Household size is 0.5") == ["impossible"]
 expect sizes_in("Families averaged 3 children, with 2 blankets per household") == []

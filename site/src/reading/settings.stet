@@ -7,7 +7,8 @@ import ./vocabulary { is_article, is_month, is_preposition }
 pub fn is_only_setting(pieces: [Piece]) -> Bool {
   pieces.all(piece => {
     word = piece.word
-    word is "counted" | "present" | "live" | "lives" | "lived" | "living" | "here" | "there"
+    word is "counted" | "identified" | "recorded" | "present"
+      or word is "live" | "lives" | "lived" | "living" | "here" | "there"
       or word is "total" | "all" | "overall" | "altogether" | "this" | "our" | "during" | "as"
       or is_whole_site(piece.written)
       or is_time(word)
@@ -19,6 +20,9 @@ pub fn is_only_setting(pieces: [Piece]) -> Bool {
 
 // The place in a phrase such as "lived in Kalma camp" or "at the school".
 pub fn place_name(pieces: [Piece]) -> Text? {
+  // Like a place, "were registered" is the whole site if it opens a report, and otherwise a group.
+  if pieces is [only] and only.word == "registered" { return only.word }
+
   start = if word_of(pieces, 0) == "counted"
       or known_verb(word_of(pieces, 0))?.base is some("live" | "stay" | "shelter") {
     1

@@ -34,6 +34,7 @@ data Antecedent {
   is_listed: Bool = false,
   is_frame: Bool = false,
   is_aside: Bool = false,
+  opens_sentence: Bool = false,
 }
 
 fn Antecedent.features(self) -> List<Feature> { @parent + @subject + @predicate }
@@ -58,13 +59,13 @@ pub fn Narrative.read(edit self, sentence: [Piece]) {
   if not carries_on { @sentence_start = @earlier.size }
 
   place = opening_place(sentence)
-  for mention in mentions {
+  for at, mention in mentions {
     antecedent = @record(mention, place) catch doubt {
       @skipped.push(Skipped { span: mention.span, doubt })
       Antecedent {}
     }
 
-    @earlier.push(Antecedent { ..antecedent, is_aside: mention.is_aside })
+    @earlier.push(Antecedent { ..antecedent, is_aside: mention.is_aside, opens_sentence: at == 0 })
   }
 }
 
@@ -187,10 +188,11 @@ fn Narrative.parent_of(self, mention: Mention, description: Description) -> Pare
   @at_top()
 }
 
-// A count with no noun, as in "30 had no latrine", is of whatever was counted last.
+// A count with no noun, as in "30 had no latrine", is of whatever the last sentence opened with.
 fn Narrative.at_top(self) -> Parent {
   last = @earlier.last_where(it => not it.is_aside) else return Parent { unit: :people }
-  Parent { unit: last.unit }
+  opener = @earlier.last_where(it => it.opens_sentence) else last
+  Parent { unit: if last.unit is none { none } else { opener.unit } }
 }
 
 fn Narrative.pointed_to(self, pointer: Pointer, mention: Mention) -> Parent? {

@@ -80,3 +80,8 @@ test "people are never a part of households, nor households of people" {
   expect read("30 households had no latrine (150 people)")[1] == "mixed_units: 150 people"
   expect read("85 households (420 people)") == ["85 households", "420 people"]
 }
+
+test "a count with no noun isn't taken for households by mistake" {
+  expect read("420 people and 80 households. 90 had no shelter")[2] == "90 people had no shelter"
+  expect read("Households: 80\nInjured: 12")[1] == "12 people injured"
+}

@@ -81,6 +81,8 @@ fn describe(pieces: [Piece], unit: Unit) -> List<Feature> {
   if known.unit != unit { return [state(pieces[..1])] + rest }
   name = if first.word is "male" | "female" {
     first.word
+  } else if first.word == "idps" {
+    "IDPs"
   } else {
     plural(first.word).replace("-", " ")
   }

@@ -38,7 +38,7 @@ pub fn is_sure_verb(word: Str) -> Bool {
     or is_do(word)
     or is_lack(word)
     or known_verb(word)?.past == word
-    or word is "live" | "sleep" | "need" | "require" | "receive" | "attend"
+    or word is "live" | "sleep" | "need" | "require" | "receive" | "attend" | "can" | "could"
 }
 
 pub fn is_verb(word: Str) -> Bool {

@@ -55,6 +55,11 @@ fn plural_noun(word: Str) -> Noun? {
   }
 }
 
+// Only a person can be one of these.
+pub fn is_bodily(word: Str) -> Bool {
+  word is "injured" | "wounded" | "ill" | "sick" | "pregnant" | "malnourished" | "disabled"
+}
+
 pub fn is_be(word: Str) -> Bool { word is "were" | "was" | "are" | "is" | "been" | "be" }
 
 pub fn is_have(word: Str) -> Bool { word is "had" | "has" | "have" | "having" }
