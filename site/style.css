@@ -31,6 +31,8 @@ html, body { background: var(--desk) }
 main { display: grid; grid-template-columns: minmax(0, 1fr) minmax(0, 1.1fr); align-items: start; gap: 2rem }
 .column { display: grid; grid-template-columns: minmax(0, 1fr); gap: 0.75rem }
 
+.column > header { display: flex; align-items: center; justify-content: space-between; min-height: 2rem; margin-bottom: -0.4rem }
+.toolbar { display: flex; align-items: center; gap: 0.15rem }
 [role=tabpanel].column { margin: 0; padding: 0 }
 .hint { color: var(--muted-foreground); font-size: 0.8125rem }
 

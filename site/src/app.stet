@@ -1,5 +1,8 @@
 import icons { Icon }
+import widgets/dialog
 import widgets/tabs
+import widgets/toasts
+import widgets/tooltips
 import ./counting/units { Unit }
 import ./draft
 import ./selection
@@ -8,6 +11,7 @@ import ./views/details { Details }
 import ./views/editor { Editor }
 import ./views/notes { Notes }
 import ./views/structure { Structure }
+import ./views/toolbar { Toolbar }
 
 view Page() {
   <div class="page">
@@ -17,15 +21,18 @@ view Page() {
     </header>
     <main>
       <section class="column writing" aria-label="Report">
-        <h2>"Narrative"</h2>
+        <header><h2>"Narrative"</h2><Toolbar/></header>
         <Editor/>
         <Notes/>
       </section>
       <section class="column" aria-label="Structure">
-        <h2>"Who sits inside whom"</h2>
+        <header><h2>"How the groups fit together"</h2></header>
         if draft.sites.size == 1 { <SiteFigures/> } else { <SiteTabs/> }
       </section>
     </main>
+    <dialog.ConfirmDialog/>
+    <toasts.ToastList/>
+    <tooltips.Tooltips/>
   </div>
 }
 

@@ -1,14 +1,26 @@
 // The report that's being written, and what has been worked out from it.
 import storage
+import extra/undo
 import ./assessment/findings { Finding }
 import ./assessment/sites { Site, assess }
-import ./examples { first_report }
+import ./edits { Edit }
+import ./examples { Example }
 import ./reading/tokens { Span }
 
 // The report is read again only at a pause, so that a long one never slows the typing.
 const pause = 200ms
 
-live saved = storage.slot("report", Text(first_report))
+var history = undo.History<Text>.new(max_steps: 200)
+pub live can_undo = @history.can_undo()
+pub live can_redo = @history.can_redo()
+
+live saved = storage.slot(
+  "report",
+  Text(Example.first_visit.text),
+  area: :unsent,
+  on.outside_change: @history.clear(),
+)
+
 pub live text = @saved.value
 
 pub var assessed_text = @text
@@ -26,7 +38,26 @@ task assess_at_pauses {
 
 pub fn catch_up() { @assessed_text = @text }
 
-pub fn write(typed: Str) { @saved.set(typed) }
+// All that's typed between two pauses is one step to undo.
+pub fn write(typed: Str) {
+  if @text == @assessed_text { @history.record(@text) }
+  @saved.set(typed)
+}
+
+pub fn undo_edit() {
+  var earlier = copy @text
+  if @history.undo(edit earlier) { restore(earlier) }
+}
+
+pub fn redo_edit() {
+  var later = copy @text
+  if @history.redo(edit later) { restore(later) }
+}
+
+pub fn replace_all(report: Str) {
+  @history.record(@text)
+  show(report, 0)
+}
 
 pub fn quote(finding: Finding) -> Text { finding.span.of(@assessed_text) }
 
@@ -82,7 +113,17 @@ pub fn add_to_site(site: Site, sentence: Str) {
 }
 
 fn rewrite(span: Span, replacement: Str) {
-  @saved.set("{@text[..span.start]}{replacement}{@text[span.end..]}")
+  @history.record(@text)
+  show("{@text[..span.start]}{replacement}{@text[span.end..]}", span.start + replacement.size)
+}
+
+fn restore(report: Str) {
+  change = Edit.between(@text, report)
+  show(report, change.until + change.growth)
+}
+
+fn show(report: Str, caret_at: Int) {
+  @saved.set(report)
   catch_up()
-  put_caret(span.start + replacement.size)
+  put_caret(caret_at)
 }

@@ -1,5 +1,6 @@
 // The report's text. It's an ordinary textarea, over a copy of its words that has the highlights.
 import browser
+import widgets/shortcuts
 import ../draft
 import ../selection
 import ./marks { carry_over, marks_of, segments }
@@ -33,15 +34,27 @@ pub view Editor() {
         value={draft.text}
         on.mount={report_caret(element)}
         on.input={draft.write(value)}
-        on.keydown.enter={answer_if_asked(event)}
+        on.keydown={press(event)}
       ></textarea>
     </div>
   </div>
 }
 
-fn answer_if_asked(event: KeyEvent) {
-  (start, end) = event.selection else return
-  if start == end and draft.answer_question_at(end) { event.prevent_default() }
+// The browser's own undo forgets everything once an answer is inserted, so the page's is used.
+fn press(event: KeyEvent) {
+  match shortcuts.keys_of(event) else "" {
+    "mod+z" => draft.undo_edit()
+    "mod+shift+z" | "mod+y" => draft.redo_edit()
+    "enter" => if not answer_if_asked(event) { return }
+    else => return
+  }
+
+  event.prevent_default()
+}
+
+fn answer_if_asked(event: KeyEvent) -> Bool {
+  (start, end) = event.selection else return false
+  start == end and draft.answer_question_at(end)
 }
 
 fn report_caret(field: HTMLTextAreaElement) {

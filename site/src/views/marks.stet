@@ -1,6 +1,7 @@
 // Which stretches of the report are highlighted, and how.
 import ../assessment/findings { Topic }
 import ../assessment/sites { Site }
+import ../edits { Edit }
 import ../reading/tokens { Span }
 import ./tints { tint }
 
@@ -36,29 +37,12 @@ table style_of(topic: Topic) -> Style {
 
 // Keeps the marks on their words between an edit and the next reading.
 pub fn carry_over(marks: [Mark], before: Str, after: Str) -> List<Mark> {
-  shortest = min(before.size, after.size)
-  var head = 0, tail = 0
-  while head < shortest and before[head] == after[head] { head += 1 }
-  while head + tail < shortest and before[before.size - 1 - tail] == after[after.size - 1 - tail] {
-    tail += 1
-  }
-
-  edit_made = Edit { from: head, until: before.size - tail, growth: after.size - before.size }
+  change = Edit.between(before, after)
   marks.filter_map(mark => {
-    span = Span {
-      start: try edit_made.move(mark.span.start),
-      end: try edit_made.move(mark.span.end),
-    }
+    span = Span { start: try change.move(mark.span.start), end: try change.move(mark.span.end) }
 
     some(Mark { ..mark, span })
   })
-}
-
-data Edit { from: Int, until: Int, growth: Int }
-
-// Returns none for a position that was deleted.
-fn Edit.move(self, position: Int) -> Int? {
-  if position >= @until { position + @growth } else if position <= @from { position } else { none }
 }
 
 pub fn segments(text: Str, marks: [Mark]) -> List<Segment> {
