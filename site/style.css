@@ -26,7 +26,8 @@ html, body { background: var(--desk) }
 .masthead { display: flex; flex-wrap: wrap; align-items: center; gap: 0.25rem 1rem; padding-block: 1rem }
 .masthead h1 { display: flex; align-items: center; gap: 0.5rem; font: 700 1.5rem var(--font-serif) }
 .masthead h1 svg { color: var(--primary-text) }
-.masthead p { color: var(--muted-foreground) }
+.masthead > button { margin-inline-start: auto }
+.masthead > p { color: var(--muted-foreground) }
 
 main { display: grid; grid-template-columns: minmax(0, 1fr) minmax(0, 1.1fr); align-items: start; gap: 2rem }
 .column { display: grid; grid-template-columns: minmax(0, 1fr); gap: 0.75rem }

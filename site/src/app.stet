@@ -9,6 +9,7 @@ import ./selection
 import ./views/asking { Asking }
 import ./views/details { Details }
 import ./views/editor { Editor }
+import ./views/guide { Guide }
 import ./views/notes { Notes }
 import ./views/structure { Structure }
 import ./views/toolbar { Toolbar }
@@ -18,6 +19,7 @@ view Page() {
     <header class="masthead">
       <h1><Icon name={icons.tally_5}/>"Head Counts"</h1>
       <p>"Write the field report. The numbers in it are checked as you go."</p>
+      <Guide/>
     </header>
     <main>
       <section class="column writing" aria-label="Report">

@@ -75,3 +75,16 @@ test "two tabs share the report, and Undo in one can't erase the other's work" {
   expect rows(first) == rows(second) and rows(first)[0] == "people 12"
   expect first.is_disabled("Undo")
 }
+
+test "every sample in the guide is understood" {
+  set_time_limit(120s)
+  tab = open_tab("/")
+  tab.click("What can I write?")
+  samples = tab.texts(css(".guide dd"))
+  tab.click("Close")
+  write(tab, samples.join("\n"))
+  expect tab.texts(css(".verdict")) == ["15 counts read, no clash found"]
+  expect tab.count(css(".passed-over")) == 0
+  expect tab.texts(css(".proposal"))
+    == ["It follows that 280 people were children or had no shelter."]
+}

@@ -1,0 +1,63 @@
+// What the page can read, and what it takes for granted.
+import icons { Icon }
+import widgets/dialog
+
+table Pattern | purpose: Str                   | sample: Str {
+  nesting     | "Put one group inside another" | "We counted 420 people, of whom 230 were children (120 girls)."
+  referring   | "Go back to a group"           | "60 of the children were under five."
+  overlapping | "Add a group that may overlap" | "90 people had no shelter."
+  narrowing   | "Pin an overlap down"          | "40 of those without shelter were children."
+  parting     | "Keep two groups apart"        | "200 people lived in tents and another 50 lived in huts."
+  excluding   | "Rule something out, or in"    | "None of the girls were ill. All of the under-fives were vaccinated."
+  unsure      | "Say what you're unsure of"    | "At least 30 people had fever, and 10 to 15 were injured."
+  sharing     | "Give a share"                 | "40% of the children attended school."
+  households  | "Count households"             | "Of the 80 households, 30 had no latrine. Household size was 5.2."
+  asking      | "Ask, and press Enter"         | "How many people were children or had no shelter?"
+  site        | "Start another site"           | "# Hill camp"
+}
+
+pub view Guide() {
+  var is_open = false
+
+  <button class="ghost" on.click={@is_open = true}>
+    <Icon name={icons.book_open}/>"What can I write?"
+  </button>
+  if @is_open {
+    <dialog.Sheet
+      side={:right}
+      class="guide"
+      aria-label="Writing guide"
+      on.close={@is_open = false}
+    >
+      <header>
+        <h2>"What you can write"</h2>
+        <button class="ghost icon" aria-label="Close" on.click={@is_open = false}>
+          <Icon name={icons.x}/>
+        </button>
+      </header>
+      <dl>
+        for pattern in Pattern.all {
+          <dt>{pattern.purpose}</dt>
+          <dd>{pattern.sample}</dd>
+        }
+      </dl>
+      <h3>"What the page assumes"</h3>
+      <ul>
+        <li>
+          "Children, girls and boys are under 18, and women and men are adults. For all ages, write “female” or “male”."
+        </li>
+        <li>"Infants are under one. “Elderly”, “older people” and “over 60” all start at 60."</li>
+        <li>
+          "Other groups may overlap unless you say otherwise. Use the same words for the same group."
+        </li>
+        <li>"“About 400” is taken as 400, and whatever rests on it is marked as an estimate."</li>
+        <li>
+          "A sentence that begins “It follows that” is checked against the counts, and is never used as one."
+        </li>
+      </ul>
+      <p>
+        "The page knows patterns of English, and can misread. Check that the structure says what you meant. Your report never leaves this browser."
+      </p>
+    </dialog.Sheet>
+  }
+}
