@@ -68,6 +68,11 @@ test "mixing households with people waits for a household size" {
   expect tab.texts(css(".proposal")) == [
     "It follows that an estimated 230 to 380 were children or had no latrine, at 5 people per household.",
   ]
+  expect tab.texts(css(".reason")) == [
+    "30 households × 5 people per household ≈ 150 people",
+    "At least the 230 children",
+    "At most 380: 230 children + 150 people in those households",
+  ]
 
   write(tab, "{text} Household size was 5. Family size was 6.")
   expect tab.texts(css(".note h3")) == ["Impossible count", "Can't answer yet"]

@@ -41,8 +41,13 @@ pub type Refusal =
   | estimate_too_large
   | disputed
 
-// `size` is the household size that went into the figure, if one did.
-pub data Answer { unit: Unit, figure: Figure, size: HouseholdSize? = none }
+// If households were turned into people, `size` and `households` are what was multiplied.
+pub data Answer {
+  unit: Unit,
+  figure: Figure,
+  size: HouseholdSize? = none,
+  households: List<Range> = [],
+}
 
 pub fn Answer.range(self) -> Range { @figure.measure.range }
 
@@ -70,20 +75,22 @@ pub fn Counts.answer(self, query: Query) -> Answer fails Refusal {
   }
 
   size = @size else fail Refusal.needs_household_size
-  Answer { unit: :people, figure: @estimate(query, size), size }
+  @estimate(query, size)
 }
 
 // Supposes that each group of households holds as many people as its size suggests.
-fn Counts.estimate(self, query: Query, size: HouseholdSize) -> Figure fails Refusal {
-  var ledger = copy @people.ledger
+fn Counts.estimate(self, query: Query, size: HouseholdSize) -> Answer fails Refusal {
+  var ledger = copy @people.ledger, converted = List<Range>()
   for Conversion { people, households } in query.conversions {
     counted = @households.figure(households) else fail Refusal.disputed
     clash = ledger.add_range(people, size.people_in(counted.measure.range), @people.entries.size)
     if clash is not none { fail Refusal.estimate_too_large }
+    converted.push(counted.measure.range)
   }
 
   measure = ledger.measure(query.group) else fail Refusal.disputed
-  @people.vouch_for(measure) else fail Refusal.disputed
+  figure = @people.vouch_for(measure) else fail Refusal.disputed
+  Answer { unit: :people, figure, size, households: converted }
 }
 
 // Answers how many have all of the features. If no unit is named, the features decide it.

@@ -8,7 +8,7 @@ import ../reading/tokens { Span }
 import ./answers { Counts, Refusal }
 import ./census { Census }
 import ./sentences { answer_sentence, explain_refusal, is_current }
-import ./workings { explain_conflict, explain_measure }
+import ./workings { explain_answer, explain_conflict }
 
 // In the order that they're listed.
 pub table Topic | title: Str                 | is_problem: Bool {
@@ -76,7 +76,7 @@ fn respond(question: Question, counts: Counts) -> Finding? {
   Finding {
     topic: if question.given is none { :answered } else { :out_of_date },
     span: question.span,
-    reasons: explain_measure(counts.census(answer.unit), answer.figure.measure),
+    reasons: explain_answer(counts, answer),
     replacement: answer_sentence(answer, question.wording),
   }
 }

@@ -3,26 +3,44 @@ import ../counting/bound { Side, Step, Working }
 import ../counting/ledger { Conflict, Measure }
 import ../counting/nesting { is_same }
 import ../reading/features { all_of }
+import ./answers { Answer, Counts }
 import ./census { Census }
 import ./names { full_name }
+
+pub fn explain_answer(counts: Counts, answer: Answer) -> List<Text> {
+  lines = explain_measure(counts.census(answer.unit), answer.figure.measure)
+  size = answer.size else return lines
+  products = answer.households.map(range => {
+    "{range.in_figures()} households × {size.in_words()} ≈ {size.people_in(range).in_figures()} people"
+  })
+
+  products + lines
+}
 
 // One line for an exact figure, or one for each end of a range that has a reason.
 pub fn explain_measure(census: Census, measure: Measure) -> List<Text> {
   Measure { range, low_working, high_working } = measure
-  if range.is_exact() and not high_working.steps.is_empty() {
-    return ["{range.low.with_commas()} = {sum_in_words(census, high_working, :at_most)}"]
+  lowest = sum_in_words(census, low_working, :at_least)
+  highest = sum_in_words(census, high_working, :at_most)
+  if range.is_exact() and high_working.steps.size == 1 { return ["The same as the {highest}"] }
+  if range.is_exact() and high_working.steps.size > 1 {
+    return ["{range.in_figures()} = {highest}"]
   }
 
   var lines = List<Text>()
   if range.low > 0 {
-    lines.push("At least {range.low.with_commas()}: {sum_in_words(census, low_working, :at_least)}")
+    lines.push("At least {lead_in(range.low, low_working)} {lowest}")
   }
 
   if range.high is some(high) and high > 0 {
-    lines.push("At most {high.with_commas()}: {sum_in_words(census, high_working, :at_most)}")
+    lines.push("At most {lead_in(high, high_working)} {highest}")
   }
 
   lines
+}
+
+fn lead_in(count: Int, working: Working) -> Text {
+  if working.steps.size == 1 { "the" } else { "{count.with_commas()}:" }
 }
 
 pub fn explain_conflict(census: Census, conflict: Conflict) -> Text {
@@ -66,7 +84,7 @@ fn terms(census: Census, steps: [Step]) -> List<Text> {
 }
 
 fn name_of(census: Census, step: Step) -> Text {
-  entry = census.entries.get(step.fact.source) else return "people estimated from households"
+  entry = census.entries.get(step.fact.source) else return "people in those households"
   statement = entry.statement
   if statement.amount.quantity is not :all { return full_name(census.unit, statement.features) }
 

@@ -14,7 +14,7 @@ expect working(brief, "adults") == ["190 = 420 people − 230 children"]
 expect working(brief, "were aged 5 to 17") == ["170 = 230 children − 60 children under five"]
 
 expect working(brief, "were children or had no shelter")
-  == ["At least 230: 230 children", "At most 320: 230 children + 90 people with no shelter"]
+  == ["At least the 230 children", "At most 320: 230 children + 90 people with no shelter"]
 
 expect flags("{brief} There were 110 women and 80 men.") == []
 

@@ -1,13 +1,14 @@
 // Picks two groups, and shows why the number in either of them is a range.
 import ../assessment/answers { Refusal }
+import ../assessment/cohorts { relation }
 import ../assessment/either { Either, Overlap, ask_either }
 import ../assessment/outline { Row }
 import ../assessment/sentences { explain_refusal }
-import ../assessment/workings { explain_measure }
+import ../assessment/workings { explain_answer }
 import ../draft
 import ../selection
 import ./circles { circles_for }
-import ./tints { tint }
+import ./tints { contrasting_tints }
 
 type Outcome = answered(Either) | refused(Refusal)
 
@@ -25,24 +26,33 @@ pub view Asking() {
   }
 
   (some(a), some(b), some(reply)) = (@first, @second, @outcome) else return
+  tints = contrasting_tints(a, b)
 
   <div class="asking">
     <div class="question">
       "How many are in either"
-      <Choice label="First group" choices={@choices} row={a} on.pick={@first_id = value}/>
+      <Choice
+        label="First group"
+        choices={@choices}
+        row={a}
+        tint={tints.0}
+        on.pick={@first_id = value}
+      />
       "or"
-      <Choice label="Second group" choices={@choices} row={b} on.pick={@second_id = value}/>
+      <Choice
+        label="Second group"
+        choices={@choices}
+        row={b}
+        tint={tints.1}
+        on.pick={@second_id = value}
+      />
     </div>
     match reply {
       :refused(:unreadable) => <p class="refusal">
         "These two can't be put clearly in one sentence."
       </p>
       :refused(refusal) => <p class="refusal">{explain_refusal(refusal)}</p>
-      :answered(either) => <Answered
-        either={either}
-        tints={(tint(a), tint(b))}
-        on.insert={insert()}
-      />
+      :answered(either) => <Answered either={either} tints={tints} on.insert={insert()}/>
     }
   </div>
 }
@@ -52,10 +62,14 @@ fn chosen(choices: [Row], id: Str?, defaults: [Row]) -> Row? {
   choices.first_where(row => row.cohort.id == id) else try defaults.first()
 }
 
+// A stated group that may overlap the first makes the most telling question.
 fn likely_partners(choices: [Row], first: Row?) -> List<Row> {
-  choices
-    .filter(row => row != first)
-    .sorted_by(row => (not row.position.may_overlap, row.kind != :part))
+  cohort = (first else return []).cohort
+  census = selection.site.counts.census(cohort.unit)
+  choices.filter(row => row.cohort.id != cohort.id).sorted_by(row => {
+    is_settled = relation(census, cohort.group, row.cohort.group) != :may_overlap
+    (row.cohort.unit != cohort.unit, is_settled, row.kind != :part)
+  })
 }
 
 fn outcome_of(first: Row?, second: Row?) -> Outcome? {
@@ -70,13 +84,8 @@ fn outcome_of(first: Row?, second: Row?) -> Outcome? {
   Outcome.answered(either)
 }
 
-view Choice(label: Str, choices: List<Row>, row: Row, on.pick: Text) {
-  <select
-    class="tint-{tint(row)}"
-    aria-label={label}
-    value={row.cohort.id}
-    on.change={on.pick(value)}
-  >
+view Choice(label: Str, choices: List<Row>, row: Row, tint: Int, on.pick: Text) {
+  <select class="tint-{tint}" aria-label={label} value={row.cohort.id} on.change={on.pick(value)}>
     for choice in choices key choice.cohort.id {
       <option value={choice.cohort.id}>{choice.cohort.name()}</option>
     }
@@ -101,10 +110,7 @@ view Answered(either: Either, tints: (Int, Int), on.insert) {
     }
     if either.extremes.is_empty() {
       <div class="working">
-        for line in explain_measure(
-          selection.site.counts.census(answer.unit),
-          answer.figure.measure,
-        ) {
+        for at, line in explain_answer(selection.site.counts, answer) key at {
           <p>{line}</p>
         }
       </div>
