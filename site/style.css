@@ -50,5 +50,10 @@ main h2 {
 }
 
 @media (max-width: 56rem) {
-  main { grid-template-columns: minmax(0, 1fr) }
+  main { grid-template-columns: minmax(0, 1fr); gap: 1rem }
+  .masthead > p { order: 1; width: 100% }
+}
+
+@media print {
+  .toolbar, .hint, .masthead > button { display: none }
 }

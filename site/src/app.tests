@@ -1,4 +1,5 @@
 import test_tabs { css, open_tab }
+import ./examples { Example }
 import ./visits { open_with, rows, write }
 
 with test_tabs
@@ -65,4 +66,18 @@ test "each site has its own structure, and the one at the caret is shown" {
   tab.click("Otash")
   write(tab, "7 people.")
   expect rows(tab) == ["people 7"]
+}
+
+test "the page fits a phone, and the highlights lie under the text" {
+  set_time_limit(120s)
+  tab = open_with(Example.households.text)
+  tab.resize(360, 700)
+  expect not tab.overflows_horizontally(css("html"))
+  expect tab.bounding_box(css(".highlights")) == tab.bounding_box(css("textarea"))
+}
+
+test "clicking and typing at random breaks nothing" {
+  set_time_limit(120s)
+  tab = open_with(Example.two_sites.text)
+  tab.run_random_steps(60)
 }

@@ -21,7 +21,7 @@
 .note h3 { flex: none; color: var(--edge); font-size: 0.875rem }
 .note-body { flex: 1 1 16rem; min-width: 0; overflow-wrap: anywhere }
 
-.quote { display: block; min-width: 0; overflow: hidden; color: var(--muted-foreground); text-overflow: ellipsis; white-space: nowrap }
+.quote { display: block; flex: 0 1 auto; min-width: 0; overflow: hidden; color: var(--muted-foreground); text-overflow: ellipsis; white-space: nowrap }
 .quote:hover { text-decoration: underline }
 
 .proposal { margin-bottom: 0.25rem; font: 1.1rem/1.4 var(--font-serif) }

@@ -13,10 +13,15 @@
   align-items: center;
   gap: 0.75rem;
   min-width: 0;
+  padding-block: 0.3rem;
 }
 
-.group-label { display: flex; align-items: center; gap: 0.5rem; white-space: nowrap }
-.group-name { overflow: hidden; text-overflow: ellipsis }
+/* A rule sets off each breakdown, since its rows mustn't be added to those above. */
+.overlapping { position: relative; margin-top: 0.35rem }
+.overlapping::before { content: ""; position: absolute; inset: -0.2rem 0 auto; border-top: 1px dashed var(--input); opacity: 0.6 }
+
+.group-label { display: flex; flex-wrap: wrap; align-items: center; gap: 0 0.5rem }
+.group-name { overflow-wrap: anywhere; white-space: normal }
 .group-count { font-weight: 600; font-variant-numeric: tabular-nums; white-space: nowrap }
 
 .group-total { font-size: 1.05rem; font-weight: 700 }
@@ -33,7 +38,7 @@
 }
 .tag.overlap, .tag.clash { padding: 0 0.45rem; border-radius: 1rem }
 .tag.overlap { background: color-mix(in srgb, var(--tint) 16%, transparent); color: var(--foreground) }
-.tag.clash { background: var(--clash); color: var(--paper) }
+.tag.clash { background: color-mix(in srgb, var(--clash) 12%, transparent); color: var(--clash) }
 .disputed .group-count { color: var(--clash) }
 
 .bar { position: relative; height: 1.1rem; print-color-adjust: exact }
@@ -46,6 +51,10 @@
 .group-remainder .certain {
   border: 1px solid var(--tint);
   background: repeating-linear-gradient(135deg, color-mix(in srgb, var(--tint) 40%, transparent) 0 1.5px, transparent 1.5px 6px);
+}
+
+@container (max-width: 30rem) {
+  .group { grid-template-columns: minmax(0, 1fr) auto 28cqw; gap: 0.5rem }
 }
 
 @media (prefers-reduced-motion: no-preference) {
