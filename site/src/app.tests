@@ -74,6 +74,9 @@ test "the page fits a phone, and the highlights lie under the text" {
   tab.resize(360, 700)
   expect not tab.overflows_horizontally(css("html"))
   expect tab.bounding_box(css(".highlights")) == tab.bounding_box(css("textarea"))
+
+  labels = tab.bounding_boxes(css(".group-label"))
+  for at in 1..labels.size { expect not labels[at].overlaps(labels[at - 1]) }
 }
 
 test "clicking and typing at random breaks nothing" {

@@ -85,3 +85,10 @@ test "numbers that weren't counted are listed" {
   expect tab.texts(css(".reason"))
     == ["A count is a whole number, zero or more, and a share is at most 100%."]
 }
+
+test "a double click inserts one answer" {
+  set_time_limit(120s)
+  tab = open_with("{brief} {question} {question}")
+  tab.double_click(css(".note:first-of-type .primary"))
+  expect tab.value("Narrative") == "{brief} {answer} {question}"
+}

@@ -75,3 +75,6 @@ expect reply(brief, "How many are in either group?") == "unreadable"
 
 expect reply(brief, "So how many children or people without shelter are there?")
   == "between 230 and 320 children or people without shelter are there."
+
+expect reply("We counted 9 people in Kalma: 4 children.", "How many people in Kalma were adults?")
+  == "5 people in Kalma were adults."

@@ -63,6 +63,7 @@ fn spelled_out(piece: Piece) -> List<Piece> {
   verb = match piece.word {
     "can't" | "cannot" => "can"
     "won't" => "will"
+    "n't" => return [piece.reworded("not")]
     else => piece.word.strip_suffix("n't") else return [piece]
   }
 

@@ -9,3 +9,4 @@ expect amounts_in("On 12 March 2026 in Block 4 200 people arrived") == ["200"]
 expect amounts_in("In March 12 people died") == ["12"]
 expect amounts_in("All 60 were ill") == ["60"]
 expect written(pieces_of("didn't have")) == "did not have"
+expect written(pieces_of("did n't have")) == "did not have"

@@ -54,15 +54,18 @@ fn read_section(text: Str, heading: Span?, end: Int) -> Section {
     }
   }
 
-  Section {
+  var section = Section {
     heading,
     name: (heading?.of(text) else "").replace("#", "").trim(),
     span: Span { start: heading?.start else 0, end },
-    statements: without_site_name(narrative.statements),
+    statements: narrative.statements,
     skipped: narrative.skipped,
     sizes,
     questions,
   }
+
+  if site_name(section.statements) is some(site) { section.forget_place(site) }
+  section
 }
 
 // Takes a household size out of the sentence, so that its number isn't read as a count.
@@ -75,9 +78,9 @@ fn take_size(edit tokens: List<Token>) -> StatedSize? {
 
 // If a report opens with "We counted 420 people in Kalma", Kalma is the whole site. But if it goes
 // on "and 300 people in Otash", each place is just a group.
-fn without_site_name(statements: [Statement]) -> List<Statement> {
-  first = statements.first() else return []
-  site = only_place(first) else return statements
+fn site_name(statements: [Statement]) -> Text? {
+  first = try statements.first()
+  site = try only_place(first)
   has_rival = statements[1..].any(other => {
     is_elsewhere =
       only_place(other) is some(place) and place != site and (first.has_verb or not other.has_verb)
@@ -85,13 +88,22 @@ fn without_site_name(statements: [Statement]) -> List<Statement> {
       and (is_elsewhere or (other.features.is_empty() and other.amount != first.amount))
   })
 
-  if has_rival { return statements }
+  if has_rival { none } else { site }
+}
 
-  statements.map(statement => Statement {
-    ..statement,
-    features: statement.features.filter(feature => feature.place != site),
-    whole: statement.whole.filter(feature => feature.place != site),
-  })
+// Saying that someone is at the site adds nothing, so those words are dropped.
+fn Section.forget_place(edit self, site: Str) {
+  for edit statement in @statements {
+    statement.features.retain(feature => feature.place != site)
+    statement.whole.retain(feature => feature.place != site)
+  }
+
+  for edit question in @questions {
+    if edit question.description is some(description) {
+      description.subject.retain(feature => feature.place != site)
+      description.predicate.retain(feature => feature.place != site)
+    }
+  }
 }
 
 fn only_place(statement: Statement) -> Text? {

@@ -60,6 +60,6 @@ mark { padding: 0.1em 0; border-radius: 3px; background: none; color: transparen
 }
 
 @media screen {
-  .paper { max-height: 62dvh; overflow-y: auto }
+  .paper { max-height: 62dvh; overflow-y: auto; scroll-padding-block: 2rem }
   .highlights { min-height: min(24rem, 42dvh) }
 }

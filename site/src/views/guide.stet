@@ -7,7 +7,7 @@ table Pattern | purpose: Str                   | sample: Str {
   referring   | "Go back to a group"           | "60 of the children were under five."
   overlapping | "Add a group that may overlap" | "90 people had no shelter."
   narrowing   | "Pin an overlap down"          | "40 of those without shelter were children."
-  parting     | "Keep two groups apart"        | "200 people lived in tents and another 50 lived in huts."
+  parting     | "Count others besides those"   | "200 people lived in tents and another 50 lived in huts."
   excluding   | "Rule something out, or in"    | "None of the girls were ill. All of the under-fives were vaccinated."
   unsure      | "Say what you're unsure of"    | "At least 30 people had fever, and 10 to 15 were injured."
   sharing     | "Give a share"                 | "40% of the children attended school."

@@ -40,7 +40,8 @@ view Note(finding: Finding) {
       for at, reason in finding.reasons key at { <p class="reason">{reason}</p> }
     </div>
     if finding.replacement is not none {
-      <button class="primary" on.click={draft.accept(finding)}>
+      // The next note moves into this one's place, where a double click would accept it too.
+      <button class="primary" on.click={if event.click_count <= 1 { draft.accept(finding) }}>
         if finding.topic == :answered { "Insert answer" } else { "Update" }
       </button>
     }

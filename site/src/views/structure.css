@@ -6,6 +6,8 @@
   background: var(--paper);
 }
 
+.structure :global([role=treeitem]) { height: auto }
+
 .group {
   display: grid;
   flex: 1;
@@ -17,8 +19,8 @@
 }
 
 /* A rule sets off each breakdown, since its rows mustn't be added to those above. */
-.overlapping { position: relative; margin-top: 0.35rem }
-.overlapping::before { content: ""; position: absolute; inset: -0.2rem 0 auto; border-top: 1px dashed var(--input); opacity: 0.6 }
+.overlapping { position: relative }
+.overlapping::before { content: ""; position: absolute; inset: 0 0 auto; border-top: 1px dashed var(--input); opacity: 0.6 }
 
 .group-label { display: flex; flex-wrap: wrap; align-items: center; gap: 0 0.5rem }
 .group-name { overflow-wrap: anywhere; white-space: normal }
