@@ -60,7 +60,12 @@ view SiteFigures() {
   for unit in Unit.all {
     rows = selection.site.rows.filter(row => row.cohort.unit == unit)
     if rows.is_empty() { continue }
-    <Structure rows={rows} selected={selection.group_id} on.select={selection.choose_group(value)}/>
+    <Structure
+      rows={rows}
+      selected={selection.picked_id}
+      current={selection.group_id}
+      on.select={selection.choose_group(value)}
+    />
     if selection.row is some(row) and row.cohort.unit == unit {
       <Details site={selection.site} row={row}/>
     }

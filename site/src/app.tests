@@ -84,3 +84,21 @@ test "clicking and typing at random breaks nothing" {
   tab = open_with(Example.two_sites.text)
   tab.run_random_steps(60)
 }
+
+test "typing on a phone doesn't scroll away to the tree" {
+  set_time_limit(120s)
+  tab = open_tab("/")
+  tab.resize(360, 400)
+  write(tab, "200 people")
+  top = tab.bounding_box(css("textarea")).y
+  write(tab, "200 people. 50 were ill. 30 had fever")
+  expect tab.texts(css(".group.current .group-name")) == ["had fever"]
+  expect tab.bounding_box(css("textarea")).y == top and top > 0.0
+}
+
+test "a group that gains a part opens to show it" {
+  set_time_limit(120s)
+  tab = open_with("200 people. 50 were ill. The end")
+  write(tab, "200 people. 50 were ill, including 9 men. The end")
+  expect rows(tab).has("men 9")
+}

@@ -1,5 +1,5 @@
 // Cuts a sentence into clauses that each state one count at most.
-import ./pieces { Piece, word_of }
+import ./pieces { Piece, has_amount, word_of }
 import ./subjects { read_noun_phrase }
 import ./vocabulary { noun }
 
@@ -24,7 +24,7 @@ pub fn split_clauses(sentence: [Piece]) -> List<Clause> {
         joint: if is_kept { current.joint } else { joint },
         is_aside: is_in_brackets,
       })
-    } else if introduces_households(sentence, at) and current.pieces.any(it => it.is_amount()) {
+    } else if introduces_households(sentence, at) and has_amount(current.pieces) {
       clauses.push(Clause { joint: :breakdown, is_aside: true })
     } else if starts_clause(sentence, at, current.pieces) {
       clauses.push(Clause { joint: :comma, is_aside: is_in_brackets, pieces: [piece] })
@@ -76,7 +76,11 @@ fn introduces_households(sentence: [Piece], at: Int) -> Bool {
 fn starts_clause(sentence: [Piece], at: Int, so_far: [Piece]) -> Bool {
   last = so_far.last() else return false
   if sentence[at].is_amount() {
-    return so_far[0].word is "of" | "among" and noun(last.word) is not none
+    // A clause that opens with "of whom 9" already has its count.
+    is_pointer = word_of(so_far, 1) is "whom" | "which" | "these" | "them" and has_amount(so_far)
+    return not is_pointer
+      and so_far[0].word is "of" | "among"
+      and (so_far.size > 2 or noun(last.word) is not none)
   }
 
   sentence[at].word is "of" | "among"

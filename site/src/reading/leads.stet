@@ -25,12 +25,16 @@ pub fn read_lead(pieces: [Piece]) -> Lead {
   }
 
   if is_counting_verb(last.word) {
-    // In "Many women had three children", the three isn't a count of the site.
-    if is_have(last.word) and words.any(it => noun(it.word) is not none) {
-      :not_counting
+    :counting
+  } else if is_be(last.word) or is_have(last.word) {
+    // Neither "Many women had three children" nor "The dead were three children" counts the site.
+    is_about_site = if is_be(last.word) {
+      words.any(it => it.word == "there")
     } else {
-      :counting
+      words.all(it => noun(it.word) is none)
     }
+
+    if is_about_site { :counting } else { :not_counting }
   } else if is_service(last.word) {
     :narrowing(state([last]))
   } else if is_preposition(last.word) {
@@ -50,8 +54,6 @@ fn is_counting_verb(word: Str) -> Bool {
       | "estimate"
     or word is "registered" | "surveyed" | "assessed" | "hosts" | "hosted" | "holds" | "held"
     or word is "houses" | "housed" | "shelters" | "sheltered"
-    or is_be(word)
-    or is_have(word)
 }
 
 fn is_service(word: Str) -> Bool {

@@ -1,16 +1,14 @@
 // Finds the counts in one sentence, without yet asking which earlier count each is a part of.
-import ../counting/range { Range }
 import ./amounts { Amount }
 import ./clauses { Clause, Joint, split_clauses }
 import ./descriptions { Description, pointer_of, read_description }
+import ./ellipses { complete }
 import ./features { Feature }
 import ./leads { read_lead }
-import ./pieces { Piece, span_of, word_of }
+import ./pieces { Piece, has_amount, span_of, word_of }
 import ./predicates { main_verb, read_predicate }
 import ./settings { is_only_setting }
-import ./subjects { read_subject }
 import ./tokens { Span }
-import ./verbs { is_sure_verb }
 
 pub type Sense =
   | count(Amount, Description)
@@ -20,13 +18,7 @@ pub type Sense =
 pub data Mention { span: Span, joint: Joint, is_aside: Bool, sense: Sense }
 
 pub fn find_mentions(sentence: [Piece]) -> List<Mention> {
-  clauses = split_clauses(sentence)
-  var mentions = List<Mention>()
-  for at, clause in clauses {
-    mentions.extend(read_clause(Clause { ..clause, pieces: completed(clauses, at) }))
-  }
-
-  mentions
+  complete(split_clauses(sentence)).flat_map(clause => read_clause(clause))
 }
 
 // The place that opens a sentence such as "In the school, 40 people were ill".
@@ -36,40 +28,6 @@ pub fn opening_place(sentence: [Piece]) -> List<Feature> {
   read_predicate([sentence[0].reworded(sentence[0].word)] + sentence[1..end])
     .filter(it => it.place is not none)
 }
-
-// Puts a clause in the usual order, with any words of its own that stand in another clause.
-fn completed(clauses: [Clause], at: Int) -> List<Piece> {
-  Clause { pieces, joint, .. } = clauses[at]
-
-  // "Children: 230"
-  if pieces.size == 1
-      and joint == :breakdown
-      and at > 0
-      and not has_amount(clauses[at - 1].pieces) {
-    label = clauses[at - 1].pieces
-      .filter(it => it.word != "total")
-      .map(it => Piece { ..it, written: it.written.lower_ascii() })
-    return if label.any(it => it.word == "population") { label + pieces } else { pieces + label }
-  }
-
-  // "No children were hurt"
-  if pieces[0].word == "no" and read_subject(pieces[1..]) is not none {
-    return [Piece { ..pieces[0], meaning: :amount(Amount { quantity: :count(Range.exactly(0)) }) }]
-      + pieces[1..]
-  }
-
-  // "90 people, including 40 children, had no shelter"
-  if has_amount(pieces)
-      and not clauses[..at].any(it => has_amount(it.pieces))
-      and main_verb(pieces) is none
-      and clauses[at + 1..].first_where(it => is_sure_verb(it.pieces[0].word)) is some(ending) {
-    return pieces + ending.pieces.map(it => Piece { ..it, span: span_of(pieces) })
-  }
-
-  pieces
-}
-
-fn has_amount(pieces: [Piece]) -> Bool { pieces.any(piece => piece.is_amount()) }
 
 fn read_clause(clause: Clause) -> List<Mention> {
   pieces = if clause.pieces[0].word == "out" { clause.pieces[1..] } else { clause.pieces[..] }

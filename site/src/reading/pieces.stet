@@ -14,6 +14,8 @@ pub fn Piece.reworded(self, word: Str) -> Piece { Piece { word, written: word, s
 
 pub fn Piece.is_amount(self) -> Bool { @meaning is :amount(_) }
 
+pub fn has_amount(pieces: [Piece]) -> Bool { pieces.any(piece => piece.is_amount()) }
+
 // The stretch of the report that covers the pieces, in whatever order they are.
 pub fn span_of(pieces: [Piece]) -> Span {
   var span = pieces[0].span

@@ -85,3 +85,19 @@ test "a count with no noun isn't taken for households by mistake" {
   expect read("420 people and 80 households. 90 had no shelter")[2] == "90 people had no shelter"
   expect read("Households: 80\nInjured: 12")[1] == "12 people injured"
 }
+
+test "counts that share a verb aren't taken for totals" {
+  expect read("12 women, 3 boys and 8 men were ill")
+    == ["12 people women, ill", "3 people boys, ill", "8 people men, ill"]
+  expect read("We treated 12 women (2 pregnant) and 8 men")[2] == "8 people men, treated"
+  expect read("We spoke to 12 women and 8 men")[1] == "not_a_head_count: 8 men"
+  expect read("We counted 12 women, and 8 men were ill")[0] == "12 people women"
+}
+
+test "a group that's named before its part holds it" {
+  expect read("Among the injured were 12 boys and 5 men")
+    == ["12 people injured, boys", "5 people injured, men"]
+  expect read("Of the injured 12 were boys") == ["12 people injured, boys"]
+  expect read("9 women, of whom 4 had two children")[1..] == ["4 people women, had two children"]
+  expect read("The dead were 3 boys") == ["not_a_head_count: 3 boys"]
+}

@@ -26,6 +26,7 @@
 .group-name { overflow-wrap: anywhere; white-space: normal }
 .group-count { font-weight: 600; font-variant-numeric: tabular-nums; white-space: nowrap }
 
+.current .group-name { text-decoration: underline var(--tint) 2px; text-underline-offset: 0.25em }
 .group-total { font-size: 1.05rem; font-weight: 700 }
 .group-total .group-name { text-transform: capitalize }
 .group-remainder :is(.group-name, .group-count) { color: var(--muted-foreground); font-style: italic; font-weight: 400 }

@@ -5,7 +5,9 @@ import ../assessment/outline { Row }
 import ./bars { Stretch, bar_for }
 import ./tints { tint }
 
-pub view Structure(rows: List<Row>, selected: Str?, on.select: Text) {
+// The tree scrolls to its `selected` row, which would pull the page away from someone who is
+// typing. So the row at the caret is only marked, as `current`.
+pub view Structure(rows: List<Row>, selected: Str?, current: Str?, on.select: Text) {
   live items = items_under(none, rows)
 
   <tree_view.Tree
@@ -18,7 +20,7 @@ pub view Structure(rows: List<Row>, selected: Str?, on.select: Text) {
   >
     view text(item) {
       row = rows.first_where(it => it.cohort.id == item.id) else return
-      <GroupRow row={row} rows={rows}/>
+      <GroupRow row={row} rows={rows} is_current={item.id == current}/>
     }
   </tree_view.Tree>
 }
@@ -32,11 +34,12 @@ fn items_under(parent: Str?, rows: [Row]) -> List<tree_view.Item> {
   })
 }
 
-view GroupRow(row: Row, rows: List<Row>) {
+view GroupRow(row: Row, rows: List<Row>, is_current: Bool) {
   live bar = bar_for(row, rows)
 
   <span
     class="group group-{row.kind.name} tint-{tint(row)}"
+    class.current={is_current}
     class.disputed={row.is_disputed}
     class.overlapping={row.position.may_overlap}
   >

@@ -1,0 +1,76 @@
+// Gives each clause the words that it shares with another, so that it can be read by itself.
+import ../counting/range { Range }
+import ./amounts { Amount }
+import ./clauses { Clause }
+import ./pieces { Piece, has_amount, span_of }
+import ./predicates { main_verb }
+import ./subjects { read_subject }
+import ./verbs { is_sure_verb }
+
+pub fn complete(clauses: [Clause]) -> List<Clause> {
+  List.filled_by(clauses.size, at => Clause { ..clauses[at], pieces: completed(clauses, at) })
+}
+
+fn completed(clauses: [Clause], at: Int) -> List<Piece> {
+  Clause { pieces, joint, .. } = clauses[at]
+
+  // "No children were hurt" is a count of zero.
+  if pieces[0].word == "no" and read_subject(pieces[1..]) is not none {
+    zero = Amount { quantity: :count(Range.exactly(0)) }
+    return [Piece { ..pieces[0], meaning: :amount(zero) }] + pieces[1..]
+  }
+
+  if not has_amount(pieces) or main_verb(pieces) is not none { return pieces }
+  if pieces.size == 1
+      and joint == :breakdown
+      and at > 0
+      and not has_amount(clauses[at - 1].pieces) {
+    return labeled(pieces[0], clauses[at - 1].pieces)
+  }
+
+  first = start_of_list(clauses, at)
+  head = clauses[first].pieces
+  lead = head[..head.find_where(piece => piece.is_amount()) else 0]
+  if head[0].word is "of" | "among" { return pieces }
+
+  // In "We treated 12 women and 8 men", the men were treated too.
+  if not lead.is_empty() {
+    return if first == at { pieces } else { lead + pieces }
+  }
+
+  is_subject =
+    clauses[first].joint == :semicolon or not clauses[..first].any(it => has_amount(it.pieces))
+  if not is_subject { return pieces }
+  pieces + later_predicate(clauses[at + 1..]).map(it => Piece { ..it, span: span_of(pieces) })
+}
+
+// Turns "Children: 230" into "230 children".
+fn labeled(amount: Piece, label: [Piece]) -> List<Piece> {
+  words = label
+    .filter(it => it.word != "total")
+    .map(it => Piece { ..it, written: it.written.lower_ascii() })
+  if words.any(it => it.word == "population") { words + [amount] } else { [amount] + words }
+}
+
+fn start_of_list(clauses: [Clause], at: Int) -> Int {
+  clause = clauses[at]
+  if clause.joint is not :comma | :conjunction or not clause.pieces[0].is_amount() { return at }
+  previous = clauses[..at].find_last_where(it => it.is_aside == clause.is_aside) else return at
+  if has_amount(clauses[previous].pieces) { start_of_list(clauses, previous) } else { at }
+}
+
+// Finds the verb in "12 women and 8 men were hurt" or "90 people, including 40 children, were ill".
+fn later_predicate(clauses: [Clause]) -> List<Piece> {
+  if clauses.first_where(it => is_sure_verb(it.pieces[0].word)) is some(ending) {
+    return ending.pieces
+  }
+
+  for Clause { pieces, joint, is_aside } in clauses {
+    if is_aside { continue }
+    if joint is not :comma | :conjunction or not pieces[0].is_amount() { break }
+    verb = main_verb(pieces) else continue
+    return if joint == :conjunction { pieces[verb..] } else { [] }
+  }
+
+  []
+}
