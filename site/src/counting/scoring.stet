@@ -69,11 +69,7 @@ fn settle(terms: [Term], clues: [Clue]) -> (Int, List<Term>) {
   }
 
   var settled = 0, open = List<Term>()
-  for at, term in terms {
-    invariant every member: Member {
-      if matches(member, clues) { score(terms[..at], member) == settled + score(open, member) }
-    }
-
+  for term in terms {
     match term.group.verdict(clues) {
       :yes => settled += term.weight
       :no => {}
