@@ -78,3 +78,6 @@ expect reply(brief, "So how many children or people without shelter are there?")
 
 expect reply("We counted 9 people in Kalma: 4 children.", "How many people in Kalma were adults?")
   == "5 people in Kalma were adults."
+
+expect reply(brief, "How many were without shelter or under five?")
+  == "between 90 and 150 were without shelter or under five."

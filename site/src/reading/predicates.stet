@@ -7,7 +7,9 @@ import ./pieces { Piece, word_of, written }
 import ./settings { is_only_setting, place_name }
 import ./subjects { read_noun_phrase, read_subject }
 import ./verbs { is_sure_verb, known_verb }
-import ./vocabulary { is_article, is_conjunction, is_filler, is_negation, is_preposition }
+import ./vocabulary {
+  is_article, is_bodily, is_conjunction, is_filler, is_negation, is_preposition,
+}
 
 // All of the features that it returns are true of the subject.
 pub fn read_predicate(pieces: [Piece]) -> List<Feature> {
@@ -18,15 +20,11 @@ pub fn read_predicate(pieces: [Piece]) -> List<Feature> {
     return [all_of(read_predicate(either)).negated()]
   }
 
-  if find_joint(pieces, at => pieces[at].word == "or" and is_sure_verb(word_of(pieces, at + 1)))
-      is some(at) {
+  if joint_before_verb(pieces, ["or"]) is some(at) {
     return [either_of(pieces[..at], pieces[at + 1..])]
   }
 
-  if find_joint(
-    pieces,
-    at => pieces[at].word is "and" | "but" and is_sure_verb(word_of(pieces, at + 1)),
-  ) is some(at) {
+  if joint_before_verb(pieces, ["and", "but"]) is some(at) {
     return read_predicate(pieces[..at]) + read_predicate(pieces[at + 1..])
   }
 
@@ -50,6 +48,10 @@ pub fn main_verb(pieces: [Piece]) -> Int? {
       or before == "neither"
     is_sure_verb(pieces[at].word) and not is_attached
   })
+}
+
+fn joint_before_verb(pieces: [Piece], words: [Text]) -> Int? {
+  find_joint(pieces, at => words.has(pieces[at].word) and is_sure_verb(word_of(pieces, at + 1)))
 }
 
 fn find_joint(pieces: [Piece], is_joint: fn(Int) -> Bool) -> Int? {
@@ -94,6 +96,12 @@ fn read_list(pieces: [Piece]) -> List<Feature>? {
     at => opening.size < at < pieces.size - 1 and is_conjunction(pieces[at].word),
   )
   (left, right) = (pieces[..at], pieces[at + 1..])
+
+  // In "without shelter or under five", the second half isn't something to be without.
+  is_person = read_kind(right) is not none or is_bodily(right[0].word)
+  if is_person and pieces[at].word == "or" and left.any(it => it.word == "without") {
+    return [either_of(left, right)]
+  }
 
   // "No food or water" can be read two ways, so it's left as one need.
   has_own_opening = read_opening(right).size > 0

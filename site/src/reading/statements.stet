@@ -132,6 +132,7 @@ fn Narrative.part_and_whole(
   (telling(around + subject + predicate), telling(whole))
 }
 
+// Drops a feature such as "were people", which only gives the unit.
 fn telling(features: [Feature]) -> List<Feature> {
   features.filter(it => it.group is not :everyone)
 }
@@ -172,10 +173,8 @@ fn Narrative.parent_of(self, mention: Mention, description: Description) -> Pare
   }
 
   if not description.has_subject {
-    return subject_left_out(
-      previous,
-      is_only: in_sentence.size == 1 and (mention.joint != :conjunction or description.has_verb),
-    )
+    is_only = in_sentence.size == 1 and (mention.joint != :conjunction or description.has_verb)
+    return subject_left_out(previous, is_only)
   }
 
   if in_sentence.last_where(it => it.is_frame) is some(frame)
@@ -209,7 +208,7 @@ fn Narrative.pointed_to(self, pointer: Pointer, mention: Mention) -> Parent? {
 
 // In "30 children were ill and 12 were injured", the 12 are children. In "110 women and 80 men; 12
 // were injured", they aren't taken for men.
-fn subject_left_out(previous: Antecedent, is_only: Bool = false) -> Parent? {
+fn subject_left_out(previous: Antecedent, is_only: Bool) -> Parent? {
   is_topic = is_only or previous.is_frame or not previous.predicate.is_empty()
   Parent {
     unit: try previous.unit,
@@ -243,6 +242,7 @@ fn Narrative.all_but_the_last(self, within: [Feature]) -> List<Feature> {
   beside = @earlier[@sentence_start..].filter(it => {
     it.unit == last.unit
       and it.parent == last.parent
+      and (it.subject == last.subject or it.predicate == last.predicate)
       and not is_within(group_of(within), group_of(it.features()))
   })
 

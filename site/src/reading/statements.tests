@@ -101,3 +101,6 @@ test "a group that's named before its part holds it" {
   expect read("9 women, of whom 4 had two children")[1..] == ["4 people women, had two children"]
   expect read("The dead were 3 boys") == ["not_a_head_count: 3 boys"]
 }
+
+expect read("6 boys were ill, and 9 people fled. Another 4 people died")[2]
+  == "4 people did not flee, died"
