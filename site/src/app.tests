@@ -102,3 +102,16 @@ test "a group that gains a part opens to show it" {
   write(tab, "200 people. 50 were ill, including 9 men. The end")
   expect rows(tab).has("men 9")
 }
+
+test "an uncertain count's bar fades out at its upper bound" {
+  set_time_limit(120s)
+  tab = open_with("200 people. 50 to 70 were ill.")
+  expect tab.attribute(css(".group-part .possible"), "style") == "left: 25%; width: 10%;"
+}
+
+test "a count has the same color in the text as in the tree" {
+  set_time_limit(120s)
+  tab = open_tab("/")
+  expect tab.texts(css("mark.tint-2")) == ["90 people had no shelter"]
+  expect tab.texts(css(".tint-2 .group-name")) == ["had no shelter", "had shelter"]
+}

@@ -43,3 +43,14 @@ test "people with households is refused without a size, and labeled an estimate 
   write(tab, brief)
   expect tab.texts(css(".range")) == ["230–320"]
 }
+
+test "the circles are drawn to scale" {
+  set_time_limit(120s)
+  tab = open_with("900 people. 400 were ill. 100 had fever.")
+  drawn = ["cx", "r"].map(name => {
+    value = tab.attribute(css("figure:last-of-type circle:last-of-type"), name) else ""
+    (value.to_float() else 0.0).round()
+  })
+
+  expect drawn == [50.0, 25.0]
+}

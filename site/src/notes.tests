@@ -92,3 +92,20 @@ test "a double click inserts one answer" {
   tab.double_click(css(".note:first-of-type .primary"))
   expect tab.value("Narrative") == "{brief} {answer} {question}"
 }
+
+test "an estimate is flagged when its household size changes, even if its figure doesn't" {
+  set_time_limit(120s)
+  tab = open_with(
+    "2 households fled. Household size was 5.1. It follows that an estimated 10 people fled, at 5 people per household."
+  )
+  expect tab.texts(css(".proposal"))
+    == ["It follows that an estimated 10 people fled, at 5.1 people per household."]
+}
+
+test "a note's quotation takes the caret to its count" {
+  set_time_limit(120s)
+  tab = open_with("Café: 5 people. 6 were ill.")
+  tab.click(css(".quote"))
+  tab.press("x")
+  expect tab.value("Narrative") == "Café: 5 people. x6 were ill."
+}
