@@ -4,6 +4,7 @@ import ../reading/features { group_of }
 import ../reading/questions { describe_wording }
 import ../reading/sections { read_sections }
 import ./census { Census }
+import ./sites { assess }
 
 pub const brief = "We counted 420 people, of whom 230 were children; 60 of the children were under "
   + "five, and 90 people had no shelter."
@@ -12,4 +13,9 @@ pub fn people_in(text: Str) -> Census { Census(:people, read_sections(text)[0].s
 
 pub fn group_named(wording: Str) -> Group {
   group_of((describe_wording(wording) else panic("unread")).features())
+}
+
+// What's under the report: each answer that's offered, or else the reason for the note.
+pub fn notes_on(text: Str) -> List<Text> {
+  assess(text)[0].findings.map(it => it.replacement else it.reasons.first() else it.topic.title)
 }
