@@ -1,5 +1,6 @@
 // Questions that list their groups with commas.
-import ./reports { notes_on }
+import ./populations { Kind, Person }
+import ./reports { inserted_range, notes_on }
 import ./sites { assess }
 
 const needs = "We counted 420 people, of whom 230 were children. 90 people had no shelter. "
@@ -34,4 +35,48 @@ test "an answer that lists groups is rechecked in the same way" {
   expect assess(text)[0].findings.map(it => it.topic) == [:out_of_date]
   expect notes_on(text) == [offered]
   expect notes_on("{needs} {offered}") == []
+}
+
+// The list with its word between all of the items, and then with commas in both styles.
+fn spellings(items: [Text], word: Str) -> List<Text> {
+  (opening, last) = (items[..items.size - 1].join(", "), items[items.size - 1])
+  [items.join(" {word} "), "{opening} {word} {last}", "{opening}, {word} {last}"]
+}
+
+fn sizes_of(people: [Person], kinds: [Kind]) -> Text {
+  sentences = kinds.map(kind => "{people.count(it => it.is_a(kind))} people {kind.predicate}.")
+  "We counted {people.size} people. {sentences.join(" ")}"
+}
+
+test "any of several groups is no fewer than each, however the list is written" (
+  people: [Person; 20],
+  drawn: [Kind; 4],
+) {
+  kinds = drawn[..each(2, 3, 4)]
+  report = sizes_of(people, kinds)
+  (verbs, nouns) = (kinds.map(it => Text(it.predicate)), kinds.map(it => Text(it.subject)))
+  wordings = spellings(verbs, "or").map(list => "people {list}")
+    + spellings(nouns, "or").map(list => "were {list}")
+    + spellings(nouns, "or").map(list => "{list} are there")
+  range = inserted_range(report, wordings[0])
+  for wording in wordings {
+    expect (wording, inserted_range(report, wording)) == (wording, range)
+  }
+
+  truth = people.count(person => kinds.any(kind => person.is_a(kind)))
+  expect range.low <= truth <= (range.high else panic("no limit"))
+  expect kinds.all(kind => range.low >= people.count(it => it.is_a(kind)))
+}
+
+test "all of several groups is no more than each, however the list is written" (
+  people: [Person; 20],
+  kinds: [Kind; 3],
+) {
+  truth = people.count(person => kinds.all(kind => person.is_a(kind)))
+  for list in spellings(kinds.map(it => Text(it.predicate)), "and") {
+    range = inserted_range(sizes_of(people, kinds), "people {list}")
+    high = range.high else panic("no limit")
+    expect range.low <= truth <= high
+    expect kinds.all(kind => high <= people.count(it => it.is_a(kind)))
+  }
 }

@@ -1,5 +1,6 @@
 // What the assessment's tests share.
 import ../counting/group { Group }
+import ../counting/range { Range }
 import ../reading/features { group_of }
 import ../reading/questions { describe_wording }
 import ../reading/sections { read_sections }
@@ -18,4 +19,17 @@ pub fn group_named(wording: Str) -> Group {
 // What's under the report: each answer that's offered, or else the reason for the note.
 pub fn notes_on(text: Str) -> List<Text> {
   assess(text)[0].findings.map(it => it.replacement else it.reasons.first() else it.topic.title)
+}
+
+// The range that answers "How many {wording}?", as it's read back once it's in the report. The
+// report must then have no note at all.
+pub fn inserted_range(report: Str, wording: Str) -> Range {
+  asked = "{report} How many {wording}?"
+  notes = notes_on(asked)
+  [sentence] = notes else panic("{asked} {notes.join(" ")}")
+  site = assess("{report} {sentence}")[0]
+  some(:count(range)) = site.section.questions.first()?.given?.amount.quantity
+    else panic("{asked} {sentence}")
+  expect site.findings == []
+  range
 }

@@ -1,33 +1,5 @@
 import ./either { ask_either }
-
-type Age = toddler | pupil | parent | elder
-data Person { age: Age, is_female: Bool, is_ill: Bool, has_shelter: Bool }
-
-// Ways to name a group, as the subject of a sentence and as what's said of one.
-table Kind   | subject: Str              | predicate: Str {
-  child      | "children"                | "were children"
-  under_five | "children under five"     | "were under five"
-  woman      | "women"                   | "were women"
-  boy        | "boys"                    | "were boys"
-  elder      | "older people"            | "were over 60"
-  ill        | "ill people"              | "were ill"
-  well       | "people who were not ill" | "were not ill"
-  homeless   | "people without shelter"  | "had no shelter"
-}
-
-fn Person.is_a(self, kind: Kind) -> Bool {
-  is_child = @age is :toddler | :pupil
-  match kind {
-    :child => is_child
-    :under_five => @age == :toddler
-    :woman => @is_female and not is_child
-    :boy => is_child and not @is_female
-    :elder => @age == :elder
-    :ill => @is_ill
-    :well => not @is_ill
-    :homeless => not @has_shelter
-  }
-}
+import ./populations { Kind, Person }
 
 fn true_report(people: [Person], pairs: [(Kind, Kind)]) -> Text {
   var text = "We counted {people.size} people."
