@@ -55,6 +55,16 @@ The brief leaves these open.
 - "420 people in 80 households" doesn't state a household size. People are never turned into households.
 - A sentence that begins "It follows that" is never evidence. A number that wasn't read as a head count, as in "12 latrines" or "we spoke to 30 women", is listed under the report.
 
+## How lists are read
+
+Where a wording could be meant either way, the page follows one rule, or leaves the count out and says so.
+
+**In a question,** the commas of a list mean its closing "or" or "and".
+
+- It's refused, with a way to reword it, if the list has no closing word or mixes the two. So are "were not ill, injured or pregnant" and "ill, injured or malnourished children".
+- Just two adjectives share their noun, so "ill or pregnant women" are all women. "Who were" takes the rest of its list.
+- In a sentence that states a count, commas make a list only of single words, as in "12 were sick, injured or missing". Join longer items with "or", or only the first is read.
+
 ## The code
 
 | In site/src | |

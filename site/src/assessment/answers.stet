@@ -35,6 +35,7 @@ pub data Query { unit: Unit, group: Group, conversions: List<Conversion> = [] }
 
 pub type Refusal =
   | unreadable
+  | unclear_list
   | never_counted(Text)
   | wrong_unit(Text)
   | needs_household_size

@@ -52,7 +52,8 @@ fn overlap(first: Count, second: Count, in_either: Count) -> Overlap? {
 
 fn ask(counts: Counts, unit: Unit, cohorts: [Cohort]) -> (Answer, Text) fails Refusal {
   wording = "{unit.name} {cohorts.map(cohort => said_of(unit, cohort)).join(" or ")}"
-  features = (describe_wording(wording) else fail Refusal.unreadable).features()
+  description = describe_wording(wording) catch _ { fail Refusal.unclear_list }
+  features = (description else fail Refusal.unreadable).features()
 
   // English has no brackets, so a tangle of ands and ors may not read back as it was meant.
   var meant = Group.outside(:everyone)

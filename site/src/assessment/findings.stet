@@ -67,6 +67,7 @@ fn size_problems(sizes: [StatedSize]) -> List<Finding> {
 
 // Returns none for an answer that's already in the report and still right.
 fn respond(question: Question, counts: Counts) -> Finding? {
+  if question.has_unclear_list { return refuse(question, :unclear_list) }
   description = question.description else return refuse(question, :unreadable)
   answer = counts.how_many(description.unit, description.features()) catch refusal {
     return refuse(question, refusal)

@@ -55,9 +55,13 @@ test "any of several groups is no fewer than each, however the list is written" 
   kinds = drawn[..each(2, 3, 4)]
   report = sizes_of(people, kinds)
   (verbs, nouns) = (kinds.map(it => Text(it.predicate)), kinds.map(it => Text(it.subject)))
-  wordings = spellings(verbs, "or").map(list => "people {list}")
-    + spellings(nouns, "or").map(list => "were {list}")
-    + spellings(nouns, "or").map(list => "{list} are there")
+  var wordings = spellings(verbs, "or").map(list => "people {list}")
+
+  // The "not" of "people who were not ill or boys" may reach the boys, so that's refused.
+  if not kinds[..kinds.size - 1].has(:well) {
+    for list in spellings(nouns, "or") { wordings.extend(["were {list}", "{list} are there"]) }
+  }
+
   range = inserted_range(report, wordings[0])
   for wording in wordings {
     expect (wording, inserted_range(report, wording)) == (wording, range)
@@ -79,4 +83,54 @@ test "all of several groups is no more than each, however the list is written" (
     expect range.low <= truth <= high
     expect kinds.all(kind => high <= people.count(it => it.is_a(kind)))
   }
+}
+
+expect how_many(health, "people were neither ill, injured nor pregnant") == "between 310 and 370"
+expect how_many(health, "ill, injured or pregnant people are there") == "between 50 and 110"
+expect how_many(needs, "children, women and men had no shelter") == "90"
+
+test "a word that belongs to one item doesn't narrow the others" {
+  report = "{ages} 60 were under five. 50 were ill. 20 women were pregnant. 400 had no shelter."
+  for list in spellings(["elderly", "ill", "pregnant women"], "or") {
+    expect how_many(report, "were {list}") == "between 50 and 100"
+  }
+
+  for list in spellings(["children under five", "women", "men"], each("or", "and")) {
+    expect how_many(report, "{list} had no shelter") == "between 230 and 250"
+  }
+
+  expect how_many(report, "men, women or children under five are there") == "250"
+  expect how_many(report, "were under five or older people or ill") == "between 90 and 140"
+  expect how_many(report, "boys or girls under five are there") == "60"
+  expect how_many(report, "women who were pregnant or elderly are there") == "between 20 and 50"
+}
+
+test "a comma that makes no list changes nothing" {
+  wording = each(
+    "people, in all, were children or had no shelter",
+    "people, who had no shelter, were children",
+    "people who had no shelter, were children or had a disability",
+    "people were children and had no shelter, or had a disability",
+    "people were children or women, and had a disability",
+    "people were children, but not under five",
+    "ill, pregnant women had no shelter",
+  )
+  report = "{needs} {health}"
+  expect inserted_range(report, wording) == inserted_range(report, wording.replace(",", ""))
+}
+
+test "a list whose grouping can't be told is refused, with a way to reword it" {
+  wording = each(
+    "people were children, had no shelter",
+    "people were children, had no shelter or had a disability and were ill",
+    "people were children or had no shelter, and had a disability",
+    "people were ill and injured, or pregnant",
+    "people were ill, injured or pregnant women",
+    "people were not ill, injured or pregnant",
+    "were people who were not ill or boys",
+  )
+  sentence = each("How many {wording}?", "It follows that 9 {wording}.")
+  [finding] = assess("{needs} {health} {sentence}")[0].findings else panic("{sentence}")
+  expect finding.topic.is_problem and finding.replacement is none
+  expect finding.reasons[0].contains("Give each group its own verb")
 }

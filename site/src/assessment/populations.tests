@@ -4,15 +4,15 @@ pub type Age = toddler | pupil | parent | elder
 pub data Person { age: Age, is_female: Bool, is_ill: Bool, has_shelter: Bool }
 
 // Ways to name a group, as the subject of a sentence and as what's said of one.
-pub table Kind   | subject: Str              | predicate: Str {
-  child      | "children"                | "were children"
-  under_five | "children under five"     | "were under five"
-  woman      | "women"                   | "were women"
-  boy        | "boys"                    | "were boys"
-  elder      | "older people"            | "were over 60"
-  ill        | "ill people"              | "were ill"
-  well       | "people who were not ill" | "were not ill"
-  homeless   | "people without shelter"  | "had no shelter"
+pub table Kind | subject: Str              | predicate: Str {
+  child        | "children"                | "were children"
+  under_five   | "children under five"     | "were under five"
+  woman        | "women"                   | "were women"
+  boy          | "boys"                    | "were boys"
+  elder        | "older people"            | "were over 60"
+  ill          | "ill people"              | "were ill"
+  well         | "people who were not ill" | "were not ill"
+  homeless     | "people without shelter"  | "had no shelter"
 }
 
 pub fn Person.is_a(self, kind: Kind) -> Bool {
@@ -28,4 +28,3 @@ pub fn Person.is_a(self, kind: Kind) -> Bool {
     :homeless => not @has_shelter
   }
 }
-

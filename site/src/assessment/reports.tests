@@ -28,8 +28,8 @@ pub fn inserted_range(report: Str, wording: Str) -> Range {
   notes = notes_on(asked)
   [sentence] = notes else panic("{asked} {notes.join(" ")}")
   site = assess("{report} {sentence}")[0]
-  some(:count(range)) = site.section.questions.first()?.given?.amount.quantity
-    else panic("{asked} {sentence}")
+  some(:count(range)) =
+    site.section.questions.first()?.given?.amount.quantity else panic("{asked} {sentence}")
   expect site.findings == []
   range
 }

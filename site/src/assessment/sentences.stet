@@ -40,9 +40,15 @@ fn agree(wording: Str, answer: Answer) -> Text {
   wording
 }
 
+const how_to_list = "Give each group its own verb, and join them with only “or” or only “and”, as "
+  + "in “How many people were children, were ill or had no shelter?”"
+
 pub fn explain_refusal(refusal: Refusal) -> Text {
   match refusal {
     :unreadable => "Name the groups, as in “How many people were children or had no shelter?”"
+    :unclear_list => "This list can be read in more than one way. {how_to_list}"
+    :never_counted(words) if words.contains(" or ") or words.contains(" and ") =>
+      "Nothing in the report says how many {words}. Are those several groups? {how_to_list}"
     :never_counted(words) => "Nothing in the report says how many {words}."
     :wrong_unit(words) =>
       "“{words}” was counted in the other unit. Ask how many people “lived in households that…”"

@@ -98,6 +98,7 @@ fn read_open_end(words: [Text]) -> Found<OpenEnd>? {
   // In "under five and over 60", the second half is an age of its own.
   if words.size > 2 and words[0] != "+" and read_years(words[1..]) is not none { return none }
   match words {
+    ["and" | "or", "older", "people" | "persons" | "adults", ..] => none
     ["+", ..] => Found { value: OpenEnd.upward, size: 1 }
     ["and" | "or", "over" | "older" | "above", ..] => Found { value: OpenEnd.upward, size: 2 }
     ["and" | "or", "under" | "younger" | "below", ..] => Found { value: OpenEnd.downward, size: 2 }

@@ -5,7 +5,7 @@ import ./conditions { read_condition, read_opening }
 import ./features { Feature, age_group, all_of, any_of, being, group_of }
 import ./pieces { Piece, word_of, written }
 import ./settings { is_only_setting, place_name }
-import ./subjects { read_noun_phrase, read_subject }
+import ./subjects { parts_two_nouns, read_noun_phrase, read_subject }
 import ./verbs { is_sure_verb, known_verb }
 import ./vocabulary {
   is_article, is_bodily, is_conjunction, is_filler, is_negation, is_preposition,
@@ -20,11 +20,8 @@ pub fn read_predicate(pieces: [Piece]) -> List<Feature> {
     return [all_of(read_predicate(either)).negated()]
   }
 
-  if joint_before_verb(pieces, ["or"]) is some(at) {
-    return [either_of(pieces[..at], pieces[at + 1..])]
-  }
-
-  if joint_before_verb(pieces, ["and", "but"]) is some(at) {
+  if loosest_joint(pieces) is some(at) {
+    if pieces[at].word == "or" { return [either_of(pieces[..at], pieces[at + 1..])] }
     return read_predicate(pieces[..at]) + read_predicate(pieces[at + 1..])
   }
 
@@ -48,6 +45,12 @@ pub fn main_verb(pieces: [Piece]) -> Int? {
       or before == "neither"
     is_sure_verb(pieces[at].word) and not is_attached
   })
+}
+
+// The "or", "and" or "but" at which phrases with their own verbs are parted first.
+pub fn loosest_joint(pieces: [Piece]) -> Int? {
+  if joint_before_verb(pieces, ["or"]) is some(at) { return at }
+  joint_before_verb(pieces, ["and", "but"])
 }
 
 fn joint_before_verb(pieces: [Piece], words: [Text]) -> Int? {
@@ -100,6 +103,14 @@ fn read_list(pieces: [Piece]) -> List<Feature>? {
   // In "without shelter or under five", the second half isn't something to be without.
   is_person = read_kind(right) is not none or is_bodily(right[0].word)
   if is_person and pieces[at].word == "or" and left.any(it => it.word == "without") {
+    return [either_of(left, right)]
+  }
+
+  // Nor does the "no" of "people with no shelter or children" reach the children.
+  if pieces[at].word == "or"
+      and opening.helper is none | some(:be)
+      and not opening.is_negative
+      and parts_two_nouns(pieces[opening.size..], at - opening.size) {
     return [either_of(left, right)]
   }
 

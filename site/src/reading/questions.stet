@@ -3,9 +3,10 @@
 import ../counting/units { HouseholdSize }
 import ./amounts { Amount, read_amount }
 import ./descriptions { Description, read_description }
-import ./pieces { fold, word_of }
+import ./lists { UnclearList, read_listed_subject, spell_out_lists }
+import ./pieces { fold }
+import ./predicates { read_predicate }
 import ./sizes { find_size }
-import ./subjects { read_subject }
 import ./tokens { Span, Token, tokenize }
 
 // What an answer that's already in the report says.
@@ -15,6 +16,7 @@ pub data Question {
   span: Span,
   wording: Text,  // For example, "people were children or had no shelter".
   description: Description?,
+  has_unclear_list: Bool = false,
   given: Given? = none,
 }
 
@@ -43,24 +45,28 @@ pub fn read_question(text: Str, sentence: [Token]) -> Question? {
 fn question_about(text: Str, tokens: [Token], span: Span) -> Question {
   if tokens.is_empty() { return Question { span, wording: "", description: none } }
   wording = text[tokens[0].span.start..tokens[tokens.size - 1].span.end]
-  Question { span, wording, description: describe_wording(wording) }
+  description = describe_wording(wording) catch UnclearList(_) {
+    return Question { span, wording, description: none, has_unclear_list: true }
+  }
+
+  Question { span, wording, description }
 }
 
 // What "How many {wording}?" asks about.
 pub fn describe_wording(wording: Str) -> Description? {
   text = "many {wording}"
   var pieces = fold(tokenize(text, Span { start: 0, end: text.size }))[1..]
-    .filter(it => it.word is not "," | "\n")
+    .filter(it => it.word != "\n")
 
   // The 230 in "of the 230 children" only helps to name them.
   if pieces.size > 2 and pieces[1].word == "the" and pieces[2].is_amount() { _ = pieces.remove(2) }
   if pieces.any(piece => piece.word is "group" | "groups") { return none }
 
-  // "Children or people without shelter" is read as "were children or people without shelter".
-  if read_subject(pieces) is some(subject) and word_of(pieces, subject.size) == "or" {
-    pieces.insert(0, pieces[0].reworded("were"))
+  (subject, predicate) = spell_out_lists(pieces)
+  if read_listed_subject(subject) is some(groups) {
+    return Description { subject: groups, predicate: read_predicate(predicate) }
   }
 
-  description = try read_description(pieces)
+  description = try read_description(subject + predicate)
   if description.pointer is none { description } else { none }
 }

@@ -6,7 +6,7 @@ import ./numbers { Found }
 import ./pieces { Piece, word_of }
 import ./verbs { is_sure_verb }
 import ./vocabulary {
-  Noun, is_article, is_conjunction, is_filler, is_negation, is_preposition, noun, plural,
+  Noun, is_article, is_be, is_conjunction, is_filler, is_negation, is_preposition, noun, plural,
 }
 
 const max_adjectives = 3
@@ -35,6 +35,14 @@ pub fn read_noun_phrase(pieces: [Piece]) -> Found<Subject>? {
   Found { value: Subject { unit, features: describe(pieces[..last + 1], unit) }, size: last + 1 }
 }
 
+// Whether the conjunction at `at` has a group on each side, as in "children under five or women".
+// In "women with children or infants" and "women who were ill or elderly", it doesn't.
+pub fn parts_two_nouns(pieces: [Piece], at: Int) -> Bool {
+  first = read_noun_phrase(pieces[..at]) else return false
+  read_noun_phrase(pieces[at + 1..])?.value.unit == first.value.unit
+    and pieces[first.size..at].all(it => noun(it.word) is none and not is_be(it.word))
+}
+
 fn are_adjectives(pieces: [Piece]) -> Bool {
   if pieces is [a, joint, b] and joint.word is "or" | "and" {
     return is_adjective(a) and is_adjective(b)
@@ -44,7 +52,7 @@ fn are_adjectives(pieces: [Piece]) -> Bool {
 }
 
 // A plural can't be one, which keeps "12 latrines served children" from counting twelve children.
-fn is_adjective(piece: Piece) -> Bool {
+pub fn is_adjective(piece: Piece) -> Bool {
   if piece.meaning is not :word { return piece.meaning is :age(_) }
   word = piece.word
   is_plural = word.ends_with("s") and not word.ends_with("ss") and not word.ends_with("ous")
