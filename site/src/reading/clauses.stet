@@ -1,6 +1,7 @@
 // Cuts a sentence into clauses that each state one count at most.
 import ./pieces { Piece, has_amount, word_of }
 import ./subjects { read_noun_phrase }
+import ./verbs { is_sure_verb }
 import ./vocabulary { noun }
 
 // How a clause is joined to the one before. A `breakdown` follows "including", a colon or a
@@ -15,6 +16,7 @@ pub fn split_clauses(sentence: [Piece]) -> List<Clause> {
   var is_in_brackets = false
   for at, piece in sentence {
     if piece.word is "(" | ")" { is_in_brackets = piece.word == "(" }
+    if is_last_comma_of_list(sentence, at) { continue }
     edit current = clauses[clauses.size - 1]
     if list_conjunction(sentence, at) is some(word) {
       current.pieces.push(piece.reworded(word))
@@ -60,9 +62,18 @@ fn leads_to_count(pieces: [Piece]) -> Bool {
 // The comma in "men, women and children" stands for the "and" that follows it.
 fn list_conjunction(sentence: [Piece], at: Int) -> Text? {
   if word_of(sentence, at) != "," or (try sentence.get(at + 1)).is_amount() { return none }
-  next = word_of(sentence, at + 2)
+  has_last_comma = word_of(sentence, at + 2) == "," and not is_sure_verb(word_of(sentence, at + 4))
+  after = if has_last_comma { at + 3 } else { at + 2 }
+  next = word_of(sentence, after)
   if next is not "and" | "or" { return list_conjunction(sentence, at + 2) }
-  if leads_to_count(sentence[at + 3..]) { none } else { next }
+  if leads_to_count(sentence[after + 1..]) { none } else { next }
+}
+
+// As in "men, women, and children".
+fn is_last_comma_of_list(sentence: [Piece], at: Int) -> Bool {
+  sentence[at].word == ","
+    and word_of(sentence, at + 1) is "and" | "or"
+    and list_conjunction(sentence, at - 2) is not none
 }
 
 // As in "420 people in 85 households".

@@ -104,3 +104,9 @@ test "a group that's named before its part holds it" {
 
 expect read("6 boys were ill, and 9 people fled. Another 4 people died")[2]
   == "4 people did not flee, died"
+
+test "a comma before a list's closing word changes nothing" {
+  expect read("12 were sick, injured, or missing") == read("12 were sick, injured or missing")
+  expect read("30 men, women, and boys fled") == read("30 men, women and boys fled")
+  expect read("12 were sick, however, and needed food") == ["12 people sick"]
+}
