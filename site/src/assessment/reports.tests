@@ -33,3 +33,12 @@ pub fn inserted_range(report: Str, wording: Str) -> Range {
   expect site.findings == []
   range
 }
+
+// Each row of the trees, as "whole > label count", with "≈" before an estimate.
+pub fn rows_of(text: Str) -> List<Text> {
+  assess(text)[0].rows.map(row => {
+    whole = row.position.parent.map(id => "{id} > ") else ""
+    sign = if row.figure?.is_rough else false { "≈" } else { "" }
+    "{whole}{row.label} {sign}{row.range()?.in_figures() else "?"}"
+  })
+}
