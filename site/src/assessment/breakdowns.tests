@@ -1,4 +1,5 @@
 // Counts that follow a comma, as the parts of the count before it.
+import ./populations { Kind, Person, expect_true_of, is_flagged, number_of }
 import ./reports { notes_on, rows_of }
 
 const total = "We counted 420 people."
@@ -30,4 +31,43 @@ test "women and men aren't parts of the children" {
   expect notes_on(text) == []
   expect rows_of(text)
     == ["people 420", "people > children 230", "people > women 110", "people > men 80"]
+}
+
+table Telling | pattern: Str {
+  plain       | "We counted TOTAL people. ILL people were ill, PARTS."
+  nounless    | "We counted TOTAL people; ILL were ill, PARTS."
+  dated       | "We counted TOTAL people. Last week ILL people were ill, PARTS."
+  reported    | "We counted TOTAL people. We found that ILL people also were ill, PARTS."
+  pointing    | "We counted TOTAL people. ILL of them were ill, PARTS."
+  relative    | "We counted TOTAL people, of whom ILL were ill, PARTS."
+  framed      | "Of the TOTAL people, ILL were ill, PARTS."
+  partitive   | "ILL of the TOTAL people were ill, PARTS."
+  followed    | "We counted TOTAL people. ILL were ill, PARTS, and HOMELESS had no shelter."
+  second      | "TOTAL people. HOMELESS people had no shelter, and ILL people were ill, PARTS."
+}
+
+fn tell(telling: Telling, people: [Person], parts: Str) -> Text {
+  telling.pattern
+    .replace("TOTAL", "{people.size}")
+    .replace("ILL", "{number_of(people, [:ill])}")
+    .replace("HOMELESS", "{number_of(people, [:homeless])}")
+    .replace("PARTS", parts)
+}
+
+test "a true breakdown gives true figures, and one that outgrows its whole is flagged" (
+  people: [Person; 20],
+) {
+  telling = each(Telling.all)
+  (women, boys) = (number_of(people, [:ill, :woman]), number_of(people, [:ill, :boy]))
+  toddlers = number_of(people, [:ill, :under_five])
+  for parts in [
+    "{women} women",
+    "{women} women and {boys} boys",
+    "{toddlers} children under five, {women} women, and {boys} boys",
+  ] {
+    expect_true_of(people, tell(telling, people, parts), [:ill, :woman, :boy, :child])
+  }
+
+  too_many = number_of(people, [:ill]) - women + 1
+  expect is_flagged(tell(telling, people, "{women} women and {too_many} boys"))
 }

@@ -1,5 +1,5 @@
 // Questions that list their groups with commas.
-import ./populations { Kind, Person }
+import ./populations { Kind, Person, number_of }
 import ./reports { inserted_range, notes_on }
 import ./sites { assess }
 
@@ -76,7 +76,7 @@ test "all of several groups is no more than each, however the list is written" (
   people: [Person; 20],
   kinds: [Kind; 3],
 ) {
-  truth = people.count(person => kinds.all(kind => person.is_a(kind)))
+  truth = number_of(people, kinds)
   for list in spellings(kinds.map(it => Text(it.predicate)), "and") {
     range = inserted_range(sizes_of(people, kinds), "people {list}")
     high = range.high else panic("no limit")

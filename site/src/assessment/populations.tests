@@ -1,4 +1,6 @@
 // People to write true reports about. Who is in a group is worked out here without the reader.
+import ./reports { inserted_range, notes_on }
+import ./sites { assess }
 
 pub type Age = toddler | pupil | parent | elder
 pub data Person { age: Age, is_female: Bool, is_ill: Bool, has_shelter: Bool }
@@ -27,4 +29,25 @@ pub fn Person.is_a(self, kind: Kind) -> Bool {
     :well => not @is_ill
     :homeless => not @has_shelter
   }
+}
+
+// How many are of all of the kinds.
+pub fn number_of(people: [Person], kinds: [Kind]) -> Int {
+  people.count(person => kinds.all(kind => person.is_a(kind)))
+}
+
+// The report gets no note, and what's answered about any one or two of the kinds is true.
+pub fn expect_true_of(people: [Person], report: Str, kinds: [Kind]) {
+  expect (report, notes_on(report)) == (report, [])
+  for at, first in kinds {
+    for second in kinds[at..] {
+      range = inserted_range(report, "people {first.predicate} and {second.predicate}")
+      truth = number_of(people, [first, second])
+      expect range.low <= truth <= (range.high else panic("no limit"))
+    }
+  }
+}
+
+pub fn is_flagged(report: Str) -> Bool {
+  assess(report)[0].findings.any(it => it.topic == :impossible)
 }
