@@ -65,6 +65,12 @@ Where a wording could be meant either way, the page follows one rule, or leaves 
 - Just two adjectives share their noun, so "ill or pregnant women" are all women. "Who were" takes the rest of its list.
 - In a sentence that states a count, commas make a list only of single words, as in "12 were sick, injured or missing". Join longer items with "or", or only the first is read.
 
+**After a count with its own verb,** bare counts that follow a comma are its parts, whatever the numbers are: "40 people were injured, 25 men and 15 women".
+
+- A bare count only says who, by a noun or an age. "100 in huts" and "12 missing" start no breakdown, and nor does a count with no verb after it, as in "We counted 40 injured people, 25 men". Use a colon for those.
+- The parts end at a count that the words rule out, which is the whole site's. After a plain "230 were children", one such count makes the entire list the site's.
+- After an item of a list, bare counts carry on the list, or are left out if its "and" has closed it. "Of whom 100 were refugees" opens a list, since it says who they were, and "of whom 40 were injured" doesn't.
+
 ## The code
 
 | In site/src | |

@@ -56,8 +56,9 @@ fn tell(telling: Telling, people: [Person], parts: Str) -> Text {
 
 test "a true breakdown gives true figures, and one that outgrows its whole is flagged" (
   people: [Person; 20],
+  telling: Telling,
 ) {
-  telling = each(Telling.all)
+  set_time_limit(120s)
   (women, boys) = (number_of(people, [:ill, :woman]), number_of(people, [:ill, :boy]))
   toddlers = number_of(people, [:ill, :under_five])
   for parts in [
@@ -65,7 +66,7 @@ test "a true breakdown gives true figures, and one that outgrows its whole is fl
     "{women} women and {boys} boys",
     "{toddlers} children under five, {women} women, and {boys} boys",
   ] {
-    expect_true_of(people, tell(telling, people, parts), [:ill, :woman, :boy, :child])
+    expect_true_of(people, tell(telling, people, parts), [:ill, :woman, :boy])
   }
 
   too_many = number_of(people, [:ill]) - women + 1

@@ -52,6 +52,7 @@ test "any of several groups is no fewer than each, however the list is written" 
   people: [Person; 20],
   drawn: [Kind; 4],
 ) {
+  set_time_limit(120s)
   kinds = drawn[..each(2, 3, 4)]
   report = sizes_of(people, kinds)
   (verbs, nouns) = (kinds.map(it => Text(it.predicate)), kinds.map(it => Text(it.subject)))

@@ -8,8 +8,20 @@ import ./vocabulary { noun }
 // bracket.
 pub type Joint = start | comma | conjunction | semicolon | breakdown
 
-// What comes after an aside carries on from what came before it.
-pub data Clause { joint: Joint, is_aside: Bool = false, pieces: List<Piece> = [] }
+// Where a count gets what's said of it.
+pub type Form =
+  | own_verb    // "40 were ill".
+  | later_verb  // The men of "25 men and 15 women were ill".
+  | bare        // The men and women of "40 were ill, 25 men and 15 women".
+  | verbless    // Any other, as in "We counted 25 men".
+
+pub data Clause {
+  joint: Joint,
+  follows_comma: Bool = false,  // As with ", and".
+  is_aside: Bool = false,  // What comes after an aside carries on from what came before it.
+  form: Form = :verbless,
+  pieces: List<Piece> = [],
+}
 
 pub fn split_clauses(sentence: [Piece]) -> List<Clause> {
   var clauses: List<Clause> = [Clause { joint: :start }]
@@ -24,6 +36,7 @@ pub fn split_clauses(sentence: [Piece]) -> List<Clause> {
       is_kept = current.pieces.is_empty() and current.joint is :semicolon | :breakdown
       clauses.push(Clause {
         joint: if is_kept { current.joint } else { joint },
+        follows_comma: word_of(sentence, at - 1) == ",",
         is_aside: is_in_brackets,
       })
     } else if introduces_households(sentence, at) and has_amount(current.pieces) {

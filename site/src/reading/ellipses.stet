@@ -1,25 +1,41 @@
 // Gives each clause the words that it shares with another, so that it can be read by itself.
 import ../counting/range { Range }
 import ./amounts { Amount }
-import ./clauses { Clause }
+import ./bare_counts { find_bare_counts }
+import ./clauses { Clause, Form }
 import ./pieces { Piece, has_amount, span_of }
-import ./predicates { main_verb }
+import ./predicates { main_verb, own_verb }
 import ./subjects { read_subject }
 import ./verbs { is_sure_verb }
 
 pub fn complete(clauses: [Clause]) -> List<Clause> {
-  List.filled_by(clauses.size, at => Clause { ..clauses[at], pieces: completed(clauses, at) })
+  counts = clauses.map(it => Clause { ..it, pieces: as_zero(it.pieces) else it.pieces })
+  bare = find_bare_counts(counts)
+  List.filled_by(clauses.size, at => {
+    pieces = as_zero(clauses[at].pieces) else completed(clauses, at, bare.has(at))
+    form: Form = if bare.has(at) {
+      :bare
+    } else if own_verb(counts[at].pieces) is not none {
+      :own_verb
+    } else if own_verb(pieces) is not none {
+      :later_verb
+    } else {
+      :verbless
+    }
+
+    Clause { ..clauses[at], form, pieces }
+  })
 }
 
-fn completed(clauses: [Clause], at: Int) -> List<Piece> {
+// "No children were hurt" is a count of zero.
+fn as_zero(pieces: [Piece]) -> List<Piece>? {
+  if pieces[0].word != "no" or read_subject(pieces[1..]) is none { return none }
+  zero = Amount { quantity: :count(Range.exactly(0)) }
+  [Piece { ..pieces[0], meaning: :amount(zero) }] + pieces[1..]
+}
+
+fn completed(clauses: [Clause], at: Int, is_bare: Bool) -> List<Piece> {
   Clause { pieces, joint, .. } = clauses[at]
-
-  // "No children were hurt" is a count of zero.
-  if pieces[0].word == "no" and read_subject(pieces[1..]) is not none {
-    zero = Amount { quantity: :count(Range.exactly(0)) }
-    return [Piece { ..pieces[0], meaning: :amount(zero) }] + pieces[1..]
-  }
-
   if not has_amount(pieces) or main_verb(pieces) is not none { return pieces }
   if pieces.size == 1
       and joint == :breakdown
@@ -40,7 +56,7 @@ fn completed(clauses: [Clause], at: Int) -> List<Piece> {
 
   is_subject =
     clauses[first].joint == :semicolon or not clauses[..first].any(it => has_amount(it.pieces))
-  if not is_subject { return pieces }
+  if is_bare or not is_subject { return pieces }
   pieces + later_predicate(clauses[at + 1..]).map(it => Piece { ..it, span: span_of(pieces) })
 }
 
@@ -65,7 +81,7 @@ fn later_predicate(clauses: [Clause]) -> List<Piece> {
     return ending.pieces
   }
 
-  for Clause { pieces, joint, is_aside } in clauses {
+  for Clause { pieces, joint, is_aside, .. } in clauses {
     if is_aside { continue }
     if joint is not :comma | :conjunction or not pieces[0].is_amount() { break }
     verb = main_verb(pieces) else continue

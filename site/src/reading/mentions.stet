@@ -1,6 +1,6 @@
 // Finds the counts in one sentence, without yet asking which earlier count each is a part of.
 import ./amounts { Amount }
-import ./clauses { Clause, Joint, split_clauses }
+import ./clauses { Clause, Form, Joint, split_clauses }
 import ./descriptions { Description, pointer_of, read_description }
 import ./ellipses { complete }
 import ./features { Feature }
@@ -15,7 +15,14 @@ pub type Sense =
   | frame(Amount?, Description)  // "Of the 230 children, …", within which the next counts fall.
   | other                        // A number that isn't a head count.
 
-pub data Mention { span: Span, joint: Joint, is_aside: Bool, sense: Sense }
+pub data Mention {
+  span: Span,
+  joint: Joint,
+  is_aside: Bool,
+  form: Form,
+  sense: Sense,
+  as_part: Sense?,  // A bare count's sense if it's a part, when the sentence's lead doesn't matter.
+}
 
 pub fn find_mentions(sentence: [Piece]) -> List<Mention> {
   complete(split_clauses(sentence)).flat_map(clause => read_clause(clause))
@@ -58,7 +65,15 @@ fn thing_size(pieces: [Piece]) -> Int {
 }
 
 fn mention_in(clause: Clause, span: Span, sense: Sense) -> Mention {
-  Mention { span, joint: clause.joint, is_aside: clause.is_aside, sense }
+  Clause { joint, is_aside, form, .. } = clause
+  Mention { span, joint, is_aside, form, sense, as_part: read_as_part(clause) }
+}
+
+fn read_as_part(clause: Clause) -> Sense? {
+  if clause.form != :bare { return none }
+  at = try clause.pieces.find_where(it => it.is_amount())
+  :amount(amount) = clause.pieces[at].meaning else return none
+  :count(amount, try read_description(clause.pieces[at + 1..]))
 }
 
 fn read_frame(pieces: [Piece]) -> Sense? {
@@ -79,9 +94,10 @@ fn read_part_of_whole(clause: Clause, first: Piece, rest: [Piece]) -> List<Menti
   verb = try main_verb(rest)
   :frame(some(total), whole) = try read_frame(rest[start..verb]) else return none
   part = Sense.count(amount, Description { predicate: read_predicate(rest[verb..]) })
+  joint: Joint = if clause.joint == :start { :start } else { :comma }
   [
     mention_in(clause, span_of(rest[start + 1..verb]), :frame(total, whole)),
-    Mention { ..mention_in(clause, span_of([first] + rest), part), joint: :comma },
+    Mention { ..mention_in(clause, span_of([first] + rest), part), joint },
   ]
 }
 

@@ -6,7 +6,7 @@ import ./features { Feature, age_group, all_of, any_of, being, group_of }
 import ./pieces { Piece, word_of, written }
 import ./settings { is_only_setting, place_name }
 import ./subjects { parts_two_nouns, read_noun_phrase, read_subject }
-import ./verbs { is_sure_verb, known_verb }
+import ./verbs { is_sure_verb, is_verb, known_verb }
 import ./vocabulary {
   is_article, is_bodily, is_conjunction, is_filler, is_negation, is_preposition,
 }
@@ -45,6 +45,22 @@ pub fn main_verb(pieces: [Piece]) -> Int? {
       or before == "neither"
     is_sure_verb(pieces[at].word) and not is_attached
   })
+}
+
+// Finds where what's said of a count starts: "also had" in "12 men also had fever".
+pub fn own_verb(clause: [Piece]) -> Int? {
+  start = try clause.find_where(it => it.is_amount())
+  if main_verb(clause[start..]) is some(at) { return start + at }
+  for at in start + 1..clause.size {
+    if clause[at].word is "who" | "that" | "which" { break }
+    if is_filler(clause[at].word) and is_sure_verb(word_of(clause, at + 1)) { return at }
+  }
+
+  // A verb that isn't known for sure has to come straight after the noun, and have an object.
+  at = start + 1 + (try read_subject(clause[start + 1..])).size
+  object = (try clause.get(at + 1)).word
+  is_past = clause[at].word.ends_with("ed") and not is_preposition(object)
+  if is_past or is_verb(clause[at].word) { at } else { none }
 }
 
 // The "or", "and" or "but" at which phrases with their own verbs are parted first.

@@ -1,10 +1,11 @@
 // Works out which earlier count each new one is a part of, from "of whom", "including", "the
 // children" and the like.
-import ../counting/nesting { is_same, is_within }
+import ../counting/nesting { is_empty, is_same, is_within }
 import ../counting/units { Unit }
 import ./amounts { Amount }
+import ./clauses { Form, Joint }
 import ./descriptions { Description, Pointer }
-import ./features { Feature, all_of, group_of }
+import ./features { Feature, age_axis, all_of, group_of }
 import ./mentions { Mention, find_mentions, opening_place }
 import ./pieces { Piece }
 import ./tokens { Span }
@@ -19,7 +20,7 @@ pub data Statement {
   has_verb: Bool,
 }
 
-pub type Doubt = not_a_head_count | not_whole | no_antecedent | mixed_units
+pub type Doubt = not_a_head_count | not_whole | no_antecedent | mixed_units | unclear_whole
 
 // A number that wasn't taken as a count, and why.
 pub data Skipped { span: Span, doubt: Doubt }
@@ -31,13 +32,28 @@ data Antecedent {
   subject: List<Feature> = [],
   predicate: List<Feature> = [],
   pointer: Pointer? = none,
+  joint: Joint = :start,
+  form: Form = :verbless,
   is_listed: Bool = false,
+  is_item: Bool = false,  // It's one of several in a list, which bare counts after it may carry on.
+  is_part: Bool = false,  // It's a bare count that breaks down an earlier one.
   is_frame: Bool = false,
   is_aside: Bool = false,
   opens_sentence: Bool = false,
 }
 
 fn Antecedent.features(self) -> List<Feature> { @parent + @subject + @predicate }
+
+fn Antecedent.has_verb(self) -> Bool { @form is :own_verb | :later_verb }
+
+// Whether the words leave nobody that the bare count could be, among these.
+fn Antecedent.rules_out(self, mention: Mention) -> Bool {
+  some(:count(_, part)) = mention.as_part else return false
+
+  // The households of "420 people live in Kalma, 80 households" are the site's.
+  if (part.unit else @unit) != @unit { return @features().all(it => it.place is not none) }
+  is_empty(group_of(@features() + part.features()))
+}
 
 // What a new count falls within. It `is_listed` if it's an item in that group's breakdown.
 data Parent { unit: Unit?, features: List<Feature> = [], is_listed: Bool = false }
@@ -60,13 +76,37 @@ pub fn Narrative.read(edit self, sentence: [Piece]) {
 
   place = opening_place(sentence)
   for at, mention in mentions {
-    antecedent = @record(mention, place) catch doubt {
+    whole = @broken_down_by(mention, mentions[at + 1..])
+    sense = if whole is none { mention.sense } else { mention.as_part else :other }
+    antecedent = @record(Mention { ..mention, sense }, whole, place) catch doubt {
       @skipped.push(Skipped { span: mention.span, doubt })
       Antecedent {}
     }
 
-    @earlier.push(Antecedent { ..antecedent, is_aside: mention.is_aside, opens_sentence: at == 0 })
+    @earlier.push(Antecedent {
+      ..antecedent,
+      joint: mention.joint,
+      form: mention.form,
+      is_part: whole is not none,
+      is_aside: mention.is_aside,
+      opens_sentence: at == 0,
+    })
   }
+}
+
+// The count that a bare one is a part of, if any. This goes by the words, and never the numbers.
+fn Narrative.broken_down_by(self, mention: Mention, later: [Mention]) -> Antecedent? {
+  if mention.form != :bare { return none }
+  whole = try @earlier[@sentence_start..].last_where(it => not it.is_aside and not it.is_part)
+  if whole.unit is none or not whole.has_verb() or whole.rules_out(mention) { return none }
+
+  // A list goes on until its "and".
+  if whole.is_item and whole.joint != :conjunction { return none }
+
+  // The men show that "110 were women, 30 elderly and 80 men" is all one list.
+  others = later[..later.find_where(it => it.form != :bare and not it.is_aside) else later.size]
+  is_one_list = whole.subject.is_empty() and others.any(it => whole.rules_out(it))
+  if is_one_list { none } else { whole }
 }
 
 // Reads "of the children" in a question as it would be read in a statement.
@@ -76,15 +116,27 @@ pub fn Narrative.in_context(self, description: Description) -> Description {
   Description { ..description, subject: @recall(description.subject, unit, @earlier.size) }
 }
 
-fn Narrative.record(edit self, mention: Mention, place: [Feature]) -> Antecedent {
+fn Narrative.record(
+  edit self,
+  mention: Mention,
+  broken_down: Antecedent?,
+  place: [Feature],
+) -> Antecedent {
   (stated, description) = match mention.sense {
     :count(amount, description) => (some(amount), description)
     :frame(amount, description) => (amount, description)
     :other => fail Doubt.not_a_head_count
   }
 
-  parent = @parent_of(mention, description) else fail Doubt.no_antecedent
+  parent = if broken_down is some(whole) and description.pointer is none {
+    if whole.is_item { fail Doubt.unclear_whole }
+    Parent { unit: whole.unit, features: whole.features(), is_listed: true }
+  } else {
+    @parent_of(mention, description) else fail Doubt.no_antecedent
+  }
+
   unit = unit_of(description, parent)
+  is_item = @is_item(mention, description, parent)
   Description { predicate, pointer, .. } = description
   subject = if description.is_definite {
     @recall(description.subject, unit, @sentence_start)
@@ -100,6 +152,7 @@ fn Narrative.record(edit self, mention: Mention, place: [Feature]) -> Antecedent
     predicate,
     pointer,
     is_listed: parent.is_listed,
+    is_item,
     is_frame,
   }
 
@@ -110,6 +163,20 @@ fn Narrative.record(edit self, mention: Mention, place: [Feature]) -> Antecedent
   }
 
   counted
+}
+
+fn Narrative.is_item(self, mention: Mention, description: Description, parent: Parent) -> Bool {
+  previous = @earlier[@sentence_start..].last_where(it => not it.is_aside) else return false
+  if mention.joint is :start | :semicolon { return false }
+
+  // "Of whom 100 were refugees" opens a list of who they were, and "of whom 40 were ill" doesn't.
+  if mention.joint == :comma and (description.pointer is not none or previous.is_frame) {
+    opening = description.predicate.first() else return false
+    return opening.group.axes().all(axis => axis == age_axis)
+  }
+
+  stands_alone = mention.joint == :conjunction and description.has_subject
+  parent.is_listed or previous.form == :later_verb or (previous.has_verb() and not stands_alone)
 }
 
 fn Narrative.part_and_whole(
@@ -153,8 +220,14 @@ fn unit_of(description: Description, parent: Parent) -> Unit {
 
 // Returns none if the count leans on something that wasn't read as a head count.
 fn Narrative.parent_of(self, mention: Mention, description: Description) -> Parent? {
-  in_sentence = @earlier[@sentence_start..].filter(it => mention.is_aside or not it.is_aside)
   if description.pointer is some(pointer) { return @pointed_to(pointer, mention) }
+
+  // After bare parts, the sentence goes on from their whole, unless it says more of the parts.
+  is_rest = mention.sense is :count(rest, _) and rest.quantity is :all and rest.is_further
+  sees_parts = is_rest or mention.joint == :breakdown
+  in_sentence = @earlier[@sentence_start..].filter(it => {
+    (mention.is_aside or not it.is_aside) and (sees_parts or not it.is_part)
+  })
 
   previous = in_sentence.last() else return @at_top()
   is_all = mention.sense is :count(amount, _) and amount.quantity is :all and not amount.is_further
@@ -238,7 +311,10 @@ fn Narrative.recall(self, subject: [Feature], unit: Unit, sentence_start: Int) -
 
 // What "another 40" and "the rest" leave out: the last count, and those that stand beside it.
 fn Narrative.all_but_the_last(self, within: [Feature]) -> List<Feature> {
-  last = @earlier.last_where(it => not it.is_aside) else fail Doubt.no_antecedent
+  last = @earlier.last_where(it => {
+    not it.is_aside and (not it.is_part or is_within(group_of(within), group_of(it.parent)))
+  }) else fail Doubt.no_antecedent
+
   beside = @earlier[@sentence_start..].filter(it => {
     it.unit == last.unit
       and it.parent == last.parent

@@ -110,3 +110,35 @@ test "a comma before a list's closing word changes nothing" {
   expect read("30 men, women, and boys fled") == read("30 men, women and boys fled")
   expect read("12 were sick, however, and needed food") == ["12 people sick"]
 }
+
+test "bare counts after a comma are read as they are after a colon" {
+  parts = each(
+    "25 men (3 elderly) and 15 women",
+    "25 men and the rest women",
+    "half men",
+    "no children",
+    "9 under five and 5 over 60",
+    "12 households",
+  )
+  whole = each("40 were ill", "40 people (10%) were ill", "40 people owed money")
+  expect read("{whole}, {parts}") == read("{whole}: {parts}")
+}
+
+test "counts after a comma aren't parts if the words say otherwise" {
+  expect read("110 were women, 30 elderly and 80 men")[1] == "30 people elderly"
+  expect read("12 children were ill, 8 boys and 110 women")[1..]
+    == ["8 people children, ill, boys", "110 people women"]
+  expect read("200 lived in tents, 100 in huts")[1] == "100 people in huts"
+  expect read("40 were ill, 25 men and 15 women fled")[1] == "25 people men, fled"
+  expect read("420 people live in Kalma, 80 households")[1] == "80 households"
+}
+
+test "bare counts carry on a list, and are left out once it's closed" {
+  expect read("420 people: 40 were ill, 110 women and 80 men")[2] == "110 people women"
+  expect read("420 people, of whom 90 were refugees, 200 returnees")[2] == "200 people returnees"
+  expect read("50 fled, 40 were ill, 110 women")[2] == "110 people women"
+  expect read("25 men and 15 women were ill, 9 refugees and 2 farmers")[2..]
+    == ["unclear_whole: 9 refugees", "unclear_whole: 2 farmers"]
+}
+
+expect read("40 were ill, 25 men and 9 women. Another 30 fled")[3] == "30 people not ill, fled"

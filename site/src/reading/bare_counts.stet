@@ -1,0 +1,67 @@
+// Finds the counts that may break down the one before them, as in "40 were ill, 25 men and 15 women".
+import ./clauses { Clause }
+import ./pieces { Piece, has_amount, word_of }
+import ./predicates { own_verb }
+import ./subjects { read_subject }
+import ./verbs { is_sure_verb }
+
+// Gives the positions of their clauses.
+pub fn find_bare_counts(clauses: [Clause]) -> List<Int> {
+  var outer = List<Int>(), found = List<Int>()
+  for at, clause in clauses {
+    is_remark = clause.joint == :comma and not has_amount(clause.pieces) and not is_ending(clause)
+    if not clause.is_aside and not is_remark { outer.push(at) }
+  }
+
+  for number, head in outer {
+    if own_verb(clauses[head].pieces) is none and not is_ending(clauses[head]) { continue }
+    after = outer[number + 1..]
+    found.extend(after[..run_size(after.map(at => clauses[at]))])
+  }
+
+  found
+}
+
+// How many of the clauses, from the first, are bare counts.
+fn run_size(clauses: [Clause]) -> Int {
+  size = clauses.find_where(it => not is_verbless_item(it)) else clauses.size
+  if size == 0 or clauses[0].joint != :comma or not only_says_who(clauses[0].pieces) { return 0 }
+  next = clauses.get(size) else return size
+  if is_ending(next) { return 0 }
+  if not may_share_verb(next, size) { return size }
+
+  // Those that no "and" has closed off are subjects of the next verb.
+  clauses[..size].find_where(it => it.joint == :conjunction).map(at => at + 1) else 0
+}
+
+// Whether the clause could end a list of subjects. "And 15 women were ill" could, but not "and 90
+// people were ill", and a list of two has no comma.
+fn may_share_verb(clause: Clause, items_before: Int) -> Bool {
+  clause.joint == :conjunction
+    and clause.pieces[0].is_amount()
+    and not (clause.follows_comma and items_before == 1)
+    and read_subject(after_amount(clause.pieces)) is some(subject)
+    and not subject.value.features.is_empty()
+}
+
+fn is_verbless_item(clause: Clause) -> Bool {
+  clause.joint is :comma | :conjunction
+    and clause.pieces[0].is_amount()
+    and own_verb(clause.pieces) is none
+}
+
+// As "were ill" is, in "40 people (10%) were ill".
+fn is_ending(clause: Clause) -> Bool {
+  clause.joint == :comma and is_sure_verb(clause.pieces[0].word)
+}
+
+// "25 men" and "10 under five" do. "100 in huts" and "12 missing" have just left out the verb.
+fn only_says_who(pieces: [Piece]) -> Bool {
+  if pieces[0].meaning is :amount(amount) and amount.is_further { return false }
+  words = after_amount(pieces)
+  not words.is_empty() and words[read_subject(words)?.size else 0..].all(it => it.meaning is :age(_))
+}
+
+fn after_amount(pieces: [Piece]) -> [Piece] {
+  if word_of(pieces, 1) == "of" and word_of(pieces, 2) == "the" { pieces[3..] } else { pieces[1..] }
+}
