@@ -1,4 +1,5 @@
 // "Them", "these" and "the injured", which go back to earlier counts.
+import ./populations { Person, expect_true_of, is_flagged, number_of }
 import ./reports { notes_on }
 
 const shared = "We counted 420 people. 25 men and 15 women were injured."
@@ -19,3 +20,59 @@ const children =
 
 expect notes_on("{children} 7 of the injured were adults. How many people were injured?")
   == ["It follows that 17 people were injured."]
+
+table Sharing | pattern: Str {
+  plain       | "We counted 20 people. LIST were ill."
+  dated       | "We counted 20 people. Yesterday LIST were ill."
+  reported    | "We counted 20 people. We found that LIST also were ill."
+  relative    | "We counted 20 people, of whom LIST were ill."
+  framed      | "Of the 20 people, LIST were ill."
+}
+
+table Reference | pattern: Str {
+  them          | "COUNT of them had no shelter."
+  these         | "Of these, COUNT had no shelter."
+  these_people  | "COUNT of these people had no shelter."
+  named         | "COUNT of the ill had no shelter."
+  framed        | "Of the ill, COUNT had no shelter."
+}
+
+test "a part of several counts gives true figures, and is flagged if it outgrows their sum" (
+  people: [Person; 20],
+  sharing: Sharing,
+  reference: Reference,
+) {
+  set_time_limit(120s)
+  (women, boys) = (number_of(people, [:ill, :woman]), number_of(people, [:ill, :boy]))
+  opening = sharing.pattern.replace("LIST", "{women} women and {boys} boys")
+  report = "{opening} {reference.pattern}"
+  part = number_of(people, [:ill, :woman, :homeless]) + number_of(people, [:ill, :boy, :homeless])
+  expect_true_of(people, report.replace("COUNT", "{part}"), [:homeless, :woman, :boy])
+  expect not is_flagged(report.replace("COUNT", "{women + boys}"))
+  expect is_flagged(report.replace("COUNT", "{women + boys + 1}"))
+}
+
+type Widening = plain | framed | counted | partitive | listed | second | broken_down | remembered
+
+test "\"the ill\" aren't just the ill children if the sentence has adults among them" (
+  people: [Person; 20],
+  widening: Widening,
+) {
+  set_time_limit(120s)
+  (ill, homeless) = (number_of(people, [:ill]), number_of(people, [:ill, :homeless]))
+  (women, boys) = (number_of(people, [:ill, :woman]), number_of(people, [:ill, :boy]))
+  homeless_women = number_of(people, [:ill, :homeless, :woman])
+  sentence = match widening {
+    :plain => "{women} of the ill were women."
+    :framed => "Of the ill, {women} were women."
+    :counted => "Of the {ill} ill, {boys} were boys and {women} were women."
+    :partitive => "{women} of the {ill} ill people were women."
+    :listed => "Among the ill were {boys} boys and {women} women."
+    :second => "{boys} of the ill were boys and {women} were women."
+    :broken_down => "{homeless} of the ill had no shelter, {homeless_women} women."
+    :remembered => "{women} of the ill were women. {homeless} of the ill had no shelter."
+  }
+
+  report = "We counted 20 people. {number_of(people, [:ill, :child])} children were ill. {sentence}"
+  expect_true_of(people, report, [:ill, :woman, :homeless])
+}
