@@ -36,7 +36,7 @@ fn run_size(clauses: [Clause]) -> Int {
 
 // Whether the clause could end a list of subjects. "And 15 women were ill" could, but not "and 90
 // people were ill", and a list of two has no comma.
-fn may_share_verb(clause: Clause, items_before: Int) -> Bool {
+pub fn may_share_verb(clause: Clause, items_before: Int) -> Bool {
   clause.joint == :conjunction
     and clause.pieces[0].is_amount()
     and not (clause.follows_comma and items_before == 1)

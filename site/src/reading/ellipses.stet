@@ -1,9 +1,10 @@
 // Gives each clause the words that it shares with another, so that it can be read by itself.
 import ../counting/range { Range }
 import ./amounts { Amount }
-import ./bare_counts { find_bare_counts }
+import ./bare_counts { find_bare_counts, may_share_verb }
 import ./clauses { Clause, Form }
-import ./pieces { Piece, has_amount, span_of }
+import ./leads { opens_subject }
+import ./pieces { Piece, has_amount, span_of, word_of }
 import ./predicates { main_verb, own_verb }
 import ./subjects { read_subject }
 import ./verbs { is_sure_verb }
@@ -47,7 +48,18 @@ fn completed(clauses: [Clause], at: Int, is_bare: Bool) -> List<Piece> {
   first = start_of_list(clauses, at)
   head = clauses[first].pieces
   lead = head[..head.find_where(piece => piece.is_amount()) else 0]
-  if head[0].word is "of" | "among" { return pieces }
+  is_framed = head[0].word is "of" | "among"
+
+  // The subjects of a verb can start partway through a sentence.
+  is_frame = is_framed and at == first and word_of(head, 1) is not "whom" | "which"
+  is_introduced = not is_frame and (is_framed or (opens_subject(lead) and not lead.is_empty()))
+  is_new_clause = (is_introduced and main_verb(head) is none)
+    or clauses[first + 1..at + 1].any(it => it.joint == :conjunction and it.follows_comma)
+  if is_new_clause and not is_bare and is_closed_by_subject(clauses, first, at) {
+    return with_later_predicate(clauses, at)
+  }
+
+  if is_framed { return pieces }
 
   // In "We treated 12 women and 8 men", the men were treated too.
   if not lead.is_empty() {
@@ -57,6 +69,16 @@ fn completed(clauses: [Clause], at: Int, is_bare: Bool) -> List<Piece> {
   is_subject =
     clauses[first].joint == :semicolon or not clauses[..first].any(it => has_amount(it.pieces))
   if is_bare or not is_subject { return pieces }
+  with_later_predicate(clauses, at)
+}
+
+fn is_closed_by_subject(clauses: [Clause], first: Int, at: Int) -> Bool {
+  gap = clauses[at + 1..].find_where(it => not it.is_aside and it.joint != :comma) else return false
+  may_share_verb(clauses[at + 1 + gap], at + 1 + gap - first)
+}
+
+fn with_later_predicate(clauses: [Clause], at: Int) -> List<Piece> {
+  pieces = clauses[at].pieces
   pieces + later_predicate(clauses[at + 1..]).map(it => Piece { ..it, span: span_of(pieces) })
 }
 
@@ -84,7 +106,7 @@ fn later_predicate(clauses: [Clause]) -> List<Piece> {
   for Clause { pieces, joint, is_aside, .. } in clauses {
     if is_aside { continue }
     if joint is not :comma | :conjunction or not pieces[0].is_amount() { break }
-    verb = main_verb(pieces) else continue
+    verb = own_verb(pieces) else continue
     return if joint == :conjunction { pieces[verb..] } else { [] }
   }
 

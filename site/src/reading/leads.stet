@@ -2,7 +2,8 @@
 // women there are, and "We spoke to 30 women" doesn't.
 import ./conditions { state }
 import ./features { Feature }
-import ./pieces { Piece }
+import ./pieces { Piece, word_of }
+import ./settings { is_only_setting }
 import ./vocabulary { is_be, is_filler, is_have, is_negation, is_preposition, noun }
 
 pub type Lead =
@@ -16,9 +17,7 @@ pub fn read_lead(pieces: [Piece]) -> Lead {
     return :not_counting
   }
 
-  words = pieces.filter(
-    it => not is_filler(it.word) and it.word is not "a" | "the" | "all" | "only" | "just"
-  )
+  words = telling_words(pieces)
   last = words.last() else return :counting
   if words.reversed()[..min(2, words.size)].any(it => it.word is "total" | "population" | "home") {
     return :counting
@@ -42,6 +41,18 @@ pub fn read_lead(pieces: [Piece]) -> Lead {
   } else {
     :neutral
   }
+}
+
+// Whether a count after these words still needs a verb, as after "Yesterday" or "We found that".
+pub fn opens_subject(lead: [Piece]) -> Bool {
+  word_of(lead, lead.size - 1) is "that" | "said" | "whom" | "which"
+    or is_only_setting(telling_words(lead))
+}
+
+fn telling_words(pieces: [Piece]) -> List<Piece> {
+  pieces.filter(
+    it => not is_filler(it.word) and it.word is not "a" | "the" | "all" | "only" | "just"
+  )
 }
 
 fn is_hypothetical(written: Str) -> Bool {

@@ -142,3 +142,17 @@ test "bare counts carry on a list, and are left out once it's closed" {
 }
 
 expect read("40 were ill, 25 men and 9 women. Another 30 fled")[3] == "30 people not ill, fled"
+
+test "counts share a later verb wherever their clause starts" {
+  opening = each(
+    "Yesterday",
+    "A total of",
+    "We found that",
+    "Of the 90 people,",
+    "We counted 90 people, of whom",
+    "We counted 90 people, and",
+  )
+  expect read("{opening} 25 men, 3 boys and 15 women also were ill").has("25 people men, ill")
+}
+
+expect read("90 people, of whom 25 men, and 15 women were ill")[1] == "25 people men"
