@@ -71,6 +71,11 @@ Where a wording could be meant either way, the page follows one rule, or leaves 
 - The parts end at a count that the words rule out, which is the whole site's. After a plain "230 were children", one such count makes the entire list the site's.
 - After an item of a list, bare counts carry on the list, or are left out if its "and" has closed it. "Of whom 100 were refugees" opens a list, since it says who they were, and "of whom 40 were injured" doesn't.
 
+**After counts that share a verb,** "them", "these" and "the injured" mean those counts together: "25 men and 15 women were injured. 30 of them needed surgery".
+
+- "Of whom" does so only if the verb comes between. In "We treated 25 men and 15 women, of whom 3 fled", it means the women.
+- After a count with its own verb and then a list of its parts, "them" means that count. Otherwise these words go back to the last count that fits, even in "25 men were injured and 15 women were injured".
+
 ## The code
 
 | In site/src | |

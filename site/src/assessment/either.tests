@@ -48,3 +48,9 @@ test "the sentence for any two groups is read back as up to date" {
   again = assess("{text} {sentences.join(" ")}")[0]
   expect again.section.questions.size == sentences.size and again.findings == []
 }
+
+test "a part of several counts can be picked" {
+  text = "{brief} 25 men and 15 pregnant women were ill. 30 of them fled."
+  part = "ill people who were men or pregnant women and fled"
+  expect either(text, "children", part).answer.range().in_figures() == "260"
+}

@@ -20,6 +20,7 @@ pub data Clause {
   follows_comma: Bool = false,  // As with ", and".
   is_aside: Bool = false,  // What comes after an aside carries on from what came before it.
   form: Form = :verbless,
+  continues_list: Bool = false,
   pieces: List<Piece> = [],
 }
 

@@ -7,9 +7,9 @@ import ./subjects { read_subject }
 import ./verbs { is_sure_verb, is_verb }
 import ./vocabulary { is_conjunction, is_filler, is_preposition }
 
-// "Of these" points to the count just before. "Of them" may skip others that also said "of them",
-// and "of which" prefers households.
-pub type Pointer = these | them | which
+// "Of whom" points to the count just before, and "of these" to all of its list. "Of them" may also
+// skip others that said "of them", and "of which" is an "of whom" that prefers households.
+pub type Pointer = whom | these | them | which
 
 pub data Description {
   unit: Unit? = none,  // It's none if there's no noun, as in "60 were under five".
@@ -58,10 +58,11 @@ pub fn read_description(pieces: [Piece]) -> Description? {
 }
 
 pub table pointer_of(word: Str) -> Pointer? {
-  "which"                      => :which
-  "whom" or "these" or "those" => :these
-  "them"                       => :them
-  else                         => none
+  "which"            => :which
+  "whom"             => :whom
+  "these" or "those" => :these
+  "them"             => :them
+  else               => none
 }
 
 fn skip_determiners(pieces: [Piece]) -> Int {

@@ -24,7 +24,7 @@ pub fn complete(clauses: [Clause]) -> List<Clause> {
       :verbless
     }
 
-    Clause { ..clauses[at], form, pieces }
+    Clause { ..clauses[at], form, continues_list: start_of_list(clauses, at) < at, pieces }
   })
 }
 
@@ -52,7 +52,7 @@ fn completed(clauses: [Clause], at: Int, is_bare: Bool) -> List<Piece> {
 
   // The subjects of a verb can start partway through a sentence.
   is_frame = is_framed and at == first and word_of(head, 1) is not "whom" | "which"
-  is_introduced = not is_frame and (is_framed or (opens_subject(lead) and not lead.is_empty()))
+  is_introduced = not is_frame and (is_framed or (opens_subject(lead) and (not lead.is_empty() or clauses[first].joint == :breakdown)))
   is_new_clause = (is_introduced and main_verb(head) is none)
     or clauses[first + 1..at + 1].any(it => it.joint == :conjunction and it.follows_comma)
   if is_new_clause and not is_bare and is_closed_by_subject(clauses, first, at) {
@@ -74,7 +74,8 @@ fn completed(clauses: [Clause], at: Int, is_bare: Bool) -> List<Piece> {
 
 fn is_closed_by_subject(clauses: [Clause], first: Int, at: Int) -> Bool {
   gap = clauses[at + 1..].find_where(it => not it.is_aside and it.joint != :comma) else return false
-  may_share_verb(clauses[at + 1 + gap], at + 1 + gap - first)
+  last = at + 1 + gap
+  own_verb(clauses[last].pieces) is not none and may_share_verb(clauses[last], last - first)
 }
 
 fn with_later_predicate(clauses: [Clause], at: Int) -> List<Piece> {

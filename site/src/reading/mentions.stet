@@ -20,6 +20,7 @@ pub data Mention {
   joint: Joint,
   is_aside: Bool,
   form: Form,
+  continues_list: Bool,
   sense: Sense,
   as_part: Sense?,  // A bare count's sense if it's a part, when the sentence's lead doesn't matter.
 }
@@ -65,8 +66,8 @@ fn thing_size(pieces: [Piece]) -> Int {
 }
 
 fn mention_in(clause: Clause, span: Span, sense: Sense) -> Mention {
-  Clause { joint, is_aside, form, .. } = clause
-  Mention { span, joint, is_aside, form, sense, as_part: read_as_part(clause) }
+  Clause { joint, is_aside, form, continues_list, .. } = clause
+  Mention { span, joint, is_aside, form, continues_list, sense, as_part: read_as_part(clause) }
 }
 
 fn read_as_part(clause: Clause) -> Sense? {

@@ -1,9 +1,9 @@
 // Works out which earlier count each new one is a part of, from "of whom", "including", "the
 // children" and the like.
-import ../counting/nesting { is_empty, is_same, is_within }
+import ../counting/nesting { is_same, is_within }
 import ../counting/units { Unit }
 import ./amounts { Amount }
-import ./clauses { Form, Joint }
+import ./antecedents { Antecedent }
 import ./descriptions { Description, Pointer }
 import ./features { Feature, age_axis, all_of, group_of }
 import ./mentions { Mention, find_mentions, opening_place }
@@ -24,36 +24,6 @@ pub type Doubt = not_a_head_count | not_whole | no_antecedent | mixed_units | un
 
 // A number that wasn't taken as a count, and why.
 pub data Skipped { span: Span, doubt: Doubt }
-
-// What a later count may refer to. `unit` is none for a number that wasn't a head count.
-data Antecedent {
-  unit: Unit? = none,
-  parent: List<Feature> = [],
-  subject: List<Feature> = [],
-  predicate: List<Feature> = [],
-  pointer: Pointer? = none,
-  joint: Joint = :start,
-  form: Form = :verbless,
-  is_listed: Bool = false,
-  is_item: Bool = false,  // It's one of several in a list, which bare counts after it may carry on.
-  is_part: Bool = false,  // It's a bare count that breaks down an earlier one.
-  is_frame: Bool = false,
-  is_aside: Bool = false,
-  opens_sentence: Bool = false,
-}
-
-fn Antecedent.features(self) -> List<Feature> { @parent + @subject + @predicate }
-
-fn Antecedent.has_verb(self) -> Bool { @form is :own_verb | :later_verb }
-
-// Whether the words leave nobody that the bare count could be, among these.
-fn Antecedent.rules_out(self, mention: Mention) -> Bool {
-  some(:count(_, part)) = mention.as_part else return false
-
-  // The households of "420 people live in Kalma, 80 households" are the site's.
-  if (part.unit else @unit) != @unit { return @features().all(it => it.place is not none) }
-  is_empty(group_of(@features() + part.features()))
-}
 
 // What a new count falls within. It `is_listed` if it's an item in that group's breakdown.
 data Parent { unit: Unit?, features: List<Feature> = [], is_listed: Bool = false }
@@ -83,14 +53,18 @@ pub fn Narrative.read(edit self, sentence: [Piece]) {
       Antecedent {}
     }
 
-    @earlier.push(Antecedent {
+    var latest = Antecedent {
       ..antecedent,
       joint: mention.joint,
       form: mention.form,
+      continues_list: mention.continues_list,
       is_part: whole is not none,
       is_aside: mention.is_aside,
       opens_sentence: at == 0,
-    })
+    }
+
+    latest.together = latest.ended_list(@earlier[@sentence_start..], place)
+    @earlier.push(latest)
   }
 }
 
@@ -232,7 +206,18 @@ fn Narrative.parent_of(self, mention: Mention, description: Description) -> Pare
   previous = in_sentence.last() else return @at_top()
   is_all = mention.sense is :count(amount, _) and amount.quantity is :all and not amount.is_further
   if mention.joint == :breakdown or (is_all and not description.has_subject) {
-    return Parent { unit: try previous.unit, features: previous.features(), is_listed: true }
+    return Parent { unit: try previous.unit, features: previous.just_named(), is_listed: true }
+  }
+
+  // Counts that share a verb have the same whole.
+  if mention.continues_list
+      and previous.form == :later_verb
+      and in_sentence.last_where(it => not it.continues_list) is some(first)
+      and not first.subject.is_empty() {
+    return Parent {
+      unit: first.unit,
+      features: if first.is_frame { first.features() } else { first.parent },
+    }
   }
 
   // A count that has both a noun and a verb stands by itself, and any other carries on the list.
@@ -268,24 +253,47 @@ fn Narrative.at_top(self) -> Parent {
 }
 
 fn Narrative.pointed_to(self, pointer: Pointer, mention: Mention) -> Parent? {
-  previous = try @earlier.last_where(it => {
+  last = try @earlier.last_where(it => {
     mention.is_aside or not it.is_aside or (pointer == :which and it.unit == :households)
   })
+
+  means_list = pointer is :these | :them and not mention.is_aside and mention.form != :bare
+  previous = if means_list { @whole_of_list(last) else last } else { last }
 
   // In "230 of them were children and 90 of them were ill", both are parts of the same whole.
   is_parallel = previous.pointer is not none
     and (mention.joint == :conjunction or (pointer == :them and previous.pointer == :them))
-  features = if is_parallel { previous.parent } else { previous.features() }
+  features = if is_parallel {
+    previous.parent
+  } else if means_list {
+    previous.with_its_list()
+  } else {
+    previous.just_named()
+  }
+
   Parent { unit: try previous.unit, features, is_listed: true }
+}
+
+// After "40 were ill: 25 men and 9 women", "them" means the 40.
+fn Narrative.whole_of_list(self, last: Antecedent) -> read Antecedent? {
+  if not last.continues_list or last.has_verb() { return none }
+  whole = try @earlier.last_where(it => not it.is_aside and (it.has_verb() or not it.is_listed))
+  if whole.has_verb() and whole.features() == last.parent { whole } else { none }
 }
 
 // In "30 children were ill and 12 were injured", the 12 are children. In "110 women and 80 men; 12
 // were injured", they aren't taken for men.
 fn subject_left_out(previous: Antecedent, is_only: Bool) -> Parent? {
+  subject = if previous.form == :own_verb and previous.together is some(all) {
+    (all.subject + all.shared).filter(it => not previous.predicate.has(it))
+  } else {
+    previous.subject
+  }
+
   is_topic = is_only or previous.is_frame or not previous.predicate.is_empty()
   Parent {
     unit: try previous.unit,
-    features: previous.parent + if is_topic { previous.subject } else { [] },
+    features: previous.parent + if is_topic { subject } else { [] },
   }
 }
 
@@ -297,13 +305,9 @@ fn Narrative.recall(self, subject: [Feature], unit: Unit, sentence_start: Int) -
   var found: List<Feature>? = none
   for at, it in @earlier {
     if it.unit != unit { continue }
-    if not is_same(group_of(it.subject + it.predicate), named)
-        and not is_same(group_of(it.predicate), named) {
-      continue
-    }
-
+    meant = it.known_as(named) else continue
     has_them_all = found is some(features) and is_same(group_of(features), named)
-    if at >= sentence_start or not has_them_all { found = it.features() }
+    if at >= sentence_start or not has_them_all { found = meant }
   }
 
   found else subject

@@ -156,3 +156,23 @@ test "counts share a later verb wherever their clause starts" {
 }
 
 expect read("90 people, of whom 25 men, and 15 women were ill")[1] == "25 people men"
+
+expect read("90 people, of whom 25 men and 15 women, and 9 boys fled")[1] == "25 people men"
+expect read("90 people: 25 men and 15 women were ill")[1] == "25 people men, ill"
+
+fn last_read(text: Str) -> Text { read(text).last() else panic("nothing was read") }
+
+test last_read {
+  "25 men and 15 women were ill, of whom 30 fled"               => "30 people men or women, ill, fled"
+  "25 men and 15 women were ill (30 fled)"                      => "30 people men or women, ill, fled"
+  "25 men and 15 women were ill, and 30 fled"                   => "30 people men or women, fled"
+  "25 men and 15 women (3 of them elderly) were ill"            => "3 people women, ill, elderly"
+  "We treated 25 men and 15 women. 30 of them fled"             => "30 people men or women, treated, fled"
+  "We treated 25 men and 15 women, of whom 3 fled"              => "3 people women, treated, fled"
+  "25 men fled and 15 women were ill. 3 of them died"           => "3 people women, ill, died"
+  "9 boys fled, and 5 men and 5 women were ill. 7 of them died" => "7 people men or women, ill, died"
+  "Of the 90 ill, 25 men and 15 women fled. 30 of them died"    => "30 people ill, men or women, fled, died"
+  "40 were ill, 25 men and 9 women. 36 of them fled"            => "36 people ill, fled"
+  "40 were ill: 25 men and 9 women. 36 of them fled"            => "36 people ill, fled"
+  "40 were ill, including 9 boys. 3 of them fled"               => "3 people ill, boys, fled"
+}
