@@ -75,6 +75,7 @@ Where a wording could be meant either way, the page follows one rule, or leaves 
 
 - "Of whom" does so only if the verb comes between. In "We treated 25 men and 15 women, of whom 3 fled", it means the women.
 - After a count with its own verb and then a list of its parts, "them" means that count. Otherwise these words go back to the last count that fits, even in "25 men were injured and 15 women were injured".
+- If its sentence rules that count out, "the injured" means everyone who was injured, there and from then on: "10 children were injured. 7 of the injured were adults".
 
 ## The code
 

@@ -73,6 +73,19 @@ test "\"the ill\" aren't just the ill children if the sentence has adults among 
     :remembered => "{women} of the ill were women. {homeless} of the ill had no shelter."
   }
 
-  report = "We counted 20 people. {number_of(people, [:ill, :child])} children were ill. {sentence}"
+  opening = "We counted 20 people. {number_of(people, [:homeless])} had no shelter."
+  report = "{opening} {number_of(people, [:ill, :child])} children were ill. {sentence}"
   expect_true_of(people, report, [:ill, :woman, :homeless])
 }
+
+test "\"the injured\" are still the last that were counted, if the words allow it" {
+  expect is_flagged("{children} 12 of the injured needed surgery.")
+  expect is_flagged("{children} 12 of the injured needed surgery, and 7 adults were ill.")
+  expect is_flagged("{children} 7 of them were adults.")
+}
+
+expect notes_on("{children} How many of the injured were adults?")
+  == ["It follows that at most 190 of the injured were adults."]
+
+expect notes_on("{shared} 5 of the injured were children. How many were injured?")
+  == ["It follows that 45 were injured."]

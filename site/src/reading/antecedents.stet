@@ -21,6 +21,7 @@ pub data Antecedent {
   is_listed: Bool = false,
   is_item: Bool = false,  // It's one of several in a list, which bare counts after it may carry on.
   is_part: Bool = false,  // It's a bare count that breaks down an earlier one.
+  is_widened: Bool = false,  // Its "the injured" had to mean all of them.
   is_frame: Bool = false,
   is_aside: Bool = false,
   opens_sentence: Bool = false,
@@ -56,6 +57,7 @@ pub fn Antecedent.just_named(self) -> List<Feature> {
 
 // The group that a name such as "the injured" means, if it fits this count.
 pub fn Antecedent.known_as(self, named: Group) -> List<Feature>? {
+  if @is_widened and is_same(group_of(@subject), named) { return @subject }
   if @together is some(all) and is_same(group_of(all.shared), named) { return @with_its_list() }
   if is_same(group_of(@own_features()), named) { return @features() }
   if is_same(group_of(@predicate), named) { @just_named() } else { none }

@@ -37,6 +37,27 @@ pub fn opening_place(sentence: [Piece]) -> List<Feature> {
     .filter(it => it.place is not none)
 }
 
+// What the sentence says of the first mention's subject, there and in each count that leans on it.
+pub fn said_of_subject(mentions: [Mention]) -> List<List<Feature>> {
+  var said = List<List<Feature>>()
+  for at, mention in mentions {
+    :count(_, description) = mention.sense else {
+      if at == 0 { continue }
+      break
+    }
+
+    stands_alone = mention.form is :own_verb | :later_verb
+      and description.has_subject
+      and description.pointer is none
+    is_tied =
+      at == 0 or mentions[at - 1].sense is :frame(_, _) or mentions[at - 1].form == :later_verb
+    if stands_alone and not is_tied { break }
+    said.push(description.features())
+  }
+
+  said
+}
+
 fn read_clause(clause: Clause) -> List<Mention> {
   pieces = if clause.pieces[0].word == "out" { clause.pieces[1..] } else { clause.pieces[..] }
   if read_frame(pieces) is some(frame) { return [mention_in(clause, span_of(pieces[1..]), frame)] }

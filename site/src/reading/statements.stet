@@ -1,12 +1,12 @@
 // Works out which earlier count each new one is a part of, from "of whom", "including", "the
 // children" and the like.
-import ../counting/nesting { is_same, is_within }
+import ../counting/nesting { is_empty, is_same, is_within }
 import ../counting/units { Unit }
 import ./amounts { Amount }
 import ./antecedents { Antecedent }
 import ./descriptions { Description, Pointer }
 import ./features { Feature, age_axis, all_of, group_of }
-import ./mentions { Mention, find_mentions, opening_place }
+import ./mentions { Mention, find_mentions, opening_place, said_of_subject }
 import ./pieces { Piece }
 import ./tokens { Span }
 
@@ -48,7 +48,8 @@ pub fn Narrative.read(edit self, sentence: [Piece]) {
   for at, mention in mentions {
     whole = @broken_down_by(mention, mentions[at + 1..])
     sense = if whole is none { mention.sense } else { mention.as_part else :other }
-    antecedent = @record(Mention { ..mention, sense }, whole, place) catch doubt {
+    said = said_of_subject(mentions[at..])
+    antecedent = @record(Mention { ..mention, sense }, whole, said, place) catch doubt {
       @skipped.push(Skipped { span: mention.span, doubt })
       Antecedent {}
     }
@@ -87,18 +88,21 @@ fn Narrative.broken_down_by(self, mention: Mention, later: [Mention]) -> Anteced
 pub fn Narrative.in_context(self, description: Description) -> Description {
   if not description.is_definite { return description }
   unit = description.unit else :people
-  Description { ..description, subject: @recall(description.subject, unit, @earlier.size) }
+  subject = @recall(description.subject, unit, @earlier.size)
+  if is_too_narrow(subject, description.subject, [description.predicate]) { return description }
+  Description { ..description, subject }
 }
 
 fn Narrative.record(
   edit self,
   mention: Mention,
   broken_down: Antecedent?,
+  said: [List<Feature>],
   place: [Feature],
 ) -> Antecedent {
   (stated, description) = match mention.sense {
-    :count(amount, description) => (some(amount), description)
-    :frame(amount, description) => (amount, description)
+    :count(amount, description) => (some(amount), copy description)
+    :frame(amount, description) => (amount, copy description)
     :other => fail Doubt.not_a_head_count
   }
 
@@ -112,12 +116,14 @@ fn Narrative.record(
   unit = unit_of(description, parent)
   is_item = @is_item(mention, description, parent)
   Description { predicate, pointer, .. } = description
-  subject = if description.is_definite {
+  recalled = if description.is_definite {
     @recall(description.subject, unit, @sentence_start)
   } else {
     description.subject
   }
 
+  is_widened = is_too_narrow(recalled, description.subject, said)
+  subject = if is_widened { description.subject } else { recalled }
   is_frame = mention.sense is :frame(_, _)
   counted = Antecedent {
     unit,
@@ -127,6 +133,7 @@ fn Narrative.record(
     pointer,
     is_listed: parent.is_listed,
     is_item,
+    is_widened,
     is_frame,
   }
 
@@ -311,6 +318,12 @@ fn Narrative.recall(self, subject: [Feature], unit: Unit, sentence_start: Int) -
   }
 
   found else subject
+}
+
+// "7 of the injured were adults" can't be about the injured children who were counted before.
+fn is_too_narrow(recalled: [Feature], named: [Feature], said: [List<Feature>]) -> Bool {
+  recalled != named
+    and said.any(it => is_empty(group_of(recalled + it)) and not is_empty(group_of(named + it)))
 }
 
 // What "another 40" and "the rest" leave out: the last count, and those that stand beside it.
