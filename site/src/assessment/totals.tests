@@ -1,4 +1,5 @@
 // Counts that could be taken for a site's total.
+import ./populations { is_flagged }
 import ./reports { notes_on, rows_of }
 import ./sites { assess }
 
@@ -26,4 +27,38 @@ test "those surveyed are a part of the site's total" {
 test "those surveyed are the total if there's no other" {
   expect rows_of("We surveyed 60 households. 20 had no latrine.")
     == ["households 60", "households > had no latrine 20", "households > had a latrine 40"]
+}
+
+table Part | pattern: Str                         | rest: Str {
+  plain    | "BOTH had no shelter."               | "had shelter"
+  dated    | "Yesterday BOTH fled."               | "did not flee"
+  summed   | "A total of BOTH lived in tents."    | "did not live in tents"
+  reported | "We found that BOTH borrowed money." | "did not borrow money"
+  surveyed | "We surveyed BOTH."                  | "not surveyed"
+  assessed | "We assessed a total of BOTH."       | "not assessed"
+}
+
+data Split { part: u8, rest: u8 }
+
+fn Split.total(self) -> Int { Int(@part) + @rest }
+
+test "a part leaves each total as it is, and is flagged only if it outgrows one" (
+  people: Split,
+  households: Split,
+  is_total_first: Bool,
+) {
+  part = each(Part.all)
+  totals = "We counted {people.total()} people in {households.total()} households."
+  report = if is_total_first { "{totals} {part.pattern}" } else { "{part.pattern} {totals}" }
+  text = report.replace("BOTH", "{people.part} people in {households.part} households")
+  expect notes_on(text) == []
+  for (unit, split) in [("people", people), ("households", households)] {
+    expect rows_of(text).has("{unit} {split.total()}")
+    if split.part > 0 and split.rest > 0 {
+      expect rows_of(text).has("{unit} > {part.rest} {split.rest}")
+    }
+  }
+
+  expect is_flagged(report.replace("BOTH", "{people.total() + 1} people in 0 households"))
+  expect is_flagged(report.replace("BOTH", "0 people in {households.total() + 1} households"))
 }
