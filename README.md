@@ -77,6 +77,11 @@ Where a wording could be meant either way, the page follows one rule, or leaves 
 - After a count with its own verb and then a list of its parts, "them" means that count. Otherwise these words go back to the last count that fits, even in "25 men were injured and 15 women were injured".
 - If its sentence rules that count out, "the injured" means everyone who was injured, there and from then on: "10 children were injured. 7 of the injured were adults".
 
+**In "150 people in 30 households had no shelter",** both had no shelter, each in its own unit.
+
+- The households are left out if only people can be so, as with "were injured", or if the people are of one kind, as in "50 boys in 30 households".
+- The verb has to follow them. "We counted 150 people in 30 households without shelter" still gives a total of people.
+
 ## The code
 
 | In site/src | |

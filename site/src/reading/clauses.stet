@@ -19,6 +19,7 @@ pub data Clause {
   joint: Joint,
   follows_comma: Bool = false,  // As with ", and".
   is_aside: Bool = false,  // What comes after an aside carries on from what came before it.
+  is_homes: Bool = false,  // It has the households of "420 people in 85 households".
   form: Form = :verbless,
   continues_list: Bool = false,
   pieces: List<Piece> = [],
@@ -41,7 +42,7 @@ pub fn split_clauses(sentence: [Piece]) -> List<Clause> {
         is_aside: is_in_brackets,
       })
     } else if introduces_households(sentence, at) and has_amount(current.pieces) {
-      clauses.push(Clause { joint: :breakdown, is_aside: true })
+      clauses.push(Clause { joint: :breakdown, is_aside: true, is_homes: true })
     } else if starts_clause(sentence, at, current.pieces) {
       clauses.push(Clause { joint: :comma, is_aside: is_in_brackets, pieces: [piece] })
     } else {

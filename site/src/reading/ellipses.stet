@@ -3,13 +3,14 @@ import ../counting/range { Range }
 import ./amounts { Amount }
 import ./bare_counts { find_bare_counts, may_share_verb }
 import ./clauses { Clause, Form }
-import ./leads { opens_subject }
+import ./leads { opens_subject, read_lead }
 import ./pieces { Piece, has_amount, span_of, word_of }
-import ./predicates { main_verb, own_verb }
-import ./subjects { read_subject }
+import ./predicates { main_verb, own_verb, read_predicate }
+import ./subjects { read_noun_phrase, read_subject }
 import ./verbs { is_sure_verb }
 
-pub fn complete(clauses: [Clause]) -> List<Clause> {
+pub fn complete(written: [Clause]) -> List<Clause> {
+  clauses = List.filled_by(written.size, at => with_words_after_homes(written, at))
   counts = clauses.map(it => Clause { ..it, pieces: as_zero(it.pieces) else it.pieces })
   bare = find_bare_counts(counts)
   List.filled_by(clauses.size, at => {
@@ -26,6 +27,33 @@ pub fn complete(clauses: [Clause]) -> List<Clause> {
 
     Clause { ..clauses[at], form, continues_list: start_of_list(clauses, at) < at, pieces }
   })
+}
+
+// In "150 people in 30 households had no shelter", so had the people.
+fn with_words_after_homes(clauses: [Clause], at: Int) -> Clause {
+  people = clauses[at]
+  homes = clauses.get(at + 1) else return people
+  if not homes.is_homes or own_verb(people.pieces) is not none { return people }
+  noun = read_noun_phrase(homes.pieces[1..]) else return people
+  said = homes.pieces[1 + noun.size..]
+  lead = lead_of(people.pieces)
+  needs_verb =
+    opens_subject(lead) or read_lead(lead) is :neutral or main_verb(homes.pieces) is not none
+  if not needs_verb or read_predicate(said).is_empty() { return people }
+
+  // Those "in 10 female-headed households" are only the people in such households.
+  kind = [homes.pieces[0].reworded("in")] + homes.pieces[1..1 + noun.size]
+  words = if noun.value.features.is_empty() { said } else { kind + said }
+  Clause { ..people, pieces: followed_by(people.pieces, words) }
+}
+
+fn lead_of(pieces: [Piece]) -> [Piece] {
+  pieces[..pieces.find_where(piece => piece.is_amount()) else 0]
+}
+
+// Borrowed words don't widen the stretch of the report that's highlighted.
+fn followed_by(pieces: [Piece], borrowed: [Piece]) -> List<Piece> {
+  pieces + borrowed.map(it => Piece { ..it, span: span_of(pieces) })
 }
 
 // "No children were hurt" is a count of zero.
@@ -46,20 +74,13 @@ fn completed(clauses: [Clause], at: Int, is_bare: Bool) -> List<Piece> {
   }
 
   first = start_of_list(clauses, at)
-  head = clauses[first].pieces
-  lead = head[..head.find_where(piece => piece.is_amount()) else 0]
-  is_framed = head[0].word is "of" | "among"
-
-  // The subjects of a verb can start partway through a sentence.
-  is_frame = is_framed and at == first and word_of(head, 1) is not "whom" | "which"
-  is_introduced = not is_frame and (is_framed or (opens_subject(lead) and (not lead.is_empty() or clauses[first].joint == :breakdown)))
-  is_new_clause = (is_introduced and main_verb(head) is none)
-    or clauses[first + 1..at + 1].any(it => it.joint == :conjunction and it.follows_comma)
-  if is_new_clause and not is_bare and is_closed_by_subject(clauses, first, at) {
-    return with_later_predicate(clauses, at)
+  if not is_bare and is_late_subject(clauses, first, at) {
+    return followed_by(pieces, later_predicate(clauses[at + 1..]))
   }
 
-  if is_framed { return pieces }
+  head = clauses[first].pieces
+  lead = lead_of(head)
+  if head[0].word is "of" | "among" { return pieces }
 
   // In "We treated 12 women and 8 men", the men were treated too.
   if not lead.is_empty() {
@@ -69,18 +90,26 @@ fn completed(clauses: [Clause], at: Int, is_bare: Bool) -> List<Piece> {
   is_subject =
     clauses[first].joint == :semicolon or not clauses[..first].any(it => has_amount(it.pieces))
   if is_bare or not is_subject { return pieces }
-  with_later_predicate(clauses, at)
+  followed_by(pieces, later_predicate(clauses[at + 1..]))
 }
 
-fn is_closed_by_subject(clauses: [Clause], first: Int, at: Int) -> Bool {
+// Whether the count is in a list of subjects that starts partway through its sentence, after "of
+// whom", "We found that", a colon or ", and".
+fn is_late_subject(clauses: [Clause], first: Int, at: Int) -> Bool {
   gap = clauses[at + 1..].find_where(it => not it.is_aside and it.joint != :comma) else return false
   last = at + 1 + gap
-  own_verb(clauses[last].pieces) is not none and may_share_verb(clauses[last], last - first)
-}
+  if own_verb(clauses[last].pieces) is none or not may_share_verb(clauses[last], last - first) {
+    return false
+  }
 
-fn with_later_predicate(clauses: [Clause], at: Int) -> List<Piece> {
-  pieces = clauses[at].pieces
-  pieces + later_predicate(clauses[at + 1..]).map(it => Piece { ..it, span: span_of(pieces) })
+  if clauses[first + 1..at + 1].any(it => it.joint == :conjunction and it.follows_comma) {
+    return true
+  }
+
+  head = clauses[first].pieces
+  if main_verb(head) is not none { return false }
+  if head[0].word is "of" | "among" { return at > first or word_of(head, 1) is "whom" | "which" }
+  if head[0].is_amount() { clauses[first].joint == :breakdown } else { opens_subject(lead_of(head)) }
 }
 
 // Turns "Children: 230" into "230 children".

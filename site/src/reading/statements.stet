@@ -213,7 +213,13 @@ fn Narrative.parent_of(self, mention: Mention, description: Description) -> Pare
   previous = in_sentence.last() else return @at_top()
   is_all = mention.sense is :count(amount, _) and amount.quantity is :all and not amount.is_further
   if mention.joint == :breakdown or (is_all and not description.has_subject) {
-    return Parent { unit: try previous.unit, features: previous.just_named(), is_listed: true }
+    // People and their households aren't parts of each other when the same is said of both.
+    is_same_unit = (description.unit else previous.unit) == previous.unit
+    features = previous.just_named().filter(it => {
+      is_same_unit or not is_within(group_of(description.features()), it.households else it.group)
+    })
+
+    return Parent { unit: try previous.unit, features, is_listed: true }
   }
 
   // Counts that share a verb have the same whole.

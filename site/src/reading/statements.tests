@@ -176,3 +176,22 @@ test last_read {
   "40 were ill: 25 men and 9 women. 36 of them fled"            => "36 people ill, fled"
   "40 were ill, including 9 boys. 3 of them fled"               => "3 people ill, boys, fled"
 }
+
+test "what's said of people in households is said of each, where it can be" {
+  expect read("150 people in 30 households fled, 60 boys and 9 men. 70 of them died") == [
+    "150 people fled",
+    "30 households fled",
+    "60 people fled, boys",
+    "9 people fled, men",
+    "70 people fled, died",
+  ]
+  expect read("50 people in 10 female-headed households fled")
+    == ["50 people lived in female-headed households, fled", "10 households female-headed, fled"]
+  expect read("50 people in 30 households were ill")
+    == ["50 people ill", "mixed_units: 30 households were ill"]
+  expect read("50 boys in 30 households fled")
+    == ["50 people boys, fled", "mixed_units: 30 households fled"]
+  expect read("We counted 420 people in 80 households that fled")[0] == "420 people"
+  expect read("50 people lived in displaced households (9 households)")[1]
+    == "mixed_units: 9 households"
+}
