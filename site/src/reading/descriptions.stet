@@ -1,5 +1,6 @@
 // Reads what follows a number or a "how many": who is meant, and what is said of them.
 import ../counting/units { Unit }
+import ./amounts { Amount }
 import ./features { Feature }
 import ./pieces { Piece, word_of }
 import ./predicates { main_verb, read_predicate }
@@ -22,6 +23,11 @@ pub data Description {
 }
 
 pub fn Description.features(self) -> List<Feature> { @subject + @predicate }
+
+// Adds what a lead such as "We treated" says. A share is still taken of the subject as it was.
+pub fn Description.narrow(edit self, feature: Feature, amount: Amount) {
+  if amount.quantity is :count(_) { @subject.push(feature) } else { @predicate.push(feature) }
+}
 
 // Returns none if the words aren't about people or households, as with "latrines were full".
 pub fn read_description(pieces: [Piece]) -> Description? {

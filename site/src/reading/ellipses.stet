@@ -3,11 +3,12 @@ import ../counting/range { Range }
 import ./amounts { Amount }
 import ./bare_counts { find_bare_counts, may_share_verb }
 import ./clauses { Clause, Form }
-import ./leads { opens_subject, read_lead }
+import ./leads { lead_of, opens_subject, read_lead, survey_in }
 import ./pieces { Piece, has_amount, span_of, word_of }
 import ./predicates { main_verb, own_verb, read_predicate }
 import ./subjects { read_noun_phrase, read_subject }
 import ./verbs { is_sure_verb }
+import ./vocabulary { is_be }
 
 pub fn complete(written: [Clause]) -> List<Clause> {
   clauses = List.filled_by(written.size, at => with_words_after_homes(written, at))
@@ -41,14 +42,15 @@ fn with_words_after_homes(clauses: [Clause], at: Int) -> Clause {
     opens_subject(lead) or read_lead(lead) is :neutral or main_verb(homes.pieces) is not none
   if not needs_verb or read_predicate(said).is_empty() { return people }
 
+  // "Were surveyed" is read as "We surveyed", so that they can still be the total.
+  if said is [helper, verb] and is_be(helper.word) and survey_in(said) is not none and noun.value.features.is_empty() {
+    return Clause { ..people, pieces: lead + [verb] + people.pieces[lead.size..] }
+  }
+
   // Those "in 10 female-headed households" are only the people in such households.
   kind = [homes.pieces[0].reworded("in")] + homes.pieces[1..1 + noun.size]
   words = if noun.value.features.is_empty() { said } else { kind + said }
   Clause { ..people, pieces: followed_by(people.pieces, words) }
-}
-
-fn lead_of(pieces: [Piece]) -> [Piece] {
-  pieces[..pieces.find_where(piece => piece.is_amount()) else 0]
 }
 
 // Borrowed words don't widen the stretch of the report that's highlighted.

@@ -49,6 +49,16 @@ pub fn opens_subject(lead: [Piece]) -> Bool {
     or is_only_setting(telling_words(lead))
 }
 
+pub fn lead_of(clause: [Piece]) -> [Piece] {
+  clause[..clause.find_where(piece => piece.is_amount()) else 0]
+}
+
+// What "We surveyed" or "We assessed a total of" says of those counted.
+pub fn survey_in(lead: [Piece]) -> Feature? {
+  verb = try telling_words(lead).last_where(it => it.word is not "total" | "of")
+  if verb.word is "surveyed" | "assessed" { state([verb.reworded(verb.word)]) } else { none }
+}
+
 fn telling_words(pieces: [Piece]) -> List<Piece> {
   pieces.filter(
     it => not is_filler(it.word) and it.word is not "a" | "the" | "all" | "only" | "just"

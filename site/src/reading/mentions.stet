@@ -4,7 +4,7 @@ import ./clauses { Clause, Form, Joint, split_clauses }
 import ./descriptions { Description, pointer_of, read_description }
 import ./ellipses { complete }
 import ./features { Feature }
-import ./leads { read_lead }
+import ./leads { lead_of, read_lead, survey_in }
 import ./pieces { Piece, has_amount, span_of, word_of }
 import ./predicates { main_verb, read_predicate }
 import ./settings { is_only_setting }
@@ -22,6 +22,7 @@ pub data Mention {
   form: Form,
   continues_list: Bool,
   sense: Sense,
+  survey: Feature?,
   as_part: Sense?,  // A bare count's sense if it's a part, when the sentence's lead doesn't matter.
 }
 
@@ -88,7 +89,17 @@ fn thing_size(pieces: [Piece]) -> Int {
 
 fn mention_in(clause: Clause, span: Span, sense: Sense) -> Mention {
   Clause { joint, is_aside, form, continues_list, .. } = clause
-  Mention { span, joint, is_aside, form, continues_list, sense, as_part: read_as_part(clause) }
+  survey = survey_in(lead_of(clause.pieces))
+  Mention {
+    span,
+    joint,
+    is_aside,
+    form,
+    continues_list,
+    sense,
+    survey,
+    as_part: read_as_part(clause),
+  }
 }
 
 fn read_as_part(clause: Clause) -> Sense? {
@@ -141,8 +152,7 @@ fn read_count(lead: [Piece], amount: Amount, rest: [Piece]) -> Description? {
 
   match read_lead(lead) {
     :counting => {}
-    :narrowing(feature) if amount.quantity is :count(_) => description.subject.push(feature)
-    :narrowing(feature) => description.predicate.push(feature)
+    :narrowing(feature) => description.narrow(feature, amount)
     :neutral => if description.predicate.is_empty() { return none }
     :not_counting => return none
   }

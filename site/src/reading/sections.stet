@@ -5,6 +5,7 @@ import ./pieces { fold }
 import ./questions { Question, read_question }
 import ./sizes { find_size }
 import ./statements { Narrative, Skipped, Statement }
+import ./surveys { totals_in }
 import ./tokens { Span, Token, sentences }
 
 pub data StatedSize { span: Span, size: HouseholdSize? }
@@ -42,7 +43,21 @@ fn Section.is_empty(self) -> Bool {
 }
 
 fn read_section(text: Str, heading: Span?, end: Int) -> Section {
-  var narrative = Narrative(), sizes = List<StatedSize>(), questions = List<Question>()
+  var section = read_given(text, heading, end, [])
+  site = site_name(section.statements)
+  if site is some(name) { section.forget_place(name) }
+
+  // Whether those surveyed are a part depends on a total that may come after them.
+  if section.statements.any(it => it.survey is not none) {
+    section = read_given(text, heading, end, totals_in(section.statements))
+    if site is some(name) { section.forget_place(name) }
+  }
+
+  section
+}
+
+fn read_given(text: Str, heading: Span?, end: Int, totals: [Statement]) -> Section {
+  var narrative = Narrative(totals), sizes = List<StatedSize>(), questions = List<Question>()
   for sentence in sentences(text, Span { start: heading?.end else 0, end }) {
     if read_question(text, sentence) is some(question) {
       description = question.description.map(it => narrative.in_context(it))
@@ -54,7 +69,7 @@ fn read_section(text: Str, heading: Span?, end: Int) -> Section {
     }
   }
 
-  var section = Section {
+  Section {
     heading,
     name: (heading?.of(text) else "").replace("#", "").trim(),
     span: Span { start: heading?.start else 0, end },
@@ -63,9 +78,6 @@ fn read_section(text: Str, heading: Span?, end: Int) -> Section {
     sizes,
     questions,
   }
-
-  if site_name(section.statements) is some(site) { section.forget_place(site) }
-  section
 }
 
 // Takes a household size out of the sentence, so that its number isn't read as a count.
@@ -84,8 +96,8 @@ fn site_name(statements: [Statement]) -> Text? {
   has_rival = statements[1..].any(other => {
     is_elsewhere =
       only_place(other) is some(place) and place != site and (first.has_verb or not other.has_verb)
-    other.unit == first.unit
-      and (is_elsewhere or (other.features.is_empty() and other.amount != first.amount))
+    is_total = other.features.is_empty() and (other.survey is none or first.survey is not none)
+    other.unit == first.unit and (is_elsewhere or (is_total and other.amount != first.amount))
   })
 
   if has_rival { none } else { site }

@@ -52,7 +52,8 @@ test "neither a question nor its answer is evidence" {
 const words: List<Text> = (
   "we counted 420 people of whom which them the 60 children were under five and or had no shelter "
     + ", ; : ( ) . ? \n # % - how many it follows that households in per size neither both all rest "
-    + "another half aged to between including without lived injured severely Kalma out é not a"
+    + "another half aged to between including without lived injured severely Kalma out é not a "
+    + "surveyed men women these also"
 ).split(' ')
   .list()
   .map(word => Text(word))
@@ -66,3 +67,18 @@ test "any jumble of words can be read" (picks: [u8; 24]) {
     }
   }
 }
+
+test groups_in {
+  "We surveyed 60 households. There are 240 households."          => ["surveyed", ""]
+  "There are 240 households in Kalma. We surveyed 60 households." => ["", "surveyed"]
+  "We assessed 240 households. We surveyed 60 of them."           => ["", "surveyed"]
+  "420 people. We assessed 100 children."                         => ["", "children, assessed"]
+  "420 people. We surveyed 60 households."                        => ["", ""]
+  "We surveyed 420 people in 80 households."                      => ["", ""]
+  "420 people in 80 households were surveyed."                    => ["", "surveyed"]
+  "240 households. We surveyed 60 households (300 people)."       => ["", "surveyed", "surveyed"]
+  "We surveyed 60 households. Of the 60 households, 20 fled."     => ["", "", "fled"]
+}
+
+expect groups_in("240 households. We surveyed 60 households. Of the 60 households, 20 fled.")
+  == ["", "surveyed", "surveyed", "surveyed, fled"]

@@ -8,6 +8,7 @@ import ./descriptions { Description, Pointer }
 import ./features { Feature, age_axis, all_of, group_of }
 import ./mentions { Mention, find_mentions, opening_place, said_of_subject }
 import ./pieces { Piece }
+import ./surveys { mark_surveys }
 import ./tokens { Span }
 
 // Says how many have all of the features. `whole` is what a share or an "all" is taken of.
@@ -18,6 +19,7 @@ pub data Statement {
   features: List<Feature>,
   whole: List<Feature>,
   has_verb: Bool,
+  survey: Feature? = none,  // Set after "We surveyed", whether or not that made it a part.
 }
 
 pub type Doubt = not_a_head_count | not_whole | no_antecedent | mixed_units | unclear_whole
@@ -33,12 +35,15 @@ pub type Narrative {
   pub readonly skipped: List<Skipped> = [],
   earlier: List<Antecedent> = [],
   sentence_start: Int = 0,
+  totals: List<Statement>,
 }
 
-pub fn Narrative.new() -> Narrative { Narrative {} }
+// `totals` are the site's, where they're known from an earlier reading.
+pub fn Narrative.new(totals: [Statement] = []) -> Narrative { Narrative { totals } }
 
 pub fn Narrative.read(edit self, sentence: [Piece]) {
-  mentions = find_mentions(sentence)
+  var mentions = find_mentions(sentence)
+  mark_surveys(edit mentions, @statements, @totals)
 
   // "The rest were women" carries on from the sentence before.
   carries_on = mentions.first()?.sense is some(:count(amount, _)) and amount.is_further
@@ -140,7 +145,15 @@ fn Narrative.record(
   if stated is some(amount) {
     (features, whole) = @part_and_whole(counted, amount, place)
     has_verb = description.has_verb and not predicate.is_empty()
-    @statements.push(Statement { span: mention.span, unit, amount, features, whole, has_verb })
+    @statements.push(Statement {
+      span: mention.span,
+      unit,
+      amount,
+      features,
+      whole,
+      has_verb,
+      survey: mention.survey,
+    })
   }
 
   counted
