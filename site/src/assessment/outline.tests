@@ -53,3 +53,6 @@ test "counts that clash are shown as written, with no remainder worked out" {
 }
 
 expect outline("It rained.") == []
+
+expect outline("We counted 420 people, including 45 pregnant and lactating women")[2]
+  == "people > +all others 375"
