@@ -1,3 +1,4 @@
+import ./populations { Kind }
 import ./reports { brief, people_in }
 
 // Each row as "whole > label count", with "+" before a remainder and "~" before a possible overlap.
@@ -56,3 +57,12 @@ expect outline("It rained.") == []
 
 expect outline("We counted 420 people, including 45 pregnant and lactating women")[2]
   == "people > +all others 375"
+
+test "no remainder is named by a string of ands and ors" {
+  (a, word, b) = (each(Kind.all), each("and", "or"), each(Kind.all))
+  rows = outline_of(people_in("We counted 20 people. 5 people {a.predicate} {word} {b.predicate}."))
+  for row in rows.filter(it => it.kind == :remainder) {
+    expect not row.label.contains(" and ")
+      and not row.label.replace(" or over", "").contains(" or ")
+  }
+}
