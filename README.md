@@ -53,6 +53,7 @@ The brief leaves these open.
 - When counts clash, any of them may be the wrong one. All are marked in the tree, and no figure that rests on one is given.
 - "About 400" is taken as 400, and what rests on it is marked as an estimate. So is what rests on a fraction such as "half". A percentage stands for every count that rounds to it.
 - "420 people in 80 households" doesn't state a household size. People are never turned into households.
+- A remainder is named by one noun, age band or condition, such as "adults" or "had shelter". Any other is "all others", and can't be picked for a question.
 - A sentence that begins "It follows that" is never evidence. A number that wasn't read as a head count, as in "12 latrines" or "we spoke to 30 women", is listed under the report.
 
 ## How lists are read

@@ -115,3 +115,12 @@ test "a count has the same color in the text as in the tree" {
   expect tab.texts(css("mark.tint-2")) == ["90 people had no shelter"]
   expect tab.texts(css(".tint-2 .group-name")) == ["had no shelter", "had shelter"]
 }
+
+test "a remainder with no plain name is \"all others\" wherever it's shown" {
+  set_time_limit(120s)
+  tab = open_with("We counted 420 people, including 45 pregnant and lactating women.")
+  expect rows(tab)[2] == "all others 375"
+  expect tab.attribute(css(".group-remainder .group-name"), "title") == "all others"
+  tab.click(css(".group-name", text: "all others"))
+  expect tab.texts(css(".details h3")).map(it => it.lower_ascii()) == ["all others"]
+}

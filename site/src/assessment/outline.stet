@@ -35,6 +35,11 @@ pub fn Row.range(self) -> Range? {
   if @figure is some(figure) and not @is_disputed { figure.measure.range } else { @stated }
 }
 
+// A name for the row that can stand outside the tree.
+pub fn Row.name(self) -> Text {
+  if @label == nameless_remainder { @label } else { @cohort.name() }
+}
+
 pub fn Row.is_as_stated(self) -> Bool { @stated is not none and @range() == @stated }
 
 // The rows in order from the top, with each whole before its parts.
@@ -150,7 +155,13 @@ fn remainder_row(census: Census, whole: Cohort, parts: [Branch], position: Posit
     sources: [],
   }
 
-  label = if words is [word] { word.label() } else { nameless_remainder }
+  // The opposite of several things at once has no plain name.
+  label = if words is [word] and word.leaves().size == 1 {
+    word.label()
+  } else {
+    nameless_remainder
+  }
+
   row = row_for(census, rest, :remainder, label, position)
   if row.range() is some(range) and (range.high else range.low) == 0 { none } else { row }
 }

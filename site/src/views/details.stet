@@ -7,7 +7,7 @@ import ./tints { tint }
 
 pub view Details(site: Site, row: Row) {
   <div class="details tint-{tint(row)}">
-    <h3>{row.cohort.name()}</h3>
+    <h3>{row.name()}</h3>
     <dl>
       <dt>"Count"</dt>
       <dd>

@@ -44,7 +44,7 @@ view GroupRow(row: Row, rows: List<Row>, is_current: Bool) {
     class.overlapping={row.position.may_overlap}
   >
     <span class="group-label">
-      <span class="group-name" title={row.cohort.name()}>{row.label}</span>
+      <span class="group-name" title={row.name()}>{row.label}</span>
       if row.kind == :remainder { <span class="tag">"remainder"</span> }
       if row.position.may_overlap {
         <span class="tag overlap"><Icon name={icons.blend}/>"may overlap"</span>
