@@ -109,3 +109,18 @@ test "a note's quotation takes the caret to its count" {
   tab.press("x")
   expect tab.value("Narrative") == "Café: 5 people. x6 were ill."
 }
+
+test "lists are shown and answered as they were meant, and an unclear one gets advice" {
+  set_time_limit(120s)
+  report = "{brief} 40 people were injured, 25 men and 15 women."
+  wording = "people were children, had no shelter or were injured"
+  tab = open_with("{report} It follows that between 40 and 130 {wording}.")
+  expect rows(tab)[7..] == ["injured 40", "men 25", "women 15", "not injured 380"]
+  expect tab.texts(css(".note h3")) == ["This no longer follows"]
+  tab.click("Update")
+  expect tab.value("Narrative") == "{report} It follows that between 270 and 360 {wording}."
+
+  write(tab, "{report} How many were children, injured? 9 men and 5 boys fled, 3 refugees.")
+  expect tab.texts(css(".note h3")) == ["Can't answer yet", "Left out of the counts"]
+  expect tab.texts(css(".reason"))[0].contains("Give each group its own verb")
+}

@@ -52,7 +52,7 @@ fn overlap(first: Count, second: Count, in_either: Count) -> Overlap? {
 
 fn ask(counts: Counts, unit: Unit, cohorts: [Cohort]) -> (Answer, Text) fails Refusal {
   wording = "{unit.name} {cohorts.map(cohort => said_of(unit, cohort)).join(" or ")}"
-  description = describe_wording(wording) catch _ { fail Refusal.unclear_list }
+  description = describe_wording(wording) catch _ { fail Refusal.unreadable }
   features = (description else fail Refusal.unreadable).features()
 
   // English has no brackets, so a tangle of ands and ors may not read back as it was meant.
