@@ -1,6 +1,6 @@
 // What's remembered of each count, and of each list of counts, for later ones to refer to.
 import ../counting/group { Group }
-import ../counting/nesting { is_empty, is_same }
+import ../counting/nesting { is_empty, is_same, is_within }
 import ../counting/units { Unit }
 import ./clauses { Form, Joint }
 import ./descriptions { Pointer }
@@ -33,13 +33,16 @@ fn Antecedent.own_features(self) -> List<Feature> { @subject + @predicate }
 
 pub fn Antecedent.has_verb(self) -> Bool { @form is :own_verb | :later_verb }
 
-// Whether the words leave nobody that the bare count could be, among these.
+// Whether the bare count can't be a part of this one. Women aren't a part of the children, and nor
+// are children a part of the under-fives.
 pub fn Antecedent.rules_out(self, mention: Mention) -> Bool {
   some(:count(_, part)) = mention.as_part else return false
 
   // The households of "420 people live in Kalma, 80 households" are the site's.
   if (part.unit else @unit) != @unit { return @features().all(it => it.place is not none) }
-  is_empty(group_of(@features() + part.features()))
+  (whole, named) = (group_of(@features()), group_of(part.features()))
+  is_wider = not part.features().is_empty() and is_within(whole, named)
+  is_wider or is_empty(:both(whole, named))
 }
 
 // Several counts as one group: who they are, and what's said of them all.

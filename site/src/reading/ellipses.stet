@@ -96,7 +96,7 @@ fn completed(clauses: [Clause], at: Int, is_bare: Bool) -> List<Piece> {
 }
 
 // Whether the count is in a list of subjects that starts partway through its sentence, after "of
-// whom", "We found that", a colon or ", and".
+// whom", "We found that" or ", and".
 fn is_late_subject(clauses: [Clause], first: Int, at: Int) -> Bool {
   gap = clauses[at + 1..].find_where(it => not it.is_aside and it.joint != :comma) else return false
   last = at + 1 + gap
@@ -110,8 +110,11 @@ fn is_late_subject(clauses: [Clause], first: Int, at: Int) -> Bool {
 
   head = clauses[first].pieces
   if main_verb(head) is not none { return false }
-  if head[0].word is "of" | "among" { return at > first or word_of(head, 1) is "whom" | "which" }
-  if head[0].is_amount() { clauses[first].joint == :breakdown } else { opens_subject(lead_of(head)) }
+  if head[0].word is not "of" | "among" {
+    return not head[0].is_amount() and opens_subject(lead_of(head))
+  }
+
+  not clauses[last].follows_comma and (at > first or word_of(head, 1) is "whom" | "which")
 }
 
 // Turns "Children: 230" into "230 children".

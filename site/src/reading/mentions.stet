@@ -106,7 +106,11 @@ fn read_as_part(clause: Clause) -> Sense? {
   if clause.form != :bare { return none }
   at = try clause.pieces.find_where(it => it.is_amount())
   :amount(amount) = clause.pieces[at].meaning else return none
-  :count(amount, try read_description(clause.pieces[at + 1..]))
+  description = try read_description(clause.pieces[at + 1..])
+
+  // The share in "23 children were ill, 10% of the children" has a whole of its own.
+  if description.is_definite and amount.quantity is not :count(_) { return none }
+  :count(amount, description)
 }
 
 fn read_frame(pieces: [Piece]) -> Sense? {

@@ -128,6 +128,8 @@ test "counts after a comma aren't parts if the words say otherwise" {
   expect read("110 were women, 30 elderly and 80 men")[1] == "30 people elderly"
   expect read("12 children were ill, 8 boys and 110 women")[1..]
     == ["8 people children, ill, boys", "110 people women"]
+  expect read("60 were under five, 230 children")[1] == "230 people children"
+  expect read("90 were ill, 21% of the people")[1] == "not_a_head_count: 21% of the people"
   expect read("200 lived in tents, 100 in huts")[1] == "100 people in huts"
   expect read("40 were ill, 25 men and 15 women fled")[1] == "25 people men, fled"
   expect read("420 people live in Kalma, 80 households")[1] == "80 households"
@@ -158,7 +160,8 @@ test "counts share a later verb wherever their clause starts" {
 expect read("90 people, of whom 25 men, and 15 women were ill")[1] == "25 people men"
 
 expect read("90 people, of whom 25 men and 15 women, and 9 boys fled")[1] == "25 people men"
-expect read("90 people: 25 men and 15 women were ill")[1] == "25 people men, ill"
+expect read("90 people: 25 men, 9 boys, and 15 women were ill")[1] == "25 people men"
+expect read("Of the 90 people, 25 men, and 15 women were ill")[1] == "25 people men"
 
 fn last_read(text: Str) -> Text { read(text).last() else panic("nothing was read") }
 
