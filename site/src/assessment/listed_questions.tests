@@ -88,6 +88,7 @@ test "all of several groups is no more than each, however the list is written" (
 
 expect how_many(health, "people were neither ill, injured nor pregnant") == "between 310 and 370"
 expect how_many(health, "ill, injured or pregnant people are there") == "between 50 and 110"
+expect how_many(needs, "people were children, had no shelter, or both") == "between 230 and 320"
 expect how_many(needs, "children, women and men had no shelter") == "90"
 
 test "a word that belongs to one item doesn't narrow the others" {

@@ -50,6 +50,11 @@ fn spell_out(pieces: [Piece]) -> List<Piece> {
     }
   }
 
+  // An "or" takes in those who are both anyway.
+  if spelled is [.., joint, last] and joint.word == "or" and last.word == "both" {
+    spelled.truncate(spelled.size - 2)
+  }
+
   with_own_nouns(spelled)
 }
 
