@@ -58,7 +58,7 @@ The brief leaves these open.
 
 ## How lists are read
 
-Where a wording could be meant either way, the page follows one rule, or leaves the count out and says so.
+Where a wording could be meant either way, the page follows one rule, or leaves the count out and says so. All of this is only tested, on examples and on true reports of drawn populations.
 
 **In a question,** the commas of a list mean its closing "or" or "and".
 
@@ -74,6 +74,7 @@ Where a wording could be meant either way, the page follows one rule, or leaves 
 
 **After counts that share a verb,** "them", "these" and "the injured" mean those counts together: "25 men and 15 women were injured. 30 of them needed surgery".
 
+- The items after a colon or "including" don't share a later verb.
 - "Of whom" does so only if the verb comes between. In "We treated 25 men and 15 women, of whom 3 fled", it means the women.
 - After a count with its own verb and then a list of its parts, "them" means that count. Otherwise these words go back to the last count that fits, even in "25 men were injured and 15 women were injured".
 - If its sentence rules that count out, "the injured" means everyone who was injured, there and from then on: "10 children were injured. 7 of the injured were adults".
