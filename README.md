@@ -74,8 +74,8 @@ Where a wording could be meant either way, the page follows one rule, or leaves 
 
 **After counts that share a verb,** "them", "these" and "the injured" mean those counts together: "25 men and 15 women were injured. 30 of them needed surgery".
 
-- The items after a colon or "including" don't share a later verb.
 - "Of whom" does so only if the verb comes between. In "We treated 25 men and 15 women, of whom 3 fled", it means the women.
+- A count's parts after a colon or "including" don't share a later verb.
 - After a count with its own verb and then a list of its parts, "them" means that count. Otherwise these words go back to the last count that fits, even in "25 men were injured and 15 women were injured".
 - If its sentence rules that count out, "the injured" means everyone who was injured, there and from then on: "10 children were injured. 7 of the injured were adults".
 

@@ -1,4 +1,4 @@
-// Finds the counts that may break down the one before them, as in "40 were ill, 25 men and 15 women".
+// Finds the counts that may break down the one before, as in "40 were ill, 25 men and 15 women".
 import ./clauses { Clause }
 import ./pieces { Piece, has_amount, word_of }
 import ./predicates { own_verb }
@@ -59,7 +59,8 @@ fn is_ending(clause: Clause) -> Bool {
 fn only_says_who(pieces: [Piece]) -> Bool {
   if pieces[0].meaning is :amount(amount) and amount.is_further { return false }
   words = after_amount(pieces)
-  not words.is_empty() and words[read_subject(words)?.size else 0..].all(it => it.meaning is :age(_))
+  not words.is_empty()
+    and words[read_subject(words)?.size else 0..].all(it => it.meaning is :age(_))
 }
 
 fn after_amount(pieces: [Piece]) -> [Piece] {

@@ -18,8 +18,8 @@ pub type Form =
 pub data Clause {
   joint: Joint,
   follows_comma: Bool = false,  // As with ", and".
-  is_aside: Bool = false,  // What comes after an aside carries on from what came before it.
-  is_homes: Bool = false,  // It has the households of "420 people in 85 households".
+  is_aside: Bool = false,       // What comes after an aside carries on from what came before it.
+  is_homes: Bool = false,       // It has the households of "420 people in 85 households".
   form: Form = :verbless,
   continues_list: Bool = false,
   pieces: List<Piece> = [],

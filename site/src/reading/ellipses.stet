@@ -43,14 +43,20 @@ fn with_words_after_homes(clauses: [Clause], at: Int) -> Clause {
   if not needs_verb or read_predicate(said).is_empty() { return people }
 
   // "Were surveyed" is read as "We surveyed", so that they can still be the total.
-  if said is [helper, verb] and is_be(helper.word) and survey_in(said) is not none and noun.value.features.is_empty() {
+  if said is [helper, verb]
+      and is_be(helper.word)
+      and survey_in(said) is not none
+      and noun.value.features.is_empty() {
     return Clause { ..people, pieces: lead + [verb] + people.pieces[lead.size..] }
+  }
+
+  if noun.value.features.is_empty() {
+    return Clause { ..people, pieces: followed_by(people.pieces, said) }
   }
 
   // Those "in 10 female-headed households" are only the people in such households.
   kind = [homes.pieces[0].reworded("in")] + homes.pieces[1..1 + noun.size]
-  words = if noun.value.features.is_empty() { said } else { kind + said }
-  Clause { ..people, pieces: followed_by(people.pieces, words) }
+  Clause { ..people, pieces: followed_by(people.pieces, kind + said) }
 }
 
 // Borrowed words don't widen the stretch of the report that's highlighted.

@@ -104,7 +104,8 @@ fn with_own_nouns(pieces: [Piece]) -> List<Piece> {
   spelled
 }
 
-// Whether the piece is a whole item of a list of three or more. "Pregnant or lactating" is one item.
+// Whether the piece is a whole item of a list of three or more. "Pregnant or lactating" is one
+// item.
 fn is_lone_adjective(pieces: [Piece], at: Int) -> Bool {
   (before, joint) = (word_of(pieces, at - 1), word_of(pieces, at + 1))
   joint is "or" | "and"
@@ -143,7 +144,9 @@ fn has_items_with_own_words(subject: [Piece]) -> Bool {
 // "Boys or girls under five" do. "Women or children" and "boys or children" wouldn't.
 fn share_an_age(pieces: [Piece]) -> Bool {
   nouns = pieces.filter_map(it => noun(it.word))
-  nouns.all(it => it.ages == nouns[0].ages and nouns.count(other => is_within(noun_group(other), noun_group(it))) == 1)
+  groups = nouns.map(it => noun_group(it))
+  nouns.all(it => it.ages == nouns[0].ages)
+    and groups.all(it => groups.count(other => is_within(other, it)) == 1)
 }
 
 fn is_noun(piece: Piece) -> Bool { noun(piece.word) is not none }

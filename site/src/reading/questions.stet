@@ -55,8 +55,8 @@ fn question_about(text: Str, tokens: [Token], span: Span) -> Question {
 // What "How many {wording}?" asks about.
 pub fn describe_wording(wording: Str) -> Description? {
   text = "many {wording}"
-  var pieces = fold(tokenize(text, Span { start: 0, end: text.size }))[1..]
-    .filter(it => it.word != "\n")
+  var pieces =
+    fold(tokenize(text, Span { start: 0, end: text.size }))[1..].filter(it => it.word != "\n")
 
   // The 230 in "of the 230 children" only helps to name them.
   if pieces.size > 2 and pieces[1].word == "the" and pieces[2].is_amount() { _ = pieces.remove(2) }
