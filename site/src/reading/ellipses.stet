@@ -26,7 +26,7 @@ pub fn complete(written: [Clause]) -> List<Clause> {
       :verbless
     }
 
-    Clause { ..clauses[at], form, continues_list: start_of_list(clauses, at) < at, pieces }
+    Clause { ..clauses[at], form, continues_list: previous_item(clauses, at) is not none, pieces }
   })
 }
 
@@ -132,10 +132,14 @@ fn labeled(amount: Piece, label: [Piece]) -> List<Piece> {
 }
 
 fn start_of_list(clauses: [Clause], at: Int) -> Int {
+  start_of_list(clauses, previous_item(clauses, at) else return at)
+}
+
+fn previous_item(clauses: [Clause], at: Int) -> Int? {
   clause = clauses[at]
-  if clause.joint is not :comma | :conjunction or not clause.pieces[0].is_amount() { return at }
-  previous = clauses[..at].find_last_where(it => it.is_aside == clause.is_aside) else return at
-  if has_amount(clauses[previous].pieces) { start_of_list(clauses, previous) } else { at }
+  if clause.joint is not :comma | :conjunction or not clause.pieces[0].is_amount() { return none }
+  previous = try clauses[..at].find_last_where(it => it.is_aside == clause.is_aside)
+  if has_amount(clauses[previous].pieces) { previous } else { none }
 }
 
 // Finds the verb in "12 women and 8 men were hurt" or "90 people, including 40 children, were ill".
