@@ -5,6 +5,7 @@ import ../counting/group { Group, Member, head_count }
 import ../counting/ledger { Conflict, Ledger, Measure }
 import ../counting/range { Range, covers }
 import ../counting/units { Unit }
+import ../reading/amounts { Amount }
 import ../reading/features { age_axis, female_axis, group_of }
 import ../reading/statements { Statement }
 
@@ -15,6 +16,13 @@ pub data Entry {
   range: Range,
   rests_on: List<Int> = [],  // For a share, the entries that gave the size of its whole.
   conflict: Conflict? = none,
+}
+
+fn Entry.accepts(self, group: Group, amount: Amount) -> Bool {
+  amount.quantity is :count(_)
+    and @conflict is none
+    and @statement.amount == amount
+    and @group == group
 }
 
 pub type Census {
@@ -58,6 +66,9 @@ fn Census.enter(edit self, statement: Statement) {
 
   entry.conflict = if quantity is :all {
     @ledger.add_range(:both(whole, :outside(group)), Range.exactly(0), source)
+  } else if @entries.any(it => it.accepts(group, statement.amount)) {
+    // A repeat tells the ledger nothing, and every fact slows the solver.
+    none
   } else {
     @ledger.add_range(group, entry.range, source)
   }

@@ -34,3 +34,10 @@ test "nothing is derived from counts that clash, and the rest still is" {
   expect count(text, "adults") == "withheld"
   expect count(text, "had shelter") == "330"
 }
+
+test "a count that's repeated is weighed once, and still clashes with another" {
+  text = "5 men. ".repeat(1400)
+  expect people_in(text).ledger.facts.size == 2 and count(text, "men") == "5"
+  expect people_in("5 men. 5 men. 6 men. 6 men.").entries.map(it => it.conflict is none)
+    == [true, true, false, false]
+}

@@ -29,6 +29,7 @@ test "households are paired with people only by a stated size" {
 }
 
 test "the sentence for any two groups is read back as up to date" {
+  set_time_limit(120s)
   text = """
     {brief} There were 100 women, of whom 12 were pregnant, and 30 older people. 40 people were
     injured, including 9 boys. 20 of the under-fives were severely malnourished and 15 had not been

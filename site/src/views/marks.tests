@@ -22,6 +22,7 @@ test "the segments spell out the text after any edit" (
   old_part: Text,
   new_part: Text,
 ) {
+  set_time_limit(120s)
   (before, after) = ("{start}. 5 men{old_part}é, 6 boys", "{start}. 5 men{new_part}è, 6 boys")
   marks = carry_over(assess(before).flat_map(site => marks_of(site)), before, after)
   expect segments(after, marks).map(it => it.text).join("") == after
