@@ -1,4 +1,5 @@
-// People to write true reports about. Who is in a group is worked out here without the reader.
+// People and households to write true reports about. Who is in a group is worked out here without
+// the reader.
 import ./reports { inserted_range, notes_on }
 import ./sites { assess }
 
@@ -34,6 +35,45 @@ pub fn Person.is_a(self, kind: Kind) -> Bool {
 // How many are of all of the kinds.
 pub fn number_of(people: [Person], kinds: [Kind]) -> Int {
   people.count(person => kinds.all(kind => person.is_a(kind)))
+}
+
+pub type HomeSize = Int where 1 <= it <= 4
+
+// The first `size` of those who were drawn live here.
+pub data Home {
+  drawn: [Person; 4],
+  size: HomeSize,
+  has_shelter: Bool,
+  has_latrine: Bool,
+  is_female_headed: Bool,
+}
+
+pub fn members_of(homes: [Home]) -> List<Person> {
+  homes.flat_map(home => {
+    home.drawn[..home.size].map(person => Person { ..person, has_shelter: home.has_shelter })
+  })
+}
+
+// Shelter is said of both units, so only the noun tells which one a count of it is in.
+pub table HomeKind | subject: Str | predicate: Str {
+  homeless | "households without shelter" | "had no shelter"
+  no_latrine | "households with no latrine" | "had no latrine"
+  latrine | "households with a latrine" | "had a latrine"
+  female_headed | "female-headed households" | "were female-headed"
+}
+
+pub fn Home.is_a(self, kind: HomeKind) -> Bool {
+  match kind {
+    :homeless => not @has_shelter
+    :no_latrine => not @has_latrine
+    :latrine => @has_latrine
+    :female_headed => @is_female_headed
+  }
+}
+
+// The homes that are of all of the kinds.
+pub fn homes_of(homes: [Home], kinds: [HomeKind]) -> List<Home> {
+  homes.filter(home => kinds.all(kind => home.is_a(kind)))
 }
 
 // The report gets no note, and what's answered about any one or two of the kinds is true.
