@@ -89,3 +89,15 @@ expect notes_on("{children} How many of the injured were adults?")
 
 expect notes_on("{shared} 5 of the injured were children. How many were injured?")
   == ["It follows that 45 were injured."]
+
+test "\"of all\" goes back to no earlier count" {
+  sentence = each(
+    "20 of all children",
+    "20 of all the children",
+    "40% of all children",
+    "Of all children, 20",
+  )
+  text = "100 people. 50 were children. 9 children were injured. {sentence} were ill."
+  expect notes_on("{text} How many children were not ill?")
+    == ["It follows that 30 children were not ill."]
+}

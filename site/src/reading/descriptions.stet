@@ -74,6 +74,7 @@ pub table pointer_of(word: Str) -> Pointer? {
 fn skip_determiners(pieces: [Piece]) -> Int {
   start = if word_of(pieces, 0) == "of" { 1 } else { 0 }
   word = word_of(pieces, start)
+  if word == "all" and word_of(pieces, start + 1) == "the" { return start + 2 }
   if word is "the" | "all" or pointer_of(word) is not none { start + 1 } else { start }
 }
 

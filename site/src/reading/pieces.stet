@@ -74,7 +74,13 @@ fn spelled_out(piece: Piece) -> List<Piece> {
 
 fn meaning_at(words: [Text], at: Int) -> (Meaning, Int) {
   if is_date_or_name(words, at) { return (:word, 1) }
-  if words[at] == "all" and read_number(words[at + 1..]) is not none { return (:word, 1) }
+
+  // "All" says nothing of how many in "all 60" and "half of all children".
+  if words[at] == "all"
+      and (word_at(words, at - 1) == "of" or read_number(words[at + 1..]) is not none) {
+    return (:word, 1)
+  }
+
   if read_age(words, at) is some(found) { return (:age(found.value), found.size) }
   if read_amount(words[at..]) is some(found) { return (:amount(found.value), found.size) }
   if words[at..] is ["older", "people" | "persons" | "adults", ..]
