@@ -55,11 +55,11 @@ pub fn members_of(homes: [Home]) -> List<Person> {
 }
 
 // Shelter is said of both units, so only the noun tells which one a count of it is in.
-pub table HomeKind | subject: Str | predicate: Str {
-  homeless | "households without shelter" | "had no shelter"
-  no_latrine | "households with no latrine" | "had no latrine"
-  latrine | "households with a latrine" | "had a latrine"
-  female_headed | "female-headed households" | "were female-headed"
+pub table HomeKind | subject: Str                 | predicate: Str {
+  homeless         | "households without shelter" | "had no shelter"
+  no_latrine       | "households with no latrine" | "had no latrine"
+  latrine          | "households with a latrine"  | "had a latrine"
+  female_headed    | "female-headed households"   | "were female-headed"
 }
 
 pub fn Home.is_a(self, kind: HomeKind) -> Bool {
