@@ -3,6 +3,7 @@
 import ../counting/bound { fits }
 import ../counting/group { Group, Member, head_count }
 import ../counting/ledger { Conflict, Ledger, Measure }
+import ../counting/nesting { is_within }
 import ../counting/range { Range, covers }
 import ../counting/units { Unit }
 import ../reading/amounts { Amount }
@@ -37,13 +38,32 @@ pub data Figure { measure: Measure, sources: List<Int>, is_rough: Bool }
 
 pub fn Census.new(unit: Unit, statements: [Statement]) -> Census {
   var census = Census { unit }
-
-  // Shares go last, since the whole may be given later in the report.
-  for statement in statements.sorted_by(it => it.amount.quantity is :share(_)) {
-    if statement.unit == census.unit { census.enter(statement) }
+  for statement in wholes_first(statements.filter(it => it.unit == unit)) {
+    census.enter(statement)
   }
 
   census
+}
+
+// The size of a share's whole may be given later in the report. So a share goes after the counts,
+// and after the shares of any larger whole.
+fn wholes_first(statements: [Statement]) -> List<Statement> {
+  var counts = List<Statement>(), shares = List<Statement>()
+  for statement in statements {
+    if statement.amount.quantity is :share(_) {
+      smaller = shares.find_where(it => has_smaller_whole(it, statement))
+      shares.insert(smaller else shares.size, statement)
+    } else {
+      counts.push(statement)
+    }
+  }
+
+  counts + shares
+}
+
+fn has_smaller_whole(statement: Statement, other: Statement) -> Bool {
+  (own, others) = (group_of(statement.whole), group_of(other.whole))
+  is_within(own, others) and not is_within(others, own)
 }
 
 fn Census.enter(edit self, statement: Statement) {

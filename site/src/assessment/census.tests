@@ -41,3 +41,12 @@ test "a count that's repeated is weighed once, and still clashes with another" {
   expect people_in("5 men. 5 men. 6 men. 6 men.").entries.map(it => it.conflict is none)
     == [true, true, false, false]
 }
+
+test "a share of a share comes to the same, in whatever order they're written" {
+  var shares: List<Text> = ["Half of the people were children.", "Half of the children were girls."]
+  if each(false, true) { shares.reverse() }
+  shares.insert(each(0..3), "Half of the girls were ill.")
+  text = "{shares.join(" ")} We counted 800 people."
+  expect count(text, "ill girls") == "about 100"
+  expect people_in("{text} 150 girls were ill.").entries.any(it => it.conflict is not none)
+}
