@@ -1,6 +1,6 @@
 // All that one site's statements say in one unit. People and households each have their own census,
 // so no sum can have both in it.
-import ../counting/bound { fits }
+import ../counting/bound { Step, fits }
 import ../counting/group { Group, Member, head_count }
 import ../counting/ledger { Conflict, Ledger, Measure }
 import ../counting/nesting { is_within }
@@ -17,6 +17,7 @@ pub data Entry {
   range: Range,
   rests_on: List<Int> = [],  // For a share, the entries that gave the size of its whole.
   conflict: Conflict? = none,
+  parties: List<Int> = [],  // For a conflict, the entries that can't all be true.
 }
 
 fn Entry.accepts(self, group: Group, amount: Amount) -> Bool {
@@ -81,7 +82,7 @@ fn Census.enter(edit self, statement: Statement) {
       measure.range
     }
 
-    if quantity is :share(_) { entry.rests_on = @sources_of(measure) }
+    if quantity is :share(_) { entry.rests_on = sources_of(measure.steps(), @entries) }
   }
 
   entry.conflict = if quantity is :all {
@@ -91,6 +92,10 @@ fn Census.enter(edit self, statement: Statement) {
     none
   } else {
     @ledger.add_range(group, entry.range, source)
+  }
+
+  if entry.conflict is some(conflict) {
+    entry.parties = [source] + entry.rests_on + sources_of(conflict.bound.working.steps, @entries)
   }
 
   @entries.push(entry)
@@ -108,7 +113,7 @@ pub fn Census.figure(self, group: Group) -> Figure? {
 }
 
 pub fn Census.vouch_for(self, measure: Measure) -> Figure? {
-  sources = @sources_of(measure)
+  sources = sources_of(measure.steps(), @entries)
   if sources.any(source => @is_disputed(source)) { return none }
   Figure {
     measure,
@@ -119,18 +124,14 @@ pub fn Census.vouch_for(self, measure: Measure) -> Figure? {
 
 // When counts clash, there's no telling which is wrong, so every one of them is in doubt.
 pub fn Census.is_disputed(self, source: Int) -> Bool {
-  @entries.any(entry => entry.conflict is some(conflict) and parties(conflict).has(source))
+  @entries.any(entry => entry.parties.has(source))
 }
 
-pub fn parties(conflict: Conflict) -> List<Int> {
-  [conflict.stated.source] + conflict.bound.working.steps.map(step => step.fact.source)
-}
-
-// A fact that was only supposed, for an estimate, has no entry.
-fn Census.sources_of(self, measure: Measure) -> List<Int> {
-  steps = measure.low_working.steps + measure.high_working.steps
-  direct = steps.map(step => step.fact.source).filter(source => source < @entries.size)
-  direct + direct.flat_map(source => @entries[source].rests_on)
+// The entries that the steps come from, and those that they rest on in turn. A fact that was only
+// supposed, for an estimate, has no entry.
+fn sources_of(steps: [Step], entries: [Entry]) -> List<Int> {
+  direct = steps.map(step => step.fact.source).filter(source => source < entries.size)
+  direct + direct.flat_map(source => entries[source].rests_on)
 }
 
 // Whether the report has counted anything on each of the group's axes. Every person has an age and

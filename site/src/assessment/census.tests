@@ -50,3 +50,10 @@ test "a share of a share comes to the same, in whatever order they're written" {
   expect count(text, "ill girls") == "about 100"
   expect people_in("{text} 150 girls were ill.").entries.any(it => it.conflict is not none)
 }
+
+test "a clash with a share puts the count of its whole in doubt too" {
+  // A total of 140 would settle it.
+  text = "We counted 100 people. 30 were children. 50% were ill. 70 were ill."
+  expect count(text, "adults") == "withheld"
+  expect count(text, "children") == "30"
+}

@@ -13,6 +13,8 @@ pub data Conflict { stated: Fact, bound: Bound }
 // The size of a group, with the working for each end of its range.
 pub data Measure { range: Range, low_working: Working, high_working: Working }
 
+pub fn Measure.steps(self) -> List<Step> { @low_working.steps + @high_working.steps }
+
 pub fn Ledger.new() -> Ledger { Ledger {} }
 
 // Accepts a fact, unless the earlier ones make it impossible.
