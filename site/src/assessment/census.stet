@@ -1,6 +1,6 @@
 // All that one site's statements say in one unit. People and households each have their own census,
 // so no sum can have both in it.
-import ../counting/bound { Step, fits }
+import ../counting/bound { Fact, Step, fits }
 import ../counting/group { Group, Member, head_count }
 import ../counting/ledger { Conflict, Ledger, Measure }
 import ../counting/nesting { is_within }
@@ -120,6 +120,10 @@ pub fn Census.vouch_for(self, measure: Measure) -> Figure? {
     sources,
     is_rough: sources.any(source => @entries[source].statement.amount.is_rough),
   }
+}
+
+pub fn Census.can_rely_on(self, fact: Fact) -> Bool {
+  not @is_disputed(fact.source) and not @entries[fact.source].rests_on.any(it => @is_disputed(it))
 }
 
 // When counts clash, there's no telling which is wrong, so every one of them is in doubt.

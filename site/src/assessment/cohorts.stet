@@ -48,9 +48,12 @@ pub fn relation(census: Census, a: Group, b: Group) -> Relation {
   if has_nobody(census, :both(b, :outside(a))) { :holds } else { :may_overlap }
 }
 
-// Whether the group is empty by its meaning, or by a "none" or an "all" in the report.
+// Whether the group is empty by its meaning, or by a "none" or an "all" that isn't in dispute.
 pub fn has_nobody(census: Census, group: Group) -> Bool {
   is_empty(group) or census.ledger.facts.any(fact => {
-    fact.limit.side == :at_most and fact.limit.count == 0 and is_within(group, fact.limit.group)
+    fact.limit.side == :at_most
+      and fact.limit.count == 0
+      and is_within(group, fact.limit.group)
+      and census.can_rely_on(fact)
   })
 }

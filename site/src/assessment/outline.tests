@@ -53,6 +53,15 @@ test "counts that clash are shown as written, with no remainder worked out" {
     == ["> people 420!", "people > children 500!", "people > +adults ?"]
 }
 
+test "a \"none\" or an \"all\" that's in dispute neither parts two groups nor nests them" {
+  clash = each(
+    "None of those in tents were ill. 5 of those in tents were ill.",
+    "All of the ill were in tents. 5 of the ill were not in tents.",
+  )
+  rows = outline("100 people. 50 were in tents. 20 were ill. {clash}")
+  expect rows.has("people > +not in tents 50") and rows.has("people > ~ill 20")
+}
+
 expect outline("It rained.") == []
 
 expect outline("We counted 420 people, including 45 pregnant and lactating women")[2]
