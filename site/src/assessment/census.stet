@@ -38,6 +38,8 @@ pub type Census {
 pub data Figure { measure: Measure, sources: List<Int>, is_rough: Bool }
 
 pub fn Census.new(unit: Unit, statements: [Statement]) -> Census {
+  claim result.unit == unit
+
   var census = Census { unit }
   for statement in wholes_first(statements.filter(it => it.unit == unit)) {
     census.enter(statement)
@@ -49,6 +51,8 @@ pub fn Census.new(unit: Unit, statements: [Statement]) -> Census {
 // The size of a share's whole may be given later in the report. So a share goes after the counts,
 // and after the shares of any larger whole.
 fn wholes_first(statements: [Statement]) -> List<Statement> {
+  claim is_permutation(result, statements)
+
   var counts = List<Statement>(), shares = List<Statement>()
   for statement in statements {
     if statement.amount.quantity is :share(_) {

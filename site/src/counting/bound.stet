@@ -43,6 +43,15 @@ pub type Divisor = Int where it >= 1
 // A sum such as 420 − 230, which is then divided. The divisor is nearly always 1.
 pub data Working { steps: List<Step> = [], divisor: Divisor = 1 }
 
+// Whether every count that the working uses is true of this population.
+pub spec fn bears_out(population: [Member], working: Working) -> Bool {
+  every step in working.steps { obeys(population, step.fact.limit) }
+}
+
+pub spec fn uses_only(working: Working, facts: [Fact]) -> Bool {
+  every step in working.steps { facts.has(step.fact) }
+}
+
 pub data Bound { count: Count, working: Working }
 
 pub type Checked = proved(Bound) | refuted_by(Member)
@@ -58,9 +67,10 @@ fn Step.term(self) -> Term {
 // Accepts the working only if it counts every possible member fairly. Adding 230 children to 90
 // people without shelter is refused as a lower bound, because of the child who has no shelter.
 pub fn check(working: Working, group: Group, side: Side) -> Checked {
+  claim if result is :proved(bound) { bound.working == working }
   claim if result is :proved(bound) {
     every population: List<Member> {
-      if every step in working.steps { obeys(population, step.fact.limit) } {
+      if bears_out(population, working) {
         obeys(population, Limit { group, side, count: bound.count })
       }
     }
@@ -72,7 +82,7 @@ pub fn check(working: Working, group: Group, side: Side) -> Checked {
 
   total = working.steps.sum(step => step.term().weight * step.fact.limit.count)
   prove every population: List<Member> {
-    if every step in working.steps { obeys(population, step.fact.limit) } {
+    if bears_out(population, working) {
       signed(side, working.divisor) * head_count(group, population) <= total
     }
   } by {

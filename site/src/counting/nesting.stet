@@ -7,6 +7,8 @@ pub fn is_within(part: Group, whole: Group) -> Bool {
     every member: Member { not is_in(member, part) or is_in(member, whole) }
   }
 
+  claim if part == whole { result }
+
   is_within_given(part, whole, [])
 }
 
@@ -19,6 +21,8 @@ fn is_within_given(part: Group, whole: Group, clues: [Clue]) -> Bool {
   claim every member: Member {
     if result and matches(member, clues) and is_in(member, part) { is_in(member, whole) }
   }
+
+  claim if part == whole { result }
 
   open = match (part.verdict(clues), whole.verdict(clues)) {
     (:no, _) | (_, :yes) => return true

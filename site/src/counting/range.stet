@@ -18,6 +18,11 @@ pub spec fn covers(range: Range, count: Int) -> Bool {
   range.low <= count and (range.high is not some(high) or count <= high)
 }
 
+pub spec fn lies_within(inner: Range, outer: Range) -> Bool {
+  outer.low <= inner.low
+    and (outer.high is not some(limit) or (inner.high is some(high) and high <= limit))
+}
+
 // The range as it's written in a sentence.
 pub fn Range.in_words(self) -> Text {
   low = @low.with_commas()
