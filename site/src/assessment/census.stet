@@ -14,7 +14,7 @@ import ../reading/statements { Statement }
 pub data Entry {
   statement: Statement,
   group: Group,
-  range: Range,
+  range: Range,              // For an "all", this counts the exceptions.
   rests_on: List<Int> = [],  // For a share, the entries that gave the size of its whole.
   conflict: Conflict? = none,
   parties: List<Int> = [],  // For a conflict, the entries that can't all be true.
@@ -79,18 +79,15 @@ fn Census.enter(edit self, statement: Statement) {
   quantity = statement.amount.quantity
   if quantity is :count(range) {
     entry.range = range
-  } else if @ledger.measure(whole) is some(measure) {
-    entry.range = if quantity is :share(share) {
-      share.of_whole(measure.range)
-    } else {
-      measure.range
-    }
-
-    if quantity is :share(_) { entry.rests_on = sources_of(measure.steps(), @entries) }
+  } else if quantity is :all {
+    entry.range = Range.exactly(0)
+  } else if quantity is :share(share) and @ledger.measure(whole) is some(measure) {
+    entry.range = share.of_whole(measure.range)
+    entry.rests_on = sources_of(measure.steps(), @entries)
   }
 
   entry.conflict = if quantity is :all {
-    @ledger.add_range(:both(whole, :outside(group)), Range.exactly(0), source)
+    @ledger.add_range(:both(whole, :outside(group)), entry.range, source)
   } else if @entries.any(it => it.accepts(group, statement.amount)) {
     // A repeat tells the ledger nothing, and every fact slows the solver.
     none

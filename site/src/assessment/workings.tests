@@ -36,3 +36,6 @@ expect flags("{brief} 5 of the children were over 60.") == ["There can't be any 
 
 expect flags("There were 300 adults and 230 children. In all, we counted 420 people.")
   == ["300 adults + 230 children = 530, which is 110 more than the 420 people."]
+
+expect flags("{brief} All of the children were ill. 5 of the children were not ill.")
+  == ["The children who were not ill are counted as 0 and also as 5."]
