@@ -16,6 +16,13 @@ pub fn Share.of_whole(self, whole: Range) -> Range {
     }
   }
 
+  // Neither end goes a whole person beyond the share.
+  claim (result.low + 1) * @out_of > whole.low * @least
+  claim (result.high is none) == (whole.high is none)
+  claim if whole.high is some(most) and result.high is some(high) {
+    (high - 1) * @out_of < most * @most
+  }
+
   low = (whole.low * @least).ceil_div(@out_of)
   high = (whole.high else return Range { low, high: none }) * @most / @out_of
 

@@ -1,5 +1,5 @@
 // A feature is one thing that a report says of people or households, with the group that it means.
-import ../counting/group { Group, Threshold, having }
+import ../counting/group { Group, Member, Threshold, having, head_count, is_in }
 import ../counting/units { Unit }
 import ./vocabulary { Ages, Noun }
 
@@ -31,9 +31,32 @@ pub fn Feature.leaves(self) -> List<Feature> {
   if @parts.is_empty() { [self] } else { @parts.flat_map(part => part.leaves()) }
 }
 
+pub spec fn has_all(member: Member, features: [Feature]) -> Bool {
+  every feature in features { is_in(member, feature.group) }
+}
+
+pub spec fn number_with(features: [Feature], population: [Member]) -> Int {
+  population.count(member => has_all(member, features))
+}
+
+// Whether the group is just those who have all of the features.
+pub spec fn stands_for(group: Group, features: [Feature]) -> Bool {
+  every member: Member { is_in(member, group) == has_all(member, features) }
+}
+
 pub fn group_of(features: [Feature]) -> Group {
+  claim stands_for(result, features)
+  claim every population: List<Member> {
+    head_count(result, population) == number_with(features, population)
+  }
+
   var group = Group.everyone
-  for feature in features { group = narrowed(group, feature.group) }
+  for at, feature in features {
+    invariant stands_for(group, features[..at])
+
+    group = narrowed(group, feature.group)
+  }
+
   group
 }
 
