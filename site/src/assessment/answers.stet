@@ -114,7 +114,26 @@ pub fn Counts.how_many(self, named: Unit?, features: [Feature]) -> Answer fails 
     conversions.push(Conversion { people: :everyone, households: :everyone })
   }
 
-  @answer(Query { unit, group: group_of(features), conversions })
+  // Groups that were converted one by one would lose all that's known of how they overlap.
+  group = group_of(features)
+  if conversions.size > 1 and households_of(group, conversions) is some(households) {
+    conversions = [Conversion { people: group, households }]
+  }
+
+  @answer(Query { unit, group, conversions })
+}
+
+// The households whose members make up the group. Returns none if any part of it isn't converted.
+fn households_of(people: Group, conversions: [Conversion]) -> Group? {
+  if conversions.first_where(it => it.people == people) is some(found) { return found.households }
+  match people {
+    :everyone => Group.everyone
+    :reaching(_) => none
+    :outside(other) => Group.outside(try households_of(other, conversions))
+    :both(a, b) => Group.both(try households_of(a, conversions), try households_of(b, conversions))
+    :either(a, b) =>
+      Group.either(try households_of(a, conversions), try households_of(b, conversions))
+  }
 }
 
 fn Counts.is_in_unit(self, feature: Feature, unit: Unit) -> Bool {

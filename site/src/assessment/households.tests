@@ -119,3 +119,35 @@ test "if households are all of one size, an estimate is as narrow as a head coun
     expect range.low == max(first, second) and range.high == min(first + second, people.size)
   }
 }
+
+test "groups of households aren't added up to more people than the site could hold" {
+  report = "80 households. 30 had no latrine. 70 had no stove. Household size was 5."
+  expect inserted_range(report, "people had no latrine or had no stove").in_figures() == "350–400"
+}
+
+test "the people in several groups of households are those households times the size" (
+  homes: [Home; 8],
+  size: HomeSize,
+  a: HomeKind,
+  b: HomeKind,
+  is_either: Bool,
+  is_overlap_stated: Bool,
+) {
+  set_time_limit(120s)
+  var report = "There were {homes.size} households. Household size was {size}."
+  for kind in [a, b] {
+    report.add(" {homes_of(homes, [kind]).size} households {kind.predicate}.")
+  }
+
+  if is_overlap_stated {
+    report.add(" {homes_of(homes, [a, b]).size} {a.subject} {b.predicate}.")
+  }
+
+  joint = if is_either { "or" } else { "and" }
+  said = "{a.predicate} {joint} {b.predicate}"
+  Range { low, high } = inserted_range(report, "households {said}")
+  for wording in ["people {said}", "people {a.predicate} {joint} lived in {b.subject}"] {
+    range = inserted_range(report, wording)
+    expect range.low == low * size and range.high == (high else panic("no limit")) * size
+  }
+}
