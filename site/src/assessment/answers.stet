@@ -1,19 +1,37 @@
 // Answers "how many", or says why it can't. This is the only place where the two censuses meet.
-import ../counting/bound { fits }
-import ../counting/group { Group, Member, head_count }
-import ../counting/range { Range, covers }
+import ../counting/bound { Fact, fits, obeys }
+import ../counting/group { Group, Member, head_count, is_in }
+import ../counting/ledger { records }
+import ../counting/range { Range, covers, lies_within }
 import ../counting/units { HouseholdSize, Unit }
-import ../reading/features { Feature, all_of, group_of }
+import ../reading/features { Feature, group_of, number_with, stands_for }
 import ../reading/sections { Section }
 import ./census { Census, Figure }
 
 // A site's counts. It has a household size only if the report states exactly one.
-pub data Counts { people: Census, households: Census, size: HouseholdSize? }
+pub type Counts {
+  pub readonly people: Census,
+  pub readonly households: Census,
+  pub readonly size: HouseholdSize?,
+}
+  claim @people.unit == :people and @households.unit == :households
 
 pub fn Counts.new(section: Section) -> Counts {
-  claim result.people.unit == :people and result.households.unit == :households
+  claim every unit: Unit {
+    is_permutation(
+      result.census(unit).entries.map(it => it.statement),
+      section.statements.filter(it => it.unit == unit),
+    )
+  }
+
   claim if result.size is some(size) {
     not section.sizes.is_empty() and every stated in section.sizes { stated.size == size }
+  }
+
+  claim every size: HouseholdSize {
+    if not section.sizes.is_empty() and section.sizes.all(stated => stated.size == size) {
+      result.size == size
+    }
   }
 
   first = section.sizes.first()?.size
@@ -54,6 +72,17 @@ pub fn Answer.range(self) -> Range { @figure.measure.range }
 
 pub fn Answer.is_estimate(self) -> Bool { @size is not none or @figure.is_rough }
 
+// Whether the report could be describing these people and households, with each converted group as
+// large as the stated size makes it.
+spec fn Counts.supposes(self, query: Query, people: [Member], households: [Member]) -> Bool {
+  size = @size else return false
+  @people.allows(people) and @households.allows(households) and every it in query.conversions {
+    size.gives(head_count(it.households, households), head_count(it.people, people))
+  }
+}
+
+spec fn Counts.has_clash(self) -> Bool { @people.has_clash() or @households.has_clash() }
+
 pub fn Counts.answer(self, query: Query) -> Answer fails Refusal {
   // Households become people only by the stated size, and the answer is then an estimate.
   claim if succeeds and not query.conversions.is_empty() {
@@ -70,33 +99,182 @@ pub fn Counts.answer(self, query: Query) -> Answer fails Refusal {
     }
   }
 
+  claim every population: List<Member> {
+    if query.conversions.is_empty() and @census(query.unit).allows(population) {
+      if succeeds {
+        covers(result.range(), head_count(query.group, population))
+      } else {
+        @census(query.unit).has_clash()
+      }
+    }
+  }
+
+  // An estimate holds the true count if the size is right. It's then refused only for a clash.
+  claim every people: List<Member> {
+    every households: List<Member> {
+      if not query.conversions.is_empty() and @supposes(query, people, households) {
+        if succeeds {
+          covers(result.range(), head_count(query.group, people))
+        } else {
+          @has_clash()
+        }
+      }
+    }
+  }
+
   if query.conversions.is_empty() {
     figure = @census(query.unit).figure(query.group) else fail Refusal.disputed
     return Answer { unit: query.unit, figure }
   }
 
-  size = @size else fail Refusal.needs_household_size
-  @estimate(query, size)
+  @estimate(query)
 }
 
 // Supposes that each group of households holds as many people as its size suggests.
-fn Counts.estimate(self, query: Query, size: HouseholdSize) -> Answer fails Refusal {
+fn Counts.estimate(self, query: Query) -> Answer fails Refusal {
+  claim if succeeds {
+    @size is not none and result.size == @size and result.unit == :people
+  }
+
+  claim every people: List<Member> {
+    every households: List<Member> {
+      if @supposes(query, people, households) {
+        if succeeds {
+          covers(result.range(), head_count(query.group, people))
+        } else {
+          @has_clash()
+        }
+      }
+    }
+  }
+
+  // The range for a converted group is no wider than its households times the size.
+  claim every people: List<Member> {
+    every households: List<Member> {
+      if succeeds and @supposes(query, people, households) and not @has_clash() {
+        every it in query.conversions {
+          if it.people == query.group {
+            @product(it) is some(product) and lies_within(result.range(), product)
+          }
+        }
+      }
+    }
+  }
+
+  prove every people: List<Member> {
+    if @people.allows(people) and not @people.has_clash() { fits(people, @people.ledger.facts) }
+  }
+
+  size = @size else fail Refusal.needs_household_size
   var ledger = copy @people.ledger, converted = List<Range>()
-  for Conversion { people, households } in query.conversions {
-    counted = @households.figure(households) else fail Refusal.disputed
-    clash = ledger.add_range(people, size.people_in(counted.measure.range), @people.entries.size)
+  for at, conversion in query.conversions {
+    invariant every fact in ledger.facts {
+      @people.ledger.facts.has(fact) or @is_supposed(fact, query)
+    }
+
+    invariant every people: List<Member> {
+      every households: List<Member> {
+        if @supposes(query, people, households) and not @has_clash() { fits(people, ledger.facts) }
+      }
+    }
+
+    invariant every it in query.conversions[..at] {
+      @product(it) is some(product) and records(ledger.facts, it.people, product)
+    }
+
+    counted = @households.figure(conversion.households) else fail Refusal.disputed
+    clash = ledger.add_range(
+      conversion.people,
+      size.people_in(counted.measure.range),
+      @people.entries.size,
+    )
     if clash is not none { fail Refusal.estimate_too_large }
     converted.push(counted.measure.range)
   }
 
   measure = ledger.measure(query.group) else fail Refusal.disputed
   figure = @people.vouch_for(measure) else fail Refusal.disputed
+  prove every people: List<Member> {
+    every households: List<Member> {
+      if @supposes(query, people, households) {
+        every step in measure.steps() { obeys(people, step.fact.limit) }
+      }
+    }
+  }
+
   Answer { unit: :people, figure, size, households: converted }
+}
+
+spec fn Counts.product(self, conversion: Conversion) -> Range? {
+  (try @size).people_in((try @households.figure(conversion.households)).measure.range)
+}
+
+spec fn Counts.is_supposed(self, fact: Fact, query: Query) -> Bool {
+  every people: List<Member> {
+    every households: List<Member> {
+      if @supposes(query, people, households) { obeys(people, fact.limit) }
+    }
+  }
 }
 
 // Answers how many have all of the features. If no unit is named, the features decide it.
 pub fn Counts.how_many(self, named: Unit?, features: [Feature]) -> Answer fails Refusal {
-  leaves = if features.is_empty() { [] } else { all_of(features).leaves() }
+  // All that's claimed of a query, and of its answer, holds here too.
+  claim if succeeds { result == @answer(@query_for(named, features)) }
+  claim if succeeds and named is some(unit) { result.unit == unit }
+
+  // An answer about anything that wasn't counted in its unit is an estimate, by the stated size.
+  claim if succeeds and any leaf in leaves_of(features) { not @is_in_unit(leaf, result.unit) } {
+    result.unit == :people and @size is not none and result.size == @size and result.is_estimate()
+  }
+
+  // Any other holds the true number who have the features.
+  claim every population: List<Member> {
+    if succeeds and result.size is none and @census(result.unit).allows(population) {
+      covers(result.range(), number_with(features, population))
+    }
+  }
+
+  @answer(@query_for(named, features))
+}
+
+fn leaves_of(features: [Feature]) -> List<Feature> { features.flat_map(it => it.leaves()) }
+
+fn Counts.query_for(self, named: Unit?, features: [Feature]) -> Query fails Refusal {
+  claim if succeeds {
+    stands_for(result.group, features) and (named else result.unit) == result.unit
+  }
+
+  // People are never turned into households.
+  claim if succeeds and result.unit == :households { result.conversions.is_empty() }
+
+  // Just those phrases are converted that need it, either one by one or all together.
+  claim if succeeds and not leaves_of(features).is_empty() {
+    needed = leaves_of(features)
+      .filter(leaf => not @is_in_unit(leaf, result.unit))
+      .map(leaf => Conversion { people: leaf.group, households: leaf.households else leaf.group })
+    result.conversions == needed
+      or (needed.size > 1
+        and result.conversions is [only]
+        and only.people == result.group
+        and follows(only, needed))
+  }
+
+  claim if succeeds and leaves_of(features).is_empty() {
+    has_only_households = @people.entries.is_empty() and not @households.entries.is_empty()
+    if result.unit == :people and has_only_households {
+      result.conversions == [Conversion { people: :everyone, households: :everyone }]
+    } else {
+      result.conversions.is_empty()
+    }
+  }
+
+  // A question is never refused here if all of it was counted in the unit that it names.
+  claim if named is some(unit) and leaves_of(features).all(leaf => @is_in_unit(leaf, unit)) {
+    succeeds
+  }
+
+  leaves = leaves_of(features)
   is_about_people =
     leaves.is_empty() or leaves.any(leaf => leaf.unit == :people or @is_in_unit(leaf, :people))
   unit = named else if is_about_people { Unit.people } else { Unit.households }
@@ -120,11 +298,27 @@ pub fn Counts.how_many(self, named: Unit?, features: [Feature]) -> Answer fails 
     conversions = [Conversion { people: group, households }]
   }
 
-  @answer(Query { unit, group, conversions })
+  Query { unit, group, conversions }
+}
+
+// Whether the conversion is right about a person who lives in this household.
+spec fn Conversion.suits(self, person: Member, household: Member) -> Bool {
+  is_in(person, @people) == is_in(household, @households)
+}
+
+// Whether the conversion is right wherever the others all are.
+spec fn follows(conversion: Conversion, others: [Conversion]) -> Bool {
+  every person: Member {
+    every household: Member {
+      if others.all(it => it.suits(person, household)) { conversion.suits(person, household) }
+    }
+  }
 }
 
 // The households whose members make up the group. Returns none if any part of it isn't converted.
 fn households_of(people: Group, conversions: [Conversion]) -> Group? {
+  claim if result is some(households) { follows(Conversion { people, households }, conversions) }
+
   if conversions.first_where(it => it.people == people) is some(found) { return found.households }
   match people {
     :everyone => Group.everyone

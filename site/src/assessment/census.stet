@@ -244,6 +244,14 @@ pub fn Census.vouch_for(self, measure: Measure) -> Figure? {
     }
   }
 
+  claim every step in measure.steps() {
+    every population: List<Member> {
+      if result is not none and @ledger.facts.has(step.fact) and @allows(population) {
+        obeys(population, step.fact.limit)
+      }
+    }
+  }
+
   // Nothing is withheld unless there's a clash.
   claim result is not none or @has_clash()
 

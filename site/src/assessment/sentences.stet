@@ -18,6 +18,9 @@ fn amount_in_words(answer: Answer) -> Text {
 
 // Whether an answer that's in the report still says what the counts do.
 pub fn is_current(given: Given, answer: Answer) -> Bool {
+  // An estimate that has lost its label doesn't.
+  claim if result and answer.size is not none { given.amount.is_rough }
+
   given.amount.quantity == :count(answer.range())
     and given.amount.is_rough == answer.is_estimate()
     and given.size == answer.size

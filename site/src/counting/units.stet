@@ -1,5 +1,5 @@
 // People and households are counted apart. A stated household size is the only way between them.
-import ./range { Count, Range }
+import ./range { Count, Range, covers }
 
 pub type Unit = people | households
 
@@ -20,12 +20,23 @@ fn decimal(hundredths: Int) -> Text {
   text.strip_suffix("0") else text
 }
 
+// Whether that many households of this size could hold that many people, to the nearest person.
+pub spec fn HouseholdSize.gives(self, households: Int, people: Int) -> Bool {
+  households * @least - 50 < people * 100 <= households * @most + 50
+}
+
 pub fn HouseholdSize.people_in(self, households: Range) -> Range {
   // Each end is the product, to the nearest person.
   claim (result.low * 100 - households.low * @least).abs() <= 50
   claim (result.high is none) == (households.high is none)
   claim if households.high is some(most) and result.high is some(high) {
     (high * 100 - most * @most).abs() <= 50
+  }
+
+  claim every count: Count {
+    every people: Count {
+      if covers(households, count) and @gives(count, people) { covers(result, people) }
+    }
   }
 
   // There are never fewer people than households.
