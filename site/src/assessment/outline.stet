@@ -67,51 +67,74 @@ fn row_for(census: Census, cohort: Cohort, kind: Kind, label: Str, position: Pos
 // A part, and all the cohorts that are to be shown inside it.
 data Branch { cohort: Cohort, inner: List<Cohort> = [] }
 
+// A row that's directly under a whole, and the cohorts that are still to be shown inside it.
+data Child { row: Row, inner: List<Cohort> = [] }
+
 fn rows_under(census: Census, whole: Row, cohorts: [Cohort]) -> List<Row> {
   var rows = List<Row>()
+  for child in children_of(census, whole, cohorts) {
+    rows.extend([child.row] + rows_under(census, child.row, child.inner))
+  }
+
+  rows
+}
+
+fn children_of(census: Census, whole: Row, cohorts: [Cohort]) -> List<Child> {
+  var children = List<Child>()
   for number, breakdown in breakdowns_of(census, branches_of(census, cohorts)) {
-    var position = Position {
+    first = Position {
       parent: whole.cohort.id,
       start: whole.position.start,
       hue: if whole.kind == :total { number + 1 } else { whole.position.hue },
       may_overlap: number > 0 and not has_nobody(census, breakdown[0].cohort.group),
     }
 
-    for Branch { cohort, inner } in breakdown {
-      part =
-        row_for(census, cohort, :part, short_name(cohort.features, whole.cohort.group), position)
-      position = Position {
-        ..position,
-        start: position.start + (part.range()?.low else 0),
-        may_overlap: false,
-      }
-
-      rows.extend([part] + rows_under(census, part, inner))
-    }
-
-    if remainder_row(census, whole.cohort, breakdown, position) is some(rest) { rows.push(rest) }
+    children.extend(lay_out(census, whole.cohort, breakdown, first))
   }
 
-  rows
+  children
+}
+
+// Lays the parts of one breakdown end to end, and then their remainder.
+fn lay_out(census: Census, whole: Cohort, parts: [Branch], first: Position) -> List<Child> {
+  var children = List<Child>(), position = copy first
+  for Branch { cohort, inner } in parts {
+    row = row_for(census, cohort, :part, short_name(cohort.features, whole.group), position)
+    position.start += row.range()?.low else 0
+    position.may_overlap = false
+    children.push(Child { row, inner })
+  }
+
+  if remainder_row(census, whole, parts, position) is some(row) { children.push(Child { row }) }
+  children
 }
 
 fn branches_of(census: Census, cohorts: [Cohort]) -> List<Branch> {
-  outermost = cohorts.filter(cohort => not cohorts.any(other => sits_in(census, cohort, other)))
-  var branches = outermost.map(cohort => Branch { cohort })
-  for cohort in cohorts.filter(it => not outermost.has(it)) {
-    // A group that's inside two others goes under the one that its sentence named.
-    named = branches.find_where(it => is_same(it.cohort.group, whole_as_written(cohort)))
-    match if named is none {
-      branches.find_where(it => sits_in(census, cohort, it.cohort))
+  var branches = List<Branch>(), nested = List<Cohort>()
+  for cohort in cohorts {
+    if cohorts.any(other => sits_in(census, cohort, other)) {
+      nested.push(cohort)
     } else {
-      named
-    } {
+      branches.push(Branch { cohort })
+    }
+  }
+
+  for cohort in nested {
+    match home_of(census, cohort, branches) {
       some(at) => branches[at].inner.push(cohort)
       none => branches.push(Branch { cohort })
     }
   }
 
   branches
+}
+
+// A group that's inside two others goes under the one that its sentence named.
+fn home_of(census: Census, cohort: Cohort, branches: [Branch]) -> Int? {
+  named = branches.find_where(
+    it => is_same(it.cohort.group, whole_as_written(cohort)) and sits_in(census, cohort, it.cohort)
+  )
+  named else try branches.find_where(it => sits_in(census, cohort, it.cohort))
 }
 
 fn sits_in(census: Census, part: Cohort, whole: Cohort) -> Bool {

@@ -48,6 +48,12 @@ test "\"none\" parts two groups, and \"all\" nests them" {
   expect outline("{counts} All of the ill were in tents.").has("people in tents > ill 20")
 }
 
+test "a group that's inside two others goes under the one that its sentence named" {
+  counts = "100 people. 50 were children. 20 were ill."
+  expect outline("{counts} 5 of the ill were children.").has("ill people > children 5")
+  expect outline("{counts} 5 of the children were ill.").has("children > ill 5")
+}
+
 test "counts that clash are shown as written, with no remainder worked out" {
   expect outline("420 people, of whom 500 were children")
     == ["> people 420!", "people > children 500!", "people > +adults ?"]
