@@ -1,5 +1,5 @@
 // The distinct groups that a census has counted, and how they stand to each other.
-import ../counting/group { Group }
+import ../counting/group { Group, Member, is_in }
 import ../counting/nesting { is_empty, is_same, is_within }
 import ../counting/units { Unit }
 import ../reading/features { Feature }
@@ -40,7 +40,41 @@ pub fn cohorts_of(census: Census) -> List<Cohort> {
 
 pub type Relation = inside | holds | apart | may_overlap
 
+// Whether the site could have such a member: no count that can be relied on says that it has none.
+pub spec fn may_have(census: Census, member: Member) -> Bool {
+  every fact in census.ledger.facts {
+    if fact.limit.side == :at_most and fact.limit.count == 0 and census.can_rely_on(fact) {
+      not is_in(member, fact.limit.group)
+    }
+  }
+}
+
+// So what's true of every such member is true of everyone whom the report could be describing.
+pub proof fn nobody_is_overlooked(census: Census) {
+  claim every population: List<Member> {
+    if census.allows(population) {
+      every member in population { may_have(census, member) }
+    }
+  }
+}
+
+pub spec fn must_be_inside(census: Census, part: Group, whole: Group) -> Bool {
+  every member: Member {
+    if may_have(census, member) and is_in(member, part) { is_in(member, whole) }
+  }
+}
+
+pub spec fn must_be_apart(census: Census, a: Group, b: Group) -> Bool {
+  every member: Member {
+    not (may_have(census, member) and is_in(member, a) and is_in(member, b))
+  }
+}
+
 pub fn relation(census: Census, a: Group, b: Group) -> Relation {
+  claim if result == :inside { must_be_inside(census, a, b) }
+  claim if result == :holds { must_be_inside(census, b, a) }
+  claim if result == :apart { must_be_apart(census, a, b) }
+
   if is_within(a, b) { return :inside }
   if is_within(b, a) { return :holds }
   if has_nobody(census, :both(a, b)) { return :apart }
@@ -50,6 +84,10 @@ pub fn relation(census: Census, a: Group, b: Group) -> Relation {
 
 // Whether the group is empty by its meaning, or by a "none" or an "all" that isn't in dispute.
 pub fn has_nobody(census: Census, group: Group) -> Bool {
+  claim if result {
+    every member: Member { not (may_have(census, member) and is_in(member, group)) }
+  }
+
   is_empty(group) or census.ledger.facts.any(fact => {
     fact.limit.side == :at_most
       and fact.limit.count == 0

@@ -1,11 +1,13 @@
 // Arranges a census as a tree. The parts of a whole that can't overlap form a breakdown, which ends
 // with its remainder. Parts in different breakdowns may overlap.
-import ../counting/group { Group }
+import ../counting/group { Group, Member, is_in }
 import ../counting/nesting { is_empty, is_same, is_within }
 import ../counting/range { Range }
 import ../reading/features { Feature, all_of, group_of }
 import ./census { Census, Figure }
-import ./cohorts { Cohort, cohorts_of, has_nobody, relation }
+import ./cohorts {
+  Cohort, cohorts_of, has_nobody, may_have, must_be_apart, must_be_inside, relation,
+}
 import ./names { essentials, full_name, short_name, word_for_rest }
 
 pub const nameless_remainder: Text = "all others"
@@ -42,6 +44,21 @@ pub fn Row.name(self) -> Text {
 
 pub fn Row.is_as_stated(self) -> Bool { @stated is not none and @range() == @stated }
 
+// A reader may add up the rows under one whole as far as the next "may overlap", so nobody can be
+// in two of those.
+spec fn can_be_added(census: Census, rows: [Row]) -> Bool {
+  every later in 0..rows.size {
+    every earlier in 0..later {
+      must_be_apart(census, rows[earlier].cohort.group, rows[later].cohort.group)
+        or any at in earlier + 1..=later { rows[at].position.may_overlap }
+    }
+  }
+}
+
+spec fn are_inside(census: Census, cohorts: [Cohort], whole: Cohort) -> Bool {
+  every cohort in cohorts { must_be_inside(census, cohort.group, whole.group) }
+}
+
 // The rows in order from the top, with each whole before its parts.
 pub fn outline_of(census: Census) -> List<Row> {
   if census.entries.is_empty() { return [] }
@@ -67,10 +84,34 @@ fn row_for(census: Census, cohort: Cohort, kind: Kind, label: Str, position: Pos
 // A part, and all the cohorts that are to be shown inside it.
 data Branch { cohort: Cohort, inner: List<Cohort> = [] }
 
+spec fn Branch.is_under(self, census: Census, cohorts: [Cohort]) -> Bool {
+  cohorts.has(@cohort) and are_inside(census, @inner, @cohort)
+}
+
+// A group that has nobody in it stands alone.
+spec fn is_breakdown(census: Census, parts: [Branch], branches: [Branch]) -> Bool {
+  parts.size > 0
+    and parts.all(part => branches.has(part))
+    and (parts.size == 1 or not has_nobody(census, parts[0].cohort.group))
+    and every later in 0..parts.size {
+      every earlier in 0..later {
+        must_be_apart(census, parts[earlier].cohort.group, parts[later].cohort.group)
+      }
+    }
+}
+
 // A row that's directly under a whole, and the cohorts that are still to be shown inside it.
 data Child { row: Row, inner: List<Cohort> = [] }
 
+spec fn Child.is_under(self, census: Census, whole: Cohort) -> Bool {
+  @row.position.parent == whole.id
+    and must_be_inside(census, @row.cohort.group, whole.group)
+    and are_inside(census, @inner, @row.cohort)
+}
+
 fn rows_under(census: Census, whole: Row, cohorts: [Cohort]) -> List<Row> {
+  proved require are_inside(census, cohorts, whole.cohort)
+
   var rows = List<Row>()
   for child in children_of(census, whole, cohorts) {
     rows.extend([child.row] + rows_under(census, child.row, child.inner))
@@ -80,8 +121,16 @@ fn rows_under(census: Census, whole: Row, cohorts: [Cohort]) -> List<Row> {
 }
 
 fn children_of(census: Census, whole: Row, cohorts: [Cohort]) -> List<Child> {
+  proved require are_inside(census, cohorts, whole.cohort)
+  claim every child in result { child.is_under(census, whole.cohort) }
+  claim can_be_added(census, result.map(it => it.row))
+
   var children = List<Child>()
   for number, breakdown in breakdowns_of(census, branches_of(census, cohorts)) {
+    invariant every child in children { child.is_under(census, whole.cohort) }
+    invariant can_be_added(census, children.map(it => it.row))
+    invariant number > 0 or children.is_empty()
+
     first = Position {
       parent: whole.cohort.id,
       start: whole.position.start,
@@ -89,7 +138,9 @@ fn children_of(census: Census, whole: Row, cohorts: [Cohort]) -> List<Child> {
       may_overlap: number > 0 and not has_nobody(census, breakdown[0].cohort.group),
     }
 
-    children.extend(lay_out(census, whole.cohort, breakdown, first))
+    run = lay_out(census, whole.cohort, breakdown, first)
+    proof runs_join(census, children.map(it => it.row), run.map(it => it.row))
+    children.extend(run)
   }
 
   children
@@ -97,6 +148,19 @@ fn children_of(census: Census, whole: Row, cohorts: [Cohort]) -> List<Child> {
 
 // Lays the parts of one breakdown end to end, and then their remainder.
 fn lay_out(census: Census, whole: Cohort, parts: [Branch], first: Position) -> List<Child> {
+  claim parts.size <= result.size <= parts.size + 1
+  claim every child in result { child.row.position.parent == first.parent }
+  claim every at, part in parts {
+    result[at].row.cohort == part.cohort
+      and result[at].row.kind == :part
+      and result[at].inner == part.inner
+  }
+
+  claim if parts.size > 0 { result[0].row.position.may_overlap == first.may_overlap }
+  claim if result.get(parts.size) is some(rest) {
+    rest.inner.is_empty() and is_remainder(census, rest.row, whole, parts)
+  }
+
   var children = List<Child>(), position = copy first
   for Branch { cohort, inner } in parts {
     row = row_for(census, cohort, :part, short_name(cohort.features, whole.group), position)
@@ -110,6 +174,8 @@ fn lay_out(census: Census, whole: Cohort, parts: [Branch], first: Position) -> L
 }
 
 fn branches_of(census: Census, cohorts: [Cohort]) -> List<Branch> {
+  claim every branch in result { branch.is_under(census, cohorts) }
+
   var branches = List<Branch>(), nested = List<Cohort>()
   for cohort in cohorts {
     if cohorts.any(other => sits_in(census, cohort, other)) {
@@ -131,6 +197,10 @@ fn branches_of(census: Census, cohorts: [Cohort]) -> List<Branch> {
 
 // A group that's inside two others goes under the one that its sentence named.
 fn home_of(census: Census, cohort: Cohort, branches: [Branch]) -> Int? {
+  claim if result is some(at) {
+    0 <= at < branches.size and must_be_inside(census, cohort.group, branches[at].cohort.group)
+  }
+
   named = branches.find_where(
     it => is_same(it.cohort.group, whole_as_written(cohort)) and sits_in(census, cohort, it.cohort)
   )
@@ -138,6 +208,8 @@ fn home_of(census: Census, cohort: Cohort, branches: [Branch]) -> Int? {
 }
 
 fn sits_in(census: Census, part: Cohort, whole: Cohort) -> Bool {
+  claim if result { must_be_inside(census, part.group, whole.group) }
+
   if part.id == whole.id { return false }
 
   // An impossible group is inside every other, so only its sentence can place it.
@@ -150,8 +222,20 @@ fn whole_as_written(cohort: Cohort) -> Group {
 }
 
 fn breakdowns_of(census: Census, branches: [Branch]) -> List<List<Branch>> {
-  var breakdowns = List<List<Branch>>()
-  for branch in branches.filter(it => not has_nobody(census, it.cohort.group)) {
+  claim every parts in result { is_breakdown(census, parts, branches) }
+
+  var breakdowns = List<List<Branch>>(), vacant = List<List<Branch>>()
+  for branch in branches {
+    invariant every parts in vacant { is_breakdown(census, parts, branches) }
+    invariant every parts in breakdowns {
+      is_breakdown(census, parts, branches) and not has_nobody(census, parts[0].cohort.group)
+    }
+
+    if has_nobody(census, branch.cohort.group) {
+      vacant.push([branch])
+      continue
+    }
+
     fitting = breakdowns.find_where(parts => {
       parts.all(part => relation(census, part.cohort.group, branch.cohort.group) == :apart)
     })
@@ -159,12 +243,27 @@ fn breakdowns_of(census: Census, branches: [Branch]) -> List<List<Branch>> {
     if fitting is some(at) { breakdowns[at].push(branch) } else { breakdowns.push([branch]) }
   }
 
-  breakdowns
-    + branches.filter(it => has_nobody(census, it.cohort.group)).map(it => List.filled(1, it))
+  breakdowns + vacant
+}
+
+// Whether the row has just those of the whole who are in none of the parts.
+spec fn is_remainder(census: Census, row: Row, whole: Cohort, parts: [Branch]) -> Bool {
+  row.kind == :remainder
+    and parts.size > 0
+    and not has_nobody(census, parts[0].cohort.group)
+    and every member: Member {
+      is_in(member, row.cohort.group)
+        == (is_in(member, whole.group)
+          and every part in parts { not is_in(member, part.cohort.group) })
+    }
 }
 
 // Returns none if nothing is left, or nothing can be said of what is.
 fn remainder_row(census: Census, whole: Cohort, parts: [Branch], position: Position) -> Row? {
+  claim if result is some(row) {
+    row.position == position and is_remainder(census, row, whole, parts)
+  }
+
   if has_nobody(census, parts[0].cohort.group) { return none }
   var group = copy whole.group
   for part in parts { group = :both(group, :outside(part.cohort.group)) }
@@ -192,4 +291,17 @@ fn remainder_row(census: Census, whole: Cohort, parts: [Branch], position: Posit
 fn words_for_rest(rest: Group, whole: Cohort, parts: [Branch]) -> List<Feature> {
   if word_for_rest(rest, whole.group) is some(word) { return [word] }
   parts.map(part => all_of(essentials(part.cohort.features, given: whole.group)).negated())
+}
+
+proof fn runs_join(census: Census, rows: [Row], run: [Row]) {
+  require can_be_added(census, rows) and can_be_added(census, run) and run.size > 0
+  require run[0].position.may_overlap or every row in rows {
+    every other in run { must_be_apart(census, row.cohort.group, other.cohort.group) }
+  }
+
+  claim can_be_added(census, rows + run)
+
+  prove (rows + run)[rows.size] == run[0]
+  prove every at in 0..rows.size { (rows + run)[at] == rows[at] }
+  prove every at in 0..run.size { (rows + run)[rows.size + at] == run[at] }
 }
