@@ -17,8 +17,13 @@ pub data Cohort {
 
 pub fn Cohort.name(self) -> Text { full_name(@unit, @features) }
 
+pub spec fn with_id(id: Text, cohorts: [Cohort]) -> Int { cohorts.count(it => it.id == id) }
+
 // The first is always everyone, whether or not a total was given.
 pub fn cohorts_of(census: Census) -> List<Cohort> {
+  claim result.size > 0 and result[0].group is :everyone
+  claim every id: Text { with_id(id, result) <= 1 }
+
   unit = census.unit
   var cohorts: List<Cohort> = [
     Cohort { id: unit.name, unit, features: [], group: :everyone, sources: [] },

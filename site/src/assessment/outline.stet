@@ -1,14 +1,16 @@
 // Arranges a census as a tree. The parts of a whole that can't overlap form a breakdown, which ends
 // with its remainder. Parts in different breakdowns may overlap.
-import ../counting/group { Group, Member, is_in }
+import ../counting/group { Group, Member, head_count, is_in }
 import ../counting/nesting { is_empty, is_same, is_within }
-import ../counting/range { Range }
+import ../counting/range { Range, covers }
 import ../reading/features { Feature, all_of, group_of }
 import ./census { Census, Figure }
 import ./cohorts {
-  Cohort, cohorts_of, has_nobody, may_have, must_be_apart, must_be_inside, relation,
+  Cohort, cohorts_of, has_nobody, may_have, must_be_apart, must_be_inside, relation, with_id,
 }
 import ./names { essentials, full_name, short_name, word_for_rest }
+
+part proofs/outline
 
 pub const nameless_remainder: Text = "all others"
 
@@ -59,8 +61,38 @@ spec fn are_inside(census: Census, cohorts: [Cohort], whole: Cohort) -> Bool {
   every cohort in cohorts { must_be_inside(census, cohort.group, whole.group) }
 }
 
+spec fn directly_under(id: Text, rows: [Row]) -> [Row] {
+  rows.filter(row => row.position.parent == id)
+}
+
+spec fn times_shown(id: Text, rows: [Row]) -> Int {
+  rows.count(row => row.kind != :remainder and row.cohort.id == id)
+}
+
+spec fn Row.is_under(self, census: Census, whole: Cohort) -> Bool {
+  @position.parent == whole.id and must_be_inside(census, @cohort.group, whole.group)
+}
+
+spec fn Row.has_whole_in(self, census: Census, rows: [Row]) -> Bool {
+  any whole in rows { whole.kind != :remainder and @is_under(census, whole.cohort) }
+}
+
 // The rows in order from the top, with each whole before its parts.
 pub fn outline_of(census: Census) -> List<Row> {
+  // A row is shown inside another only if it must be.
+  claim every row in result {
+    row.position.parent is none or row.has_whole_in(census, result)
+  }
+
+  // Rows that may overlap are never shown as if they could be added up.
+  claim every id: Text { can_be_added(census, directly_under(id, result)) }
+
+  // Each group that was counted has one row, and an id that's its own.
+  claim every id: Text { times_shown(id, result) <= 1 }
+  claim if not census.entries.is_empty() {
+    every id: Text { times_shown(id, result) == with_id(id, cohorts_of(census)) }
+  }
+
   if census.entries.is_empty() { return [] }
   cohorts = cohorts_of(census)
   total = row_for(census, cohorts[0], :total, census.unit.name, Position {})
@@ -68,6 +100,12 @@ pub fn outline_of(census: Census) -> List<Row> {
 }
 
 fn row_for(census: Census, cohort: Cohort, kind: Kind, label: Str, position: Position) -> Row {
+  claim every population: List<Member> {
+    if result.figure is not none and not result.is_disputed and census.allows(population) {
+      result.range() is some(range) and covers(range, head_count(cohort.group, population))
+    }
+  }
+
   counts =
     cohort.sources.filter(source => census.entries[source].statement.amount.quantity is :count(_))
   Row {
@@ -84,37 +122,48 @@ fn row_for(census: Census, cohort: Cohort, kind: Kind, label: Str, position: Pos
 // A part, and all the cohorts that are to be shown inside it.
 data Branch { cohort: Cohort, inner: List<Cohort> = [] }
 
-spec fn Branch.is_under(self, census: Census, cohorts: [Cohort]) -> Bool {
-  cohorts.has(@cohort) and are_inside(census, @inner, @cohort)
-}
-
-// A group that has nobody in it stands alone.
-spec fn is_breakdown(census: Census, parts: [Branch], branches: [Branch]) -> Bool {
-  parts.size > 0
-    and parts.all(part => branches.has(part))
-    and (parts.size == 1 or not has_nobody(census, parts[0].cohort.group))
-    and every later in 0..parts.size {
-      every earlier in 0..later {
-        must_be_apart(census, parts[earlier].cohort.group, parts[later].cohort.group)
-      }
-    }
-}
-
 // A row that's directly under a whole, and the cohorts that are still to be shown inside it.
 data Child { row: Row, inner: List<Cohort> = [] }
 
-spec fn Child.is_under(self, census: Census, whole: Cohort) -> Bool {
-  @row.position.parent == whole.id
-    and must_be_inside(census, @row.cohort.group, whole.group)
-    and are_inside(census, @inner, @row.cohort)
-}
-
 fn rows_under(census: Census, whole: Row, cohorts: [Cohort]) -> List<Row> {
   proved require are_inside(census, cohorts, whole.cohort)
+  proved require every id: Text { with_id(id, cohorts) + Int(id == whole.cohort.id) <= 1 }
+  claim every row in result {
+    row.is_under(census, whole.cohort) or row.has_whole_in(census, result)
+  }
 
+  claim every id: Text { times_shown(id, result) == with_id(id, cohorts) }
+  claim every id: Text { can_be_added(census, directly_under(id, result)) }
+  claim every id: Text {
+    id == whole.cohort.id or with_id(id, cohorts) > 0 or directly_under(id, result).is_empty()
+  }
+
+  children = children_of(census, whole, cohorts)
   var rows = List<Row>()
-  for child in children_of(census, whole, cohorts) {
-    rows.extend([child.row] + rows_under(census, child.row, child.inner))
+  for at, child in children {
+    invariant every row in rows {
+      row.is_under(census, whole.cohort) or row.has_whole_in(census, rows)
+    }
+
+    invariant every id: Text { times_shown(id, rows) == in_children(id, children[..at]) }
+    invariant directly_under(whole.cohort.id, rows) == children[..at].map(it => it.row)
+    invariant every id: Text {
+      id == whole.cohort.id
+        or in_children(id, children[..at]) > 0
+        or directly_under(id, rows).is_empty()
+    }
+
+    invariant every id: Text {
+      id == whole.cohort.id or can_be_added(census, directly_under(id, rows))
+    }
+
+    prove every id: Text {
+      0 <= in_children(id, children[..at])
+        and in_children(id, children[..at]) + child.holds(id) <= with_id(id, cohorts)
+    }
+
+    rows.push(child.row)
+    if child.row.kind != :remainder { rows.extend(rows_under(census, child.row, child.inner)) }
   }
 
   rows
@@ -124,9 +173,15 @@ fn children_of(census: Census, whole: Row, cohorts: [Cohort]) -> List<Child> {
   proved require are_inside(census, cohorts, whole.cohort)
   claim every child in result { child.is_under(census, whole.cohort) }
   claim can_be_added(census, result.map(it => it.row))
+  claim every id: Text { in_children(id, result) == with_id(id, cohorts) }
 
   var children = List<Child>()
-  for number, breakdown in breakdowns_of(census, branches_of(census, cohorts)) {
+  breakdowns = breakdowns_of(census, branches_of(census, cohorts))
+  for number, breakdown in breakdowns {
+    invariant every id: Text {
+      in_children(id, children) == in_breakdowns(id, breakdowns[..number])
+    }
+
     invariant every child in children { child.is_under(census, whole.cohort) }
     invariant can_be_added(census, children.map(it => it.row))
     invariant number > 0 or children.is_empty()
@@ -148,6 +203,7 @@ fn children_of(census: Census, whole: Row, cohorts: [Cohort]) -> List<Child> {
 
 // Lays the parts of one breakdown end to end, and then their remainder.
 fn lay_out(census: Census, whole: Cohort, parts: [Branch], first: Position) -> List<Child> {
+  claim every id: Text { in_children(id, result) == in_branches(id, parts) }
   claim parts.size <= result.size <= parts.size + 1
   claim every child in result { child.row.position.parent == first.parent }
   claim every at, part in parts {
@@ -162,7 +218,10 @@ fn lay_out(census: Census, whole: Cohort, parts: [Branch], first: Position) -> L
   }
 
   var children = List<Child>(), position = copy first
-  for Branch { cohort, inner } in parts {
+  for at, Branch { cohort, inner } in parts {
+    invariant children.size == at
+    invariant (children.first()?.row.position else position).may_overlap == first.may_overlap
+
     row = row_for(census, cohort, :part, short_name(cohort.features, whole.group), position)
     position.start += row.range()?.low else 0
     position.may_overlap = false
@@ -174,10 +233,17 @@ fn lay_out(census: Census, whole: Cohort, parts: [Branch], first: Position) -> L
 }
 
 fn branches_of(census: Census, cohorts: [Cohort]) -> List<Branch> {
+  claim every id: Text { in_branches(id, result) == with_id(id, cohorts) }
   claim every branch in result { branch.is_under(census, cohorts) }
 
   var branches = List<Branch>(), nested = List<Cohort>()
-  for cohort in cohorts {
+  for done, cohort in cohorts {
+    invariant every branch in branches { branch.is_under(census, cohorts) }
+    invariant every it in nested { cohorts.has(it) }
+    invariant every id: Text {
+      in_branches(id, branches) + with_id(id, nested) == with_id(id, cohorts[..done])
+    }
+
     if cohorts.any(other => sits_in(census, cohort, other)) {
       nested.push(cohort)
     } else {
@@ -185,7 +251,12 @@ fn branches_of(census: Census, cohorts: [Cohort]) -> List<Branch> {
     }
   }
 
-  for cohort in nested {
+  for done, cohort in nested {
+    invariant every branch in branches { branch.is_under(census, cohorts) }
+    invariant every id: Text {
+      in_branches(id, branches) + with_id(id, nested[done..]) == with_id(id, cohorts)
+    }
+
     match home_of(census, cohort, branches) {
       some(at) => branches[at].inner.push(cohort)
       none => branches.push(Branch { cohort })
@@ -222,10 +293,15 @@ fn whole_as_written(cohort: Cohort) -> Group {
 }
 
 fn breakdowns_of(census: Census, branches: [Branch]) -> List<List<Branch>> {
+  claim every id: Text { in_breakdowns(id, result) == in_branches(id, branches) }
   claim every parts in result { is_breakdown(census, parts, branches) }
 
   var breakdowns = List<List<Branch>>(), vacant = List<List<Branch>>()
-  for branch in branches {
+  for done, branch in branches {
+    invariant every id: Text {
+      in_breakdowns(id, breakdowns) + in_breakdowns(id, vacant) == in_branches(id, branches[..done])
+    }
+
     invariant every parts in vacant { is_breakdown(census, parts, branches) }
     invariant every parts in breakdowns {
       is_breakdown(census, parts, branches) and not has_nobody(census, parts[0].cohort.group)
@@ -291,17 +367,4 @@ fn remainder_row(census: Census, whole: Cohort, parts: [Branch], position: Posit
 fn words_for_rest(rest: Group, whole: Cohort, parts: [Branch]) -> List<Feature> {
   if word_for_rest(rest, whole.group) is some(word) { return [word] }
   parts.map(part => all_of(essentials(part.cohort.features, given: whole.group)).negated())
-}
-
-proof fn runs_join(census: Census, rows: [Row], run: [Row]) {
-  require can_be_added(census, rows) and can_be_added(census, run) and run.size > 0
-  require run[0].position.may_overlap or every row in rows {
-    every other in run { must_be_apart(census, row.cohort.group, other.cohort.group) }
-  }
-
-  claim can_be_added(census, rows + run)
-
-  prove (rows + run)[rows.size] == run[0]
-  prove every at in 0..rows.size { (rows + run)[at] == rows[at] }
-  prove every at in 0..run.size { (rows + run)[rows.size + at] == run[at] }
 }
