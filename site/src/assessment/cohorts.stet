@@ -19,16 +19,27 @@ pub fn Cohort.name(self) -> Text { full_name(@unit, @features) }
 
 pub spec fn with_id(id: Text, cohorts: [Cohort]) -> Int { cohorts.count(it => it.id == id) }
 
+spec fn Cohort.has_entry(self, source: Int, group: Group) -> Bool {
+  @sources.has(source) and every member: Member { is_in(member, @group) == is_in(member, group) }
+}
+
 // The first is always everyone, whether or not a total was given.
 pub fn cohorts_of(census: Census) -> List<Cohort> {
   claim result.size > 0 and result[0].group is :everyone
   claim every id: Text { with_id(id, result) <= 1 }
+  claim every source, entry in census.entries {
+    any cohort in result { cohort.has_entry(source, entry.group) }
+  }
 
   unit = census.unit
   var cohorts: List<Cohort> = [
     Cohort { id: unit.name, unit, features: [], group: :everyone, sources: [] },
   ]
   for source, entry in census.entries {
+    invariant every done in 0..source {
+      any cohort in cohorts { cohort.has_entry(done, census.entries[done].group) }
+    }
+
     if cohorts.find_where(it => is_same(it.group, entry.group)) is some(at) {
       cohorts[at].sources.push(source)
       continue

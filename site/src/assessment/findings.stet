@@ -1,12 +1,13 @@
 // What the page has to tell the writer about a site: flags, answers and numbers that it passed
 // over.
 import ../counting/ledger { Conflict }
+import ../counting/units { Unit }
 import ../reading/questions { Question }
 import ../reading/sections { Section, StatedSize }
 import ../reading/statements { Doubt, Skipped }
 import ../reading/tokens { Span }
 import ./answers { Counts, Refusal }
-import ./census { Census }
+import ./census { Census, Entry }
 import ./sentences { answer_sentence, explain_refusal, is_current }
 import ./workings { explain_answer, explain_conflict }
 
@@ -24,6 +25,13 @@ pub table Topic | title: Str                 | is_problem: Bool {
 pub data Finding { topic: Topic, span: Span, reasons: List<Text> = [], replacement: Text? = none }
 
 pub fn findings_of(section: Section, counts: Counts) -> List<Finding> {
+  // Every count that clashes is reported, at the words that state it.
+  claim every unit: Unit {
+    every entry in counts.census(unit).entries {
+      entry.conflict is none or is_flagged_in(result, entry)
+    }
+  }
+
   clashes(counts.people)
     + clashes(counts.households)
     + size_problems(section.sizes)
@@ -31,7 +39,16 @@ pub fn findings_of(section: Section, counts: Counts) -> List<Finding> {
     + section.skipped.map(skipped => explain_skip(skipped))
 }
 
+spec fn is_flagged_in(findings: [Finding], entry: Entry) -> Bool {
+  any finding in findings {
+    finding.topic == :impossible and finding.span == entry.statement.span
+  }
+}
+
 fn clashes(census: Census) -> List<Finding> {
+  claim every entry in census.entries { entry.conflict is none or is_flagged_in(result, entry) }
+  claim census.has_clash() or result.is_empty()
+
   census.entries.filter_map(entry => entry.conflict.map(conflict => Finding {
     topic: :impossible,
     span: entry.statement.span,

@@ -4,6 +4,9 @@ import ./answers { Answer, Refusal }
 
 pub fn answer_sentence(answer: Answer, wording: Str) -> Text {
   claim if answer.is_estimate() { result.starts_with("It follows that an estimated ") }
+  claim if not answer.is_estimate() {
+    result.starts_with("It follows that {answer.range().in_words()} ")
+  }
 
   opening = if answer.is_estimate() { "It follows that an estimated " } else { "It follows that " }
   basis = if answer.size is some(size) { ", at {size.in_words()}" } else { "" }
