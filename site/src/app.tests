@@ -124,3 +124,18 @@ test "a remainder with no plain name is \"all others\" wherever it's shown" {
   tab.click(css(".group-name", text: "all others"))
   expect tab.texts(css(".details h3")).map(it => it.lower_ascii()) == ["all others"]
 }
+
+test "rows that may overlap say so, unless an undisputed \"none\" parts them" {
+  set_time_limit(120s)
+  counts = "About 100 people. 50 were in tents. 20 were ill."
+  tab = open_with(counts)
+  expect tab.texts(css(".tag.overlap")) == ["may overlap"]
+
+  parted = "{counts} None of those in tents were ill."
+  write(tab, parted)
+  expect tab.count(css(".tag.overlap")) == 0 and rows(tab).has("all others ≈ 30")
+
+  write(tab, "{parted} 5 of those in tents were ill.")
+  expect tab.texts(css(".overlapping .group-name")) == ["ill"]
+  expect tab.texts(css(".tag.overlap")) == ["may overlap"] and rows(tab).has("not ill ≈ 80")
+}

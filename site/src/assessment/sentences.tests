@@ -81,3 +81,26 @@ expect reply("We counted 9 people in Kalma: 4 children.", "How many people in Ka
 
 expect reply(brief, "How many were without shelter or under five?")
   == "between 90 and 150 were without shelter or under five."
+
+test "no estimate rests on a clash, in either unit" {
+  clash = each("90 households had no latrine.", "250 children were ill.")
+  expect reply("{sized} {clash}", "How many people were children or had no latrine?")
+    == explain_refusal(:disputed)
+}
+
+test "each group of households in a mixed question is converted" {
+  // 230 children, 30 × 5.2 with no latrine and 5 × 5.2 with no stove.
+  wording = "people were children, had no latrine or had no stove"
+  expect reply("{sized} 5 households had no stove.", "How many {wording}?")
+    == "an estimated 230 to 412 {wording}, at 5.2 people per household."
+}
+
+test "people who were counted aren't estimated, even if their households were counted too" {
+  wording = each("people had no latrine", "people lived in households with no latrine")
+  expect reply("{sized} 140 {wording}.", "How many {wording}?") == "140 {wording}."
+}
+
+expect reply(sized, "How many households had no shelter?").contains("the other unit")
+
+expect reply(sized, "How many people lived in households with no stove?")
+  == "Nothing in the report says how many lived in households with no stove."

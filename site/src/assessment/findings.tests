@@ -1,0 +1,39 @@
+import ./reports { notes_on }
+import ./sites { assess }
+
+const homes = "We counted 420 people in 80 households. 30 households had no latrine."
+
+fn topics(text: Str) -> List<Topic> { assess(text)[0].findings.map(it => it.topic) }
+
+test "a size that no household could have is flagged, and no estimate is made" {
+  size = each("0", "0.5", "101", "6 to 5", "5.125")
+  text = "{homes} Household size was {size}. {each("", "Family size was 5.")}"
+  expect topics("{text} How many people had no latrine?") == [:impossible, :unanswered]
+}
+
+test "an estimate that has lost its label or its size no longer follows" {
+  sentence = "It follows that an estimated 150 people had no latrine, at 5 people per household."
+  text = "{homes} Household size was 5. {sentence}"
+  expect topics(text) == []
+  expect notes_on(text.replace(each("an estimated ", ", at 5 people per household"), ""))
+    == [sentence]
+
+  // The size that an answer quotes isn't a stated one.
+  expect topics("{homes} {sentence}") == [:out_of_date]
+}
+
+test "a count that makes one unit a part of the other is left out" {
+  mixed = each(
+    "12 of the households were children",
+    "12 of the households were injured",
+    "12 of them were women",
+  )
+  expect notes_on("{homes} {mixed}.") == ["People and households can't be parts of each other."]
+}
+
+test "only a second total is taken for another site's" {
+  expect assess("{homes} We counted 300 people.")[0].findings[0].reasons.has(another_site)
+  expect not assess("{homes} 500 people were ill.")[0].findings[0].reasons.has(another_site)
+}
+
+expect topics("{homes} How many wells?") == [:unanswered]
