@@ -35,6 +35,15 @@ test "words that are known to nest do so in any order" {
   ]
 }
 
+test "a word nests under those that it implies, and under no others" {
+  counts = "100 people. 50 were children. 40 were female. 30 were malnourished."
+  expect outline("{counts} There were 9 orphans.").has("children > orphans 9")
+  expect outline("{counts} There were 9 widows.").has("female people > widows 9")
+  expect outline("{counts} There were 9 pupils.").has("people > ~pupils 9")
+  expect outline("{counts} There were 9 severely malnourished people.")
+    .has("malnourished people > severely malnourished 9")
+}
+
 test "a breakdown that adds up has no remainder" {
   expect outline("9 people: 4 adults and 5 children")
     == ["> people 9", "people > adults 4", "people > children 5"]

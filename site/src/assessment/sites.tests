@@ -1,5 +1,6 @@
 import ./either { ask_either }
 import ./populations { Kind, Person }
+import ./reports { inserted_range, notes_on }
 
 fn true_report(people: [Person], pairs: [(Kind, Kind)]) -> Text {
   var text = "We counted {people.size} people."
@@ -65,4 +66,12 @@ test "a site with sixty counts still gets the tightest range" {
   site = assess("{text} How many men needed item0 or needed item18?")[0]
   expect site.findings.map(it => it.replacement else "")
     == ["It follows that between 318 and 618 men needed item0 or needed item18."]
+}
+
+test "the largest counts, shares and household size give exact figures" {
+  report = "10,000,000,000 households. 99.99% had no latrine. Household size was 100."
+  expect inserted_range(report, "households had a latrine").in_figures() == "500,000–1,500,000"
+  expect notes_on("{report} How many people had no latrine?")[0]
+    .contains("999,850,000,000 to 999,950,000,000")
+  expect assess("10,000,000,001 people.")[0].findings.map(it => it.topic) == [:left_out]
 }

@@ -14,6 +14,10 @@ expect age_in("170 were aged 5 to 17") == "60..216 in 4"
 expect age_in("50 children 6 - 59 months") == "6..60 in 4"
 expect age_in("70 were five and under") == "0..72 in 3"
 expect age_in("100 were under five or over 60") == "0..60 in 2"
+expect age_in("40 were over the age of 60") == "720..9999 in 5"
+expect age_in("40 were older than 60") == "720..9999 in 3"
+expect age_in("60 were younger than five") == "0..60 in 3"
+expect age_in("9 were 2 years of age") == "24..36 in 4"
 
 expect age_in("there were over 60 people") == "no age"
 expect age_in("we counted over 60 people") == "no age"

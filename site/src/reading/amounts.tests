@@ -40,3 +40,24 @@ expect amount_in("fewer than 0") == "invalid"
 expect amount_in("almost all") == "invalid rough"
 expect amount_in("some") == "no amount"
 expect amount_in("120 %") == "invalid"
+
+test "each qualifier leans the way that it says" {
+  expect amount_in(each("no fewer than 40", "not less than 40", "upwards of 40", "40 +")) == "40+"
+  expect amount_in(each("over 40", "> 40")) == "41+"
+  expect amount_in(each("at most 40", "no more than 40", "40 or fewer", "40 or less")) == "0–40"
+  expect amount_in(each("less than 40", "under 40", "< 40")) == "0–39"
+  expect amount_in(each("a further 40", "the other 40", "40 more", "40 others")) == "40 further"
+  expect amount_in(each("up to 40 %", "less than 40 %")) == "0..40500/100000"
+  expect amount_in("at least 40 %") == "39500..100000/100000"
+}
+
+test "each word for a guess makes the count rough" {
+  guess = each("about", "around", "approximately", "roughly", "some", "~", "nearly", "close to")
+  expect amount_in("{guess} 40") == "40 rough"
+}
+
+expect amount_in("40 or so") == "40 rough"
+expect amount_in("three quarters") == "3..3/4 rough"
+expect amount_in("two fifths") == "2..2/5 rough"
+expect amount_in("a tenth") == "1..1/10 rough"
+expect amount_in("10 % to 15") == "invalid"

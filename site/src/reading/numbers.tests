@@ -24,3 +24,4 @@ expect read_hundredths("5.2") == 520
 expect read_hundredths("4.75") == 475
 expect read_hundredths("five") == 500
 expect read_hundredths("5,2") is none
+expect read_hundredths("1.200") is none
