@@ -70,7 +70,11 @@ pub data Answer {
 
 pub fn Answer.range(self) -> Range { @figure.measure.range }
 
-pub fn Answer.is_estimate(self) -> Bool { @size is not none or @figure.is_rough }
+pub fn Answer.is_estimate(self) -> Bool {
+  claim if @figure.is_rough { result }
+
+  @size is not none or @figure.is_rough
+}
 
 // Whether the report could be describing these people and households, with each converted group as
 // large as the stated size makes it.

@@ -222,7 +222,11 @@ pub fn Census.figure(self, group: Group) -> Figure? {
     }
   }
 
-  // So it holds whichever of the counts that clash are the wrong ones.
+  claim if result is some(figure) and not figure.is_rough {
+    every source in figure.sources { not @entries[source].statement.amount.is_rough }
+  }
+
+  // It holds whichever of the counts that clash are the wrong ones.
   claim every population: List<Member> {
     if result is some(figure) and @allows(population) {
       covers(figure.measure.range, head_count(group, population))
@@ -274,6 +278,9 @@ pub fn Census.can_rely_on(self, fact: Fact) -> Bool {
 
 // When counts clash, there's no telling which is wrong, so every one of them is in doubt.
 pub fn Census.is_disputed(self, source: Int) -> Bool {
+  claim result or every entry in @entries { not entry.parties.has(source) }
+  claim if result { @has_clash() }
+
   @entries.any(entry => entry.parties.has(source))
 }
 
