@@ -220,6 +220,7 @@ fn lay_out(census: Census, whole: Cohort, parts: [Branch], first: Position) -> L
   var children = List<Child>(), position = copy first
   for at, Branch { cohort, inner } in parts {
     invariant children.size == at
+    invariant every id: Text { in_children(id, children) == in_branches(id, parts[..at]) }
     invariant (children.first()?.row.position else position).may_overlap == first.may_overlap
 
     row = row_for(census, cohort, :part, short_name(cohort.features, whole.group), position)
@@ -322,16 +323,19 @@ fn breakdowns_of(census: Census, branches: [Branch]) -> List<List<Branch>> {
   breakdowns + vacant
 }
 
-// Whether the row has just those of the whole who are in none of the parts.
+// Whether the group is just those of the whole who are in none of the parts.
+spec fn is_rest_of(group: Group, whole: Cohort, parts: [Branch]) -> Bool {
+  every member: Member {
+    is_in_a_part = any part in parts { is_in(member, part.cohort.group) }
+    is_in(member, group) == (is_in(member, whole.group) and not is_in_a_part)
+  }
+}
+
 spec fn is_remainder(census: Census, row: Row, whole: Cohort, parts: [Branch]) -> Bool {
   row.kind == :remainder
     and parts.size > 0
     and not has_nobody(census, parts[0].cohort.group)
-    and every member: Member {
-      is_in(member, row.cohort.group)
-        == (is_in(member, whole.group)
-          and every part in parts { not is_in(member, part.cohort.group) })
-    }
+    and is_rest_of(row.cohort.group, whole, parts)
 }
 
 // Returns none if nothing is left, or nothing can be said of what is.
@@ -342,7 +346,11 @@ fn remainder_row(census: Census, whole: Cohort, parts: [Branch], position: Posit
 
   if has_nobody(census, parts[0].cohort.group) { return none }
   var group = copy whole.group
-  for part in parts { group = :both(group, :outside(part.cohort.group)) }
+  for at, part in parts {
+    invariant is_rest_of(group, whole, parts[..at])
+
+    group = :both(group, :outside(part.cohort.group))
+  }
 
   words = words_for_rest(group, whole, parts)
   rest = Cohort {
