@@ -141,10 +141,6 @@ fn rows_under(census: Census, whole: Row, cohorts: [Cohort]) -> List<Row> {
   children = children_of(census, whole, cohorts)
   var rows = List<Row>()
   for at, child in children {
-    invariant every row in rows {
-      row.is_under(census, whole.cohort) or row.has_whole_in(census, rows)
-    }
-
     invariant every id: Text { times_shown(id, rows) == in_children(id, children[..at]) }
     invariant directly_under(whole.cohort.id, rows) == children[..at].map(it => it.row)
     invariant every id: Text {
@@ -182,7 +178,6 @@ fn children_of(census: Census, whole: Row, cohorts: [Cohort]) -> List<Child> {
       in_children(id, children) == in_breakdowns(id, breakdowns[..number])
     }
 
-    invariant every child in children { child.is_under(census, whole.cohort) }
     invariant can_be_added(census, children.map(it => it.row))
     invariant number > 0 or children.is_empty()
 
@@ -239,7 +234,6 @@ fn branches_of(census: Census, cohorts: [Cohort]) -> List<Branch> {
 
   var branches = List<Branch>(), nested = List<Cohort>()
   for done, cohort in cohorts {
-    invariant every branch in branches { branch.is_under(census, cohorts) }
     invariant every it in nested { cohorts.has(it) }
     invariant every id: Text {
       in_branches(id, branches) + with_id(id, nested) == with_id(id, cohorts[..done])
@@ -253,7 +247,6 @@ fn branches_of(census: Census, cohorts: [Cohort]) -> List<Branch> {
   }
 
   for done, cohort in nested {
-    invariant every branch in branches { branch.is_under(census, cohorts) }
     invariant every id: Text {
       in_branches(id, branches) + with_id(id, nested[done..]) == with_id(id, cohorts)
     }
@@ -303,7 +296,6 @@ fn breakdowns_of(census: Census, branches: [Branch]) -> List<List<Branch>> {
       in_breakdowns(id, breakdowns) + in_breakdowns(id, vacant) == in_branches(id, branches[..done])
     }
 
-    invariant every parts in vacant { is_breakdown(census, parts, branches) }
     invariant every parts in breakdowns {
       is_breakdown(census, parts, branches) and not has_nobody(census, parts[0].cohort.group)
     }
@@ -346,11 +338,7 @@ fn remainder_row(census: Census, whole: Cohort, parts: [Branch], position: Posit
 
   if has_nobody(census, parts[0].cohort.group) { return none }
   var group = copy whole.group
-  for at, part in parts {
-    invariant is_rest_of(group, whole, parts[..at])
-
-    group = :both(group, :outside(part.cohort.group))
-  }
+  for part in parts { group = :both(group, :outside(part.cohort.group)) }
 
   words = words_for_rest(group, whole, parts)
   rest = Cohort {

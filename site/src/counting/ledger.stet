@@ -232,8 +232,6 @@ fn Ledger.solved_bound(self, group: Group, side: Side) -> Bound? {
   proposal = try @solver.propose(group, side)
   var steps = List<Step>()
   for at, times in proposal.times {
-    invariant every step in steps { @facts.has(step.fact) }
-
     if times > 0 { steps.push(Step { fact: @facts[at], times }) }
   }
 

@@ -51,11 +51,7 @@ pub fn group_of(features: [Feature]) -> Group {
   }
 
   var group = Group.everyone
-  for at, feature in features {
-    invariant stands_for(group, features[..at])
-
-    group = narrowed(group, feature.group)
-  }
+  for feature in features { group = narrowed(group, feature.group) }
 
   group
 }

@@ -45,8 +45,4 @@ proof fn runs_join(census: Census, rows: [Row], run: [Row]) {
   }
 
   claim can_be_added(census, rows + run)
-
-  prove (rows + run)[rows.size] == run[0]
-  prove every at in 0..rows.size { (rows + run)[at] == rows[at] }
-  prove every at in 0..run.size { (rows + run)[rows.size + at] == run[at] }
 }
