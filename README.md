@@ -23,25 +23,47 @@ The report is kept in your browser, and is sent nowhere. The page is written in 
 
 ## The rules, and what's proved
 
-The proofs start from the counts *as the page has read and recorded them*. Reading English is only tested, and a misread sentence gives a sound answer to the wrong question, so check that the structure says what you meant.
+The proofs start from the statements *as the page has read them*, and end at the rows, answers and flags that the views are given. Reading English is only tested, partly on true reports of drawn people and households. A misread sentence gives a sound answer to the wrong question, so check that the structure says what you meant.
 
-**Groups that may overlap are never simply added.** It's proved that a derived range holds the true count of every population that fits the accepted counts, however its groups overlap (`Ledger.measure`, `Counts.answer`). That the range is also as narrow as it can be is only tested, against every population of three people and on worked examples. In a very tangled report it may be wider.
+Below, "true count" means the count in any population that the statements are true of, leaving aside those marked as clashing. assessment/truth.stet defines that. It takes a share exactly, so no population has "half of 85", and for such a report those claims promise nothing about figures that rest on the share, or about estimates. No proof says that a call ends, or doesn't panic.
+
+**Nothing is lost or invented on the way to the sums.** These are proved (`Counts.new`, `Census`):
+
+- Each statement is entered once, in the census of its own unit.
+- Every fact that a sum can use follows from the statements that it cites.
+- A count or an "all" is either flagged or kept in full, even if it's a repeat.
+- A share is flagged, or kept as the head counts that it could be of its whole, to within a person (`Share.of_whole`). The ratio itself isn't kept, so if the whole is uncertain, ranges are wider than they need be and a clash can be missed. That a whole is worked out before its share is only tested.
+
+**Groups that may overlap are never simply added.** These are proved:
+
+- A derived range holds the true count, however the groups overlap (`Census.figure`, `Counts.how_many`).
+- A row is shown inside another only if it must be, by its words or by an undisputed count of nobody, such as a "none" or an "all" (`outline_of`). So is a group that the details call "Inside", and likewise for "Can't overlap" (`relation`).
+- Nobody can be in two rows under one whole, unless a row marked "may overlap" starts a new run between them. That covers the rows that share a remainder, and the remainder is just the rest of the whole (`outline_of`, `lay_out`).
+- Each group that was counted has one row.
+
+That a range is as narrow as it can be is only tested, against every population of three people and on worked examples. In a very tangled report it may be wider. It's also only tested that groups *are* nested, or given one remainder, where they could be.
 
 **Households and people are never mixed without a stated household size, and the result is then labeled an estimate.** These are proved:
 
-- Each census takes statements of one unit only (`Census`).
-- A size is used only if the report states one, and all that it states agree (`Counts.new`).
-- A question that turns households into people is refused without that size, and with it the answer is an estimate (`Counts.answer`).
+- A site has a size just when the report states one, and all that it states agree (`Counts.new`).
+- If any phrase of a question wasn't counted in the answer's unit, the question is refused, or else answered in people by that size, as an estimate (`Counts.how_many`). Just those phrases are converted (`Counts.query_for`).
 - The product is right to the nearest person (`HouseholdSize.people_in`).
-- An estimate's sentence begins "It follows that an estimated" (`answer_sentence`).
+- If each converted group of households really has that size on average, an estimate holds the true count. If no counts clash either, it isn't refused as too large, and a converted group's range is no wider than its product (`Counts.estimate`).
+- An estimate's sentence begins "It follows that an estimated" (`answer_sentence`), and one that no longer reads as an estimate isn't taken as up to date (`is_current`).
 
-Telling which unit a phrase is in, and so whether a question needs converting, is only tested. So is the badge on the screen.
+Splitting a question into phrases, and telling which unit each was counted in (`Counts.is_in_unit`), are only tested. So are the figures in an estimate's sentence, and the badge on the screen.
 
 **Derived counts and bounds are whole numbers and never negative.** Every figure is a `Range` of `Count`s, and those types can hold nothing else. Wherever the compiler can't prove that, it's checked as the value is made.
 
-**Impossible counts are flagged.** It's proved that a count is flagged as clashing only if no population fits it along with the earlier ones, and that a part larger than a whole it's found to be inside is always flagged (`Ledger.add`). Finding every such whole, and catching clashes among several counts, are only tested. A clash that arises only because people can't be halved may be missed.
+**Impossible counts are flagged.** These are proved:
 
-**Also only tested:** the shape of the tree, the names of groups, the explanations, the withholding of figures that rest on a clash, the drawings, saving and undo.
+- A true report has no clash, and none of its rows' figures is withheld (`Census.new`, `Census.figure`).
+- The counts that a clash marks can't all be true, and no figure that's given rests on one of them (`Census`, `Census.vouch_for`).
+- A stated part that's larger than a stated whole it's found to be inside is always a clash (`outgrown_wholes_are_flagged`), and every clash gets a note (`findings_of`).
+
+Finding every such whole, catching clashes among several counts, and marking no more counts than need be are only tested. A clash that arises only because people can't be halved may be missed.
+
+**Also only tested:** the order of the rows, the names of groups, the explanations, the question that's made from two picked groups, all that's drawn, saving and undo.
 
 ## What the page decides
 
@@ -50,9 +72,10 @@ The brief leaves these open.
 - Children are under 18, women and men are adults, and infants are under one. "Over 60" includes those who are 60. Everyone is taken to be female or male.
 - Any other two groups may overlap unless the report says otherwise, even "in tents" and "in the school". Few synonyms are known, so "homeless" isn't "had no shelter".
 - A total is a count of plain people or households. "420 refugees" is a group, and leaves the total at 420 or more. A place in the opening count is taken as the whole site, unless a second place is counted in the same way.
-- When counts clash, any of them may be the wrong one. All are marked in the tree, and no figure that rests on one is given.
+- When counts clash, any of them may be the wrong one. All are marked in the tree, and so is the count that a clashing share was taken of. No figure that rests on one is given, and none of them nests or parts two groups.
 - "About 400" is taken as 400, and what rests on it is marked as an estimate. So is what rests on a fraction such as "half". A percentage stands for every count that rounds to it.
 - "420 people in 80 households" doesn't state a household size. People are never turned into households.
+- If all the groups in a question are of households, they're combined first and then turned into people. If one is of people, each is turned by itself, and the range ignores how the households overlap.
 - A remainder is named by one noun, age band or condition, such as "adults" or "had shelter". Any other is "all others", and can't be picked for a question.
 - A sentence that begins "It follows that" is never evidence. A number that wasn't read as a head count, as in "12 latrines" or "we spoke to 30 women", is listed under the report.
 
@@ -95,7 +118,7 @@ Where a wording could be meant either way, the page follows one rule, or leaves 
 |-|-|
 | counting/ | Groups, ranges and the ledger. A simplex solver proposes a sum of stated counts, and a small proved check accepts it only if it holds for every possible person. That sum is also the working that the page shows |
 | reading/ | From text to statements, by way of tokens, pieces, clauses and mentions |
-| assessment/ | From statements to the tree, the answers and the notes |
+| assessment/ | From statements to the tree, the answers and the notes. Its proofs/ has what only the tree's proof uses |
 | draft.stet, selection.stet | The page's state |
 | app.stet, views/ | What's drawn |
 
