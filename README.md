@@ -57,13 +57,13 @@ Splitting a question into phrases, and telling which unit each was counted in (`
 
 **Impossible counts are flagged.** These are proved:
 
-- A true report has no clash, and none of its rows' figures is withheld (`Census.new`, `Census.figure`).
+- A true report has no clash, and none of its rows' figures is withheld (`Census.new`, `row_for`).
 - The counts that a clash marks can't all be true, and no figure that's given rests on one of them (`Census`, `Census.vouch_for`).
 - A stated part that's larger than a stated whole it's found to be inside is always a clash (`outgrown_wholes_are_flagged`), and every clash gets a note (`findings_of`).
 
 Finding every such whole, catching clashes among several counts, and marking no more counts than need be are only tested. A clash that arises only because people can't be halved may be missed.
 
-**Also only tested:** the order of the rows, the names of groups, the explanations, the question that's made from two picked groups, all that's drawn, saving and undo.
+**Also only tested:** the order of the rows, the names of groups, the explanations, the question that's made from two picked groups, the code that gathers a site's rows and notes (`assess`, `respond`), all that's drawn, saving and undo.
 
 ## What the page decides
 

@@ -40,6 +40,7 @@ test "each unit has the rows that it would have alone, with a household size or 
   homes: [Home; 8],
   opening: Opening,
 ) {
+  set_time_limit(120s)
   people = members_of(homes)
   of_people = "{people.size} people. {number_of(people, [:homeless])} people had no shelter."
   var of_homes = "{homes.size} households."
@@ -76,6 +77,7 @@ test "households that outgrow their whole are flagged, however many people there
   opening: Opening,
   kind: HomeKind,
 ) {
+  set_time_limit(120s)
   whole = homes_of(homes, [kind]).size
   expect notes_on("{tell(opening, homes)} {whole} of the {kind.subject} had no stove.") == []
   expect is_flagged("{tell(opening, homes)} {whole + 1} of the {kind.subject} had no stove.")

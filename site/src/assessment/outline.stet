@@ -106,6 +106,12 @@ fn row_for(census: Census, cohort: Cohort, kind: Kind, label: Str, position: Pos
     }
   }
 
+  claim every population: List<Member> {
+    if census.allows(population) and not census.has_clash() {
+      result.figure is not none and not result.is_disputed
+    }
+  }
+
   counts =
     cohort.sources.filter(source => census.entries[source].statement.amount.quantity is :count(_))
   Row {
