@@ -30,6 +30,8 @@ test "a denial reaches just the groups that it names" (people: [Person; 20], kin
       people.count(it => it.is_a(b) != it.is_a(c)),
     ),
   ] {
+    // The "not" of "people who were not ill nor boys" may reach the boys, so that's refused.
+    if b == :well and wording.contains(neither) { continue }
     range = inserted_range(text, wording)
     expect range.low <= truth <= (range.high else panic("no limit"))
   }

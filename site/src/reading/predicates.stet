@@ -13,11 +13,8 @@ import ./vocabulary {
 
 // All of the features that it returns are true of the subject.
 pub fn read_predicate(pieces: [Piece]) -> List<Feature> {
-  if pieces.any(piece => piece.word == "neither") {
-    either = pieces
-      .filter(it => it.word != "neither")
-      .map(it => if it.word == "nor" { it.reworded("or") } else { it })
-    return [all_of(read_predicate(either)).negated()]
+  if pieces.size > 3 and pieces[pieces.size - 3..].map(it => it.word) is ["but", "not", "both"] {
+    return read_predicate(pieces[..pieces.size - 3]).map(it => without_overlap(it))
   }
 
   if loosest_joint(pieces) is some(at) {
@@ -25,11 +22,52 @@ pub fn read_predicate(pieces: [Piece]) -> List<Feature> {
     return read_predicate(pieces[..at]) + read_predicate(pieces[at + 1..])
   }
 
+  if pieces.find_where(it => it.word == "neither") is some(at) { return read_neither(pieces, at) }
   if main_verb(pieces) is some(at) {
     return read_predicate(pieces[..at]) + read_predicate(pieces[at..])
   }
 
   read_verb_phrase(pieces)
+}
+
+fn without_overlap(feature: Feature) -> Feature {
+  if feature.parts.size != 2 { return feature }
+  all_of([feature, all_of(feature.parts).negated()])
+}
+
+// A "neither" denies its own list, and not what's said before or after it.
+fn read_neither(pieces: [Piece], at: Int) -> List<Feature> {
+  // Its phrase starts with its verb, as in "who were living in neither".
+  var start = at
+  if is_preposition(word_of(pieces, start - 1)) { start -= 1 }
+  if known_verb(word_of(pieces, start - 1)) is not none { start -= 1 }
+  while is_sure_verb(word_of(pieces, start - 1)) or is_filler(word_of(pieces, start - 1)) {
+    start -= 1
+  }
+
+  if is_conjunction(word_of(pieces, start - 1)) { return read_joined(pieces, start - 1) }
+  if start > 0 {
+    return read_predicate(pieces[..start]) + read_predicate(pieces[start..])
+  }
+
+  last_item = pieces.find_last_where(it => it.word == "nor") else pieces.size
+  if pieces[last_item..].find_where(it => it.word is "and" | "but") is some(joint) {
+    return read_joined(pieces, last_item + joint)
+  }
+
+  either = pieces
+    .filter(it => it.word != "neither")
+    .map(it => if it.word == "nor" { it.reworded("or") } else { it })
+  [all_of(read_predicate(either)).negated()]
+}
+
+// Reads the phrases on each side of a conjunction. The second may leave out its verb.
+fn read_joined(pieces: [Piece], joint: Int) -> List<Feature> {
+  (left, right) = (pieces[..joint], pieces[joint + 1..])
+  if right.is_empty() { return read_predicate(left) }
+  second = shared_words(left, right) + right
+  if pieces[joint].word == "or" { return [either_of(left, second)] }
+  read_predicate(left) + read_predicate(second)
 }
 
 // Finds a verb that starts a new phrase, as "were" does in "without shelter were ill".
