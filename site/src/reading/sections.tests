@@ -27,6 +27,9 @@ test "a household size can be put in several ways" {
     "Family size: 5.2",
     "We assume 5.2 people per household.",
     "Households averaged 5.2 members.",
+    "The site has 5.2 people per household.",
+    "This is based on 5.2 people per household.",
+    "5.2 people per household is typical.",
   )
   expect sizes_in(text) == ["5.2 people per household"]
   expect groups_in(text) == []

@@ -44,7 +44,7 @@ pub fn place_name(pieces: [Piece]) -> Text? {
   )).word
 }
 
-fn is_whole_site(word: Str) -> Bool {
+pub fn is_whole_site(word: Str) -> Bool {
   word is "camp" | "site" | "settlement" | "village" | "town" | "area" | "location"
 }
 

@@ -10,9 +10,9 @@ const regular: List<Text> = [
 ]
 
 const irregular: List<(Text, Text)> = [
-  ("come", "came"), ("drink", "drank"), ("eat", "ate"), ("flee", "fled"), ("get", "got"),
-  ("go", "went"), ("leave", "left"), ("lose", "lost"), ("rely", "relied"), ("sleep", "slept"),
-  ("speak", "spoke"),
+  ("come", "came"), ("fall", "fell"), ("drink", "drank"), ("eat", "ate"), ("flee", "fled"),
+  ("get", "got"), ("go", "went"), ("leave", "left"), ("lose", "lost"), ("rely", "relied"),
+  ("sleep", "slept"), ("speak", "spoke"),
 ]
 
 const verbs =
