@@ -11,3 +11,24 @@ test "children who were somewhere in particular aren't all of the children" {
   report = "We counted 420 people in Kalma. 40 children {said}."
   expect (said, inserted_range(report, "were adults").in_figures()) == (said, "0–380")
 }
+
+table Setting | opening: Str          | site: Str {
+  unnamed     | "on 3 May"            | "the camp"
+  named       | "in Kalma"            | "Kalma"
+  camp        | "at Kalma camp"       | "Kalma camp"
+  building    | "at the stadium"      | "the stadium"
+  school      | "at Riverside school" | "Riverside school"
+}
+
+test "a count is of the whole site just when its words name no less than the site" {
+  setting = each(Setting.all)
+  (place, is_whole) = each(
+    ("{each("in", "at")} {setting.site}{each("", " on 3 May", " today")}", true),
+    ("{each("outside", "near", "from", "under")} {setting.site}", false),
+    ("at {setting.site} {each("gate", "clinic", "without shelter", "before the flood")}", false),
+    (each("outside", "in school", "here for a week"), false),
+  )
+  report = "We counted 420 people {setting.opening}. 40 children {each("were", "lived")} {place}."
+  adults = inserted_range(report, "were adults").in_figures()
+  expect (report, adults) == (report, if is_whole { "380" } else { "0–380" })
+}
