@@ -1,6 +1,7 @@
 // A feature is one thing that a report says of people or households, with the group that it means.
 import ../counting/group { Group, Member, Threshold, having, head_count, is_in }
 import ../counting/units { Unit }
+import ./settings { Place }
 import ./vocabulary { Ages, Noun }
 
 pub const age_axis = "age"
@@ -12,7 +13,7 @@ pub data Feature {
   denied: Text,               // For example, "had shelter".
   unit: Unit? = none,         // Set if it can be said of only one unit, as an age can.
   households: Group? = none,  // For "lived in households that…", which households those are.
-  place: Text? = none,        // For "were in Kalma camp", the name of the place.
+  place: Place? = none,       // For "were in Kalma camp", which place that is.
   parts: List<Feature> = [],  // What it's made of, if it has an "and" or an "or".
 }
 

@@ -4,7 +4,7 @@ import ../counting/group { having }
 import ./conditions { read_condition, read_opening }
 import ./features { Feature, age_group, all_of, any_of, being, group_of }
 import ./pieces { Piece, word_of, written }
-import ./settings { is_only_setting, place_name }
+import ./settings { is_only_setting, place_in }
 import ./subjects { parts_two_nouns, read_noun_phrase, read_subject }
 import ./verbs { is_sure_verb, is_verb, known_verb }
 import ./vocabulary {
@@ -127,7 +127,10 @@ fn either_of(a: [Piece], b: [Piece]) -> Feature {
 fn read_verb_phrase(pieces: [Piece]) -> List<Feature> {
   opening = read_opening(pieces)
   rest = pieces[opening.size..]
-  if not opening.is_negative and is_only_setting(rest) { return [] }
+
+  // "Had a visit" says more than "were here during our visit" does.
+  is_owned = opening.helper == :have and known_verb(word_of(rest, 0)) is none
+  if not opening.is_negative and not is_owned and is_only_setting(rest) { return [] }
 
   features = if read_membership(rest) is some(membership) {
     [membership]
@@ -137,9 +140,7 @@ fn read_verb_phrase(pieces: [Piece]) -> List<Feature> {
     kind
   } else {
     condition = read_condition(pieces) else return []
-    return [
-      Feature { ..condition, place: if opening.is_negative { none } else { place_name(rest) } },
-    ]
+    return [Feature { ..condition, place: if opening.is_negative { none } else { place_in(rest) } }]
   }
 
   if opening.is_negative { [all_of(features).negated()] } else { features }

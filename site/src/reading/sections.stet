@@ -1,8 +1,10 @@
 // Reads a whole report. A line that starts with # begins another site, with a population of its
 // own.
 import ../counting/units { HouseholdSize }
+import ./features { Feature }
 import ./pieces { fold }
 import ./questions { Question, read_question }
+import ./settings { Place }
 import ./sizes { find_size }
 import ./statements { Narrative, Skipped, Statement }
 import ./surveys { totals_in }
@@ -44,13 +46,13 @@ fn Section.is_empty(self) -> Bool {
 
 fn read_section(text: Str, heading: Span?, end: Int) -> Section {
   var section = read_given(text, heading, end, [])
-  site = site_name(section.statements)
-  if site is some(name) { section.forget_place(name) }
+  site = site_of(section.statements)
+  if site is some(place) { section.forget_place(place) }
 
   // Whether those surveyed are a part depends on a total that may come after them.
   if section.statements.any(it => it.survey is not none) {
     section = read_given(text, heading, end, totals_in(section.statements))
-    if site is some(name) { section.forget_place(name) }
+    if site is some(place) { section.forget_place(place) }
   }
 
   section
@@ -90,12 +92,13 @@ fn take_size(edit tokens: List<Token>) -> StatedSize? {
 
 // If a report opens with "We counted 420 people in Kalma", Kalma is the whole site. But if it goes
 // on "and 300 people in Otash", each place is just a group.
-fn site_name(statements: [Statement]) -> Text? {
+fn site_of(statements: [Statement]) -> Place? {
   first = try statements.first()
   site = try only_place(first)
   has_rival = statements[1..].any(other => {
-    is_elsewhere =
-      only_place(other) is some(place) and place != site and (first.has_verb or not other.has_verb)
+    is_elsewhere = only_place(other) is some(place)
+      and place.name != site.name
+      and (first.has_verb or not other.has_verb)
     is_total = other.features.is_empty() and (other.survey is none or first.survey is not none)
     other.unit == first.unit and (is_elsewhere or (is_total and other.amount != first.amount))
   })
@@ -104,21 +107,25 @@ fn site_name(statements: [Statement]) -> Text? {
 }
 
 // Saying that someone is at the site adds nothing, so those words are dropped.
-fn Section.forget_place(edit self, site: Str) {
+fn Section.forget_place(edit self, site: Place) {
   for edit statement in @statements {
-    statement.features.retain(feature => feature.place != site)
-    statement.whole.retain(feature => feature.place != site)
+    statement.features.retain(feature => adds_to(feature, site))
+    statement.whole.retain(feature => adds_to(feature, site))
   }
 
   for edit question in @questions {
     if edit question.description is some(description) {
-      description.subject.retain(feature => feature.place != site)
-      description.predicate.retain(feature => feature.place != site)
+      description.subject.retain(feature => adds_to(feature, site))
+      description.predicate.retain(feature => adds_to(feature, site))
     }
   }
 }
 
-fn only_place(statement: Statement) -> Text? {
+fn adds_to(feature: Feature, site: Place) -> Bool {
+  not (feature.place?.is_all_of(site) else false)
+}
+
+fn only_place(statement: Statement) -> Place? {
   if statement.features is [feature] and statement.amount.quantity is :count(_) {
     feature.place
   } else {

@@ -35,6 +35,7 @@ test "a household size can be put in several ways" {
   expect groups_in(text) == []
 }
 
+expect groups_in("We counted 420 people from 12 March to 14 March for this assessment.") == [""]
 expect groups_in("420 people were registered. 9 were ill.") == ["", "ill"]
 expect groups_in("420 people. 9 people were registered.") == ["", "registered"]
 expect sizes_in("5 to 6 people per family") == ["5 to 6 people per household"]

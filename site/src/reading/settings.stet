@@ -4,41 +4,63 @@ import ./verbs { known_verb }
 import ./vocabulary { is_article, is_month, is_preposition }
 
 // Whether the words add nothing to a count, as in "counted here on 12 March".
-pub fn is_only_setting(pieces: [Piece]) -> Bool {
-  pieces.all(piece => {
-    word = piece.word
-    word is "counted" | "identified" | "recorded" | "present"
+pub fn is_only_setting(pieces: [Piece]) -> Bool { beyond_setting(pieces).is_empty() }
+
+fn beyond_setting(pieces: [Piece]) -> List<Piece> {
+  var beyond = List<Piece>()
+  for at, piece in pieces {
+    (word, next) = (piece.word, word_of(pieces, at + 1))
+    is_setting = word is "counted" | "identified" | "recorded" | "present"
       or word is "live" | "lives" | "lived" | "living" | "here" | "there"
       or word is "total" | "all" | "overall" | "altogether" | "this" | "our" | "during" | "as"
+      or word is "in" | "at" | "on" | "of" | "by" | "inside" | "across"
+      or (word is "from" | "to" and (is_time(next) or is_month(word_of(pieces, at + 2))))
+      or (word == "for" and next is "this" | "our")
       or is_whole_site(piece.written)
       or is_time(word)
-      or is_preposition(word)
       or is_article(piece.written)
       or (word[0].is_digit() and pieces.any(other => is_month(other.word)))
-  })
+    if not is_setting { beyond.push(piece) }
+  }
+
+  beyond
+}
+
+// "At the Kalma clinic" has the name "kalma", and the words "kalma" and "clinic".
+pub data Place { name: Text, words: List<Text> }
+
+// Whether this says no more than the words that named the site.
+pub fn Place.is_all_of(self, site: Place) -> Bool {
+  @name == site.name and @words.all(word => site.words.has(word))
 }
 
 // The place in a phrase such as "lived in Kalma camp" or "at the school".
-pub fn place_name(pieces: [Piece]) -> Text? {
+pub fn place_in(pieces: [Piece]) -> Place? {
+  start = if is_staying(word_of(pieces, 0)) { 1 } else { 0 }
+  words =
+    beyond_setting(pieces[start..]).map(piece => piece.word).filter(word => not is_whole_site(word))
+  Place { name: try place_name(pieces[start..]), words }
+}
+
+fn is_staying(word: Str) -> Bool {
+  word == "counted" or known_verb(word)?.base is some("live" | "stay" | "shelter")
+}
+
+fn place_name(pieces: [Piece]) -> Text? {
   // Like a place, "were registered" is the whole site if it opens a report, and otherwise a group.
   if pieces is [only] and only.word == "registered" { return only.word }
 
-  start = if word_of(pieces, 0) == "counted"
-      or known_verb(word_of(pieces, 0))?.base is some("live" | "stay" | "shelter") {
-    1
-  } else {
-    0
-  }
+  if word_of(pieces, 0) is not "in" | "at" { return none }
 
-  if word_of(pieces, start) is not "in" | "at" { return none }
-
-  rest = pieces[start + 1..]
+  rest = pieces[1..]
   phrase = rest[..rest.find_where(piece => is_preposition(piece.word)) else rest.size]
   names = phrase.filter(piece => piece.written[0] is not 'a'..='z' and not is_time(piece.word))
   if names.any(piece => not piece.word[0].is_digit()) {
     return names.map(piece => piece.word).join(" ")
   }
 
+  // "In school" is no place.
+  if phrase.size == 1 { return none }
   (try phrase.first_where(
     piece => is_building(piece.word) or (phrase.size > 2 and is_whole_site(piece.word))
   )).word
