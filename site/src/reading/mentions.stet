@@ -1,7 +1,7 @@
 // Finds the counts in one sentence, without yet asking which earlier count each is a part of.
 import ./amounts { Amount }
 import ./clauses { Clause, Form, Joint, split_clauses }
-import ./descriptions { Description, pointer_of, read_description }
+import ./descriptions { Description, Pointer, pointer_of, read_description }
 import ./ellipses { complete }
 import ./features { Feature }
 import ./leads { lead_of, read_lead, survey_in }
@@ -24,6 +24,10 @@ pub data Mention {
   sense: Sense,
   survey: Feature?,
   as_part: Sense?,  // A bare count's sense if it's a part, when the sentence's lead doesn't matter.
+}
+
+pub fn Mention.pointer(self) -> Pointer? {
+  if @sense is :count(_, description) | :frame(_, description) { description.pointer } else { none }
 }
 
 pub fn find_mentions(sentence: [Piece]) -> List<Mention> {

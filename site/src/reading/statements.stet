@@ -10,6 +10,7 @@ import ./mentions { Mention, find_mentions, opening_place, said_of_subject }
 import ./pieces { Piece }
 import ./surveys { mark_surveys }
 import ./tokens { Span }
+import ./uncounted { Uncounted, find_uncounted }
 
 // Says how many have all of the features. `whole` is what a share or an "all" is taken of.
 pub data Statement {
@@ -22,7 +23,13 @@ pub data Statement {
   survey: Feature? = none,  // Set after "We surveyed", whether or not that made it a part.
 }
 
-pub type Doubt = not_a_head_count | not_whole | no_antecedent | mixed_units | unclear_whole
+pub type Doubt =
+  | not_a_head_count
+  | not_whole
+  | no_antecedent
+  | mixed_units
+  | unclear_whole
+  | uncounted_whole
 
 // A number that wasn't taken as a count, and why.
 pub data Skipped { span: Span, doubt: Doubt }
@@ -35,6 +42,7 @@ pub type Narrative {
   pub readonly skipped: List<Skipped> = [],
   earlier: List<Antecedent> = [],
   sentence_start: Int = 0,
+  uncounted: Uncounted? = none,  // Set if a group has been named since the last number.
   totals: List<Statement>,
 }
 
@@ -50,13 +58,20 @@ pub fn Narrative.read(edit self, sentence: [Piece]) {
   if not carries_on { @sentence_start = @earlier.size }
 
   place = opening_place(sentence)
+  var named = find_uncounted(sentence)
+  if mentions.first() is some(first) and first.pointer() is none { @uncounted = none }
   for at, mention in mentions {
+    if named.last_where(it => it.span.end <= mention.span.start) is some(group) {
+      @uncounted = group
+    }
+
+    named.retain(it => it.span.start >= mention.span.end)
     whole = @broken_down_by(mention, mentions[at + 1..])
     sense = if whole is none { mention.sense } else { mention.as_part else :other }
     said = said_of_subject(mentions[at..])
     antecedent = @record(Mention { ..mention, sense }, whole, said, place) catch doubt {
       @skipped.push(Skipped { span: mention.span, doubt })
-      Antecedent {}
+      Antecedent { is_listed: @is_listed_in_a_part(mention) }
     }
 
     var latest = Antecedent {
@@ -71,7 +86,20 @@ pub fn Narrative.read(edit self, sentence: [Piece]) {
 
     latest.together = latest.ended_list(@earlier[@sentence_start..], place)
     @earlier.push(latest)
+    @uncounted = none
   }
+
+  // A later "them" may mean this group or the last count, so who they are can't be told.
+  if named.last() is some(group) {
+    @uncounted = Uncounted { span: group.span, description: none }
+  }
+}
+
+// Whether a number that wasn't read is an item in the breakdown of less than the whole site.
+fn Narrative.is_listed_in_a_part(self, mention: Mention) -> Bool {
+  item = Description { has_subject: true, pointer: mention.pointer() }
+  parent = (@parent_of(mention, item) catch _ { return true }) else return true
+  parent.is_listed and not parent.features.is_empty()
 }
 
 // The count that a bare one is a part of, if any. This goes by the words, and never the numbers.
@@ -214,6 +242,12 @@ fn unit_of(description: Description, parent: Parent) -> Unit {
 
 // Returns none if the count leans on something that wasn't read as a head count.
 fn Narrative.parent_of(self, mention: Mention, description: Description) -> Parent? {
+  if @uncounted is some(group)
+      and (description.pointer is not none or mention.joint == :breakdown) {
+    whole = group.description else fail Doubt.uncounted_whole
+    return Parent { unit: whole.unit else :people, features: whole.features(), is_listed: true }
+  }
+
   if description.pointer is some(pointer) { return @pointed_to(pointer, mention) }
 
   // After bare parts, the sentence goes on from their whole, unless it says more of the parts.
@@ -252,8 +286,8 @@ fn Narrative.parent_of(self, mention: Mention, description: Description) -> Pare
   if previous.is_listed
       and not previous.is_frame
       and not stands_alone
-      and mention.sense is :count(_, _) {
-    return Parent { unit: previous.unit, features: previous.parent, is_listed: true }
+      and mention.sense is not :frame(_, _) {
+    return Parent { unit: try previous.unit, features: previous.parent, is_listed: true }
   }
 
   if not description.has_subject {

@@ -198,3 +198,17 @@ test "what's said of people in households is said of each, where it can be" {
   expect read("50 people lived in displaced households (9 households)")[1]
     == "mixed_units: 9 households"
 }
+
+test "a title or a remark isn't an uncounted whole" {
+  text = each(
+    "Many fled. Summary: 230 children",
+    "Updated: 230 children",
+    "Household survey: 230 children",
+    "Women said: 230 children",
+    "Most residents are farmers: we counted 230 children",
+    "420 people. The people arrived in May. 230 of them were children",
+    "420 people, mostly farmers, including 230 children",
+    "420 people: 3 nurses and 230 children",
+  )
+  expect read(text).has("230 people children")
+}

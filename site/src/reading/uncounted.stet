@@ -1,0 +1,68 @@
+// Finds groups that are named with no count, as in "Many people were injured". The counts that lean
+// on one are its parts, and say nothing of the rest of the site.
+import ./clauses { split_clauses }
+import ./descriptions { Description, read_description }
+import ./pieces { Piece, has_amount, span_of, word_of }
+import ./tokens { Span }
+import ./verbs { is_sure_verb }
+import ./vocabulary { Noun, is_bodily, noun, plural }
+
+// `description` is none if there's no telling who they are.
+pub data Uncounted { span: Span, description: Description? }
+
+pub fn find_uncounted(sentence: [Piece]) -> List<Uncounted> {
+  var found = List<Uncounted>(), follows_count = false
+  for clause in split_clauses(sentence) {
+    pieces = clause.pieces
+    if clause.joint == :semicolon { follows_count = false }
+    if has_amount(pieces) { follows_count = true }
+
+    // "Mostly women" and "who were farmers" are remarks on the count before them.
+    is_remark =
+      follows_count and not (is_vague(pieces[0].word) and pieces.any(it => is_sure_verb(it.word)))
+    is_report = word_of(pieces, pieces.size - 1) is "said" | "reported" | "us" | "follows"
+    if has_amount(pieces) or is_remark or is_report { continue }
+
+    span = span_of(pieces)
+    description = describe(pieces)
+    next = sentence.first_where(it => it.span.start >= span.end and it.word is not "," | ":")?.word
+    if next is some("we" | "there") { continue }
+    if description is not none
+        or next is some("including" | "incl")
+        or pieces.any(it => is_vague(it.word) or names_a_kind(it.word)) {
+      found.push(Uncounted { span, description })
+    }
+  }
+
+  found
+}
+
+fn describe(pieces: [Piece]) -> Description? {
+  start = try pieces.find_where(it => not is_vague(it.word) and it.word is not "a" | "of")
+  description = try read_description(pieces[start..])
+
+  // "The people arrived" are all of them, and "Updated" and "Household survey" are only titles.
+  is_everyone = pieces[0].word is "the" | "these" | "those" and description.subject.is_empty()
+  is_group = is_vague(word_of(pieces, start - 1))
+    or pieces.any(it => is_plural_noun(it.word) or is_casualty(it.word))
+  if is_group and not is_everyone and not description.features().is_empty() {
+    description
+  } else {
+    none
+  }
+}
+
+fn is_vague(word: Str) -> Bool {
+  word is "many" | "some" | "several" | "most" | "few" | "numerous" | "others"
+    or word is "dozens" | "scores" | "hundreds" | "thousands"
+}
+
+fn is_casualty(word: Str) -> Bool {
+  is_bodily(word) or word is "dead" | "killed" | "missing" | "displaced" | "homeless"
+}
+
+fn is_plural_noun(word: Str) -> Bool { noun(word) is not none and plural(word) == word }
+
+fn names_a_kind(word: Str) -> Bool {
+  is_plural_noun(word) and noun(word) is some(it) and it != (Noun { unit: it.unit })
+}
