@@ -1,5 +1,6 @@
 // Counts that are parted from their verb.
-import ./reports { inserted_range }
+import ../counting/nesting { is_same }
+import ./reports { inserted_range, people_in }
 
 fn how_many(sentence: Str, wording: Str) -> Text {
   inserted_range("We counted 420 people. {sentence}", wording).in_figures()
@@ -11,3 +12,30 @@ expect how_many("12 children, including 3 girls, also had fever.", "were adults"
 
 expect how_many("Many were ill (12 boys), and 90 people had no shelter.", "boys had no shelter")
   == "0–90"
+
+table Parting | pattern: Str {
+  listed      | "BOYS boys and WOMEN women VERB."
+  longer      | "WOMEN women, 0 girls and BOYS boys VERB."
+  bracketed   | "BOYS boys (0 infants) VERB."
+  including   | "BOYS boys, including 0 infants, VERB."
+  remarked    | "BOYS boys, all from Kalma, VERB."
+}
+
+test "a count means the same however far it is from its verb" (boys: u8, women: u8) {
+  set_time_limit(120s)
+  parting = each(Parting.all)
+  verb = each(
+    "were ill",
+    "also had fever",
+    "still need food",
+    "drowned",
+    "drowned in the river",
+    "borrowed money",
+    "fell ill",
+    "took shelter",
+  )
+  told = parting.pattern.replace("BOYS", "{boys}").replace("WOMEN", "{women}").replace("VERB", verb)
+  census = people_in("We counted 600 people. {told}")
+  plain = people_in("{boys} boys {verb}.").entries[0]
+  expect census.entries.any(it => it.range == plain.range and is_same(it.group, plain.group))
+}
