@@ -16,6 +16,7 @@ expect how_many("Many were ill (12 boys), and 90 people had no shelter.", "boys 
 table Parting | pattern: Str {
   listed      | "BOYS boys and WOMEN women VERB."
   longer      | "WOMEN women, 0 girls and BOYS boys VERB."
+  relative    | "We counted 600 people, of whom BOYS boys and WOMEN women VERB."
   bracketed   | "BOYS boys (0 infants) VERB."
   including   | "BOYS boys, including 0 infants, VERB."
   remarked    | "BOYS boys, all from Kalma, VERB."
@@ -38,4 +39,9 @@ test "a count means the same however far it is from its verb" (boys: u8, women: 
   census = people_in("We counted 600 people. {told}")
   plain = people_in("{boys} boys {verb}.").entries[0]
   expect census.entries.any(it => it.range == plain.range and is_same(it.group, plain.group))
+}
+
+test "bare counts break down a count whose verb is unknown" {
+  sentence = "40 people {each("", "(10%) ")}drowned, 25 men and 15 women."
+  expect how_many(sentence, "were men") == "25–405"
 }

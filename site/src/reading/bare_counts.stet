@@ -1,9 +1,8 @@
 // Finds the counts that may break down the one before, as in "40 were ill, 25 men and 15 women".
 import ./clauses { Clause }
 import ./pieces { Piece, has_amount, word_of }
-import ./predicates { own_verb }
+import ./predicates { opens_with_verb, own_verb }
 import ./subjects { read_subject }
-import ./verbs { is_sure_verb }
 
 // Gives the positions of their clauses.
 pub fn find_bare_counts(clauses: [Clause]) -> List<Int> {
@@ -51,8 +50,8 @@ fn is_verbless_item(clause: Clause) -> Bool {
 }
 
 // As "were ill" is, in "40 people (10%) were ill".
-fn is_ending(clause: Clause) -> Bool {
-  clause.joint == :comma and is_sure_verb(clause.pieces[0].word)
+pub fn is_ending(clause: Clause) -> Bool {
+  clause.joint == :comma and opens_with_verb(clause.pieces)
 }
 
 // "25 men" and "10 under five" do. "100 in huts" and "12 missing" have just left out the verb.

@@ -1,12 +1,13 @@
 // Gives each clause the words that it shares with another, so that it can be read by itself.
 import ../counting/range { Range }
 import ./amounts { Amount }
-import ./bare_counts { find_bare_counts, may_share_verb }
+import ./bare_counts { find_bare_counts, is_ending, may_share_verb }
 import ./clauses { Clause, Form }
 import ./leads { lead_of, opens_subject, read_lead, survey_in }
 import ./pieces { Piece, has_amount, span_of, word_of }
 import ./predicates { main_verb, own_verb, read_predicate }
 import ./subjects { read_noun_phrase, read_subject }
+import ./uncounted { describe_group }
 import ./verbs { is_sure_verb }
 import ./vocabulary { is_be }
 
@@ -97,8 +98,16 @@ fn completed(clauses: [Clause], at: Int, is_bare: Bool) -> List<Piece> {
 
   is_subject =
     clauses[first].joint == :semicolon or not clauses[..first].any(it => has_amount(it.pieces))
-  if is_bare or not is_subject { return pieces }
+  if is_bare or not is_subject or is_part_of_uncounted(clauses, first) { return pieces }
   followed_by(pieces, later_predicate(clauses[at + 1..]))
+}
+
+// As the boys are in "Many were ill, including 12 boys", which has had its verb.
+fn is_part_of_uncounted(clauses: [Clause], at: Int) -> Bool {
+  at > 0
+    and clauses[at].joint == :breakdown
+    and main_verb(clauses[at - 1].pieces) is not none
+    and describe_group(clauses[at - 1].pieces) is not none
 }
 
 // Whether the count is in a list of subjects that starts partway through its sentence, after "of
@@ -145,6 +154,12 @@ fn previous_item(clauses: [Clause], at: Int) -> Int? {
 // Finds the verb in "12 women and 8 men were hurt" or "90 people, including 40 children, were ill".
 fn later_predicate(clauses: [Clause]) -> List<Piece> {
   if clauses.first_where(it => is_sure_verb(it.pieces[0].word)) is some(ending) {
+    return ending.pieces
+  }
+
+  // An unknown verb may only describe, so it isn't taken from beyond a count with its own.
+  end = clauses.find_where(it => not it.is_aside and own_verb(it.pieces) is not none)
+  if clauses[..end else clauses.size].last_where(it => is_ending(it)) is some(ending) {
     return ending.pieces
   }
 

@@ -94,11 +94,15 @@ pub fn own_verb(clause: [Piece]) -> Int? {
     if is_filler(clause[at].word) and is_sure_verb(word_of(clause, at + 1)) { return at }
   }
 
-  // A verb that isn't known for sure has to come straight after the noun, and have an object.
+  // A verb that isn't known for sure has to come straight after the noun.
   at = start + 1 + (try read_subject(clause[start + 1..])).size
-  object = (try clause.get(at + 1)).word
-  is_past = clause[at].word.ends_with("ed") and not is_preposition(object)
-  if is_past or is_verb(clause[at].word) { at } else { none }
+  if opens_with_verb(clause[at..]) { at } else { none }
+}
+
+// An unknown word is taken for a verb if it's in the past tense.
+pub fn opens_with_verb(pieces: [Piece]) -> Bool {
+  first = pieces.first_where(it => it.word is "who" | "that" | "which" or not is_filler(it.word))
+  first is some(piece) and (is_verb(piece.word) or piece.word.ends_with("ed"))
 }
 
 // The "or", "and" or "but" at which phrases with their own verbs are parted first.

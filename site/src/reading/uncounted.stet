@@ -24,7 +24,7 @@ pub fn find_uncounted(sentence: [Piece]) -> List<Uncounted> {
     if has_amount(pieces) or is_remark or is_report { continue }
 
     span = span_of(pieces)
-    description = describe(pieces)
+    description = describe_group(pieces)
     next = sentence.first_where(it => it.span.start >= span.end and it.word is not "," | ":")?.word
     if next is some("we" | "there") { continue }
     if description is not none
@@ -37,7 +37,7 @@ pub fn find_uncounted(sentence: [Piece]) -> List<Uncounted> {
   found
 }
 
-fn describe(pieces: [Piece]) -> Description? {
+pub fn describe_group(pieces: [Piece]) -> Description? {
   start = try pieces.find_where(it => not is_vague(it.word) and it.word is not "a" | "of")
   description = try read_description(pieces[start..])
 

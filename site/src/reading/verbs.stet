@@ -12,7 +12,8 @@ const regular: List<Text> = [
 const irregular: List<(Text, Text)> = [
   ("come", "came"), ("fall", "fell"), ("drink", "drank"), ("eat", "ate"), ("flee", "fled"),
   ("get", "got"), ("go", "went"), ("leave", "left"), ("lose", "lost"), ("rely", "relied"),
-  ("sleep", "slept"), ("speak", "spoke"),
+  ("sleep", "slept"), ("speak", "spoke"), ("become", "became"), ("bring", "brought"),
+  ("buy", "bought"), ("feel", "felt"), ("seek", "sought"), ("sell", "sold"), ("take", "took"),
 ]
 
 const verbs =
