@@ -70,3 +70,7 @@ expect is_same(
   group("needed food or shelter"),
   :either(group("needed food"), group("needed shelter")),
 )
+
+expect is_same(group("pregnant women and girls"), group("pregnant females"))
+expect is_within(group("children"), group("pregnant women and children"))
+expect is_within(group("children"), group("ill women or children"))

@@ -1,6 +1,5 @@
 // Reads the lists in a question. Their commas stand for the "or" or "and" that closes each list.
-import ../counting/nesting { is_within }
-import ./features { Feature, noun_group }
+import ./features { Feature }
 import ./pieces { Piece, word_of }
 import ./predicates { loosest_joint, main_verb, read_predicate }
 import ./settings { is_only_setting }
@@ -135,18 +134,8 @@ fn has_items_with_own_words(subject: [Piece]) -> Bool {
   if word_of(rest, 0) == "or" { return true }
 
   last = nouns.find_last_where(it => is_conjunction(it.word)).map(at => at + 1) else 0
-  if last > 0 and rest.first()?.meaning is some(:age(_)) and not share_an_age(nouns) { return true }
-
   joint = rest.find_where(it => it.word is "or" | "and") else return false
   parts_two_nouns(subject[last..], size + joint - last)
-}
-
-// "Boys or girls under five" do. "Women or children" and "boys or children" wouldn't.
-fn share_an_age(pieces: [Piece]) -> Bool {
-  nouns = pieces.filter_map(it => noun(it.word))
-  groups = nouns.map(it => noun_group(it))
-  nouns.all(it => it.ages == nouns[0].ages)
-    and groups.all(it => groups.count(other => is_within(other, it)) == 1)
 }
 
 fn is_noun(piece: Piece) -> Bool { noun(piece.word) is not none }

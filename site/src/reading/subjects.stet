@@ -1,7 +1,8 @@
 // Reads who is being counted: "people", "pregnant women", "women and children".
+import ../counting/nesting { is_empty, is_within }
 import ../counting/units { Unit }
 import ./conditions { state }
-import ./features { Feature, age_group, all_of, any_of, being, noun_group }
+import ./features { Feature, age_group, all_of, any_of, being, group_of, noun_group }
 import ./numbers { Found }
 import ./pieces { Piece, word_of }
 import ./verbs { is_sure_verb }
@@ -14,15 +15,65 @@ const max_adjectives = 3
 pub data Subject { unit: Unit, features: List<Feature> }
 
 pub fn read_subject(pieces: [Piece]) -> Found<Subject>? {
-  first = try read_noun_phrase(pieces)
-  if word_of(pieces, first.size) is not "and" | "or" { return first }
-  others = read_subject(pieces[first.size + 1..]) else return first
-  (a, b) = (first.value, others.value)
-  if a.unit != b.unit or a.features.is_empty() or b.features.is_empty() { return first }
+  nouns = try read_nouns(pieces, [])
 
-  // "300 women and children" are women or children.
-  either = any_of([all_of(a.features), all_of(b.features)])
-  Found { value: Subject { unit: a.unit, features: [either] }, size: first.size + 1 + others.size }
+  // In "women and children under five", the age is only the children's.
+  age = pieces.get(nouns.size) else return nouns
+  listed = pieces[..nouns.size]
+  if not listed.any(it => is_conjunction(it.word)) or share_an_age(listed) { return nouns }
+  :age(ages) = age.meaning else return nouns
+  aged = try read_nouns(pieces, [being(age_group(ages), age.written, unit: :people)])
+  Found { value: aged.value, size: aged.size + 1 }
+}
+
+// "Boys or girls under five" do. "Women or children" and "boys or children" wouldn't.
+fn share_an_age(pieces: [Piece]) -> Bool {
+  nouns = pieces.filter_map(it => noun(it.word))
+  groups = nouns.map(it => noun_group(it))
+  nouns.all(it => it.ages == nouns[0].ages)
+    and groups.all(it => groups.count(other => is_within(other, it)) == 1)
+}
+
+// `of_last` is said of only the last noun in the list.
+fn read_nouns(pieces: [Piece], of_last: [Feature]) -> Found<Subject>? {
+  first = try read_noun_phrase(pieces)
+  a = first.value
+  rest = pieces[min(first.size + 1, pieces.size)..]
+  if word_of(pieces, first.size) is "and" | "or"
+      and not a.features.is_empty()
+      and read_nouns(rest, of_last) is some(others)
+      and others.value.unit == a.unit
+      and not (try read_noun_phrase(rest)).value.features.is_empty() {
+    shared = shared_adjectives(pieces[..first.size + 1], a.features, rest[..others.size])
+
+    // "300 women and children" are women or children.
+    either = any_of([all_of(a.features[shared.size..]), all_of(others.value.features)])
+    features = shared + [either]
+    return Found { value: Subject { unit: a.unit, features }, size: first.size + 1 + others.size }
+  }
+
+  Found { value: Subject { unit: a.unit, features: a.features + of_last }, size: first.size }
+}
+
+// What "injured men and" says of the bare nouns that follow. "Ill people and children", "pregnant
+// women and children" and "ill women or children" share nothing.
+fn shared_adjectives(opening: [Piece], features: [Feature], others: [Piece]) -> List<Feature> {
+  [.., head, joint] = opening else return []
+  first = noun(head.word) else return []
+  nouns = others.filter_map(it => noun(it.word))
+  joints = others.count(it => is_conjunction(it.word))
+  is_bare = nouns.size == joints + 1 and others.size == nouns.size + joints
+  if not is_bare or noun_group(first) is :everyone { return [] }
+  if joint.word == "or" and nouns.any(it => it.ages != first.ages) { return [] }
+
+  adjectives = features[..features.size - 1]
+  is_maternal = opening.any(it => it.word is "pregnant" | "lactating" | "breastfeeding" | "nursing")
+  fits_all = nouns.all(it => {
+    (it.sex == :female or not is_maternal)
+      and not is_empty(:both(group_of(adjectives), noun_group(it)))
+  })
+
+  if fits_all { adjectives } else { [] }
 }
 
 pub fn read_noun_phrase(pieces: [Piece]) -> Found<Subject>? {
