@@ -1,5 +1,6 @@
 // Amounts of several words, of which one alone would give another number.
-import ./reports { inserted_range }
+import ../counting/range { Range }
+import ./reports { group_named, inserted_range }
 import ./sites { assess }
 
 fn ill_children(sentence: Str) -> Text {
@@ -26,4 +27,42 @@ test "an amount that can't be worked out is left out, with a note" {
   )
   site = assess("We counted 3,000 children. {sentence}")[0]
   expect site.section.statements.size == 1 and site.findings.any(it => it.topic == :left_out)
+}
+
+type Digit = Int where 1 <= it <= 9
+
+// Ways to write an amount, each with the number of 3,600,000 children that it means.
+fn amounts(n: Digit) -> List<(Text, Int)> {
+  (word, all) =
+    (["one", "two", "three", "four", "five", "six", "seven", "eight", "nine"][n - 1], 3_600_000)
+  [
+    ("{word} dozen", n * 12),
+    ("half a dozen", 6),
+    ("a dozen", 12),
+    ("{word} and a half thousand", n * 1000 + 500),
+    ("three quarters of a million", 750_000),
+    ("a million and a half", 1_500_000),
+    ("between {word} and ten hundred", n * 100),
+    ("{n}.5k", n * 1000 + 500),
+    ("{n}'200", n * 1000 + 200),
+    ("{n} in {n * 25}", all / 25),
+    ("{word} in twenty five", all / 25 * n),
+    ("{word} in a hundred", all / 100 * n),
+    ("{word} in every ten", all / 10 * n),
+    ("{n} out of 10", all / 10 * n),
+    ("{n} out of every 1,000", all / 1000 * n),
+    ("{n}/10 of the", all / 10 * n),
+    ("all but {n} of the", all - n),
+    ("all except {word}", all - n),
+    ("nearly none of the", n),
+  ]
+}
+
+test "any amount is read truly, or else gets a note and changes no figure" {
+  (amount, truth) = each(amounts(Digit(each(1..=9))))
+  site = assess("We counted 3,600,000 children. {amount} children were ill.")[0]
+  figure = site.counts.people.figure(group_named("ill children")) else panic("a clash")
+  Range { low, high } = figure.measure.range
+  expect (amount, low <= truth <= (high else panic("no limit"))) == (amount, true)
+  expect (amount, low > 0 or not site.findings.is_empty()) == (amount, true)
 }
