@@ -83,7 +83,7 @@ test "numbers that weren't counted are listed" {
   tab = open_with("We counted 9 people. There are 2 wells. -3 people were ill.")
   expect tab.texts(css(".passed-over")) == ["Not read as a head count: “2 wells”"]
   expect tab.texts(css(".reason"))
-    == ["A count is a whole number, zero or more, and a share is at most 100%."]
+    == ["Write a count as a whole number, zero or more, or a share as at most 100%, with no exceptions."]
 }
 
 test "a double click inserts one answer" {

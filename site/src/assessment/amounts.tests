@@ -21,6 +21,7 @@ test "an amount that can't be worked out is left out, with a note" {
   sentence = each(
     "All but 10 of the children were ill.",
     "All of the children were ill, except 10.",
+    "No children were ill, except 3.",
     "Almost none of the children were ill.",
     "Two and a half thousand children were ill.",
     "1'200 children were ill.",

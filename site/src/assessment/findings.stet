@@ -114,7 +114,7 @@ fn explain_skip(skipped: Skipped) -> Finding {
 
 table reason_for(doubt: Doubt) -> Str? {
   :not_a_head_count or :no_antecedent => none
-  :not_whole                          => "A count is a whole number, zero or more, and a share is at most 100%."
+  :not_whole                          => "Write a count as a whole number, zero or more, or a share as at most 100%, with no exceptions."
   :mixed_units                        => "People and households can't be parts of each other."
   :uncounted_whole                    => "This seems to be a part of a group that wasn't counted. Name the group, as in “12 of the injured were children.”"
   :unclear_whole                      => "This could be a part of more than one count. Give its whole a sentence of its own, as in “40 people were injured: 25 men and 15 women.”"

@@ -1,7 +1,7 @@
 // Reads how many, from "420" and "at least 40" to "a third" and "the rest".
 import ../counting/range { Count, Range }
 import ../counting/share { Denominator, Share }
-import ./numbers { Found, is_numeral, read_hundredths, read_number, word_at }
+import ./numbers { Found, is_numeral, read_hundredths, read_number, scale_of, word_at }
 
 pub type Quantity =
   | count(Range)
@@ -20,6 +20,10 @@ type Qualifier = plain | rough | further | at_least | more_than | at_most | fewe
 pub fn read_amount(words: [Text]) -> Found<Amount>? {
   if words is ["the", "rest" | "remainder" | "others", ..] {
     return Found { value: Amount { quantity: :all, is_further: true }, size: 2 }
+  }
+
+  if words is ["almost" | "nearly", "none" | "nobody" | "no-one", ..] {
+    return Found { value: Amount { quantity: :invalid }, size: 2 }
   }
 
   (before, skipped) = qualifier_before(words)
@@ -89,15 +93,23 @@ fn between(low: Count, high: Int?) -> Quantity {
 
 fn read_bare(words: [Text]) -> Found<Amount>? {
   if read_fraction(words) is some(found) {
-    return Found {
-      value: Amount { quantity: :share(found.value), is_rough: true },
-      size: found.size,
+    // "Half a million" is a number.
+    start = found.size + if word_at(words, found.size) == "of" { 1 } else { 0 }
+    (quantity, size) = if word_at(words, start) == "a"
+        and read_number(words[start..]) is some(whole) {
+      (Quantity.count(found.value.of_whole(Range.exactly(whole.value))), start + whole.size)
+    } else {
+      (Quantity.share(found.value), found.size)
     }
+
+    return Found { value: Amount { quantity, is_rough: true }, size }
   }
 
   (quantity, size) = match words {
     ["none" | "nobody" | "no-one", ..] => (between(0, 0), 1)
     ["no", "one", ..] => (between(0, 0), 2)
+    ["all" | "everyone", "but" | "except", ..] if read_number(words[2..]) is some(left_out) =>
+      (Quantity.invalid, 2 + left_out.size)
     ["all" | "everyone" | "everybody" | "every", ..] => (Quantity.all, 1)
     else => try read_figures(words)
   }
@@ -116,7 +128,11 @@ fn read_figures(words: [Text]) -> (Quantity, Int)? {
 
   (last, last_size) = read_figure(words[middle + 1..]) else return (first, middle)
   quantity = match (first, last) {
-    (:count(from), :count(to)) => between(from.low, to.low)
+    (:count(from), :count(to)) => {
+      // "2 to 3 thousand" starts at two thousand, and "500 to 2 thousand" at 500.
+      scaled = from.low * (scale_of(words[middle + last_size]) else 1)
+      between(if scaled <= to.low { Count(scaled) } else { from.low }, to.low)
+    }
     (_, :share(to)) if percentage(words[start]) is some(from) and from.least <= to.most => {
       Quantity.share(Share { ..to, least: from.least })
     }
@@ -137,7 +153,15 @@ fn read_figure(words: [Text]) -> (Quantity, Int)? {
     return (percentage(words[0]).map(share => Quantity.share(share)) else :invalid, 1 + sign_size)
   }
 
-  if read_number(words) is some(found) { return (:count(Range.exactly(found.value)), found.size) }
+  if read_number(words) is some(found) {
+    if words[found.size..] is not ["and", "a", "half", ..] {
+      return (:count(Range.exactly(found.value)), found.size)
+    }
+
+    has_scale = scale_of(word_at(words, found.size + 3)) is not none
+    return (:invalid, found.size + 3 + Int(has_scale))
+  }
+
   if is_numeral(word_at(words, 0)) { (:invalid, 1) } else { none }
 }
 
@@ -149,10 +173,29 @@ fn percentage(word: Str) -> Share? {
   Share { least: max(thousandths - margin, 0), most: thousandths + margin, out_of: 100_000 }
 }
 
+// Reads "1 in 50" or "nine out of ten". "6 out of 20" counts the twenty, and "12 in 2026" has a
+// year.
+fn read_ratio(words: [Text]) -> Found<Share>? {
+  top = try read_number(words)
+  (link, limit) = match words[top.size..] {
+    ["in", "every", ..] => (2, 1_000_000)
+    ["out", "of", "every", ..] => (3, 1_000_000)
+    ["in", ..] => (1, 1000)
+    ["out", "of", ..] => (2, 10)
+    else => return none
+  }
+
+  bottom = try read_number(words[top.size + link..])
+  if not (top.value < bottom.value <= limit) { return none }
+  share = Share { least: top.value, most: top.value, out_of: Denominator(bottom.value) }
+  Found { value: share, size: top.size + link + bottom.size }
+}
+
 fn read_fraction(words: [Text]) -> Found<Share>? {
+  if read_ratio(words) is some(found) { return found }
   (top, bottom, size) = match words {
     ["half", ..] => ("one", "half", 1)
-    [top, "in", bottom, ..] => (top[..], bottom[..], 3)
+    [word, "of", ..] if word.cut('/') is (top, some(bottom)) => (top, bottom, 1)
     [top, bottom, ..] if denominator(bottom) is not none => (top[..], bottom[..], 2)
     [word, ..] if word.cut('-') is (top, some(bottom)) => (top, bottom, 1)
     else => return none

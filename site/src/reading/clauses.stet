@@ -55,6 +55,7 @@ pub fn split_clauses(sentence: [Piece]) -> List<Clause> {
 
 fn joint_at(sentence: [Piece], at: Int, is_first_word: Bool) -> Joint? {
   match sentence[at].word {
+    "including" if word_of(sentence, at - 1) == "not" => none
     "," | ")" => :comma
     ";" => :semicolon
     ":" | "(" | "—" | "–" | "-" | "including" | "incl" | "comprising" => :breakdown

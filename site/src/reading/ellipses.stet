@@ -16,7 +16,8 @@ pub fn complete(written: [Clause]) -> List<Clause> {
   counts = clauses.map(it => Clause { ..it, pieces: as_zero(it.pieces) else it.pieces })
   bare = find_bare_counts(counts)
   List.filled_by(clauses.size, at => {
-    pieces = as_zero(clauses[at].pieces) else completed(clauses, at, bare.has(at))
+    var pieces = as_zero(clauses[at].pieces) else completed(clauses, at, bare.has(at))
+    if has_exception(clauses, at) { pieces = pieces.map(it => with_exception(it)) }
     form: Form = if bare.has(at) {
       :bare
     } else if own_verb(counts[at].pieces) is not none {
@@ -63,6 +64,18 @@ fn with_words_after_homes(clauses: [Clause], at: Int) -> Clause {
 // Borrowed words don't widen the stretch of the report that's highlighted.
 fn followed_by(pieces: [Piece], borrowed: [Piece]) -> List<Piece> {
   pieces + borrowed.map(it => Piece { ..it, span: span_of(pieces) })
+}
+
+fn has_exception(clauses: [Clause], at: Int) -> Bool {
+  clauses[at].pieces.any(it => it.word == "except")
+    or clauses.get(at + 1)?.pieces.first()?.word == "except"
+}
+
+// An "all" or a "none" that has exceptions gives no count.
+fn with_exception(piece: Piece) -> Piece {
+  :amount(amount) = piece.meaning else return piece
+  if amount.quantity is not :all and amount.quantity != :count(Range.exactly(0)) { return piece }
+  Piece { ..piece, meaning: :amount(Amount { quantity: :invalid }) }
 }
 
 // "No children were hurt" is a count of zero.

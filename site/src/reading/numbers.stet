@@ -11,14 +11,25 @@ pub fn word_at(words: [Text], at: Int) -> Str {
   if 0 <= at < words.size { words[at] } else { "" }
 }
 
-// Whether the word is meant as a number, even if it's one that can't be a count, such as -5 or 2.5.
+// Whether the word is meant as a number, even if it's one that can't be a count, such as -5 or 2k.
 pub fn is_numeral(word: Str) -> Bool {
-  word.bytes.any(c => c.is_digit()) and word.bytes.all(c => c is '0'..='9' | ',' | '.' | '-')
+  word.bytes.any(c => c.is_digit())
+    and word.bytes.all(c => c is '0'..='9' | ',' | '.' | '-' | '\'' | 'k')
 }
 
 // Reads the whole number at the start of the words.
 pub fn read_number(words: [Text]) -> Found<Count>? {
-  found = try if is_numeral(word_at(words, 0)) { read_digits(words) } else { read_spelled(words) }
+  if words is ["a", "dozen", ..] { return Found { value: 12, size: 2 } }
+  var found = try if is_numeral(word_at(words, 0)) {
+    read_digits(words)
+  } else {
+    read_spelled(words)
+  }
+
+  if word_at(words, found.size) == "dozen" {
+    found = Found { value: found.value * 12, size: found.size + 1 }
+  }
+
   if found.value > max_count { return none }
   Found { value: try Count.of(found.value), size: found.size }
 }
@@ -106,7 +117,7 @@ fn small_number(word: Str) -> Int? {
   try up_to_nineteen.find(word)
 }
 
-table scale_of(word: Str) -> Int? {
+pub table scale_of(word: Str) -> Int? {
   "hundred"  => 100
   "thousand" => 1000
   "million"  => 1_000_000

@@ -212,3 +212,6 @@ test "a title or a remark isn't an uncounted whole" {
   )
   expect read(text).has("230 people children")
 }
+
+expect read("40 were ill, not including 12 children")
+  == ["40 people ill", "not_a_head_count: 12 children"]
