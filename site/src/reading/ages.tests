@@ -24,3 +24,7 @@ expect age_in("we counted over 60 people") == "no age"
 expect age_in("we counted 60 + people") == "no age"
 expect age_in("we counted between 40 and 50 people") == "no age"
 expect age_in("ill and over 60 were injured") == "no age"
+
+expect age_in("50 children aged 6 months to 5 years") == "6..72 in 6"
+expect age_in("50 infants over 6 weeks") == "no age"
+expect age_in("50 were over 5 km from water") == "no age"
