@@ -28,3 +28,23 @@ expect age_in("ill and over 60 were injured") == "no age"
 expect age_in("50 children aged 6 months to 5 years") == "6..72 in 6"
 expect age_in("50 infants over 6 weeks") == "no age"
 expect age_in("50 were over 5 km from water") == "no age"
+
+type Number = Int where 1 <= it <= 60
+
+const measures: List<Text> = ["months", "years", "weeks", "days", "hours", "km", "kg", "%"]
+
+fn months_in(measure: Str) -> Int? {
+  if measure == "months" { 1 } else if measure == "years" { 12 } else { none }
+}
+
+test "each number in an age is in its own unit, or it's no age" (first: Number, last: Number) {
+  (from, to) = (each(measures), each(measures))
+  var over = "no age", span = "no age"
+  if months_in(from) is some(a) {
+    over = "{first * a}..9999 in 3"
+    if months_in(to) is some(b) { span = "{first * a}..{(last + 1) * b} in 6" }
+  }
+
+  expect age_in("9 were over {first} {from}") == over
+  expect age_in("9 children aged {first} {from} to {last} {to}") == span
+}
