@@ -12,6 +12,7 @@ pub fn read_age(words: [Text], at: Int) -> Found<Ages>? {
   years = try read_years(words[start..])
   unit = read_unit(words[start + years.size..])
   after = start + years.size + (unit?.size else 0)
+  if is_other_measure(word_at(words, after)) { return none }
   ending = read_open_end(words[after..])
 
   is_age = is_aged
@@ -23,13 +24,19 @@ pub fn read_age(words: [Text], at: Int) -> Found<Ages>? {
   if not is_age { return none }
 
   scale = unit?.value else 12
-  var ages = Ages { from: years.value.from * scale, until: years.value.until.map(it => it * scale) }
+  from = years.value.from * (years.value.scale_of_from else scale)
+  var ages = Ages { from, until: years.value.until.map(it => it * scale) }
   if ending?.value is some(:upward) { ages.until = none }
   if ending?.value is some(:downward) { ages.from = 0 }
   Found { value: ages, size: after + (ending?.size else 0) - at }
 }
 
-data Years { from: Int = 0, until: Int? = none, is_comparison: Bool = true }
+data Years {
+  from: Int = 0,
+  until: Int? = none,
+  scale_of_from: Int? = none,  // Set if it has a unit of its own, as in "6 months to 5 years".
+  is_comparison: Bool = true,
+}
 
 fn read_years(words: [Text]) -> Found<Years>? {
   (is_under, size) = match words {
@@ -51,19 +58,22 @@ fn read_years(words: [Text]) -> Found<Years>? {
 fn read_span_of_years(words: [Text]) -> Found<Years>? {
   start = if word_at(words, 0) == "between" { 1 } else { 0 }
   first = try read_year(words[start..])
-  middle = start + first.size
+  unit = read_unit(words[start + first.size..])
+  middle = start + first.size + (unit?.size else 0)
   is_span =
     word_at(words, middle) is "to" | "-" | "–" or (start == 1 and word_at(words, middle) == "and")
-  if is_span and read_year(words[middle + 1..]) is some(last) {
+  if is_span
+      and read_year(words[middle + 1..]) is some(last)
+      and (unit is none or is_measure(words[middle + 1 + last.size..])) {
     return Found {
-      value: Years { from: first.value, until: last.value + 1 },
+      value: Years { from: first.value, until: last.value + 1, scale_of_from: unit?.value },
       size: middle + 1 + last.size,
     }
   }
 
   Found {
     value: Years { from: first.value, until: first.value + 1, is_comparison: false },
-    size: middle,
+    size: start + first.size,
   }
 }
 
@@ -90,6 +100,17 @@ fn read_unit(words: [Text]) -> Found<Int>? {
     ["of", "age", ..] => Found { value: months, size: 3 }
     else => Found { value: months, size: 1 }
   }
+}
+
+fn is_measure(words: [Text]) -> Bool {
+  read_unit(words) is not none or is_other_measure(word_at(words, 0))
+}
+
+// An age in weeks or days is left as words, like any group that the page doesn't know.
+fn is_other_measure(word: Str) -> Bool {
+  singular = word.strip_suffix("s") else word
+  singular is "week" | "day" | "hour" | "minute" | "km" | "kilometre" | "kilometer" | "mile"
+    or singular is "metre" | "meter" | "m" | "cm" | "mm" | "kg" | "%" | "percent"
 }
 
 type OpenEnd = upward | downward

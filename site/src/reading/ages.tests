@@ -48,3 +48,5 @@ test "each number in an age is in its own unit, or it's no age" (first: Number, 
   expect age_in("9 were over {first} {from}") == over
   expect age_in("9 children aged {first} {from} to {last} {to}") == span
 }
+
+expect age_in("12 were aged 5 years - 3 girls") == "60..72 in 3"
