@@ -1,5 +1,5 @@
 // Reports that are wrapped, or that set their counts out on lines.
-import ./reports { notes_on, rows_of }
+import ./reports { brief, notes_on, rows_of }
 
 const total = "We counted 420 people."
 
@@ -20,4 +20,31 @@ test "a label in lower case starts a line of its own" {
 test "an answer after a bullet is checked, and isn't evidence" {
   expect notes_on("{total} 230 were children.\n- It follows that 100 were adults.")
     == ["It follows that 190 were adults."]
+}
+
+const passage =
+  "{brief} 40 people were injured, including 25 men and 15 women. Of the 230 children, "
+    + "12 were ill (3 girls). We treated 9 women in Block A on 3 May. 8 people fled: 5 boys and 3 men."
+
+test "a report means the same wherever it's wrapped" (first: u8, second: u8) {
+  var words = passage.split(' ').list().map(word => "{word} ")
+  for at in [first, second].map(it => it % words.size) {
+    // A line that ends in a whole phrase may be a title, if a capital or a figure comes next.
+    if words[at] is "Block " | "children " { continue }
+    words[at] = "{words[at].trim()}\n"
+  }
+
+  wrapped = words.join("")
+  expect (wrapped, rows_of(wrapped), notes_on(wrapped)) == (wrapped, rows_of(passage), [])
+}
+
+test "a list means the same on lines as it does in a sentence" {
+  lead = each("40 people were injured", "Many people were injured", "Injured", "Findings")
+  items: List<Text> =
+    each(["25 men", "15 women"], ["9 were boys", "12 needed surgery", "3 were women"])
+  bullet = each("", "- ", "  * ", "• ", "1. ", "2) ")
+  after = each("", "90 people had no shelter.")
+  lines = "{total}\n{lead}:{each("\n", "\n\n")}{items.map(it => "{bullet}{it}\n").join("")}{after}"
+  inline = "{total} {lead}: {items.join(", ")}. {after}"
+  expect (lines, rows_of(lines), notes_on(lines)) == (lines, rows_of(inline), notes_on(inline))
 }
