@@ -30,7 +30,7 @@ test "a report means the same wherever it's wrapped" (first: u8, second: u8) {
   var words = passage.split(' ').list().map(word => "{word} ")
   for at in [first, second].map(it => it % words.size) {
     // A line that ends in a whole phrase may be a title, if a capital or a figure comes next.
-    if words[at] is "Block " | "children " { continue }
+    if words[at] == "Block " { continue }
     words[at] = "{words[at].trim()}\n"
   }
 
@@ -47,4 +47,15 @@ test "a list means the same on lines as it does in a sentence" {
   lines = "{total}\n{lead}:{each("\n", "\n\n")}{items.map(it => "{bullet}{it}\n").join("")}{after}"
   inline = "{total} {lead}: {items.join(", ")}. {after}"
   expect (lines, rows_of(lines), notes_on(lines)) == (lines, rows_of(inline), notes_on(inline))
+}
+
+test "a list ends at its last item, and an indented item is a part of the one above" {
+  lines = "Findings:\n- {total}\n- 40 were injured\n  - 25 men\n  - 15 women\n- 12 people fled\n\nHouseholds:\n30 had no latrine"
+  inline =
+    "{total} 40 were injured: 25 men and 15 women. 12 people fled. 30 households had no latrine."
+  expect rows_of(lines) == rows_of(inline)
+  expect notes_on("40 were injured:\n- 25 men\n- 15 women\n30 of them fled.") == []
+  expect notes_on("We interviewed 30 women, who told us:\n- 90 people had no shelter") == []
+  expect notes_on("Needs of children:\n- 30 children were ill") == []
+  expect notes_on("420 people in Kalma:\n- 80 households\n- 230 children") == []
 }

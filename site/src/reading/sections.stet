@@ -2,6 +2,7 @@
 // own.
 import ../counting/units { HouseholdSize }
 import ./features { Feature }
+import ./lines { layout_of }
 import ./pieces { fold }
 import ./questions { Question, read_question }
 import ./settings { Place }
@@ -67,7 +68,7 @@ fn read_given(text: Str, heading: Span?, end: Int, totals: [Statement]) -> Secti
     } else if sentence[0].word != "how" and sentence.last()?.word != "?" {
       var tokens = sentence.filter(token => token.word is not "." | "!")
       while take_size(edit tokens) is some(size) { sizes.push(size) }
-      narrative.read(fold(tokens))
+      narrative.read(fold(tokens), layout: layout_of(text, sentence))
     }
   }
 

@@ -6,11 +6,13 @@ import ./amounts { Amount }
 import ./antecedents { Antecedent }
 import ./descriptions { Description, Pointer }
 import ./features { Feature, age_axis, all_of, group_of }
+import ./lines { Layout, Lines, Sequel, Topic }
 import ./mentions { Mention, find_mentions, opening_place, said_of_subject }
 import ./pieces { Piece }
 import ./surveys { mark_surveys }
 import ./tokens { Span }
-import ./uncounted { Uncounted, find_uncounted }
+import ./vocabulary { noun }
+import ./uncounted { Uncounted, find_uncounted, opens_quotation }
 
 // Says how many have all of the features. `whole` is what a share or an "all" is taken of.
 pub data Statement {
@@ -43,23 +45,25 @@ pub type Narrative {
   earlier: List<Antecedent> = [],
   sentence_start: Int = 0,
   uncounted: Uncounted? = none,  // Set if a group has been named since the last number.
+  lines: Lines = Lines(),
   totals: List<Statement>,
 }
 
 // `totals` are the site's, where they're known from an earlier reading.
 pub fn Narrative.new(totals: [Statement] = []) -> Narrative { Narrative { totals } }
 
-pub fn Narrative.read(edit self, sentence: [Piece]) {
+pub fn Narrative.read(edit self, sentence: [Piece], layout: Layout = Layout {}) {
   var mentions = find_mentions(sentence)
   mark_surveys(edit mentions, @statements, @totals)
 
   // "The rest were women" carries on from the sentence before.
   carries_on = mentions.first()?.sense is some(:count(amount, _)) and amount.is_further
-  if not carries_on { @sentence_start = @earlier.size }
+  if mentions.first() is some(first) and first.pointer() is none { @uncounted = none }
+  sequel = @lines.enter(layout)
+  if not carries_on { @take_up(sequel, edit mentions) }
 
   place = opening_place(sentence)
   var named = find_uncounted(sentence)
-  if mentions.first() is some(first) and first.pointer() is none { @uncounted = none }
   for at, mention in mentions {
     if named.last_where(it => it.span.end <= mention.span.start) is some(group) {
       @uncounted = group
@@ -93,6 +97,39 @@ pub fn Narrative.read(edit self, sentence: [Piece]) {
   if named.last() is some(group) {
     @uncounted = Uncounted { span: group.span, description: none }
   }
+
+  @lines.set_topic(@topic_after(sentence, mentions, named))
+}
+
+// An item on a line of its own is read as if it came straight after the colon of the line above.
+fn Narrative.take_up(edit self, sequel: Sequel, edit mentions: List<Mention>) {
+  match sequel.topic {
+    :counted(whole) => @earlier.push(whole)
+    :uncounted(group) if sequel.is_item => @uncounted = group
+    else => {}
+  }
+
+  if not sequel.is_item or sequel.topic is :title {
+    @sentence_start = @earlier.size
+  } else if not mentions.is_empty() {
+    mentions[0].joint = :breakdown
+  }
+}
+
+fn Narrative.topic_after(
+  self,
+  sentence: [Piece],
+  mentions: [Mention],
+  named: [Uncounted],
+) -> Topic {
+  if named.last() is some(group) { return :uncounted(group) }
+  counts = @earlier[@earlier.size - mentions.size..]
+  last = counts.last_where(it => not it.is_aside) else return :title
+
+  // "There are 3 blocks:" and "30 women told us:" are only titles. "We spoke to 30 women:" isn't.
+  is_of_things = last.unit is none and sentence.all(it => noun(it.word) is none)
+  is_title = is_of_things or opens_quotation(sentence.filter(it => it.word != ":"))
+  if is_title { :title } else { :counted(last) }
 }
 
 // Whether a number that wasn't read is an item in the breakdown of less than the whole site.
@@ -236,7 +273,7 @@ fn unit_of(description: Description, parent: Parent) -> Unit {
     else parent.unit
     else fail Doubt.no_antecedent
   if needed.any(other => other != unit) { fail Doubt.mixed_units }
-  if parent.unit != unit and not parent.features.is_empty() { fail Doubt.mixed_units }
+  if parent.unit != unit and parent.features.any(it => it.place is none) { fail Doubt.mixed_units }
   unit
 }
 
@@ -244,7 +281,16 @@ fn unit_of(description: Description, parent: Parent) -> Unit {
 fn Narrative.parent_of(self, mention: Mention, description: Description) -> Parent? {
   if @uncounted is some(group)
       and (description.pointer is not none or mention.joint == :breakdown) {
-    whole = group.description else fail Doubt.uncounted_whole
+    whole = group.description else {
+      if description.pointer is none
+          and description.has_subject
+          and not description.predicate.is_empty() {
+        return @at_top()
+      }
+
+      fail Doubt.uncounted_whole
+    }
+
     return Parent { unit: whole.unit else :people, features: whole.features(), is_listed: true }
   }
 

@@ -1,4 +1,5 @@
 // Cuts a report into sentences, and those into words and marks.
+import ./vocabulary { is_be, is_conjunction, is_have, is_month, is_negation, is_preposition }
 
 // A stretch of the report, in bytes.
 pub data Span { start: Int, end: Int }
@@ -19,12 +20,14 @@ const loose_prefixes: List<Text> = [
 pub fn sentences(text: Str, within: Span) -> List<List<Token>> {
   tokens = tokenize(text, within)
   var found = List<List<Token>>(), sentence = List<Token>()
+  var bullet_end = within.start + bullet_size(within.of(text))
   for at, token in tokens {
+    if token.span.end <= bullet_end { continue }
     if token.word == "." and at > 0 and abbreviations.has(tokens[at - 1].word) { continue }
-
-    // Pasted text is often wrapped in the middle of a sentence.
-    if token.word == "\n" and tokens.get(at + 1) is some(next) and next.written[0] is 'a'..='z' {
-      continue
+    if token.word == "\n" {
+      bullet = bullet_size(text[token.span.end..within.end])
+      if is_wrapped(sentence, tokens[at + 1..], bullet > 0) { continue }
+      bullet_end = token.span.end + bullet
     }
 
     if token.word != "\n" { sentence.push(token) }
@@ -34,6 +37,54 @@ pub fn sentences(text: Str, within: Span) -> List<List<Token>> {
   found.push(sentence)
   found.filter(it => not it.is_empty())
 }
+
+// How far a bullet such as "- " or "2. " reaches into the line that starts the text, or else 0.
+pub fn bullet_size(text: Str) -> Int {
+  line = text.cut('\n').0
+  indent = line.bytes.find_where(it => it is not ' ' | '\t') else return 0
+  size = line.bytes[indent..].find_where(it => it is ' ' | '\t') else return 0
+  mark = line[indent..indent + size]
+  is_number = size <= 3
+    and (mark.strip_suffix(".") else mark.strip_suffix(")") else "").parse_digits(10) is not none
+  if is_number or mark is "-" | "–" | "—" | "*" | "•" { indent + size } else { 0 }
+}
+
+// Pasted text is often wrapped in the middle of a sentence.
+fn is_wrapped(sentence: [Token], ahead: [Token], has_bullet: Bool) -> Bool {
+  line = first_line(ahead)
+  (some(last), some(next)) = (sentence.last(), line.first()) else return false
+
+  // The "5." of "children under 5." is no bullet.
+  if has_bullet {
+    return next.word[0].is_digit() and (is_preposition(last.word) or is_be(last.word))
+  }
+
+  is_unfinished = last.written is "," | ";" | "(" | "a" | "an" | "the" | "whom" | "which"
+      | "including"
+    or is_conjunction(last.word)
+    or is_preposition(last.word)
+    or is_negation(last.word)
+    or is_be(last.word)
+    or is_have(last.word)
+    or next.word == "("
+    or (last.word[0].is_digit() and is_month(next.word))
+    or (sentence.size > 1 and sentence[sentence.size - 2].word == "we")
+  if is_unfinished { return true }
+
+  // "Children: 230" is a line by itself, unless the line after it carries on.
+  below = first_line(ahead[min(line.size + 1, ahead.size)..])
+  is_label = is_labeled(line) and (is_labeled(below) or not is_lower_case(below))
+  is_question = line.map(it => it.word) is ["how", "many", ..] | ["it", "follows", ..]
+  is_lower_case(line) and last.word != ":" and not is_label and not is_question
+}
+
+fn first_line(tokens: [Token]) -> [Token] {
+  tokens[..tokens.find_where(it => it.word == "\n") else tokens.size]
+}
+
+fn is_labeled(line: [Token]) -> Bool { line is [.., mark, _] and mark.word == ":" }
+
+fn is_lower_case(line: [Token]) -> Bool { line is [first, ..] and first.written[0] is 'a'..='z' }
 
 pub fn tokenize(text: Str, within: Span) -> List<Token> {
   chars = within.of(text).chars.list()

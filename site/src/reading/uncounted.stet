@@ -20,7 +20,7 @@ pub fn find_uncounted(sentence: [Piece]) -> List<Uncounted> {
     // "Mostly women" and "who were farmers" are remarks on the count before them.
     is_remark =
       follows_count and not (is_vague(pieces[0].word) and pieces.any(it => is_sure_verb(it.word)))
-    is_report = word_of(pieces, pieces.size - 1) is "said" | "reported" | "us" | "follows"
+    is_report = opens_quotation(pieces) or word_of(pieces, pieces.size - 1) == "follows"
     if has_amount(pieces) or is_remark or is_report { continue }
 
     span = span_of(pieces)
@@ -29,12 +29,17 @@ pub fn find_uncounted(sentence: [Piece]) -> List<Uncounted> {
     if next is some("we" | "there") { continue }
     if description is not none
         or next is some("including" | "incl")
-        or pieces.any(it => is_vague(it.word) or names_a_kind(it.word)) {
+        or is_vague_about_people(pieces)
+        or pieces.any(it => names_a_kind(it.word)) {
       found.push(Uncounted { span, description })
     }
   }
 
   found
+}
+
+pub fn opens_quotation(pieces: [Piece]) -> Bool {
+  word_of(pieces, pieces.size - 1) is "said" | "reported" | "us" | "that" | "following"
 }
 
 pub fn describe_group(pieces: [Piece]) -> Description? {
@@ -45,16 +50,20 @@ pub fn describe_group(pieces: [Piece]) -> Description? {
   is_everyone = pieces[0].word is "the" | "these" | "those" and description.subject.is_empty()
   is_group = is_vague(word_of(pieces, start - 1))
     or pieces.any(it => is_plural_noun(it.word) or is_casualty(it.word))
-  if is_group and not is_everyone and not description.features().is_empty() {
-    description
-  } else {
-    none
-  }
+  says_who = not description.features().is_empty() or description.unit == :households
+  if is_group and says_who and not is_everyone { description } else { none }
 }
 
 fn is_vague(word: Str) -> Bool {
   word is "many" | "some" | "several" | "most" | "few" | "numerous" | "others"
     or word is "dozens" | "scores" | "hundreds" | "thousands"
+}
+
+// "Some figures" isn't.
+fn is_vague_about_people(pieces: [Piece]) -> Bool {
+  at = pieces.find_where(it => is_vague(it.word)) else return false
+  next = word_of(pieces, at + 1)
+  noun(next) is not none or not next.ends_with("s")
 }
 
 fn is_casualty(word: Str) -> Bool {
