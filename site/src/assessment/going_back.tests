@@ -101,3 +101,10 @@ test "\"of all\" goes back to no earlier count" {
   expect notes_on("{text} How many children were not ill?")
     == ["It follows that 30 children were not ill."]
 }
+
+test "\"the rest\" leave out the counts of several sentences" {
+  text = "420 people. 200 lived in tents. 100 lived in huts. The rest slept outside."
+  expect notes_on("{text} How many slept outside?")
+    == ["It follows that between 120 and 420 slept outside."]
+  expect notes_on("420 people. 230 were children. 100 were women. The rest were men.") == []
+}
