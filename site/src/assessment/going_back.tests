@@ -1,6 +1,6 @@
 // "Them", "these" and "the injured", which go back to earlier counts.
 import ./populations { Person, expect_true_of, is_flagged, number_of }
-import ./reports { notes_on }
+import ./reports { notes_on, rows_of }
 
 const shared = "We counted 420 people. 25 men and 15 women were injured."
 const question = "How many injured women needed surgery?"
@@ -108,3 +108,20 @@ test "\"the rest\" leave out the counts of several sentences" {
     == ["It follows that between 120 and 420 slept outside."]
   expect notes_on("420 people. 230 were children. 100 were women. The rest were men.") == []
 }
+
+test "a list that ends in \"the rest\" means the same in one sentence or several" (
+  counts: [u8; 3],
+) {
+  set_time_limit(120s)
+  said: List<Text> = each(
+    ["lived in tents", "lived in huts", "were in the school", "slept outside"],
+    ["were boys", "were girls", "were women", "were men"],
+  )
+  items = List.filled_by(each(1, 2, 3), at => "{counts[at]} {said[at]}")
+  opening = "We counted 800 people."
+  expect rows_of("{opening} {items.join(". ")}. The rest {said[3]}.")
+    == rows_of("{opening} {items.join(", ")} and the rest {said[3]}.")
+}
+
+expect notes_on("420 people. 230 were children. 200 lived in tents. The rest fled. How many fled?")
+  == ["It follows that between 220 and 420 fled."]
