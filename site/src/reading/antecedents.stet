@@ -4,7 +4,7 @@ import ../counting/nesting { is_empty, is_same, is_within }
 import ../counting/units { Unit }
 import ./clauses { Form, Joint }
 import ./descriptions { Pointer }
-import ./features { Feature, all_of, any_of, group_of }
+import ./features { Feature, age_axis, all_of, any_of, female_axis, group_of }
 import ./mentions { Mention }
 
 // What a later count may refer to. `unit` is none for a number that wasn't a head count.
@@ -30,6 +30,10 @@ pub data Antecedent {
 pub fn Antecedent.features(self) -> List<Feature> { @parent + @subject + @predicate }
 
 fn Antecedent.own_features(self) -> List<Feature> { @subject + @predicate }
+
+pub fn Antecedent.is_inborn(self) -> Bool {
+  group_of(@own_features()).axes().all(axis => axis == age_axis or axis == female_axis)
+}
 
 pub fn Antecedent.has_verb(self) -> Bool { @form is :own_verb | :later_verb }
 

@@ -250,7 +250,7 @@ fn Narrative.part_and_whole(
     fail Doubt.no_antecedent
   }
 
-  left_out = if amount.is_further { @all_but_the_last(parent + subject) } else { [] }
+  left_out = if amount.is_further { @all_but_the_last(parent + subject, amount) } else { [] }
   around = place + parent + left_out
 
   // In "half of them women", the noun names the part and not the whole.
@@ -426,12 +426,13 @@ fn is_too_narrow(recalled: [Feature], named: [Feature], said: [List<Feature>]) -
 }
 
 // What "another 40" and "the rest" leave out: the last count, and those that stand beside it.
-fn Narrative.all_but_the_last(self, within: [Feature]) -> List<Feature> {
+fn Narrative.all_but_the_last(self, within: [Feature], amount: Amount) -> List<Feature> {
   last = @earlier.last_where(it => {
     not it.is_aside and (not it.is_part or is_within(group_of(within), group_of(it.parent)))
   }) else fail Doubt.no_antecedent
 
-  beside = @earlier[@sentence_start..].filter(it => {
+  start = if amount.quantity is :all { @start_of_run(last) } else { @sentence_start }
+  beside = @earlier[start..].filter(it => {
     it.unit == last.unit
       and it.parent == last.parent
       and (it.subject == last.subject or it.predicate == last.predicate)
@@ -442,4 +443,15 @@ fn Narrative.all_but_the_last(self, within: [Feature]) -> List<Feature> {
   beside.map(
     it => all_of(telling(it.features()).filter(feature => not within.has(feature))).negated()
   )
+}
+
+// "The rest" also leave out the counts of the sentences before, as far back as those are of one
+// sort: all by age and sex, or all by something else.
+fn Narrative.start_of_run(self, last: Antecedent) -> Int {
+  before = @earlier[..@sentence_start].find_last_where(it => {
+    it.parent == last.parent
+      and (it.unit != last.unit or it.features() == it.parent or it.is_inborn() != last.is_inborn())
+  })
+
+  before.map(at => at + 1) else 0
 }
