@@ -1,5 +1,5 @@
 // Lists of conditions in a sentence that states a count.
-import ./reports { inserted_range }
+import ./reports { inserted_range, rows_of }
 
 test "those with any of several symptoms needn't all have the first" {
   sentence = each(
@@ -7,4 +7,30 @@ test "those with any of several symptoms needn't all have the first" {
     "12 people had fever, were injured or were missing.",
   )
   expect inserted_range("420 people. {sentence}", "people had fever").in_figures() == "0–12"
+}
+
+test "the commas of a stated list mean its closing word, however long its items are" {
+  (items, word): (List<Text>, Text) = each(
+    (["were ill", "had no shelter", "lived in tents", "were under five"], each("or", "and")),
+    (["had fever", "a cough", "a bad rash", "an open wound"], "or"),
+    (["lived in tents", "makeshift shelters", "damaged houses", "huts"], "or"),
+    (["were sick", "badly injured", "pregnant", "missing"], "or"),
+  )
+  size = each(3, 4)
+  (opening, last) = (items[..size - 1], items[size - 1])
+  listed = "{opening.join(", ")}{each("", ",")} {word} {last}"
+  expect (listed, rows_of("420 people. 12 people {listed}."))
+    == (listed, rows_of("420 people. 12 people {items[..size].join(" {word} ")}."))
+}
+
+test "a remark after a comma is no item" {
+  remark = each(
+    "mostly women or children",
+    "some badly or fatally",
+    "all in tents or huts",
+    "probably by mines or shells",
+    "according to leaders or nurses",
+  )
+  expect rows_of("420 people. 12 were injured, {remark}.")
+    == rows_of("420 people. 12 were injured.")
 }
