@@ -27,10 +27,16 @@ test "a remark after a comma is no item" {
   remark = each(
     "mostly women or children",
     "some badly or fatally",
-    "all in tents or huts",
+    "many in tents or huts",
+    "leaving homes or farms behind",
+    "the clinic being closed or empty",
+    "leaders said, or so it seemed",
     "probably by mines or shells",
     "according to leaders or nurses",
   )
   expect rows_of("420 people. 12 were injured, {remark}.")
     == rows_of("420 people. 12 were injured.")
 }
+
+expect rows_of("420 people. 90 people, of whom 12 were boys, were ill or had fever.")
+  .has("people > ill or had fever 90")

@@ -1,8 +1,12 @@
 // Cuts a sentence into clauses that each state one count at most.
+import ./numbers { Found }
 import ./pieces { Piece, has_amount, word_of }
+import ./predicates { own_verb }
 import ./subjects { read_noun_phrase }
 import ./verbs { is_sure_verb }
-import ./vocabulary { noun }
+import ./vocabulary { is_conjunction, is_filler, is_preposition, noun }
+
+const max_item_words = 3
 
 // How a clause is joined to the one before. A `breakdown` follows "including", a colon or a
 // bracket.
@@ -27,8 +31,15 @@ pub data Clause {
 
 pub fn split_clauses(sentence: [Piece]) -> List<Clause> {
   var clauses: List<Clause> = [Clause { joint: :start }]
-  var is_in_brackets = false
+  var is_in_brackets = false, list_end = 0
   for at, piece in sentence {
+    if at < list_end { continue }
+    if spell_out_list(clauses, sentence[at..]) is some(list) {
+      clauses[clauses.size - 1].pieces.extend(list.value)
+      list_end = at + list.size
+      continue
+    }
+
     if piece.word is "(" | ")" { is_in_brackets = piece.word == "(" }
     if is_last_comma_of_list(sentence, at) { continue }
     edit current = clauses[clauses.size - 1]
@@ -83,6 +94,52 @@ fn list_conjunction(sentence: [Piece], at: Int) -> Text? {
   next = word_of(sentence, after)
   if next is not "and" | "or" { return list_conjunction(sentence, at + 2) }
   if leads_to_count(sentence[after + 1..]) { none } else { next }
+}
+
+// Puts the closing word for each comma of a list that's said of a count, as in "12 had fever, a bad
+// cough or a rash". Returns none unless such a list goes on from the start of `rest`.
+fn spell_out_list(clauses: [Clause], rest: [Piece]) -> Found<List<Piece>>? {
+  if rest[0].word != "," or own_verb(clauses[clauses.size - 1].pieces) is none { return none }
+  end = try rest.find_where(it => is_conjunction(it.word))
+  word = rest[end].word
+  if word is not "or" | "and" or leads_to_count(rest[end + 1..]) { return none }
+
+  var items = List<List<Piece>>()
+  for piece in rest[..end] {
+    if piece.is_amount() or piece.word is ";" | ":" | "(" | ")" { return none }
+    if piece.word == "," { items.push([]) } else { items[items.size - 1].push(piece) }
+  }
+
+  items.retain(item => not item.is_empty())
+  is_list = if is_sure_verb(word_of(rest, end + 1)) {
+    // The verbs of "90 people, of whom 12 were boys, were ill or had fever" are the 90's.
+    items.all(item => is_sure_verb(item[0].word)) and not clauses.any(it => lacks_verb(it))
+  } else {
+    word == "or" and items.all(item => is_short_item(item))
+  }
+
+  if items.is_empty() or not is_list { return none }
+  Found { value: items.flat_map(item => [rest[0].reworded(word)] + item), size: end }
+}
+
+fn lacks_verb(clause: Clause) -> Bool {
+  clause.joint == :start
+    and (clause.pieces.first()?.is_amount() else false)
+    and own_verb(clause.pieces) is none
+}
+
+// "A bad cough" is one. "Mostly women", "leaders said" and "leaving homes" are remarks.
+fn is_short_item(item: [Piece]) -> Bool {
+  word = item[0].word
+  is_remark = word is "mostly" | "mainly" | "largely" | "some" | "many" | "most" | "each" | "the"
+    or word is "often" | "usually" | "especially" | "particularly" | "such" | "like" | "not"
+    or word is "probably" | "possibly" | "presumed" | "because" | "due" | "however"
+    or (word.ends_with("ing") and item.size > 1)
+    or is_filler(word)
+    or is_preposition(word)
+  item.size <= max_item_words and not is_remark and item.all(it => {
+    not is_sure_verb(it.word) and it.word != "said" and noun(it.word) is none
+  })
 }
 
 // As in "men, women, and children".
