@@ -1,5 +1,6 @@
 // Reads ages, such as "under five", "aged 6 to 59 months" and "60 or older".
 import ./numbers { Found, read_number, word_at }
+import ./verbs { is_sure_verb }
 import ./vocabulary { Ages, is_be, noun }
 
 const oldest = 120
@@ -128,6 +129,11 @@ fn read_open_end(words: [Text]) -> Found<OpenEnd>? {
 }
 
 fn reads_as_age(words: [Text], at: Int, after: Int) -> Bool {
+  // "Of the children over 100 were ill" has no other count for its verb.
+  is_only_count = words[..at + 1] is ["of", "them", "over"] | ["of", "the", _, "over"]
+    and is_sure_verb(word_at(words, after))
+  if is_only_count { return false }
+
   before = word_at(words, at - 1)
   is_people(before)
     or before is "the" | "those" | "many" | "not" | "them" | "either" | "both"

@@ -2,7 +2,7 @@
 // what a number is doing there.
 import ./ages { read_age }
 import ./amounts { Amount, read_amount }
-import ./numbers { read_number, word_at }
+import ./numbers { is_numeral, read_number, word_at }
 import ./tokens { Span, Token }
 import ./vocabulary { Ages, is_label, is_month, noun }
 
@@ -36,7 +36,8 @@ pub fn fold(tokens: [Token]) -> List<Piece> {
   words = tokens.map(token => token.word)
   var pieces = List<Piece>(), at = 0
   while at < tokens.size {
-    (meaning, size) = meaning_at(words, at)
+    follows_capital = at > 0 and tokens[at - 1].written[0] is 'A'..='Z'
+    (meaning, size) = meaning_at(words, at, follows_capital)
     piece = Piece {
       word: words[at..at + size].join("-"),
       written: rejoined(tokens[at..at + size]),
@@ -72,8 +73,8 @@ fn spelled_out(piece: Piece) -> List<Piece> {
   [piece.reworded(verb), piece.reworded("not")]
 }
 
-fn meaning_at(words: [Text], at: Int) -> (Meaning, Int) {
-  if is_date_or_name(words, at) { return (:word, 1) }
+fn meaning_at(words: [Text], at: Int, follows_capital: Bool) -> (Meaning, Int) {
+  if is_date_or_name(words, at, follows_capital) { return (:word, 1) }
 
   // "All" says nothing of how many in "all 60" and "half of all children".
   if words[at] == "all"
@@ -91,12 +92,24 @@ fn meaning_at(words: [Text], at: Int) -> (Meaning, Int) {
   (:word, 1)
 }
 
-fn is_date_or_name(words: [Text], at: Int) -> Bool {
+fn is_date_or_name(words: [Text], at: Int, follows_capital: Bool) -> Bool {
   number = words[at].parse_digits(10) else return false
   (before, after) = (word_at(words, at - 1), word_at(words, at + 1))
   if noun(after) is not none { return false }
 
-  is_day = number <= 31 and (is_month(before) or is_month(after))
+  // No day follows "in March" or "3 March", and no name follows "the site" or "this week".
+  earlier = word_at(words, at - 2)
+  takes_day = is_month(before)
+    and earlier is not "in" | "during"
+    and not is_numeral(earlier)
+    and not (earlier == "since" and not ends_phrase(words[at + 1..]))
+  takes_name = is_label(before)
+    and (follows_capital or earlier is not "the" | "this" | "that" | "our" | "last" | "each")
+  is_day = number <= 31 and (takes_day or is_month(after))
   is_year = 1900 <= number <= 2100 and (is_month(before) or before is "in" | "since" | "during")
-  is_day or is_year or is_label(before)
+  is_day or is_year or takes_name
+}
+
+fn ends_phrase(rest: [Text]) -> Bool {
+  word_at(rest, 0) is "" | "," | "we" | "there" or read_number(rest) is not none
 }

@@ -10,3 +10,4 @@ expect amounts_in("In March 12 people died") == ["12"]
 expect amounts_in("All 60 were ill") == ["60"]
 expect written(pieces_of("didn't have")) == "did not have"
 expect written(pieces_of("did n't have")) == "did not have"
+expect amounts_in("In the Zone 3 clinic we found that Block 4 had 30 ill") == ["30"]

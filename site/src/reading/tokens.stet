@@ -9,8 +9,6 @@ pub fn Span.of(self, text: Str) -> Str { text[@start..@end] }
 // `word` is in lower case, for matching, and `written` is as the author typed it.
 pub data Token { word: Text, written: Text, span: Span }
 
-const abbreviations: List<Text> = ["approx", "est", "dr", "mr", "mrs", "st", "incl", "e.g", "i.e"]
-
 // A hyphen after one of these parts two words, as in "under-five" and "forty-two".
 const loose_prefixes: List<Text> = [
   "under", "over", "twenty", "thirty", "forty", "fifty", "sixty", "seventy", "eighty", "ninety",
@@ -23,7 +21,10 @@ pub fn sentences(text: Str, within: Span) -> List<List<Token>> {
   var bullet_end = within.start + bullet_size(within.of(text))
   for at, token in tokens {
     if token.span.end <= bullet_end { continue }
-    if token.word == "." and at > 0 and abbreviations.has(tokens[at - 1].word) { continue }
+    if token.word == "." and at > 0 and is_cut_short(tokens[at - 1].word, tokens[at + 1..]) {
+      continue
+    }
+
     if token.word == "\n" {
       bullet = bullet_size(text[token.span.end..within.end])
       if is_wrapped(sentence, tokens[at + 1..], bullet > 0) { continue }
@@ -36,6 +37,13 @@ pub fn sentences(text: Str, within: Span) -> List<List<Token>> {
 
   found.push(sentence)
   found.filter(it => not it.is_empty())
+}
+
+// A title such as "Dr." needs a name after it, and "Main St." may end a sentence.
+fn is_cut_short(word: Str, ahead: [Token]) -> Bool {
+  is_before_figure = ahead is [next, ..] and next.word[0].is_digit()
+  word is "approx" | "est" | "incl" | "e.g" | "i.e"
+    or (word is "dr" | "mr" | "mrs" | "st" and not is_before_figure)
 }
 
 // How far a bullet such as "- " or "2. " reaches into the line that starts the text, or else 0.
