@@ -1,6 +1,6 @@
 // The words that come before a count.
 import ./populations { is_flagged }
-import ./reports { rows_of }
+import ./reports { inserted_range, rows_of }
 
 test "a count isn't taken for a name or a date, and passed over in silence" {
   sentence = each(
@@ -30,4 +30,14 @@ test "an opening means the same with its comma or without" (count: u8) {
   counted = "{count} {each("had no shelter", "died", "pregnant women were ill")}."
   report = "We counted 300 people. {opening}"
   expect (opening, rows_of("{report} {counted}")) == (opening, rows_of("{report}, {counted}"))
+}
+
+test "an opening that names a group holds for the counts after it" {
+  (sentence, wording) = each(
+    ("In female-headed households, 12 children were ill.", "children were ill"),
+    ("In the tents, 12 children were ill.", "children were ill"),
+    ("Among those in tents, 5 children were ill and 12 women were ill.", "women were ill"),
+  )
+  range = inserted_range("We counted 420 people. {sentence}", wording)
+  expect (sentence, range.low, range.is_exact()) == (sentence, 12, false)
 }
