@@ -1,5 +1,5 @@
 // The words that come before a count.
-import ./populations { is_flagged }
+import ./populations { Person, expect_true_of, is_flagged, number_of }
 import ./reports { inserted_range, rows_of }
 
 test "a count isn't taken for a name or a date, and passed over in silence" {
@@ -40,4 +40,19 @@ test "an opening that names a group holds for the counts after it" {
   )
   range = inserted_range("We counted 420 people. {sentence}", wording)
   expect (sentence, range.low, range.is_exact()) == (sentence, 12, false)
+}
+
+test "counts within an opening's group give true figures for the site" (people: [Person; 20]) {
+  set_time_limit(120s)
+  opening = each(
+    "In the tents",
+    "In makeshift shelters",
+    "In households without shelter",
+    "Among those without shelter",
+    "Of the {number_of(people, [:homeless])} people without shelter",
+  )
+  (women, boys) =
+    (number_of(people, [:homeless, :ill, :woman]), number_of(people, [:homeless, :ill, :boy]))
+  counts = "{women} women were ill{each(",", " and")} {boys} boys were ill"
+  expect_true_of(people, "We counted 20 people. {opening}, {counts}.", [:ill, :woman, :boy])
 }
