@@ -38,8 +38,16 @@ pub fn find_mentions(sentence: [Piece]) -> List<Mention> {
 pub fn opening_place(sentence: [Piece]) -> List<Feature> {
   if word_of(sentence, 0) is not "in" | "at" { return [] }
   end = sentence.find_where(it => it.is_amount() or it.word is "," | "we" | "there") else return []
-  read_predicate([sentence[0].reworded(sentence[0].word)] + sentence[1..end])
-    .filter(it => it.place is not none)
+  opening = [sentence[0].reworded(sentence[0].word)] + sentence[1..end]
+
+  // "In addition" and "At night" name no group.
+  has_homes = opening.any(it => is_dwelling(it.word))
+  read_predicate(opening)
+    .filter(it => has_homes or it.place is not none or it.households is not none)
+}
+
+fn is_dwelling(word: Str) -> Bool {
+  word is "tents" | "huts" | "shelters" | "houses" | "buildings"
 }
 
 // What the sentence says of the first mention's subject, there and in each count that leans on it.

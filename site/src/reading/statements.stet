@@ -344,11 +344,21 @@ fn Narrative.parent_of(self, mention: Mention, description: Description) -> Pare
   if in_sentence.last_where(it => it.is_frame) is some(frame)
       and mention.joint != :semicolon
       and mention.sense is :count(_, _)
-      and (previous.is_frame or not stands_alone) {
+      and (previous.is_frame or not stands_alone or stays_in_frame(description, previous, frame)) {
     return Parent { unit: frame.unit, features: frame.features() }
   }
 
   @at_top()
+}
+
+// In "Among those in tents, 5 boys were ill and 9 women were ill", the women are in tents too. "And
+// 90 people were ill" would be the site's, and so would those whom the frame rules out.
+fn stays_in_frame(description: Description, previous: Antecedent, frame: Antecedent) -> Bool {
+  previous.parent == frame.features()
+    and not previous.subject.is_empty()
+    and not description.subject.is_empty()
+    and description.unit == frame.unit
+    and not is_empty(group_of(frame.features() + description.features()))
 }
 
 // A count with no noun, as in "30 had no latrine", is of whatever the last sentence opened with.
