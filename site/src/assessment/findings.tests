@@ -37,3 +37,16 @@ test "only a second total is taken for another site's" {
 }
 
 expect topics("{homes} How many wells?") == [:unanswered]
+
+test "a conclusion is never evidence, however it's worded" {
+  sentence = each(
+    "It follows that there were 100 adults.",
+    "It follows that the site has 100 adults.",
+    "It follows that of the 420 people, 100 were adults.",
+    "Summary: It follows that 100 were adults.",
+    "(It follows that 100 were adults.)",
+  )
+  site = assess("420 people. {sentence}")[0]
+  expect (sentence, site.section.statements.size) == (sentence, 1)
+  expect not site.findings.is_empty()
+}
