@@ -72,6 +72,13 @@ test "any jumble of words can be read" (picks: [u8; 24]) {
   }
 }
 
+test "no words after \"It follows that\" state a count or a size" (picks: [u8; 12]) {
+  inner = words.filter(word => word is not "." | "?" | "\n")
+  jumble = picks.map(pick => inner[pick % inner.size]).join(" ")
+  section = read_sections("{each("", "So: ")}It follows that {jumble} 9 men.")[0]
+  expect section.statements.is_empty() and section.sizes.is_empty()
+}
+
 test groups_in {
   "We surveyed 60 households. There are 240 households."          => ["surveyed", ""]
   "There are 240 households in Kalma. We surveyed 60 households." => ["", "surveyed"]
