@@ -117,5 +117,6 @@ table reason_for(doubt: Doubt) -> Str? {
   :not_whole                          => "Write a count as a whole number, zero or more, or a share as at most 100%, with no exceptions."
   :mixed_units                        => "People and households can't be parts of each other."
   :uncounted_whole                    => "This seems to be a part of a group that wasn't counted. Name the group, as in “12 of the injured were children.”"
+  :unchecked                          => "A conclusion isn't used as a count. To have it checked, start its sentence with “It follows that” and its figure."
   :unclear_whole                      => "This could be a part of more than one count. Give its whole a sentence of its own, as in “40 people were injured: 25 men and 15 women.”"
 }

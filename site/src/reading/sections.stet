@@ -61,12 +61,19 @@ fn read_section(text: Str, heading: Span?, end: Int) -> Section {
 
 fn read_given(text: Str, heading: Span?, end: Int, totals: [Statement]) -> Section {
   var narrative = Narrative(totals), sizes = List<StatedSize>(), questions = List<Question>()
+  var unchecked = List<Skipped>()
   for sentence in sentences(text, Span { start: heading?.end else 0, end }) {
     if read_question(text, sentence) is some(question) {
       description = question.description.map(it => narrative.in_context(it))
       questions.push(Question { ..question, description })
     } else if sentence[0].word != "how" and sentence.last()?.word != "?" {
       var tokens = sentence.filter(token => token.word is not "." | "!")
+      if conclusion_in(tokens) is some(at) {
+        numbers = fold(tokens[at..]).filter(piece => piece.is_amount())
+        unchecked.extend(numbers.map(it => Skipped { span: it.span, doubt: :unchecked }))
+        tokens.truncate(at)
+      }
+
       while take_size(edit tokens) is some(size) { sizes.push(size) }
       narrative.read(fold(tokens), layout: layout_of(text, sentence))
     }
@@ -77,10 +84,20 @@ fn read_given(text: Str, heading: Span?, end: Int, totals: [Statement]) -> Secti
     name: (heading?.of(text) else "").replace("#", "").trim(),
     span: Span { start: heading?.start else 0, end },
     statements: narrative.statements,
-    skipped: narrative.skipped,
+    skipped: narrative.skipped + unchecked,
     sizes,
     questions,
   }
+}
+
+// Where an "it follows that" starts. It's no evidence, even if it can't be checked as an answer.
+fn conclusion_in(tokens: [Token]) -> Int? {
+  words = tokens.map(token => token.word)
+  for at in 0..words.size {
+    if words[at..] is ["it", "follows", "that", ..] { return at }
+  }
+
+  none
 }
 
 // Takes a household size out of the sentence, so that its number isn't read as a count.

@@ -32,6 +32,7 @@ pub type Doubt =
   | mixed_units
   | unclear_whole
   | uncounted_whole
+  | unchecked
 
 // A number that wasn't taken as a count, and why.
 pub data Skipped { span: Span, doubt: Doubt }
