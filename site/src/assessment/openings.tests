@@ -42,17 +42,23 @@ test "an opening that names a group holds for the counts after it" {
   expect (sentence, range.low, range.is_exact()) == (sentence, 12, false)
 }
 
-test "counts within an opening's group give true figures for the site" (people: [Person; 20]) {
+table Within | pattern: Str {
+  tents      | "In the tents"
+  shelters   | "In makeshift shelters"
+  households | "In households without shelter"
+  among      | "Among those without shelter"
+  counted    | "Of the COUNT people without shelter"
+}
+
+test "counts within an opening's group give true figures for the site" (
+  people: [Person; 20],
+  within: Within,
+  has_comma: Bool,
+) {
   set_time_limit(120s)
-  opening = each(
-    "In the tents",
-    "In makeshift shelters",
-    "In households without shelter",
-    "Among those without shelter",
-    "Of the {number_of(people, [:homeless])} people without shelter",
-  )
+  opening = within.pattern.replace("COUNT", "{number_of(people, [:homeless])}")
   (women, boys) =
     (number_of(people, [:homeless, :ill, :woman]), number_of(people, [:homeless, :ill, :boy]))
-  counts = "{women} women were ill{each(",", " and")} {boys} boys were ill"
+  counts = "{women} women were ill{if has_comma { "," } else { " and" }} {boys} boys were ill"
   expect_true_of(people, "We counted 20 people. {opening}, {counts}.", [:ill, :woman, :boy])
 }
