@@ -7,3 +7,22 @@ expect is_flagged("420 people. 60% of the children were girls. 60% of the childr
 expect is_flagged(
   "420 people. 200 to 240 were children. 55% of the children were girls and 52% were boys."
 )
+
+type Percent = Int where 0 <= it <= 100
+
+test "shares are flagged just when they would be with a large, exact whole" (shares: [Percent; 3]) {
+  set_time_limit(120s)
+  kinds: List<Text> = each(
+    ["girls", "boys", "girls"],
+    ["under five", "infants", "aged 5 to 17"],
+    ["ill", "ill girls", "boys"],
+  )
+  said = List.filled_by(3, at => "{shares[at]}% of the children were {kinds[at]}.").join(" ")
+  truth = is_flagged("1,000,000 children. {said}")
+  for whole in ["", "At least 1,000 children.", "1,000 to 9,000 children."] {
+    expect (whole, said, is_flagged("{whole} {said}")) == (whole, said, truth)
+  }
+}
+
+expect not is_flagged("A third were boys, a third were girls and a third were adults.")
+expect not is_flagged("60% of the children were girls. 60% of the adults were men.")
