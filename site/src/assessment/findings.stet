@@ -8,6 +8,8 @@ import ../reading/statements { Doubt, Skipped }
 import ../reading/tokens { Span }
 import ./answers { Counts, Refusal }
 import ./census { Census, Entry }
+import ./names { full_name }
+import ./ratios { impossible_shares }
 import ./sentences { answer_sentence, explain_refusal, is_current }
 import ./workings { explain_answer, explain_conflict }
 
@@ -34,6 +36,8 @@ pub fn findings_of(section: Section, counts: Counts) -> List<Finding> {
 
   clashes(counts.people)
     + clashes(counts.households)
+    + share_problems(counts.people)
+    + share_problems(counts.households)
     + size_problems(section.sizes)
     + section.questions.filter_map(question => respond(question, counts))
     + section.skipped.map(skipped => explain_skip(skipped))
@@ -62,6 +66,14 @@ const another_site: Text = "If this is another site, put a heading such as “# 
 fn is_second_total(conflict: Conflict) -> Bool {
   conflict.stated.limit.group is :everyone
     and conflict.bound.working.steps.all(step => step.fact.limit.group is :everyone)
+}
+
+fn share_problems(census: Census) -> List<Finding> {
+  impossible_shares(census).map(entry => {
+    whole = full_name(census.unit, entry.statement.whole)
+    reason = "The shares that are given of the {whole} can't all be true, however many those are."
+    Finding { topic: :impossible, span: entry.statement.span, reasons: [reason] }
+  })
 }
 
 fn size_problems(sizes: [StatedSize]) -> List<Finding> {
