@@ -56,6 +56,7 @@ test "a list ends at its last item, and an indented item is a part of the one ab
   expect rows_of(lines) == rows_of(inline)
   expect notes_on("40 were injured:\n- 25 men\n- 15 women\n30 of them fled.") == []
   expect notes_on("We interviewed 30 women, who told us:\n- 90 people had no shelter") == []
+  expect notes_on("Children:\n- 120 girls\n- 12 boys were ill") == []
   expect notes_on("Needs of children:\n- 30 children were ill") == []
   expect notes_on("420 people in Kalma:\n- 80 households\n- 230 children") == []
 }

@@ -66,7 +66,8 @@ pub fn Narrative.read(edit self, sentence: [Piece], layout: Layout = Layout {}) 
   place = opening_place(sentence)
   var named = find_uncounted(sentence)
   for at, mention in mentions {
-    if named.last_where(it => it.span.end <= mention.span.start) is some(group) {
+    if named.last_where(it => it.span.end <= mention.span.start) is some(group)
+        and not mentions[at..].any(it => group.rules_out(it)) {
       @uncounted = group
     }
 
@@ -280,22 +281,13 @@ fn unit_of(description: Description, parent: Parent) -> Unit {
 
 // Returns none if the count leans on something that wasn't read as a head count.
 fn Narrative.parent_of(self, mention: Mention, description: Description) -> Parent? {
-  if @uncounted is some(group)
-      and (description.pointer is not none or mention.joint == :breakdown) {
-    whole = group.description else {
-      if description.pointer is none
-          and description.has_subject
-          and not description.predicate.is_empty() {
-        return @at_top()
-      }
-
-      fail Doubt.uncounted_whole
-    }
-
+  if @uncounted is some(group) and leans_back(mention, description) {
+    whole = group.description else fail Doubt.uncounted_whole
     return Parent { unit: whole.unit else :people, features: whole.features(), is_listed: true }
   }
 
   if description.pointer is some(pointer) { return @pointed_to(pointer, mention) }
+  if @uncounted is not none and mention.joint == :breakdown { return @at_top() }
 
   // After bare parts, the sentence goes on from their whole, unless it says more of the parts.
   is_rest = mention.sense is :count(rest, _) and rest.quantity is :all and rest.is_further
@@ -350,6 +342,18 @@ fn Narrative.parent_of(self, mention: Mention, description: Description) -> Pare
   }
 
   @at_top()
+}
+
+// Whether the count needs a whole from the words before it. After a colon, one with both a noun and
+// a verb explains those words instead, and "of these 420 people" names its own whole.
+fn leans_back(mention: Mention, description: Description) -> Bool {
+  is_plain = description.has_subject and description.features().is_empty()
+  if mention.sense is :frame(some(_), _) or (is_plain and description.pointer == :these) {
+    return false
+  }
+
+  stands_alone = description.has_subject and not description.predicate.is_empty()
+  description.pointer is not none or (mention.joint == :breakdown and not stands_alone)
 }
 
 // In "Among those in tents, 5 boys were ill and 9 women were ill", the women are in tents too. "And

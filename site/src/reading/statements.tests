@@ -205,6 +205,9 @@ test "a title or a remark isn't an uncounted whole" {
     "Updated: 230 children",
     "Household survey: 230 children",
     "Women said: 230 children",
+    "Women and children are the majority: 230 children",
+    "Most of the residents are adults (190 adults, 230 children)",
+    "420 people. Many fled. Of these 420 people, 230 were children",
     "Most residents are farmers: we counted 230 children",
     "420 people. The people arrived in May. 230 of them were children",
     "420 people, mostly farmers, including 230 children",
@@ -215,3 +218,6 @@ test "a title or a remark isn't an uncounted whole" {
 
 expect read("40 were ill, not including 12 children")
   == ["40 people ill", "not_a_head_count: 12 children"]
+
+expect read("Many households were damaged: 150 people had no shelter")
+  == ["150 people had no shelter"]

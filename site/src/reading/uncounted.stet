@@ -1,7 +1,10 @@
 // Finds groups that are named with no count, as in "Many people were injured". The counts that lean
 // on one are its parts, and say nothing of the rest of the site.
+import ../counting/nesting { is_empty }
 import ./clauses { split_clauses }
 import ./descriptions { Description, read_description }
+import ./features { group_of }
+import ./mentions { Mention }
 import ./pieces { Piece, has_amount, span_of, word_of }
 import ./tokens { Span }
 import ./verbs { is_sure_verb }
@@ -9,6 +12,12 @@ import ./vocabulary { Noun, is_bodily, noun, plural }
 
 // `description` is none if there's no telling who they are.
 pub data Uncounted { span: Span, description: Description? }
+
+// The adults show that "Most are children (230 children, 190 adults)" breaks down the whole site.
+pub fn Uncounted.rules_out(self, mention: Mention) -> Bool {
+  (some(whole), :count(_, part)) = (@description, mention.sense) else return false
+  mention.form == :verbless and is_empty(group_of(whole.features() + part.features()))
+}
 
 pub fn find_uncounted(sentence: [Piece]) -> List<Uncounted> {
   var found = List<Uncounted>(), follows_count = false
@@ -21,7 +30,8 @@ pub fn find_uncounted(sentence: [Piece]) -> List<Uncounted> {
     is_remark =
       follows_count and not (is_vague(pieces[0].word) and pieces.any(it => is_sure_verb(it.word)))
     is_report = opens_quotation(pieces) or word_of(pieces, pieces.size - 1) == "follows"
-    if has_amount(pieces) or is_remark or is_report { continue }
+    is_comparison = pieces.any(it => it.word is "majority" | "minority" | "largest" | "smallest")
+    if has_amount(pieces) or is_remark or is_report or is_comparison { continue }
 
     span = span_of(pieces)
     description = describe_group(pieces)
