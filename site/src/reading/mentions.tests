@@ -33,3 +33,4 @@ expect mentions_in("We could not reach 30 households") == ["not 30 households"]
 expect mentions_in("Food for 500 people was delivered") == ["not 500 people"]
 expect mentions_in("Many women had three children") == ["not three children"]
 expect mentions_in("500 people are expected") == ["not 500 people"]
+expect mentions_in("30 children under five may be ill") == ["not 30 children"]
