@@ -34,3 +34,26 @@ expect mentions_in("Food for 500 people was delivered") == ["not 500 people"]
 expect mentions_in("Many women had three children") == ["not three children"]
 expect mentions_in("500 people are expected") == ["not 500 people"]
 expect mentions_in("30 children under five may be ill") == ["not 30 children"]
+
+test "a guess or a forecast is no count, whoever it's about" {
+  who = each(
+    "",
+    "people",
+    "pregnant women",
+    "children under five",
+    "of the children",
+    "people in tents",
+  )
+  guess = each("may be ill", "might be ill", "will arrive", "would need food", "are expected")
+  [mention] = mentions_in("30 {who} {guess}") else panic("one number")
+  expect (who, guess, mention.starts_with("not ")) == (who, guess, true)
+}
+
+test "a fact is still a count if it has a month or a later guess" {
+  text = each(
+    "30 people arrived in May",
+    "30 people here in may fled",
+    "30 people had no food and may starve",
+  )
+  expect mentions_in(text) == [text]
+}
