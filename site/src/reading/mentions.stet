@@ -9,6 +9,8 @@ import ./pieces { Piece, has_amount, span_of, word_of }
 import ./predicates { main_verb, read_predicate }
 import ./settings { is_only_setting }
 import ./tokens { Span }
+import ./verbs { is_sure_verb }
+import ./vocabulary { is_preposition }
 
 pub type Sense =
   | count(Amount, Description)
@@ -151,9 +153,7 @@ fn read_part_of_whole(clause: Clause, first: Piece, rest: [Piece]) -> List<Menti
 }
 
 fn read_count(lead: [Piece], amount: Amount, rest: [Piece]) -> Description? {
-  if word_of(rest, 1) is "will" | "would" | "may" | "might" or word_of(rest, 2) == "expected" {
-    return none
-  }
+  if is_guess(rest) { return none }
 
   is_population = lead.any(piece => piece.word == "population") and is_only_setting(rest)
   var description = if is_population {
@@ -174,4 +174,15 @@ fn read_count(lead: [Piece], amount: Amount, rest: [Piece]) -> Description? {
   }
 
   description
+}
+
+// Whether the count's first verb is one such as "may be" or "are expected". "In May" has none.
+fn is_guess(rest: [Piece]) -> Bool {
+  for at, piece in rest {
+    is_month = is_preposition(word_of(rest, at - 1))
+    if piece.written is "will" | "would" | "may" | "might" and not is_month { return true }
+    if is_sure_verb(piece.word) { return word_of(rest, at + 1) == "expected" }
+  }
+
+  false
 }

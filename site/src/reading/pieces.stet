@@ -95,7 +95,8 @@ fn meaning_at(words: [Text], at: Int, follows_capital: Bool) -> (Meaning, Int) {
 fn is_date_or_name(words: [Text], at: Int, follows_capital: Bool) -> Bool {
   number = words[at].parse_digits(10) else return false
   (before, after) = (word_at(words, at - 1), word_at(words, at + 1))
-  if noun(after) is not none { return false }
+  is_guess = after == "may" and word_at(words, at + 2) is "be" | "have" | "need"
+  if noun(after) is not none or is_guess { return false }
 
   // No day follows "in March" or "3 March", and no name follows "the site" or "this week".
   earlier = word_at(words, at - 2)
