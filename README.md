@@ -21,6 +21,17 @@ The report is kept in your browser, and is sent nowhere. The page is written in 
     stet prove
     stet release        # writes the site to site/dist
 
+## Questions for the owner
+
+The brief doesn't settle these, and each could mislead a reader.
+
+- **Should an opening group be the total?** After "We counted 420 displaced people", "230 were children. 300 were adults" gives 530 people and no flag. "Of whom" or "of them" gives the flag.
+- **Should rough counts have some slack?** "Nearly half of 420" is taken as 210, so it clashes with 200. With slack, fewer true reports would be flagged, and some false ones would get by.
+- **Should the two units be checked against each other?** "420 people in 500 households" isn't flagged, and nor is a household size that doesn't fit the totals.
+- **Should a share be kept as a ratio?** It's kept as head counts. If its whole is uncertain, ranges are wide and a clash between it and a count can be missed. Shares of one whole that can't all be true get a note, but figures that rest on them are still given. A ratio would need a new kind of fact in the proved ledger.
+- **Should the percentage in "230 (75%) were children" be checked?** It doesn't say what it's of, so it's ignored, without a note.
+- **Should a mixed estimate be capped by the households?** With 230 children, no total of people and 80 households of 5, "children, no latrine or no stove" can reach 730. The range is true, but wider than it need be.
+
 ## The rules, and what's proved
 
 The proofs start from the statements *as the page has read them*, and end at the rows, answers and flags that the views are given. Reading English is only tested, partly on true reports of drawn people and households. A misread sentence gives a sound answer to the wrong question, so check that the structure says what you meant.
@@ -32,7 +43,7 @@ Below, "true count" means the count in any population that the statements are tr
 - Each statement is entered once, in the census of its own unit.
 - Every fact that a sum can use follows from the statements that it cites.
 - A count or an "all" is either flagged or kept in full, even if it's a repeat.
-- A share is flagged, or kept as the head counts that it could be of its whole, to within a person (`Share.of_whole`). The ratio itself isn't kept, so if the whole is uncertain, ranges are wider than they need be and a clash can be missed. That a whole is worked out before its share is only tested.
+- A share is flagged, or kept as the head counts that it could be of its whole, to within a person (`Share.of_whole`). The ratio itself isn't kept. That a whole is worked out before its share is only tested.
 
 **Groups that may overlap are never simply added.** These are proved:
 
@@ -51,7 +62,7 @@ That a range is as narrow as it can be is only tested, against every population 
 - If each converted group of households really has that size on average, an estimate holds the true count. If no counts clash either, it isn't refused as too large, and a converted group's range is no wider than its product (`Counts.estimate`).
 - An estimate's sentence begins "It follows that an estimated" (`answer_sentence`), and one that no longer reads as an estimate isn't taken as up to date (`is_current`).
 
-Splitting a question into phrases, and telling which unit each was counted in (`Counts.is_in_unit`), are only tested. So are the figures in an estimate's sentence, and the badge on the screen.
+Telling a stated size from other numbers, splitting a question into phrases, and telling which unit each was counted in (`Counts.is_in_unit`), are only tested. So are the figures in an estimate's sentence, and the badge on the screen.
 
 **Derived counts and bounds are whole numbers and never negative.** Every figure is a `Range` of `Count`s, and those types can hold nothing else. Wherever the compiler can't prove that, it's checked as the value is made.
 
@@ -61,9 +72,9 @@ Splitting a question into phrases, and telling which unit each was counted in (`
 - The counts that a clash marks can't all be true, and no figure that's given rests on one of them (`Census`, `Census.vouch_for`).
 - A stated part that's larger than a stated whole it's found to be inside is always a clash (`outgrown_wholes_are_flagged`), and every clash gets a note (`findings_of`).
 
-Finding every such whole, catching clashes among several counts, and marking no more counts than need be are only tested. A clash that arises only because people can't be halved may be missed.
+Finding every such whole, catching clashes among several counts, and marking no more counts than need be are only tested. So is the note on shares that no whole could have (`impossible_shares`), which the claims above don't cover. A clash that arises only because people can't be halved may be missed.
 
-**Also only tested:** the order of the rows, the names of groups, the explanations, the question that's made from two picked groups, the code that gathers a site's rows and notes (`assess`, `respond`), all that's drawn, saving and undo.
+**Also only tested:** the order of the rows, the names of groups, the explanations, the question that's made from two picked groups, whether an inserted answer's figure is still right, the code that gathers a site's rows and notes (`assess`, `respond`), all that's drawn, saving and undo.
 
 ## What the page decides
 
@@ -71,13 +82,17 @@ The brief leaves these open.
 
 - Children are under 18, women and men are adults, and infants are under one. "Over 60" includes those who are 60. Everyone is taken to be female or male.
 - Any other two groups may overlap unless the report says otherwise, even "in tents" and "in the school". Few synonyms are known, so "homeless" isn't "had no shelter".
-- A total is a count of plain people or households. "420 refugees" is a group, and leaves the total at 420 or more. A place in the opening count is taken as the whole site, unless a second place is counted in the same way.
+- A total is a count of plain people or households. "420 refugees" is a group, and leaves the total at 420 or more. A place in the opening count is taken as the whole site, unless a second place is counted in the same way. Any words that say more make a group, as "outside the camp" and "in Kalma before the flood" do.
+- An opening such as "In the school" or "In the tents" holds for its sentence. One that the page doesn't know as a place, such as "For children", is ignored.
 - When counts clash, any of them may be the wrong one. All are marked in the tree, and so is the count that a clashing share was taken of. No figure that rests on one is given, and none of them nests or parts two groups.
 - "About 400" is taken as 400, and what rests on it is marked as an estimate. So is what rests on a fraction such as "half". A percentage stands for every count that rounds to it.
-- "420 people in 80 households" doesn't state a household size. People are never turned into households.
+- "1 in 50" and "nine out of ten" are shares, but "6 out of 20" counts the twenty. An "all" or a "none" with an exception is left out, with a note.
+- An age in weeks or days is a group like any other, and isn't known to be inside "infants".
+- A household size has to be of all the households. "420 people in 80 households" doesn't state one, and nor do "the largest household size was 12" and "at least 5 people per household". People are never turned into households.
 - If all the groups in a question are of households, they're combined first and then turned into people. If one is of people, each is turned by itself, and the range ignores how the households overlap.
 - A remainder is named by one noun, age band or condition, such as "adults" or "had shelter". Any other is "all others", and can't be picked for a question.
-- A sentence that begins "It follows that" is never evidence. A number that wasn't read as a head count, as in "12 latrines" or "we spoke to 30 women", is listed under the report.
+- A question begins "How many". What comes after "It follows that" is never evidence.
+- A number that wasn't read as a head count, as in "12 latrines", "we spoke to 30 women" or "30 may be ill", is listed under the report. That leaves out dates, ages, and numbers in the name of a group, as in "80 households with 420 people".
 
 ## How lists are read
 
@@ -87,7 +102,22 @@ Where a wording could be meant either way, the page follows one rule, or leaves 
 
 - It's refused, with a way to reword it, if the list has no closing word or mixes the two. So are "were not ill, injured or pregnant" and "ill, injured or malnourished children".
 - Just two adjectives share their noun, so "ill or pregnant women" are all women. "Who were" takes the rest of its list.
-- In a sentence that states a count, commas make a list only of single words, as in "12 were sick, injured or missing". Join longer items with "or", or only the first is read.
+
+**In a sentence that states a count,** commas make a list if each item is one word or has its own verb. Before "or", an item may have up to three words: "12 had fever, a bad cough or a rash". Join longer items with "or", or only the first is read.
+
+**In "injured men and women",** both are injured.
+
+- After "or", an adjective is shared only by nouns of the same ages. It isn't shared in "ill people and children", or if it can't be true of each, as in "pregnant women and children".
+- An age after the list is shared in "boys and girls under five", and not in "women and children under five".
+
+**"The rest"** leave out the counts just before them. That goes back over earlier sentences while those are all by age and sex, or all by something else.
+
+**In "Many were injured, including 12 children",** the 12 are injured children. If it isn't clear who such a group is, or a later sentence calls it "them", its parts are left out, with a note.
+
+**Lines under a colon** are read as if each came straight after it, and so is a bullet that's indented under another.
+
+- Without bullets or indents, the list ends at a blank line or a full stop.
+- Any other line break ends a sentence, unless the next line is in lower case or the sentence is plainly unfinished, as after a comma or "of".
 
 **After a count with its own verb,** bare counts that follow a comma are its parts, whatever the numbers are: "40 people were injured, 25 men and 15 women".
 

@@ -82,8 +82,9 @@ test "numbers that weren't counted are listed" {
   set_time_limit(120s)
   tab = open_with("We counted 9 people. There are 2 wells. -3 people were ill.")
   expect tab.texts(css(".passed-over")) == ["Not read as a head count: “2 wells”"]
-  expect tab.texts(css(".reason"))
-    == ["Write a count as a whole number, zero or more, or a share as at most 100%, with no exceptions."]
+  expect tab.texts(css(".reason")) == [
+    "Write a count as a whole number, zero or more, or a share as at most 100%, with no exceptions.",
+  ]
 }
 
 test "a double click inserts one answer" {

@@ -11,8 +11,8 @@ import ./mentions { Mention, find_mentions, opening_place, said_of_subject }
 import ./pieces { Piece }
 import ./surveys { mark_surveys }
 import ./tokens { Span }
-import ./vocabulary { noun }
 import ./uncounted { Uncounted, find_uncounted, opens_quotation }
+import ./vocabulary { noun }
 
 // Says how many have all of the features. `whole` is what a share or an "all" is taken of.
 pub data Statement {
