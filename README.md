@@ -21,17 +21,6 @@ The report is kept in your browser, and is sent nowhere. The page is written in 
     stet prove
     stet release        # writes the site to site/dist
 
-## Questions for the owner
-
-The brief doesn't settle these, and each could mislead a reader.
-
-- **Should an opening group be the total?** After "We counted 420 displaced people", "230 were children. 300 were adults" gives 530 people and no flag. "Of whom" or "of them" gives the flag.
-- **Should rough counts have some slack?** "Nearly half of 420" is taken as 210, so it clashes with 200. With slack, fewer true reports would be flagged, and some false ones would get by.
-- **Should the two units be checked against each other?** "420 people in 500 households" isn't flagged, and nor is a household size that doesn't fit the totals.
-- **Should a share be kept as a ratio?** It's kept as head counts. If its whole is uncertain, ranges are wide and a clash between it and a count can be missed. Shares of one whole that can't all be true get a note, but figures that rest on them are still given. A ratio would need a new kind of fact in the proved ledger.
-- **Should the percentage in "230 (75%) were children" be checked?** It doesn't say what it's of, so it's ignored, without a note.
-- **Should a mixed estimate be capped by the households?** With 230 children, no total of people and 80 households of 5, "children, no latrine or no stove" can reach 730. The range is true, but wider than it need be.
-
 ## The rules, and what's proved
 
 The proofs start from the statements *as the page has read them*, and end at the rows, answers and flags that the views are given. Reading English is only tested, partly on true reports of drawn people and households. A misread sentence gives a sound answer to the wrong question, so check that the structure says what you meant.
@@ -75,6 +64,30 @@ Telling a stated size from other numbers, splitting a question into phrases, and
 Finding every such whole, catching clashes among several counts, and marking no more counts than need be are only tested. So is the note on shares that no whole could have (`impossible_shares`), which the claims above don't cover. A clash that arises only because people can't be halved may be missed.
 
 **Also only tested:** the order of the rows, the names of groups, the explanations, the question that's made from two picked groups, whether an inserted answer's figure is still right, the code that gathers a site's rows and notes (`assess`, `respond`), all that's drawn, saving and undo.
+
+## Totals, rough counts and cross-checks
+
+**An opening group can be the total.** If a site has no plain total in a unit, and its first count in that unit is of displaced people or households, IDPs, refugees or returnees, that count is the total: "The camp hosts 3,400 IDPs".
+
+- It stays a group if the site also counts another such group, or hosts, other than as its part.
+
+**Rough counts have slack.** A rough count or share keeps its figure, unless the site then has a clash. In that case each stands for the range within a tenth of its figure, rounded outward, and only a clash that remains is flagged. What rests on one is an estimate either way.
+
+- "About", "around", "roughly" and "approximately" reach both ways, and "nearly" and "almost" only below.
+- A household size has no slack.
+
+**A percentage in brackets is checked.** "230 (55%)" is read wherever "230" would be, and the percentage changes no figure. It gets a note if it fits none of the counted groups that hold the count, the total included.
+
+- It fits if the count, over some size that the group may have, rounds to it. With no such group, there's no note.
+- The note gives the true percentage where the sizes are exact.
+
+**More households than people** gets a note, when the least that the households can be is above the most that the people can be. It changes no figure.
+
+- A stated household size isn't checked against the totals, as it's often a district's average.
+
+**A share is kept as head counts,** and not as a ratio. If its whole is uncertain, ranges are wide, and a clash between it and a count can be missed.
+
+**A mixed estimate isn't capped by the households.** With 230 children, no total of people and 80 households of 5, "children, no latrine or no stove" can reach 730. The range is true, but wider than it need be.
 
 ## What the page decides
 
