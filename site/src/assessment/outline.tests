@@ -90,3 +90,14 @@ test "no remainder is named by a string of ands and ors" {
       and not row.label.replace(" or over", "").contains(" or ")
   }
 }
+
+test "parts that fill their whole leave no remainder, even when they clash" {
+  clash = "All of the children were vaccinated. 5 children were not vaccinated."
+  expect outline("We counted 420 people, of whom 230 were children. {clash}") == [
+    "> people 420",
+    "people > children 230",
+    "children > vaccinated ?!",
+    "children > not vaccinated 5!",
+    "people > +adults 190",
+  ]
+}
