@@ -69,6 +69,8 @@ spec fn times_shown(id: Text, rows: [Row]) -> Int {
   rows.count(row => row.kind != :remainder and row.cohort.id == id)
 }
 
+spec fn Row.can_exist(self) -> Bool { @kind != :remainder or not is_empty(@cohort.group) }
+
 spec fn Row.is_under(self, census: Census, whole: Cohort) -> Bool {
   @position.parent == whole.id and must_be_inside(census, @cohort.group, whole.group)
 }
@@ -86,6 +88,9 @@ pub fn outline_of(census: Census) -> List<Row> {
 
   // Rows that may overlap are never shown as if they could be added up.
   claim every id: Text { can_be_added(census, directly_under(id, result)) }
+
+  // There's no remainder that the words leave nobody in, whatever the counts are.
+  claim every row in result { row.can_exist() }
 
   // Each group that was counted has one row, and an id that's its own.
   claim every id: Text { times_shown(id, result) <= 1 }
@@ -138,6 +143,7 @@ fn rows_under(census: Census, whole: Row, cohorts: [Cohort]) -> List<Row> {
     row.is_under(census, whole.cohort) or row.has_whole_in(census, result)
   }
 
+  claim every row in result { row.can_exist() }
   claim every id: Text { times_shown(id, result) == with_id(id, cohorts) }
   claim every id: Text { can_be_added(census, directly_under(id, result)) }
   claim every id: Text {
@@ -173,7 +179,7 @@ fn rows_under(census: Census, whole: Row, cohorts: [Cohort]) -> List<Row> {
 
 fn children_of(census: Census, whole: Row, cohorts: [Cohort]) -> List<Child> {
   proved require are_inside(census, cohorts, whole.cohort)
-  claim every child in result { child.is_under(census, whole.cohort) }
+  claim every child in result { child.is_under(census, whole.cohort) and child.row.can_exist() }
   claim can_be_added(census, result.map(it => it.row))
   claim every id: Text { in_children(id, result) == with_id(id, cohorts) }
 
@@ -331,6 +337,7 @@ spec fn is_rest_of(group: Group, whole: Cohort, parts: [Branch]) -> Bool {
 
 spec fn is_remainder(census: Census, row: Row, whole: Cohort, parts: [Branch]) -> Bool {
   row.kind == :remainder
+    and row.can_exist()
     and parts.size > 0
     and not has_nobody(census, parts[0].cohort.group)
     and is_rest_of(row.cohort.group, whole, parts)
