@@ -179,7 +179,10 @@ fn rows_under(census: Census, whole: Row, cohorts: [Cohort]) -> List<Row> {
 
 fn children_of(census: Census, whole: Row, cohorts: [Cohort]) -> List<Child> {
   proved require are_inside(census, cohorts, whole.cohort)
-  claim every child in result { child.is_under(census, whole.cohort) and child.row.can_exist() }
+  claim every child in result {
+    child.is_under(census, whole.cohort) and child.row.can_exist()
+  }
+
   claim can_be_added(census, result.map(it => it.row))
   claim every id: Text { in_children(id, result) == with_id(id, cohorts) }
 
@@ -352,6 +355,7 @@ fn remainder_row(census: Census, whole: Cohort, parts: [Branch], position: Posit
   if has_nobody(census, parts[0].cohort.group) { return none }
   var group = copy whole.group
   for part in parts { group = :both(group, :outside(part.cohort.group)) }
+  if is_empty(group) { return none }
 
   words = words_for_rest(group, whole, parts)
   rest = Cohort {
