@@ -1,5 +1,6 @@
 // Shares of a whole whose size isn't known for sure.
 import ./populations { is_flagged }
+import ./reports { notes_on, rows_of }
 
 expect is_flagged("60% were children and 60% were adults.")
 expect is_flagged("420 people. 60% of the children were girls. 60% of the children were boys.")
@@ -26,3 +27,19 @@ test "shares are flagged just when they would be with a large, exact whole" (sha
 
 expect not is_flagged("A third were boys, a third were girls and a third were adults.")
 expect not is_flagged("60% of the children were girls. 60% of the adults were men.")
+
+test "shares that can't all be true don't raise their whole" {
+  text = "We counted 420 people. Between 100 and 200 were children. "
+    + "60% of the children were girls. 60% of the children were boys."
+  expect rows_of(text) == [
+    "people 420",
+    "people > children 100–200",
+    "children > girls ?",
+    "children > boys ?",
+    "people > adults 220–320",
+  ]
+  expect notes_on("{text} How many people were girls or boys?") == [
+    "The shares that are given of the children can't all be true, however many those are.",
+    "It follows that between 100 and 200 people were girls or boys.",
+  ]
+}
