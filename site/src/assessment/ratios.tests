@@ -1,6 +1,7 @@
 // Shares of a whole whose size isn't known for sure.
 import ./populations { is_flagged }
-import ./reports { notes_on, rows_of }
+import ./reports { group_named, notes_on, rows_of }
+import ./sites { assess }
 
 expect is_flagged("60% were children and 60% were adults.")
 expect is_flagged("420 people. 60% of the children were girls. 60% of the children were boys.")
@@ -42,4 +43,27 @@ test "shares that can't all be true don't raise their whole" {
     "The shares that are given of the children can't all be true, however many those are.",
     "It follows that between 100 and 200 people were girls or boys.",
   ]
+}
+
+// The figures that are worked out for these groups, whether or not they have rows.
+fn figures_in(report: Str) -> List<Text?> {
+  census = assess(report)[0].counts.people
+  wordings: List<Text> = ["children", "adults", "girls", "boys", "infants", "ill girls"]
+  wordings.map(it => census.figure(group_named(it))?.measure.range.in_figures())
+}
+
+type Majority = Int where 52 <= it <= 100
+
+test "shares that no whole could have add nothing to any figure" (
+  shares: [Majority; 2],
+  ill: Percent,
+  least: u8,
+) {
+  set_time_limit(120s)
+  (first, second) = each(("girls", "boys"), ("under five", "aged 5 to 17"))
+  others = "We counted 2,000 people. {least} to 1,000 were children. {ill}% of the girls were ill."
+  clash = "{shares[0]}% of the children were {first}. {shares[1]}% of the children were {second}."
+  report = each("{others} {clash}", "{clash} {others}")
+  expect is_flagged(report)
+  expect (report, figures_in(report)) == (report, figures_in(others))
 }
