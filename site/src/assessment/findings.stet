@@ -4,12 +4,12 @@ import ../counting/ledger { Conflict }
 import ../counting/units { Unit }
 import ../reading/questions { Question }
 import ../reading/sections { Section, StatedSize }
-import ../reading/statements { Doubt, Skipped }
+import ../reading/statements { Doubt, Skipped, Statement }
 import ../reading/tokens { Span }
 import ./answers { Counts, Refusal }
 import ./census { Census, Entry }
 import ./names { full_name }
-import ./ratios { impossible_shares }
+import ./ratios { ShareClash }
 import ./sentences { answer_sentence, explain_refusal, is_current }
 import ./workings { explain_answer, explain_conflict }
 
@@ -26,7 +26,7 @@ pub table Topic | title: Str                 | is_problem: Bool {
 // `replacement` is a sentence to put in the place of the span.
 pub data Finding { topic: Topic, span: Span, reasons: List<Text> = [], replacement: Text? = none }
 
-pub fn findings_of(section: Section, counts: Counts) -> List<Finding> {
+pub fn findings_of(section: Section, counts: Counts, share_clashes: [ShareClash]) -> List<Finding> {
   // Every count that clashes is reported, at the words that state it.
   claim every unit: Unit {
     every entry in counts.census(unit).entries {
@@ -36,8 +36,7 @@ pub fn findings_of(section: Section, counts: Counts) -> List<Finding> {
 
   clashes(counts.people)
     + clashes(counts.households)
-    + share_problems(counts.people)
-    + share_problems(counts.households)
+    + share_clashes.map(clash => explain_shares(clash.last))
     + size_problems(section.sizes)
     + section.questions.filter_map(question => respond(question, counts))
     + section.skipped.map(skipped => explain_skip(skipped))
@@ -68,12 +67,10 @@ fn is_second_total(conflict: Conflict) -> Bool {
     and conflict.bound.working.steps.all(step => step.fact.limit.group is :everyone)
 }
 
-fn share_problems(census: Census) -> List<Finding> {
-  impossible_shares(census).map(entry => {
-    whole = full_name(census.unit, entry.statement.whole)
-    reason = "The shares that are given of the {whole} can't all be true, however many those are."
-    Finding { topic: :impossible, span: entry.statement.span, reasons: [reason] }
-  })
+fn explain_shares(last: Statement) -> Finding {
+  whole = full_name(last.unit, last.whole)
+  reason = "The shares that are given of the {whole} can't all be true, however many those are."
+  Finding { topic: :impossible, span: last.span, reasons: [reason] }
 }
 
 fn size_problems(sizes: [StatedSize]) -> List<Finding> {

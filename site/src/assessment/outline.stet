@@ -113,7 +113,7 @@ fn row_for(census: Census, cohort: Cohort, kind: Kind, label: Str, position: Pos
 
   claim every population: List<Member> {
     if census.allows(population) and not census.has_clash() {
-      result.figure is not none and not result.is_disputed
+      result.figure is not none and result.is_disputed == is_set_aside(census, cohort)
     }
   }
 
@@ -126,8 +126,14 @@ fn row_for(census: Census, cohort: Cohort, kind: Kind, label: Str, position: Pos
     position,
     figure: census.figure(cohort.group),
     stated: counts.first().map(source => census.entries[source].range),
-    is_disputed: cohort.sources.any(source => census.is_disputed(source)),
+    is_disputed: cohort.sources.any(source => census.is_disputed(source))
+      or is_set_aside(census, cohort),
   }
+}
+
+// Whether the group was given a share that no whole could have.
+fn is_set_aside(census: Census, cohort: Cohort) -> Bool {
+  cohort.sources.any(source => census.entries[source].statement.amount.quantity is :invalid)
 }
 
 // A part, and all the cohorts that are to be shown inside it.

@@ -4,15 +4,16 @@ import ../reading/tokens { Span }
 import ./answers { Counts }
 import ./findings { Finding, findings_of }
 import ./outline { Row, nameless_remainder, outline_of }
+import ./settling { Settled, settle }
 
 pub data Site { section: Section, counts: Counts, rows: List<Row>, findings: List<Finding> }
 
 // There's always at least one site.
 pub fn assess(text: Str) -> List<Site> {
   read_sections(text).map(section => {
-    counts = Counts(section)
+    Settled { counts, share_clashes } = settle(section)
     rows = outline_of(counts.people) + outline_of(counts.households)
-    Site { section, counts, rows, findings: findings_of(section, counts) }
+    Site { section, counts, rows, findings: findings_of(section, counts, share_clashes) }
   })
 }
 
