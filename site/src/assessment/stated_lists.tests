@@ -40,3 +40,8 @@ test "a remark after a comma is no item" {
 
 expect rows_of("420 people. 90 people, of whom 12 were boys, were ill or had fever.")
   .has("people > ill or had fever 90")
+
+test "a list with a long item isn't cut short at its first" {
+  report = "There are 80 households. 30 had no latrine, no access to safe water or no soap."
+  expect inserted_range(report, "households had no latrine").in_words() == "at most 30"
+}
