@@ -1,5 +1,7 @@
 // Lists of conditions in a sentence that states a count.
-import ./reports { inserted_range, rows_of }
+import ../counting/range { Range }
+import ./reports { group_named, inserted_range, rows_of }
+import ./sites { assess }
 
 test "those with any of several symptoms needn't all have the first" {
   sentence = each(
@@ -44,4 +46,52 @@ expect rows_of("420 people. 90 people, of whom 12 were boys, were ill or had fev
 test "a list with a long item isn't cut short at its first" {
   report = "There are 80 households. 30 had no latrine, no access to safe water or no soap."
   expect inserted_range(report, "households had no latrine").in_words() == "at most 30"
+}
+
+// The first item of a list, and others that could follow it. They needn't be easy to read.
+table Opening | first: Str       | others: Str {
+  lacking     | "had no soap"    | "no access to safe water; no food for infants; fewer than 2 blankets; no pots and pans"
+  having      | "had fever"      | "a very bad dry cough; the flu; aches and pains; breathing problems; were badly injured"
+  needing     | "needed food"    | "drinking water; milk for children; help with the rent; 2 blankets"
+  staying     | "lived in tents" | "in huts; the old school; under trees; half built concrete block houses"
+  being       | "were ill"       | "very badly injured; pregnant women; not vaccinated; too weak to walk"
+}
+
+// What the page makes of the first item alone. It's none if the count was left out, with a note.
+fn range_of_first(sentence: Str, opening: Opening) -> Range? {
+  site = assess("We counted 80 people. {sentence}")[0]
+  if site.findings.any(it => it.topic == :left_out) and site.section.statements.size == 1 {
+    return none
+  }
+
+  site.counts.people.figure(group_named(opening.first))?.measure.range
+}
+
+test "those with any of a list's items are never all given its first" {
+  set_time_limit(120s)
+  opening = each(Opening.all)
+  others = opening.others.split_text("; ").map(it => Text(it))
+  (second, last) = (each(others), each(others))
+  items = each(
+    ", {second} or {last}",
+    ", {second}, or {last}",
+    ", or {last}",
+    " (mostly in May), {second} or {last}",
+  )
+  sentence = "30 people {opening.first}{items}."
+  expect (sentence, range_of_first(sentence, opening)?.low else 0) == (sentence, 0)
+}
+
+test "those with all of a list's items are never the only ones with its first" {
+  (opening, items): (Opening, Text) = each(
+    (:lacking, "no access to safe water and no stove"),
+    (:lacking, "fewer than 2 blankets and no stove"),
+    (:lacking, "no stove, no latrine"),
+    (:having, "a very bad dry cough and a rash"),
+    (:needing, "drinking water and shelter"),
+    (:staying, "makeshift shelters and huts"),
+    (:being, "badly injured and homeless"),
+  )
+  sentence = "30 people {opening.first}, {items}."
+  expect (sentence, range_of_first(sentence, opening) == Range.exactly(30)) == (sentence, false)
 }
