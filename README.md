@@ -39,7 +39,7 @@ Below, "true count" means the count in any population that the statements are tr
 - A derived range holds the true count, however the groups overlap (`Census.figure`, `Counts.how_many`).
 - A row is shown inside another only if it must be, by its words or by an undisputed count of nobody, such as a "none" or an "all" (`outline_of`). So is a group that the details call "Inside", and likewise for "Can't overlap" (`relation`).
 - Nobody can be in two rows under one whole, unless a row marked "may overlap" starts a new run between them. That covers the rows that share a remainder, and the remainder is just the rest of the whole (`outline_of`, `lay_out`).
-- Each group that was counted has one row.
+- Each group that was counted has one row, and there's no remainder that the words leave nobody in (`outline_of`, by `is_empty`, whose finding every empty group is only tested).
 
 That a range is as narrow as it can be is only tested, against every population of three people and on worked examples. In a very tangled report it may be wider. It's also only tested that groups *are* nested, or given one remainder, where they could be.
 
@@ -59,9 +59,10 @@ Telling a stated size from other numbers, splitting a question into phrases, and
 
 - A true report has no clash, and none of its rows' figures is withheld (`Census.new`, `row_for`).
 - The counts that a clash marks can't all be true, and no figure that's given rests on one of them (`Census`, `Census.vouch_for`).
+- Shares that are flagged as impossible together, such as 60% girls and 60% boys, are entered with no count, so no figure rests on them (`settle`).
 - A stated part that's larger than a stated whole it's found to be inside is always a clash (`outgrown_wholes_are_flagged`), and every clash gets a note (`findings_of`).
 
-Finding every such whole, catching clashes among several counts, and marking no more counts than need be are only tested. So is the note on shares that no whole could have (`impossible_shares`), which the claims above don't cover. A clash that arises only because people can't be halved may be missed.
+Finding every such whole, catching clashes among several counts, and marking no more counts than need be are only tested. So is finding shares that no whole could have (`impossible_shares`). A clash that arises only because people can't be halved may be missed.
 
 **Also only tested:** the order of the rows, the names of groups, the explanations, the question that's made from two picked groups, whether an inserted answer's figure is still right, the code that gathers a site's rows and notes (`assess`, `respond`), all that's drawn, saving and undo.
 
@@ -116,7 +117,10 @@ Where a wording could be meant either way, the page follows one rule, or leaves 
 - It's refused, with a way to reword it, if the list has no closing word or mixes the two. So are "were not ill, injured or pregnant" and "ill, injured or malnourished children".
 - Just two adjectives share their noun, so "ill or pregnant women" are all women. "Who were" takes the rest of its list.
 
-**In a sentence that states a count,** commas make a list if each item is one word or has its own verb. Before "or", an item may have up to three words: "12 had fever, a bad cough or a rash". Join longer items with "or", or only the first is read.
+**In a sentence that states a count,** commas make a list too: "30 had no latrine, no access to safe water or no soap".
+
+- Words that open as a remark does, such as "mostly women or children" and "leaving homes or farms", are no items.
+- If the words before an "or" could be either, or have a number or an "and" of their own, the count is left out, with a note. Before an "and" they're taken as a remark, unless they say "no".
 
 **In "injured men and women",** both are injured.
 

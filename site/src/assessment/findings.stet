@@ -127,5 +127,6 @@ table reason_for(doubt: Doubt) -> Str? {
   :mixed_units                        => "People and households can't be parts of each other."
   :uncounted_whole                    => "This seems to be a part of a group that wasn't counted. Name the group, as in “12 of the injured were children.”"
   :unchecked                          => "A conclusion isn't used as a count. To have it checked, start its sentence with “It follows that” and its figure."
+  :unclear_list                       => "It isn't clear where the list after this count ends. Give each item its own verb, as in “30 had no latrine, had no water or had no soap.”"
   :unclear_whole                      => "This could be a part of more than one count. Give its whole a sentence of its own, as in “40 people were injured: 25 men and 15 women.”"
 }

@@ -95,3 +95,30 @@ test "those with all of a list's items are never the only ones with its first" {
   sentence = "30 people {opening.first}, {items}."
   expect (sentence, range_of_first(sentence, opening) == Range.exactly(30)) == (sentence, false)
 }
+
+test "a list is read whole where its items are plain" {
+  (items, first) = each(
+    ("had no soap, a very leaky roof or no stove", "had no soap"),
+    ("lived in the school, the church or the mosque", "lived in the school"),
+    ("lived in tents, in huts or in the open", "lived in tents"),
+    ("were women, young children or older people", "were women"),
+  )
+  expect inserted_range("80 people. 30 {items}.", first).in_words() == "at most 30"
+}
+
+test "counts that share a list that's cut short are all left out" {
+  text = "80 people. 12 women and 8 men had no food, fewer than 2 blankets or no soap."
+  expect rows_of(text) == ["people 80"]
+  expect assess(text)[0].findings.map(it => it.topic) == [:left_out, :left_out, :passed_over]
+}
+
+test "a remark on a need is no item" {
+  remark = each(
+    "or 38%",
+    "a problem for women and girls",
+    "putting women and girls at risk",
+    "so they used the bush or the river",
+    "food was short and water was dirty",
+  )
+  expect rows_of("80 people. 30 had no soap, {remark}.") == rows_of("80 people. 30 had no soap.")
+}

@@ -1,12 +1,11 @@
 // Cuts a sentence into clauses that each state one count at most.
+import ./items { first_item, stands_alone }
 import ./numbers { Found }
-import ./pieces { Piece, has_amount, word_of }
+import ./pieces { Piece, has_amount, span_of, word_of }
 import ./predicates { own_verb }
 import ./subjects { read_noun_phrase }
 import ./verbs { is_sure_verb }
-import ./vocabulary { is_conjunction, is_filler, is_preposition, noun }
-
-const max_item_words = 3
+import ./vocabulary { is_conjunction, noun }
 
 // How a clause is joined to the one before. A `breakdown` follows "including", a colon or a
 // bracket.
@@ -61,7 +60,14 @@ pub fn split_clauses(sentence: [Piece]) -> List<Clause> {
     }
   }
 
-  clauses.filter(clause => not clause.pieces.is_empty())
+  clauses.retain(clause => not clause.pieces.is_empty())
+  for at in 0..clauses.size {
+    if not is_cut_short(clauses, at) { continue }
+    gap = Piece { word: "…", written: "…", span: span_of(clauses[at].pieces), meaning: :gap }
+    clauses[at].pieces.push(gap)
+  }
+
+  clauses
 }
 
 fn joint_at(sentence: [Piece], at: Int, is_first_word: Bool) -> Joint? {
@@ -93,16 +99,21 @@ fn list_conjunction(sentence: [Piece], at: Int) -> Text? {
   after = if has_last_comma { at + 3 } else { at + 2 }
   next = word_of(sentence, after)
   if next is not "and" | "or" { return list_conjunction(sentence, at + 2) }
-  if leads_to_count(sentence[after + 1..]) { none } else { next }
+  if leads_to_count(sentence[after + 1..]) or is_mixed_list(sentence[after..]) {
+    none
+  } else {
+    next
+  }
 }
 
 // Puts the closing word for each comma of a list that's said of a count, as in "12 had fever, a bad
 // cough or a rash". Returns none unless such a list goes on from the start of `rest`.
 fn spell_out_list(clauses: [Clause], rest: [Piece]) -> Found<List<Piece>>? {
-  if rest[0].word != "," or own_verb(clauses[clauses.size - 1].pieces) is none { return none }
+  if rest[0].word != "," { return none }
+  first = try first_item(clauses[clauses.size - 1].pieces)
   end = try rest.find_where(it => is_conjunction(it.word))
   word = rest[end].word
-  if word is not "or" | "and" or leads_to_count(rest[end + 1..]) { return none }
+  if word == "but" or leads_to_count(rest[end + 1..]) or is_mixed_list(rest[end..]) { return none }
 
   var items = List<List<Piece>>()
   for piece in rest[..end] {
@@ -111,35 +122,67 @@ fn spell_out_list(clauses: [Clause], rest: [Piece]) -> Found<List<Piece>>? {
   }
 
   items.retain(item => not item.is_empty())
-  is_list = if is_sure_verb(word_of(rest, end + 1)) {
-    // The verbs of "90 people, of whom 12 were boys, were ill or had fever" are the 90's.
-    items.all(item => is_sure_verb(item[0].word)) and not clauses.any(it => lacks_verb(it))
-  } else {
-    word == "or" and items.all(item => is_short_item(item))
+  has_verbs = items.count(item => is_sure_verb(item[0].word))
+
+  // The verbs of "90 people, of whom 12 were boys, were ill or had fever" are the 90's.
+  if has_verbs > 0 and not takes_verbs(clauses) { return none }
+  if word == "and" and is_sure_verb(word_of(rest, end + 1)) and has_verbs < items.size {
+    return none
   }
 
-  if items.is_empty() or not is_list { return none }
+  if items.is_empty() or items.any(item => first.role_of(item, word) != :item) { return none }
+
+  // "In the school, the largest and oldest" names one place.
+  last = rest[end + 1..min(end + 2, rest.size)]
+  if word == "and" and first is :place(_) and first.role_of(last, word) != :item { return none }
   Found { value: items.flat_map(item => [rest[0].reworded(word)] + item), size: end }
+}
+
+// Whether a verb after a comma could be the last clause's.
+fn takes_verbs(clauses: [Clause]) -> Bool {
+  own_verb(clauses[clauses.size - 1].pieces) is not none and not clauses.any(it => lacks_verb(it))
+}
+
+// Whether the "and" that starts these words is inside an item, as in "aches and pains or a rash".
+fn is_mixed_list(rest: [Piece]) -> Bool {
+  next = rest.first_where(it => {
+    it.word is "or" | ";" | "who" | "with" | "in" or it.is_amount() or is_sure_verb(it.word)
+  })
+
+  rest[0].word == "and" and next?.word == "or"
+}
+
+// Whether a list that's said of a clause may go on in the later ones, which aren't read with it.
+fn is_cut_short(clauses: [Clause], at: Int) -> Bool {
+  first = first_item(clauses[at].pieces) else return false
+  var follows_remark = false
+  for next in clauses[at + 1..] {
+    if next.is_aside and not clauses[at].is_aside { continue }
+    if next.joint != :comma or next.is_aside != clauses[at].is_aside { break }
+    is_last = next.pieces[0].word is "or" | "nor"
+    pieces = next.pieces[Int(is_last)..]
+    words = pieces[..pieces.find_where(it => is_conjunction(it.word)) else pieces.size]
+    if first.is_echoed_in(pieces) { return true }
+    if words.is_empty() or stands_alone(words) { break }
+    if is_sure_verb(words[0].word) and not takes_verbs(clauses[..at + 1]) { break }
+
+    role = first.role_of(words, "or")
+    if role == :remark or (follows_remark and not is_last) {
+      follows_remark = true
+    } else if is_last or pieces.any(it => it.word is "or" | "nor") {
+      return true
+    } else if first is :thing and pieces.any(it => it.word == "no") {
+      return true
+    }
+  }
+
+  false
 }
 
 fn lacks_verb(clause: Clause) -> Bool {
   clause.joint == :start
     and (clause.pieces.first()?.is_amount() else false)
     and own_verb(clause.pieces) is none
-}
-
-// "A bad cough" is one. "Mostly women", "leaders said" and "leaving homes" are remarks.
-fn is_short_item(item: [Piece]) -> Bool {
-  word = item[0].word
-  is_remark = word is "mostly" | "mainly" | "largely" | "some" | "many" | "most" | "each" | "the"
-    or word is "often" | "usually" | "especially" | "particularly" | "such" | "like" | "not"
-    or word is "probably" | "possibly" | "presumed" | "because" | "due" | "however"
-    or (word.ends_with("ing") and item.size > 1)
-    or is_filler(word)
-    or is_preposition(word)
-  item.size <= max_item_words and not is_remark and item.all(it => {
-    not is_sure_verb(it.word) and it.word != "said" and noun(it.word) is none
-  })
 }
 
 // As in "men, women, and children".

@@ -26,6 +26,7 @@ pub data Mention {
   sense: Sense,
   survey: Feature?,
   as_part: Sense?,  // A bare count's sense if it's a part, when the sentence's lead doesn't matter.
+  is_cut_short: Bool,
 }
 
 pub fn Mention.pointer(self) -> Pointer? {
@@ -113,6 +114,7 @@ fn mention_in(clause: Clause, span: Span, sense: Sense) -> Mention {
     sense,
     survey,
     as_part: read_as_part(clause),
+    is_cut_short: clause.pieces.any(it => it.meaning is :gap),
   }
 }
 

@@ -6,7 +6,8 @@ import ./numbers { is_numeral, read_number, word_at }
 import ./tokens { Span, Token }
 import ./vocabulary { Ages, is_label, is_month, noun }
 
-pub type Meaning = word | age(Ages) | amount(Amount)
+// A gap stands for the rest of a list that couldn't be read, and goes wherever its phrase does.
+pub type Meaning = word | age(Ages) | amount(Amount) | gap
 
 pub data Piece { word: Text, written: Text, span: Span, meaning: Meaning = :word }
 

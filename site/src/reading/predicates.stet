@@ -173,8 +173,9 @@ fn read_list(pieces: [Piece]) -> List<Feature>? {
     return [either_of(left, right)]
   }
 
-  // "No food or water" can be read two ways, so it's left as one need.
-  has_own_opening = read_opening(right).size > 0
+  // "No food or water" can be read two ways, so it's left as one need. A later "or no soap" shows
+  // that each item has its own "no".
+  has_own_opening = read_opening(right).size > 0 or has_own_no(right)
   if not has_own_opening and (opening.is_negative or left.any(it => is_negation(it.word))) {
     return none
   }
@@ -193,6 +194,10 @@ fn read_list(pieces: [Piece]) -> List<Feature>? {
   }
 
   read_predicate(left) + read_predicate(shared + right)
+}
+
+fn has_own_no(items: [Piece]) -> Bool {
+  find_joint(items, at => items[at].word == "no" and is_conjunction(items[at - 1].word)) is not none
 }
 
 // The words that the second item of a list leaves out: "lived in" for "lived in tents or huts".

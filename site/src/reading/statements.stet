@@ -31,6 +31,7 @@ pub type Doubt =
   | no_antecedent
   | mixed_units
   | unclear_whole
+  | unclear_list
   | uncounted_whole
   | unchecked
 
@@ -178,6 +179,7 @@ fn Narrative.record(
     :other => fail Doubt.not_a_head_count
   }
 
+  if mention.is_cut_short { fail Doubt.unclear_list }
   parent = if broken_down is some(whole) and description.pointer is none {
     if whole.is_item { fail Doubt.unclear_whole }
     Parent { unit: whole.unit, features: whole.features(), is_listed: true }
