@@ -28,24 +28,24 @@ pub fn settle(section: Section) -> Settled {
     }
   }
 
-  var statements = copy section.statements, share_clashes = List<ShareClash>()
+  var settled = copy section, share_clashes = List<ShareClash>()
   loop {
     invariant every unit: Unit {
       every population: List<Member> {
-        if all_hold(section.statements, unit, population) { all_hold(statements, unit, population) }
+        if all_hold(section.statements, unit, population) { all_hold(settled.statements, unit, population) }
       }
     }
 
-    invariant every it in statements {
+    invariant every it in settled.statements {
       every clash in share_clashes { not clash.involves(it) }
     }
 
-    counts = Counts(Section { ..section, statements })
+    counts = Counts(settled)
     found = impossible_shares(counts.people) + impossible_shares(counts.households)
     if found.is_empty() { return Settled { counts, share_clashes } }
 
     // Without these, others may be out of dispute, and turn out to be impossible in turn.
-    statements = statements.map(it => if found.any(clash => clash.involves(it)) { set_aside(it) } else { it })
+    settled.statements = settled.statements.map(it => if found.any(clash => clash.involves(it)) { set_aside(it) } else { it })
     share_clashes.extend(found)
   }
 }
