@@ -62,3 +62,12 @@ test "counts within an opening's group give true figures for the site" (
   counts = "{women} women were ill{if has_comma { "," } else { " and" }} {boys} boys were ill"
   expect_true_of(people, "We counted 20 people. {opening}, {counts}.", [:ill, :woman, :boy])
 }
+
+test "those counted after \"For children\" are children" {
+  report =
+    "We counted 420 people. 230 were children. For children, 12 were ill. 40 people were ill."
+  expect inserted_range(report, "adults were ill").in_figures() == "28"
+}
+
+expect rows_of("We counted 420 people. For now, 12 were ill.")
+  == ["people 420", "people > ill 12", "people > not ill 408"]
