@@ -1,6 +1,7 @@
 // The words that come before a count.
 import ./populations { Person, expect_true_of, is_flagged, number_of }
-import ./reports { inserted_range, rows_of }
+import ./reports { group_named, inserted_range, rows_of }
+import ./sites { assess }
 
 test "a count isn't taken for a name or a date, and passed over in silence" {
   sentence = each(
@@ -71,3 +72,55 @@ test "those counted after \"For children\" are children" {
 
 expect rows_of("We counted 420 people. For now, 12 were ill.")
   == ["people 420", "people > ill 12", "people > not ill 408"]
+
+test "an opening with \"For\" is read as one with \"Among\" is" {
+  set_time_limit(120s)
+  word = each("For", "As for", "Regarding")
+  group = each("children", "the 230 children", "those in tents", "women and girls", "households")
+  pattern = each(
+    "WORD GROUP, 12 had no food.",
+    "WORD GROUP 12 had no food and 5 had no soap.",
+    "Yesterday, WORD GROUP, we counted 12 with no food. 3 of them had no soap.",
+    "40 people had no food; WORD GROUP, 12 had no food.",
+    "WORD GROUP:\n- 12 had no food\n- 5 had no soap",
+  )
+  report = "We counted 420 people in 80 households. {pattern.replace("GROUP", group)}"
+  expect (report, rows_of(report.replace("WORD", word)))
+    == (report, rows_of(report.replace("WORD", "Among")))
+}
+
+// Each of these means the children, whether or not the page can tell.
+const about_children: List<Text> = [
+  "For children,",
+  "For children",
+  "In children,",
+  "Amongst children,",
+  "With the children,",
+  "As to the children,",
+  "Apart from adults,",
+  "Excluding adults",
+  "Adults aside,",
+  "Unlike the adults,",
+  "Among the youngest group, the children,",
+  "In the case of children,",
+  "Among girls, young boys and older boys,",
+  "In the children's ward,",
+  "When we examined the children,",
+  "For the under-18s,",
+  "No adults fled, but for children,",
+  "On Monday, looking only at children,",
+]
+
+test "a count after an opening that names people is true of them, or is left out with a note" (
+  people: [Person; 20],
+) {
+  set_time_limit(120s)
+  text =
+    "We counted 20 people. {each(about_children)} {number_of(people, [:child, :ill])} were ill."
+  site = assess(text)[0]
+  range = (site.counts.people.figure(group_named("were ill")) else panic("a clash")).measure.range
+  expect (text, range.low <= number_of(people, [:ill]) <= (range.high else 0)) == (text, true)
+
+  is_used = site.section.statements.any(it => it.span.of(text).ends_with("were ill"))
+  expect (text, is_used or site.findings.any(it => it.topic == :left_out)) == (text, true)
+}
