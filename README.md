@@ -97,7 +97,8 @@ The brief leaves these open.
 - Children are under 18, women and men are adults, and infants are under one. "Over 60" includes those who are 60. Everyone is taken to be female or male.
 - Any other two groups may overlap unless the report says otherwise, even "in tents" and "in the school". Few synonyms are known, so "homeless" isn't "had no shelter".
 - A total is a count of plain people or households. "420 refugees" is a group, and leaves the total at 420 or more. A place in the opening count is taken as the whole site, unless a second place is counted in the same way. Any words that say more make a group, as "outside the camp" and "in Kalma before the flood" do.
-- An opening such as "In the school" or "In the tents" holds for its sentence. One that the page doesn't know as a place, such as "For children", is ignored.
+- An opening such as "In the school" or "In the tents" holds for its sentence. So do "Among children", "For children", "As for children" and "Regarding children".
+- After any other opening that names people or households, such as "Apart from children" or even "With help from volunteers", the counts are left out as far as a semicolon, with a note. "According to the mothers" and "Women said" only give a source. An opening that names nobody, such as "For now", is ignored.
 - When counts clash, any of them may be the wrong one. All are marked in the tree, and so is the count that a clashing share was taken of. No figure that rests on one is given, and none of them nests or parts two groups.
 - "About 400" is taken as 400, and what rests on it is marked as an estimate. So is what rests on a fraction such as "half". A percentage stands for every count that rounds to it.
 - "1 in 50" and "nine out of ten" are shares, but "6 out of 20" counts the twenty. An "all" or a "none" with an exception is left out, with a note.

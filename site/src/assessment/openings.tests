@@ -124,3 +124,13 @@ test "a count after an opening that names people is true of them, or is left out
   is_used = site.section.statements.any(it => it.span.of(text).ends_with("were ill"))
   expect (text, is_used or site.findings.any(it => it.topic == :left_out)) == (text, true)
 }
+
+test "an opening that only gives a source or a time changes nothing" {
+  opening = each("According to the mothers,", "Women said,", "Residents told us,", "For example,")
+  expect rows_of("420 people. {opening} 12 were ill.") == rows_of("420 people. 12 were ill.")
+}
+
+expect rows_of("420 people. For 500 people, 12 latrines were built.") == ["people 420"]
+
+expect rows_of("420 people. Apart from children, 12 were ill; 5 people fled.")
+  == ["people 420", "people > fled 5", "people > did not flee 415"]

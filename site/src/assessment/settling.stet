@@ -32,7 +32,9 @@ pub fn settle(section: Section) -> Settled {
   loop {
     invariant every unit: Unit {
       every population: List<Member> {
-        if all_hold(section.statements, unit, population) { all_hold(settled.statements, unit, population) }
+        if all_hold(section.statements, unit, population) {
+          all_hold(settled.statements, unit, population)
+        }
       }
     }
 
@@ -45,7 +47,12 @@ pub fn settle(section: Section) -> Settled {
     if found.is_empty() { return Settled { counts, share_clashes } }
 
     // Without these, others may be out of dispute, and turn out to be impossible in turn.
-    settled.statements = settled.statements.map(it => if found.any(clash => clash.involves(it)) { set_aside(it) } else { it })
+    settled.statements = settled.statements.map(it => if found.any(clash => clash.involves(it)) {
+      set_aside(it)
+    } else {
+      it
+    })
+
     share_clashes.extend(found)
   }
 }

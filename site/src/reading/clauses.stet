@@ -89,7 +89,8 @@ fn leads_to_count(pieces: [Piece]) -> Bool {
     return leads_to_count(pieces[1..])
   }
 
-  first.is_amount() or first.word is "we" | "there"
+  is_opening = first.word == "among" and has_amount(pieces)
+  first.is_amount() or first.word is "we" | "there" or is_opening
 }
 
 // The comma in "men, women and children" stands for the "and" that follows it.

@@ -5,9 +5,11 @@ import ./descriptions { Description, Pointer, pointer_of, read_description }
 import ./ellipses { complete }
 import ./features { Feature }
 import ./leads { lead_of, read_lead, survey_in }
+import ./openings { has_unread_opening }
 import ./pieces { Piece, has_amount, span_of, word_of }
 import ./predicates { main_verb, read_predicate }
 import ./settings { is_only_setting }
+import ./statements { Doubt }
 import ./tokens { Span }
 import ./verbs { is_sure_verb }
 import ./vocabulary { is_preposition }
@@ -26,7 +28,7 @@ pub data Mention {
   sense: Sense,
   survey: Feature?,
   as_part: Sense?,  // A bare count's sense if it's a part, when the sentence's lead doesn't matter.
-  is_cut_short: Bool,
+  doubt: Doubt?,    // Set if the words around it leave no telling who was counted.
 }
 
 pub fn Mention.pointer(self) -> Pointer? {
@@ -34,7 +36,20 @@ pub fn Mention.pointer(self) -> Pointer? {
 }
 
 pub fn find_mentions(sentence: [Piece]) -> List<Mention> {
-  complete(split_clauses(sentence)).flat_map(clause => read_clause(clause))
+  clauses = complete(split_clauses(sentence))
+  mentions = clauses.map(clause => read_clause(clause))
+  has_place = not opening_place(sentence).is_empty()
+  var found = List<Mention>()
+  for at, in_clause in mentions {
+    is_unclear = has_unread_opening(clauses, mentions, at, has_place)
+    found.extend(in_clause.map(it => if is_unclear {
+      Mention { ..it, doubt: :unread_opening }
+    } else {
+      it
+    }))
+  }
+
+  found
 }
 
 // The place that opens a sentence such as "In the school, 40 people were ill".
@@ -114,7 +129,7 @@ fn mention_in(clause: Clause, span: Span, sense: Sense) -> Mention {
     sense,
     survey,
     as_part: read_as_part(clause),
-    is_cut_short: clause.pieces.any(it => it.meaning is :gap),
+    doubt: if clause.pieces.any(it => it.meaning is :gap) { :unclear_list } else { none },
   }
 }
 
@@ -129,7 +144,7 @@ fn read_as_part(clause: Clause) -> Sense? {
   :count(amount, description)
 }
 
-fn read_frame(pieces: [Piece]) -> Sense? {
+pub fn read_frame(pieces: [Piece]) -> Sense? {
   if word_of(pieces, 0) is not "of" | "among" { return none }
   at = if word_of(pieces, 1) == "the" { 2 } else { 1 }
   of = pieces[0].reworded("of")

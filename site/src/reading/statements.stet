@@ -8,6 +8,7 @@ import ./descriptions { Description, Pointer }
 import ./features { Feature, age_axis, all_of, group_of }
 import ./lines { Layout, Lines, Sequel, Topic }
 import ./mentions { Mention, find_mentions, opening_place, said_of_subject }
+import ./openings { with_among }
 import ./pieces { Piece }
 import ./surveys { mark_surveys }
 import ./tokens { Span }
@@ -32,6 +33,7 @@ pub type Doubt =
   | mixed_units
   | unclear_whole
   | unclear_list
+  | unread_opening
   | uncounted_whole
   | unchecked
 
@@ -54,7 +56,8 @@ pub type Narrative {
 // `totals` are the site's, where they're known from an earlier reading.
 pub fn Narrative.new(totals: [Statement] = []) -> Narrative { Narrative { totals } }
 
-pub fn Narrative.read(edit self, sentence: [Piece], layout: Layout = Layout {}) {
+pub fn Narrative.read(edit self, written: [Piece], layout: Layout = Layout {}) {
+  sentence = with_among(written)
   var mentions = find_mentions(sentence)
   mark_surveys(edit mentions, @statements, @totals)
 
@@ -179,7 +182,7 @@ fn Narrative.record(
     :other => fail Doubt.not_a_head_count
   }
 
-  if mention.is_cut_short { fail Doubt.unclear_list }
+  if mention.doubt is some(doubt) { fail doubt }
   parent = if broken_down is some(whole) and description.pointer is none {
     if whole.is_item { fail Doubt.unclear_whole }
     Parent { unit: whole.unit, features: whole.features(), is_listed: true }

@@ -76,7 +76,7 @@ fn is_vague_about_people(pieces: [Piece]) -> Bool {
   noun(next) is not none or not next.ends_with("s")
 }
 
-fn is_casualty(word: Str) -> Bool {
+pub fn is_casualty(word: Str) -> Bool {
   is_bodily(word) or word is "dead" | "killed" | "missing" | "displaced" | "homeless"
 }
 
