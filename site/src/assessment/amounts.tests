@@ -1,6 +1,6 @@
 // Amounts of several words, of which one alone would give another number.
 import ../counting/range { Range }
-import ./reports { group_named, inserted_range }
+import ./reports { group_named, inserted_range, notes_on, rows_of }
 import ./sites { assess }
 
 fn ill_children(sentence: Str) -> Text {
@@ -66,4 +66,14 @@ test "any amount is read truly, or else gets a note and changes no figure" {
   Range { low, high } = figure.measure.range
   expect (amount, low <= truth <= (high else panic("no limit"))) == (amount, true)
   expect (amount, low > 0 or not site.findings.is_empty()) == (amount, true)
+}
+
+test "\"20 of all 50 children\" counts both" {
+  expect rows_of("We counted 420 people. 20 of all 50 children were ill.") == [
+    "people 420",
+    "people > children 50",
+    "children > ill 20",
+    "children > not ill 30",
+    "people > adults 370",
+  ]
 }
