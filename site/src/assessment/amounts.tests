@@ -77,3 +77,18 @@ test "\"20 of all 50 children\" counts both" {
     "people > adults 370",
   ]
 }
+
+test "a counted whole reads the same after \"all\" as after \"the\"" {
+  text = "We counted 420 people. " + each(
+    "20 of WORD 50 children were ill.",
+    "20 out of WORD fifty children were ill.",
+    "Half of WORD 50 children were ill.",
+    "Of WORD 50 children, 20 were ill.",
+    "For WORD 50 children 20 were ill.",
+    "50 were children. 20 children were ill. How many of WORD 50 children were not ill?",
+  )
+  (plain, with_all) = (text.replace("WORD", "the"), text.replace("WORD", each("all", "all the")))
+  expect (with_all, rows_of(with_all)) == (with_all, rows_of(plain))
+  expect notes_on(with_all).map(it => it.replace("all the", "all").replace("all", "the"))
+    == notes_on(plain)
+}
