@@ -64,27 +64,34 @@ pub fn has_unread_opening(
     if joint == :conjunction and is_introducer(pieces[0].word) { is_opening = true }
     if not is_opening { continue }
 
-    counted = mentions[number].first_where(it => it.sense is not :other)
     is_read = (number == 0 and has_place) or pieces[0].word == "according"
-    match counted {
-      some(Mention { sense: :count(_, description), .. }) => {
-        lead = lead_of(pieces)
-        opening = lead[..lead.find_where(it => it.word is "we" | "there") else lead.size]
-        is_bare = is_introducer(word_of(opening, 0)) and names_people(opening, opening.size - 1)
-
-        // After a colon or an "of them", the group is the count's whole, which is dealt with later.
-        is_own = joint != :breakdown and description.pointer is none
-        if is_own and (is_unread or (is_bare and not is_read)) { return true }
-        (is_opening, is_unread) = (false, false)
+    counted = mentions[number].find_where(it => it.sense is not :other) else {
+      if is_statement(pieces) {
+        is_opening = false
+      } else if not is_read and any word in 0..pieces.size { names_people(pieces, word) } {
+        is_unread = true
       }
-      some(frame) => if is_unread and frame.sense is :frame(some(_), _) { return true }
-      none if is_statement(pieces) => is_opening = false
-      none => is_unread =
-        is_unread or (not is_read and any it in 0..pieces.size { names_people(pieces, it) })
+
+      continue
     }
+
+    sense = mentions[number][counted].sense
+    if is_unread and sense is :frame(some(_), _) { return true }
+    :count(_, description) = sense else continue
+
+    // After a colon or an "of them", the group is the count's whole, which is dealt with later.
+    is_own = joint != :breakdown and description.pointer is none
+    if is_own and (is_unread or (not is_read and lacks_comma(lead_of(pieces)))) { return true }
+    (is_opening, is_unread) = (false, false)
   }
 
   false
+}
+
+// Whether the words before a count hold such an opening, as "Apart from children we counted" do.
+fn lacks_comma(lead: [Piece]) -> Bool {
+  opening = lead[..lead.find_where(it => it.word is "we" | "there") else lead.size]
+  is_introducer(word_of(opening, 0)) and names_people(opening, opening.size - 1)
 }
 
 fn is_introducer(word: Str) -> Bool {
