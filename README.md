@@ -107,7 +107,7 @@ The brief leaves these open.
 - If all the groups in a question are of households, they're combined first and then turned into people. If one is of people, each is turned by itself, and the range ignores how the households overlap.
 - A remainder is named by one noun, age band or condition, such as "adults" or "had shelter". Any other is "all others", and can't be picked for a question.
 - A question begins "How many". What comes after "It follows that" is never evidence.
-- A number that wasn't read as a head count, as in "12 latrines", "we spoke to 30 women" or "30 may be ill", is listed under the report. That leaves out dates, ages, and numbers in the name of a group, as in "80 households with 420 people".
+- A number that wasn't read as a head count, as in "12 latrines", "we spoke to 30 women" or "30 may be ill", is listed under the report. So is a head count in a heading, in a question that doesn't begin "How many", or in the name of a group, as in "80 households with 420 people". Dates and ages aren't, and nor is a number under ten that each member has, as in "12 women had two children".
 
 ## How lists are read
 
@@ -158,7 +158,8 @@ Where a wording could be meant either way, the page follows one rule, or leaves 
 **"We surveyed 60 households"** (or "assessed") is a part if the site has another total of households, before or after it. Otherwise it's the total.
 
 - Counts in one sentence go together, so in "We surveyed 300 people in 60 households", another total in either unit makes parts of both. If only surveys give totals, the verb that came first gives the site's.
-- A later "20 had no latrine" is of the whole site, as it is after "interviewed". Write "20 of them" for those surveyed. "60 households were surveyed" is always a group.
+- What follows "and found that" is of those surveyed.
+- A later sentence's "20 had no latrine" is of the whole site, as it is after "interviewed". Write "20 of them" for those surveyed. "60 households were surveyed" is always a group.
 
 ## The code
 

@@ -46,3 +46,25 @@ test "a head count is used, or the page says that it wasn't" (picks: [u8; 5]) {
   text = each("{sentence}.", "Is it so that {sentence}?", "# Kalma: {sentence}")
   expect (text, counts.filter(it => not is_accounted_for(it, text))) == (text, [])
 }
+
+test "a finding is of those surveyed, however it's worded" {
+  finding = each(
+    "and found that 20 households had no latrine",
+    "and found 20 with no latrine",
+    "but we found that only 20 had no latrine",
+    "and found that 9 households had no soap and 20 households had no latrine",
+  )
+  rows = rows_of("There are 240 households. We surveyed 60 households {finding}.")
+  expect (finding, rows.has("surveyed households > had a latrine 40")) == (finding, true)
+}
+
+expect rows_of("240 households. We surveyed 60 households and found that all had a latrine.")
+  .has("surveyed households > had a latrine 60")
+
+expect rows_of("We counted 420 people and the nurse treated 30 children.")
+  == ["people 420", "people > children, treated 30", "people > all others 390"]
+
+test "a number that only helps to name a group isn't listed" {
+  sentence = each("12 women had two children", "12 had fever for 3 weeks", "Over two days 12 fled")
+  expect notes_on("420 people. {sentence}.") == []
+}

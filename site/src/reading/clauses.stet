@@ -1,8 +1,10 @@
 // Cuts a sentence into clauses that each state one count at most.
+import ./head_counts { is_head_count }
 import ./items { first_item, stands_alone }
+import ./leads { is_counting_verb, read_lead }
 import ./numbers { Found }
 import ./pieces { Piece, has_amount, span_of, word_of }
-import ./predicates { own_verb }
+import ./predicates { opens_with_verb, own_verb }
 import ./subjects { read_noun_phrase }
 import ./verbs { is_sure_verb }
 import ./vocabulary { is_conjunction, noun }
@@ -44,7 +46,7 @@ pub fn split_clauses(sentence: [Piece]) -> List<Clause> {
     edit current = clauses[clauses.size - 1]
     if list_conjunction(sentence, at) is some(word) {
       current.pieces.push(piece.reworded(word))
-    } else if joint_at(sentence, at, current.pieces.is_empty()) is some(joint) {
+    } else if joint_at(sentence, at, current.pieces) is some(joint) {
       is_kept = current.pieces.is_empty() and current.joint is :semicolon | :breakdown
       clauses.push(Clause {
         joint: if is_kept { current.joint } else { joint },
@@ -70,14 +72,15 @@ pub fn split_clauses(sentence: [Piece]) -> List<Clause> {
   clauses
 }
 
-fn joint_at(sentence: [Piece], at: Int, is_first_word: Bool) -> Joint? {
+fn joint_at(sentence: [Piece], at: Int, so_far: [Piece]) -> Joint? {
+  rest = sentence[at + 1..]
   match sentence[at].word {
     "including" if word_of(sentence, at - 1) == "not" => none
     "," | ")" => :comma
     ";" => :semicolon
     ":" | "(" | "—" | "–" | "-" | "including" | "incl" | "comprising" => :breakdown
-    "and" | "but" | "while" | "whereas" if is_first_word or leads_to_count(sentence[at + 1..]) =>
-      :conjunction
+    "and" | "but" | "while" | "whereas"
+      if so_far.is_empty() or leads_to_count(rest) or has_next_count(so_far, rest) => :conjunction
     else => none
   }
 }
@@ -91,6 +94,25 @@ fn leads_to_count(pieces: [Piece]) -> Bool {
 
   is_opening = first.word == "among" and has_amount(pieces)
   first.is_amount() or first.word is "we" | "there" or is_opening
+}
+
+// Whether a clause that has its count is followed by one with another, as it is by "found that 20
+// were ill" or "the church shelters 220 people".
+fn has_next_count(so_far: [Piece], rest: [Piece]) -> Bool {
+  at = rest.find_where(
+    it => it.is_amount() or is_conjunction(it.word) or it.word is "," | ";" | ":" | "("
+  ) else return false
+  if not has_amount(so_far) or not is_head_count(rest, at) { return false }
+  (lead, has_verb) = (rest[..at], own_verb(so_far) is not none)
+  has_lead = not so_far[0].is_amount()
+
+  // A verb with no subject is the last count's, if that has one: "20 families fled and hosted 12".
+  if opens_with_verb(lead) or is_counting_verb(lead[0].word) { return has_lead and not has_verb }
+  (has_lead or has_verb) and match read_lead(lead) {
+    :counting | :narrowing(_) => true
+    :neutral => own_verb(rest) is not none
+    :not_counting => false
+  }
 }
 
 // The comma in "men, women and children" stands for the "and" that follows it.

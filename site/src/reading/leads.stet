@@ -49,6 +49,11 @@ pub fn opens_subject(lead: [Piece]) -> Bool {
     or is_only_setting(telling_words(lead))
 }
 
+// Whether the count is what the sentence's survey turned up, as after "and found that".
+pub fn is_finding(lead: [Piece]) -> Bool {
+  telling_words(lead).filter(it => it.word != "we") is [verb] and verb.word == "found"
+}
+
 pub fn lead_of(clause: [Piece]) -> [Piece] {
   clause[..clause.find_where(piece => piece.is_amount()) else 0]
 }
@@ -70,14 +75,14 @@ fn is_hypothetical(written: Str) -> Bool {
     or written is "expect" | "expects" | "expected"
 }
 
-fn is_counting_verb(word: Str) -> Bool {
+pub fn is_counting_verb(word: Str) -> Bool {
   word is "counted" | "count" | "found" | "recorded" | "identified" | "listed" | "lists"
       | "estimate"
     or word is "registered" | "surveyed" | "assessed" | "hosts" | "hosted" | "holds" | "held"
     or word is "houses" | "housed" | "shelters" | "sheltered"
 }
 
-fn is_service(word: Str) -> Bool {
+pub fn is_service(word: Str) -> Bool {
   word is "interviewed" | "treated" | "vaccinated" | "screened" | "reached" | "assisted"
     or word is "evacuated" | "visited" | "referred" | "admitted"
 }

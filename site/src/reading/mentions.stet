@@ -4,7 +4,7 @@ import ./clauses { Clause, Form, Joint, split_clauses }
 import ./descriptions { Description, Pointer, pointer_of, read_description }
 import ./ellipses { complete }
 import ./features { Feature }
-import ./leads { lead_of, read_lead, survey_in }
+import ./leads { is_finding, lead_of, read_lead, survey_in }
 import ./openings { has_unread_opening }
 import ./pieces { Piece, has_amount, span_of, word_of }
 import ./predicates { main_verb, read_predicate }
@@ -21,12 +21,14 @@ pub type Sense =
 
 pub data Mention {
   span: Span,
+  number: Span?,  // It's none for a frame such as "Of the children".
   joint: Joint,
   is_aside: Bool,
   form: Form,
   continues_list: Bool,
   sense: Sense,
   survey: Feature?,
+  is_finding: Bool,
   as_part: Sense?,  // A bare count's sense if it's a part, when the sentence's lead doesn't matter.
   doubt: Doubt?,    // Set if the words around it leave no telling who was counted.
 }
@@ -91,7 +93,7 @@ pub fn said_of_subject(mentions: [Mention]) -> List<List<Feature>> {
 
 fn read_clause(clause: Clause) -> List<Mention> {
   pieces = if clause.pieces[0].word == "out" { clause.pieces[1..] } else { clause.pieces[..] }
-  if read_frame(pieces) is some(frame) { return [mention_in(clause, span_of(pieces[1..]), frame)] }
+  if read_frame(pieces) is some(frame) { return [mention_in(clause, pieces[1..], frame)] }
 
   var others = List<Mention>()
   for at, piece in pieces {
@@ -99,12 +101,12 @@ fn read_clause(clause: Clause) -> List<Mention> {
     (lead, rest) = (pieces[..at], pieces[at + 1..])
     if read_part_of_whole(clause, piece, rest) is some(both) { return both }
     if read_count(lead, amount, rest) is some(description) {
-      return [mention_in(clause, span_of(pieces[at..]), :count(amount, description))]
+      return [mention_in(clause, pieces[at..], :count(amount, description))]
     }
 
     // A stray "all" or a "(55%)" isn't worth a remark.
     if amount.quantity is :count(_) or rest.size > 1 {
-      others.push(mention_in(clause, span_of(pieces[at..at + 1 + thing_size(rest)]), :other))
+      others.push(mention_in(clause, pieces[at..at + 1 + thing_size(rest)], :other))
     }
   }
 
@@ -112,22 +114,26 @@ fn read_clause(clause: Clause) -> List<Mention> {
 }
 
 // How many of the words after a number name what it counts, as "of the wells" does.
-fn thing_size(pieces: [Piece]) -> Int {
+pub fn thing_size(pieces: [Piece]) -> Int {
   at = pieces.find_where(piece => piece.word is not "of" | "the") else return 0
   if pieces[at].is_amount() { 0 } else { at + 1 }
 }
 
-fn mention_in(clause: Clause, span: Span, sense: Sense) -> Mention {
+// `pieces` are the words that state it, of which the first number is its own.
+fn mention_in(clause: Clause, pieces: [Piece], sense: Sense) -> Mention {
+  (span, number) = (span_of(pieces), pieces.first_where(it => it.is_amount()))
   Clause { joint, is_aside, form, continues_list, .. } = clause
   survey = survey_in(lead_of(clause.pieces))
   Mention {
     span,
+    number: number?.span,
     joint,
     is_aside,
     form,
     continues_list,
     sense,
     survey,
+    is_finding: is_finding(lead_of(clause.pieces)),
     as_part: read_as_part(clause),
     doubt: if clause.pieces.any(it => it.meaning is :gap) { :unclear_list } else { none },
   }
@@ -164,8 +170,8 @@ fn read_part_of_whole(clause: Clause, first: Piece, rest: [Piece]) -> List<Menti
   part = Sense.count(amount, Description { predicate: read_predicate(rest[verb..]) })
   joint: Joint = if clause.joint == :start { :start } else { :comma }
   [
-    mention_in(clause, span_of(rest[start + 1..verb]), :frame(total, whole)),
-    Mention { ..mention_in(clause, span_of([first] + rest), part), joint },
+    mention_in(clause, rest[start + 1..verb], :frame(total, whole)),
+    Mention { ..mention_in(clause, [first] + rest, part), joint },
   ]
 }
 

@@ -57,7 +57,10 @@ pub fn fold(tokens: [Token]) -> List<Piece> {
 // Turns the "of all" or "of all the" that comes before a number into "of the".
 fn make_definite(edit before: List<Piece>) {
   at = before.size - if before.last()?.word == "the" { 2 } else { 1 }
-  if word_of(before, at) != "all" or word_of(before, at - 1) is not "of" | "among" | "for" { return }
+  if word_of(before, at) != "all" or word_of(before, at - 1) is not "of" | "among" | "for" {
+    return
+  }
+
   before[at] = before[at].reworded("the")
   before.truncate(at + 1)
 }

@@ -2,6 +2,7 @@
 // own.
 import ../counting/units { HouseholdSize }
 import ./features { Feature }
+import ./head_counts { head_counts_in }
 import ./lines { layout_of }
 import ./pieces { fold }
 import ./questions { Question, read_question }
@@ -9,7 +10,7 @@ import ./settings { Place }
 import ./sizes { find_size }
 import ./statements { Narrative, Skipped, Statement }
 import ./surveys { totals_in }
-import ./tokens { Span, Token, sentences }
+import ./tokens { Span, Token, sentences, tokenize }
 
 pub data StatedSize { span: Span, size: HouseholdSize? }
 
@@ -61,7 +62,7 @@ fn read_section(text: Str, heading: Span?, end: Int) -> Section {
 
 fn read_given(text: Str, heading: Span?, end: Int, totals: [Statement]) -> Section {
   var narrative = Narrative(totals), sizes = List<StatedSize>(), questions = List<Question>()
-  var unchecked = List<Skipped>()
+  var unread = heading.map(it => passed_over(tokenize(text, it))) else []
   for sentence in sentences(text, Span { start: heading?.end else 0, end }) {
     if read_question(text, sentence) is some(question) {
       description = question.description.map(it => narrative.in_context(it))
@@ -70,12 +71,14 @@ fn read_given(text: Str, heading: Span?, end: Int, totals: [Statement]) -> Secti
       var tokens = sentence.filter(token => token.word is not "." | "!")
       if conclusion_in(tokens) is some(at) {
         numbers = fold(tokens[at..]).filter(piece => piece.is_amount())
-        unchecked.extend(numbers.map(it => Skipped { span: it.span, doubt: :unchecked }))
+        unread.extend(numbers.map(it => Skipped { span: it.span, doubt: :unchecked }))
         tokens.truncate(at)
       }
 
       while take_size(edit tokens) is some(size) { sizes.push(size) }
       narrative.read(fold(tokens), layout: layout_of(text, sentence))
+    } else {
+      unread.extend(passed_over(sentence))
     }
   }
 
@@ -84,10 +87,15 @@ fn read_given(text: Str, heading: Span?, end: Int, totals: [Statement]) -> Secti
     name: (heading?.of(text) else "").replace("#", "").trim(),
     span: Span { start: heading?.start else 0, end },
     statements: narrative.statements,
-    skipped: narrative.skipped + unchecked,
+    skipped: narrative.skipped + unread,
     sizes,
     questions,
   }
+}
+
+// The head counts in a heading, or in a question that the page doesn't answer.
+fn passed_over(tokens: [Token]) -> List<Skipped> {
+  head_counts_in(fold(tokens)).map(span => Skipped { span, doubt: :not_a_head_count })
 }
 
 // Where an "it follows that" starts. It's no evidence, even if it can't be checked as an answer.

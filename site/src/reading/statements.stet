@@ -6,6 +6,7 @@ import ./amounts { Amount }
 import ./antecedents { Antecedent }
 import ./descriptions { Description, Pointer }
 import ./features { Feature, age_axis, all_of, group_of }
+import ./head_counts { head_counts_in }
 import ./lines { Layout, Lines, Sequel, Topic }
 import ./mentions { Mention, find_mentions, opening_place, said_of_subject }
 import ./openings { with_among }
@@ -97,6 +98,11 @@ pub fn Narrative.read(edit self, written: [Piece], layout: Layout = Layout {}) {
     latest.together = latest.ended_list(@earlier[@sentence_start..], place)
     @earlier.push(latest)
     @uncounted = none
+  }
+
+  for span in head_counts_in(sentence) {
+    if mentions.any(it => it.number?.start == span.start) { continue }
+    @skipped.push(Skipped { span, doubt: :not_a_head_count })
   }
 
   // A later "them" may mean this group or the last count, so who they are can't be told.
@@ -335,7 +341,8 @@ fn Narrative.parent_of(self, mention: Mention, description: Description) -> Pare
   }
 
   if not description.has_subject {
-    is_only = in_sentence.size == 1 and (mention.joint != :conjunction or description.has_verb)
+    is_said_of_it = mention.joint != :conjunction or description.has_verb or mention.is_finding
+    is_only = in_sentence.size == 1 and is_said_of_it
     return subject_left_out(previous, is_only)
   }
 

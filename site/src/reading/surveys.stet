@@ -29,17 +29,24 @@ pub fn mark_surveys(edit mentions: List<Mention>, earlier: [Statement], totals: 
 }
 
 // The households of "We surveyed 300 people in 60 households" were surveyed, and so were those of a
-// later "Of the 60 households".
+// later "Of the 60 households", or of "and found that 20 households".
 fn implied_survey(mentions: [Mention], at: Int, earlier: [Statement]) -> Feature? {
   match mentions[at].sense {
     :count(_, it) if mentions[at].joint == :breakdown => {
       survey = try mentions[..at].last()?.survey
       if it.features().all(feature => feature == survey) { survey } else { none }
     }
+    :count(_, it) if it.has_subject and are_findings(mentions[..at + 1]) =>
+      mentions[..at].last_where(other => other.survey is not none)?.survey
     :frame(some(amount), it) if it.features().is_empty() =>
       earlier.first_where(other => other.unit == it.unit and other.amount == amount)?.survey
     else => none
   }
+}
+
+// Whether the last of the mentions comes after "found", or is in a list that does.
+fn are_findings(mentions: [Mention]) -> Bool {
+  mentions.last_where(it => not it.continues_list)?.is_finding else false
 }
 
 fn has_other_total(mention: Mention, totals: [Statement]) -> Bool {
