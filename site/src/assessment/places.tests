@@ -1,5 +1,7 @@
 // Words that look as if they only say where or when the site was counted.
-import ./reports { inserted_range }
+import ../counting/range { Range }
+import ./reports { inserted_range, notes_on, rows_of }
+import ./sites { assess }
 
 test "children who were somewhere in particular aren't all of the children" {
   said = each(
@@ -31,4 +33,13 @@ test "a count is of the whole site just when its words name no less than the sit
   report = "We counted 420 people {setting.opening}. 40 children {each("were", "lived")} {place}."
   adults = inserted_range(report, "were adults").in_figures()
   expect (report, adults) == (report, if is_whole { "380" } else { "0–380" })
+}
+
+test "two places that shelter people are two groups, which may overlap" {
+  text = "The school shelters 200 people and the church shelters 220 people."
+  site = assess("We counted 420 people. {text}")[0]
+  parts = site.rows.filter(it => it.kind == :part)
+  expect site.findings == [] and parts.map(it => it.position.may_overlap) == [false, true]
+  expect parts.map(it => it.range()) == [Range.exactly(200), Range.exactly(220)]
+  expect rows_of(text)[0] == "people 220+"
 }
