@@ -43,3 +43,24 @@ test "two places that shelter people are two groups, which may overlap" {
   expect parts.map(it => it.range()) == [Range.exactly(200), Range.exactly(220)]
   expect rows_of(text)[0] == "people 220+"
 }
+
+test "places that shelter people give the rows of places where people live" {
+  set_time_limit(120s)
+  (first, second) = each(
+    ("the school", "the church"),
+    ("Kalma", "Otash"),
+    ("Block A", "Block B"),
+    ("Riverside school", "the old mosque"),
+  )
+  verb = each("shelters", "now hosts", "holds a total of", "has", "is home to")
+  (total, link) = (each("", "We counted 420 people. "), each(" and ", ", and ", " while ", ". "))
+  sheltered = "{total}{first} {verb} 200 people{link}{second} {verb} 220 people."
+  lived = "{total}200 people live in {first}{link}220 people live in {second}."
+  expect (sheltered, rows_of(sheltered), notes_on(sheltered)) == (sheltered, rows_of(lived), [])
+}
+
+test "a site's only place is the whole site, whatever it's called" {
+  place = each("The camp", "Kalma camp", "The school", "The old warehouse", "It", "Today the site")
+  rest = "420 people in 80 households. 230 were children."
+  expect rows_of("{place} {each("hosts", "shelters")} {rest}") == rows_of("We counted {rest}")
+}
