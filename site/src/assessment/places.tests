@@ -55,7 +55,8 @@ test "places that shelter people give the rows of places where people live" {
   verb = each("shelters", "now hosts", "holds a total of", "has", "is home to")
   (total, link) = (each("", "We counted 420 people. "), each(" and ", ", and ", " while ", ". "))
   sheltered = "{total}{first} {verb} 200 people{link}{second} {verb} 220 people."
-  lived = "{total}200 people live in {first}{link}220 people live in {second}."
+  stay = if verb == "has" { "were" } else { "live" }
+  lived = "{total}200 people {stay} in {first}{link}220 people {stay} in {second}."
   expect (sheltered, rows_of(sheltered), notes_on(sheltered)) == (sheltered, rows_of(lived), [])
 }
 
@@ -63,4 +64,23 @@ test "a site's only place is the whole site, whatever it's called" {
   place = each("The camp", "Kalma camp", "The school", "The old warehouse", "It", "Today the site")
   rest = "420 people in 80 households. 230 were children."
   expect rows_of("{place} {each("hosts", "shelters")} {rest}") == rows_of("We counted {rest}")
+}
+
+// The site's total, and the figure of each part.
+fn figures_in(text: Str) -> List<Text> {
+  expect notes_on(text) == []
+  assess(text)[0].rows
+    .filter(it => it.kind != :remainder)
+    .map(it => it.range()?.in_figures() else "?")
+}
+
+test figures_in {
+  "The school shelters 200 people, the church 220 and the mosque 100."                       => ["220+", "200", "220", "100"]
+  "The warehouse houses 200 people and the barn houses 220."                                 => ["220+", "200", "220"]
+  "The school shelters 200 people, of whom 80 are boys, and the church shelters 220 people." => ["220+", "200", "80", "220"]
+  "The school shelters 200 people in 40 households and the church shelters 220 people."      => ["220+", "200", "220", "40+", "40"]
+  "The school shelters 200 people, the nurse treated 30 children."                           => ["200", "30"]
+  "The school shelters 200 people. Kalma camp hosts 420 people."                             => ["420", "200"]
+  "There are 80 households. Kalma camp hosts 420 people."                                    => ["420", "80"]
+  "We counted 420 people. The school shelters 80 children."                                  => ["420", "80"]
 }

@@ -5,6 +5,7 @@ import ./leads { is_counting_verb, read_lead }
 import ./numbers { Found }
 import ./pieces { Piece, has_amount, span_of, word_of }
 import ./predicates { opens_with_verb, own_verb }
+import ./shelters { is_only_place }
 import ./subjects { read_noun_phrase }
 import ./verbs { is_sure_verb }
 import ./vocabulary { is_conjunction, noun }
@@ -46,7 +47,7 @@ pub fn split_clauses(sentence: [Piece]) -> List<Clause> {
     edit current = clauses[clauses.size - 1]
     if list_conjunction(sentence, at) is some(word) {
       current.pieces.push(piece.reworded(word))
-    } else if joint_at(sentence, at, current.pieces) is some(joint) {
+    } else if joint_at(sentence, at, current) is some(joint) {
       is_kept = current.pieces.is_empty() and current.joint is :semicolon | :breakdown
       clauses.push(Clause {
         joint: if is_kept { current.joint } else { joint },
@@ -72,7 +73,7 @@ pub fn split_clauses(sentence: [Piece]) -> List<Clause> {
   clauses
 }
 
-fn joint_at(sentence: [Piece], at: Int, so_far: [Piece]) -> Joint? {
+fn joint_at(sentence: [Piece], at: Int, current: Clause) -> Joint? {
   rest = sentence[at + 1..]
   match sentence[at].word {
     "including" if word_of(sentence, at - 1) == "not" => none
@@ -80,7 +81,8 @@ fn joint_at(sentence: [Piece], at: Int, so_far: [Piece]) -> Joint? {
     ";" => :semicolon
     ":" | "(" | "—" | "–" | "-" | "including" | "incl" | "comprising" => :breakdown
     "and" | "but" | "while" | "whereas"
-      if so_far.is_empty() or leads_to_count(rest) or has_next_count(so_far, rest) => :conjunction
+      if current.pieces.is_empty() or leads_to_count(rest) or has_next_count(current, rest) =>
+        :conjunction
     else => none
   }
 }
@@ -98,13 +100,20 @@ fn leads_to_count(pieces: [Piece]) -> Bool {
 
 // Whether a clause that has its count is followed by one with another, as it is by "found that 20
 // were ill" or "the church shelters 220 people".
-fn has_next_count(so_far: [Piece], rest: [Piece]) -> Bool {
+fn has_next_count(current: Clause, rest: [Piece]) -> Bool {
+  so_far = current.pieces
   at = rest.find_where(
     it => it.is_amount() or is_conjunction(it.word) or it.word is "," | ";" | ":" | "("
   ) else return false
-  if not has_amount(so_far) or not is_head_count(rest, at) { return false }
+  if at == 0 or not has_amount(so_far) or not rest[at].is_amount() { return false }
   (lead, has_verb) = (rest[..at], own_verb(so_far) is not none)
-  has_lead = not so_far[0].is_amount()
+  has_lead = current.is_homes or not so_far[0].is_amount()
+
+  // "The school shelters 200 people, the church 220 and the mosque 100".
+  is_count = is_head_count(rest, at)
+  is_bare = word_of(rest, at + 1) is "" | "," | ";" | "and"
+  if has_lead and not has_verb and is_only_place(lead) { return is_count or is_bare }
+  if not is_count { return false }
 
   // A verb with no subject is the last count's, if that has one: "20 families fled and hosted 12".
   if opens_with_verb(lead) or is_counting_verb(lead[0].word) { return has_lead and not has_verb }

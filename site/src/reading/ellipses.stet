@@ -6,13 +6,15 @@ import ./clauses { Clause, Form }
 import ./leads { lead_of, opens_subject, read_lead, survey_in }
 import ./pieces { Piece, has_amount, span_of, word_of }
 import ./predicates { main_verb, own_verb, read_predicate }
+import ./shelters { with_shelter_words }
 import ./subjects { read_noun_phrase, read_subject }
 import ./uncounted { describe_group }
 import ./verbs { is_sure_verb }
 import ./vocabulary { is_be }
 
 pub fn complete(written: [Clause]) -> List<Clause> {
-  clauses = List.filled_by(written.size, at => with_words_after_homes(written, at))
+  sheltered = with_shelters(written)
+  clauses = List.filled_by(written.size, at => with_words_after_homes(sheltered, at))
   counts = clauses.map(it => Clause { ..it, pieces: as_zero(it.pieces) else it.pieces })
   bare = find_bare_counts(counts)
   List.filled_by(clauses.size, at => {
@@ -30,6 +32,17 @@ pub fn complete(written: [Clause]) -> List<Clause> {
 
     Clause { ..clauses[at], form, continues_list: previous_item(clauses, at) is not none, pieces }
   })
+}
+
+fn with_shelters(take clauses: List<Clause>) -> List<Clause> {
+  for at in 1..clauses.size {
+    previous = clauses[..at].find_last_where(it => not it.is_aside) else continue
+    if with_shelter_words(clauses[previous].pieces, clauses[at].pieces) is some(pieces) {
+      clauses[at].pieces = pieces
+    }
+  }
+
+  clauses
 }
 
 // In "150 people in 30 households had no shelter", so had the people.

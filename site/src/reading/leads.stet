@@ -4,6 +4,7 @@ import ./conditions { state }
 import ./features { Feature }
 import ./pieces { Piece, word_of }
 import ./settings { is_only_setting }
+import ./shelters { shelter_in }
 import ./vocabulary { is_be, is_filler, is_have, is_negation, is_preposition, noun }
 
 pub type Lead =
@@ -16,6 +17,8 @@ pub fn read_lead(pieces: [Piece]) -> Lead {
   if pieces.any(piece => is_negation(piece.word) or is_hypothetical(piece.written)) {
     return :not_counting
   }
+
+  if shelter_in(pieces) is some(place) { return :narrowing(place) }
 
   words = telling_words(pieces)
   last = words.last() else return :counting

@@ -11,6 +11,7 @@ import ./sizes { find_size }
 import ./statements { Narrative, Skipped, Statement }
 import ./surveys { totals_in }
 import ./tokens { Span, Token, sentences, tokenize }
+import ./whole_site { site_of }
 
 pub data StatedSize { span: Span, size: HouseholdSize? }
 
@@ -116,22 +117,6 @@ fn take_size(edit tokens: List<Token>) -> StatedSize? {
   StatedSize { span, size: phrase.size }
 }
 
-// If a report opens with "We counted 420 people in Kalma", Kalma is the whole site. But if it goes
-// on "and 300 people in Otash", each place is just a group.
-fn site_of(statements: [Statement]) -> Place? {
-  first = try statements.first()
-  site = try only_place(first)
-  has_rival = statements[1..].any(other => {
-    is_elsewhere = only_place(other) is some(place)
-      and place.name != site.name
-      and (first.has_verb or not other.has_verb)
-    is_total = other.features.is_empty() and (other.survey is none or first.survey is not none)
-    other.unit == first.unit and (is_elsewhere or (is_total and other.amount != first.amount))
-  })
-
-  if has_rival { none } else { site }
-}
-
 // Saying that someone is at the site adds nothing, so those words are dropped.
 fn Section.forget_place(edit self, site: Place) {
   for edit statement in @statements {
@@ -149,12 +134,4 @@ fn Section.forget_place(edit self, site: Place) {
 
 fn adds_to(feature: Feature, site: Place) -> Bool {
   not (feature.place?.is_all_of(site) else false)
-}
-
-fn only_place(statement: Statement) -> Place? {
-  if statement.features is [feature] and statement.amount.quantity is :count(_) {
-    feature.place
-  } else {
-    none
-  }
 }

@@ -27,7 +27,12 @@ fn beyond_setting(pieces: [Piece]) -> List<Piece> {
 }
 
 // "At the Kalma clinic" has the name "kalma", and the words "kalma" and "clinic".
-pub data Place { name: Text, words: List<Text> }
+pub data Place {
+  name: Text,
+  words: List<Text>,
+  is_settlement: Bool = false,  // It could have others inside it, unlike a school or a block.
+  is_subject: Bool = false,     // It was said to have its count, as in "Kalma hosts 420 people".
+}
 
 // Whether this says no more than the words that named the site.
 pub fn Place.is_all_of(self, site: Place) -> Bool {
@@ -39,7 +44,9 @@ pub fn place_in(pieces: [Piece]) -> Place? {
   start = if is_staying(word_of(pieces, 0)) { 1 } else { 0 }
   words =
     beyond_setting(pieces[start..]).map(piece => piece.word).filter(word => not is_whole_site(word))
-  Place { name: try place_name(pieces[start..]), words }
+  is_settlement =
+    words.all(word => not is_building(word) and word is not "block" | "zone" | "sector" | "ward")
+  Place { name: try place_name(pieces[start..]), words, is_settlement }
 }
 
 fn is_staying(word: Str) -> Bool {
@@ -70,7 +77,7 @@ pub fn is_whole_site(word: Str) -> Bool {
   word is "camp" | "site" | "settlement" | "village" | "town" | "area" | "location"
 }
 
-fn is_building(word: Str) -> Bool {
+pub fn is_building(word: Str) -> Bool {
   word is "school" | "church" | "mosque" | "centre" | "center" | "stadium" | "market" | "clinic"
 }
 

@@ -331,8 +331,9 @@ fn Narrative.parent_of(self, mention: Mention, description: Description) -> Pare
   }
 
   // A count that has both a noun and a verb stands by itself, and any other carries on the list.
+  is_sheltered = description.subject.any(it => it.place?.is_subject else false)
   stands_alone = description.has_subject
-    and (not description.predicate.is_empty() or mention.joint == :semicolon)
+    and (not description.predicate.is_empty() or is_sheltered or mention.joint == :semicolon)
   if previous.is_listed
       and not previous.is_frame
       and not stands_alone

@@ -1,0 +1,46 @@
+// Tells when a place that a report names is the whole site.
+import ./settings { Place }
+import ./statements { Statement }
+
+// If a report opens with "We counted 420 people in Kalma", Kalma is the whole site. But if it goes
+// on "and 300 people in Otash", each place is just a group. "Kalma hosts 420 people" needn't come
+// first.
+pub fn site_of(statements: [Statement]) -> Place? {
+  var tried = List<Place>()
+  for at, statement in statements {
+    site = place_of(statement) else continue
+    if at > 0 and not (site.is_subject and site.is_settlement) { continue }
+    if tried.any(it => site.is_all_of(it)) { continue }
+    if not statements.any(other => is_rival(other, statement, site)) { return site }
+    tried.push(site)
+  }
+
+  none
+}
+
+// Whether the other count shows that the first one's place is only a part of the site.
+fn is_rival(other: Statement, first: Statement, site: Place) -> Bool {
+  if place_of(other) is some(place) {
+    if site.is_subject or place.is_subject {
+      return not place.is_all_of(site) and (place.is_settlement or not site.is_settlement)
+    }
+
+    return other.unit == first.unit
+      and place.name != site.name
+      and (first.has_verb or not other.has_verb)
+  }
+
+  // "Kalma hosts 230 children" is no total of its own to set beside the site's.
+  is_total = other.features.is_empty() and (other.survey is none or first.survey is not none)
+  is_total
+    and other.unit == first.unit
+    and other.amount != first.amount
+    and (first.features.size == 1 or not site.is_settlement)
+}
+
+// The place that shelters a count, or that's all that is said of it.
+fn place_of(statement: Statement) -> Place? {
+  if statement.amount.quantity is not :count(_) { return none }
+  if statement.features is [feature] { return feature.place }
+  statement.features.filter_map(it => it.place).first_where(it => it.is_subject)
+}
