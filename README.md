@@ -70,7 +70,10 @@ Finding every such whole, catching clashes among several counts, and marking no 
 
 **An opening group can be the total.** If a site has no plain total in a unit, and its first count in that unit is of displaced people or households, IDPs, refugees or returnees, that count is the total: "The camp hosts 3,400 IDPs".
 
-- It stays a group if the site also counts another such group, or hosts, other than as its part.
+- It stays a group if the site also counts another such group, or hosts, other than as its part. Only "of whom", "of them", "including" and the like make a part, so a later "100 were returnees" leaves both as groups. So does a count of people outside it, such as "another 50".
+- The other group may be in either unit, though the households of IDPs may be called displaced. Those who "lived with host families" aren't hosts.
+- The count has to say no more than that, apart from the site's name. "420 displaced children" and "420 Sudanese refugees" are groups.
+- Once it's the total, "the IDPs" means everyone, in a question too, and those surveyed are a part of it.
 
 **Rough counts have slack.** A rough count or share keeps its figure, unless the site then has a clash. In that case each stands for the range within a tenth of its figure, rounded outward, and only a clash that remains is flagged. What rests on one is an estimate either way.
 
@@ -96,7 +99,7 @@ The brief leaves these open.
 
 - Children are under 18, women and men are adults, and infants are under one. "Over 60" includes those who are 60. Everyone is taken to be female or male.
 - Any other two groups may overlap unless the report says otherwise, even "in tents" and "in the school". Few synonyms are known, so "homeless" isn't "had no shelter".
-- A total is a count of plain people or households. "420 refugees" is a group, and leaves the total at 420 or more. A place in the opening count is taken as the whole site, unless a second place is counted in the same way. Any words that say more make a group, as "outside the camp" and "in Kalma before the flood" do.
+- A total is a count of plain people or households. "420 farmers" is a group, and leaves the total at 420 or more. A place in the opening count is taken as the whole site, unless a second place is counted in the same way. Any words that say more make a group, as "outside the camp" and "in Kalma before the flood" do.
 - "The school shelters 200 people" is read as "200 people live in the school" is, and so are "hosts", "houses", "holds", "has" and "is home to". A named settlement, as in "Kalma hosts 420 people", is the whole site wherever it comes, unless there's a second one or another total.
 - An opening such as "In the school" or "In the tents" holds for its sentence. So do "Among children", "For children", "As for children" and "Regarding children".
 - After any other opening that names people or households, such as "Apart from children" or even "With help from volunteers", the counts are left out as far as a semicolon, with a note. "According to the mothers" and "Women said" only give a source. An opening that names nobody, such as "For now", is ignored.

@@ -30,7 +30,7 @@ pub fn full_name(unit: Unit, features: [Feature]) -> Text {
 fn is_noun(feature: Feature) -> Bool {
   label = feature.label()
   feature.unit is not none
-    and noun(label.replace(" ", "-")) is not none
+    and (noun(label.replace(" ", "-")) is not none or label == "hosts")
     and label is not "male" | "female" | "elderly"
 }
 

@@ -1,7 +1,6 @@
 // Reads a whole report. A line that starts with # begins another site, with a population of its
 // own.
-import ../counting/units { HouseholdSize }
-import ./features { Feature }
+import ../counting/units { HouseholdSize, Unit }
 import ./head_counts { head_counts_in }
 import ./lines { layout_of }
 import ./pieces { fold }
@@ -11,7 +10,8 @@ import ./sizes { find_size }
 import ./statements { Narrative, Skipped, Statement }
 import ./surveys { totals_in }
 import ./tokens { Span, Token, sentences, tokenize }
-import ./whole_site { site_of }
+import ./total_groups { TotalGroup, total_groups }
+import ./whole_site { adds_to, site_of }
 
 pub data StatedSize { span: Span, size: HouseholdSize? }
 
@@ -47,22 +47,32 @@ fn Section.is_empty(self) -> Bool {
   @statements.is_empty() and @skipped.is_empty() and @sizes.is_empty() and @questions.is_empty()
 }
 
+// What a count means can depend on those after it, so a site may be read several times.
 fn read_section(text: Str, heading: Span?, end: Int) -> Section {
-  var section = read_given(text, heading, end, [])
-  site = site_of(section.statements)
-  if site is some(place) { section.forget_place(place) }
+  var section = read_given(text, heading, end, Narrative())
+  var site = section.forget_site()
 
-  // Whether those surveyed are a part depends on a total that may come after them.
+  // The households of "3,400 IDPs in 600 displaced households" are read once the IDPs are everyone.
+  var groups = List<TotalGroup>()
+  for _ in Unit.all {
+    found = total_groups(section.statements)
+    if found.is_empty() { break }
+    groups.extend(found)
+    section = read_given(text, heading, end, Narrative(groups: groups))
+    site = section.forget_site()
+  }
+
+  // Those surveyed are a part if there's another total.
   if section.statements.any(it => it.survey is not none) {
-    section = read_given(text, heading, end, totals_in(section.statements))
+    section = read_given(text, heading, end, Narrative(totals_in(section.statements), groups))
     if site is some(place) { section.forget_place(place) }
   }
 
   section
 }
 
-fn read_given(text: Str, heading: Span?, end: Int, totals: [Statement]) -> Section {
-  var narrative = Narrative(totals), sizes = List<StatedSize>(), questions = List<Question>()
+fn read_given(text: Str, heading: Span?, end: Int, take narrative: Narrative) -> Section {
+  var sizes = List<StatedSize>(), questions = List<Question>()
   var unread = heading.map(it => passed_over(tokenize(text, it))) else []
   for sentence in sentences(text, Span { start: heading?.end else 0, end }) {
     if read_question(text, sentence) is some(question) {
@@ -117,6 +127,13 @@ fn take_size(edit tokens: List<Token>) -> StatedSize? {
   StatedSize { span, size: phrase.size }
 }
 
+// Returns the place that was taken for the whole site, if any.
+fn Section.forget_site(edit self) -> Place? {
+  site = try site_of(@statements)
+  @forget_place(site)
+  site
+}
+
 // Saying that someone is at the site adds nothing, so those words are dropped.
 fn Section.forget_place(edit self, site: Place) {
   for edit statement in @statements {
@@ -130,8 +147,4 @@ fn Section.forget_place(edit self, site: Place) {
       description.predicate.retain(feature => adds_to(feature, site))
     }
   }
-}
-
-fn adds_to(feature: Feature, site: Place) -> Bool {
-  not (feature.place?.is_all_of(site) else false)
 }

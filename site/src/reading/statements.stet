@@ -13,6 +13,7 @@ import ./openings { with_among }
 import ./pieces { Piece }
 import ./surveys { mark_surveys }
 import ./tokens { Span }
+import ./total_groups { TotalGroup, restate_question, restated }
 import ./uncounted { Uncounted, find_uncounted, opens_quotation }
 import ./vocabulary { noun }
 
@@ -52,10 +53,13 @@ pub type Narrative {
   uncounted: Uncounted? = none,  // Set if a group has been named since the last number.
   lines: Lines = Lines(),
   totals: List<Statement>,
+  groups: List<TotalGroup>,
 }
 
-// `totals` are the site's, where they're known from an earlier reading.
-pub fn Narrative.new(totals: [Statement] = []) -> Narrative { Narrative { totals } }
+// `totals` and `groups` are the site's, where they're known from an earlier reading.
+pub fn Narrative.new(totals: [Statement] = [], groups: [TotalGroup] = []) -> Narrative {
+  Narrative { totals, groups }
+}
 
 pub fn Narrative.read(edit self, written: [Piece], layout: Layout = Layout {}) {
   sentence = with_among(written)
@@ -167,7 +171,8 @@ fn Narrative.broken_down_by(self, mention: Mention, later: [Mention]) -> Anteced
 }
 
 // Reads "of the children" in a question as it would be read in a statement.
-pub fn Narrative.in_context(self, description: Description) -> Description {
+pub fn Narrative.in_context(self, question: Description) -> Description {
+  description = restate_question(question, @groups)
   if not description.is_definite { return description }
   unit = description.unit else :people
   subject = @recall(description.subject, unit, @earlier.size)
@@ -198,19 +203,15 @@ fn Narrative.record(
 
   unit = unit_of(description, parent)
   is_item = @is_item(mention, description, parent)
-  Description { predicate, pointer, .. } = description
-  recalled = if description.is_definite {
-    @recall(description.subject, unit, @sentence_start)
-  } else {
-    description.subject
-  }
-
-  is_widened = is_too_narrow(recalled, description.subject, said)
-  subject = if is_widened { description.subject } else { recalled }
+  (predicate, pointer) = (restated(description.predicate, unit, @groups), description.pointer)
+  named = telling(restated(description.subject, unit, @groups))
+  recalled = if description.is_definite { @recall(named, unit, @sentence_start) } else { named }
+  is_widened = is_too_narrow(recalled, named, said)
+  subject = if is_widened { named } else { recalled }
   is_frame = mention.sense is :frame(_, _)
   counted = Antecedent {
     unit,
-    parent: parent.features,
+    parent: restated(parent.features, unit, @groups),
     subject,
     predicate,
     pointer,
@@ -286,7 +287,10 @@ fn unit_of(description: Description, parent: Parent) -> Unit {
     else parent.unit
     else fail Doubt.no_antecedent
   if needed.any(other => other != unit) { fail Doubt.mixed_units }
-  if parent.unit != unit and parent.features.any(it => it.place is none) { fail Doubt.mixed_units }
+  if parent.unit != unit and telling(parent.features).any(it => it.place is none) {
+    fail Doubt.mixed_units
+  }
+
   unit
 }
 

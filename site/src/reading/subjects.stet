@@ -77,6 +77,7 @@ fn shared_adjectives(opening: [Piece], features: [Feature], others: [Piece]) -> 
 }
 
 pub fn read_noun_phrase(pieces: [Piece]) -> Found<Subject>? {
+  if read_hosts(pieces) is some(found) { return found }
   var last = try pieces.find_where(piece => noun(piece.word) is not none)
   if last > max_adjectives or not are_adjectives(pieces[..last]) { return none }
 
@@ -84,6 +85,15 @@ pub fn read_noun_phrase(pieces: [Piece]) -> Found<Subject>? {
   while noun(word_of(pieces, last + 1)) is not none { last += 1 }
   unit = (try noun(pieces[last].word)).unit
   Found { value: Subject { unit, features: describe(pieces[..last + 1], unit) }, size: last + 1 }
+}
+
+// "Hosts" isn't among the nouns, since it's more often the verb of "The camp hosts".
+fn read_hosts(pieces: [Piece]) -> Found<Subject>? {
+  at = if word_of(pieces, 0) == "local" { 1 } else { 0 }
+  if word_of(pieces, at) != "hosts" { return none }
+  features =
+    describe(pieces[..at], :people) + [Feature { ..state(pieces[at..at + 1]), unit: :people }]
+  Found { value: Subject { unit: :people, features }, size: at + 1 }
 }
 
 // Whether the conjunction at `at` has a group on each side, as in "children under five or women".

@@ -1,4 +1,5 @@
 // Tells when a place that a report names is the whole site.
+import ./features { Feature }
 import ./settings { Place }
 import ./statements { Statement }
 
@@ -43,4 +44,9 @@ fn place_of(statement: Statement) -> Place? {
   if statement.amount.quantity is not :count(_) { return none }
   if statement.features is [feature] { return feature.place }
   statement.features.filter_map(it => it.place).first_where(it => it.is_subject)
+}
+
+// Whether the feature says more than that someone is at the site.
+pub fn adds_to(feature: Feature, site: Place) -> Bool {
+  not (feature.place?.is_all_of(site) else false)
 }

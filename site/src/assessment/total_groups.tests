@@ -1,0 +1,72 @@
+// Reports that open with a count of the displaced.
+import ./populations { Kind, Person, number_of }
+import ./reports { inserted_range, notes_on, rows_of }
+
+expect inserted_range("The camp hosts 3,400 IDPs. 2,000 are children.", "are adults").in_figures()
+  == "1,400"
+
+expect notes_on("We counted 420 displaced people. 230 were children. 300 were adults.")
+  == ["230 children + 300 adults = 530, which is 110 more than the 420 people."]
+
+expect rows_of("We counted 420 refugees. In all, we counted 900 people.")
+  == ["people 900", "people > refugees 420", "people > not refugees 480"]
+
+test "an opening group gives the rows that a plain total does" (
+  people: [Person; 20],
+  kinds: [Kind; 2],
+) {
+  set_time_limit(120s)
+  group = each("IDPs", "refugees", "returnees", "displaced people", "internally displaced persons")
+  opening =
+    each("The camp hosts 20 WHO", "20 WHO live in Kalma", "Kalma hosts 20 WHO in 5 households")
+  report = "{opening}. {number_of(people, kinds[..1])} people {kinds[0].predicate}. "
+    + "{number_of(people, kinds[1..])} of the WHO {kinds[1].predicate}."
+  text = report.replace("WHO", group)
+  expect (text, rows_of(text), notes_on(text))
+    == (text, rows_of(report.replace("WHO", "people")), [])
+}
+
+fn totals(text: Str) -> List<Text> { rows_of(text).filter(it => not it.contains(">")) }
+
+test totals {
+  "We counted 420 refugees and 100 returnees."             => ["people 420+"]
+  "We counted 420 refugees and 100 hosts."                 => ["people 420+"]
+  "420 refugees. 100 people were from the host community." => ["people 420+"]
+  "420 refugees. There are 30 host families."              => ["people 420+", "households 30+"]
+  "420 refugees. 30 returnees were ill."                   => ["people 420+"]
+  "420 refugees. Another 50 people arrived."               => ["people 470+"]
+  "420 displaced people. 60% were displaced."              => ["people 420+"]
+  "420 displaced children."                                => ["people 420+"]
+  "230 children. 420 refugees."                            => ["people 420+"]
+  "No refugees were counted. 230 were children."           => ["people 230+"]
+  "We counted 300 IDPs in Kalma and 200 IDPs in Otash."    => ["people 300+"]
+  "420 people were displaced."                             => ["people 420"]
+  "420 refugees. 200 lived with host families."            => ["people 420"]
+  "420 displaced people, including 100 refugees and 50 returnees." => ["people 420"]
+  "420 refugees. 30 of them were hosts."                   => ["people 420"]
+  "80 refugee families."                                   => ["households 80"]
+  "3,400 IDPs in 600 displaced households."                => ["people 3,400", "households 600"]
+  "3,400 IDPs. There are 600 displaced households."        => ["people 3,400", "households 600"]
+  "600 displaced households. We surveyed 60 households."   => ["households 600"]
+  "We surveyed 60 displaced households. There are 240 households." => ["households 240"]
+}
+
+fn among_refugees(wording: Str) -> Text {
+  inserted_range("We counted 420 refugees. 230 were children.", wording).in_figures()
+}
+
+test among_refugees {
+  "refugees were adults"             => "190"
+  "of the refugees were children"    => "230"
+  "were refugees"                    => "420"
+  "were not refugees"                => "0"
+  "people were children or refugees" => "420"
+}
+
+test "a total of displaced households becomes people only by a stated size" {
+  wording = "people {each("were displaced", "lived in displaced households")}"
+  report = "We counted 600 displaced households."
+  expect notes_on("{report} How many {wording}?")[0].contains("State one household size")
+  expect notes_on("{report} Household size was 5. How many {wording}?")
+    == ["It follows that an estimated 3,000 {wording}, at 5 people per household."]
+}
