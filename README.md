@@ -77,8 +77,10 @@ Finding every such whole, catching clashes among several counts, and marking no 
 
 **Rough counts have slack.** A rough count or share keeps its figure, unless the site then has a clash. In that case each stands for the range within a tenth of its figure, rounded outward, and only a clash that remains is flagged. What rests on one is an estimate either way.
 
-- "About", "around", "roughly" and "approximately" reach both ways, and "nearly" and "almost" only below.
-- A household size has no slack.
+- "About", "around", "roughly" and "approximately" reach both ways, as do "some", "an estimated", "close to" and "or so". "Nearly" and "almost" reach only below.
+- A clash in either unit loosens all of the site's rough figures, and its rows then show their ranges.
+- "About 50%" is 45% to 55%. A percentage never loses its own rounding, so "about 2%" is still 1.5% to 2.5%.
+- A household size has no slack. Nor has a bare fraction, such as "half" or "1 in 5", though what rests on it is an estimate.
 
 **A percentage in brackets is checked.** "230 (55%)" is read wherever "230" would be, and the percentage changes no figure. It gets a note if it fits none of the counted groups that hold the count, the total included.
 
@@ -104,7 +106,7 @@ The brief leaves these open.
 - An opening such as "In the school" or "In the tents" holds for its sentence. So do "Among children", "For children", "As for children" and "Regarding children".
 - After any other opening that names people or households, such as "Apart from children" or even "With help from volunteers", the counts are left out as far as a semicolon, with a note. "According to the mothers" and "Women said" only give a source. An opening that names nobody, such as "For now", is ignored.
 - When counts clash, any of them may be the wrong one. All are marked in the tree, and so is the count that a clashing share was taken of. No figure that rests on one is given, and none of them nests or parts two groups.
-- "About 400" is taken as 400, and what rests on it is marked as an estimate. So is what rests on a fraction such as "half". A percentage stands for every count that rounds to it.
+- A percentage stands for every count that rounds to it.
 - "1 in 50" and "nine out of ten" are shares, but "6 out of 20" counts the twenty. An "all" or a "none" with an exception is left out, with a note.
 - An age in weeks or days is a group like any other, and isn't known to be inside "infants".
 - A household size has to be of all the households. "420 people in 80 households" doesn't state one, and nor do "the largest household size was 12" and "at least 5 people per household". People are never turned into households.

@@ -85,7 +85,7 @@ spec fn Counts.supposes(self, query: Query, people: [Member], households: [Membe
   }
 }
 
-spec fn Counts.has_clash(self) -> Bool { @people.has_clash() or @households.has_clash() }
+pub fn Counts.has_clash(self) -> Bool { @people.has_clash() or @households.has_clash() }
 
 pub fn Counts.answer(self, query: Query) -> Answer fails Refusal {
   // Households become people only by the stated size, and the answer is then an estimate.

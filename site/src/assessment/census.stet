@@ -87,9 +87,7 @@ pub spec fn Census.allows(self, population: [Member]) -> Bool {
   }
 }
 
-pub spec fn Census.has_clash(self) -> Bool {
-  any entry in @entries { entry.conflict is not none }
-}
+pub fn Census.has_clash(self) -> Bool { @entries.any(entry => entry.conflict is not none) }
 
 // The size of a group, and the entries that it rests on. It's rough if any of those is.
 pub data Figure { measure: Measure, sources: List<Int>, is_rough: Bool }
@@ -185,8 +183,7 @@ fn Census.range_for(self, quantity: Quantity, whole: Group) -> (Range, List<Int>
     :share(share) => every population: List<Member> {
       every part: Count {
         size = head_count(whole, population)
-        if are_true(result.1, @entries, population)
-            and size * share.least <= part * share.out_of <= size * share.most {
+        if are_true(result.1, @entries, population) and share.allows(size, part) {
           covers(result.0, part)
         }
       }
@@ -274,6 +271,11 @@ pub fn Census.can_rely_on(self, fact: Fact) -> Bool {
   }
 
   not @is_disputed(fact.source) and not @entries[fact.source].rests_on.any(it => @is_disputed(it))
+}
+
+// Whether any of these entries is a rough one that stands for a range.
+pub fn Census.has_slack_in(self, sources: [Int]) -> Bool {
+  sources.any(source => @entries[source].statement.amount.slack == :taken_up)
 }
 
 // When counts clash, there's no telling which is wrong, so every one of them is in doubt.

@@ -56,9 +56,12 @@ fn clashes(census: Census) -> List<Finding> {
     topic: :impossible,
     span: entry.statement.span,
     reasons: [explain_conflict(census, conflict)]
-      + if is_second_total(conflict) { [another_site] } else { [] },
+      + (if census.has_slack_in(entry.parties) { [with_slack] } else { [] })
+      + (if is_second_total(conflict) { [another_site] } else { [] }),
   }))
 }
+
+const with_slack: Text = "That already allows for each rough figure being off by a tenth."
 
 const another_site: Text = "If this is another site, put a heading such as “# North camp” above it."
 

@@ -29,6 +29,7 @@ pub fn settle(section: Section) -> Settled {
   }
 
   var settled = copy section, share_clashes = List<ShareClash>()
+  var has_slack = section.statements.any(it => it.amount.slack is not none)
   loop {
     invariant every unit: Unit {
       every population: List<Member> {
@@ -44,6 +45,12 @@ pub fn settle(section: Section) -> Settled {
 
     counts = Counts(settled)
     found = impossible_shares(counts.people) + impossible_shares(counts.households)
+    if has_slack and (counts.has_clash() or not found.is_empty()) {
+      settled.statements = settled.statements.map(it => loosened(it))
+      has_slack = false
+      continue
+    }
+
     if found.is_empty() { return Settled { counts, share_clashes } }
 
     // Without these, others may be out of dispute, and turn out to be impossible in turn.
@@ -59,6 +66,14 @@ pub fn settle(section: Section) -> Settled {
 
 spec fn all_hold(statements: [Statement], unit: Unit, population: [Member]) -> Bool {
   every it in statements { it.unit != unit or is_true_of(it, population) }
+}
+
+fn loosened(statement: Statement) -> Statement {
+  claim every population: List<Member> {
+    if is_true_of(statement, population) { is_true_of(result, population) }
+  }
+
+  Statement { ..statement, amount: statement.amount.loosened() }
 }
 
 // Its group keeps its row, and has no count.

@@ -10,7 +10,7 @@ pub spec fn is_true_of(statement: Statement, population: [Member]) -> Bool {
   whole = number_with(statement.whole, population)
   match statement.amount.quantity {
     :count(range) => covers(range, part)
-    :share(share) => whole * share.least <= part * share.out_of <= whole * share.most
+    :share(share) => share.allows(whole, part)
     :all => every member in population {
       if has_all(member, statement.whole) { has_all(member, statement.features) }
     }

@@ -14,6 +14,22 @@ pub fn Range.between(low: Count, high: Count?) -> Range? {
 
 pub fn Range.is_exact(self) -> Bool { @high == @low }
 
+// Reaches a tenth lower, and a tenth higher if it `goes_up`. Each end is rounded outward.
+pub fn Range.loosened(self, goes_up: Bool) -> Range {
+  claim lies_within(self, result)
+  claim result.low * 10 <= @low * 9 < (result.low + 1) * 10
+  claim if goes_up and @high is some(most) {
+    result.high is some(high) and (high - 1) * 10 < most * 11 <= high * 10
+  } else {
+    result.high == @high
+  }
+
+  Range {
+    low: @low - @low.ceil_div(10),
+    high: @high.map(high => if goes_up { high + high.ceil_div(10) } else { high }),
+  }
+}
+
 pub spec fn covers(range: Range, count: Int) -> Bool {
   range.low <= count and (range.high is not some(high) or count <= high)
 }

@@ -9,13 +9,30 @@ pub type Quantity =
   | all
   | invalid  // It's written as a number, but nothing could be counted by it.
 
+// Which way a rough figure may be off. A bare "half" has no slack.
+pub type Slack = both_ways | below | taken_up
+
 pub data Amount {
   quantity: Quantity,
   is_rough: Bool = false,    // It says "about", or is a fraction such as "half".
   is_further: Bool = false,  // It leaves out those just counted, as "another 40" does.
+  slack: Slack? = none,
 }
 
-type Qualifier = plain | rough | further | at_least | more_than | at_most | fewer_than
+// What the amount stands for at a site that has a clash.
+pub fn Amount.loosened(self) -> Amount {
+  if @slack is none | some(:taken_up) { return self }
+  goes_up = @slack == :both_ways
+  quantity: Quantity = match @quantity {
+    :count(range) => :count(range.loosened(goes_up))
+    :share(share) => :share(share.loosened(goes_up))
+    :all | :invalid => @quantity
+  }
+
+  Amount { ..self, quantity, slack: :taken_up }
+}
+
+type Qualifier = plain | rough | nearly | further | at_least | more_than | at_most | fewer_than
 
 pub fn read_amount(words: [Text]) -> Found<Amount>? {
   if words is ["the", "rest" | "remainder" | "others", ..] {
@@ -36,7 +53,7 @@ pub fn read_amount(words: [Text]) -> Found<Amount>? {
 fn qualifier_before(words: [Text]) -> (Qualifier, Int) {
   match words {
     ["about" | "around" | "approximately" | "approx" | "roughly" | "some" | "~", ..] => (:rough, 1)
-    ["nearly" | "almost", ..] => (:rough, 1)
+    ["nearly" | "almost", ..] => (:nearly, 1)
     ["an", "estimated", ..] | ["close", "to", ..] | ["estimated", "at", ..] => (:rough, 2)
     ["another", ..] => (:further, 1)
     ["a", "further", ..] | ["an", "additional", ..] | ["the", "other" | "remaining", ..] =>
@@ -67,7 +84,12 @@ fn qualifier_after(words: [Text]) -> (Qualifier, Int) {
 fn Amount.qualified(self, qualifier: Qualifier) -> Amount {
   Amount {
     quantity: @quantity.qualified(qualifier),
-    is_rough: @is_rough or qualifier == :rough,
+    is_rough: @is_rough or qualifier is :rough | :nearly,
+    slack: match qualifier {
+      :rough => :both_ways
+      :nearly => @slack else :below
+      else => @slack
+    },
     is_further: @is_further or qualifier == :further,
   }
 }
@@ -81,7 +103,7 @@ fn Quantity.qualified(self, qualifier: Qualifier) -> Quantity {
     (:share(share), :at_least | :more_than) =>
       :share(Share { ..share, most: max(share.most, share.out_of) })
     (:share(share), :at_most | :fewer_than) => :share(Share { ..share, least: 0 })
-    (:all, :rough) => :invalid
+    (:all, :rough | :nearly) => :invalid
     else => self
   }
 }
@@ -170,7 +192,7 @@ fn percentage(word: Str) -> Share? {
   thousandths = (try read_hundredths(word)) * 10
   if thousandths > 100_000 { return none }
   margin = 500 / 10.pow(word.cut('.').1?.size else 0)
-  Share { least: max(thousandths - margin, 0), most: thousandths + margin, out_of: 100_000 }
+  Share { least: max(thousandths - margin, 0), most: thousandths + margin, out_of: 100_000, margin }
 }
 
 // Reads "1 in 50" or "nine out of ten". "6 out of 20" counts the twenty, and "12 in 2026" has a

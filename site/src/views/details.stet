@@ -36,9 +36,14 @@ fn origin(site: Site, row: Row) -> List<Text> {
     return ["It clashes with other counts, so nothing is worked out from it."]
   }
 
-  if row.is_as_stated() and row.stated is some(range) { return ["{range.in_words()}, as written"] }
+  census = site.counts.census(row.cohort.unit)
+  if row.is_as_stated() and row.stated is some(range) {
+    how = if census.has_slack_in(row.cohort.sources) { "within a tenth of the rough figure" } else { "as written" }
+    return ["{range.in_words()}, {how}"]
+  }
+
   figure = row.figure else return ["It would rest on counts that clash, so it isn't given."]
-  lines = explain_measure(site.counts.census(row.cohort.unit), figure.measure)
+  lines = explain_measure(census, figure.measure)
   if lines.is_empty() { [figure.measure.range.in_words()] } else { lines }
 }
 
