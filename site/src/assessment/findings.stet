@@ -2,6 +2,7 @@
 // over.
 import ../counting/ledger { Conflict }
 import ../counting/units { Unit }
+import ../reading/brackets { Percentage }
 import ../reading/questions { Question }
 import ../reading/sections { Section, StatedSize }
 import ../reading/statements { Doubt, Skipped, Statement }
@@ -9,6 +10,7 @@ import ../reading/tokens { Span }
 import ./answers { Counts, Refusal }
 import ./census { Census, Entry }
 import ./names { full_name }
+import ./percentages { explain_misfit }
 import ./ratios { ShareClash }
 import ./sentences { answer_sentence, explain_refusal, is_current }
 import ./workings { explain_answer, explain_conflict }
@@ -16,6 +18,7 @@ import ./workings { explain_answer, explain_conflict }
 // In the order that they're listed.
 pub table Topic | title: Str                 | is_problem: Bool {
   impossible    | "Impossible count"         | true
+  mismatched    | "These don't fit"          | true
   out_of_date   | "This no longer follows"   | true
   answered      | "Ready to insert"          | false
   unanswered    | "Can't answer yet"         | true
@@ -38,6 +41,7 @@ pub fn findings_of(section: Section, counts: Counts, share_clashes: [ShareClash]
     + clashes(counts.households)
     + share_clashes.map(clash => explain_shares(clash.last))
     + size_problems(section.sizes)
+    + section.percentages.filter_map(percentage => check_percentage(percentage, counts))
     + section.questions.filter_map(question => respond(question, counts))
     + section.skipped.map(skipped => explain_skip(skipped))
 }
@@ -92,6 +96,13 @@ fn size_problems(sizes: [StatedSize]) -> List<Finding> {
   }
 
   findings
+}
+
+fn check_percentage(percentage: Percentage, counts: Counts) -> Finding? {
+  reasons = explain_misfit(percentage, counts)
+  if reasons.is_empty() { return none }
+  span = Span { start: percentage.numbers[0].start, end: percentage.span.end }
+  Finding { topic: :mismatched, span, reasons }
 }
 
 // Returns none for an answer that's already in the report and still right.

@@ -21,7 +21,9 @@ pub spec fn Share.allows(self, size: Int, count: Int) -> Bool {
 // Reaches a tenth of its figure lower, and as much higher if it `goes_up`.
 pub fn Share.loosened(self, goes_up: Bool) -> Share {
   claim every size: Count {
-    every count: Count { if @allows(size, count) { result.allows(size, count) } }
+    every count: Count {
+      if @allows(size, count) { result.allows(size, count) }
+    }
   }
 
   Share {
@@ -36,9 +38,7 @@ pub fn Share.of_whole(self, whole: Range) -> Range {
   // Every count that's within the share of some possible whole is in the range.
   claim every size: Count {
     every count: Count {
-      if covers(whole, size) and @allows(size, count) {
-        covers(result, count)
-      }
+      if covers(whole, size) and @allows(size, count) { covers(result, count) }
     }
   }
 

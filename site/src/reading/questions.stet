@@ -4,6 +4,7 @@ import ../counting/units { HouseholdSize }
 import ./amounts { Amount, read_amount }
 import ./descriptions { Description, read_description }
 import ./lists { UnclearList, read_listed_subject, spell_out_lists }
+import ./brackets { take_percentages }
 import ./pieces { fold }
 import ./predicates { read_predicate }
 import ./sizes { find_size }
@@ -55,8 +56,9 @@ fn question_about(text: Str, tokens: [Token], span: Span) -> Question {
 // What "How many {wording}?" asks about.
 pub fn describe_wording(wording: Str) -> Description? {
   text = "many {wording}"
-  var pieces =
-    fold(tokenize(text, Span { start: 0, end: text.size }))[1..].filter(it => it.word != "\n")
+  var tokens = tokenize(text, Span { start: 0, end: text.size })
+  _ = take_percentages(edit tokens)
+  var pieces = fold(tokens)[1..].filter(it => it.word != "\n")
 
   // The 230 in "of the 230 children" only helps to name them.
   if pieces.size > 2 and pieces[1].word == "the" and pieces[2].is_amount() { _ = pieces.remove(2) }

@@ -3,6 +3,7 @@
 import ../counting/units { HouseholdSize, Unit }
 import ./head_counts { head_counts_in }
 import ./lines { layout_of }
+import ./brackets { Percentage, take_percentages }
 import ./pieces { fold }
 import ./questions { Question, read_question }
 import ./settings { Place }
@@ -23,6 +24,7 @@ pub data Section {
   statements: List<Statement>,
   skipped: List<Skipped>,
   sizes: List<StatedSize>,
+  percentages: List<Percentage>,
   questions: List<Question>,
 }
 
@@ -72,9 +74,11 @@ fn read_section(text: Str, heading: Span?, end: Int) -> Section {
 }
 
 fn read_given(text: Str, heading: Span?, end: Int, take narrative: Narrative) -> Section {
-  var sizes = List<StatedSize>(), questions = List<Question>()
+  var sizes = List<StatedSize>(), questions = List<Question>(), percentages = List<Percentage>()
   var unread = heading.map(it => passed_over(tokenize(text, it))) else []
-  for sentence in sentences(text, Span { start: heading?.end else 0, end }) {
+  var all = sentences(text, Span { start: heading?.end else 0, end })
+  for edit sentence in all {
+    percentages.extend(take_percentages(edit sentence))
     if read_question(text, sentence) is some(question) {
       description = question.description.map(it => narrative.in_context(it))
       questions.push(Question { ..question, description })
@@ -100,6 +104,7 @@ fn read_given(text: Str, heading: Span?, end: Int, take narrative: Narrative) ->
     statements: narrative.statements,
     skipped: narrative.skipped + unread,
     sizes,
+    percentages,
     questions,
   }
 }

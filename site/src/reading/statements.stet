@@ -20,6 +20,7 @@ import ./vocabulary { noun }
 // Says how many have all of the features. `whole` is what a share or an "all" is taken of.
 pub data Statement {
   span: Span,
+  number: Span?,
   unit: Unit,
   amount: Amount,
   features: List<Feature>,
@@ -226,6 +227,7 @@ fn Narrative.record(
     has_verb = description.has_verb and not predicate.is_empty()
     @statements.push(Statement {
       span: mention.span,
+      number: mention.number,
       unit,
       amount,
       features,

@@ -90,7 +90,9 @@ fn first_line(tokens: [Token]) -> [Token] {
   tokens[..tokens.find_where(it => it.word == "\n") else tokens.size]
 }
 
-fn is_labeled(line: [Token]) -> Bool { line is [.., mark, _] and mark.word == ":" }
+fn is_labeled(line: [Token]) -> Bool {
+  line.map(it => it.word) is [.., ":", _] | [.., ":", _, "(", _, "%", ")"]
+}
 
 fn is_lower_case(line: [Token]) -> Bool { line is [first, ..] and first.written[0] is 'a'..='z' }
 

@@ -38,7 +38,12 @@ fn origin(site: Site, row: Row) -> List<Text> {
 
   census = site.counts.census(row.cohort.unit)
   if row.is_as_stated() and row.stated is some(range) {
-    how = if census.has_slack_in(row.cohort.sources) { "within a tenth of the rough figure" } else { "as written" }
+    how = if census.has_slack_in(row.cohort.sources) {
+      "within a tenth of the rough figure"
+    } else {
+      "as written"
+    }
+
     return ["{range.in_words()}, {how}"]
   }
 

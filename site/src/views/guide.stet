@@ -50,7 +50,9 @@ pub view Guide() {
         <li>
           "Other groups may overlap unless you say otherwise. Use the same words for the same group."
         </li>
-        <li>"“About 400” is taken as 400, or as 360 to 440 if the site's counts would clash. Whatever rests on it is marked as an estimate."</li>
+        <li>
+          "“About 400” is taken as 400, or as 360 to 440 if the site's counts would clash. Whatever rests on it is marked as an estimate."
+        </li>
         <li>
           "A sentence that begins “It follows that” is checked against the counts, and is never used as one."
         </li>

@@ -29,10 +29,10 @@ pub fn marks_of(site: Site) -> List<Mark> {
 }
 
 table style_of(topic: Topic) -> Style {
-  :impossible                              => :clash
-  :answered                                => :question
-  :out_of_date or :unanswered or :left_out => :warning
-  :passed_over                             => :passed_over
+  :impossible  => :clash
+  :answered    => :question
+  :mismatched or :out_of_date or :unanswered or :left_out => :warning
+  :passed_over => :passed_over
 }
 
 // Keeps the marks on their words between an edit and the next reading.
