@@ -125,3 +125,28 @@ test "lists are shown and answered as they were meant, and an unclear one gets a
   expect tab.texts(css(".note h3")) == ["Can't answer yet", "Left out of the counts"]
   expect tab.texts(css(".reason"))[0].contains("Give each group its own verb")
 }
+
+test "a percentage or a household count that doesn't fit gets a note, and no row is marked" {
+  set_time_limit(120s)
+  tab = open_with("The camp hosts 420 IDPs in 500 households, of whom 230 (75%) were children.")
+  expect rows(tab) == ["people 420", "children 230", "adults 190", "households 500"]
+  expect tab.texts(css(".quote")) == ["“500 households”", "“230 (75%)”"]
+  expect tab.texts(css(".reason")) == [
+    "There are more households than people: 500 against 420. Were they swapped?",
+    "Among the people, 230 of 420 is 55%.",
+  ]
+  expect tab.texts(css(".verdict")) == ["3 counts read, 2 to look at"]
+  expect tab.count(css(".disputed")) == 0
+}
+
+test "impossible shares are marked in the tree, and a loosened count says why it's a range" {
+  set_time_limit(120s)
+  tab = open_with(
+    "About 400 people. 100 to 200 were children. 60% of the children were girls and 60% were boys."
+  )
+  expect rows(tab)
+    == ["people ≈ 360–440", "children 100–200", "girls ?", "boys ?", "adults ≈ 160–340"]
+  expect tab.texts(css(".disputed .group-name")) == ["girls", "boys"]
+  tab.click(css(".group-name", text: "people"))
+  expect tab.has_text(css(".details"), "between 360 and 440, within a tenth of the rough figure")
+}

@@ -1,5 +1,6 @@
 // What the page has to tell the writer about a site: flags, answers and numbers that it passed
 // over.
+import ../counting/group { Member, head_count }
 import ../counting/ledger { Conflict }
 import ../counting/units { Unit }
 import ../reading/brackets { Percentage }
@@ -41,6 +42,7 @@ pub fn findings_of(section: Section, counts: Counts, share_clashes: [ShareClash]
     + clashes(counts.households)
     + share_clashes.map(clash => explain_shares(clash.last))
     + size_problems(section.sizes)
+    + too_many_households(counts)
     + section.percentages.filter_map(percentage => check_percentage(percentage, counts))
     + section.questions.filter_map(question => respond(question, counts))
     + section.skipped.map(skipped => explain_skip(skipped))
@@ -96,6 +98,35 @@ fn size_problems(sizes: [StatedSize]) -> List<Finding> {
   }
 
   findings
+}
+
+// This is only a note. No sum has both units in it, so neither count is put in dispute.
+fn too_many_households(counts: Counts) -> List<Finding> {
+  // There are no false alarms.
+  claim every people: List<Member> {
+    every households: List<Member> {
+      if counts.people.allows(people)
+          and counts.households.allows(households)
+          and not result.is_empty() {
+        head_count(:everyone, households) > head_count(:everyone, people)
+      }
+    }
+  }
+
+  if counts.households.entries.is_empty() { return [] }
+  people = (counts.people.figure(:everyone) else return []).measure.range
+  households = (counts.households.figure(:everyone) else return []).measure
+  if households.range.low <= (people.high else return []) { return [] }
+
+  source = households.low_working.steps[0].fact.source
+  reason = "There are more households than people: {households.range.in_words()} against {people.in_words()}. Were they swapped?"
+  [
+    Finding {
+      topic: :mismatched,
+      span: counts.households.entries[source].statement.span,
+      reasons: [reason],
+    },
+  ]
 }
 
 fn check_percentage(percentage: Percentage, counts: Counts) -> Finding? {

@@ -1,4 +1,4 @@
-import ./reports { notes_on }
+import ./reports { notes_on, rows_of }
 import ./sites { assess }
 
 const homes = "We counted 420 people in 80 households. 30 households had no latrine."
@@ -50,3 +50,24 @@ test "a conclusion is never evidence, however it's worded" {
   expect (sentence, site.section.statements.size) == (sentence, 1)
   expect not site.findings.is_empty()
 }
+
+test "more households than people gets a note, and changes no figure" {
+  text = "We counted 80 people in 420 households."
+  expect rows_of(text) == ["people 80", "households 420"]
+  expect notes_on(text)
+    == ["There are more households than people: 420 against 80. Were they swapped?"]
+  expect assess(text)[0].findings[0].span.of(text) == "420 households"
+}
+
+test topics {
+  "We counted 80 people in 80 households."                   => []
+  "There are 420 households. 80 people were ill."            => []
+  "70 to 90 people in 90 to 100 households."                 => []
+  "420 people in 80 households. Household size was 9."       => []
+  "70 to 90 people in 91 to 100 households."                 => [:mismatched]
+  "30 children and 50 adults. 81 households had no latrine." => [:mismatched]
+  "80 people. 90 were ill. There are 420 households."        => [:impossible]
+}
+
+// The note is no clash, so it loosens nothing.
+expect rows_of("About 80 people in 82 households.") == ["people ≈80", "households 82"]
