@@ -38,9 +38,11 @@ pub fn findings_of(section: Section, counts: Counts, share_clashes: [ShareClash]
     }
   }
 
-  clashes(counts.people)
-    + clashes(counts.households)
-    + share_clashes.map(clash => explain_shares(clash.last))
+  clashes(counts.people) + clashes(counts.households) + other_notes(section, counts, share_clashes)
+}
+
+fn other_notes(section: Section, counts: Counts, share_clashes: [ShareClash]) -> List<Finding> {
+  share_clashes.map(clash => explain_shares(clash.last))
     + size_problems(section.sizes)
     + too_many_households(counts)
     + section.percentages.filter_map(percentage => check_percentage(percentage, counts))

@@ -21,6 +21,9 @@ pub data Amount {
 
 // What the amount stands for at a site that has a clash.
 pub fn Amount.loosened(self) -> Amount {
+  claim if @slack is none { result == self }
+  claim result.is_rough == @is_rough
+
   if @slack is none | some(:taken_up) { return self }
   goes_up = @slack == :both_ways
   quantity: Quantity = match @quantity {
