@@ -51,7 +51,9 @@ test "a part leaves each total as it is, and is flagged only if it outgrows one"
   totals = "We counted {people.total()} people in {households.total()} households."
   report = if is_total_first { "{totals} {part.pattern}" } else { "{part.pattern} {totals}" }
   text = report.replace("BOTH", "{people.part} people in {households.part} households")
-  expect notes_on(text) == []
+  totals_note = "There are more households than people: {households.total()} against "
+    + "{people.total()}. Were they swapped?"
+  expect notes_on(text) == if households.total() > people.total() { [totals_note] } else { [] }
   for (unit, split) in [("people", people), ("households", households)] {
     expect rows_of(text).has("{unit} {split.total()}")
     if split.part > 0 and split.rest > 0 {
