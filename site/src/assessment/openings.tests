@@ -126,7 +126,14 @@ test "a count after an opening that names people is true of them, or is left out
 }
 
 test "an opening that only gives a source or a time changes nothing" {
-  opening = each("According to the mothers,", "Women said,", "Residents told us,", "For example,")
+  opening = each(
+    "According to the mothers,",
+    "Based on talks with residents,",
+    "Women said,",
+    "Residents told us,",
+    "We met leaders and families, and",
+    "For example,",
+  )
   expect rows_of("420 people. {opening} 12 were ill.") == rows_of("420 people. 12 were ill.")
 }
 
@@ -134,3 +141,8 @@ expect rows_of("420 people. For 500 people, 12 latrines were built.") == ["peopl
 
 expect rows_of("420 people. Apart from children, 12 were ill; 5 people fled.")
   == ["people 420", "people > fled 5", "people > did not flee 415"]
+
+expect rows_of("420 people. 30 were ill and for adults, 5 fled.").has("people > adults, fled 5")
+
+expect rows_of("420 people. 30 lived in tents and among the trees, and 5 fled.")
+  .has("people > lived in tents, lived among the trees 30")

@@ -115,6 +115,8 @@ test "counts that share a list that's cut short are all left out" {
 test "a remark on a need is no item" {
   remark = each(
     "or 38%",
+    "the majority women or children",
+    "notably bars and powder",
     "a problem for women and girls",
     "putting women and girls at risk",
     "so they used the bush or the river",

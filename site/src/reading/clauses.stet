@@ -94,7 +94,10 @@ fn leads_to_count(pieces: [Piece]) -> Bool {
     return leads_to_count(pieces[1..])
   }
 
-  is_opening = first.word == "among" and has_amount(pieces)
+  // "And among women, 5 were ill" does, and "and among the trees, and 5 were ill" doesn't.
+  is_opening = first.word == "among"
+    and pieces.find_where(it => it.is_amount()) is some(at)
+    and not is_conjunction(pieces[at - 1].word)
   first.is_amount() or first.word is "we" | "there" or is_opening
 }
 

@@ -55,7 +55,9 @@ fn said_in(clause: [Piece]) -> [Piece]? {
 pub fn FirstItem.role_of(self, words: [Piece], closing: Str) -> Role {
   word = words.first()?.word else return :remark
   is_or = closing != "and"
-  if opens_remark(word) or stands_alone(words) or words.any(it => it.word is "said" | "being") {
+  if opens_remark(word)
+      or stands_alone(words)
+      or words.any(it => it.word is "said" | "told" | "being" | "majority") {
     return :remark
   }
 
@@ -111,6 +113,7 @@ fn opens_remark(word: Str) -> Bool {
   word is "mostly" | "mainly" | "largely" | "some" | "many" | "most" | "each" | "several"
     or word is "often" | "usually" | "especially" | "particularly" | "such" | "like" | "so"
     or word is "probably" | "possibly" | "presumed" | "because" | "due" | "however"
+    or word is "likely" | "perhaps" | "notably" | "primarily" | "chiefly" | "namely" | "whether"
     or word is "although" | "though" | "as" | "since" | "after" | "when" | "where" | "we" | "it"
     or word is "leaving" | "making" | "bringing" | "causing" | "forcing" | "meaning"
     or is_filler(word)

@@ -61,10 +61,14 @@ pub fn has_unread_opening(
   for number in start..=at {
     Clause { pieces, joint, is_aside, .. } = clauses[number]
     if is_aside { continue }
-    if joint == :conjunction and is_introducer(pieces[0].word) { is_opening = true }
+    if joint == :conjunction {
+      is_opening = is_opening or is_introducer(pieces[0].word)
+      is_unread = false
+    }
+
     if not is_opening { continue }
 
-    is_read = (number == 0 and has_place) or pieces[0].word == "according"
+    is_read = (number == 0 and has_place) or pieces[0].word is "according" | "based"
     counted = mentions[number].find_where(it => it.sense is not :other) else {
       if is_statement(pieces) {
         is_opening = false
@@ -101,8 +105,9 @@ fn is_introducer(word: Str) -> Bool {
     or word is "amongst" | "within" | "between" | "after" | "before" | "when" | "where" | "once"
 }
 
-// As "Many people fled" and "women said" are.
+// As "Many people fled", "women said" and "we met families" are.
 fn is_statement(pieces: [Piece]) -> Bool {
+  if pieces[0].word == "we" { return true }
   not is_introducer(pieces[0].word)
     and pieces[1..].any(
       it => is_verb(it.word) or it.word is "said" | "say" | "told" or it.word.ends_with("ed")
