@@ -76,6 +76,7 @@ fn figures_in(text: Str) -> List<Text> {
 
 test figures_in {
   "The school shelters 200 people, the church 220 and the mosque 100."                       => ["220+", "200", "220", "100"]
+  "The school has 5 people and the church has 7 people."                                     => ["7+", "5", "7"]
   "The warehouse houses 200 people and the barn houses 220."                                 => ["220+", "200", "220"]
   "The school shelters 200 people, of whom 80 are boys, and the church shelters 220 people." => ["220+", "200", "80", "220"]
   "The school shelters 200 people in 40 households and the church shelters 220 people."      => ["220+", "200", "220", "40+", "40"]

@@ -3,7 +3,7 @@
 import ./descriptions { read_description }
 import ./leads { is_counting_verb, is_service }
 import ./mentions { thing_size }
-import ./pieces { Piece, span_of, word_of }
+import ./pieces { Piece, has_amount, span_of, word_of }
 import ./tokens { Span }
 import ./vocabulary { is_conjunction, is_have }
 
@@ -26,7 +26,7 @@ pub fn is_head_count(pieces: [Piece], at: Int) -> Bool {
   // The two of "12 women had two children" are each woman's.
   before = word_of(pieces, at - 1)
   is_few = amount.quantity is :count(range) and range.low < 10
-  if is_few and (is_have(before) or before == "with") { return false }
+  if is_few and (is_have(before) or before == "with") and has_amount(pieces[..at]) { return false }
 
   rest = pieces[at + 1..]
   size = rest.find_where(it => it.is_amount() or is_conjunction(it.word) or it.word is "," | ";")
