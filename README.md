@@ -87,7 +87,7 @@ Finding every such whole, catching clashes among several counts, and marking no 
 - It fits if the count, over some size that the group may have, rounds to it. With no such group, there's no note.
 - The note gives the true percentage where the sizes are exact. A count or a group that's in a clash isn't checked.
 - The total, or the group that the sentence names, is as good as counted if it's known exactly, as the adults are in "95 (50%) of the adults".
-- The bracket may come later in its phrase, as in "230 were children (55%)". It has to hold just a percentage, so "(55% of the total)" isn't checked. "(About 55%)" may be off by a tenth.
+- The bracket may come later in its phrase, as in "230 were children (55%)". It has to hold just a percentage, so "(55% of the total)" isn't checked, and nor is one after a verb that counts share. "(About 55%)" may be off by a tenth.
 
 **More households than people** gets a note, when the least that the households can be is above the most that the people can be. It changes no figure.
 

@@ -41,6 +41,8 @@ test "a count reads the same with a percentage as without" {
 fn reasons_in(text: Str) -> List<Text> { assess(text)[0].findings.flat_map(it => it.reasons) }
 
 test reasons_in {
+  "420 people. 25 men and 15 women were injured (10%)."    => []
+  "420 people. 25 fled and 15 were injured (10%)."         => ["Among the people, 15 of 420 is 4%."]
   "230 (75%) were children."                               => []
   "We counted 420 (55%) people."                           => []
   "420 people. 230 (54.8 per cent) were children."         => []

@@ -2,7 +2,8 @@
 // alone.
 import ../counting/share { Share }
 import ./amounts { Amount, read_amount }
-import ./pieces { Piece, fold }
+import ./pieces { Piece, fold, has_amount, word_of }
+import ./predicates { own_verb }
 import ./tokens { Span, Token }
 
 // `share` is none if it's over 100%. It goes with one of the `numbers`, of which "60 of the 230
@@ -50,13 +51,16 @@ fn percentage_at(tokens: [Token], at: Int, from: Int) -> (Percentage, Int)? {
 // has none.
 fn last_counts(pieces: [Piece]) -> List<Span> {
   var numbers = List<Span>()
-  for piece in reverse pieces {
+  for at, piece in reverse pieces {
     if piece.meaning is :amount(amount) {
       if amount.quantity is not :count(_) { break }
       numbers.insert(0, piece.span)
-    } else if ends_phrase(piece.word)
-        or (piece.word is "and" | "including" and not numbers.is_empty()) {
+    } else if ends_phrase(piece.word) {
       break
+    } else if piece.word is "and" | "including" and not numbers.is_empty() {
+      // "25 men and 15 women were injured (10%)" is of both together, which isn't checked.
+      shares_verb = own_verb(pieces[at..]) is not none and own_verb(pieces[..at]) is none
+      return if shares_verb and word_of(pieces, at - 1) != "," and has_amount(pieces[..at]) { [] } else { numbers }
     }
   }
 
