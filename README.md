@@ -25,14 +25,16 @@ The report is kept in your browser, and is sent nowhere. The page is written in 
 
 The proofs start from the statements *as the page has read them*, and end at the rows, answers and flags that the views are given. Reading English is only tested, partly on true reports of drawn people and households. A misread sentence gives a sound answer to the wrong question, so check that the structure says what you meant.
 
-Below, "true count" means the count in any population that the statements are true of, leaving aside those marked as clashing. assessment/truth.stet defines that. It takes a share exactly, so no population has "half of 85", and for such a report those claims promise nothing about figures that rest on the share, or about estimates. No proof says that a call ends, or doesn't panic.
+Below, "true count" means the count in any population that the statements are true of, leaving aside those marked as clashing. assessment/truth.stet defines that. It takes a share exactly, unless it has been given slack, so no population has "half of 85", and for such a report those claims promise nothing about figures that rest on the share, or about estimates. No proof says that a call ends, or doesn't panic.
 
-**Nothing is lost or invented on the way to the sums.** These are proved (`Counts.new`, `Census`):
+**Nothing is lost or invented on the way to the sums.** These are proved (`settle`, `Counts.new`, `Census`):
 
-- Each statement is entered once, in the census of its own unit.
+- Each statement is entered in the census of its own unit, as it was read or with its slack, unless it's a share that's flagged as impossible. Slack only widens it, and a count's is a tenth, rounded outward (`Range.loosened`).
 - Every fact that a sum can use follows from the statements that it cites.
 - A count or an "all" is either flagged or kept in full, even if it's a repeat.
 - A share is flagged, or kept as the head counts that it could be of its whole, to within a person (`Share.of_whole`). The ratio itself isn't kept. That a whole is worked out before its share is only tested.
+
+That each head count in the text becomes a statement or gets a note is only tested, on drawn sentences. So are when slack is given, which way it reaches, and how wide a share's is.
 
 **Groups that may overlap are never simply added.** These are proved:
 
@@ -57,12 +59,13 @@ Telling a stated size from other numbers, splitting a question into phrases, and
 
 **Impossible counts are flagged.** These are proved:
 
-- A true report has no clash, and none of its rows' figures is withheld (`Census.new`, `row_for`).
+- A true report has no clash among its head counts, and none of its rows' figures is withheld, but for shares that are flagged as impossible (`settle`, `Census.new`, `row_for`).
 - The counts that a clash marks can't all be true, and no figure that's given rests on one of them (`Census`, `Census.vouch_for`).
 - Shares that are flagged as impossible together, such as 60% girls and 60% boys, are entered with no count, so no figure rests on them (`settle`).
-- A stated part that's larger than a stated whole it's found to be inside is always a clash (`outgrown_wholes_are_flagged`), and every clash gets a note (`findings_of`).
+- A stated part that's larger than a stated whole it's found to be inside is always a clash (`outgrown_wholes_are_flagged`), and every clash gets a note (`findings_of`). A rough count is as large as its slack allows.
+- If a note says that there are more households than people, there are (`too_many_households`).
 
-Finding every such whole, catching clashes among several counts, and marking no more counts than need be are only tested. So is finding shares that no whole could have (`impossible_shares`). A clash that arises only because people can't be halved may be missed.
+Finding every such whole, catching clashes among several counts, and marking no more counts than need be are only tested. So are finding shares that no whole could have, telling which those are (`impossible_shares`, `ShareClash.involves`) and giving them a note. They're flagged even if their whole may be empty. That too many households always get their note, and the check of a percentage in brackets, are only tested too. A clash that arises only because people can't be halved may be missed.
 
 **Also only tested:** the order of the rows, the names of groups, the explanations, the question that's made from two picked groups, whether an inserted answer's figure is still right, the code that gathers a site's rows and notes (`assess`, `respond`), all that's drawn, saving and undo.
 
@@ -175,7 +178,7 @@ Where a wording could be meant either way, the page follows one rule, or leaves 
 |-|-|
 | counting/ | Groups, ranges and the ledger. A simplex solver proposes a sum of stated counts, and a small proved check accepts it only if it holds for every possible person. That sum is also the working that the page shows |
 | reading/ | From text to statements, by way of tokens, pieces, clauses and mentions |
-| assessment/ | From statements to the tree, the answers and the notes. Its proofs/ has what only the tree's proof uses |
+| assessment/ | From statements to the tree, the answers and the notes. settling.stet gives slack, and sets impossible shares aside. Its proofs/ has what only the tree's proof uses |
 | draft.stet, selection.stet | The page's state |
 | app.stet, views/ | What's drawn |
 

@@ -60,7 +60,11 @@ fn last_counts(pieces: [Piece]) -> List<Span> {
     } else if piece.word is "and" | "including" and not numbers.is_empty() {
       // "25 men and 15 women were injured (10%)" is of both together, which isn't checked.
       shares_verb = own_verb(pieces[at..]) is not none and own_verb(pieces[..at]) is none
-      return if shares_verb and word_of(pieces, at - 1) != "," and has_amount(pieces[..at]) { [] } else { numbers }
+      return if shares_verb and word_of(pieces, at - 1) != "," and has_amount(pieces[..at]) {
+        []
+      } else {
+        numbers
+      }
     }
   }
 

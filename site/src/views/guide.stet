@@ -11,6 +11,7 @@ table Pattern | purpose: Str                   | sample: Str {
   excluding   | "Rule something out, or in"    | "None of the girls were ill. All of the under-fives were vaccinated."
   unsure      | "Say what you're unsure of"    | "At least 30 people had fever, and 10 to 15 were injured."
   sharing     | "Give a share"                 | "40% of the children attended school."
+  checking    | "Have a percentage checked"    | "105 (25%) were women."
   households  | "Count households"             | "Of the 80 households, 30 had no latrine. Household size was 5.2."
   asking      | "Ask, and press Enter"         | "How many people were children or had no shelter?"
   site        | "Start another site"           | "# Hill camp"
@@ -45,6 +46,9 @@ pub view Guide() {
       <ul>
         <li>
           "Children, girls and boys are under 18, and women and men are adults. For all ages, write “female” or “male”."
+        </li>
+        <li>
+          "An opening count of IDPs, refugees, returnees or displaced people is the total, unless you give another, or count others beside them."
         </li>
         <li>"Infants are under one. “Elderly”, “older people” and “over 60” all start at 60."</li>
         <li>
