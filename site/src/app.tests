@@ -137,5 +137,5 @@ test "rows that may overlap say so, unless an undisputed \"none\" parts them" {
 
   write(tab, "{parted} 5 of those in tents were ill.")
   expect tab.texts(css(".overlapping .group-name")) == ["ill"]
-  expect tab.texts(css(".tag.overlap")) == ["may overlap"] and rows(tab).has("not ill ≈ 80")
+  expect tab.texts(css(".tag.overlap")) == ["may overlap"] and rows(tab).has("not ill ≈ 70–90")
 }

@@ -83,7 +83,7 @@ test "every sample in the guide is understood" {
   samples = tab.texts(css(".guide dd"))
   tab.click("Close")
   write(tab, samples.join("\n"))
-  expect tab.texts(css(".verdict")) == ["15 counts read, no clash found"]
+  expect tab.texts(css(".verdict")) == ["16 counts read, no clash found"]
   expect tab.count(css(".passed-over")) == 0
   expect tab.texts(css(".proposal"))
     == ["It follows that 280 people were children or had no shelter."]
