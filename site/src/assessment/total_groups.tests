@@ -70,3 +70,41 @@ test "a total of displaced households becomes people only by a stated size" {
   expect notes_on("{report} Household size was 5. How many {wording}?")
     == ["It follows that an estimated 3,000 {wording}, at 5 people per household."]
 }
+
+test "those who were displaced aren't everyone" {
+  text = each(
+    "300 people were displaced and 1,200 people were affected.",
+    "Displaced: 300. Affected: 1,200.",
+  )
+  expect notes_on(text) == [] and totals(text) == ["people 1,200+"]
+  expect rows_of(text).has("people > displaced 300")
+}
+
+test "the displaced may overlap another group, or not" {
+  said = each("were displaced", "are refugees")
+  report = "300 people {said}. 200 people lost their crops."
+  expect inserted_range(report, "people {said} or lost their crops").in_figures() == "300–500"
+}
+
+test "the displaced aren't the total after a count in the other unit" {
+  homes = "We counted 420 people, including 30 displaced households. 50 households had no latrine."
+  expect notes_on(homes) == [] and totals(homes) == ["people 420", "households 50+"]
+
+  people = "There are 80 households. 100 refugees live there. 230 people were children."
+  expect notes_on(people) == [] and totals(people) == ["people 230+", "households 80"]
+}
+
+test "an opening count that names the displaced is the total, and so are their households" {
+  both = "The camp hosts 3,400 IDPs. There are 680 displaced households. "
+    + "2,000 people are children. 210 households have no latrine."
+  expect rows_of(both).has("households > had a latrine 470")
+
+  text = each(
+    both,
+    "IDPs: 3,400. Children: 2,000.",
+    "IDPs: 3,400 people. Children: 2,000.",
+    "3,400 IDPs were registered. 2,000 are children.",
+    "Of the 3,400 IDPs, 2,000 are children.",
+  )
+  expect notes_on(text) == [] and rows_of(text).has("people > adults 1,400")
+}
