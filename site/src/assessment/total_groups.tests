@@ -1,6 +1,7 @@
 // Reports that open with a count of the displaced.
-import ./populations { Kind, Person, number_of }
+import ./populations { Home, Kind, Person, homes_of, members_of, number_of }
 import ./reports { inserted_range, notes_on, rows_of }
+import ./sites { assess }
 
 expect inserted_range("The camp hosts 3,400 IDPs. 2,000 are children.", "are adults").in_figures()
   == "1,400"
@@ -107,4 +108,58 @@ test "an opening count that names the displaced is the total, and so are their h
     "Of the 3,400 IDPs, 2,000 are children.",
   )
   expect notes_on(text) == [] and rows_of(text).has("people > adults 1,400")
+}
+
+// The report is of these homes, so it has no clash, and its totals have to leave room for them all.
+fn expect_room_for(homes: [Home], report: Str) {
+  site = assess(report)[0]
+  expect (report, site.findings.any(it => it.topic == :impossible)) == (report, false)
+  for row in site.rows.filter(it => it.kind == :total) {
+    truth = if row.cohort.unit == :people { members_of(homes).size } else { homes.size }
+    range = row.range() else panic("no figure")
+    expect (report, range.low <= truth <= (range.high else truth)) == (report, true)
+  }
+}
+
+// Here the homes that have no shelter are the displaced ones.
+fn with_displaced(homes: [Home], pattern: Str) -> Text {
+  displaced = homes_of(homes, [:homeless])
+  pattern.replace("PEOPLE", "{members_of(displaced).size}").replace("HOMES", "{displaced.size}")
+}
+
+const said_of_them: List<Text> = [
+  "PEOPLE people were displaced",
+  "PEOPLE have been internally displaced",
+  "PEOPLE people are refugees",
+  "PEOPLE were IDPs",
+  "Displaced: PEOPLE",
+  "Displaced: PEOPLE people",
+  "Total displaced: PEOPLE",
+  "People displaced: PEOPLE",
+  "PEOPLE people displaced",
+  "We counted PEOPLE people who are returnees",
+  "HOMES households were displaced",
+  "Households displaced: HOMES",
+  "PEOPLE people in HOMES households were displaced",
+]
+
+test "those to whom something happened are never taken for everyone" (homes: [Home; 5], pick: u8) {
+  set_time_limit(120s)
+  opening = with_displaced(homes, said_of_them[pick % said_of_them.size])
+  children = "{number_of(members_of(homes), [:child])} people were children"
+  expect_room_for(homes, "{opening}. {children}.")
+}
+
+test "after any other count, the displaced are only a group" (homes: [Home; 5]) {
+  set_time_limit(120s)
+  people = members_of(homes)
+  first = each(
+    "We counted {people.size} people",
+    "There are {homes.size} households",
+    "{number_of(people, [:ill])} people were ill",
+    "{homes_of(homes, [:no_latrine]).size} households had no latrine",
+    with_displaced(homes, "PEOPLE people were displaced"),
+  )
+  named = each("We counted PEOPLE displaced people", "Displaced households: HOMES")
+  expect_room_for(homes, "{first}. {with_displaced(homes, named)}.")
 }
