@@ -71,8 +71,10 @@ Finding every such whole, catching clashes among several counts, and marking no 
 
 ## Totals, rough counts and cross-checks
 
-**An opening group can be the total.** If a site has no plain total in a unit, and its first count in that unit is of displaced people or households, IDPs, refugees or returnees, that count is the total: "The camp hosts 3,400 IDPs".
+**An opening group can be the total.** If a site's very first count names displaced people or households, IDPs, refugees or returnees, and the site has no plain total in that unit, that count is the total: "The camp hosts 3,400 IDPs", "420 displaced people" or "IDPs: 3,400".
 
+- A count that says it of them is always a group: "300 people were displaced", "are refugees", "300 people displaced" or "Displaced: 300".
+- Any count that's read before it, in either unit, leaves it a group. Once it's the total, the first count in the other unit can be one too, if it names the same group. So "680 displaced households" can after "3,400 IDPs", and "30 refugee households" can't.
 - It stays a group if the site also counts another such group, or hosts, other than as its part. Only "of whom", "of them", "including" and the like make a part, so a later "100 were returnees" leaves both as groups. So does a count of people outside it, such as "another 50".
 - The other group may be in either unit, though the households of IDPs may be called displaced. Those who "lived with host families" aren't hosts.
 - The count has to say no more than that, apart from the site's name. "420 displaced children" and "420 Sudanese refugees" are groups.

@@ -41,7 +41,11 @@ test totals {
   "230 children. 420 refugees."                            => ["people 420+"]
   "No refugees were counted. 230 were children."           => ["people 230+"]
   "We counted 300 IDPs in Kalma and 200 IDPs in Otash."    => ["people 300+"]
-  "420 people were displaced."                             => ["people 420"]
+  "420 people were displaced."                             => ["people 420+"]
+  "3,400 IDPs. 30 households were displaced."              => ["people 3,400", "households 30+"]
+  "420 displaced people, including 30 refugee households." => ["people 420", "households 30+"]
+  "420 refugees. 80 refugee families. In all, we counted 900 people." => ["people 900", "households 80+"]
+  "600 displaced households. 3,400 IDPs."                  => ["people 3,400", "households 600"]
   "420 refugees. 200 lived with host families."            => ["people 420"]
   "420 displaced people, including 100 refugees and 50 returnees." => ["people 420"]
   "420 refugees. 30 of them were hosts."                   => ["people 420"]

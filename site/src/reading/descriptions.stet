@@ -20,9 +20,13 @@ pub data Description {
   is_definite: Bool = false,  // "Of the children" means some that were counted earlier.
   subject: List<Feature> = [],
   predicate: List<Feature> = [],
+  modifiers: List<Feature> = [],  // Those of the subject's that aren't in its noun phrase.
 }
 
 pub fn Description.features(self) -> List<Feature> { @subject + @predicate }
+
+// What they're called. "Displaced people" are called displaced, and "people displaced" aren't.
+pub fn Description.names(self) -> List<Feature> { @subject.filter(it => not @modifiers.has(it)) }
 
 // Adds what a lead such as "We treated" says. A share is still taken of the subject as it was.
 pub fn Description.narrow(edit self, feature: Feature, amount: Amount) {
@@ -48,6 +52,7 @@ pub fn read_description(pieces: [Piece]) -> Description? {
       is_definite,
       subject,
       predicate,
+      modifiers,
     }
   }
 
@@ -57,7 +62,7 @@ pub fn read_description(pieces: [Piece]) -> Description? {
   // In "20 of the injured were girls" and "20 of those in tents were ill", the modifier is the
   // subject.
   if determiner is "the" | "those" and not subject.is_empty() {
-    return Description { has_subject: true, is_definite, subject, predicate }
+    return Description { has_subject: true, is_definite, subject, predicate, modifiers: subject }
   }
 
   Description { pointer, has_verb: not predicate.is_empty(), predicate: subject + predicate }

@@ -1,6 +1,6 @@
 // Reads a whole report. A line that starts with # begins another site, with a population of its
 // own.
-import ../counting/units { HouseholdSize, Unit }
+import ../counting/units { HouseholdSize }
 import ./head_counts { head_counts_in }
 import ./lines { layout_of }
 import ./brackets { Percentage, take_percentages }
@@ -11,7 +11,7 @@ import ./sizes { find_size }
 import ./statements { Narrative, Skipped, Statement }
 import ./surveys { totals_in }
 import ./tokens { Span, Token, sentences, tokenize }
-import ./total_groups { TotalGroup, total_groups }
+import ./total_groups { TotalGroup, next_total_group }
 import ./whole_site { adds_to, site_of }
 
 pub data StatedSize { span: Span, size: HouseholdSize? }
@@ -56,10 +56,8 @@ fn read_section(text: Str, heading: Span?, end: Int) -> Section {
 
   // The households of "3,400 IDPs in 600 displaced households" are read once the IDPs are everyone.
   var groups = List<TotalGroup>()
-  for _ in Unit.all {
-    found = total_groups(section.statements)
-    if found.is_empty() { break }
-    groups.extend(found)
+  while next_total_group(section.statements, groups) is some(found) {
+    groups.push(found)
     section = read_given(text, heading, end, Narrative(groups: groups))
     site = section.forget_site()
   }

@@ -13,7 +13,7 @@ import ./openings { with_among }
 import ./pieces { Piece }
 import ./surveys { mark_surveys }
 import ./tokens { Span }
-import ./total_groups { TotalGroup, restate_question, restated }
+import ./total_groups { Status, TotalGroup, restate_question, restated, status_among }
 import ./uncounted { Uncounted, find_uncounted, opens_quotation }
 import ./vocabulary { noun }
 
@@ -26,7 +26,8 @@ pub data Statement {
   features: List<Feature>,
   whole: List<Feature>,
   has_verb: Bool,
-  survey: Feature? = none,  // Set after "We surveyed", whether or not that made it a part.
+  survey: Feature? = none,   // Set after "We surveyed", whether or not that made it a part.
+  named_as: Status? = none,  // Set for "300 refugees", and not for "300 people are refugees".
 }
 
 pub type Doubt =
@@ -225,6 +226,9 @@ fn Narrative.record(
   if stated is some(amount) {
     (features, whole) = @part_and_whole(counted, amount, place)
     has_verb = description.has_verb and not predicate.is_empty()
+
+    // The people of "IDPs: 3,400 people" are named by their label.
+    names = description.names() + (@uncounted?.description?.names() else [])
     @statements.push(Statement {
       span: mention.span,
       number: mention.number,
@@ -234,6 +238,7 @@ fn Narrative.record(
       whole,
       has_verb,
       survey: mention.survey,
+      named_as: status_among(names),
     })
   }
 

@@ -1,5 +1,5 @@
-// "The camp hosts 3,400 IDPs" gives the site's total, unless the report counts others beside them.
-// Everyone is then an IDP, so saying so of anyone adds nothing.
+// A report that opens "The camp hosts 3,400 IDPs" has given the site's total, unless it counts
+// others beside them. Everyone is then an IDP, so saying so of anyone adds nothing.
 import ../counting/group { Group }
 import ../counting/nesting { is_empty, is_within }
 import ../counting/units { Unit }
@@ -21,14 +21,13 @@ table status_on(axis: Str) -> Status? {
 // Says that all of the site's people, or all of its households, have this status.
 pub data TotalGroup { unit: Unit, status: Status }
 
-pub fn total_groups(statements: [Statement]) -> List<TotalGroup> {
-  Unit.all.filter_map(unit => total_group(unit, statements))
-}
-
-fn total_group(unit: Unit, statements: [Statement]) -> TotalGroup? {
-  first = try statements.first_where(it => it.unit == unit)
+// The site's very first count may be a total. Once it's `known` to be, so may the first count in
+// the other unit, if that's of the same group.
+pub fn next_total_group(statements: [Statement], known: [TotalGroup]) -> TotalGroup? {
+  first = try statements.first_where(it => known.all(total => total.unit != it.unit))
+  total = TotalGroup { unit: first.unit, status: try first.named_as }
   :count(range) = first.amount.quantity else return none
-  if range.high == 0 or first.features.all(it => status_of(it) is none) { return none }
+  if range.high == 0 or not known.all(it => it.is_same_as(total.status, total.unit)) { return none }
 
   // Kalma is the whole site in "3,400 IDPs live in Kalma", just as it would be for people.
   site = site_of(statements.map(it => Statement {
@@ -38,11 +37,11 @@ fn total_group(unit: Unit, statements: [Statement]) -> TotalGroup? {
 
   [feature] =
     first.features.filter(it => site.map(place => adds_to(it, place)) else true) else return none
-  total = TotalGroup { unit, status: try status_of(feature) }
+  if status_of(feature) != total.status { return none }
 
   // Those surveyed will be a part of it, unless it was surveyed too.
   has_plain_total = statements.any(it => {
-    it.unit == unit
+    it.unit == total.unit
       and it.features.is_empty()
       and it.amount.quantity is :count(_)
       and (it.survey is none or first.survey is not none)
@@ -53,6 +52,17 @@ fn total_group(unit: Unit, statements: [Statement]) -> TotalGroup? {
 
 fn status_of(feature: Feature) -> Status? {
   if feature.group is :reaching(threshold) { status_on(threshold.axis) } else { none }
+}
+
+pub fn status_among(features: [Feature]) -> Status? {
+  features.filter_map(it => status_of(it)).first()
+}
+
+// Whether those of `unit` who have this status are the same group. The households of IDPs are
+// displaced ones.
+fn TotalGroup.is_same_as(self, status: Status, unit: Unit) -> Bool {
+  status == @status
+    or (unit != @unit and @status is :idp | :displaced and status is :idp | :displaced)
 }
 
 // Whether the statement counts hosts, or others with such a status, and not as a part of the group.
@@ -70,12 +80,10 @@ fn TotalGroup.is_ruled_out_by(self, statement: Statement) -> Bool {
     }
   }
 
-  // The households of IDPs are displaced ones.
-  is_alike = statement.unit != @unit and @status is :idp | :displaced
   all_of(statement.features).leaves().any(it => is_host(it))
     or group.axes()
       .filter_map(axis => status_on(axis))
-      .any(it => { it != @status and not (is_alike and it is :idp | :displaced) })
+      .any(it => not @is_same_as(it, statement.unit))
 }
 
 // Those who "lived with host families" aren't hosts.

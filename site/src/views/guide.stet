@@ -48,7 +48,7 @@ pub view Guide() {
           "Children, girls and boys are under 18, and women and men are adults. For all ages, write “female” or “male”."
         </li>
         <li>
-          "An opening count of IDPs, refugees, returnees or displaced people is the total, unless you give another, or count others beside them."
+          "If your very first count names IDPs, refugees, returnees or displaced people, it's the total, unless you give another, or count others beside them. “300 people were displaced” is only a group."
         </li>
         <li>"Infants are under one. “Elderly”, “older people” and “over 60” all start at 60."</li>
         <li>
