@@ -167,3 +167,9 @@ test "after any other count, the displaced are only a group" (homes: [Home; 5]) 
   named = each("We counted PEOPLE displaced people", "Displaced households: HOMES")
   expect_room_for(homes, "{first}. {with_displaced(homes, named)}.")
 }
+
+test "\"a total of\" and \"population\" don't make everyone of a group" {
+  expect totals("Displaced population: 300. Affected population: 1,200.") == ["people 1,200+"]
+  expect rows_of("We treated a total of 40 people.") == ["people 40+", "people > treated 40"]
+  expect notes_on("Floods displaced a total of 300 people.") == ["Not read as a head count"]
+}
