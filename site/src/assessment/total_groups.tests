@@ -145,6 +145,12 @@ const said_of_them: List<Text> = [
   "HOMES households were displaced",
   "Households displaced: HOMES",
   "PEOPLE people in HOMES households were displaced",
+  "Floods displaced a total of PEOPLE people",
+  "The storm hit a total of HOMES households",
+  "We evacuated a total of PEOPLE people",
+  "Affected population: PEOPLE",
+  "The flood-affected population is PEOPLE people",
+  "Total population displaced: PEOPLE",
 ]
 
 test "those to whom something happened are never taken for everyone" (homes: [Home; 5], pick: u8) {
