@@ -109,6 +109,7 @@ The brief leaves these open.
 - Children are under 18, women and men are adults, and infants are under one. "Over 60" includes those who are 60. Everyone is taken to be female or male.
 - Any other two groups may overlap unless the report says otherwise, even "in tents" and "in the school". Few synonyms are known, so "homeless" isn't "had no shelter".
 - A total is a count of plain people or households. "420 farmers" is a group, and leaves the total at 420 or more. A place in the opening count is taken as the whole site, unless a second place is counted in the same way. Any words that say more make a group, as "outside the camp" and "in Kalma before the flood" do.
+- "The affected population" and "the female population" are groups, and "the displaced population" is read as "displaced people" is. "A total of" adds nothing after a verb that says what was done to them, so "We treated a total of 40 people" counts those treated.
 - "The school shelters 200 people" is read as "200 people live in the school" is, and so are "hosts", "houses", "holds", "has" and "is home to". A named settlement, as in "Kalma hosts 420 people", is the whole site wherever it comes, unless there's a second one or another total.
 - An opening such as "In the school" or "In the tents" holds for its sentence. So do "Among children", "For children", "As for children" and "Regarding children".
 - After any other opening that names people or households, such as "Apart from children" or even "With help from volunteers", the counts are left out as far as a semicolon, with a note. "According to the mothers", "Based on talks with residents" and "Women said" only give a source. An opening that names nobody, such as "For now", is ignored.

@@ -49,6 +49,11 @@ test totals {
   "420 refugees. 200 lived with host families."            => ["people 420"]
   "420 displaced people, including 100 refugees and 50 returnees." => ["people 420"]
   "420 refugees. 30 of them were hosts."                   => ["people 420"]
+  "The census enumerated a total of 420 people."           => ["people 420"]
+  "The camp population reached a total of 420."            => ["people 420"]
+  "Resident population: 420."                              => ["people 420"]
+  "IDP population: 420. Host population: 100."             => ["people 420+"]
+  "Male population: 200. Female population: 220."          => ["people 420"]
   "80 refugee families."                                   => ["households 80"]
   "3,400 IDPs in 600 displaced households."                => ["people 3,400", "households 600"]
   "3,400 IDPs. There are 600 displaced households."        => ["people 3,400", "households 600"]
@@ -110,6 +115,7 @@ test "an opening count that names the displaced is the total, and so are their h
     "IDPs: 3,400 people. Children: 2,000.",
     "3,400 IDPs were registered. 2,000 are children.",
     "Of the 3,400 IDPs, 2,000 are children.",
+    "The displaced population is 3,400. 2,000 are children.",
   )
   expect notes_on(text) == [] and rows_of(text).has("people > adults 1,400")
 }
@@ -175,7 +181,7 @@ test "after any other count, the displaced are only a group" (homes: [Home; 5]) 
 }
 
 test "\"a total of\" and \"population\" don't make everyone of a group" {
-  expect totals("Displaced population: 300. Affected population: 1,200.") == ["people 1,200+"]
+  expect totals("Affected population: 1,200. Displaced population: 300.") == ["people 1,200+"]
   expect rows_of("We treated a total of 40 people.") == ["people 40+", "people > treated 40"]
   expect notes_on("Floods displaced a total of 300 people.") == ["Not read as a head count"]
 }

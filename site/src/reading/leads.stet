@@ -1,10 +1,12 @@
 // The words before a number decide whether it's a head count. "We counted 30 women" says how many
 // women there are, and "We spoke to 30 women" doesn't.
 import ./conditions { state }
-import ./features { Feature }
+import ./features { Feature, all_of }
 import ./pieces { Piece, word_of }
 import ./settings { is_only_setting }
 import ./shelters { shelter_in }
+import ./subjects { read_noun_phrase }
+import ./uncounted { is_casualty }
 import ./vocabulary { is_be, is_filler, is_have, is_negation, is_preposition, noun }
 
 pub type Lead =
@@ -20,10 +22,11 @@ pub fn read_lead(pieces: [Piece]) -> Lead {
 
   if shelter_in(pieces) is some(place) { return :narrowing(place) }
 
-  words = telling_words(pieces)
+  words = without_idle_total(telling_words(pieces))
   last = words.last() else return :counting
-  if words.reversed()[..min(2, words.size)].any(it => it.word is "total" | "population" | "home") {
-    return :counting
+  if words.reversed()[..min(2, words.size)].any(it => it.word is "total" | "population" | "home")
+      and not is_stricken(last.word) {
+    return if kind_of_population(words) is some(kind) { :narrowing(kind) } else { :counting }
   }
 
   if is_counting_verb(last.word) {
@@ -45,6 +48,34 @@ pub fn read_lead(pieces: [Piece]) -> Lead {
     :neutral
   }
 }
+
+// "We treated a total of" says no more than "We treated". "The census enumerated a total of" and
+// "The population reached a total of" do give the site's.
+fn without_idle_total(words: [Piece]) -> List<Piece> {
+  [.., verb, total, of] = words else return words
+  is_deed = (verb.word.ends_with("ed") or verb.word is "hit" | "struck")
+    and verb.word is not "reported" | "estimated" | "enumerated" | "numbered" | "accommodated"
+    and words.all(it => it.word != "population")
+  if is_deed and total.word == "total" and of.word == "of" {
+    words[..words.size - 2]
+  } else {
+    words
+  }
+}
+
+// Who "the affected population" or "the female population" are. "The camp population" are everyone.
+fn kind_of_population(words: [Piece]) -> Feature? {
+  at = try words.find_where(it => it.word == "population")
+  kind = word_of(words, at - 1)
+  if not is_stricken(kind) and kind != "host" and noun(kind)?.unit != :people { return none }
+
+  start = if word_of(words, at - 2) == "internally" { at - 2 } else { at - 1 }
+  phrase = words[start..at].map(it => it.reworded(it.word)) + [words[at].reworded("people")]
+  features = (try read_noun_phrase(phrase)).value.features
+  if features.is_empty() { none } else { all_of(features) }
+}
+
+fn is_stricken(word: Str) -> Bool { is_casualty(word) or word.ends_with("affected") }
 
 // Whether a count after these words still needs a verb, as after "Yesterday" or "We found that".
 pub fn opens_subject(lead: [Piece]) -> Bool {
