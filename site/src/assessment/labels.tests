@@ -1,4 +1,5 @@
 // Labelled figures, such as "Men: 80, women: 110".
+import ./populations { Kind, Person, expect_true_of, number_of }
 import ./reports { inserted_range, notes_on, rows_of }
 
 const total = "We counted 420 people."
@@ -35,3 +36,62 @@ test "labelled figures in brackets are parts of the count before them" {
 
 expect rows_of("{total} Children: 230, of whom 60 were under five.")
   .has("children > aged 5 to 17 170")
+
+// Some are in the other unit, some look like a verb, a list or an opening, and some aren't read.
+const labels: List<Text> = [
+  "Men", "Women", "Female", "Children under five", "Women and children", "Injured", "Missing",
+  "Died", "Had fever", "Sick or injured", "Without shelter", "In tents", "Refugees", "Households",
+  "Female-headed", "Total population", "Latrines", "No latrine", "Under five",
+]
+
+const figures: List<Text> = ["12", "30", "about 8", "at least 3", "5%", "none", "21 (5%)", "500"]
+
+const headings: List<Text> = [
+  "", "{total} ", "{total} 40 were injured:", "{total} Injured:", "{total} Of the 230 children:",
+  "We counted 420 people:", "{total} Findings:",
+]
+
+test "labelled figures mean the same on one line as on a line each" (picks: [u8; 8]) {
+  set_time_limit(120s)
+  items = List.filled_by(3, at => {
+    "{labels[picks[at] % labels.size]}: {figures[picks[3 + at] % figures.size]}"
+  })
+
+  heading = headings[picks[6] % headings.size]
+  question = "\n\nHow many people were injured or missing?"
+  inline = "{heading} {items.join(if picks[7] % 2 == 0 { ", " } else { "; " })}.{question}"
+  lines = "{heading}\n{items.join("\n")}{question}"
+  expect (inline, rows_of(inline), notes_on(inline)) == (inline, rows_of(lines), notes_on(lines))
+}
+
+// Where a run can stand, and whether it's then of the ill alone.
+table Stand   | pattern: Str                          | is_of_ill: Bool {
+  alone       | "RUN."                                | false
+  after_count | "ILL were ill, RUN."                  | false
+  after_label | "Ill: ILL; RUN."                      | false
+  after_parts | "Ill: ILL (FIRST), of whom SMALL were under five, RUN." | false
+  in_brackets | "ILL were ill (RUN)."                 | true
+  before_verb | "ILL people (RUN) were ill."          | true
+  in_a_run    | "Ill: ILL (RUN), over 60 years: OLD." | true
+  after_colon | "ILL were ill: RUN."                  | true
+  included    | "ILL were ill, including RUN."        | true
+  on_a_line   | "ILL were ill:\n- RUN"                | true
+  framed      | "Among the ill, RUN."                 | true
+}
+
+test "a true report with labelled figures has no flag, and true answers" (
+  people: [Person; 12],
+  kinds: [Kind; 2],
+  stand: Stand,
+) {
+  set_time_limit(120s)
+  whole: List<Kind> = if stand.is_of_ill { [:ill] } else { [] }
+  run = kinds.map(kind => "{kind.subject}: {number_of(people, whole + [kind])}").join(", ")
+  sentence = stand.pattern
+    .replace("RUN", run)
+    .replace("FIRST", "boys: {number_of(people, [:ill, :boy])}")
+    .replace("SMALL", "{number_of(people, [:ill, :under_five])}")
+    .replace("OLD", "{number_of(people, [:elder])}")
+    .replace("ILL", "{number_of(people, [:ill])}")
+  expect_true_of(people, "We counted 12 people. {sentence}\n\n", kinds)
+}
