@@ -151,6 +151,13 @@ Where a wording could be meant either way, the page follows one rule, or leaves 
 - Without bullets or indents, the list ends at a blank line or a full stop.
 - Any other line break ends a sentence, unless the next line is in lower case or the sentence is plainly unfinished, as after a comma or "of".
 
+**Labelled figures,** as in "Men: 80, women: 110" or "Under 5: 60; 5-17: 170", are each read as in a sentence of their own. None is a part of the one before.
+
+- In brackets after a count, or after its colon, "including" or "of whom", each is a part of that count: "40 were injured (men: 25, women: 15)". An opening such as "Among children" or "In the school" holds for them all.
+- **A comma alone makes no part.** In "Injured: 40, men: 25, women: 15" and "40 were injured, men: 25", the men and women are the whole site's. Use brackets if you mean the injured: "Injured: 40 (men: 25, women: 15)".
+- The figure has to be bare. In "Injured: 25 men, 15 women", both counts are of the injured. A later label with such a count, as in "Injured: 40, missing: 12 children", isn't told apart from a part of the 40, so give it a sentence or a line of its own.
+- A dash or brackets may stand for the colons, as in "Men (80), women (110)".
+
 **After a count with its own verb,** bare counts that follow a comma are its parts, whatever the numbers are: "40 people were injured, 25 men and 15 women".
 
 - A bare count only says who, by a noun or an age. "100 in huts" and "12 missing" start no breakdown, and nor does a count with no verb after it, as in "We counted 40 injured people, 25 men". Use a colon for those.

@@ -1,4 +1,6 @@
 // Reads ages, such as "under five", "aged 6 to 59 months" and "60 or older".
+import ./amounts { read_amount }
+import ./labels { is_mark }
 import ./numbers { Found, read_number, word_at }
 import ./verbs { is_sure_verb }
 import ./vocabulary { Ages, is_be, noun }
@@ -15,8 +17,10 @@ pub fn read_age(words: [Text], at: Int) -> Found<Ages>? {
   after = start + years.size + (unit?.size else 0)
   if is_other_measure(word_at(words, after)) { return none }
   ending = read_open_end(words[after..])
+  end = after + (ending?.size else 0)
 
   is_age = is_aged
+    or ((years.value.is_comparison or ending is not none) and is_label(words, at, end))
     or (ending is not none
       and not is_people(word_at(words, after + 1))
       and reads_as_age(words, at, after))
@@ -29,7 +33,7 @@ pub fn read_age(words: [Text], at: Int) -> Found<Ages>? {
   var ages = Ages { from, until: years.value.until.map(it => it * scale) }
   if ending?.value is some(:upward) { ages.until = none }
   if ending?.value is some(:downward) { ages.from = 0 }
-  Found { value: ages, size: after + (ending?.size else 0) - at }
+  Found { value: ages, size: end - at }
 }
 
 data Years {
@@ -126,6 +130,13 @@ fn read_open_end(words: [Text]) -> Found<OpenEnd>? {
     ["and" | "or", "under" | "younger" | "below", ..] => Found { value: OpenEnd.downward, size: 2 }
     else => none
   }
+}
+
+// Whether the words from `at` to `end` are the label of a bare figure, as in "Under five: 60".
+fn is_label(words: [Text], at: Int, end: Int) -> Bool {
+  if not is_mark(word_at(words, at - 1)) or word_at(words, end) != ":" { return false }
+  figure = read_amount(words[end + 1..]) else return false
+  is_mark(word_at(words, end + 1 + figure.size))
 }
 
 fn reads_as_age(words: [Text], at: Int, after: Int) -> Bool {

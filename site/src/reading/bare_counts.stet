@@ -49,9 +49,10 @@ fn is_verbless_item(clause: Clause) -> Bool {
     and own_verb(clause.pieces) is none
 }
 
-// As "were ill" is, in "40 people (10%) were ill".
+// As "were ill" is, in "40 people (10%) were ill". The "injured" of "420 people, injured: 40"
+// isn't.
 pub fn is_ending(clause: Clause) -> Bool {
-  clause.joint == :comma and opens_with_verb(clause.pieces)
+  clause.joint == :comma and not clause.is_label and opens_with_verb(clause.pieces)
 }
 
 // "25 men" and "10 under five" do. "100 in huts" and "12 missing" have just left out the verb.

@@ -1,6 +1,7 @@
 // Cuts a sentence into clauses that each state one count at most.
 import ./head_counts { is_head_count }
 import ./items { first_item, stands_alone }
+import ./labels { is_figure, is_label_of, opens_with_label }
 import ./leads { is_counting_verb, read_lead }
 import ./numbers { Found }
 import ./pieces { Piece, has_amount, span_of, word_of }
@@ -24,8 +25,11 @@ pub type Form =
 pub data Clause {
   joint: Joint,
   follows_comma: Bool = false,  // As with ", and".
-  is_aside: Bool = false,       // What comes after an aside carries on from what came before it.
-  is_homes: Bool = false,       // It has the households of "420 people in 85 households".
+  follows_colon: Bool = false,
+  is_aside: Bool = false,  // What comes after an aside carries on from what came before it.
+  is_homes: Bool = false,  // It has the households of "420 people in 85 households".
+  is_label: Bool = false,  // It's the "Men" of "Men: 80", and the next clause is its figure.
+  depth: Int = 0,          // How many brackets it's in.
   form: Form = :verbless,
   continues_list: Bool = false,
   pieces: List<Piece> = [],
@@ -33,37 +37,48 @@ pub data Clause {
 
 pub fn split_clauses(sentence: [Piece]) -> List<Clause> {
   var clauses: List<Clause> = [Clause { joint: :start }]
-  var is_in_brackets = false, list_end = 0
+  var is_in_brackets = false, depth = 0, list_end = 0
   for at, piece in sentence {
     if at < list_end { continue }
-    if spell_out_list(clauses, sentence[at..]) is some(list) {
+    may_be_list = not is_before_label(sentence[at..], clauses[clauses.size - 1])
+    if may_be_list and spell_out_list(clauses, sentence[at..]) is some(list) {
       clauses[clauses.size - 1].pieces.extend(list.value)
       list_end = at + list.size
       continue
     }
 
-    if piece.word is "(" | ")" { is_in_brackets = piece.word == "(" }
+    if piece.word is "(" | ")" {
+      is_in_brackets = piece.word == "("
+      depth = if is_in_brackets { depth + 1 } else { max(depth - 1, 0) }
+    }
+
     if is_last_comma_of_list(sentence, at) { continue }
     edit current = clauses[clauses.size - 1]
-    if list_conjunction(sentence, at) is some(word) {
+    if may_be_list and list_conjunction(sentence, at) is some(word) {
       current.pieces.push(piece.reworded(word))
     } else if joint_at(sentence, at, current) is some(joint) {
       is_kept = current.pieces.is_empty() and current.joint is :semicolon | :breakdown
       clauses.push(Clause {
         joint: if is_kept { current.joint } else { joint },
         follows_comma: word_of(sentence, at - 1) == ",",
+        follows_colon: piece.word == ":",
         is_aside: is_in_brackets,
+        depth,
       })
     } else if introduces_households(sentence, at) and has_amount(current.pieces) {
-      clauses.push(Clause { joint: :breakdown, is_aside: true, is_homes: true })
+      clauses.push(Clause { joint: :breakdown, is_aside: true, is_homes: true, depth })
     } else if starts_clause(sentence, at, current.pieces) {
-      clauses.push(Clause { joint: :comma, is_aside: is_in_brackets, pieces: [piece] })
+      clauses.push(Clause { joint: :comma, is_aside: is_in_brackets, depth, pieces: [piece] })
     } else {
       current.pieces.push(piece)
     }
   }
 
   clauses.retain(clause => not clause.pieces.is_empty())
+  for at in 1..clauses.size {
+    clauses[at - 1].is_label = is_label_of(clauses[at - 1], clauses[at])
+  }
+
   for at in 0..clauses.size {
     if not is_cut_short(clauses, at) { continue }
     gap = Piece { word: "…", written: "…", span: span_of(clauses[at].pieces), meaning: :gap }
@@ -73,6 +88,12 @@ pub fn split_clauses(sentence: [Piece]) -> List<Clause> {
   clauses
 }
 
+// The comma of "Men: 80, women and children: 340" isn't a list's.
+fn is_before_label(rest: [Piece], current: Clause) -> Bool {
+  is_after_count = current.pieces.is_empty() or has_amount(current.pieces)
+  rest[0].word == "," and (is_figure(current) or (is_after_count and opens_with_label(rest[1..])))
+}
+
 fn joint_at(sentence: [Piece], at: Int, current: Clause) -> Joint? {
   rest = sentence[at + 1..]
   match sentence[at].word {
@@ -80,6 +101,7 @@ fn joint_at(sentence: [Piece], at: Int, current: Clause) -> Joint? {
     "," | ")" => :comma
     ";" => :semicolon
     ":" | "(" | "—" | "–" | "-" | "including" | "incl" | "comprising" => :breakdown
+    "and" if is_figure(current) and opens_with_label(rest) => :conjunction
     "and" | "but" | "while" | "whereas"
       if current.pieces.is_empty() or leads_to_count(rest) or has_next_count(current, rest) =>
         :conjunction
@@ -193,7 +215,7 @@ fn is_cut_short(clauses: [Clause], at: Int) -> Bool {
   var follows_remark = false
   for next in clauses[at + 1..] {
     if next.is_aside and not clauses[at].is_aside { continue }
-    if next.joint != :comma or next.is_aside != clauses[at].is_aside { break }
+    if next.joint != :comma or next.is_label or next.is_aside != clauses[at].is_aside { break }
     is_last = next.pieces[0].word is "or" | "nor"
     pieces = next.pieces[Int(is_last)..]
     words = pieces[..pieces.find_where(it => is_conjunction(it.word)) else pieces.size]

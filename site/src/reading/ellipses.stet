@@ -179,7 +179,8 @@ fn previous_item(clauses: [Clause], at: Int) -> Int? {
 
 // Finds the verb in "12 women and 8 men were hurt" or "90 people, including 40 children, were ill".
 fn later_predicate(clauses: [Clause]) -> List<Piece> {
-  if clauses.first_where(it => is_sure_verb(it.pieces[0].word)) is some(ending) {
+  if clauses.first_where(it => not it.is_label and is_sure_verb(it.pieces[0].word))
+      is some(ending) {
     return ending.pieces
   }
 

@@ -4,6 +4,7 @@ import ./clauses { Clause, Form, Joint, split_clauses }
 import ./descriptions { Description, Pointer, pointer_of, read_description }
 import ./ellipses { complete }
 import ./features { Feature }
+import ./labels { Run, run_of }
 import ./leads { is_finding, lead_of, read_lead, survey_in }
 import ./openings { has_unread_opening }
 import ./pieces { Piece, has_amount, span_of, word_of }
@@ -30,7 +31,8 @@ pub data Mention {
   survey: Feature?,
   is_finding: Bool,
   as_part: Sense?,  // A bare count's sense if it's a part, when the sentence's lead doesn't matter.
-  doubt: Doubt?,    // Set if the words around it leave no telling who was counted.
+  doubt: Doubt?,  // Set if the words around it leave no telling who was counted.
+  run: Run? = none,  // Set for a labelled figure that doesn't go on from the words just before it.
 }
 
 pub fn Mention.pointer(self) -> Pointer? {
@@ -44,20 +46,31 @@ pub fn find_mentions(sentence: [Piece]) -> List<Mention> {
   var found = List<Mention>()
   for at, in_clause in mentions {
     is_unclear = has_unread_opening(clauses, mentions, at, has_place)
-    found.extend(in_clause.map(it => if is_unclear {
-      Mention { ..it, doubt: :unread_opening }
+    run = if at > 0 and clauses[at - 1].is_label {
+      run_among(clauses, mentions, at - 1)
     } else {
-      it
+      none
+    }
+
+    found.extend(in_clause.map(it => {
+      Mention { ..it, run, doubt: if is_unclear { :unread_opening } else { it.doubt } }
     }))
   }
 
   found
 }
 
+// The run of the label at `at`, by the position of its first mention.
+fn run_among(clauses: [Clause], mentions: [List<Mention>], at: Int) -> Run? {
+  :from(start) = run_of(clauses, at) else return :own_sentence
+  if start == at { none } else { :from(mentions[..start].sum(it => it.size)) }
+}
+
 // The place that opens a sentence such as "In the school, 40 people were ill".
 pub fn opening_place(sentence: [Piece]) -> List<Feature> {
   if word_of(sentence, 0) is not "in" | "at" { return [] }
-  end = sentence.find_where(it => it.is_amount() or it.word is "," | "we" | "there") else return []
+  end = sentence.find_where(it => it.is_amount() or it.word is "," | ":" | "we" | "there")
+    else return []
   opening = [sentence[0].reworded(sentence[0].word)] + sentence[1..end]
 
   // "In addition" and "At night" name no group.

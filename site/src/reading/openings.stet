@@ -45,7 +45,9 @@ fn is_group_of_counts(among: Piece, words: [Piece]) -> Bool {
   rest = words[end..]
   at = rest.find_where(it => it.is_amount() or it.word is "no" | ";")
     else return rest.last()?.word == ":"
-  rest[at].word != ";" and read_description(rest[at + 1..]) is not none
+  is_labelled =
+    at > 1 and rest[at - 1].word == ":" and read_description(rest[1..at - 1]) is not none
+  rest[at].word != ";" and (is_labelled or read_description(rest[at + 1..]) is not none)
 }
 
 // Whether the clause at `at` comes under an opening that names people or households, and that
@@ -59,7 +61,7 @@ pub fn has_unread_opening(
   start = clauses[..at + 1].find_last_where(it => it.joint == :semicolon) else 0
   var is_opening = true, is_unread = false
   for number in start..=at {
-    Clause { pieces, joint, is_aside, .. } = clauses[number]
+    Clause { pieces, joint, is_aside, is_label, .. } = clauses[number]
     if is_aside { continue }
     if joint == :conjunction {
       is_opening = is_opening or is_introducer(pieces[0].word)
@@ -68,7 +70,11 @@ pub fn has_unread_opening(
 
     if not is_opening { continue }
 
-    is_read = (number == 0 and has_place) or pieces[0].word is "according" | "based"
+    // The opening of "Women, pregnant: 12" is the label's whole, unlike "Apart from women".
+    is_introduced = not clauses[start].is_label and is_introducer(clauses[start].pieces[0].word)
+    if is_label and joint == :comma and is_unread and is_introduced { return true }
+
+    is_read = (number == 0 and has_place) or is_source(pieces)
     counted = mentions[number].find_where(it => it.sense is not :other) else {
       if is_statement(pieces) {
         is_opening = false
@@ -98,6 +104,8 @@ fn lacks_comma(lead: [Piece]) -> Bool {
   is_introducer(word_of(opening, 0)) and names_people(opening, opening.size - 1)
 }
 
+pub fn is_source(pieces: [Piece]) -> Bool { pieces[0].word is "according" | "based" }
+
 fn is_introducer(word: Str) -> Bool {
   is_preposition(word)
     or word.ends_with("ing")
@@ -106,7 +114,7 @@ fn is_introducer(word: Str) -> Bool {
 }
 
 // As "Many people fled", "women said" and "we met families" are.
-fn is_statement(pieces: [Piece]) -> Bool {
+pub fn is_statement(pieces: [Piece]) -> Bool {
   if pieces[0].word == "we" { return true }
   not is_introducer(pieces[0].word)
     and pieces[1..].any(
@@ -115,7 +123,7 @@ fn is_statement(pieces: [Piece]) -> Bool {
 }
 
 // "Missing" does in "the missing", and not in "missing records".
-fn names_people(pieces: [Piece], at: Int) -> Bool {
+pub fn names_people(pieces: [Piece], at: Int) -> Bool {
   Piece { word, meaning, .. } = pieces[at]
   noun(word.strip_suffix("'s") else word) is not none
     or meaning is :age(_)

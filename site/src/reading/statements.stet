@@ -7,6 +7,7 @@ import ./antecedents { Antecedent }
 import ./descriptions { Description, Pointer }
 import ./features { Feature, age_axis, all_of, group_of }
 import ./head_counts { head_counts_in }
+import ./labels { opens_with_label }
 import ./lines { Layout, Lines, Sequel, Topic }
 import ./mentions { Mention, find_mentions, opening_place, said_of_subject }
 import ./openings { with_among }
@@ -53,6 +54,7 @@ pub type Narrative {
   earlier: List<Antecedent> = [],
   sentence_start: Int = 0,
   uncounted: Uncounted? = none,  // Set if a group has been named since the last number.
+  heading: Topic? = none,        // What the labelled figure that's being read comes under.
   lines: Lines = Lines(),
   totals: List<Statement>,
   groups: List<TotalGroup>,
@@ -74,8 +76,8 @@ pub fn Narrative.read(edit self, written: [Piece], layout: Layout = Layout {}) {
   sequel = @lines.enter(layout)
   if not carries_on { @take_up(sequel, edit mentions) }
 
-  place = opening_place(sentence)
-  var named = find_uncounted(sentence)
+  var place = opening_place(sentence), named = find_uncounted(sentence)
+  var topics = List<Topic>()  // What each mention came after.
   for at, mention in mentions {
     if named.last_where(it => it.span.end <= mention.span.start) is some(group)
         and not mentions[at..].any(it => group.rules_out(it)) {
@@ -83,6 +85,14 @@ pub fn Narrative.read(edit self, written: [Piece], layout: Layout = Layout {}) {
     }
 
     named.retain(it => it.span.start >= mention.span.end)
+    topics.push(@topic_before(mention))
+    @come_under(mention.run.map(run => match run {
+      :from(first) => topics[first]
+      :own_sentence => if sequel.is_item { sequel.topic } else { :title }
+    }))
+
+    // The place of "In tents: 40, men: 80" is only the first label's.
+    if @heading is not none and opens_with_label(sentence) { place = [] }
     whole = @broken_down_by(mention, mentions[at + 1..])
     sense = if whole is none { mention.sense } else { mention.as_part else :other }
     said = said_of_subject(mentions[at..])
@@ -95,10 +105,10 @@ pub fn Narrative.read(edit self, written: [Piece], layout: Layout = Layout {}) {
       ..antecedent,
       joint: mention.joint,
       form: mention.form,
-      continues_list: mention.continues_list,
+      continues_list: mention.continues_list or @heading is not none,
       is_part: whole is not none,
       is_aside: mention.is_aside,
-      opens_sentence: at == 0,
+      opens_sentence: at == 0 or @heading is some(:title),
     }
 
     latest.together = latest.ended_list(@earlier[@sentence_start..], place)
@@ -131,6 +141,20 @@ fn Narrative.take_up(edit self, sequel: Sequel, edit mentions: List<Mention>) {
     @sentence_start = @earlier.size
   } else if not mentions.is_empty() {
     mentions[0].joint = :breakdown
+  }
+}
+
+// What the mention would be a part of, if it came after a colon.
+fn Narrative.topic_before(self, mention: Mention) -> Topic {
+  if @uncounted is some(group) { return :uncounted(group) }
+  in_sentence = @earlier[@sentence_start..]
+  :counted(in_sentence.last_where(it => mention.is_aside or not it.is_aside) else return :title)
+}
+
+fn Narrative.come_under(edit self, heading: Topic?) {
+  @heading = heading
+  if heading is some(topic) {
+    @uncounted = if topic is :uncounted(group) { group } else { none }
   }
 }
 
@@ -272,7 +296,9 @@ fn Narrative.part_and_whole(
   }
 
   left_out = if amount.is_further { @all_but_the_last(parent + subject, amount) } else { [] }
-  around = place + parent + left_out
+
+  // The share in "In tents: 40%" isn't of those in tents.
+  around = place.filter(it => predicate.all(said => said.group != it.group)) + parent + left_out
 
   // In "half of them women", the noun names the part and not the whole.
   whole = if predicate.is_empty() { around } else { around + subject }
@@ -310,6 +336,9 @@ fn Narrative.parent_of(self, mention: Mention, description: Description) -> Pare
 
   if description.pointer is some(pointer) { return @pointed_to(pointer, mention) }
   if @uncounted is not none and mention.joint == :breakdown { return @at_top() }
+  if @heading is some(topic) {
+    return if topic is :counted(whole) { part_of(whole, description) } else { @at_top() }
+  }
 
   // After bare parts, the sentence goes on from their whole, unless it says more of the parts.
   is_rest = mention.sense is :count(rest, _) and rest.quantity is :all and rest.is_further
@@ -321,13 +350,7 @@ fn Narrative.parent_of(self, mention: Mention, description: Description) -> Pare
   previous = in_sentence.last() else return @at_top()
   is_all = mention.sense is :count(amount, _) and amount.quantity is :all and not amount.is_further
   if mention.joint == :breakdown or (is_all and not description.has_subject) {
-    // People and their households aren't parts of each other when the same is said of both.
-    is_same_unit = (description.unit else previous.unit) == previous.unit
-    features = previous.just_named().filter(it => {
-      is_same_unit or not is_within(group_of(description.features()), it.households else it.group)
-    })
-
-    return Parent { unit: try previous.unit, features, is_listed: true }
+    return part_of(previous, description)
   }
 
   // Counts that share a verb have the same whole.
@@ -366,6 +389,16 @@ fn Narrative.parent_of(self, mention: Mention, description: Description) -> Pare
   }
 
   @at_top()
+}
+
+// People and their households aren't parts of each other when the same is said of both.
+fn part_of(whole: Antecedent, description: Description) -> Parent? {
+  is_same_unit = (description.unit else whole.unit) == whole.unit
+  features = whole.just_named().filter(it => {
+    is_same_unit or not is_within(group_of(description.features()), it.households else it.group)
+  })
+
+  Parent { unit: try whole.unit, features, is_listed: true }
 }
 
 // Whether the count needs a whole from the words before it. After a colon, one with both a noun and

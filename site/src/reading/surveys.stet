@@ -32,7 +32,8 @@ pub fn mark_surveys(edit mentions: List<Mention>, earlier: [Statement], totals: 
 // later "Of the 60 households", or of "and found that 20 households".
 fn implied_survey(mentions: [Mention], at: Int, earlier: [Statement]) -> Feature? {
   match mentions[at].sense {
-    :count(_, it) if mentions[at].joint == :breakdown => {
+    :count(_, it)
+        if mentions[at].joint == :breakdown and mentions[at].run is not some(:own_sentence) => {
       survey = try mentions[..at].last()?.survey
       if it.features().all(feature => feature == survey) { survey } else { none }
     }
