@@ -95,3 +95,8 @@ test "a true report with labelled figures has no flag, and true answers" (
     .replace("ILL", "{number_of(people, [:ill])}")
   expect_true_of(people, "We counted 12 people. {sentence}\n\n", kinds)
 }
+
+test "a label's capital doesn't reach its rows" {
+  expect notes_on("{total} Injured: 25 men, 15 women. 30 people were injured.")
+    == ["25 injured men + 15 injured women = 40, which is 10 more than the 30 injured people."]
+}
