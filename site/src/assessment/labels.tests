@@ -100,3 +100,21 @@ test "a label's capital doesn't reach its rows" {
   expect notes_on("{total} Injured: 25 men, 15 women. 30 people were injured.")
     == ["25 injured men + 15 injured women = 40, which is 10 more than the 30 injured people."]
 }
+
+test "a group is named the same whether or not it starts a sentence" {
+  group = each(
+    "Injured",
+    "Missing",
+    "Severely injured",
+    "Affected people",
+    "Vulnerable people",
+    "New arrivals",
+    "Young refugees",
+  )
+  pattern =
+    "{total} " + each("WHO: 25 men, 15 women.", "WHO:\n- 25 men", "WHO fled, including 9 men.")
+  expect rows_of(pattern.replace("WHO", group))
+    == rows_of(pattern.replace("WHO", group.lower_ascii()))
+}
+
+expect rows_of("{total} Sudanese refugees: 25 men.").has("people > Sudanese, refugees, men 25")
