@@ -54,7 +54,7 @@ pub fn opens_quotation(pieces: [Piece]) -> Bool {
 
 pub fn describe_group(pieces: [Piece]) -> Description? {
   start = try pieces.find_where(it => not is_vague(it.word) and it.word is not "a" | "of")
-  description = try read_description(pieces[start..])
+  description = try read_description(without_capital(pieces)[start..])
 
   // "The people arrived" are all of them, and "Updated" and "Household survey" are only titles.
   is_everyone = pieces[0].word is "the" | "these" | "those" and description.subject.is_empty()
@@ -62,6 +62,24 @@ pub fn describe_group(pieces: [Piece]) -> Description? {
     or pieces.any(it => is_plural_noun(it.word) or is_casualty(it.word))
   says_who = not description.features().is_empty() or description.unit == :households
   if is_group and says_who and not is_everyone { description } else { none }
+}
+
+// A word may have its capital only because it opens the sentence. One that could be a name, as
+// "Sudanese" is, keeps it.
+fn without_capital(take pieces: List<Piece>) -> List<Piece> {
+  for at in 0..pieces.size {
+    word = pieces[at].word
+    is_common = pieces[at].meaning is :age(_)
+      or word is "new" | "young" | "old" | "older" | "other" | "poor" | "single" | "vulnerable"
+      or word.ends_with("ed")
+      or word.ends_with("ly")
+      or word.ends_with("ing")
+    if is_casualty(word) or (at == 0 and is_common) {
+      pieces[at].written = pieces[at].written.lower_ascii()
+    }
+  }
+
+  pieces
 }
 
 fn is_vague(word: Str) -> Bool {
