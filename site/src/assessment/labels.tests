@@ -118,3 +118,7 @@ test "a group is named the same whether or not it starts a sentence" {
 }
 
 expect rows_of("{total} Sudanese refugees: 25 men.").has("people > Sudanese, refugees, men 25")
+
+test "a last label in lower case isn't run into the line above" {
+  expect rows_of("{total}\nmen: 80\nwomen: 110.") == rows_of("{total} Men: 80. Women: 110.")
+}
