@@ -51,16 +51,21 @@ const headings: List<Text> = [
   "We counted 420 people:", "{total} Findings:",
 ]
 
-test "labelled figures mean the same on one line as on a line each" (picks: [u8; 8]) {
+test "labelled figures mean the same on one line as on a line each" (
+  picks: [u8; 8],
+  is_lower_case: Bool,
+  has_stop: Bool,
+) {
   set_time_limit(120s)
   items = List.filled_by(3, at => {
-    "{labels[picks[at] % labels.size]}: {figures[picks[3 + at] % figures.size]}"
+    item = "{labels[picks[at] % labels.size]}: {figures[picks[3 + at] % figures.size]}"
+    if is_lower_case { item.lower_ascii() } else { item }
   })
 
   heading = headings[picks[6] % headings.size]
   question = "\n\nHow many people were injured or missing?"
   inline = "{heading} {items.join(if picks[7] % 2 == 0 { ", " } else { "; " })}.{question}"
-  lines = "{heading}\n{items.join("\n")}{question}"
+  lines = "{heading}\n{items.join("\n")}{if has_stop { "." } else { "" }}{question}"
   expect (inline, rows_of(inline), notes_on(inline)) == (inline, rows_of(lines), notes_on(lines))
 }
 
