@@ -148,8 +148,8 @@ Where a wording could be meant either way, the page follows one rule, or leaves 
 
 **Lines under a colon** are read as if each came straight after it, and so is a bullet that's indented under another.
 
-- Without bullets or indents, the list ends at a blank line or a full stop.
-- Any other line break ends a sentence, unless the next line is in lower case or the sentence is plainly unfinished, as after a comma or "of".
+- Without bullets or indents, the list ends at a blank line or a full stop. A line that has a full stop is still in it only if it's the last of several labelled figures, or the first line.
+- Any other line break ends a sentence, unless the next line is in lower case and is no labelled figure, or the sentence is plainly unfinished, as after a comma or "of".
 
 **Labelled figures,** as in "Men: 80, women: 110" or "Under 5: 60; 5-17: 170", are each read as in a sentence of their own. None is a part of the one before.
 

@@ -11,6 +11,7 @@ pub data Layout {
   has_bullet: Bool = false,
   follows_gap: Bool = false,
   ending: Ending = :stop,
+  is_labelled: Bool = false,
 }
 
 pub fn layout_of(text: Str, sentence: [Token]) -> Layout {
@@ -78,11 +79,12 @@ fn Lines.line_above(self, layout: Layout) -> Int? {
   is_sibling = previous.has_bullet and layout.has_bullet and previous.indent == layout.indent
   if previous.ending == :colon and not is_sibling { return @open.size - 1 }
 
-  // Without bullets, a list is a run of lines that have no full stops.
+  // Without bullets, a list is a run of lines that have no full stops. The last of several labelled
+  // figures may have one.
   is_in_run = not layout.follows_gap
     and not previous.has_bullet
     and previous.ending == :open
-    and layout.ending == :open
+    and (layout.ending == :open or (previous.is_labelled and layout.is_labelled))
   @open.find_last_where(it => {
     is_indented = (layout.indent else 0) > (it.layout.indent else 0)
     if it.layout.has_bullet {

@@ -73,7 +73,7 @@ pub fn Narrative.read(edit self, written: [Piece], layout: Layout = Layout {}) {
   // "The rest were women" carries on from the sentence before.
   carries_on = mentions.first()?.sense is some(:count(amount, _)) and amount.is_further
   if mentions.first() is some(first) and first.pointer() is none { @uncounted = none }
-  sequel = @lines.enter(layout)
+  sequel = @lines.enter(Layout { ..layout, is_labelled: opens_with_label(sentence) })
   if not carries_on { @take_up(sequel, edit mentions) }
 
   var place = opening_place(sentence), named = find_uncounted(sentence)

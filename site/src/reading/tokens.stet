@@ -1,4 +1,6 @@
 // Cuts a report into sentences, and those into words and marks.
+import ./labels { opens_with_label }
+import ./pieces { fold }
 import ./vocabulary { is_be, is_conjunction, is_have, is_month, is_negation, is_preposition }
 
 // A stretch of the report, in bytes.
@@ -78,12 +80,13 @@ fn is_wrapped(sentence: [Token], ahead: [Token], has_bullet: Bool) -> Bool {
     or (last.word[0].is_digit() and is_month(next.word))
     or (sentence.size > 1 and sentence[sentence.size - 2].word == "we")
   if is_unfinished { return true }
+  if not is_lower_case(line) or last.word == ":" { return false }
 
   // "Children: 230" is a line by itself, unless the line after it carries on.
   below = first_line(ahead[min(line.size + 1, ahead.size)..])
   is_label = is_labeled(line) and (is_labeled(below) or not is_lower_case(below))
   is_question = line.map(it => it.word) is ["how", "many", ..] | ["it", "follows", ..]
-  is_lower_case(line) and last.word != ":" and not is_label and not is_question
+  not is_label and not is_question
 }
 
 fn first_line(tokens: [Token]) -> [Token] {
@@ -92,6 +95,7 @@ fn first_line(tokens: [Token]) -> [Token] {
 
 fn is_labeled(line: [Token]) -> Bool {
   line.map(it => it.word) is [.., ":", _] | [.., ":", _, "(", _, "%", ")"]
+    or opens_with_label(fold(line[..line.find_where(it => it.word == ".") else line.size]))
 }
 
 fn is_lower_case(line: [Token]) -> Bool { line is [first, ..] and first.written[0] is 'a'..='z' }
