@@ -127,3 +127,9 @@ expect rows_of("{total} Sudanese refugees: 25 men.").has("people > Sudanese, ref
 test "a last label in lower case isn't run into the line above" {
   expect rows_of("{total}\nmen: 80\nwomen: 110.") == rows_of("{total} Men: 80. Women: 110.")
 }
+
+test "a labelled range isn't taken for an age" {
+  expect rows_of("{total} Injured: 10 to 15, missing: over 40.")
+      .filter(it => not it.contains("not"))
+    == ["people 420", "people > injured 10–15", "people > missing 41–420"]
+}
