@@ -133,3 +133,15 @@ test "a labelled range isn't taken for an age" {
       .filter(it => not it.contains("not"))
     == ["people 420", "people > injured 10–15", "people > missing 41–420"]
 }
+
+test "any amount is the same count after a label as before a noun" (low: u8, more: u8) {
+  set_time_limit(120s)
+  amount = each("N", "over N", "under N", "N+", "N or more", "N to M", "N-M", "between N and M")
+    .replace("N", "{Int(low) + 1}")
+    .replace("M", "{Int(low) + more + 1}")
+  text = "Injured: {amount}{if more % 2 == 0 { "." } else { ", ill: 3." }}"
+  plain = "We counted {amount} injured people.{if more % 2 == 0 { "" } else { " 3 were ill." }}"
+  expect (text, rows_of(text), notes_on(text)) == (text, rows_of(plain), [])
+}
+
+expect notes_on("{total} 12 were ill (ages: 5 to 10).") == []
