@@ -156,6 +156,7 @@ Where a wording could be meant either way, the page follows one rule, or leaves 
 - In brackets after a count, or after its colon, "including" or "of whom", each is a part of that count: "40 were injured (men: 25, women: 15)". An opening such as "Among children" or "In the school" holds for them all.
 - **A comma alone makes no part.** In "Injured: 40, men: 25, women: 15" and "40 were injured, men: 25", the men and women are the whole site's. Use brackets if you mean the injured: "Injured: 40 (men: 25, women: 15)".
 - The figure has to be bare. In "Injured: 25 men, 15 women", both counts are of the injured. A later label with such a count, as in "Injured: 40, missing: 12 children", isn't told apart from a part of the 40, so give it a sentence or a line of its own.
+- A range after a label is a count, so "Women: 15-49" is 15 to 49 women. Write "aged" or "years" for an age.
 - A dash or brackets may stand for the colons, as in "Men (80), women (110)".
 
 **After a count with its own verb,** bare counts that follow a comma are its parts, whatever the numbers are: "40 people were injured, 25 men and 15 women".

@@ -145,7 +145,14 @@ fn reads_as_age(words: [Text], at: Int, after: Int) -> Bool {
     and is_sure_verb(word_at(words, after))
   if is_only_count { return false }
 
+  // "Injured: 10 to 15" has a figure, and "Ages: 10 to 15" doesn't.
   before = word_at(words, at - 1)
+  if before is ":" | "-" | "–" | "—"
+      and is_mark(word_at(words, after))
+      and read_amount(words[at..after])?.size == after - at {
+    return word_at(words, at - 2) is "age" | "ages" | "aged"
+  }
+
   is_people(before)
     or before is "the" | "those" | "many" | "not" | "them" | "either" | "both"
     or (is_be(before) and word_at(words, at - 2) != "there")
