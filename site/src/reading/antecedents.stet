@@ -72,6 +72,7 @@ pub fn Antecedent.known_as(self, named: Group) -> List<Feature>? {
 
 // The list that this count ends, if any. `before` has the earlier counts in its sentence.
 pub fn Antecedent.ended_list(self, before: [Antecedent], place: [Feature]) -> Together? {
+  if @joint != :conjunction { return none }
   var items: List<Antecedent> = [self]
   for it in reverse before {
     if it.is_aside != @is_aside { continue }
@@ -80,8 +81,7 @@ pub fn Antecedent.ended_list(self, before: [Antecedent], place: [Feature]) -> To
   }
 
   // The items after a colon have no verb to share, unless one follows them.
-  shares_verb =
-    @joint == :conjunction and items.size > 1 and (@has_verb() or items[0].joint != :breakdown)
+  shares_verb = items.size > 1 and (@has_verb() or items[0].joint != :breakdown)
   if not shares_verb { return none }
   shared = @own_features().filter(feature => items.all(it => it.own_features().has(feature)))
   kinds = items.map(it => all_of(it.own_features().filter(feature => not shared.has(feature))))

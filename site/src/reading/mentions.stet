@@ -31,8 +31,8 @@ pub data Mention {
   survey: Feature?,
   is_finding: Bool,
   as_part: Sense?,  // A bare count's sense if it's a part, when the sentence's lead doesn't matter.
-  doubt: Doubt?,  // Set if the words around it leave no telling who was counted.
-  run: Run? = none,  // Set for a labelled figure that doesn't go on from the words just before it.
+  doubt: Doubt?,    // Set if the words around it leave no telling who was counted.
+  run: Run?,        // Set for a labelled figure that doesn't go on from the words just before it.
 }
 
 pub fn Mention.pointer(self) -> Pointer? {
@@ -149,6 +149,7 @@ fn mention_in(clause: Clause, pieces: [Piece], sense: Sense) -> Mention {
     is_finding: is_finding(lead_of(clause.pieces)),
     as_part: read_as_part(clause),
     doubt: if clause.pieces.any(it => it.meaning is :gap) { :unclear_list } else { none },
+    run: none,
   }
 }
 

@@ -59,6 +59,7 @@ pub fn has_unread_opening(
   has_place: Bool,
 ) -> Bool {
   start = clauses[..at + 1].find_last_where(it => it.joint == :semicolon) else 0
+  is_introduced = not clauses[start].is_label and is_introducer(clauses[start].pieces[0].word)
   var is_opening = true, is_unread = false
   for number in start..=at {
     Clause { pieces, joint, is_aside, is_label, .. } = clauses[number]
@@ -71,7 +72,6 @@ pub fn has_unread_opening(
     if not is_opening { continue }
 
     // The opening of "Women, pregnant: 12" is the label's whole, unlike "Apart from women".
-    is_introduced = not clauses[start].is_label and is_introducer(clauses[start].pieces[0].word)
     if is_label and joint == :comma and is_unread and is_introduced { return true }
 
     is_read = (number == 0 and has_place) or is_source(pieces)
