@@ -34,7 +34,7 @@ Below, "true count" means the count in any population that the statements are tr
 - A count or an "all" is either flagged or kept in full, even if it's a repeat.
 - A share is flagged, or kept as the head counts that it could be of its whole, to within a person (`Share.of_whole`). The ratio itself isn't kept. That a whole is worked out before its share is only tested.
 
-That each head count in the text becomes a statement or gets a note is only tested, on drawn sentences. So are when slack is given, which way it reaches, and how wide a share's is.
+That each head count in the text becomes a statement or gets a note is only tested, on drawn sentences. So are when slack is given, which way it reaches, and how wide a share's is. That those to whom something happened aren't taken for everyone, and that labelled figures mean the same on one line as on a line each, are only tested too.
 
 **Groups that may overlap are never simply added.** These are proved:
 
@@ -148,7 +148,7 @@ Where a wording could be meant either way, the page follows one rule, or leaves 
 
 **Lines under a colon** are read as if each came straight after it, and so is a bullet that's indented under another.
 
-- Without bullets or indents, the list ends at a blank line or a full stop. A line that has a full stop is still in it only if it's the last of several labelled figures, or the first line.
+- Without bullets or indents, the list ends at a blank line or a full stop. The last of several labelled figures may have that full stop.
 - Any other line break ends a sentence, unless the next line is in lower case and is no labelled figure, or the sentence is plainly unfinished, as after a comma or "of".
 
 **Labelled figures,** as in "Men: 80, women: 110" or "Under 5: 60; 5-17: 170", are each read as in a sentence of their own. None is a part of the one before.

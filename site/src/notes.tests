@@ -150,3 +150,13 @@ test "impossible shares are marked in the tree, and a loosened count says why it
   tab.click(css(".group-name", text: "people"))
   expect tab.has_text(css(".details"), "between 360 and 440, within a tenth of the rough figure")
 }
+
+test "the displaced and labelled figures are shown as groups, with their parts in brackets" {
+  set_time_limit(120s)
+  tab = open_with("Displaced: 300, injured: 40 (men: 25, women: 15), missing: 12.")
+  expect rows(tab) == [
+    "people 300+", "displaced 300", "injured 40", "men 25", "women 15", "not injured 260+",
+    "missing 12", "not missing 288+",
+  ]
+  expect tab.texts(css(".verdict")) == ["5 counts read, no clash found"]
+}

@@ -50,6 +50,9 @@ pub view Guide() {
         <li>
           "If your very first count names IDPs, refugees, returnees or displaced people, it's the total, unless you give another, or count others beside them. “300 people were displaced” is only a group."
         </li>
+        <li>
+          "In “Injured: 40, men: 25, women: 15”, the men and women are the whole site's. To make them parts of the 40, put them in brackets."
+        </li>
         <li>"Infants are under one. “Elderly”, “older people” and “over 60” all start at 60."</li>
         <li>
           "Other groups may overlap unless you say otherwise. Use the same words for the same group."
