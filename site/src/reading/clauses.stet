@@ -90,8 +90,15 @@ pub fn split_clauses(sentence: [Piece]) -> List<Clause> {
 
 // The comma of "Men: 80, women and children: 340" isn't a list's.
 fn is_before_label(rest: [Piece], current: Clause) -> Bool {
-  is_after_count = current.pieces.is_empty() or has_amount(current.pieces)
-  rest[0].word == "," and (is_figure(current) or (is_after_count and opens_with_label(rest[1..])))
+  if word_of(rest, 0) != "," or rest.size == 1 { return false }
+  if is_figure(current) { return true }
+
+  // After a bracket, the label may be a list itself, as "women, girls and boys" is.
+  if current.pieces.is_empty() {
+    return opens_with_label(rest[1..]) or is_before_label(rest[2..], current)
+  }
+
+  has_amount(current.pieces) and opens_with_label(rest[1..])
 }
 
 fn joint_at(sentence: [Piece], at: Int, current: Clause) -> Joint? {

@@ -39,6 +39,7 @@ pub fn run_of(clauses: [Clause], at: Int) -> Run {
   for number in reverse start..=at {
     clause = clauses[number]
     if clause.depth > depth { continue }
+    if clause.is_label and clause.joint == :start and number < at { return :own_sentence }
     if opens_run(clauses, number) or (opens_list(clauses, number) and not is_closed) {
       return :from(number)
     }

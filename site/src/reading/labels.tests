@@ -16,6 +16,8 @@ test last_figure {
   "Injured: 40, men: 25, women: 15"                         => "people women"
   "Men: 80, women: 110 and children: 230"                   => "people children"
   "Men: 80 (3 ill), women and children: 340"                => "people women or were children"
+  "Men: 80 (3 ill), women, girls and boys: 340"             => "people women or were girls or were boys"
+  "Others: 5%, returnees: 5"                                => "people returnees"
   "Men - 80, women - 110"                                   => "people women"
   "Men (80), women (110)"                                   => "people women"
   "Under 5: 60, 5-17: 170, 60+: 30"                         => "people 60+"
