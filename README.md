@@ -11,7 +11,7 @@ Press Enter after the question, and it becomes:
 - You can also pick two groups from a list, and see both ends of their range drawn to scale.
 - An inserted answer is checked again after every edit. If it no longer follows, the page offers to update it.
 - Pick a row to see its working, such as "190 = 420 people − 230 children".
-- A line that starts with `#` begins another site.
+- A line that starts with `#` begins another site. `# All sites` begins a summary, which adds the sites up and checks the figures that you write in it.
 - **What can I write?** lists the wordings that the page knows, and **Start from** has examples.
 
 The report is kept in your browser, and is sent nowhere. The page is written in Stet, whose pages are experimental, and it has been tried only in Chromium.
@@ -102,6 +102,33 @@ Finding every such whole, catching clashes among several counts, and marking no 
 
 **A mixed estimate isn't capped by the households.** With 230 children, no total of people and 80 households of 5, "children, no latrine or no stove" can reach 730. The range is true, but wider than it need be.
 
+## The summary
+
+A heading of "All sites", "Summary", "Total" or "Overall", in any case and anywhere, begins the summary. It declares the sites to be separate places. Without one, or with no site beside it, every heading begins a site.
+
+- Only headings as deep as the summary's begin sites, and a deeper one carries on its section. Text under no such heading, or under a second summary heading, is the summary's.
+- A section in which no count was read isn't a site. The summary names those that it adds and those that it skips.
+- If two sites have the same name, in any case, nothing is added, and a note says why.
+
+**Its rows** are the groups counted at any site. Each figure adds the sites' own ranges, lows to lows and highs to highs, and one estimated part makes it an estimate.
+
+- A site that's silent on a group gives whatever its other counts allow. A row's working gives each site's part, and says which were silent.
+- A clash at a site withholds just the sums that need a withheld figure, and the site is named.
+- No count or size in the summary changes any figure, and nor does the order of the sites.
+
+**Questions** are worked out at each site and then added. It's enough that one site counted a group.
+
+- "In all sites", "across both sites" and "in total" add nothing to a question or a count.
+- Households become people at their own site's size. If a site needs a size and has none, the question is refused, naming it. A size in the summary isn't used, and gets a note.
+
+**Counts in the summary** are checked against the sums and against each other, and are never evidence.
+
+- One that the sum can't meet is flagged with the difference. If the sum is exact, the page offers to put it in.
+- Rough figures, at a site or in the summary, get their slack before anything is flagged. Shares and percentages in brackets are checked too.
+- A count of a group that no site counted gets a note.
+
+**The table** sets the rows against the sites, with all sites last. Its copy is tab-separated, writes a range as "40 to 340", gives each row a name that stands alone, and marks estimates, withheld figures and rows that may overlap.
+
 ## What the page decides
 
 The brief leaves these open.
@@ -165,7 +192,7 @@ Where a wording could be meant either way, the page follows one rule, or leaves 
 - The parts end at a count that the words rule out, which is the whole site's. After a plain "230 were children", one such count makes the entire list the site's.
 - After an item of a list, bare counts carry on the list, or are left out if its "and" has closed it. "Of whom 100 were refugees" opens a list, since it says who they were, and "of whom 40 were injured" doesn't.
 
-**After counts that share a verb,** "them", "these" and "the injured" mean those counts together: "25 men and 15 women were injured. 30 of them needed surgery".
+**After counts that share a verb,** "them", "these" and "the injured" mean those counts together: "25 men and 15 women were injured. 30 of them needed surgery". Those together then have a row, with the later count inside it.
 
 - "Of whom" does so only if the verb comes between. In "We treated 25 men and 15 women, of whom 3 fled", it means the women.
 - A count's parts after a colon or "including" don't share a later verb.
