@@ -2,9 +2,9 @@
 import ../counting/group { Group, Member, is_in }
 import ../counting/nesting { is_empty, is_same, is_within }
 import ../counting/units { Unit }
-import ../reading/features { Feature }
+import ../reading/features { Feature, group_of }
 import ./census { Census }
-import ./names { full_name }
+import ./names { essentials, full_name, joined, short_name }
 
 // `sources` are the entries that count it. Its id lasts while its count is being edited.
 pub data Cohort {
@@ -13,9 +13,18 @@ pub data Cohort {
   features: List<Feature>,
   group: Group,
   sources: List<Int>,
+  is_list: Bool = false,  // It's several counts together, which a later one called "them".
 }
 
-pub fn Cohort.name(self) -> Text { full_name(@unit, @features) }
+pub fn Cohort.name(self) -> Text {
+  full_name(@unit, if @is_list { joined(@features) } else { @features })
+}
+
+// What sets it apart from the rest of its whole.
+pub fn Cohort.name_within(self, whole: Group) -> Text {
+  if not @is_list { return short_name(@features, whole) }
+  full_name(@unit, joined(essentials(@features, given: whole)))
+}
 
 pub spec fn with_id(id: Text, cohorts: [Cohort]) -> Int { cohorts.count(it => it.id == id) }
 
@@ -40,18 +49,32 @@ pub fn cohorts_of(census: Census) -> List<Cohort> {
       any cohort in cohorts { cohort.has_entry(done, census.entries[done].group) }
     }
 
+    for features in entry.statement.lists {
+      group = group_of(features)
+      has_row = cohorts.any(it => is_same(it.group, group))
+        or census.entries.any(it => is_same(it.group, group))
+      if not has_row {
+        add(edit cohorts, Cohort { id: "", unit, features, group, sources: [], is_list: true })
+      }
+    }
+
     if cohorts.find_where(it => is_same(it.group, entry.group)) is some(at) {
       cohorts[at].sources.push(source)
       continue
     }
 
     features = entry.statement.features
-    var id = full_name(unit, features)
-    while cohorts.any(it => it.id == id) { id += "'" }
-    cohorts.push(Cohort { id, unit, features, group: entry.group, sources: [source] })
+    add(edit cohorts, Cohort { id: "", unit, features, group: entry.group, sources: [source] })
   }
 
   cohorts
+}
+
+// Gives the cohort an id of its own.
+fn add(edit cohorts: List<Cohort>, cohort: Cohort) {
+  var id = cohort.name()
+  while cohorts.any(it => it.id == id) { id += "'" }
+  cohorts.push(Cohort { ..cohort, id })
 }
 
 pub type Relation = inside | holds | apart | may_overlap

@@ -54,4 +54,5 @@ test "a part of several counts can be picked" {
   text = "{brief} 25 men and 15 pregnant women were ill. 30 of them fled."
   part = "ill people who were men or pregnant women and fled"
   expect either(text, "children", part).answer.range().in_figures() == "260"
+  expect either(text, "children", "ill men and pregnant women").answer.range().in_figures() == "270"
 }

@@ -1,6 +1,7 @@
 // "Them", "these" and "the injured", which go back to earlier counts.
 import ./populations { Person, expect_true_of, is_flagged, number_of }
 import ./reports { notes_on, rows_of }
+import ./sites { assess }
 
 const shared = "We counted 420 people. 25 men and 15 women were injured."
 const question = "How many injured women needed surgery?"
@@ -14,6 +15,37 @@ test "counts that share a verb are gone back to together" {
   expect notes_on("{shared} 41 of {whole} needed surgery.")
     == ["There can be at most 40: 25 injured men + 15 injured women."]
 }
+
+test "counts that are gone back to together get a row, with the later count inside it" {
+  text = "{shared} 30 of {each("them", "these", "the injured")} needed surgery."
+  expect rows_of(text) == [
+    "people 420",
+    "people > injured men and women 40",
+    "injured men and women > men 25",
+    "injured men and women > women 15",
+    "injured men and women > needed surgery 30",
+    "injured men and women > did not need surgery 10",
+    "people > all others 380",
+  ]
+  expect assess(text)[0].rows.filter(it => it.position.may_overlap).map(it => it.label)
+    == ["needed surgery"]
+  expect notes_on("{text} How many people were injured?")
+    == ["It follows that between 40 and 420 people were injured."]
+}
+
+test "they get no row if nothing goes back to them, and no second one if they were counted" {
+  expect rows_of(shared)[1] == "people > men, injured 25"
+  text = "420 people. 25 boys and 15 girls were ill. 30 of them fled. 40 children were ill."
+  expect rows_of(text).filter(it => it.ends_with(" 40")) == ["people > children, ill 40"]
+}
+
+test "counts that may overlap aren't simply added for their row" {
+  text = "420 people. 25 people in tents and 15 people with fever were ill. 20 of them fled."
+  expect rows_of(text)[1].ends_with(" 25–40")
+}
+
+expect rows_of("{shared} 30 of them fled. 60 people were injured.")
+  .has("injured people > men and women 40")
 
 const children =
   "We counted 420 people, of whom 230 were children. 10 of the children were injured."

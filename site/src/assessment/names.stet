@@ -30,8 +30,28 @@ pub fn full_name(unit: Unit, features: [Feature]) -> Text {
 fn is_noun(feature: Feature) -> Bool {
   label = feature.label()
   feature.unit is not none
-    and (noun(label.replace(" ", "-")) is not none or label == "hosts")
+    and (noun(label.replace(" ", "-")) is not none or label == "hosts" or is_joined(feature))
     and label is not "male" | "female" | "elderly"
+}
+
+// Those who "were men or women" are called "men and women", when they're several counts together.
+pub fn joined(features: [Feature]) -> List<Feature> {
+  features.map(feature => {
+    kinds = feature.parts.map(part => part.leaves())
+    if feature.group is not :either(_, _) or not kinds.all(it => it.any(is_noun)) { return feature }
+    names = kinds.map(it => full_name(:people, it))
+    being(feature.group, in_a_list(names), unit: :people)
+  })
+}
+
+fn is_joined(feature: Feature) -> Bool {
+  feature.group is :either(_, _) and feature.parts.is_empty()
+}
+
+// As in "North, South and East".
+pub fn in_a_list(names: [Text]) -> Text {
+  [.., _, last] = names else return names.join("")
+  "{names[..names.size - 1].join(", ")} and {last}"
 }
 
 // What sets a group apart within the one that it's `given`, such as "under five" among children.

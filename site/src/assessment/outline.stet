@@ -8,7 +8,7 @@ import ./census { Census, Figure }
 import ./cohorts {
   Cohort, cohorts_of, has_nobody, may_have, must_be_apart, must_be_inside, relation, with_id,
 }
-import ./names { essentials, full_name, short_name, word_for_rest }
+import ./names { essentials, full_name, word_for_rest }
 
 part proofs/outline
 
@@ -239,7 +239,7 @@ fn lay_out(census: Census, whole: Cohort, parts: [Branch], first: Position) -> L
     invariant every id: Text { in_children(id, children) == in_branches(id, parts[..at]) }
     invariant (children.first()?.row.position else position).may_overlap == first.may_overlap
 
-    row = row_for(census, cohort, :part, short_name(cohort.features, whole.group), position)
+    row = row_for(census, cohort, :part, cohort.name_within(whole.group), position)
     position.start += row.range()?.low else 0
     position.may_overlap = false
     children.push(Child { row, inner })

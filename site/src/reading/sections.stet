@@ -142,6 +142,7 @@ fn Section.forget_place(edit self, site: Place) {
   for edit statement in @statements {
     statement.features.retain(feature => adds_to(feature, site))
     statement.whole.retain(feature => adds_to(feature, site))
+    for edit list in statement.lists { list.retain(feature => adds_to(feature, site)) }
   }
 
   for edit question in @questions {

@@ -27,8 +27,9 @@ pub data Statement {
   features: List<Feature>,
   whole: List<Feature>,
   has_verb: Bool,
-  survey: Feature? = none,   // Set after "We surveyed", whether or not that made it a part.
+  survey: Feature? = none,  // Set after "We surveyed", whether or not that made it a part.
   named_as: Status? = none,  // Set for "300 refugees", and not for "300 people are refugees".
+  lists: List<List<Feature>> = [],  // Each list of counts that it's a part of, taken together.
 }
 
 pub type Doubt =
@@ -263,10 +264,20 @@ fn Narrative.record(
       has_verb,
       survey: mention.survey,
       named_as: status_among(names),
+      lists: @lists_behind(features),
     })
   }
 
   counted
+}
+
+// The lists that a count with these features went back to, as "30 of them" does after "25 men and
+// 15 women were injured".
+fn Narrative.lists_behind(self, features: [Feature]) -> List<List<Feature>> {
+  @earlier
+    .filter(it => it.together?.subject.any(feature => not feature.parts.is_empty()) else false)
+    .map(it => telling(it.with_its_list()))
+    .filter(list => list.all(feature => features.has(feature)))
 }
 
 fn Narrative.is_item(self, mention: Mention, description: Description, parent: Parent) -> Bool {
