@@ -1,7 +1,8 @@
 // Reads a whole report. A line that starts with # begins another site, with a population of its
-// own.
+// own, unless there's a summary and the heading isn't as deep as that one's.
 import ../counting/units { HouseholdSize }
 import ./head_counts { head_counts_in }
+import ./headings { Passage, divide, passages_of }
 import ./lines { layout_of }
 import ./brackets { Percentage, take_percentages }
 import ./pieces { fold }
@@ -16,11 +17,17 @@ import ./whole_site { adds_to, site_of }
 
 pub data StatedSize { span: Span, size: HouseholdSize? }
 
-// What the report says of one site.
+// Beside a summary, a section in which no count was read is skipped.
+pub type Role = site | skipped | summary
+
+// What the report says of one site, or of them all. `span` reaches from its heading through the
+// deeper ones that follow, and the summary may have `passages` elsewhere too.
 pub data Section {
-  heading: Span?,
+  role: Role,
   name: Text,
+  heading: Span?,
   span: Span,
+  passages: List<Passage>,
   statements: List<Statement>,
   skipped: List<Skipped>,
   sizes: List<StatedSize>,
@@ -28,20 +35,18 @@ pub data Section {
   questions: List<Question>,
 }
 
-// There's always at least one section.
+// There's always at least one section. They're in the order of their headings.
 pub fn read_sections(text: Str) -> List<Section> {
-  var sections = List<Section>(), start = 0
-  var heading: Span? = none
-  for line in text.split('\n') {
-    if line.starts_with("#") {
-      sections.push(read_section(text, heading, start))
-      heading = Span { start, end: start + line.size }
-    }
+  passages = passages_of(text)
 
-    start += line.size + 1
+  // Of several summary headings, the shallowest that has a site beside it sets the depth.
+  var tried = Set<Int>()
+  for passage in passages.filter(it => it.begins_summary()).sorted_by(it => it.depth) {
+    if not tried.add(passage.depth) { continue }
+    if read_with_summary(text, passages, passage) is some(sections) { return sections }
   }
 
-  sections.push(read_section(text, heading, text.size))
+  sections = passages.map(passage => read_site(text, [passage]))
   if sections.size > 1 and sections[0].is_empty() { sections[1..] } else { sections }
 }
 
@@ -49,61 +54,116 @@ fn Section.is_empty(self) -> Bool {
   @statements.is_empty() and @skipped.is_empty() and @sizes.is_empty() and @questions.is_empty()
 }
 
+// Returns none if there's no site beside the summary.
+fn read_with_summary(text: Str, passages: [Passage], opening: Passage) -> List<Section>? {
+  division = divide(passages, opening.depth)
+  var sections = division.sections.map(it => read_site(text, it))
+  for edit section in sections {
+    if section.statements.is_empty() { section.role = :skipped }
+  }
+
+  if sections.all(it => it.role == :skipped) { return none }
+  sections.push(read_summary(text, division.summary, opening, sections))
+  sections.sorted_by(it => it.span.start)
+}
+
 // What a count means can depend on those after it, so a site may be read several times.
-fn read_section(text: Str, heading: Span?, end: Int) -> Section {
-  var section = read_given(text, heading, end, Narrative())
+fn read_site(text: Str, passages: [Passage]) -> Section {
+  var section = read_given(text, :site, passages, passages[0], Narrative())
   var site = section.forget_site()
 
   // The households of "3,400 IDPs in 600 displaced households" are read once the IDPs are everyone.
   var groups = List<TotalGroup>()
   while next_total_group(section.statements, groups) is some(found) {
     groups.push(found)
-    section = read_given(text, heading, end, Narrative(groups: groups))
+    section = read_given(text, :site, passages, passages[0], Narrative(groups: groups))
     site = section.forget_site()
   }
 
   // Those surveyed are a part if there's another total.
   if section.statements.any(it => it.survey is not none) {
-    section = read_given(text, heading, end, Narrative(totals_in(section.statements), groups))
+    narrative = Narrative(totals_in(section.statements), groups)
+    section = read_given(text, :site, passages, passages[0], narrative)
     if site is some(place) { section.forget_place(place) }
   }
 
   section
 }
 
-fn read_given(text: Str, heading: Span?, end: Int, take narrative: Narrative) -> Section {
-  var sizes = List<StatedSize>(), questions = List<Question>(), percentages = List<Percentage>()
-  var unread = heading.map(it => passed_over(tokenize(text, it))) else []
-  var all = sentences(text, Span { start: heading?.end else 0, end })
-  for edit sentence in all {
-    percentages.extend(take_percentages(edit sentence))
-    if read_question(text, sentence) is some(question) {
-      description = question.description.map(it => narrative.in_context(it))
-      questions.push(Question { ..question, description })
-    } else if sentence[0].word != "how" and sentence.last()?.word != "?" {
-      var tokens = sentence.filter(token => token.word is not "." | "!")
-      if conclusion_in(tokens) is some(at) {
-        numbers = fold(tokens[at..]).filter(piece => piece.is_amount())
-        unread.extend(numbers.map(it => Skipped { span: it.span, doubt: :unchecked }))
-        tokens.truncate(at)
-      }
+// The sites say who everyone is. So no place or group that opens the summary is taken for them all,
+// and those surveyed are a part if any site has another total.
+fn read_summary(text: Str, passages: [Passage], opening: Passage, sites: [Section]) -> Section {
+  totals = sites.flat_map(site => totals_in(site.statements))
+  read_given(text, :summary, passages, opening, Narrative(totals))
+}
 
-      while take_size(edit tokens) is some(size) { sizes.push(size) }
-      narrative.read(fold(tokens), layout: layout_of(text, sentence))
-    } else {
-      unread.extend(passed_over(sentence))
+// `opening` is the passage whose heading names the section.
+fn read_given(
+  text: Str,
+  role: Role,
+  passages: [Passage],
+  opening: Passage,
+  take narrative: Narrative,
+) -> Section {
+  var section = Section {
+    role,
+    name: opening.name,
+    heading: opening.heading,
+    span: span_from(opening, passages),
+    passages,
+    statements: [],
+    skipped: [],
+    sizes: [],
+    percentages: [],
+    questions: [],
+  }
+
+  for passage in passages {
+    if passage.heading is some(span) { section.skipped.extend(passed_over(tokenize(text, span))) }
+    narrative.end_lists()
+    for sentence in take sentences(text, passage.body()) {
+      section.read_sentence(text, sentence, edit narrative)
     }
   }
 
-  Section {
-    heading,
-    name: (heading?.of(text) else "").replace("#", "").trim(),
-    span: Span { start: heading?.start else 0, end },
-    statements: narrative.statements,
-    skipped: narrative.skipped + unread,
-    sizes,
-    percentages,
-    questions,
+  section.statements = narrative.statements
+  section.skipped = narrative.skipped + section.skipped
+  section
+}
+
+fn span_from(opening: Passage, passages: [Passage]) -> Span {
+  var span = opening.span
+  for passage in passages {
+    if passage.span.start == span.end and passage.depth > opening.depth {
+      span.end = passage.span.end
+    }
+  }
+
+  span
+}
+
+fn Section.read_sentence(
+  edit self,
+  text: Str,
+  take sentence: List<Token>,
+  edit narrative: Narrative,
+) {
+  @percentages.extend(take_percentages(edit sentence))
+  if read_question(text, sentence) is some(question) {
+    description = question.description.map(it => narrative.in_context(it))
+    @questions.push(Question { ..question, description })
+  } else if sentence[0].word != "how" and sentence.last()?.word != "?" {
+    var tokens = sentence.filter(token => token.word is not "." | "!")
+    if conclusion_in(tokens) is some(at) {
+      numbers = fold(tokens[at..]).filter(piece => piece.is_amount())
+      @skipped.extend(numbers.map(it => Skipped { span: it.span, doubt: :unchecked }))
+      tokens.truncate(at)
+    }
+
+    while take_size(edit tokens) is some(size) { @sizes.push(size) }
+    narrative.read(fold(tokens), layout: layout_of(text, sentence))
+  } else {
+    @skipped.extend(passed_over(sentence))
   }
 }
 

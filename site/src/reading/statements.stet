@@ -130,6 +130,9 @@ pub fn Narrative.read(edit self, written: [Piece], layout: Layout = Layout {}) {
   @lines.set_topic(@topic_after(sentence, mentions, named))
 }
 
+// No line after a heading is an item of a line before it.
+pub fn Narrative.end_lists(edit self) { @lines = Lines() }
+
 // An item on a line of its own is read as if it came straight after the colon of the line above.
 fn Narrative.take_up(edit self, sequel: Sequel, edit mentions: List<Mention>) {
   match sequel.topic {

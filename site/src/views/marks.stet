@@ -18,7 +18,10 @@ pub fn marks_of(site: Site) -> List<Mark> {
   counts = site.rows.flat_map(row => site.spans_of(row)
     .map(span => Mark { span, style: :count, tint: tint(row) }))
   var marks = counts.sorted_by(mark => mark.span.start)
-  if section.heading is some(span) { marks.push(Mark { span, style: :heading }) }
+  for passage in section.passages {
+    if passage.heading is some(span) { marks.push(Mark { span, style: :heading }) }
+  }
+
   for stated in section.sizes { marks.push(Mark { span: stated.span, style: :size }) }
   for question in section.questions { marks.push(Mark { span: question.span, style: :answer }) }
   for finding in site.findings {
