@@ -20,6 +20,7 @@ import ./workings { explain_answer, explain_conflict }
 pub table Topic | title: Str                 | is_problem: Bool {
   impossible    | "Impossible count"         | true
   mismatched    | "These don't fit"          | true
+  not_added     | "Nothing is added"         | true
   out_of_date   | "This no longer follows"   | true
   answered      | "Ready to insert"          | false
   unanswered    | "Can't answer yet"         | true

@@ -46,6 +46,12 @@ pub fn Row.name(self) -> Text {
 
 pub fn Row.is_as_stated(self) -> Bool { @stated is not none and @range() == @stated }
 
+// A remainder isn't if nothing is left, or nothing can be said of what is.
+pub fn Row.is_telling(self) -> Bool {
+  range = @range() else return true
+  @kind != :remainder or (range.high else range.low) > 0
+}
+
 // A reader may add up the rows under one whole as far as the next "may overlap", so nobody can be
 // in two of those.
 spec fn can_be_added(census: Census, rows: [Row]) -> Bool {
@@ -98,6 +104,11 @@ pub fn outline_of(census: Census) -> List<Row> {
     every id: Text { times_shown(id, result) == with_id(id, cohorts_of(census)) }
   }
 
+  full_outline_of(census).filter(row => row.is_telling())
+}
+
+// Has every remainder that the words leave room for, whatever its figure is.
+pub fn full_outline_of(census: Census) -> List<Row> {
   if census.entries.is_empty() { return [] }
   cohorts = cohorts_of(census)
   total = row_for(census, cohorts[0], :total, census.unit.name, Position {})
@@ -352,7 +363,7 @@ spec fn is_remainder(census: Census, row: Row, whole: Cohort, parts: [Branch]) -
     and is_rest_of(row.cohort.group, whole, parts)
 }
 
-// Returns none if nothing is left, or nothing can be said of what is.
+// Returns none if the words leave nobody over.
 fn remainder_row(census: Census, whole: Cohort, parts: [Branch], position: Position) -> Row? {
   claim if result is some(row) {
     row.position == position and is_remainder(census, row, whole, parts)
@@ -379,8 +390,7 @@ fn remainder_row(census: Census, whole: Cohort, parts: [Branch], position: Posit
     nameless_remainder
   }
 
-  row = row_for(census, rest, :remainder, label, position)
-  if row.range() is some(range) and (range.high else range.low) == 0 { none } else { row }
+  row_for(census, rest, :remainder, label, position)
 }
 
 fn words_for_rest(rest: Group, whole: Cohort, parts: [Branch]) -> List<Feature> {

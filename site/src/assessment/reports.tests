@@ -5,7 +5,7 @@ import ../reading/features { group_of }
 import ../reading/questions { describe_wording }
 import ../reading/sections { read_sections }
 import ./census { Census }
-import ./sites { assess }
+import ./sites { Site, assess }
 
 pub const brief = "We counted 420 people, of whom 230 were children; 60 of the children were under "
   + "five, and 90 people had no shelter."
@@ -35,10 +35,25 @@ pub fn inserted_range(report: Str, wording: Str) -> Range {
 }
 
 // Each row of the trees, as "whole > label count", with "≈" before an estimate.
-pub fn rows_of(text: Str) -> List<Text> {
-  assess(text)[0].rows.map(row => {
+pub fn rows_of(text: Str) -> List<Text> { rows_at(assess(text)[0]) }
+
+pub fn rows_at(site: Site) -> List<Text> {
+  site.rows.map(row => {
     whole = row.position.parent.map(id => "{id} > ") else ""
     sign = if row.figure?.is_rough else false { "≈" } else { "" }
     "{whole}{row.label} {sign}{row.range()?.in_figures() else "?"}"
   })
+}
+
+pub const north = "# North\nWe counted 420 people, of whom 230 were children. 90 people had no "
+  + "shelter. 40 people were injured.\n"
+
+pub const south =
+  "# South\nWe counted 300 people, of whom 100 were children. 250 people had no shelter.\n"
+
+// Two sites, and a summary with nothing in it yet.
+pub const two_sites = north + south + "# All sites\n"
+
+pub fn summary_of(text: Str) -> Site {
+  assess(text).first_where(site => site.summary is not none) else panic("{text}")
 }

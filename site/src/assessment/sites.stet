@@ -5,16 +5,31 @@ import ./answers { Counts }
 import ./findings { Finding, findings_of }
 import ./outline { Row, nameless_remainder, outline_of }
 import ./settling { Settled, settle }
+import ./summary { Summary, summarize }
 
-pub data Site { section: Section, counts: Counts, rows: List<Row>, findings: List<Finding> }
+// `counts` are those written in the section. The summary's `rows` owe nothing to its own.
+pub data Site {
+  section: Section,
+  counts: Counts,
+  rows: List<Row>,
+  findings: List<Finding>,
+  summary: Summary? = none,
+}
 
 // There's always at least one site.
 pub fn assess(text: Str) -> List<Site> {
-  read_sections(text).map(section => {
+  sections = read_sections(text)
+  var sites = sections.filter(section => section.role != :summary).map(section => {
     Settled { counts, share_clashes } = settle(section)
     rows = outline_of(counts.people) + outline_of(counts.households)
     Site { section, counts, rows, findings: findings_of(section, counts, share_clashes) }
   })
+
+  if sections.find_where(section => section.role == :summary) is some(at) {
+    sites.insert(at, summarize(sections[at], sites))
+  }
+
+  sites
 }
 
 // Where the report states the row's count.

@@ -2,7 +2,6 @@
 import ../counting/bound { Side, Step, Working }
 import ../counting/ledger { Conflict, Measure }
 import ../counting/nesting { is_same }
-import ../reading/features { all_of }
 import ./answers { Answer, Counts }
 import ./census { Census }
 import ./names { full_name }
@@ -89,6 +88,5 @@ fn name_of(census: Census, step: Step) -> Text {
   if statement.amount.quantity is not :all { return full_name(census.unit, statement.features) }
 
   // "All of the girls were ill" is entered as no girls who weren't.
-  exception = all_of(statement.features[statement.whole.size..]).negated()
-  full_name(census.unit, statement.whole + [exception])
+  full_name(census.unit, statement.exceptions())
 }

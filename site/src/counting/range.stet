@@ -14,6 +14,12 @@ pub fn Range.between(low: Count, high: Count?) -> Range? {
 
 pub fn Range.is_exact(self) -> Bool { @high == @low }
 
+// Lows add to lows, and highs to highs.
+pub fn Range.plus(self, other: Range) -> Range {
+  high: Count? = if (@high, other.high) is (some(a), some(b)) { a + b } else { none }
+  Range { low: @low + other.low, high }
+}
+
 // Reaches a tenth lower, and a tenth higher if it `goes_up`. Each end is rounded outward.
 pub fn Range.loosened(self, goes_up: Bool) -> Range {
   claim lies_within(self, result)

@@ -1,6 +1,7 @@
 // Reads a whole report. A line that starts with # begins another site, with a population of its
 // own, unless there's a summary and the heading isn't as deep as that one's.
-import ../counting/units { HouseholdSize }
+import ../counting/units { HouseholdSize, Unit }
+import ./features { Feature }
 import ./head_counts { head_counts_in }
 import ./headings { Passage, divide, passages_of }
 import ./lines { layout_of }
@@ -13,7 +14,7 @@ import ./statements { Narrative, Skipped, Statement }
 import ./surveys { totals_in }
 import ./tokens { Span, Token, sentences, tokenize }
 import ./total_groups { TotalGroup, next_total_group }
-import ./whole_site { adds_to, site_of }
+import ./whole_site { adds_to, at_site, site_of }
 
 pub data StatedSize { span: Span, size: HouseholdSize? }
 
@@ -33,6 +34,17 @@ pub data Section {
   sizes: List<StatedSize>,
   percentages: List<Percentage>,
   questions: List<Question>,
+  place: Place? = none,           // The place that's the whole site, if one was named.
+  groups: List<TotalGroup> = [],  // The groups that everyone at the site is in.
+}
+
+// What features that were read in another section come to in this one. "Were IDPs" says nothing at
+// a site that opens with "The camp hosts 3,400 IDPs".
+pub fn Section.in_own_terms(self, features: [Feature], unit: Unit) -> List<Feature> {
+  var own = features.map(it => if @place is some(site) { at_site(it, site) } else { it })
+  for total in @groups { own = own.map(it => total.restate(it, unit)) }
+
+  own
 }
 
 // There's always at least one section. They're in the order of their headings.
@@ -87,7 +99,7 @@ fn read_site(text: Str, passages: [Passage]) -> Section {
     if site is some(place) { section.forget_place(place) }
   }
 
-  section
+  Section { ..section, place: site, groups }
 }
 
 // The sites say who everyone is. So no place or group that opens the summary is taken for them all,

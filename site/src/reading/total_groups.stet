@@ -106,7 +106,7 @@ fn TotalGroup.taken_for_all(self, group: Group) -> Group {
 }
 
 // What a feature of `unit` comes to at the site.
-fn TotalGroup.restate(self, feature: Feature, unit: Unit) -> Feature {
+pub fn TotalGroup.restate(self, feature: Feature, unit: Unit) -> Feature {
   parts = feature.parts.map(it => @restate(it, unit))
   if unit == @unit {
     group = @taken_for_all(feature.group)

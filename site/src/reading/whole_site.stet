@@ -1,4 +1,5 @@
 // Tells when a place that a report names is the whole site.
+import ../counting/group { Group }
 import ./features { Feature }
 import ./settings { Place }
 import ./statements { Statement }
@@ -49,4 +50,21 @@ fn place_of(statement: Statement) -> Place? {
 // Whether the feature says more than that someone is at the site.
 pub fn adds_to(feature: Feature, site: Place) -> Bool {
   not (feature.place?.is_all_of(site) else false)
+}
+
+// What the feature comes to where everyone is at the site.
+pub fn at_site(feature: Feature, site: Place) -> Feature {
+  here = feature.leaves().filter(leaf => not adds_to(leaf, site)).map(leaf => leaf.group)
+  parts = feature.parts.map(part => at_site(part, site))
+  Feature { ..feature, group: with_everyone_in(here, feature.group), parts }
+}
+
+fn with_everyone_in(known: [Group], group: Group) -> Group {
+  if known.has(group) { return :everyone }
+  match group {
+    :everyone | :reaching(_) => group
+    :outside(other) => :outside(with_everyone_in(known, other))
+    :both(a, b) => :both(with_everyone_in(known, a), with_everyone_in(known, b))
+    :either(a, b) => :either(with_everyone_in(known, a), with_everyone_in(known, b))
+  }
 }

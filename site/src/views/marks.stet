@@ -34,7 +34,7 @@ pub fn marks_of(site: Site) -> List<Mark> {
 table style_of(topic: Topic) -> Style {
   :impossible  => :clash
   :answered    => :question
-  :mismatched or :out_of_date or :unanswered or :left_out => :warning
+  :mismatched or :not_added or :out_of_date or :unanswered or :left_out => :warning
   :passed_over => :passed_over
 }
 

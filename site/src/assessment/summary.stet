@@ -1,0 +1,121 @@
+// The summary's tree. Its rows are arranged as a site's are, and then given the sites' sums.
+import ../counting/nesting { is_same }
+import ../counting/range { Range }
+import ../reading/amounts { Amount }
+import ../reading/features { group_of }
+import ../reading/sections { Section }
+import ../reading/statements { Statement }
+import ./answers { Counts }
+import ./census { Entry }
+import ./cohorts { Cohort }
+import ./findings { Finding, findings_of }
+import ./outline { Row, full_outline_of }
+import ./settling { Settled, settle }
+import ./sites { Site }
+import ./sums { Sum }
+import ./tally { Addend, Tally }
+
+// `tally` is none if nothing can be added. `shape` says how the groups stand to each other at every
+// site, and `sums` has the working of each row, by its id.
+pub data Summary { tally: Tally?, skipped: List<Text>, shape: Counts, sums: Map<Text, Sum> }
+
+// `others` are the report's other sections.
+pub fn summarize(section: Section, others: [Site]) -> Site {
+  Settled { counts, share_clashes } = settle(section)
+  var findings = findings_of(section, counts, share_clashes)
+  sites = others.filter(it => it.section.role == :site)
+  skipped = others.filter(it => it.section.role == :skipped).map(it => it.section.name)
+  tally = Tally(sites.map(it => Addend { section: it.section, counts: it.counts })) catch namesake {
+    findings.push(explain_namesake(sites[namesake.at].section))
+    summary = Summary { tally: none, skipped, shape: counts, sums: Map() }
+    return Site { section, counts, rows: [], findings, summary }
+  }
+
+  shape = Counts(Section { ..section, statements: statements_of_shape(tally) })
+  var rows = List<Row>(), sums = Map<Text, Sum>()
+  for row in full_outline_of(shape.people) + full_outline_of(shape.households) {
+    sum = sum_for(row, tally, sites)
+    summed = with_sum(row, sum, counts)
+    if not summed.is_telling() { continue }
+    rows.push(summed)
+    sums[row.cohort.id] = sum
+  }
+
+  summary = Summary { tally, skipped, shape, sums }
+  Site { section, counts, rows: end_to_end(rows), findings, summary }
+}
+
+fn explain_namesake(site: Section) -> Finding {
+  reason = "An earlier site has this name too, so they may be one place, and adding them would count its people twice. Rename one, or put their text under one heading."
+  Finding { topic: :not_added, span: site.heading else site.span, reasons: [reason] }
+}
+
+// Names each group that a site counted. The sites go by name, so their order can't shape the tree.
+fn statements_of_shape(tally: Tally) -> List<Statement> {
+  tally.sites.sorted_by(site => site.name_key()).flat_map(site => {
+    (site.counts.people.entries + site.counts.households.entries).map(it => shaping(it, tally))
+  })
+}
+
+// A "none" or an "all" nests or parts groups, so it's kept if it holds at every site. Any other
+// count is left open.
+fn shaping(entry: Entry, tally: Tally) -> Statement {
+  statement = entry.statement
+  is_all = statement.amount.quantity is :all
+  nobody = if is_all { statement.exceptions() } else { statement.features }
+  holds = entry.range.high == 0 and tally.sum(statement.unit, nobody).range()?.high == 0
+  if holds and is_all { return statement }
+  range = Range { low: 0, high: if holds { 0 } else { none } }
+  Statement { ..statement, amount: Amount { quantity: :count(range) } }
+}
+
+// A site is silent on a group that it neither counted nor has as a remainder.
+fn sum_for(row: Row, tally: Tally, sites: [Site]) -> Sum {
+  (unit, features) = (row.cohort.unit, row.cohort.features)
+  var sum = tally.sum(unit, features)
+  for at, site in sites {
+    edit part = sum.parts[at]
+    if part.range?.is_exact() else true { continue }
+    group = group_of(site.section.in_own_terms(features, unit))
+    part.is_silent = not site.rows.any(it => {
+      it.cohort.unit == unit
+        and (it.kind != :total or not it.cohort.sources.is_empty())
+        and is_same(it.cohort.group, group)
+    })
+  }
+
+  sum
+}
+
+// The row's sources are the summary's own counts of its group, which are only marked in its color.
+fn with_sum(row: Row, sum: Sum, written: Counts) -> Row {
+  var sources = List<Int>()
+  for source, entry in written.census(row.cohort.unit).entries {
+    if is_same(entry.group, row.cohort.group) { sources.push(source) }
+  }
+
+  Row {
+    ..row,
+    cohort: Cohort { ..row.cohort, sources },
+    figure: sum.figure(),
+    stated: none,
+    is_disputed: false,
+  }
+}
+
+// Starts each row where the one before it in its breakdown ends.
+fn end_to_end(take rows: List<Row>) -> List<Row> {
+  var starts = Map<Text, Int>(), next = Map<Text, Int>()
+  for edit row in rows {
+    if row.position.parent is some(whole) {
+      start = if row.position.may_overlap { starts[whole] } else { next[whole] }
+      next[whole] = start + (row.range()?.low else 0)
+      row.position.start = start
+    }
+
+    starts[row.cohort.id] = row.position.start
+    next[row.cohort.id] = row.position.start
+  }
+
+  rows
+}

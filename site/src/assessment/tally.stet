@@ -1,0 +1,68 @@
+// Adds up the sites. It's never given the summary's own text, so nothing there can change a figure.
+import unicode
+import ../counting/group { Group }
+import ../counting/nesting { is_same }
+import ../counting/range { Range }
+import ../counting/units { Unit }
+import ../reading/features { Feature, group_of }
+import ../reading/sections { Section }
+import ./answers { Counts }
+import ./census { Census }
+import ./sums { Part, Sum }
+
+// A site, as far as it takes part in a sum.
+pub data Addend { section: Section, counts: Counts }
+
+pub fn Addend.name(self) -> Text {
+  if @section.name.is_empty() { "Unnamed site" } else { @section.name }
+}
+
+// The same for two names that differ only in case or spacing.
+pub fn Addend.name_key(self) -> Text { unicode.name_key(@section.name.words().list().join(" ")) }
+
+pub type Tally { pub readonly sites: List<Addend> }
+
+// The position of a site that has the name of an earlier one.
+pub data Namesake { at: Int }
+
+pub fn Tally.new(sites: [Addend]) -> Tally fails Namesake {
+  keys = sites.map(site => site.name_key())
+  for at, name in keys {
+    if keys[..at].has(name) { fail Namesake { at } }
+  }
+
+  Tally { sites }
+}
+
+// How many have all of the features, by the sites' counts in that unit alone.
+pub fn Tally.sum(self, unit: Unit, features: [Feature]) -> Sum {
+  Sum { parts: @sites.map(site => site.part(unit, features)) }
+}
+
+fn Addend.part(self, unit: Unit, features: [Feature]) -> Part {
+  census = @counts.census(unit)
+  group = group_of(@section.in_own_terms(features, unit))
+  (range, sources) = shown_figure(census, group) else return Part { site: @name(), range: none }
+  statements = sources.map(source => census.entries[source].statement)
+  Part {
+    site: @name(),
+    range,
+    is_estimate: statements.any(it => it.amount.is_rough),
+    evidence: statements.map(it => it.span),
+  }
+}
+
+// The figure that the site's own tree would give the group, and the entries that it rests on.
+fn shown_figure(census: Census, group: Group) -> (Range, List<Int>)? {
+  var stated: (Range, List<Int>)? = none
+  for source, entry in census.entries {
+    if not is_same(entry.group, group) { continue }
+    if census.is_disputed(source) or entry.statement.amount.quantity is :invalid { return none }
+    if stated is none and entry.statement.amount.quantity is :count(range) {
+      stated = (range, [source])
+    }
+  }
+
+  figure = census.figure(group) else return stated
+  (figure.measure.range, figure.sources)
+}
