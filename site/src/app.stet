@@ -11,6 +11,7 @@ import ./views/details { Details }
 import ./views/editor { Editor }
 import ./views/guide { Guide }
 import ./views/notes { Notes }
+import ./views/overview { Overview }
 import ./views/structure { Structure }
 import ./views/toolbar { Toolbar }
 
@@ -39,12 +40,10 @@ view Page() {
 }
 
 view SiteTabs() {
-  live numbers = List.filled_by(draft.sites.size, number => Int(number))
-
   <tabs.Tabs
     id="sites"
     aria-label="Sites"
-    items={@numbers}
+    items={selection.site_numbers}
     selected={selection.site_number}
     on.select={selection.choose_site(value)}
   >
@@ -57,6 +56,7 @@ view SiteTabs() {
 }
 
 view SiteFigures() {
+  if selection.site.summary is some(summary) { <Overview summary={summary}/> }
   for unit in Unit.all {
     rows = selection.site.rows.filter(row => row.cohort.unit == unit)
     if rows.is_empty() { continue }
@@ -71,11 +71,12 @@ view SiteFigures() {
     }
   }
   if selection.site.rows.is_empty() {
+    if selection.site.summary is not none { return }
     <p class="empty">
       "No head counts yet. Try “We counted 420 people, of whom 230 were children.”"
     </p>
   } else if selection.row is none {
     <p class="hint">"Pick a row to see where its figure comes from, and what it may overlap."</p>
   }
-  <Asking/>
+  if selection.site.summary is none { <Asking/> }
 }

@@ -1,4 +1,5 @@
 // Which site and which group are being looked at. Both follow the caret.
+import ./assessment/sites { site_at }
 import ./draft
 
 var chosen_site = 0
@@ -6,9 +7,18 @@ pub var picked_id: Text? = none
 var id_at_caret: Text? = none
 pub live group_id = if @picked_id is none { @id_at_caret } else { @picked_id }
 
-pub live site_number = min(@chosen_site, draft.sites.size - 1)
+// A section that the summary skips has no tab, and the summary stands in for it.
+pub live site_numbers = List.filled_by(draft.sites.size, number => Int(number))
+  .filter(number => draft.sites[number].section.role != :skipped)
+
+pub live site_number = shown_for(min(@chosen_site, draft.sites.size - 1))
 pub live site = draft.sites[@site_number]
 pub live row = @site.rows.first_where(row => row.cohort.id == @group_id)
+
+fn shown_for(number: Int) -> Int {
+  if @site_numbers.has(number) { return number }
+  draft.sites.find_where(site => site.summary is not none) else panic("nothing skipped it")
+}
 
 pub fn choose_site(number: Int) {
   @chosen_site = number
@@ -23,7 +33,7 @@ task follow_caret {
 
   caret = draft.caret else return
   if draft.text != draft.assessed_text { return }
-  @chosen_site = draft.sites.find_last_where(site => site.section.span.start <= caret) else 0
+  @chosen_site = site_at(draft.sites, caret)
   @picked_id = none
   @id_at_caret = @site.row_at(caret)?.cohort.id
 }

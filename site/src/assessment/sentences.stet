@@ -16,7 +16,7 @@ pub fn answer_sentence(answer: Answer, wording: Str) -> Text {
 fn amount_in_words(answer: Answer) -> Text {
   range = answer.range()
   if range.is_exact() or not answer.is_estimate() { return range.in_words() }
-  range.in_figures().replace("–", " to ").replace("+", " or more")
+  range.spelled_out()
 }
 
 // Whether an answer that's in the report still says what the counts do.

@@ -1,11 +1,14 @@
 // Everything that the page works out from a report, a site at a time.
+import ../counting/units { Unit }
 import ../reading/sections { Section, read_sections }
 import ../reading/tokens { Span }
 import ./answers { Counts }
+import ./census { Census }
 import ./findings { Finding, findings_of }
 import ./outline { Row, nameless_remainder, outline_of }
 import ./settling { Settled, settle }
 import ./summary { Summary, summarize }
+import ./sums { Sum }
 
 // `counts` are those written in the section. The summary's `rows` owe nothing to its own.
 pub data Site {
@@ -32,6 +35,14 @@ pub fn assess(text: Str) -> List<Site> {
   sites
 }
 
+// What's known of how the rows' groups stand to each other.
+pub fn Site.shape(self, unit: Unit) -> read Census {
+  if @summary is some(summary) { summary.shape.census(unit) } else { @counts.census(unit) }
+}
+
+// Returns none unless this is the summary.
+pub fn Site.sum_for(self, row: Row) -> read Sum? { (try @summary).sums.get(row.cohort.id) }
+
 // Where the report states the row's count.
 pub fn Site.spans_of(self, row: Row) -> List<Span> {
   census = @counts.census(row.cohort.unit)
@@ -40,6 +51,7 @@ pub fn Site.spans_of(self, row: Row) -> List<Span> {
 
 // Where the report states the counts that the row's figure comes from.
 pub fn Site.evidence_for(self, row: Row) -> List<Span> {
+  if @sum_for(row) is some(sum) { return sum.parts.flat_map(part => part.evidence) }
   census = @counts.census(row.cohort.unit)
   sources = if row.is_as_stated() { [] } else { row.figure?.sources else [] }
   @spans_of(row) + sources.map(source => census.entries[source].statement.span)
@@ -52,4 +64,14 @@ pub fn Site.row_at(self, position: Int) -> Row? {
 // The groups that can be asked about: the stated parts, and the remainders that have a name.
 pub fn Site.choices(self) -> List<Row> {
   @rows.filter(row => row.kind != :total and row.label != nameless_remainder)
+}
+
+// The number of the site whose text has this position.
+pub fn site_at(sites: [Site], position: Int) -> Int {
+  starts = sites.map(site => {
+    written = site.section.passages.filter(it => it.span.start < it.span.end)
+    written.last_where(it => it.span.start <= position)?.span.start else -1
+  })
+
+  starts.find_last_where(start => start >= 0 and start == starts.max()) else 0
 }

@@ -75,3 +75,6 @@ test "the largest counts, shares and household size give exact figures" {
     .contains("999,850,000,000 to 999,950,000,000")
   expect assess("10,000,000,001 people.")[0].findings.map(it => it.topic) == [:left_out]
 }
+
+expect [0, 5, 12, 13, 20].map(at => site_at(assess("# A\n9 people\n# Total"), at))
+  == [0, 0, 0, 1, 1]

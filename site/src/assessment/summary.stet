@@ -19,12 +19,17 @@ import ./tally { Addend, Tally }
 // site, and `sums` has the working of each row, by its id.
 pub data Summary { tally: Tally?, skipped: List<Text>, shape: Counts, sums: Map<Text, Sum> }
 
+pub fn Summary.sites_that_withhold(self) -> List<Text> {
+  names = @tally?.sites.map(site => site.name()) else []
+  names.filter(name => @sums.any((_, sum) => sum.withheld_by().has(name)))
+}
+
 // `others` are the report's other sections.
 pub fn summarize(section: Section, others: [Site]) -> Site {
   Settled { counts, share_clashes } = settle(section)
   var findings = findings_of(section, counts, share_clashes)
   sites = others.filter(it => it.section.role == :site)
-  skipped = others.filter(it => it.section.role == :skipped).map(it => it.section.name)
+  skipped = others.filter(it => it.section.role == :skipped).map(it => it.section.title())
   tally = Tally(sites.map(it => Addend { section: it.section, counts: it.counts })) catch namesake {
     findings.push(explain_namesake(sites[namesake.at].section))
     summary = Summary { tally: none, skipped, shape: counts, sums: Map() }

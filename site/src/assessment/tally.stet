@@ -13,9 +13,7 @@ import ./sums { Part, Sum }
 // A site, as far as it takes part in a sum.
 pub data Addend { section: Section, counts: Counts }
 
-pub fn Addend.name(self) -> Text {
-  if @section.name.is_empty() { "Unnamed site" } else { @section.name }
-}
+pub fn Addend.name(self) -> Text { @section.title() }
 
 // The same for two names that differ only in case or spacing.
 pub fn Addend.name_key(self) -> Text { unicode.name_key(@section.name.words().list().join(" ")) }

@@ -5,6 +5,7 @@ import ../counting/nesting { is_same }
 import ./answers { Answer, Counts }
 import ./census { Census }
 import ./names { full_name }
+import ./sums { Part, Sum }
 
 pub fn explain_answer(counts: Counts, answer: Answer) -> List<Text> {
   lines = explain_measure(counts.census(answer.unit), answer.figure.measure)
@@ -14,6 +15,15 @@ pub fn explain_answer(counts: Counts, answer: Answer) -> List<Text> {
   })
 
   products + lines
+}
+
+// A line for each site's part.
+pub fn explain_sum(sum: Sum) -> List<Text> { sum.parts.map(it => "{it.site}: {explain_part(it)}") }
+
+fn explain_part(part: Part) -> Text {
+  range = part.range else return "withheld, as it would rest on counts that clash"
+  figure = "{if part.is_estimate { "an estimated " } else { "" }}{range.spelled_out()}"
+  if part.is_silent { "silent, and its other counts allow {figure}" } else { figure }
 }
 
 // One line for an exact figure, or one for each end of a range that has a reason.

@@ -60,6 +60,9 @@ pub fn Range.in_figures(self) -> Text {
   if high == @low { low } else { "{low}–{high.with_commas()}" }
 }
 
+// The same without signs, as in "40 to 340".
+pub fn Range.spelled_out(self) -> Text { @in_figures().replace("–", " to ").replace("+", " or more") }
+
 expect Range.exactly(1200).in_words() == "1,200"
 expect Range { low: 230, high: 320 }.in_words() == "between 230 and 320"
 expect Range { low: 0, high: 90 }.in_words() == "at most 90"

@@ -38,6 +38,8 @@ pub data Section {
   groups: List<TotalGroup> = [],  // The groups that everyone at the site is in.
 }
 
+pub fn Section.title(self) -> Text { if @name.is_empty() { "Untitled" } else { @name } }
+
 // What features that were read in another section come to in this one. "Were IDPs" says nothing at
 // a site that opens with "The camp hosts 3,400 IDPs".
 pub fn Section.in_own_terms(self, features: [Feature], unit: Unit) -> List<Feature> {

@@ -2,7 +2,7 @@
 import ../assessment/cohorts { Relation, relation }
 import ../assessment/outline { Row }
 import ../assessment/sites { Site }
-import ../assessment/workings { explain_measure }
+import ../assessment/workings { explain_measure, explain_sum }
 import ./tints { tint }
 
 pub view Details(site: Site, row: Row) {
@@ -32,6 +32,7 @@ table heading(kind: Relation) -> Str {
 }
 
 fn origin(site: Site, row: Row) -> List<Text> {
+  if site.sum_for(row) is some(sum) { return explain_sum(sum) }
   if row.is_disputed {
     return ["It clashes with other counts, so nothing is worked out from it."]
   }
@@ -53,7 +54,7 @@ fn origin(site: Site, row: Row) -> List<Text> {
 }
 
 fn related(site: Site, row: Row, kind: Relation) -> List<Text> {
-  census = site.counts.census(row.cohort.unit)
+  census = site.shape(row.cohort.unit)
   others = site.rows.filter(it => it.kind == :part and it.cohort.unit == census.unit and it != row)
   others
     .filter(it => relation(census, row.cohort.group, it.cohort.group) == kind)

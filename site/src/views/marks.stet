@@ -17,7 +17,11 @@ pub fn marks_of(site: Site) -> List<Mark> {
   section = site.section
   counts = site.rows.flat_map(row => site.spans_of(row)
     .map(span => Mark { span, style: :count, tint: tint(row) }))
-  var marks = counts.sorted_by(mark => mark.span.start)
+
+  // A count in the summary may be of a group that has no row.
+  rowless = if site.summary is none { [] } else { section.statements }
+  var marks = rowless.map(it => Mark { span: it.span, style: :count })
+    + counts.sorted_by(mark => mark.span.start)
   for passage in section.passages {
     if passage.heading is some(span) { marks.push(Mark { span, style: :heading }) }
   }

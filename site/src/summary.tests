@@ -1,0 +1,62 @@
+import test_tabs { css }
+import ./assessment/reports { north, south, two_sites }
+import ./visits { open_with, rows, write }
+
+with test_tabs
+
+test "the summary says what it adds, and a row's working gives each site's part" {
+  set_time_limit(120s)
+  tab = open_with("{north}# Methods\nWe walked through each site.\n{south}# All sites\n")
+  expect tab.texts(css("[role=tab]")) == ["North", "South", "All sites"]
+  expect tab.texts(css(".overview p")) == [
+    "Adds North and South. The sites are taken to be separate places, with nobody counted at two.",
+    "Skips Methods, where no count was read.",
+  ]
+  expect rows(tab) == [
+    "people 720", "children 330", "adults 390", "had no shelter 340", "had shelter 380",
+    "injured 40–340", "not injured 380–680",
+  ]
+  expect tab.texts(css(".overlapping .group-name")) == ["had no shelter", "injured"]
+
+  tab.click(css(".group-part:has([title='injured people']) .group-name"))
+  expect tab.texts(css(".details dd p"))
+    == ["North: 40", "South: silent, and its other counts allow 0 to 300"]
+  expect tab.texts(css("mark.chosen")) == ["40 people were injured", "300 people"]
+}
+
+test "a withheld sum names the site whose counts clash" {
+  set_time_limit(120s)
+  tab = open_with("{north}250 of the children were under five.\n{south}# All sites\n")
+  expect rows(tab)[..2] == ["people 720", "children ?"]
+  expect tab.texts(css(".withholding"))
+    == ["Counts clash at North, so the sums that need them are withheld."]
+  tab.click(css(".group-name", text: "adults"))
+  expect tab.texts(css(".details dd p"))
+    == ["North: withheld, as it would rest on counts that clash", "South: 200"]
+}
+
+test "two sites of one name give no rows, and a note" {
+  set_time_limit(120s)
+  tab = open_with(two_sites.replace("South", "north"))
+  expect rows(tab) == [] and tab.count(css(".empty")) == 0
+  expect tab.texts(css(".note h3")) == ["Nothing is added"]
+  expect tab.texts(css(".quote")) == ["“# north”"]
+}
+
+test "the caret shows the section that its text belongs to" {
+  set_time_limit(120s)
+  tab = open_with("## Total\n## A\n9 people.\n### Health\n5 were ill.")
+  expect tab.texts(css("[role=tab][aria-selected=true]")) == ["A"]
+  for ending in ["# Annex\nThanks.", "## Methods\nWe walked."] {
+    tab.click("A")
+    write(tab, "## Total\n## A\n9 people.\n{ending}")
+    expect tab.texts(css("[role=tab][aria-selected=true]")) == ["Total"]
+  }
+}
+
+test "without its heading there's no summary" {
+  set_time_limit(120s)
+  tab = open_with("{north}{south}# Methods")
+  expect tab.texts(css("[role=tab]")) == ["North", "South", "Methods"]
+  expect tab.count(css(".overview")) == 0
+}
