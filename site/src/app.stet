@@ -78,5 +78,5 @@ view SiteFigures() {
   } else if selection.row is none {
     <p class="hint">"Pick a row to see where its figure comes from, and what it may overlap."</p>
   }
-  if selection.site.summary is none { <Asking/> }
+  <Asking/>
 }

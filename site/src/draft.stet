@@ -102,7 +102,7 @@ pub fn answer_question_at(caret: Int) -> Bool {
 }
 
 pub fn site_says(site: Site, sentence: Str) -> Bool {
-  site.section.span.of(@assessed_text).contains(sentence)
+  site.section.passages.any(passage => passage.span.of(@assessed_text).contains(sentence))
 }
 
 // Adds a paragraph at the end of the site's part of the report.

@@ -60,3 +60,18 @@ test "without its heading there's no summary" {
   expect tab.texts(css("[role=tab]")) == ["North", "South", "Methods"]
   expect tab.count(css(".overview")) == 0
 }
+
+test "two picked groups are added to the summary, and updated when a site changes" {
+  set_time_limit(120s)
+  tab = open_with("# All sites\n{north}{south}")
+  tab.click("All sites")
+  expect tab.texts(css("figcaption"))
+    == ["Fewest: 480, with 190 in both", "Most: 620, with 50 in both"]
+  tab.click("Add to the report")
+  answer = "It follows that between 480 and 620 people were children or had no shelter."
+  expect tab.value("Narrative") == "# All sites\n\n{answer}\n{north}{south}"
+
+  write(tab, tab.value("Narrative").replace("250", "260"))
+  tab.click("Update")
+  expect tab.value("Narrative").contains(answer.replace("480", "490"))
+}

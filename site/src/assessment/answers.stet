@@ -7,6 +7,7 @@ import ../counting/units { HouseholdSize, Unit }
 import ../reading/features { Feature, group_of, number_with, stands_for }
 import ../reading/sections { Section }
 import ./census { Census, Figure }
+import ./sums { Part }
 
 // A site's counts. It has a household size only if the report states exactly one.
 pub type Counts {
@@ -59,14 +60,20 @@ pub type Refusal =
   | needs_household_size
   | estimate_too_large
   | disputed
+  | nothing_added
+  | at_sites(List<(Text, Refusal)>)  // Each site that can't give its part of a sum, and why.
 
-// If households were turned into people, `size` and `households` are what was multiplied.
+// If households were turned into people, `size` and `households` are what was multiplied. An answer
+// for all sites has `parts` instead.
 pub data Answer {
   unit: Unit,
   figure: Figure,
   size: HouseholdSize? = none,
   households: List<Range> = [],
+  parts: List<Part> = [],
 }
+
+pub fn Answer.is_by_site_sizes(self) -> Bool { @parts.any(part => part.size is not none) }
 
 pub fn Answer.range(self) -> Range { @figure.measure.range }
 
@@ -242,7 +249,45 @@ pub fn Counts.how_many(self, named: Unit?, features: [Feature]) -> Answer fails 
   @answer(@query_for(named, features))
 }
 
-fn leaves_of(features: [Feature]) -> List<Feature> { features.flat_map(it => it.leaves()) }
+// Gives this site's part of an answer for all of them. A phrase that it never counted may be true
+// of anyone here, so that's no reason to refuse.
+pub fn Counts.part_of(self, unit: Unit, features: [Feature]) -> Answer fails Refusal {
+  group = group_of(features)
+  needed = leaves_of(features).filter_map(leaf => @conversion_for(leaf, unit) catch _ { none })
+  var conversions = combined(group, needed)
+
+  // Where only households were counted, all the people there are live in those.
+  has_only_households = @people.entries.is_empty() and not @households.entries.is_empty()
+  is_settled = conversions.any(it => it.people == group)
+  if unit == :people
+      and has_only_households
+      and not is_settled
+      and (@size is not none or group is :everyone) {
+    conversions.push(Conversion { people: :everyone, households: :everyone })
+  }
+
+  @answer(Query { unit, group, conversions })
+}
+
+// Why a question about this phrase alone would be refused, if it would.
+pub fn Counts.objection_to(self, leaf: Feature, unit: Unit) -> Refusal? {
+  _ = @conversion_for(leaf, unit) catch refusal { return refusal }
+  none
+}
+
+// Whether something was counted that tells how many have each of the features. Unlike
+// `Census.knows`, this takes no age or sex for granted.
+pub fn Counts.has_counted(self, features: [Feature], unit: Unit) -> Bool {
+  has_counts = not @census(unit).entries.is_empty() or not @households.entries.is_empty()
+  has_counts and leaves_of(features).all(leaf => {
+    conversion = @conversion_for(leaf, unit) catch _ { return false }
+    conversion is not none or leaf.group.open_thresholds([]).all(threshold => {
+      @census(unit).entries.any(entry => entry.group.open_thresholds([]).has(threshold))
+    })
+  })
+}
+
+pub fn leaves_of(features: [Feature]) -> List<Feature> { features.flat_map(it => it.leaves()) }
 
 fn Counts.query_for(self, named: Unit?, features: [Feature]) -> Query fails Refusal {
   claim if succeeds {
@@ -296,13 +341,17 @@ fn Counts.query_for(self, named: Unit?, features: [Feature]) -> Query fails Refu
     conversions.push(Conversion { people: :everyone, households: :everyone })
   }
 
-  // Groups that were converted one by one would lose all that's known of how they overlap.
   group = group_of(features)
+  Query { unit, group, conversions: combined(group, conversions) }
+}
+
+// Groups that were converted one by one would lose all that's known of how they overlap.
+fn combined(group: Group, conversions: [Conversion]) -> List<Conversion> {
   if conversions.size > 1 and households_of(group, conversions) is some(households) {
-    conversions = [Conversion { people: group, households }]
+    return [Conversion { people: group, households }]
   }
 
-  Query { unit, group, conversions }
+  conversions
 }
 
 // Whether the conversion is right about a person who lives in this household.
@@ -334,7 +383,7 @@ fn households_of(people: Group, conversions: [Conversion]) -> Group? {
   }
 }
 
-fn Counts.is_in_unit(self, feature: Feature, unit: Unit) -> Bool {
+pub fn Counts.is_in_unit(self, feature: Feature, unit: Unit) -> Bool {
   (feature.unit else unit) == unit and @census(unit).knows(feature.group)
 }
 

@@ -6,10 +6,11 @@ import ../counting/range { Count }
 import ../counting/units { Unit }
 import ../reading/features { Feature, all_of, group_of }
 import ../reading/questions { describe_wording }
-import ./answers { Answer, Counts, Refusal }
+import ./answers { Answer, Refusal }
 import ./cohorts { Cohort }
 import ./names { essentials }
 import ./sentences { answer_sentence }
+import ./sites { Site }
 
 // One way for two groups to overlap.
 pub data Overlap { only_first: Count, both: Count, only_second: Count }
@@ -19,10 +20,10 @@ pub fn Overlap.in_either(self) -> Int { @only_first + @both + @only_second }
 // `extremes` has the overlap behind each end of the range, if both groups' sizes are known.
 pub data Either { answer: Answer, sentence: Text, extremes: List<Overlap> }
 
-pub fn ask_either(counts: Counts, first: Cohort, second: Cohort) -> Either fails Refusal {
+pub fn ask_either(site: Site, first: Cohort, second: Cohort) -> Either fails Refusal {
   unit = if first.unit == second.unit { first.unit } else { Unit.people }
-  (answer, wording) = ask(counts, unit, [first, second])
-  (a, b) = (ask(counts, unit, [first]).0.range(), ask(counts, unit, [second]).0.range())
+  (answer, wording) = ask(site, unit, [first, second])
+  (a, b) = (ask(site, unit, [first]).0.range(), ask(site, unit, [second]).0.range())
 
   range = answer.range()
   var ends: List<Count> = [range.low]
@@ -50,7 +51,7 @@ fn overlap(first: Count, second: Count, in_either: Count) -> Overlap? {
   }
 }
 
-fn ask(counts: Counts, unit: Unit, cohorts: [Cohort]) -> (Answer, Text) fails Refusal {
+fn ask(site: Site, unit: Unit, cohorts: [Cohort]) -> (Answer, Text) fails Refusal {
   wording = "{unit.name} {cohorts.map(cohort => said_of(unit, cohort)).join(" or ")}"
   description = describe_wording(wording) catch _ { fail Refusal.unreadable }
   features = (description else fail Refusal.unreadable).features()
@@ -63,7 +64,7 @@ fn ask(counts: Counts, unit: Unit, cohorts: [Cohort]) -> (Answer, Text) fails Re
   }
 
   if not is_same(group_of(features), meant) { fail Refusal.unreadable }
-  (counts.how_many(unit, features), wording)
+  (site.how_many(unit, features), wording)
 }
 
 // The people whom the features describe as living in these households.

@@ -6,7 +6,7 @@ fn either(text: Str, first: Str, second: Str) -> Either {
   cohorts = [first, second].map(
     id => (site.rows.first_where(row => row.cohort.id == id) else panic("no such row")).cohort
   )
-  ask_either(site.counts, cohorts[0], cohorts[1])
+  ask_either(site, cohorts[0], cohorts[1])
 }
 
 fn extremes(found: Either) -> List<Text> {
@@ -42,7 +42,7 @@ test "the sentence for any two groups is read back as up to date" {
   var sentences = List<Text>()
   for at, first in site.choices() {
     for second in site.choices()[..at + 1] {
-      sentences.push(ask_either(site.counts, first.cohort, second.cohort).sentence)
+      sentences.push(ask_either(site, first.cohort, second.cohort).sentence)
     }
   }
 

@@ -4,11 +4,12 @@ import ../counting/group { Member, head_count }
 import ../counting/ledger { Conflict }
 import ../counting/units { Unit }
 import ../reading/brackets { Percentage }
+import ../reading/descriptions { Description }
 import ../reading/questions { Question }
 import ../reading/sections { Section, StatedSize }
 import ../reading/statements { Doubt, Skipped, Statement }
 import ../reading/tokens { Span }
-import ./answers { Counts, Refusal }
+import ./answers { Answer, Counts, Refusal }
 import ./census { Census, Entry }
 import ./names { full_name }
 import ./percentages { explain_misfit }
@@ -47,7 +48,9 @@ fn other_notes(section: Section, counts: Counts, share_clashes: [ShareClash]) ->
     + size_problems(section.sizes)
     + too_many_households(counts)
     + section.percentages.filter_map(percentage => check_percentage(percentage, counts))
-    + section.questions.filter_map(question => respond(question, counts))
+    + section.questions.filter_map(question => {
+      respond(question, counts, asked => counts.how_many(asked.unit, asked.features()))
+    })
     + section.skipped.map(skipped => explain_skip(skipped))
 }
 
@@ -140,12 +143,14 @@ fn check_percentage(percentage: Percentage, counts: Counts) -> Finding? {
 }
 
 // Returns none for an answer that's already in the report and still right.
-fn respond(question: Question, counts: Counts) -> Finding? {
+pub fn respond(
+  question: Question,
+  counts: Counts,
+  how_many: fn(Description) -> Answer fails Refusal,
+) -> Finding? {
   if question.has_unclear_list { return refuse(question, :unclear_list) }
   description = question.description else return refuse(question, :unreadable)
-  answer = counts.how_many(description.unit, description.features()) catch refusal {
-    return refuse(question, refusal)
-  }
+  answer = how_many(description) catch refusal { return refuse(question, refusal) }
 
   if question.given is some(given) and is_current(given, answer) { return none }
   Finding {

@@ -1,5 +1,5 @@
 // The sentences that the page writes into a report, and what it says when it can't.
-import ../reading/questions { Given }
+import ../reading/questions { Given, by_site_sizes }
 import ./answers { Answer, Refusal }
 
 pub fn answer_sentence(answer: Answer, wording: Str) -> Text {
@@ -9,8 +9,13 @@ pub fn answer_sentence(answer: Answer, wording: Str) -> Text {
   }
 
   opening = if answer.is_estimate() { "It follows that an estimated " } else { "It follows that " }
-  basis = if answer.size is some(size) { ", at {size.in_words()}" } else { "" }
-  opening + "{amount_in_words(answer)} {agree(wording, answer)}{basis}."
+  opening + "{amount_in_words(answer)} {agree(wording, answer)}{basis_of(answer)}."
+}
+
+// Says which household size was used, if any was.
+pub fn basis_of(answer: Answer) -> Text {
+  if answer.size is some(size) { return ", at {size.in_words()}" }
+  if answer.is_by_site_sizes() { by_site_sizes } else { "" }
 }
 
 fn amount_in_words(answer: Answer) -> Text {
@@ -27,6 +32,7 @@ pub fn is_current(given: Given, answer: Answer) -> Bool {
   given.amount.quantity == :count(answer.range())
     and given.amount.is_rough == answer.is_estimate()
     and given.size == answer.size
+    and given.is_by_site_sizes == answer.is_by_site_sizes()
 }
 
 const singulars: List<(Text, Text)> = [
@@ -62,5 +68,17 @@ pub fn explain_refusal(refusal: Refusal) -> Text {
     :estimate_too_large =>
       "At the stated size, those households would hold more people than were counted."
     :disputed => "The answer would rest on counts that clash. Settle those first."
+    :nothing_added => "Nothing is added while two sites have the same name."
+    :at_sites(refusals) => refusals.map(((site, it)) => explain_at(site, it)).join(" ")
+  }
+}
+
+fn explain_at(site: Str, refusal: Refusal) -> Text {
+  match refusal {
+    :needs_household_size =>
+      "{site} needs a household size of its own, to turn its households into people."
+    :estimate_too_large =>
+      "At its stated size, the households of {site} would hold more people than it counted."
+    else => "The part from {site} would rest on counts that clash."
   }
 }

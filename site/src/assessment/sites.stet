@@ -1,8 +1,9 @@
 // Everything that the page works out from a report, a site at a time.
 import ../counting/units { Unit }
+import ../reading/features { Feature }
 import ../reading/sections { Section, read_sections }
 import ../reading/tokens { Span }
-import ./answers { Counts }
+import ./answers { Answer, Counts, Refusal }
 import ./census { Census }
 import ./findings { Finding, findings_of }
 import ./outline { Row, nameless_remainder, outline_of }
@@ -33,6 +34,11 @@ pub fn assess(text: Str) -> List<Site> {
   }
 
   sites
+}
+
+pub fn Site.how_many(self, named: Unit?, features: [Feature]) -> Answer fails Refusal {
+  summary = @summary else return @counts.how_many(named, features)
+  (summary.tally else fail Refusal.nothing_added).how_many(named, features)
 }
 
 // What's known of how the rows' groups stand to each other.

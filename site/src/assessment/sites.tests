@@ -53,7 +53,7 @@ test "every count has just one row, however wrong the report is" (
   expect site.rows.sum(row => site.spans_of(row).size) == site.section.statements.size
   expect Set.of(site.rows.map(row => row.cohort.id)).size == site.rows.size
   if site.choices() is [first, second, ..] {
-    _ = ask_either(site.counts, first.cohort, second.cohort) catch _ {}
+    _ = ask_either(site, first.cohort, second.cohort) catch _ {}
   }
 }
 

@@ -5,10 +5,11 @@ import ../reading/amounts { Amount }
 import ../reading/features { group_of }
 import ../reading/sections { Section }
 import ../reading/statements { Statement }
+import ../reading/tokens { Span }
 import ./answers { Counts }
 import ./census { Entry }
 import ./cohorts { Cohort }
-import ./findings { Finding, findings_of }
+import ./findings { Finding, findings_of, respond }
 import ./outline { Row, full_outline_of }
 import ./settling { Settled, settle }
 import ./sites { Site }
@@ -26,8 +27,24 @@ pub fn Summary.sites_that_withhold(self) -> List<Text> {
 
 // `others` are the report's other sections.
 pub fn summarize(section: Section, others: [Site]) -> Site {
+  var site = added_up(section, others)
+  replies = section.questions.filter_map(question => {
+    respond(question, site.counts, asked => site.how_many(asked.unit, asked.features()))
+  })
+
+  site.findings.extend(replies + section.sizes.map(it => explain_unused_size(it.span)))
+  site
+}
+
+fn explain_unused_size(span: Span) -> Finding {
+  reason = "A household size in the summary isn't used. Each site's households are turned into people at the size that's stated under its own heading."
+  Finding { topic: :left_out, span, reasons: [reason] }
+}
+
+fn added_up(section: Section, others: [Site]) -> Site {
+  // Its counts are still checked against each other.
   Settled { counts, share_clashes } = settle(section)
-  var findings = findings_of(section, counts, share_clashes)
+  var findings = findings_of(Section { ..section, sizes: [], questions: [] }, counts, share_clashes)
   sites = others.filter(it => it.section.role == :site)
   skipped = others.filter(it => it.section.role == :skipped).map(it => it.section.title())
   tally = Tally(sites.map(it => Addend { section: it.section, counts: it.counts })) catch namesake {

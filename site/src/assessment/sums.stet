@@ -2,16 +2,20 @@
 import ../counting/bound { Working }
 import ../counting/ledger { Measure }
 import ../counting/range { Range }
+import ../counting/units { HouseholdSize }
 import ../reading/tokens { Span }
 import ./census { Figure }
 
 // `range` is none if it's withheld. `evidence` is where the site states the counts behind it.
+// If households were turned into people, `size` and `households` are what was multiplied.
 pub data Part {
   site: Text,
   range: Range?,
   is_estimate: Bool = false,
   is_silent: Bool = false,
   evidence: List<Span> = [],
+  size: HouseholdSize? = none,
+  households: List<Range> = [],
 }
 
 pub data Sum { parts: List<Part> }

@@ -6,7 +6,7 @@ import ../counting/range { Range }
 import ../counting/units { Unit }
 import ../reading/features { Feature, group_of }
 import ../reading/sections { Section }
-import ./answers { Counts }
+import ./answers { Answer, Counts, Refusal, leaves_of }
 import ./census { Census }
 import ./sums { Part, Sum }
 
@@ -63,4 +63,61 @@ fn shown_figure(census: Census, group: Group) -> (Range, List<Int>)? {
 
   figure = census.figure(group) else return stated
   (figure.measure.range, figure.sources)
+}
+
+// Works the question out at each site, and adds the answers. If no unit is named, the features
+// decide it, once for all of the sites.
+pub fn Tally.how_many(self, named: Unit?, features: [Feature]) -> Answer fails Refusal {
+  leaves = leaves_of(features)
+  is_about_people =
+    leaves.is_empty() or leaves.any(leaf => leaf.unit == :people or @is_of_people(leaf))
+  unit = named else if is_about_people { Unit.people } else { Unit.households }
+  for leaf in leaves {
+    if @objection_to(leaf, unit) is some(refusal) { fail refusal }
+  }
+
+  var parts = List<Part>(), refusals = List<(Text, Refusal)>()
+  for site in @sites {
+    part = site.answer(unit, features) catch refusal {
+      refusals.push((site.name(), refusal))
+      continue
+    }
+
+    parts.push(part)
+  }
+
+  if not refusals.is_empty() { fail Refusal.at_sites(refusals) }
+  figure = Sum { parts }.figure() else panic("an answer is refused, and never withheld")
+  Answer { unit, figure, parts }
+}
+
+fn Tally.is_of_people(self, leaf: Feature) -> Bool {
+  @sites.any(site => site.counts.is_in_unit(site.own_leaf(leaf, :people), :people))
+}
+
+// It's enough that one site counted the phrase.
+fn Tally.objection_to(self, leaf: Feature, unit: Unit) -> Refusal? {
+  objections = @sites.filter_map(site => site.counts.objection_to(site.own_leaf(leaf, unit), unit))
+  if objections.size < @sites.size { return none }
+  objections.first_where(it => it is :wrong_unit(_)) else try objections.first()
+}
+
+fn Addend.own_leaf(self, leaf: Feature, unit: Unit) -> Feature {
+  @section.in_own_terms([leaf], unit)[0]
+}
+
+fn Addend.has_counted(self, features: [Feature], unit: Unit) -> Bool {
+  @counts.has_counted(@section.in_own_terms(features, unit), unit)
+}
+
+fn Addend.answer(self, unit: Unit, features: [Feature]) -> Part fails Refusal {
+  answer = @counts.part_of(unit, @section.in_own_terms(features, unit))
+  Part {
+    site: @name(),
+    range: answer.range(),
+    is_estimate: answer.is_estimate(),
+    is_silent: not answer.range().is_exact() and not @has_counted(features, unit),
+    size: answer.size,
+    households: answer.households,
+  }
 }

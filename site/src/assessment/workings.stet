@@ -4,10 +4,11 @@ import ../counting/ledger { Conflict, Measure }
 import ../counting/nesting { is_same }
 import ./answers { Answer, Counts }
 import ./census { Census }
-import ./names { full_name }
-import ./sums { Part, Sum }
+import ./names { full_name, in_a_list }
+import ./sums { Part }
 
 pub fn explain_answer(counts: Counts, answer: Answer) -> List<Text> {
+  if not answer.parts.is_empty() { return explain_parts(answer.parts) }
   lines = explain_measure(counts.census(answer.unit), answer.figure.measure)
   size = answer.size else return lines
   products = answer.households.map(range => {
@@ -18,11 +19,18 @@ pub fn explain_answer(counts: Counts, answer: Answer) -> List<Text> {
 }
 
 // A line for each site's part.
-pub fn explain_sum(sum: Sum) -> List<Text> { sum.parts.map(it => "{it.site}: {explain_part(it)}") }
+pub fn explain_parts(parts: [Part]) -> List<Text> {
+  parts.map(it => "{it.site}: {explain_part(it)}")
+}
 
 fn explain_part(part: Part) -> Text {
   range = part.range else return "withheld, as it would rest on counts that clash"
-  figure = "{if part.is_estimate { "an estimated " } else { "" }}{range.spelled_out()}"
+  var figure = "{if part.is_estimate { "an estimated " } else { "" }}{range.spelled_out()}"
+  if part.size is some(size) {
+    households = in_a_list(part.households.map(it => it.spelled_out()))
+    figure += ", from {households} households × {size.in_words()}"
+  }
+
   if part.is_silent { "silent, and its other counts allow {figure}" } else { figure }
 }
 

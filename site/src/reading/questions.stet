@@ -1,6 +1,7 @@
 // Reads a question, or the sentence that answers one. An answer repeats its question's own words,
 // so it can be read again and checked whenever the counts change.
 import ../counting/units { HouseholdSize }
+import ./all_sites { without_all_sites }
 import ./amounts { Amount, read_amount }
 import ./descriptions { Description, read_description }
 import ./lists { UnclearList, read_listed_subject, spell_out_lists }
@@ -11,7 +12,10 @@ import ./sizes { find_size }
 import ./tokens { Span, Token, tokenize }
 
 // What an answer that's already in the report says.
-pub data Given { amount: Amount, size: HouseholdSize? }
+pub data Given { amount: Amount, size: HouseholdSize?, is_by_site_sizes: Bool = false }
+
+// How an answer in the summary ends, if households were turned into people.
+pub const by_site_sizes: Text = ", at each site's own household size"
 
 pub data Question {
   span: Span,
@@ -21,16 +25,34 @@ pub data Question {
   given: Given? = none,
 }
 
-pub fn read_question(text: Str, sentence: [Token]) -> Question? {
+fn span_of(tokens: [Token]) -> Span {
+  Span { start: tokens[0].span.start, end: tokens[tokens.size - 1].span.end }
+}
+
+pub fn read_summary_question(text: Str, sentence: [Token]) -> Question? {
+  var tokens = without_all_sites(sentence, only_opening: true)
+  ending = tokenize(by_site_sizes, Span { start: 0, end: by_site_sizes.size }).map(it => it.word)
+  end = if tokens.last()?.word is some("." | "!") { tokens.size - 1 } else { tokens.size }
+  is_by_site_sizes =
+    end > ending.size and tokens[end - ending.size..end].map(it => it.word) == ending
+  if is_by_site_sizes { tokens.remove_range(end - ending.size, end) }
+  if tokens.is_empty() { return none }
+
+  question = try read_question(text, tokens, is_in_summary: true)
+  given = question.given.map(it => Given { ..it, is_by_site_sizes })
+  Question { ..question, span: span_of(sentence), given }
+}
+
+pub fn read_question(text: Str, sentence: [Token], is_in_summary: Bool = false) -> Question? {
   words = sentence.map(token => token.word)
-  span = Span { start: sentence[0].span.start, end: sentence[sentence.size - 1].span.end }
+  span = span_of(sentence)
   mark = words[words.size - 1]
   end = if mark is "." | "?" | "!" { words.size - 1 } else { words.size }
   if mark == "?"
       and words.find("how") is some(at)
       and words[at + 1] == "many"
       and words[..at].all(word => word is "so" | "and" | "then" | ",") {
-    return question_about(text, sentence[at + 2..end], span)
+    return question_about(text, sentence[at + 2..end], span, is_in_summary)
   }
 
   if words is not ["it", "follows", "that", ..] { return none }
@@ -40,13 +62,13 @@ pub fn read_question(text: Str, sentence: [Token]) -> Question? {
   phrase = find_size(words[start..end])
   until = if phrase is some(found) { start + max(found.from - [",", "at"].size, 0) } else { end }
   given = Given { amount: amount.value, size: phrase?.size }
-  Question { ..question_about(text, sentence[start..until], span), given }
+  Question { ..question_about(text, sentence[start..until], span, is_in_summary), given }
 }
 
-fn question_about(text: Str, tokens: [Token], span: Span) -> Question {
+fn question_about(text: Str, tokens: [Token], span: Span, is_in_summary: Bool) -> Question {
   if tokens.is_empty() { return Question { span, wording: "", description: none } }
-  wording = text[tokens[0].span.start..tokens[tokens.size - 1].span.end]
-  description = describe_wording(wording) catch UnclearList(_) {
+  wording = span_of(tokens).of(text)
+  description = describe_wording(wording, is_in_summary: is_in_summary) catch UnclearList(_) {
     return Question { span, wording, description: none, has_unclear_list: true }
   }
 
@@ -54,10 +76,11 @@ fn question_about(text: Str, tokens: [Token], span: Span) -> Question {
 }
 
 // What "How many {wording}?" asks about.
-pub fn describe_wording(wording: Str) -> Description? {
+pub fn describe_wording(wording: Str, is_in_summary: Bool = false) -> Description? {
   text = "many {wording}"
   var tokens = tokenize(text, Span { start: 0, end: text.size })
   _ = take_percentages(edit tokens)
+  if is_in_summary { tokens = without_all_sites(tokens) }
   var pieces = fold(tokens)[1..].filter(it => it.word != "\n")
 
   // The 230 in "of the 230 children" only helps to name them.

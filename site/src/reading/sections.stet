@@ -1,13 +1,14 @@
 // Reads a whole report. A line that starts with # begins another site, with a population of its
 // own, unless there's a summary and the heading isn't as deep as that one's.
 import ../counting/units { HouseholdSize, Unit }
+import ./all_sites { without_all_sites }
 import ./features { Feature }
 import ./head_counts { head_counts_in }
 import ./headings { Passage, divide, passages_of }
 import ./lines { layout_of }
 import ./brackets { Percentage, take_percentages }
 import ./pieces { fold }
-import ./questions { Question, read_question }
+import ./questions { Question, read_question, read_summary_question }
 import ./settings { Place }
 import ./sizes { find_size }
 import ./statements { Narrative, Skipped, Statement }
@@ -38,7 +39,9 @@ pub data Section {
   groups: List<TotalGroup> = [],  // The groups that everyone at the site is in.
 }
 
-pub fn Section.title(self) -> Text { if @name.is_empty() { "Untitled" } else { @name } }
+pub fn Section.title(self) -> Text {
+  if @name.is_empty() { "Untitled" } else { @name }
+}
 
 // What features that were read in another section come to in this one. "Were IDPs" says nothing at
 // a site that opens with "The camp hosts 3,400 IDPs".
@@ -163,11 +166,15 @@ fn Section.read_sentence(
   edit narrative: Narrative,
 ) {
   @percentages.extend(take_percentages(edit sentence))
-  if read_question(text, sentence) is some(question) {
+  if @role == :summary and read_summary_question(text, sentence) is some(question) {
+    // It's taken at its word, so that no count in the summary can change its answer.
+    @questions.push(question)
+  } else if @role != :summary and read_question(text, sentence) is some(question) {
     description = question.description.map(it => narrative.in_context(it))
     @questions.push(Question { ..question, description })
   } else if sentence[0].word != "how" and sentence.last()?.word != "?" {
     var tokens = sentence.filter(token => token.word is not "." | "!")
+    if @role == :summary { tokens = without_all_sites(tokens) }
     if conclusion_in(tokens) is some(at) {
       numbers = fold(tokens[at..]).filter(piece => piece.is_amount())
       @skipped.extend(numbers.map(it => Skipped { span: it.span, doubt: :unchecked }))

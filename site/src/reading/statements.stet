@@ -32,7 +32,8 @@ pub data Statement {
   lists: List<List<Feature>> = [],  // Each list of counts that it's a part of, taken together.
 }
 
-// Those of whom an "all" would be untrue: the girls who weren't ill, for "All of the girls were ill".
+// Those of whom an "all" would be untrue: the girls who weren't ill, for "All of the girls were
+// ill".
 pub fn Statement.exceptions(self) -> List<Feature> {
   @whole + [all_of(@features[@whole.size..]).negated()]
 }

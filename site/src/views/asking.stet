@@ -3,7 +3,7 @@ import ../assessment/answers { Refusal }
 import ../assessment/cohorts { relation }
 import ../assessment/either { Either, Overlap, ask_either }
 import ../assessment/outline { Row }
-import ../assessment/sentences { explain_refusal }
+import ../assessment/sentences { basis_of, explain_refusal }
 import ../assessment/workings { explain_answer }
 import ../draft
 import ../selection
@@ -65,7 +65,7 @@ fn chosen(choices: [Row], id: Str?, defaults: [Row]) -> Row? {
 // A stated group that may overlap the first makes the most telling question.
 fn likely_partners(choices: [Row], first: Row?) -> List<Row> {
   cohort = (first else return []).cohort
-  census = selection.site.counts.census(cohort.unit)
+  census = selection.site.shape(cohort.unit)
   choices.filter(row => row.cohort.id != cohort.id).sorted_by(row => {
     is_settled = relation(census, cohort.group, row.cohort.group) != :may_overlap
     (row.cohort.unit != cohort.unit, is_settled, row.kind != :part)
@@ -74,7 +74,7 @@ fn likely_partners(choices: [Row], first: Row?) -> List<Row> {
 
 fn outcome_of(first: Row?, second: Row?) -> Outcome? {
   either = ask_either(
-    selection.site.counts,
+    selection.site,
     (try first).cohort,
     (try second).cohort,
   ) catch refusal {
@@ -122,7 +122,7 @@ view Answered(either: Either, tints: (Int, Int), on.insert) {
           " " <span class="badge warning">"estimate"</span>
         }
       </span>
-      if answer.size is some(size) { <small>"at {size.in_words()}"</small> }
+      if basis_of(answer).strip_prefix(", ") is some(basis) { <small>{basis}</small> }
       <button disabled={@is_inserted} on.click={on.insert()}>
         if @is_inserted { "In the report" } else { "Add to the report" }
       </button>

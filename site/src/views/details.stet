@@ -2,7 +2,7 @@
 import ../assessment/cohorts { Relation, relation }
 import ../assessment/outline { Row }
 import ../assessment/sites { Site }
-import ../assessment/workings { explain_measure, explain_sum }
+import ../assessment/workings { explain_measure, explain_parts }
 import ./tints { tint }
 
 pub view Details(site: Site, row: Row) {
@@ -32,7 +32,7 @@ table heading(kind: Relation) -> Str {
 }
 
 fn origin(site: Site, row: Row) -> List<Text> {
-  if site.sum_for(row) is some(sum) { return explain_sum(sum) }
+  if site.sum_for(row) is some(sum) { return explain_parts(sum.parts) }
   if row.is_disputed {
     return ["It clashes with other counts, so nothing is worked out from it."]
   }
