@@ -84,7 +84,11 @@ task move_caret {
 pub fn accept(drawn: Finding) {
   quoted = quote(drawn)
   catch_up()
-  same = @findings.filter(finding => quote(finding) == quoted)
+
+  // A count in the summary may have a second note, which offers nothing.
+  same = @findings
+    .filter(finding => quote(finding) == quoted)
+    .sorted_by(finding => finding.replacement is none)
   finding = same.min_by(it => (it.span.start - drawn.span.start).abs()) else return
   if finding.replacement is some(sentence) { rewrite(finding.span, sentence) }
 }

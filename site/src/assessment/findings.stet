@@ -20,16 +20,18 @@ import ./workings { explain_answer, explain_conflict }
 // In the order that they're listed.
 pub table Topic | title: Str                 | is_problem: Bool {
   impossible    | "Impossible count"         | true
+  off_the_sum   | "The sites don't add up to this" | true
   mismatched    | "These don't fit"          | true
   not_added     | "Nothing is added"         | true
   out_of_date   | "This no longer follows"   | true
   answered      | "Ready to insert"          | false
   unanswered    | "Can't answer yet"         | true
+  unchecked     | "Not checked" | true
   left_out      | "Left out of the counts"   | true
   passed_over   | "Not read as a head count" | false
 }
 
-// `replacement` is a sentence to put in the place of the span.
+// `replacement` has the words to put in the place of the span.
 pub data Finding { topic: Topic, span: Span, reasons: List<Text> = [], replacement: Text? = none }
 
 pub fn findings_of(section: Section, counts: Counts, share_clashes: [ShareClash]) -> List<Finding> {

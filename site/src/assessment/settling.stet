@@ -24,6 +24,11 @@ pub fn settle(section: Section) -> Settled {
   as_written = without_impossible_shares(section)
   has_clash = as_written.counts.has_clash() or not as_written.share_clashes.is_empty()
   if not has_clash or section.statements.all(it => it.amount.slack is none) { return as_written }
+  settle_loosely(section)
+}
+
+// Gives each rough figure its slack, whether or not the site has a clash.
+pub fn settle_loosely(section: Section) -> Settled {
   without_impossible_shares(Section { ..section, statements: section.statements.map(loosened) })
 }
 
@@ -57,7 +62,7 @@ fn without_impossible_shares(section: Section) -> Settled {
   }
 }
 
-fn loosened(statement: Statement) -> Statement {
+pub fn loosened(statement: Statement) -> Statement {
   claim every population: List<Member> {
     if is_true_of(statement, population) { is_true_of(result, population) }
   }

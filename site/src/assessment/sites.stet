@@ -30,7 +30,7 @@ pub fn assess(text: Str) -> List<Site> {
   })
 
   if sections.find_where(section => section.role == :summary) is some(at) {
-    sites.insert(at, summarize(sections[at], sites))
+    sites.insert(at, summarize(text, sections[at], sites))
   }
 
   sites

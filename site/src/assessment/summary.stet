@@ -8,6 +8,7 @@ import ../reading/statements { Statement }
 import ../reading/tokens { Span }
 import ./answers { Counts }
 import ./census { Entry }
+import ./checks { check_count }
 import ./cohorts { Cohort }
 import ./findings { Finding, findings_of, respond }
 import ./outline { Row, full_outline_of }
@@ -26,13 +27,18 @@ pub fn Summary.sites_that_withhold(self) -> List<Text> {
 }
 
 // `others` are the report's other sections.
-pub fn summarize(section: Section, others: [Site]) -> Site {
+pub fn summarize(text: Str, section: Section, others: [Site]) -> Site {
   var site = added_up(section, others)
   replies = section.questions.filter_map(question => {
     respond(question, site.counts, asked => site.how_many(asked.unit, asked.features()))
   })
 
   site.findings.extend(replies + section.sizes.map(it => explain_unused_size(it.span)))
+  if site.summary?.tally is some(tally) and not section.statements.is_empty() {
+    loose = tally.loosened()
+    site.findings.extend(section.statements.filter_map(it => check_count(text, it, tally, loose)))
+  }
+
   site
 }
 

@@ -8,6 +8,7 @@ import ../reading/features { Feature, group_of }
 import ../reading/sections { Section }
 import ./answers { Answer, Counts, Refusal, leaves_of }
 import ./census { Census }
+import ./settling { settle_loosely }
 import ./sums { Part, Sum }
 
 // A site, as far as it takes part in a sum.
@@ -30,6 +31,22 @@ pub fn Tally.new(sites: [Addend]) -> Tally fails Namesake {
   }
 
   Tally { sites }
+}
+
+// The same sites, with each rough figure given its slack.
+pub fn Tally.loosened(self) -> Tally {
+  Tally {
+    sites: @sites.map(site => {
+      if site.section.statements.all(it => it.amount.slack is none) { return site }
+      Addend { ..site, counts: settle_loosely(site.section).counts }
+    })
+  }
+}
+
+// Some phrase of these that no site counted. It's empty if none counted anything in the unit.
+pub fn Tally.uncounted(self, unit: Unit, features: [Feature]) -> List<Feature>? {
+  if not @sites.any(site => site.has_counted([], unit)) { return [] }
+  [try leaves_of(features).first_where(leaf => not @sites.any(it => it.has_counted([leaf], unit)))]
 }
 
 // How many have all of the features, by the sites' counts in that unit alone.

@@ -20,6 +20,12 @@ pub fn Range.plus(self, other: Range) -> Range {
   Range { low: @low + other.low, high }
 }
 
+// How far apart the nearer ends are, or 0 if the two have a count in common.
+pub fn Range.gap_to(self, other: Range) -> Count {
+  if @high is some(high) and high < other.low { return other.low - high }
+  if other.high is some(high) and high < @low { @low - high } else { 0 }
+}
+
 // Reaches a tenth lower, and a tenth higher if it `goes_up`. Each end is rounded outward.
 pub fn Range.loosened(self, goes_up: Bool) -> Range {
   claim lies_within(self, result)

@@ -36,9 +36,9 @@ pub fn marks_of(site: Site) -> List<Mark> {
 }
 
 table style_of(topic: Topic) -> Style {
-  :impossible  => :clash
+  :impossible or :off_the_sum => :clash
   :answered    => :question
-  :mismatched or :not_added or :out_of_date or :unanswered or :left_out => :warning
+  :mismatched or :not_added or :out_of_date or :unanswered or :unchecked or :left_out => :warning
   :passed_over => :passed_over
 }
 

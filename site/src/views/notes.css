@@ -14,7 +14,7 @@
   border-radius: var(--radius);
   background: color-mix(in srgb, var(--edge) 5%, var(--paper));
 }
-.note-impossible { --edge: var(--clash) }
+.note-impossible, .note-off_the_sum { --edge: var(--clash) }
 .note-answered { --edge: var(--primary-text) }
 
 .note header { display: flex; align-items: baseline; gap: 0.6rem; width: 100% }

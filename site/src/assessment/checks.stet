@@ -1,0 +1,147 @@
+// Checks the counts that are written in the summary against the sites' sums. It changes no figure.
+import ../counting/range { Range }
+import ../counting/units { Unit }
+import ../reading/features { Feature }
+import ../reading/statements { Statement }
+import ./answers { Refusal }
+import ./findings { Finding }
+import ./names { full_name }
+import ./sentences { explain_refusal }
+import ./settling { loosened }
+import ./sums { Sum }
+import ./tally { Tally }
+import ./workings { explain_parts }
+
+// Whether the sums keep to one unit, or turn households into people as a question would.
+type Basis = counts | sizes
+
+// What a statement comes to, beside the sum that it has to meet. For an "all", both count the
+// exceptions. `whole` is the sum that a share was taken of.
+data Comparison {
+  stated: Range,
+  sum: Sum,
+  added: Range,
+  whole: Range? = none,
+  has_slack: Bool = false,
+}
+
+// `loose` is the same tally, with each rough figure given its slack.
+pub fn check_count(text: Str, statement: Statement, tally: Tally, loose: Tally) -> Finding? {
+  uncounted = explain_uncounted(statement, tally)
+  has_households = tally.sites.any(site => not site.counts.households.entries.is_empty())
+  for basis in Basis.all {
+    if basis == :sizes and not (statement.unit == :people and has_households) { break }
+    misfit = misfit_of(statement, tally, loose, basis) catch refusal {
+      reason = uncounted else "It can't be set against the sites. {explain_refusal(refusal)}"
+      return Finding { topic: :unchecked, span: statement.span, reasons: [reason] }
+    }
+
+    if misfit is some(found) {
+      var flag = explain_misfit(statement, found)
+      if uncounted is some(reason) { flag.reasons.push(reason) }
+      return Finding { ..flag, replacement: corrected(text, statement, tally) }
+    }
+
+    if uncounted is some(reason) {
+      return Finding { topic: :unchecked, span: statement.span, reasons: [reason] }
+    }
+  }
+
+  none
+}
+
+fn explain_uncounted(statement: Statement, tally: Tally) -> Text? {
+  name = full_name(statement.unit, try tally.uncounted(statement.unit, statement.features))
+  "No site counted {name}. A count in the summary is never evidence, so write it under its site."
+}
+
+// Gives the figures as they're written, if they still can't meet with their slack.
+fn misfit_of(statement: Statement, tally: Tally, loose: Tally, basis: Basis) -> Comparison?
+    fails Refusal {
+  as_written = try compare(statement, tally, basis)
+  if as_written.is_met() { return none }
+  loosely = try compare(loosened(statement), loose, basis)
+  if loosely.is_met() { return none }
+  has_slack = (loosely.stated, loosely.added) != (as_written.stated, as_written.added)
+  Comparison { ..as_written, has_slack }
+}
+
+fn Comparison.is_met(self) -> Bool { @stated.gap_to(@added) == 0 }
+
+// Returns none for a statement that gives no number.
+fn compare(statement: Statement, tally: Tally, basis: Basis) -> Comparison? fails Refusal {
+  Statement { unit, amount, .. } = statement
+  features = if amount.quantity is :all { statement.exceptions() } else { statement.features }
+  (sum, added) = sum_of(tally, unit, features, basis)
+  match amount.quantity {
+    :count(stated) => Comparison { stated, sum, added }
+    :share(share) => {
+      whole = sum_of(tally, unit, statement.whole, basis).1
+      Comparison { stated: share.of_whole(whole), sum, added, whole }
+    }
+    :all => Comparison { stated: Range.exactly(0), sum, added }
+    :invalid => none
+  }
+}
+
+fn sum_of(tally: Tally, unit: Unit, features: [Feature], basis: Basis) -> (Sum, Range)
+    fails Refusal {
+  sum = match basis {
+    :counts => tally.sum(unit, features)
+    :sizes => Sum { parts: tally.how_many(unit, features).parts }
+  }
+
+  range =
+    sum.range() else fail Refusal.at_sites(sum.withheld_by().map(site => (site, Refusal.disputed)))
+  (sum, range)
+}
+
+fn explain_misfit(statement: Statement, misfit: Comparison) -> Finding {
+  var reasons: List<Text> = [explain_difference(statement, misfit)]
+  reasons.extend(explain_parts(misfit.sum.parts))
+  if misfit.has_slack {
+    reasons.push("They don't meet even if each rough figure is off by a tenth.")
+  }
+
+  Finding { topic: :off_the_sum, span: statement.span, reasons }
+}
+
+fn explain_difference(statement: Statement, misfit: Comparison) -> Text {
+  Comparison { stated, sum, added, whole, .. } = misfit
+  figure = "{if sum.is_estimate() { "estimated " } else { "" }}{added.spelled_out()}"
+  if statement.amount.quantity is :all {
+    return "That leaves out the sites' {figure} {full_name(statement.unit, statement.exceptions())}."
+  }
+
+  gap = stated.gap_to(added).with_commas()
+  size = if stated.is_exact() and added.is_exact() { gap } else { "at least {gap}" }
+  difference =
+    "{size} {if stated.low > added.low { "more" } else { "fewer" }} than the sites' {figure}"
+  range = whole else return "That's {difference}."
+  name = full_name(statement.unit, statement.whole)
+  "Of {range.spelled_out()} {name}, that's {stated.spelled_out()}, which is {difference}."
+}
+
+// The statement with the sum in the place of its number, if the sum is exact.
+fn corrected(text: Str, statement: Statement, tally: Tally) -> Text? {
+  sum = tally.sum(statement.unit, statement.features)
+  range = try sum.range()
+  if not range.is_exact() or sum.is_estimate() { return none }
+
+  number = try statement.number
+  written = number.of(text)
+
+  // No figure can stand where "everyone" or "the rest" does.
+  if statement.amount.quantity is :all and written.lower_ascii() != "all" { return none }
+  (before, after) = (text[statement.span.start..number.start], text[number.end..statement.span.end])
+  further = if not statement.amount.is_further {
+    ""
+  } else if written[0] is 'A'..='Z' {
+    "Another "
+  } else {
+    "another "
+  }
+
+  link = if after.starts_with(" the ") { " of" } else { "" }
+  "{before}{further}{range.in_words()}{link}{after}"
+}
