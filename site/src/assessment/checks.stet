@@ -2,12 +2,14 @@
 import ../counting/range { Range }
 import ../counting/units { Unit }
 import ../reading/features { Feature }
+import ../reading/sections { Section }
 import ../reading/statements { Statement }
-import ./answers { Refusal }
-import ./findings { Finding }
+import ./answers { Counts, Refusal }
+import ./findings { Finding, check_percentage }
 import ./names { full_name }
+import ./percentages { ratios_of }
 import ./sentences { explain_refusal }
-import ./settling { loosened }
+import ./settling { loosened, settle_loosely }
 import ./sums { Sum }
 import ./tally { Tally }
 import ./workings { explain_parts }
@@ -25,8 +27,26 @@ data Comparison {
   has_slack: Bool = false,
 }
 
+// `shape` has the groups that the sites counted.
+pub fn check_summary(text: Str, section: Section, tally: Tally, shape: Counts) -> List<Finding> {
+  if section.statements.is_empty() { return [] }
+  loose = tally.loosened()
+  findings = section.statements.filter_map(it => check_count(text, it, tally, loose))
+  if section.percentages.is_empty() { return findings }
+
+  written = settle_loosely(section).counts
+  findings + section.percentages.filter_map(percentage => {
+    check_percentage(percentage, written, entry => {
+      // The percentage of a count that's off may be right once the count is.
+      Statement { span, unit, .. } = entry.statement
+      if findings.any(it => it.topic == :off_the_sum and it.span == span) { return none }
+      ratios_of(entry, shape.census(unit), features => loose.sum(unit, features).figure())
+    })
+  })
+}
+
 // `loose` is the same tally, with each rough figure given its slack.
-pub fn check_count(text: Str, statement: Statement, tally: Tally, loose: Tally) -> Finding? {
+fn check_count(text: Str, statement: Statement, tally: Tally, loose: Tally) -> Finding? {
   uncounted = explain_uncounted(statement, tally)
   has_households = tally.sites.any(site => not site.counts.households.entries.is_empty())
   for basis in Basis.all {

@@ -137,3 +137,24 @@ test "a group that opens the summary is everyone only at the sites where it's th
 }
 
 expect topics("We counted 420 people in North.") == ["unchecked"]
+
+test "a percentage in brackets is checked against the sums" {
+  expect checked("330 (55%) were children") == ["mismatched: Among the people, 330 of 720 is 46%."]
+  expect checked("720 people. 330 (55%) were children") == checked("330 (55%) were children")
+  expect checked("330 (46%) were children") == []
+  expect topics("300 (46%) were children") == ["off_the_sum"]
+  expect topics("We counted 700 people. 330 (47%) were children") == ["off_the_sum", "mismatched"]
+}
+
+test "it may be of a group that only the sites counted, and has to fit the summary's own count" {
+  expect checked("720 people. 165 (50%) were children with no shelter.") == []
+  expect checked("100 people were injured. 50 (50%) of the injured were children.") == []
+  expect topics("100 people were injured. 50 (30%) of the injured were children.") == ["mismatched"]
+}
+
+test "rough figures get their slack before a percentage gets a note" {
+  report = two_sites.replace("420", "about 420")
+  expect checked("330 (48%) were children", report: report) == []
+  expect topics("330 (55%) were children", report: report) == ["mismatched"]
+  expect checked("About 330 (50%) were children") == []
+}

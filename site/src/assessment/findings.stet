@@ -12,23 +12,23 @@ import ../reading/tokens { Span }
 import ./answers { Answer, Counts, Refusal }
 import ./census { Census, Entry }
 import ./names { full_name }
-import ./percentages { explain_misfit }
+import ./percentages { Ratio, explain_misfit }
 import ./ratios { ShareClash }
 import ./sentences { answer_sentence, explain_refusal, is_current }
 import ./workings { explain_answer, explain_conflict }
 
 // In the order that they're listed.
-pub table Topic | title: Str                 | is_problem: Bool {
-  impossible    | "Impossible count"         | true
+pub table Topic | title: Str                       | is_problem: Bool {
+  impossible    | "Impossible count"               | true
   off_the_sum   | "The sites don't add up to this" | true
-  mismatched    | "These don't fit"          | true
-  not_added     | "Nothing is added"         | true
-  out_of_date   | "This no longer follows"   | true
-  answered      | "Ready to insert"          | false
-  unanswered    | "Can't answer yet"         | true
-  unchecked     | "Not checked" | true
-  left_out      | "Left out of the counts"   | true
-  passed_over   | "Not read as a head count" | false
+  mismatched    | "These don't fit"                | true
+  not_added     | "Nothing is added"               | true
+  out_of_date   | "This no longer follows"         | true
+  answered      | "Ready to insert"                | false
+  unanswered    | "Can't answer yet"               | true
+  unchecked     | "Not checked"                    | true
+  left_out      | "Left out of the counts"         | true
+  passed_over   | "Not read as a head count"       | false
 }
 
 // `replacement` has the words to put in the place of the span.
@@ -49,7 +49,7 @@ fn other_notes(section: Section, counts: Counts, share_clashes: [ShareClash]) ->
   share_clashes.map(clash => explain_shares(clash.last))
     + size_problems(section.sizes)
     + too_many_households(counts)
-    + section.percentages.filter_map(percentage => check_percentage(percentage, counts))
+    + section.percentages.filter_map(percentage => check_percentage(percentage, counts, _ => []))
     + section.questions.filter_map(question => {
       respond(question, counts, asked => counts.how_many(asked.unit, asked.features()))
     })
@@ -137,8 +137,12 @@ fn too_many_households(counts: Counts) -> List<Finding> {
   ]
 }
 
-fn check_percentage(percentage: Percentage, counts: Counts) -> Finding? {
-  reasons = explain_misfit(percentage, counts)
+pub fn check_percentage(
+  percentage: Percentage,
+  counts: Counts,
+  summed: fn(Entry) -> List<Ratio>?,
+) -> Finding? {
+  reasons = explain_misfit(percentage, counts, summed)
   if reasons.is_empty() { return none }
   span = Span { start: percentage.numbers[0].start, end: percentage.span.end }
   Finding { topic: :mismatched, span, reasons }

@@ -3,44 +3,64 @@ import ../counting/group { Group }
 import ../counting/nesting { is_same }
 import ../counting/range { Count, Range }
 import ../counting/share { Share }
-import ../reading/features { group_of }
+import ../reading/features { Feature, group_of }
 import ../reading/brackets { Percentage }
 import ./answers { Counts }
-import ./census { Census }
+import ./census { Census, Entry, Figure }
 import ./cohorts { cohorts_of, relation }
 import ./names { full_name }
 
 // A count, and a group that it could be a percentage of.
-data Ratio { part: Range, whole: Range, whole_name: Text, is_rough: Bool }
+pub type Ratio { part: Range, whole: Range, group: Group, whole_name: Text, is_rough: Bool }
 
 // Says how the count stands to each group that holds it. It's empty unless none of them fits.
-pub fn explain_misfit(percentage: Percentage, counts: Counts) -> List<Text> {
-  var ratios = List<Ratio>()
+// `summed` gives an entry's ratios to the sites' sums. A group that the summary counts too has to
+// fit both ways.
+pub fn explain_misfit(
+  percentage: Percentage,
+  counts: Counts,
+  summed: fn(Entry) -> List<Ratio>?,
+) -> List<Text> {
+  var reasons = List<Text>()
   for census in [counts.people, counts.households] {
     for source, entry in census.entries {
       if not percentage.numbers.any(it => it == entry.statement.number) { continue }
-      ratios.extend(ratios_of(census, source) else return [])
+      if census.is_disputed(source) { return [] }
+      written = ratios_of(entry, census, features => census.figure(group_of(features)))
+      ratios = (written else return []) + (summed(entry) else return [])
+      misfits = ratios.filter(it => not it.fits(percentage))
+      if ratios.any(it => misfits.all(misfit => not is_same(misfit.group, it.group))) { return [] }
+      for misfit in misfits {
+        reason = misfit.in_words(percentage.written)
+        if not reasons.has(reason) { reasons.push(reason) }
+      }
     }
   }
 
-  is_met = percentage.share is some(share) and ratios.any(it => can_be(share, it.part, it.whole))
-  if is_met { [] } else { ratios.map(it => it.in_words(percentage.written)) }
+  reasons
 }
 
-// Returns none if there's no telling, since the count or one of its wholes is in a clash.
-fn ratios_of(census: Census, source: Int) -> List<Ratio>? {
-  if census.is_disputed(source) { return none }
-  entry = census.entries[source]
+fn Ratio.fits(self, percentage: Percentage) -> Bool {
+  percentage.share is some(share) and can_be(share, @part, @whole)
+}
+
+// `census` has the groups that were counted, and `figure_of` their sizes. Returns none if there's
+// no telling, since one of the count's wholes is in a clash.
+pub fn ratios_of(
+  entry: Entry,
+  census: Census,
+  figure_of: fn([Feature]) -> Figure?,
+) -> List<Ratio>? {
   var ratios = List<Ratio>()
-  for (name, group) in wholes_of(census, source) {
-    figure = try census.figure(group)
+  for features in wholes_of(entry, census, figure_of) {
+    figure = try figure_of(features)
     if figure.measure.range.high == 0 { continue }
-    is_rough = figure.is_rough or entry.statement.amount.is_rough
     ratios.push(Ratio {
       part: entry.range,
       whole: figure.measure.range,
-      whole_name: name,
-      is_rough,
+      group: group_of(features),
+      whole_name: full_name(census.unit, features),
+      is_rough: figure.is_rough or entry.statement.amount.is_rough,
     })
   }
 
@@ -49,20 +69,20 @@ fn ratios_of(census: Census, source: Int) -> List<Ratio>? {
 
 // The counted groups that hold an entry's. A group that's known exactly from the others is as good
 // as counted, if it's the total or the one that the sentence names.
-fn wholes_of(census: Census, source: Int) -> List<(Text, Group)> {
-  entry = census.entries[source]
+fn wholes_of(
+  entry: Entry,
+  census: Census,
+  figure_of: fn([Feature]) -> Figure?,
+) -> List<List<Feature>> {
   var wholes = cohorts_of(census)
     .filter(it => not it.sources.is_empty() and relation(census, entry.group, it.group) == :inside)
-    .map(it => (it.name(), it.group))
+    .map(it => it.features)
   for features in [entry.statement.whole[..0], entry.statement.whole[..]] {
-    group = group_of(features)
-    if wholes.any(it => is_same(it.1, group)) { continue }
-    if census.figure(group)?.measure.range.is_exact() else false {
-      wholes.push((full_name(census.unit, features), group))
-    }
+    if wholes.any(it => is_same(group_of(it), group_of(features))) { continue }
+    if figure_of(features)?.measure.range.is_exact() else false { wholes.push(features) }
   }
 
-  wholes.filter(it => not is_same(it.1, entry.group))
+  wholes.filter(it => not is_same(group_of(it), entry.group))
 }
 
 // Whether some count in `part`, over some size in `whole` that could hold it, is within the share.

@@ -8,7 +8,7 @@ import ../reading/statements { Statement }
 import ../reading/tokens { Span }
 import ./answers { Counts }
 import ./census { Entry }
-import ./checks { check_count }
+import ./checks { check_summary }
 import ./cohorts { Cohort }
 import ./findings { Finding, findings_of, respond }
 import ./outline { Row, full_outline_of }
@@ -28,49 +28,47 @@ pub fn Summary.sites_that_withhold(self) -> List<Text> {
 
 // `others` are the report's other sections.
 pub fn summarize(text: Str, section: Section, others: [Site]) -> Site {
-  var site = added_up(section, others)
-  replies = section.questions.filter_map(question => {
-    respond(question, site.counts, asked => site.how_many(asked.unit, asked.features()))
-  })
+  Settled { counts, share_clashes } = settle(section)
+  sites = others.filter(it => it.section.role == :site)
+  skipped = others.filter(it => it.section.role == :skipped).map(it => it.section.title())
+  var summary = Summary { tally: none, skipped, shape: counts, sums: Map() }
+  var rows = List<Row>(), notes = section.sizes.map(it => explain_unused_size(it.span))
 
-  site.findings.extend(replies + section.sizes.map(it => explain_unused_size(it.span)))
-  if site.summary?.tally is some(tally) and not section.statements.is_empty() {
-    loose = tally.loosened()
-    site.findings.extend(section.statements.filter_map(it => check_count(text, it, tally, loose)))
+  // What's left in this is checked as at a site, so the counts are still set against each other.
+  var own = Section { ..section, sizes: [], questions: [] }
+  addends = sites.map(it => Addend { section: it.section, counts: it.counts })
+  tally: Tally? = Tally(addends) catch namesake {
+    notes.push(explain_namesake(sites[namesake.at].section))
+    none
   }
 
+  if tally is some(added) {
+    summary.shape = Counts(Section { ..section, statements: statements_of_shape(added) })
+    (rows, summary.sums) = summed_rows(summary.shape, added, sites, counts)
+    notes.extend(check_summary(text, section, added, summary.shape))
+    own.percentages = []
+  }
+
+  summary.tally = tally
+  var site = Site {
+    section,
+    counts,
+    rows,
+    findings: findings_of(own, counts, share_clashes),
+    summary,
+  }
+
+  replies = section.questions.filter_map(question => {
+    respond(question, counts, asked => site.how_many(asked.unit, asked.features()))
+  })
+
+  site.findings.extend(replies + notes)
   site
 }
 
 fn explain_unused_size(span: Span) -> Finding {
   reason = "A household size in the summary isn't used. Each site's households are turned into people at the size that's stated under its own heading."
   Finding { topic: :left_out, span, reasons: [reason] }
-}
-
-fn added_up(section: Section, others: [Site]) -> Site {
-  // Its counts are still checked against each other.
-  Settled { counts, share_clashes } = settle(section)
-  var findings = findings_of(Section { ..section, sizes: [], questions: [] }, counts, share_clashes)
-  sites = others.filter(it => it.section.role == :site)
-  skipped = others.filter(it => it.section.role == :skipped).map(it => it.section.title())
-  tally = Tally(sites.map(it => Addend { section: it.section, counts: it.counts })) catch namesake {
-    findings.push(explain_namesake(sites[namesake.at].section))
-    summary = Summary { tally: none, skipped, shape: counts, sums: Map() }
-    return Site { section, counts, rows: [], findings, summary }
-  }
-
-  shape = Counts(Section { ..section, statements: statements_of_shape(tally) })
-  var rows = List<Row>(), sums = Map<Text, Sum>()
-  for row in full_outline_of(shape.people) + full_outline_of(shape.households) {
-    sum = sum_for(row, tally, sites)
-    summed = with_sum(row, sum, counts)
-    if not summed.is_telling() { continue }
-    rows.push(summed)
-    sums[row.cohort.id] = sum
-  }
-
-  summary = Summary { tally, skipped, shape, sums }
-  Site { section, counts, rows: end_to_end(rows), findings, summary }
 }
 
 fn explain_namesake(site: Section) -> Finding {
@@ -95,6 +93,24 @@ fn shaping(entry: Entry, tally: Tally) -> Statement {
   if holds and is_all { return statement }
   range = Range { low: 0, high: if holds { 0 } else { none } }
   Statement { ..statement, amount: Amount { quantity: :count(range) } }
+}
+
+fn summed_rows(
+  shape: Counts,
+  tally: Tally,
+  sites: [Site],
+  written: Counts,
+) -> (List<Row>, Map<Text, Sum>) {
+  var rows = List<Row>(), sums = Map<Text, Sum>()
+  for row in full_outline_of(shape.people) + full_outline_of(shape.households) {
+    sum = sum_for(row, tally, sites)
+    summed = with_sum(row, sum, written)
+    if not summed.is_telling() { continue }
+    rows.push(summed)
+    sums[row.cohort.id] = sum
+  }
+
+  (end_to_end(rows), sums)
 }
 
 // A site is silent on a group that it neither counted nor has as a remainder.

@@ -39,7 +39,7 @@ pub fn Tally.loosened(self) -> Tally {
     sites: @sites.map(site => {
       if site.section.statements.all(it => it.amount.slack is none) { return site }
       Addend { ..site, counts: settle_loosely(site.section).counts }
-    })
+    }),
   }
 }
 

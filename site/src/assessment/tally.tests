@@ -161,5 +161,5 @@ test "a group that's each site's total can be asked about" {
   expect_answer(text, "How many IDPs were ill?", "100 IDPs were ill")
 }
 
-expect replies("{north}{north}# Total\nHow many people were there?")[1]
+expect replies("{north}{north}# Total\nHow many people were there?")[0]
   == "Nothing is added while two sites have the same name."
