@@ -3,10 +3,12 @@ import widgets/dialog
 import widgets/tabs
 import widgets/toasts
 import widgets/tooltips
+import ./assessment/sheet { sheet_of }
 import ./counting/units { Unit }
 import ./draft
 import ./selection
 import ./views/asking { Asking }
+import ./views/by_site { BySite }
 import ./views/details { Details }
 import ./views/editor { Editor }
 import ./views/guide { Guide }
@@ -56,6 +58,8 @@ view SiteTabs() {
 }
 
 view SiteFigures() {
+  live sheet = sheet_of(selection.site)
+
   if selection.site.summary is some(summary) { <Overview summary={summary}/> }
   for unit in Unit.all {
     rows = selection.site.rows.filter(row => row.cohort.unit == unit)
@@ -79,4 +83,5 @@ view SiteFigures() {
     <p class="hint">"Pick a row to see where its figure comes from, and what it may overlap."</p>
   }
   <Asking/>
+  if @sheet is some(sheet) { <BySite sheet={sheet}/> }
 }

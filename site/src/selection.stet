@@ -8,7 +8,8 @@ var id_at_caret: Text? = none
 pub live group_id = if @picked_id is none { @id_at_caret } else { @picked_id }
 
 // A section that the summary skips has no tab, and the summary stands in for it.
-pub live site_numbers = List.filled_by(draft.sites.size, number => Int(number))
+pub live site_numbers = List
+  .filled_by(draft.sites.size, number => Int(number))
   .filter(number => draft.sites[number].section.role != :skipped)
 
 pub live site_number = shown_for(min(@chosen_site, draft.sites.size - 1))

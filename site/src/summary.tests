@@ -85,3 +85,22 @@ test "the sum is put in for a count that's off, even one that has a second note"
   expect tab.value("Narrative").ends_with("Across both sites, we counted 720 people.")
   expect tab.texts(css(".verdict")) == ["9 counts read, no clash found"]
 }
+
+test "the table sets the rows against the sites, fits a phone, and can be copied" {
+  set_time_limit(120s)
+  tab = open_with(two_sites)
+  expect tab.texts(css(".by-site th")) == ["Group", "North", "South", "All sites"]
+  expect tab.texts(css(".by-site tbody tr:nth-child(6) td"))
+    == ["injured people may overlap", "40", "0–300", "40–340"]
+
+  tab.click("Copy the table")
+  lines = (tab.copied() else "").lines().map(line => Text(line))
+  expect lines.has("children\t230\t100\t330")
+  expect lines.has("injured people (may overlap)\t40\t0 to 300\t40 to 340")
+
+  tab.resize(360, 700)
+  expect not tab.overflows_horizontally(css("html"))
+  expect tab.bounding_boxes(css(".by-site td")).all(box => box.x + box.width <= 360.0)
+  tab.click("North")
+  expect tab.count(css(".by-site")) == 0
+}

@@ -67,7 +67,9 @@ pub fn Range.in_figures(self) -> Text {
 }
 
 // The same without signs, as in "40 to 340".
-pub fn Range.spelled_out(self) -> Text { @in_figures().replace("–", " to ").replace("+", " or more") }
+pub fn Range.spelled_out(self) -> Text {
+  @in_figures().replace("–", " to ").replace("+", " or more")
+}
 
 expect Range.exactly(1200).in_words() == "1,200"
 expect Range { low: 230, high: 320 }.in_words() == "between 230 and 320"

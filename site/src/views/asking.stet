@@ -73,11 +73,7 @@ fn likely_partners(choices: [Row], first: Row?) -> List<Row> {
 }
 
 fn outcome_of(first: Row?, second: Row?) -> Outcome? {
-  either = ask_either(
-    selection.site,
-    (try first).cohort,
-    (try second).cohort,
-  ) catch refusal {
+  either = ask_either(selection.site, (try first).cohort, (try second).cohort) catch refusal {
     return Outcome.refused(refusal)
   }
 

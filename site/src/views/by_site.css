@@ -1,0 +1,8 @@
+.by-site { display: grid; grid-template-columns: minmax(0, 1fr); gap: 0.4rem }
+header { display: flex; align-items: center; justify-content: space-between }
+h3 { font-size: 0.95rem }
+small { color: var(--muted-foreground); font-weight: 400; white-space: nowrap }
+.by-site :global(td:last-child) { font-weight: 600 }
+.by-site > :global(.pin-first) { margin-inline: 0; border: 1px solid var(--border); border-radius: var(--radius); background: var(--paper) }
+.name { white-space: normal }
+.by-site :global(td:first-child) { min-width: 11rem }
