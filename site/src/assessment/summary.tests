@@ -118,3 +118,19 @@ test "the counts that \"them\" means together have their row in the summary too"
   text = "# A\n420 people. 25 men and 15 women were ill. 30 of them fled.\n# B\n9 people.\n# Total"
   expect sums_of(text)[1] == "people > ill men and women 40–49"
 }
+
+test "sites of thirty counts, each silent on the others' needs, still get the tightest sums" {
+  var text = ""
+  for site in 0..4 {
+    text.add("# Site {site}\nWe counted 4,200 people, including 2,300 children and 1,000 women.")
+    for need in 0..9 {
+      text.add(" 900 people needed item{need}x{site}, including 400 children and 200 women.")
+    }
+
+    text.add("\n")
+  }
+
+  sums = sums_of("{text}# Total")
+  expect sums.size == 184 and sums.has("people > needed item8x3 900–13,500")
+  expect sums.count(it => it.ends_with("women 200–3,200")) == 36
+}

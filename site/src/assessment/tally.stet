@@ -46,7 +46,10 @@ pub fn Tally.loosened(self) -> Tally {
 // Some phrase of these that no site counted. It's empty if none counted anything in the unit.
 pub fn Tally.uncounted(self, unit: Unit, features: [Feature]) -> List<Feature>? {
   if not @sites.any(site => site.has_counted([], unit)) { return [] }
-  [try leaves_of(features).first_where(leaf => not @sites.any(it => it.has_counted([copy leaf], unit)))]
+  [
+    try leaves_of(features)
+      .first_where(leaf => not @sites.any(it => it.has_counted([copy leaf], unit))),
+  ]
 }
 
 // How many have all of the features, by the sites' counts in that unit alone.

@@ -101,6 +101,30 @@ pub fn Group.open_thresholds(self, clues: [Clue]) -> List<Threshold> {
 
 pub fn Group.axes(self) -> List<Text> { @open_thresholds([]).map(threshold => threshold.axis) }
 
+pub fn Group.mentions(self, axis: Str) -> Bool {
+  match self {
+    :everyone => false
+    :reaching(threshold) => threshold.axis == axis
+    :outside(other) => other.mentions(axis)
+    :both(a, b) | :either(a, b) => a.mentions(axis) or b.mentions(axis)
+  }
+}
+
+// The same group, where everyone reaches every threshold on the axis, or else nobody reaches any.
+pub fn Group.given(self, axis: Str, is_reached: Bool) -> Group {
+  match self {
+    :reaching(threshold) if threshold.axis == axis => if is_reached {
+      :everyone
+    } else {
+      :outside(:everyone)
+    }
+    :everyone | :reaching(_) => self
+    :outside(other) => :outside(other.given(axis, is_reached))
+    :both(a, b) => :both(a.given(axis, is_reached), b.given(axis, is_reached))
+    :either(a, b) => :either(a.given(axis, is_reached), b.given(axis, is_reached))
+  }
+}
+
 fn Threshold.verdict(self, clues: [Clue]) -> Verdict {
   for clue in clues {
     if clue.threshold.axis != @axis { continue }

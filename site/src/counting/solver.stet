@@ -6,6 +6,7 @@
 // Nothing here is trusted. It only proposes, and bound.stet decides.
 import ./bound { Divisor, Limit, Side }
 import ./group { Group, Member }
+import ./nesting { is_within }
 import ./range { Count }
 import ./scoring { Term, find_negative }
 
@@ -57,7 +58,8 @@ pub fn Solver.impose(edit self, limit: Limit) -> Bool {
 }
 
 // Returns none if the group has no bound on that side, or the search gave up.
-pub fn Solver.propose(self, group: Group, side: Side) -> Proposal? {
+pub fn Solver.propose(self, asked: Group, side: Side) -> Proposal? {
+  group = @at_its_extreme(asked, side)
   var trial = copy self
   for _ in 0..max_trades {
     column = trial.find_improvement(group, side) else return make_whole(trial.prices(group, side))
@@ -65,6 +67,28 @@ pub fn Solver.propose(self, group: Group, side: Side) -> Proposal? {
   }
 
   none
+}
+
+// If no limit mentions the injured, then at most all the children are injured children, and at
+// least none are. Saying so at the start saves trading in every member, and the summary asks this
+// of each site that's silent on a group.
+fn Solver.at_its_extreme(self, asked: Group, side: Side) -> Group {
+  var group = copy asked
+  for axis in Set.of(asked.axes()) {
+    if @limits.any(limit => limit.group.mentions(axis)) { continue }
+    for is_reached in [true, false] {
+      extreme = group.given(axis, is_reached)
+      is_extreme = if side == :at_most {
+        is_within(group, extreme)
+      } else {
+        is_within(extreme, group)
+      }
+
+      if is_extreme { group = extreme }
+    }
+  }
+
+  group
 }
 
 fn Column.worth(self, group: Group, side: Side) -> F64 {

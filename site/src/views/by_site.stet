@@ -19,7 +19,8 @@ pub view BySite(sheet: Sheet) {
 
   live columns = columns_for(sheet.headings)
   var query = data_table.Query { page_size: 100 }
-  live table = data_table.table(@records, record => record.id, @columns, @query, on.query: @query = value)
+  live table =
+    data_table.table(@records, record => record.id, @columns, @query, on.query: @query = value)
 
   <div class="by-site">
     <header>
