@@ -5,6 +5,7 @@ pub table Example | title: Str                | text: Str {
   mistakes        | "A report with mistakes"  | mistakes
   households      | "Households and people"   | households
   two_sites       | "Two sites after a flood" | two_sites
+  summary | "Three sites and a summary" | summary
 }
 
 const first_visit = """
@@ -41,4 +42,20 @@ const two_sites = """
 
   # Hill camp
   There were about 300 people. 170 lived in tents and another 90 slept outside. 35 people were over 60, and none of them slept outside.
+  """
+
+const summary = """
+  # Summary
+  Across all sites we counted 850 people, of whom 390 were children.
+
+  How many people were children or had no shelter?
+
+  # North
+  We counted 420 people, of whom 230 were children. 90 people had no shelter. 40 people were injured.
+
+  # South
+  We counted 300 people, of whom 100 were children. 250 people had no shelter.
+
+  # East
+  We counted 160 people, of whom 60 were children. 20 people had no shelter. 5 people were injured.
   """

@@ -58,6 +58,16 @@ test "the other examples say what they should" {
   expect rows(tab).has("all others ≈ 40")
 }
 
+test "the example of a summary opens on its sums, and has one to put right" {
+  set_time_limit(120s)
+  tab = open_tab("/")
+  tab.click("Start from")
+  tab.click("Three sites and a summary")
+  expect rows(tab)[..2] == ["people 880", "children 390"]
+  expect tab.texts(css(".proposal"))
+    == ["880 people", "It follows that between 540 and 700 people were children or had no shelter."]
+}
+
 test "the report can be copied and downloaded" {
   set_time_limit(120s)
   tab = open_with("9 people")
@@ -82,8 +92,9 @@ test "every sample in the guide is understood" {
   tab.click("What can I write?")
   samples = tab.texts(css(".guide dd"))
   tab.click("Close")
-  write(tab, samples.join("\n"))
-  expect tab.texts(css(".verdict")) == ["16 counts read, no clash found"]
+  write(tab, "# North\n{samples.join("\n")}")
+  expect tab.texts(css(".verdict")) == ["17 counts read, no clash found"]
+  expect tab.has_text(css(".overview"), "Adds North.")
   expect tab.count(css(".passed-over")) == 0
   expect tab.texts(css(".proposal"))
     == ["It follows that 280 people were children or had no shelter."]

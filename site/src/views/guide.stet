@@ -15,6 +15,8 @@ table Pattern | purpose: Str                   | sample: Str {
   households  | "Count households"             | "Of the 80 households, 30 had no latrine. Household size was 5.2."
   asking      | "Ask, and press Enter"         | "How many people were children or had no shelter?"
   site        | "Start another site"           | "# Hill camp"
+  summary     | "Add the sites up"             | "# All sites"
+  summing     | "Have a sum checked there"     | "Across all sites, we counted 420 people."
 }
 
 pub view Guide() {
@@ -62,6 +64,12 @@ pub view Guide() {
         </li>
         <li>
           "A sentence that begins “It follows that” is checked against the counts, and is never used as one."
+        </li>
+        <li>
+          "A heading of “All sites”, “Summary”, “Total” or “Overall” begins the summary, and says that the sites are separate places. Only headings with as many # signs then begin sites, and deeper ones carry on their site."
+        </li>
+        <li>
+          "In the summary, a site that's silent on a group may have any number of them that its other counts allow. The counts that you write there are checked against the sites, and are never used."
         </li>
       </ul>
       <p>
