@@ -79,7 +79,7 @@ test "two picked groups are added to the summary, and updated when a site change
 test "the sum is put in for a count that's off, even one that has a second note" {
   set_time_limit(120s)
   tab = open_with("{two_sites}There were 720 people. Across both sites, we counted 700 people.")
-  expect tab.texts(css(".note h3")) == ["Impossible count", "The sites don't add up to this"]
+  expect tab.texts(css(".note h3")) == ["Impossible count", "Doesn't add up"]
   expect tab.texts(css(".proposal")) == ["720 people"] and rows(tab)[0] == "people 720"
   tab.click("Update")
   expect tab.value("Narrative").ends_with("Across both sites, we counted 720 people.")

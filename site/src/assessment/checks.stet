@@ -23,7 +23,7 @@ data Comparison {
   stated: Range,
   sum: Sum,
   added: Range,
-  whole: Range? = none,
+  whole: (Sum, Range)? = none,
   has_slack: Bool = false,
 }
 
@@ -96,8 +96,8 @@ fn compare(statement: Statement, tally: Tally, basis: Basis) -> Comparison? fail
   match amount.quantity {
     :count(stated) => Comparison { stated, sum, added }
     :share(share) => {
-      whole = sum_of(tally, unit, statement.whole, basis).1
-      Comparison { stated: share.of_whole(whole), sum, added, whole }
+      whole = sum_of(tally, unit, statement.whole, basis)
+      Comparison { stated: share.of_whole(whole.1), sum, added, whole }
     }
     :all => Comparison { stated: Range.exactly(0), sum, added }
     :invalid => none
@@ -128,7 +128,7 @@ fn explain_misfit(statement: Statement, misfit: Comparison) -> Finding {
 
 fn explain_difference(statement: Statement, misfit: Comparison) -> Text {
   Comparison { stated, sum, added, whole, .. } = misfit
-  figure = "{if sum.is_estimate() { "estimated " } else { "" }}{added.spelled_out()}"
+  figure = labelled(sum, added)
   if statement.amount.quantity is :all {
     return "That leaves out the sites' {figure} {full_name(statement.unit, statement.exceptions())}."
   }
@@ -137,9 +137,13 @@ fn explain_difference(statement: Statement, misfit: Comparison) -> Text {
   size = if stated.is_exact() and added.is_exact() { gap } else { "at least {gap}" }
   difference =
     "{size} {if stated.low > added.low { "more" } else { "fewer" }} than the sites' {figure}"
-  range = whole else return "That's {difference}."
+  (whole_sum, range) = whole else return "That's {difference}."
   name = full_name(statement.unit, statement.whole)
-  "Of {range.spelled_out()} {name}, that's {stated.spelled_out()}, which is {difference}."
+  "Of the {labelled(whole_sum, range)} {name}, that's {stated.spelled_out()}, which is {difference}."
+}
+
+fn labelled(sum: Sum, range: Range) -> Text {
+  "{if sum.is_estimate() { "estimated " } else { "" }}{range.spelled_out()}"
 }
 
 // The statement with the sum in the place of its number, if the sum is exact.

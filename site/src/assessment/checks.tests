@@ -47,7 +47,7 @@ test checked {
   "30 people were injured"                     => ["off_the_sum: That's at least 10 fewer than the sites' 40 to 340."]
   "341 people were injured"                    => ["off_the_sum: That's at least 1 more than the sites' 40 to 340."]
   "400 people were children or had no shelter" => ["off_the_sum: That's at least 80 fewer than the sites' 480 to 620."]
-  "60% were children"                          => ["off_the_sum: Of 720 people, that's 429 to 435, which is at least 99 more than the sites' 330. → 330 were children"]
+  "60% were children"                          => ["off_the_sum: Of the 720 people, that's 429 to 435, which is at least 99 more than the sites' 330. → 330 were children"]
   "Nearly 700 people"                          => ["off_the_sum: That's 20 fewer than the sites' 720. → 720 people"]
   "Everyone had shelter"                       => ["off_the_sum: That leaves out the sites' 340 people who had no shelter."]
 }
@@ -83,6 +83,7 @@ test "a rough figure at a site gets its slack, and an estimate isn't offered" {
     "South: 300",
     "They don't meet even if each rough figure is off by a tenth.",
   ]
+  expect checked("60% were children", report: report)[0].contains("Of the estimated 720 people")
   expect checked("We counted about 840 people", report: report) == []
 }
 

@@ -20,7 +20,7 @@ import ./workings { explain_answer, explain_conflict }
 // In the order that they're listed.
 pub table Topic | title: Str                       | is_problem: Bool {
   impossible    | "Impossible count"               | true
-  off_the_sum   | "The sites don't add up to this" | true
+  off_the_sum   | "Doesn't add up" | true
   mismatched    | "These don't fit"                | true
   not_added     | "Nothing is added"               | true
   out_of_date   | "This no longer follows"         | true
