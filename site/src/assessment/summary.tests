@@ -1,4 +1,5 @@
 import ./reports { north, rows_at, south, summary_of, two_sites }
+import ./sheet { sheet_of }
 import ./sites { assess }
 
 fn sums_of(text: Str) -> List<Text> { rows_at(summary_of(text)) }
@@ -133,4 +134,54 @@ test "sites of thirty counts, each silent on the others' needs, still get the ti
   sums = sums_of("{text}# Total")
   expect sums.size == 184 and sums.has("people > needed item8x3 900–13,500")
   expect sums.count(it => it.ends_with("women 200–3,200")) == 36
+}
+
+const fragments: List<Text> = [
+  "\n# A\n",
+  "\n# B\n",
+  "\n## C\n",
+  "\n# Total\n",
+  "\n## Summary\n",
+  "\n#\n",
+  "420 people. ",
+  "About 90 IDPs. ",
+  "80 households. ",
+  "Household size is 5. ",
+  "30 had no latrine. ",
+  "60% (9%) were children. ",
+  "230 (55%) were children ",
+  "All of them were ill. ",
+  "None of the girls fled. ",
+  "The rest were men. ",
+  "25 men and 15 women were ill. ",
+  "another 9 ",
+  "in all sites",
+  "In total",
+  ", ",
+  ": ",
+  "(",
+  ")",
+  "How many ",
+  "were ill? ",
+  "people had no latrine",
+  "? ",
+  "It follows that 9 ",
+  "We surveyed 9 people in Kalma. ",
+  ", at each site's own household size. ",
+  "Half of them lived in households that fled. ",
+]
+
+test "any jumble of sites can be added up, and what's offered can be put in" (picks: [u8; 16]) {
+  set_time_limit(120s)
+  jumble = picks.map(pick => fragments[pick % fragments.size]).join("")
+  for text in ["{jumble}", "# Z\n{jumble}\n# Total\n{jumble}"] {
+    for site in assess(text) {
+      expect Set.of(site.rows.map(row => row.cohort.id)).size == site.rows.size
+      expect (sheet_of(site)?.lines.size else site.rows.size) == site.rows.size
+      for Finding { span, replacement, .. } in site.findings {
+        words = replacement else continue
+        expect not assess("{text[..span.start]}{words}{text[span.end..]}").is_empty()
+      }
+    }
+  }
 }

@@ -3,7 +3,8 @@ import ../counting/group { Member }
 import ../counting/units { Unit }
 import ./outline { Row }
 import ./populations { Home, HomeKind, Kind, Person, homes_of, members_of, number_of }
-import ./sites { assess }
+import ./reports { inserted_range, rows_at, summary_of }
+import ./sites { Site, assess }
 
 type Wording = exact | at_least | at_most | span | percent | all_or_none
 
@@ -60,8 +61,7 @@ fn runs_under(whole: Row, rows: [Row]) -> List<List<Row>> {
   runs
 }
 
-fn expect_true_tree(report: Str, unit: Unit, members: [Member]) {
-  site = assess(report)[0]
+fn expect_true_tree(report: Str, site: Site, unit: Unit, members: [Member]) {
   expect (report, site.findings.size) == (report, 0)
   rows = site.rows.filter(row => row.cohort.unit == unit)
   expect rows.size == 1 + rows.sum(row => runs_under(row, rows).sum(run => run.size))
@@ -107,6 +107,80 @@ test "every row holds its true count, and nobody is in two rows that would be ad
     report.add(" {how_many} of all {whole.subject} {part.predicate}.")
   }
 
-  expect_true_tree(report, :people, people.map(person_as_member))
-  expect_true_tree(report, :households, homes.map(home_as_member))
+  site = assess(report)[0]
+  expect_true_tree(report, site, :people, people.map(person_as_member))
+  expect_true_tree(report, site, :households, homes.map(home_as_member))
 }
+
+// A site's people, and the groups that its report counts. It's silent on the rest.
+data Visit { people: [Person; 6], counted: [(Wording, Kind, Kind); 2] }
+
+fn Visit.report(self, name: Str) -> Text {
+  var report = "# {name}\nWe counted {@people.size} people."
+  for (wording, whole, part) in @counted {
+    size = number_of(@people, [whole])
+    how_many = amount(wording, number_of(@people, [whole, part]), size)
+    report.add(
+      " {size} people {whole.predicate}. {how_many} of all {whole.subject} {part.predicate}."
+    )
+  }
+
+  report + "\n"
+}
+
+fn reports_of(visits: [Visit]) -> List<Text> {
+  List.filled_by(visits.size, at => visits[at].report("Site {at}"))
+}
+
+test "a row for all sites holds the true count, whatever their order and the summary say" (
+  visits: [Visit; 3],
+  written: [(u8, Kind); 2],
+) {
+  set_time_limit(120s)
+  reports = reports_of(visits)
+  text = "{reports.join("")}# All sites\n"
+  summary = summary_of(text)
+  everyone = visits.flat_map(visit => visit.people.map(person_as_member))
+  expect_true_tree(text, summary, :people, everyone)
+
+  counts = written.map(((count, kind)) => "{count} people {kind.predicate}.").join(" ")
+  shuffled = "{reports[2]}# Total\n{counts}\n{reports[0]}{reports[1]}"
+  expect rows_at(summary_of(shuffled)) == rows_at(summary)
+}
+
+test "a true summary is never flagged, and its answer adds the sites' true numbers" (
+  visits: [Visit; 3],
+  wording: Wording,
+) {
+  set_time_limit(120s)
+  everyone = visits.flat_map(visit => visit.people.map(it => it))
+  (a, b) = (visits[0].counted[0].1, visits[1].counted[0].2)
+  how_many = amount(wording, number_of(everyone, [a, b]), number_of(everyone, [a]))
+  text = "{reports_of(visits).join("")}# All sites\n{how_many} of all {a.subject} {b.predicate}."
+  expect (text, summary_of(text).findings) == (text, [])
+
+  [reply] = summary_of("{text} How many people {a.predicate} or {b.predicate}?").findings
+    else panic("{text}")
+  inserted = summary_of("{text} {reply.replacement else panic("{text}")}")
+  some(:count(range)) = inserted.section.questions[0].given?.amount.quantity else panic("{text}")
+  expect inserted.findings == []
+  expect range.low <= everyone.count(it => it.is_a(a) or it.is_a(b)) <= (range.high else -1)
+}
+
+test "a count in the summary is flagged just when it's outside the sum of the sites' own answers" (
+  visits: [Visit; 2],
+  count: Few,
+) {
+  set_time_limit(120s)
+  kind = visits[0].counted[0].1
+  reports = reports_of(visits)
+
+  // "At least 0" lets a silent site be asked, and tells it nothing.
+  wording = "people {kind.predicate}"
+  parts = reports.map(it => inserted_range("{it}At least 0 {wording}.", wording))
+  fits = parts.sum(it => it.low) <= count <= parts.sum(it => it.high else panic("no limit"))
+  findings = summary_of("{reports.join("")}# Total\n{count} {wording}.").findings
+  expect findings.map(it => it.topic.name) == if fits { [] } else { ["off_the_sum"] }
+}
+
+type Few = Int where 0 <= it <= 13
