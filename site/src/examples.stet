@@ -1,11 +1,11 @@
 // Reports to start from. Their places and figures are made up.
 
-pub table Example | title: Str                | text: Str {
-  first_visit     | "A first visit"           | first_visit
-  mistakes        | "A report with mistakes"  | mistakes
-  households      | "Households and people"   | households
-  two_sites       | "Two sites after a flood" | two_sites
-  summary | "Three sites and a summary" | summary
+pub table Example | title: Str                  | text: Str {
+  first_visit     | "A first visit"             | first_visit
+  mistakes        | "A report with mistakes"    | mistakes
+  households      | "Households and people"     | households
+  two_sites       | "Two sites after a flood"   | two_sites
+  summary         | "Three sites and a summary" | summary
 }
 
 const first_visit = """

@@ -252,6 +252,13 @@ pub fn Counts.how_many(self, named: Unit?, features: [Feature]) -> Answer fails 
 // Gives this site's part of an answer for all of them. A phrase that it never counted may be true
 // of anyone here, so that's no reason to refuse.
 pub fn Counts.part_of(self, unit: Unit, features: [Feature]) -> Answer fails Refusal {
+  claim if succeeds and result.size is not none { unit == :people and result.size == @size }
+  claim every population: List<Member> {
+    if succeeds and result.size is none and @census(unit).allows(population) {
+      covers(result.range(), number_with(features, population))
+    }
+  }
+
   group = group_of(features)
   needed = leaves_of(features).filter_map(leaf => @conversion_for(leaf, unit) catch _ { none })
   var conversions = combined(group, needed)

@@ -1,5 +1,6 @@
 // Checks the counts that are written in the summary against the sites' sums. It changes no figure.
-import ../counting/range { Range }
+import ../counting/group { Member }
+import ../counting/range { Count, Range, covers }
 import ../counting/units { Unit }
 import ../reading/features { Feature }
 import ../reading/sections { Section }
@@ -90,6 +91,22 @@ fn Comparison.is_met(self) -> Bool { @stated.gap_to(@added) == 0 }
 
 // Returns none for a statement that gives no number.
 fn compare(statement: Statement, tally: Tally, basis: Basis) -> Comparison? fails Refusal {
+  // There are no false alarms: a count or a share that's true of all the sites meets its sum.
+  claim every populations: List<List<Member>> {
+    if succeeds
+        and basis == :counts
+        and result is some(it)
+        and tally.allows(statement.unit, populations) {
+      part = tally.true_counts(statement.unit, statement.features, populations).sum()
+      whole = tally.true_counts(statement.unit, statement.whole, populations).sum()
+      match statement.amount.quantity {
+        :count(range) => not covers(range, part) or it.is_met()
+        :share(share) => not share.allows(whole, part) or it.is_met()
+        :all | :invalid => true
+      }
+    }
+  }
+
   Statement { unit, amount, .. } = statement
   features = if amount.quantity is :all { statement.exceptions() } else { statement.features }
   (sum, added) = sum_of(tally, unit, features, basis)
@@ -97,7 +114,16 @@ fn compare(statement: Statement, tally: Tally, basis: Basis) -> Comparison? fail
     :count(stated) => Comparison { stated, sum, added }
     :share(share) => {
       whole = sum_of(tally, unit, statement.whole, basis)
-      Comparison { stated: share.of_whole(whole.1), sum, added, whole }
+      stated = share.of_whole(whole.1)
+      prove every size: Count {
+        every part: Count {
+          if covers(whole.1, size) and covers(added, part) and share.allows(size, part) {
+            stated.gap_to(added) == 0
+          }
+        }
+      }
+
+      Comparison { stated, sum, added, whole }
     }
     :all => Comparison { stated: Range.exactly(0), sum, added }
     :invalid => none
@@ -106,6 +132,12 @@ fn compare(statement: Statement, tally: Tally, basis: Basis) -> Comparison? fail
 
 fn sum_of(tally: Tally, unit: Unit, features: [Feature], basis: Basis) -> (Sum, Range)
     fails Refusal {
+  claim every populations: List<List<Member>> {
+    if succeeds and basis == :counts and tally.allows(unit, populations) {
+      covers(result.1, tally.true_counts(unit, features, populations).sum())
+    }
+  }
+
   sum = match basis {
     :counts => tally.sum(unit, features)
     :sizes => Sum { parts: tally.how_many(unit, features).parts }

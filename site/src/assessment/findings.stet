@@ -18,17 +18,17 @@ import ./sentences { answer_sentence, explain_refusal, is_current }
 import ./workings { explain_answer, explain_conflict }
 
 // In the order that they're listed.
-pub table Topic | title: Str                       | is_problem: Bool {
-  impossible    | "Impossible count"               | true
-  off_the_sum   | "Doesn't add up" | true
-  mismatched    | "These don't fit"                | true
-  not_added     | "Nothing is added"               | true
-  out_of_date   | "This no longer follows"         | true
-  answered      | "Ready to insert"                | false
-  unanswered    | "Can't answer yet"               | true
-  unchecked     | "Not checked"                    | true
-  left_out      | "Left out of the counts"         | true
-  passed_over   | "Not read as a head count"       | false
+pub table Topic | title: Str                 | is_problem: Bool {
+  impossible    | "Impossible count"         | true
+  off_the_sum   | "Doesn't add up"           | true
+  mismatched    | "These don't fit"          | true
+  not_added     | "Nothing is added"         | true
+  out_of_date   | "This no longer follows"   | true
+  answered      | "Ready to insert"          | false
+  unanswered    | "Can't answer yet"         | true
+  unchecked     | "Not checked"              | true
+  left_out      | "Left out of the counts"   | true
+  passed_over   | "Not read as a head count" | false
 }
 
 // `replacement` has the words to put in the place of the span.

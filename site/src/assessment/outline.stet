@@ -75,7 +75,10 @@ spec fn times_shown(id: Text, rows: [Row]) -> Int {
   rows.count(row => row.kind != :remainder and row.cohort.id == id)
 }
 
-spec fn Row.can_exist(self) -> Bool { @kind != :remainder or not is_empty(@cohort.group) }
+// A remainder never starts a breakdown.
+spec fn Row.can_exist(self) -> Bool {
+  @kind != :remainder or not (is_empty(@cohort.group) or @position.may_overlap)
+}
 
 spec fn Row.is_under(self, census: Census, whole: Cohort) -> Bool {
   @position.parent == whole.id and must_be_inside(census, @cohort.group, whole.group)
@@ -104,11 +107,32 @@ pub fn outline_of(census: Census) -> List<Row> {
     every id: Text { times_shown(id, result) == with_id(id, cohorts_of(census)) }
   }
 
-  full_outline_of(census).filter(row => row.is_telling())
+  rows = full_outline_of(census)
+  prove every id: Text {
+    can_be_added(census, directly_under(id, rows.filter(row => row.is_telling())))
+  } by {
+    dropping_keeps_runs(census, directly_under(id, rows))
+    dropping_goes_by_row(id, rows)
+  }
+
+  rows.filter(row => row.is_telling())
 }
 
 // Has every remainder that the words leave room for, whatever its figure is.
 pub fn full_outline_of(census: Census) -> List<Row> {
+  claim every row in result {
+    row.position.parent is none or row.has_whole_in(census, result)
+  }
+
+  claim every id: Text { can_be_added(census, directly_under(id, result)) }
+
+  claim every row in result { row.can_exist() }
+
+  claim every id: Text { times_shown(id, result) <= 1 }
+  claim if not census.entries.is_empty() {
+    every id: Text { times_shown(id, result) == with_id(id, cohorts_of(census)) }
+  }
+
   if census.entries.is_empty() { return [] }
   cohorts = cohorts_of(census)
   total = row_for(census, cohorts[0], :total, census.unit.name, Position {})
@@ -230,6 +254,7 @@ fn children_of(census: Census, whole: Row, cohorts: [Cohort]) -> List<Child> {
 
 // Lays the parts of one breakdown end to end, and then their remainder.
 fn lay_out(census: Census, whole: Cohort, parts: [Branch], first: Position) -> List<Child> {
+  proved require parts.size > 0
   claim every id: Text { in_children(id, result) == in_branches(id, parts) }
   claim parts.size <= result.size <= parts.size + 1
   claim every child in result { child.row.position.parent == first.parent }
@@ -246,7 +271,7 @@ fn lay_out(census: Census, whole: Cohort, parts: [Branch], first: Position) -> L
 
   var children = List<Child>(), position = copy first
   for at, Branch { cohort, inner } in parts {
-    invariant children.size == at
+    invariant children.size == at and (at == 0 or not position.may_overlap)
     invariant every id: Text { in_children(id, children) == in_branches(id, parts[..at]) }
     invariant (children.first()?.row.position else position).may_overlap == first.may_overlap
 
@@ -365,6 +390,7 @@ spec fn is_remainder(census: Census, row: Row, whole: Cohort, parts: [Branch]) -
 
 // Returns none if the words leave nobody over.
 fn remainder_row(census: Census, whole: Cohort, parts: [Branch], position: Position) -> Row? {
+  proved require not position.may_overlap
   claim if result is some(row) {
     row.position == position and is_remainder(census, row, whole, parts)
   }

@@ -1,7 +1,7 @@
 // A figure for all sites, as the part that each of them gives.
 import ../counting/bound { Working }
 import ../counting/ledger { Measure }
-import ../counting/range { Range }
+import ../counting/range { Range, covers }
 import ../counting/units { HouseholdSize }
 import ../reading/tokens { Span }
 import ./census { Figure }
@@ -22,10 +22,45 @@ pub data Sum { parts: List<Part> }
 
 // Returns none if any part is withheld.
 pub fn Sum.range(self) -> Range? {
+  claim (result is none) == @parts.any(part => part.range is none)
+
+  // Each part is added once, lows to lows and highs to highs.
+  claim if result is some(total) { is_sum_of(total, @parts) }
+
+  // So if each part holds its site's true count, the sum holds them all.
+  claim every counts: List<Int> {
+    if result is some(total) and hold(@parts, counts) { covers(total, counts.sum()) }
+  }
+
   var total = Range.exactly(0)
-  for part in @parts { total = total.plus(try part.range) }
+  for at, part in @parts {
+    invariant is_sum_of(total, @parts[..at])
+    invariant every counts: List<Int> {
+      if hold(@parts, counts) { covers(total, counts[..at].sum()) }
+    }
+
+    total = total.plus(try part.range)
+  }
 
   total
+}
+
+pub spec fn is_sum_of(total: Range, parts: [Part]) -> Bool {
+  total.low == parts.sum(part => part.range?.low else 0)
+    and (total.high is none) == parts.any(part => part.range?.high is none)
+    and (total.high is not some(high) or high == parts.sum(part => part.range?.high else 0))
+}
+
+// Whether each part that's given holds its count.
+pub spec fn hold(parts: [Part], counts: [Int]) -> Bool {
+  counts.size == parts.size and every at, part in parts {
+    if part.range is some(range) { covers(range, counts[at]) }
+  }
+}
+
+pub proof fn order_changes_no_sum(sum: Sum, other: Sum) {
+  require is_permutation(sum.parts, other.parts)
+  claim sum.range() == other.range() and sum.is_estimate() == other.is_estimate()
 }
 
 pub fn Sum.is_estimate(self) -> Bool { @parts.any(part => part.is_estimate) }

@@ -1,15 +1,15 @@
 // Adds up the sites. It's never given the summary's own text, so nothing there can change a figure.
 import unicode
-import ../counting/group { Group }
+import ../counting/group { Group, Member, head_count }
 import ../counting/nesting { is_same }
-import ../counting/range { Range }
+import ../counting/range { Range, covers }
 import ../counting/units { Unit }
-import ../reading/features { Feature, group_of }
+import ../reading/features { Feature, group_of, number_with }
 import ../reading/sections { Section }
 import ./answers { Answer, Counts, Refusal, leaves_of }
 import ./census { Census }
 import ./settling { settle_loosely }
-import ./sums { Part, Sum }
+import ./sums { Part, Sum, hold, is_sum_of }
 
 // A site, as far as it takes part in a sum.
 pub data Addend { section: Section, counts: Counts }
@@ -20,11 +20,40 @@ pub fn Addend.name(self) -> Text { @section.title() }
 pub fn Addend.name_key(self) -> Text { unicode.name_key(@section.name.words().list().join(" ")) }
 
 pub type Tally { pub readonly sites: List<Addend> }
+  // No site is in it twice.
+  claim every later in 0..@sites.size {
+    every earlier in 0..later { @sites[earlier].name_key() != @sites[later].name_key() }
+  }
+
+// Whether each site's report could be describing its population.
+pub spec fn Tally.allows(self, unit: Unit, populations: [List<Member>]) -> Bool {
+  populations.size == @sites.size
+    and every at, site in @sites { site.counts.census(unit).allows(populations[at]) }
+}
+
+// How many have all of the features, at each site.
+pub spec fn Tally.true_counts(
+  self,
+  unit: Unit,
+  features: [Feature],
+  populations: [List<Member>],
+) -> [Int] {
+  range_list(0, @sites.size).map(at => @sites[at].true_count(unit, features, populations[at]))
+}
+
+spec fn Addend.true_count(self, unit: Unit, features: [Feature], population: [Member]) -> Int {
+  number_with(@section.in_own_terms(features, unit), population)
+}
 
 // The position of a site that has the name of an earlier one.
 pub data Namesake { at: Int }
 
 pub fn Tally.new(sites: [Addend]) -> Tally fails Namesake {
+  claim if succeeds { identical(result.sites[..], sites) }
+  claim fails == any later in 0..sites.size {
+    any earlier in 0..later { sites[earlier].name_key() == sites[later].name_key() }
+  }
+
   keys = sites.map(site => site.name_key())
   for at, name in keys {
     if keys[..at].has(name) { fail Namesake { at } }
@@ -54,10 +83,42 @@ pub fn Tally.uncounted(self, unit: Unit, features: [Feature]) -> List<Feature>? 
 
 // How many have all of the features, by the sites' counts in that unit alone.
 pub fn Tally.sum(self, unit: Unit, features: [Feature]) -> Sum {
+  claim result.parts.map(part => part.site) == @sites.map(site => site.name())
+
+  // The sum holds the true count, even where a site never mentions the group.
+  claim every populations: List<List<Member>> {
+    if @allows(unit, populations) and result.range() is some(total) {
+      covers(total, @true_counts(unit, features, populations).sum())
+    }
+  }
+
+  // Only a site that has a clash, or an impossible share, withholds its part.
+  claim every populations: List<List<Member>> {
+    every at, site in @sites {
+      if @allows(unit, populations) and result.parts[at].range is none {
+        is_in_doubt(site.counts.census(unit))
+      }
+    }
+  }
+
   Sum { parts: @sites.map(site => site.part(unit, features)) }
 }
 
+spec fn is_in_doubt(census: Census) -> Bool {
+  census.has_clash() or any it in census.entries { it.statement.amount.quantity is :invalid }
+}
+
 fn Addend.part(self, unit: Unit, features: [Feature]) -> Part {
+  claim result.site == @name()
+  claim every population: List<Member> {
+    if @counts.census(unit).allows(population) {
+      match result.range {
+        some(range) => covers(range, @true_count(unit, features, population))
+        none => is_in_doubt(@counts.census(unit))
+      }
+    }
+  }
+
   census = @counts.census(unit)
   group = group_of(@section.in_own_terms(features, unit))
   (range, sources) = shown_figure(census, group) else return Part { site: @name(), range: none }
@@ -72,6 +133,15 @@ fn Addend.part(self, unit: Unit, features: [Feature]) -> Part {
 
 // The figure that the site's own tree would give the group, and the entries that it rests on.
 fn shown_figure(census: Census, group: Group) -> (Range, List<Int>)? {
+  claim every population: List<Member> {
+    if census.allows(population) {
+      match result {
+        some((range, _)) => covers(range, head_count(group, population))
+        none => is_in_doubt(census)
+      }
+    }
+  }
+
   var stated: (Range, List<Int>)? = none
   for source, entry in census.entries {
     if not is_same(entry.group, group) { continue }
@@ -88,6 +158,26 @@ fn shown_figure(census: Census, group: Group) -> (Range, List<Int>)? {
 // Works the question out at each site, and adds the answers. If no unit is named, the features
 // decide it, once for all of the sites.
 pub fn Tally.how_many(self, named: Unit?, features: [Feature]) -> Answer fails Refusal {
+  claim if succeeds and named is some(unit) { result.unit == unit }
+
+  // Each site is added once, and its households become people only at its own stated size.
+  claim if succeeds {
+    is_sum_of(result.range(), result.parts)
+      and result.parts.size == @sites.size
+      and every at, part in result.parts { @sites[at].gives(part, result.unit, features) }
+  }
+
+  claim if succeeds and result.parts.any(part => part.is_estimate or part.size is not none) {
+    result.is_estimate()
+  }
+
+  // If none were turned into people, the answer holds the true count.
+  claim every populations: List<List<Member>> {
+    if succeeds and not result.is_by_site_sizes() and @allows(result.unit, populations) {
+      covers(result.range(), @true_counts(result.unit, features, populations).sum())
+    }
+  }
+
   leaves = leaves_of(features)
   is_about_people =
     leaves.is_empty() or leaves.any(leaf => leaf.unit == :people or @is_of_people(leaf))
@@ -97,7 +187,10 @@ pub fn Tally.how_many(self, named: Unit?, features: [Feature]) -> Answer fails R
   }
 
   var parts = List<Part>(), refusals = List<(Text, Refusal)>()
-  for site in @sites {
+  for done, site in @sites {
+    invariant not refusals.is_empty()
+      or (parts.size == done and every at, part in parts { @sites[at].gives(part, unit, features) })
+
     part = site.answer(unit, features) catch refusal {
       refusals.push((site.name(), refusal))
       continue
@@ -107,6 +200,12 @@ pub fn Tally.how_many(self, named: Unit?, features: [Feature]) -> Answer fails R
   }
 
   if not refusals.is_empty() { fail Refusal.at_sites(refusals) }
+  prove every populations: List<List<Member>> {
+    if parts.all(part => part.size is none) and @allows(unit, populations) {
+      hold(parts, @true_counts(unit, features, populations))
+    }
+  }
+
   figure = Sum { parts }.figure() else panic("an answer is refused, and never withheld")
   Answer { unit, figure, parts }
 }
@@ -130,7 +229,23 @@ fn Addend.has_counted(self, features: [Feature], unit: Unit) -> Bool {
   @counts.has_counted(@section.in_own_terms(features, unit), unit)
 }
 
+spec fn Addend.gives(self, part: Part, unit: Unit, features: [Feature]) -> Bool {
+  range = part.range else return false
+  part.site == @name()
+    and if part.size is none {
+      every population: List<Member> {
+        if @counts.census(unit).allows(population) {
+          covers(range, @true_count(unit, features, population))
+        }
+      }
+    } else {
+      unit == :people and part.size == @counts.size and part.is_estimate
+    }
+}
+
 fn Addend.answer(self, unit: Unit, features: [Feature]) -> Part fails Refusal {
+  claim if succeeds { @gives(result, unit, features) }
+
   answer = @counts.part_of(unit, @section.in_own_terms(features, unit))
   Part {
     site: @name(),

@@ -22,6 +22,8 @@ pub fn Range.plus(self, other: Range) -> Range {
 
 // How far apart the nearer ends are, or 0 if the two have a count in common.
 pub fn Range.gap_to(self, other: Range) -> Count {
+  claim (result == 0) == any count: Count { covers(self, count) and covers(other, count) }
+
   if @high is some(high) and high < other.low { return other.low - high }
   if other.high is some(high) and high < @low { @low - high } else { 0 }
 }

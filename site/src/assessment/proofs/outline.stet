@@ -46,3 +46,40 @@ proof fn runs_join(census: Census, rows: [Row], run: [Row]) {
 
   claim can_be_added(census, rows + run)
 }
+
+// Whether the row can't overlap any of the others that come before their first "may overlap".
+spec fn can_lead(census: Census, first: Row, rows: [Row]) -> Bool {
+  every later in 0..rows.size {
+    must_be_apart(census, first.cohort.group, rows[later].cohort.group)
+      or any at in 0..=later { rows[at].position.may_overlap }
+  }
+}
+
+proof fn dropping_keeps_lead(census: Census, first: Row, rows: [Row]) {
+  require can_lead(census, first, rows) and every row in rows { row.can_exist() }
+  claim can_lead(census, first, rows.filter(row => row.is_telling()))
+
+  if rows.size > 0 and not rows[0].position.may_overlap {
+    dropping_keeps_lead(census, first, rows[1..])
+  }
+}
+
+// Only remainders are dropped, so no two runs become one.
+proof fn dropping_keeps_runs(census: Census, rows: [Row]) {
+  require can_be_added(census, rows) and every row in rows { row.can_exist() }
+  claim can_be_added(census, rows.filter(row => row.is_telling()))
+
+  if rows.size > 0 {
+    dropping_keeps_lead(census, rows[0], rows[1..])
+    dropping_keeps_runs(census, rows[1..])
+  }
+}
+
+proof fn dropping_goes_by_row(id: Text, rows: [Row]) {
+  claim identical(
+    directly_under(id, rows.filter(row => row.is_telling())),
+    directly_under(id, rows).filter(row => row.is_telling()),
+  )
+
+  if rows.size > 0 { dropping_goes_by_row(id, rows[1..]) }
+}
