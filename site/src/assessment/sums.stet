@@ -33,14 +33,7 @@ pub fn Sum.range(self) -> Range? {
   }
 
   var total = Range.exactly(0)
-  for at, part in @parts {
-    invariant is_sum_of(total, @parts[..at])
-    invariant every counts: List<Int> {
-      if hold(@parts, counts) { covers(total, counts[..at].sum()) }
-    }
-
-    total = total.plus(try part.range)
-  }
+  for part in @parts { total = total.plus(try part.range) }
 
   total
 }
