@@ -43,7 +43,7 @@ That each head count in the text becomes a statement or gets a note is only test
 - Nobody can be in two rows under one whole, unless a row marked "may overlap" starts a new run between them. That covers the rows that share a remainder, and the remainder is just the rest of the whole (`outline_of`, `lay_out`).
 - Each group that was counted has one row, and there's no remainder that the words leave nobody in (`outline_of`, by `is_empty`, whose finding every empty group is only tested).
 
-That a range is as narrow as it can be is only tested, against every population of three people and on worked examples. In a very tangled report it may be wider. It's also only tested that groups *are* nested, or given one remainder, where they could be.
+That a range is as narrow as it can be is only tested, against every population of three people and on worked examples. In a very tangled report it may be wider. It's also only tested that groups *are* nested, or given one remainder, where they could be, and that the counts that "them" means together get a row.
 
 **Households and people are never mixed without a stated household size, and the result is then labeled an estimate.** These are proved:
 
@@ -66,6 +66,17 @@ Telling a stated size from other numbers, splitting a question into phrases, and
 - If a note says that there are more households than people, there are (`too_many_households`).
 
 Finding every such whole, catching clashes among several counts, and marking no more counts than need be are only tested. So are finding shares that no whole could have, telling which those are (`impossible_shares`, `ShareClash.involves`) and giving them a note. They're flagged even if their whole may be empty. That too many households always get their note, and the check of a percentage in brackets, are only tested too. A clash that arises only because people can't be halved may be missed.
+
+**A figure for all sites holds the true count.** These are proved, of the sites that the summary is given:
+
+- No two have the same name, and they're refused only if two do (`Tally`, `Tally.new`).
+- Each gives one part. The parts add lows to lows and highs to highs, in any order (`Tally.sum`, `Sum.range`, `order_changes_no_sum`).
+- A sum holds the true count, even where a site never mentions the group (`Tally.sum`). So does an answer for which no households became people (`Tally.how_many`). What the group's words come to at each site, as where "IDPs" are everyone, is taken as read.
+- A site withholds its part of a row only if it has a clash or an impossible share (`Tally.sum`).
+- Households become people only at their own site's stated size, and the answer is then an estimate, as it is if any part is one (`Tally.how_many`, `Counts.part_of`).
+- A count or a share that's true of all the sites together always meets their sum in its own unit (`compare`).
+
+The rest is only tested, partly on true reports of drawn sites. That's which text is a site's and which the summary's, and so that no count there changes a figure. It's also the summary's tree, and that the order of the sites doesn't change it; which questions are refused, which phrases are converted, and the figure of such an estimate; that just the right sums are withheld, called silent or marked as rough; that a count that's off is flagged, with what difference and offer; and the table.
 
 **Also only tested:** the order of the rows, the names of groups, the explanations, the question that's made from two picked groups, whether an inserted answer's figure is still right, the code that gathers a site's rows and notes (`assess`, `respond`), all that's drawn, saving and undo.
 
@@ -106,28 +117,39 @@ Finding every such whole, catching clashes among several counts, and marking no 
 
 A heading of "All sites", "Summary", "Total" or "Overall", in any case and anywhere, begins the summary. It declares the sites to be separate places. Without one, or with no site beside it, every heading begins a site.
 
-- Only headings as deep as the summary's begin sites, and a deeper one carries on its section. Text under no such heading, or under a second summary heading, is the summary's.
-- A section in which no count was read isn't a site. The summary names those that it adds and those that it skips.
+- Only headings as deep as the summary's begin sites, and a deeper one carries on its section. Text under no such heading, or under a second summary heading, is the summary's. **So is text under a "## Total" inside a site.**
+- If summary headings differ in depth, the shallowest that has a site beside it sets the depth. One may end with a colon.
+- A section in which no count was read isn't a site, and has no tab. The summary names those that it adds and those that it skips.
 - If two sites have the same name, in any case, nothing is added, and a note says why.
 
 **Its rows** are the groups counted at any site. Each figure adds the sites' own ranges, lows to lows and highs to highs, and one estimated part makes it an estimate.
 
 - A site that's silent on a group gives whatever its other counts allow. A row's working gives each site's part, and says which were silent.
+- A row keeps to one unit, as a site's does. A site that counts only households gives "0 or more" to a row of people, even if it has a size. Ask a question to have them turned into people.
+- A "none" or an "all" nests or parts rows only if it holds at every site. The rows follow the sites in the order of their names.
+- A site whose total is its IDPs, or those in one place, gives everyone to that group.
 - A clash at a site withholds just the sums that need a withheld figure, and the site is named.
 - No count or size in the summary changes any figure, and nor does the order of the sites.
 
 **Questions** are worked out at each site and then added. It's enough that one site counted a group.
 
-- "In all sites", "across both sites" and "in total" add nothing to a question or a count.
-- Households become people at their own site's size. If a site needs a size and has none, the question is refused, naming it. A size in the summary isn't used, and gets a note.
+- "In all sites", "across both sites" and "in total" add nothing to a question or a count, and nor does "at the three sites".
+- A question is taken at its word. "Of the injured" means all the injured, whichever of them the summary has just counted.
+- Households become people at their own site's size. If a site needs a size and has none, the question is refused, naming it. A size in the summary isn't used, and gets a note. The answer ends "at each site's own household size".
+- A site that counts only households, and is silent on the group, doesn't need a size. With one it gives at most the people in those households, and without one it has no upper limit.
 
 **Counts in the summary** are checked against the sums and against each other, and are never evidence.
 
-- One that the sum can't meet is flagged with the difference. If the sum is exact, the page offers to put it in.
-- Rough figures, at a site or in the summary, get their slack before anything is flagged. Shares and percentages in brackets are checked too.
-- A count of a group that no site counted gets a note.
+- One that the sum can't meet is flagged with the difference. If the sum is exact, the page offers to put it in, even for a share, though not for "everyone" or "the rest". Each count is set against its own sum, and not several at once.
+- Rough figures, at a site or in the summary, get their slack before anything is flagged. The difference is between the figures as they're written.
+- Shares and percentages in brackets are checked too. A percentage isn't, while its own count is flagged.
+- A count of people is also set against the sites' households, as a question would be. A size has no slack, so 705 is flagged against an estimated 700, with no offer.
+- A count of a group that no site counted gets a note, even if it's an age or a sex. So does one whose sum is withheld, or needs a size.
+- No place or group that opens the summary is taken for everyone. "720 people in Darfur" counts a group, which some site has to have named too.
 
-**The table** sets the rows against the sites, with all sites last. Its copy is tab-separated, writes a range as "40 to 340", gives each row a name that stands alone, and marks estimates, withheld figures and rows that may overlap.
+**The table** sets the rows against the sites, with all sites last. Its copy is tab-separated, writes a range as "40 to 340", gives each row a name that stands alone, and marks estimates, withheld figures and rows that may overlap. A row is marked if it may overlap any above it. On a phone each row is a card.
+
+Every row is worked out at every site, so hundreds of groups that only one site each counts can take seconds.
 
 ## What the page decides
 
@@ -216,13 +238,13 @@ Where a wording could be meant either way, the page follows one rule, or leaves 
 |-|-|
 | counting/ | Groups, ranges and the ledger. A simplex solver proposes a sum of stated counts, and a small proved check accepts it only if it holds for every possible person. That sum is also the working that the page shows |
 | reading/ | From text to statements, by way of tokens, pieces, clauses and mentions |
-| assessment/ | From statements to the tree, the answers and the notes. settling.stet gives slack, and sets impossible shares aside. Its proofs/ has what only the tree's proof uses |
+| assessment/ | From statements to the tree, the answers and the notes. settling.stet gives slack, and sets impossible shares aside. tally.stet adds up the sites, summary.stet makes a tree of the sums, checks.stet sets the summary's counts against them, and sheet.stet makes the table. Its proofs/ has what only the tree's proof uses |
 | draft.stet, selection.stet | The page's state |
 | app.stet, views/ | What's drawn |
 
-It uses Stet's look, icons, tree view, undo, tabs, menus, dialogs, toasts, tooltips and shortcuts. These parts were left:
+It uses Stet's look, icons, tree view, data table, undo, tabs, menus, dialogs, toasts, tooltips and shortcuts. These parts were left:
 
 - code_view's `CodeField` doesn't wrap lines, and has one kind of mark.
-- data_table doesn't nest to any depth, so the figures are a tree.
+- data_table doesn't nest to any depth, so it draws the summary's table, and the figures are a tree.
 - panes fill a parent of fixed size, while this page scrolls and stacks its columns on a phone.
 - combobox is for long lists, and a site's groups fit a plain select.
