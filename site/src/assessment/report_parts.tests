@@ -1,5 +1,6 @@
 // The parts of a report that aren't places, such as its methods and its conclusion.
-import ./reports { rows_at, summary_of, two_sites }
+import ./populations { Kind }
+import ./reports { north, rows_at, south, summary_of, two_sites }
 import ./sites { assess }
 
 // Each note in the report, with what it offers.
@@ -29,4 +30,70 @@ test "a report on one camp isn't added up" {
     ["people 90+", "people > had no shelter 90"],
   ]
   expect notes_in(text) == []
+}
+
+table Title    | one: Str            | several: Str          | is_checked: Bool {
+  introduction | "Introduction"      | "Introductions"       | false
+  background   | "Background"        | "Backgrounds"         | false
+  context      | "Context"           | "Contexts"            | false
+  method       | "Method"            | "Methods"             | false
+  methodology  | "Methodology"       | "Methodologies"       | false
+  limitation   | "Limitation"        | "Limitations"         | false
+  annex        | "Annex"             | "Annexes"             | false
+  executive    | "Executive summary" | "Executive summaries" | true
+  overview     | "Overview"          | "Overviews"           | true
+  finding      | "Key finding"       | "Key findings"        | true
+  conclusion   | "Conclusion"        | "Conclusions"         | true
+  advice       | "Recommendation"    | "Recommendations"     | true
+  need         | "Priority need"     | "Priority needs"      | true
+  health       | "Health"            | "Healths"             | true
+  nutrition    | "Nutrition"         | "Nutritions"          | true
+  shelter      | "Shelter"           | "Shelters"            | true
+  wash         | "WASH"              | "WASHes"              | true
+  food         | "Food security"     | "Food securities"     | true
+  protection   | "Protection"        | "Protections"         | true
+  education    | "Education"         | "Educations"          | true
+}
+
+type Case = as_given | upper | lower
+
+data Spelling { case: Case, is_plural: Bool, has_colon: Bool }
+
+fn Spelling.of(self, title: Title) -> Text {
+  words = if @is_plural { title.several } else { title.one }
+  cased = match @case {
+    :as_given => Text(words)
+    :upper => words.upper_ascii()
+    :lower => words.lower_ascii()
+  }
+
+  if @has_colon { "{cased}:" } else { cased }
+}
+
+test "a part's count is checked against the sums or skipped, as its heading says" (
+  spelling: Spelling,
+) {
+  title = each(Title.all)
+  text = "# A\n9 people.\n# {spelling.of(title)}\n5 people.\n# Total"
+  summary = summary_of(text)
+  expect rows_at(summary) == ["people 9"]
+  expect notes_in(text).size == Int(title.is_checked)
+  expect summary.summary?.skipped.size == Int(not title.is_checked)
+}
+
+data Chapter { title: Title, spelling: Spelling, counts: [(u8, Kind); 2] }
+
+fn Chapter.text(self) -> Text {
+  [(first, a), (second, b)] = @counts
+  "# {@spelling.of(@title)}\n{first} people {a.predicate}.\n## Details\n{second} people {b.predicate}.\n"
+}
+
+test "no text that isn't a site's changes a figure for all sites, or is added without a site" (
+  chapters: [Chapter; 4],
+) {
+  set_time_limit(120s)
+  [a, b, c, d] = chapters.map(it => it.text()) else panic("there are four")
+  expect rows_at(summary_of("{a}{north}{b}{south}{c}# All sites\n{d}"))
+    == rows_at(summary_of(two_sites))
+  expect assess("{a}{b}# Summary\n420 people.\n{c}{d}").all(it => it.summary is none)
 }
