@@ -122,6 +122,13 @@ A heading of "All sites", "Summary", "Total" or "Overall", in any case and anywh
 - A section in which no count was read isn't a site, and has no tab. The summary names those that it adds and those that it skips.
 - If two sites have the same name, in any case, nothing is added, and a note says why.
 
+**A report's parts are no places.** The page can't know what's a place, so it goes by the heading. At the summary's depth, these never begin a site, in any case, with or without a colon or a plural:
+
+- Introduction, Background, Context, Method, Methodology, Limitation and Annex are named as skipped. Their counts are neither added nor set against the sums, though a clash within one part is still flagged.
+- The text under Executive summary, Overview, Key finding, Conclusion, Recommendation, Priority need, Health, Nutrition, Shelter, WASH, Food security, Protection and Education is the summary's. These don't make a summary by themselves.
+- If that leaves no site, nothing is added, and every heading begins a section, as without a summary. A deeper summary heading inside such a part doesn't set the depth instead.
+- It has to be the whole heading. "Annex A", "2. Methods" and "Health and nutrition" begin sites, and a place that's called "Shelter" needs a longer name.
+
 **Its rows** are the groups counted at any site. Each figure adds the sites' own ranges, lows to lows and highs to highs, and one estimated part makes it an estimate.
 
 - A site that's silent on a group gives whatever its other counts allow. A row's working gives each site's part, and says which were silent.

@@ -104,3 +104,20 @@ test "the table sets the rows against the sites, fits a phone, and can be copied
   tab.click("North")
   expect tab.count(css(".by-site")) == 0
 }
+
+test "a report's parts are skipped or checked, and the guide lists their headings" {
+  set_time_limit(120s)
+  tab = open_with(
+    "# Background\nAbout 5,000 people were displaced by the flood.\n{two_sites}# PRIORITY NEEDS:\n300 people have no shelter."
+  )
+  expect tab.texts(css("[role=tab]")) == ["North", "South", "All sites"]
+  expect tab.texts(css(".overview p"))[1..]
+    == ["Skips Background, whose counts are neither added nor set against the sums."]
+  expect rows(tab)[0] == "people 720"
+  expect tab.texts(css(".proposal")) == ["340 people have no shelter"]
+
+  tab.click("What can I write?")
+  guide = tab.texts(css(".guide li")).join(" ")
+  expect guide.contains("Methodology, Limitation and Annex")
+    and guide.contains("WASH, Food security")
+}

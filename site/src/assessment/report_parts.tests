@@ -97,3 +97,32 @@ test "no text that isn't a site's changes a figure for all sites, or is added wi
     == rows_at(summary_of(two_sites))
   expect assess("{a}{b}# Summary\n420 people.\n{c}{d}").all(it => it.summary is none)
 }
+
+test "any other heading begins a site, even if it has such a word in it" {
+  heading = each("Health centre", "Shelter 2", "Annex A", "Methodist church", "Washers")
+  expect rows_at(summary_of("# A\n9 people.\n# {heading}\n5 people.\n# Total")) == ["people 14"]
+}
+
+test "without a summary heading, the parts are sections like any other" {
+  expect assess("{north}{south}# Conclusion\n720 people.\n# Annex\n9 people.")
+      .map(it => rows_at(it)[0])
+    == ["people 420", "people 300", "people 720", "people 9"]
+}
+
+test "a part doesn't set the summary's depth, and nor does a summary inside one" {
+  sites = "# Summary\n## A\n9 people.\n## B\n5 people.\n## Total\n"
+  expect rows_at(summary_of("{sites}# Background\n500 people.")) == ["people 14"]
+  one_camp = "# Summary\n420 people.\n# Health\n## Summary\n40 were ill.\n## Clinic\n9 were ill."
+  expect assess(one_camp).all(it => it.summary is none)
+}
+
+test "a skipped part's total doesn't turn the summary's survey into a group" {
+  expect notes_in(
+    "# A\nWe surveyed 9 people.\n# Context\n500 people.\n# Total\nWe surveyed 9 people."
+  ) == []
+}
+
+test "a skipped part's counts are still set against each other" {
+  expect notes_after("# Background\n50 people. 60 were ill.")
+    == ["impossible: 60 ill people is 10 more than the 50 people."]
+}

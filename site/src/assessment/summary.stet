@@ -17,9 +17,12 @@ import ./sites { Site }
 import ./sums { Sum }
 import ./tally { Addend, Tally }
 
+// A section that isn't added. If it has counts, that's for its heading.
+pub data Skip { name: Text, has_counts: Bool }
+
 // `tally` is none if nothing can be added. `shape` says how the groups stand to each other at every
 // site, and `sums` has the working of each row, by its id.
-pub data Summary { tally: Tally?, skipped: List<Text>, shape: Counts, sums: Map<Text, Sum> }
+pub data Summary { tally: Tally?, skipped: List<Skip>, shape: Counts, sums: Map<Text, Sum> }
 
 pub fn Summary.sites_that_withhold(self) -> List<Text> {
   names = @tally?.sites.map(site => site.name()) else []
@@ -30,7 +33,9 @@ pub fn Summary.sites_that_withhold(self) -> List<Text> {
 pub fn summarize(text: Str, section: Section, others: [Site]) -> Site {
   Settled { counts, share_clashes } = settle(section)
   sites = others.filter(it => it.section.role == :site)
-  skipped = others.filter(it => it.section.role == :skipped).map(it => it.section.title())
+  skipped = others
+    .filter(it => it.section.role == :skipped)
+    .map(it => Skip { name: it.section.title(), has_counts: not it.section.statements.is_empty() })
   var summary = Summary { tally: none, skipped, shape: counts, sums: Map() }
   var rows = List<Row>(), notes = section.sizes.map(it => explain_unused_size(it.span))
 

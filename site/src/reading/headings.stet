@@ -1,4 +1,5 @@
 // Cuts a report at its headings, and tells which of the passages belong together.
+import unicode
 import ./tokens { Span }
 
 // A line that starts with #, and the text under it. Only a report's first passage has no heading.
@@ -11,6 +12,49 @@ pub fn Passage.body(self) -> Span {
 pub fn Passage.begins_summary(self) -> Bool {
   name = @name.lower_ascii()
   (name.strip_suffix(":") else name) is "all sites" | "summary" | "total" | "overall"
+}
+
+// The headings of a report's parts that are no places. Beside a summary, the first are skipped, and
+// the text under the others is the summary's.
+pub const skipped_headings: List<Text> = [
+  "Introduction", "Background", "Context", "Method", "Methodology", "Limitation", "Annex",
+]
+
+pub const summed_up_headings: List<Text> = [
+  "Executive summary", "Overview", "Key finding", "Conclusion", "Recommendation", "Priority need",
+  "Health", "Nutrition", "Shelter", "WASH", "Food security", "Protection", "Education",
+]
+
+// Its case, a colon and a plural make no difference.
+pub fn Passage.is_one_of(self, headings: [Text]) -> Bool {
+  name = unicode.name_key((@name.strip_suffix(":") else @name).words().list().join(" "))
+  headings.map(it => it.lower_ascii()).any(it => name == it or is_plural_of(name, it))
+}
+
+fn is_plural_of(words: Str, singular: Str) -> Bool {
+  if singular.strip_suffix("y") is some(stem) { return words == "{stem}ies" }
+  words.strip_prefix(singular) is some("s" | "es")
+}
+
+// The first summary heading of each depth, shallowest first. One that's inside a part such as
+// "# Health" is left out if that part is beside a summary, since its subheadings are no places.
+pub fn summary_openings(passages: [Passage]) -> List<Passage> {
+  var openings = List<Passage>()
+  for passage in passages.filter(it => it.begins_summary()).sorted_by(it => it.depth) {
+    if openings.all(
+      it => it.depth < passage.depth and not is_in_part(passage, passages, it.depth)
+    ) {
+      openings.push(passage)
+    }
+  }
+
+  openings
+}
+
+fn is_in_part(inner: Passage, passages: [Passage], depth: Int) -> Bool {
+  passages.last_where(it => it.span.start < inner.span.start and it.depth <= depth) is some(outer)
+    and outer.depth == depth
+    and outer.is_one_of(skipped_headings + summed_up_headings)
 }
 
 pub fn passages_of(text: Str) -> List<Passage> {
@@ -47,7 +91,9 @@ pub fn divide(passages: [Passage], depth: Int) -> Division {
   for passage in passages {
     if passage.depth <= (interruption else 0) { interruption = none }
     if passage.depth <= depth {
-      is_in_section = passage.depth == depth and not passage.begins_summary()
+      is_in_section = passage.depth == depth
+        and not passage.begins_summary()
+        and not passage.is_one_of(summed_up_headings)
       if is_in_section { division.sections.push([]) }
     } else if passage.begins_summary() and interruption is none {
       interruption = passage.depth

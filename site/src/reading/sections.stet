@@ -4,7 +4,7 @@ import ../counting/units { HouseholdSize, Unit }
 import ./all_sites { without_all_sites }
 import ./features { Feature }
 import ./head_counts { head_counts_in }
-import ./headings { Passage, divide, passages_of }
+import ./headings { Passage, divide, passages_of, skipped_headings, summary_openings }
 import ./lines { layout_of }
 import ./brackets { Percentage, take_percentages }
 import ./pieces { fold }
@@ -19,7 +19,7 @@ import ./whole_site { adds_to, at_site, site_of }
 
 pub data StatedSize { span: Span, size: HouseholdSize? }
 
-// Beside a summary, a section in which no count was read is skipped.
+// Beside a summary, a section is skipped if no count was read in it, or if its heading says so.
 pub type Role = site | skipped | summary
 
 // What the report says of one site, or of them all. `span` reaches from its heading through the
@@ -57,10 +57,8 @@ pub fn read_sections(text: Str) -> List<Section> {
   passages = passages_of(text)
 
   // Of several summary headings, the shallowest that has a site beside it sets the depth.
-  var tried = Set<Int>()
-  for passage in passages.filter(it => it.begins_summary()).sorted_by(it => it.depth) {
-    if not tried.add(passage.depth) { continue }
-    if read_with_summary(text, passages, passage) is some(sections) { return sections }
+  for opening in summary_openings(passages) {
+    if read_with_summary(text, passages, opening) is some(sections) { return sections }
   }
 
   sections = passages.map(passage => read_site(text, [passage]))
@@ -76,11 +74,14 @@ fn read_with_summary(text: Str, passages: [Passage], opening: Passage) -> List<S
   division = divide(passages, opening.depth)
   var sections = division.sections.map(it => read_site(text, it))
   for edit section in sections {
-    if section.statements.is_empty() { section.role = :skipped }
+    if section.statements.is_empty() or section.passages[0].is_one_of(skipped_headings) {
+      section.role = :skipped
+    }
   }
 
-  if sections.all(it => it.role == :skipped) { return none }
-  sections.push(read_summary(text, division.summary, opening, sections))
+  sites = sections.filter(it => it.role == :site)
+  if sites.is_empty() { return none }
+  sections.push(read_summary(text, division.summary, opening, sites))
   sections.sorted_by(it => it.span.start)
 }
 

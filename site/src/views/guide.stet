@@ -1,6 +1,8 @@
 // What the page can read, and what it takes for granted.
 import icons { Icon }
 import widgets/dialog
+import ../assessment/names { in_a_list }
+import ../reading/headings { skipped_headings, summed_up_headings }
 
 table Pattern | purpose: Str                   | sample: Str {
   nesting     | "Put one group inside another" | "We counted 420 people, of whom 230 were children (120 girls)."
@@ -67,6 +69,12 @@ pub view Guide() {
         </li>
         <li>
           "A heading of “All sites”, “Summary”, “Total” or “Overall” begins the summary, and says that the sites are separate places. Only headings with as many # signs then begin sites, and deeper ones carry on their site."
+        </li>
+        <li>
+          "Beside a summary, the parts headed {in_a_list(skipped_headings)} are skipped. Their counts are neither added nor set against the sums."
+        </li>
+        <li>
+          "Nor are these sites: {in_a_list(summed_up_headings)}. Their text is the summary's. Any other heading that has counts is taken for a separate place."
         </li>
         <li>
           "In the summary, a site that's silent on a group may have any number of them that its other counts allow. The counts that you write there are checked against the sites, and are never used."
