@@ -128,6 +128,7 @@ A heading of "All sites", "Summary", "Total" or "Overall", in any case and anywh
 - The text under Executive summary, Overview, Key finding, Conclusion, Recommendation, Priority need, Health, Nutrition, Shelter, WASH, Food security, Protection and Education is the summary's. These don't make a summary by themselves.
 - If that leaves no site, nothing is added, and every heading begins a section, as without a summary. A deeper summary heading inside such a part doesn't set the depth instead.
 - It has to be the whole heading. "Annex A", "2. Methods" and "Health and nutrition" begin sites, and a place that's called "Shelter" needs a longer name.
+- Any other section with counts is added. If it has no total in either unit, it gets a note that it's taken for a separate place, and that a deeper heading would prevent that. A total that follows from its counts, as from children and adults, will do. A topic that repeats the total is added with no note.
 
 **Its rows** are the groups counted at any site. Each figure adds the sites' own ranges, lows to lows and highs to highs, and one estimated part makes it an estimate.
 

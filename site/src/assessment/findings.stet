@@ -27,6 +27,7 @@ pub table Topic | title: Str                 | is_problem: Bool {
   answered      | "Ready to insert"          | false
   unanswered    | "Can't answer yet"         | true
   unchecked     | "Not checked"              | true
+  separate      | "Taken for a place"        | true
   left_out      | "Left out of the counts"   | true
   passed_over   | "Not read as a head count" | false
 }

@@ -126,3 +126,30 @@ test "a skipped part's counts are still set against each other" {
   expect notes_after("# Background\n50 people. 60 were ill.")
     == ["impossible: 60 ill people is 10 more than the 50 people."]
 }
+
+test "a section with no total is added, with a note that says how to prevent it" {
+  text = "{two_sites}# Sanitation\n50 people had no soap."
+  expect rows_at(summary_of(text))[0] == "people 770+"
+  expect notes_in(text) == [
+    "separate: “Sanitation” has no total, but it's taken for a separate place, so its counts are added to the other sites'. A deeper heading, such as “## Sanitation” under its site or the summary, would prevent that.",
+  ]
+  expect assess(text)[3].findings[0].span.of(text) == "# Sanitation"
+  expect rows_at(summary_of(text.replace("# Sanitation", "## Sanitation")))[0] == "people 720"
+}
+
+test "a total in either unit spares a site that note" {
+  counts = each(
+    "At least 90 people.",
+    "20 households. 50 people had no soap.",
+    "The camp hosts 90 IDPs.",
+    "50 children and 40 adults.",
+  )
+  expect notes_in("{two_sites}# East\n{counts}") == []
+}
+
+test "so does a report in which nothing is added" {
+  expect notes_in("{north}# Sanitation\n50 people had no soap.") == []
+  expect notes_in("{north}{two_sites}# Sanitation\n50 people had no soap.")
+      .map(it => Text(it.cut(':').0))
+    == ["not_added"]
+}

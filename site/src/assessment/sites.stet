@@ -1,6 +1,7 @@
 // Everything that the page works out from a report, a site at a time.
 import ../counting/units { Unit }
 import ../reading/features { Feature }
+import ../reading/headings { Passage }
 import ../reading/sections { Section, read_sections }
 import ../reading/tokens { Span }
 import ./answers { Answer, Counts, Refusal }
@@ -30,10 +31,32 @@ pub fn assess(text: Str) -> List<Site> {
   })
 
   if sections.find_where(section => section.role == :summary) is some(at) {
-    sites.insert(at, summarize(text, sections[at], sites))
+    summary = summarize(text, sections[at], sites)
+    if summary.summary?.tally is not none {
+      for edit site in sites {
+        if site.section.role == :site and not site.has_total() {
+          site.findings.push(explain_separate_place(site.section.passages[0]))
+        }
+      }
+    }
+
+    sites.insert(at, summary)
   }
 
   sites
+}
+
+// It's stated in either unit, or else follows, as from the children and the adults.
+fn Site.has_total(self) -> Bool {
+  @section.statements.any(it => it.is_total())
+    or @rows.any(row => row.kind == :total and row.range()?.high is not none)
+}
+
+// A section with no total may well be a topic, whose people were counted at the sites already.
+fn explain_separate_place(opening: Passage) -> Finding {
+  deeper = "{"#".repeat(opening.depth + 1)} {opening.name}"
+  reason = "“{opening.name}” has no total, but it's taken for a separate place, so its counts are added to the other sites'. A deeper heading, such as “{deeper}” under its site or the summary, would prevent that."
+  Finding { topic: :separate, span: opening.heading else opening.span, reasons: [reason] }
 }
 
 pub fn Site.how_many(self, named: Unit?, features: [Feature]) -> Answer fails Refusal {

@@ -32,6 +32,8 @@ pub data Statement {
   lists: List<List<Feature>> = [],  // Each list of counts that it's a part of, taken together.
 }
 
+pub fn Statement.is_total(self) -> Bool { @features.is_empty() and @amount.quantity is :count(_) }
+
 // Those of whom an "all" would be untrue: the girls who weren't ill, for "All of the girls were
 // ill".
 pub fn Statement.exceptions(self) -> List<Feature> {

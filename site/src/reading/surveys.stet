@@ -6,7 +6,7 @@ import ./statements { Statement }
 
 // Each unit's total, if it has one. A survey gives it only if no other count does.
 pub fn totals_in(statements: [Statement]) -> List<Statement> {
-  totals = statements.filter(it => it.features.is_empty() and it.amount.quantity is :count(_))
+  totals = statements.filter(it => it.is_total())
   surveys_last = totals.sorted_by(it => it.survey is not none)
   Unit.all.filter_map(unit => surveys_last.first_where(it => it.unit == unit))
 }
