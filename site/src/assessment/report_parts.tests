@@ -153,3 +153,10 @@ test "so does a report in which nothing is added" {
       .map(it => Text(it.cut(':').0))
     == ["not_added"]
 }
+
+test "a site's own summary carries on that site" {
+  text = "# North\n## Summary\nWe counted 420 people.\n## Health\n40 people were injured.\n"
+    + "# South\n## Summary\nWe counted 300 people.\n## Health\n10 people were injured.\n# All sites"
+  expect rows_at(summary_of(text))[..2] == ["people 720", "people > injured 50"]
+  expect rows_at(assess(text)[0])[0] == "people 420" and notes_in(text) == []
+}
