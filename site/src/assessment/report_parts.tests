@@ -160,3 +160,29 @@ test "a site's own summary carries on that site" {
   expect rows_at(summary_of(text))[..2] == ["people 720", "people > injured 50"]
   expect rows_at(assess(text)[0])[0] == "people 420" and notes_in(text) == []
 }
+
+table Subheading | line: Str {
+  absent         | ""
+  summary        | "## Summary\n"
+  total          | "### TOTAL:\n"
+  overall        | "## Overall\n"
+  all_sites      | "#### All sites\n"
+  health         | "## Health\n"
+  methods        | "### Methods\n"
+  other          | "## Water points\n"
+}
+
+// Puts one of the subheadings before each of the section's sentences.
+fn with_subheadings(section: Str, subheadings: [Subheading]) -> Text {
+  lines = section.replace(". ", ".\n").lines().map(it => "{it}\n")
+  lines[0] + List.filled_by(lines.size - 1, at => "{subheadings[at].line}{lines[at + 1]}").join("")
+}
+
+test "no deeper heading takes a count from its section" (subheadings: [[Subheading; 3]; 3]) {
+  set_time_limit(120s)
+  sections = [north, "# Annex\n5,000 people. 900 were ill.\n", south]
+  text = List.filled_by(3, at => with_subheadings(sections[at], subheadings[at])).join("")
+  expect assess("{text}# All sites").map(it => rows_at(it))
+    == assess("{sections.join("")}# All sites").map(it => rows_at(it))
+  expect notes_in("{text}# All sites") == []
+}
