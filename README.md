@@ -117,7 +117,7 @@ The rest is only tested, partly on true reports of drawn sites. That's which tex
 
 A heading of "All sites", "Summary", "Total" or "Overall", in any case and anywhere, begins the summary. It declares the sites to be separate places. Without one, or with no site beside it, every heading begins a site.
 
-- Only headings as deep as the summary's begin sites, and a deeper one carries on its section. Text under no such heading, or under a second summary heading, is the summary's. **So is text under a "## Total" inside a site.**
+- Only headings as deep as the summary's begin sites, and a deeper one carries on its section. That goes for a site's own "## Summary" or "## Total" too. Text under no such heading, or under a second summary heading outside any section, is the summary's.
 - If summary headings differ in depth, the shallowest that has a site beside it sets the depth. One may end with a colon.
 - A section in which no count was read isn't a site, and has no tab. The summary names those that it adds and those that it skips.
 - If two sites have the same name, in any case, nothing is added, and a note says why.

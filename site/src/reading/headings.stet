@@ -85,21 +85,15 @@ pub data Division { sections: List<List<Passage>> = [], summary: List<Passage> =
 // `depth` is that of the summary's heading.
 pub fn divide(passages: [Passage], depth: Int) -> Division {
   var division = Division {}, is_in_section = false
-
-  // The depth of a summary heading that's inside a section, while its passages last.
-  var interruption: Int? = none
   for passage in passages {
-    if passage.depth <= (interruption else 0) { interruption = none }
     if passage.depth <= depth {
       is_in_section = passage.depth == depth
         and not passage.begins_summary()
         and not passage.is_one_of(summed_up_headings)
       if is_in_section { division.sections.push([]) }
-    } else if passage.begins_summary() and interruption is none {
-      interruption = passage.depth
     }
 
-    if is_in_section and interruption is none {
+    if is_in_section {
       division.sections[division.sections.size - 1].push(passage)
     } else {
       division.summary.push(passage)

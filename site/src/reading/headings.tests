@@ -32,11 +32,11 @@ test "text under no heading as deep as the summary's is the summary's" {
     == ["site A 3", "summary Total 1 2 4 5"]
 }
 
-test "text under a second summary heading is the summary's, however deep that is" {
+test "text under a second summary heading is the summary's, unless it's inside a site" {
   expect sections_of("# Summary|1 man.|# A|2 men.|# Overall|3 men.")
     == ["summary Summary 1 3", "site A 2"]
   expect sections_of("# A|1 man.|## Total|2 men.|### Men|3 men.|## Health|4 men.|# Summary")
-    == ["site A 1 4", "summary Summary 2 3"]
+    == ["site A 1 2 3 4", "summary Summary"]
   expect sections_of("# Summary|1 man.|## A|2 men.|## Total") == ["site A 2", "summary Total 1"]
 }
 
@@ -62,8 +62,11 @@ test "each passage is in just one section" (headings: List<(u8, Bool)>) {
   })
 
   passages = passages_of(lines.join(""))
-  division = divide(passages, each(1, 2, 3))
+  depth = each(1, 2, 3)
+  division = divide(passages, depth)
   divided = division.sections.flat_map(it => it) + division.summary
   expect divided.sorted_by(it => (it.span.start, it.depth)) == passages
-  expect division.sections.all(section => section.all(it => not it.begins_summary()))
+  expect division.sections.all(
+    section => section.all(it => it.depth > depth or not it.begins_summary())
+  )
 }
