@@ -159,3 +159,14 @@ test "rough figures get their slack before a percentage gets a note" {
   expect topics("330 (55%) were children", report: report) == ["mismatched"]
   expect checked("About 330 (50%) were children") == []
 }
+
+const by_sizes = "# North\n80 households. Average household size is 5.\n"
+  + "# South\n50 households. Average household size is 6.\n# All sites\n"
+
+test "people worked out from a size get a tenth of slack, and an answer doesn't" {
+  expect checked("We counted {each(705, 760)} people.", report: by_sizes) == []
+  expect checked("We counted 780 people.", report: by_sizes)
+    == ["off_the_sum: That's 80 more than the sites' estimated 700."]
+  expect checked("How many people are there?", report: by_sizes)[0]
+    .contains("→ It follows that an estimated 700 people are there")
+}
