@@ -170,3 +170,25 @@ test "people worked out from a size get a tenth of slack, and an answer doesn't"
   expect checked("How many people are there?", report: by_sizes)[0]
     .contains("→ It follows that an estimated 700 people are there")
 }
+
+type Homes = Int where 1 <= it <= 99
+type People = Int where 2 <= it <= 9
+
+test "a count fits just when it's within a tenth of each part that comes from a size" (
+  homes: [(Homes, People); 2],
+  counted: u8,
+) {
+  set_time_limit(120s)
+  said = each("", " had no latrine")
+  var report = "# Counted\n{counted} people{said}.\n", least = Int(counted), most = Int(counted)
+  for at, (households, size) in homes {
+    report.add("# Estimated {at}\n{households} households{said}. Household size is {size}.\n")
+    least += households * size * 9 / 10
+    most += (households * size * 11).ceil_div(10)
+  }
+
+  for count in [least - 1, least, most, most + 1] {
+    flags = summary_of("{report}# Total\n{count} people{said}.").findings.map(it => it.topic.name)
+    expect flags == if least <= count <= most { [] } else { ["off_the_sum"] }
+  }
+}
