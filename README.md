@@ -96,7 +96,7 @@ The rest is only tested, partly on true reports of drawn sites. That's which tex
 - "About", "around", "roughly" and "approximately" reach both ways, as do "some", "an estimated", "close to" and "or so". "Nearly" and "almost" reach only below.
 - A clash in either unit loosens all of the site's rough figures, and its rows then show their ranges.
 - "About 50%" is 45% to 55%. A percentage never loses its own rounding, so "about 2%" is still 1.5% to 2.5%.
-- A household size has no slack. Nor has a bare fraction, such as "half" or "1 in 5", though what rests on it is an estimate.
+- A household size has no slack at a site. Nor has a bare fraction, such as "half" or "1 in 5", though what rests on it is an estimate.
 
 **A percentage in brackets is checked.** "230 (55%)" is read wherever "230" would be, and the percentage changes no figure. It gets a note if it fits none of the counted groups that hold the count, the total included.
 
@@ -151,7 +151,7 @@ A heading of "All sites", "Summary", "Total" or "Overall", in any case and anywh
 - One that the sum can't meet is flagged with the difference. If the sum is exact, the page offers to put it in, even for a share, though not for "everyone" or "the rest". Each count is set against its own sum, and not several at once.
 - Rough figures, at a site or in the summary, get their slack before anything is flagged. The difference is between the figures as they're written.
 - Shares and percentages in brackets are checked too. A percentage isn't, while its own count is flagged.
-- A count of people is also set against the sites' households, as a question would be. A size has no slack, so 705 is flagged against an estimated 700, with no offer.
+- A count of people is also set against the sites' households, as a question would be. A size is only an average, so each site's part that rests on one gets a tenth of slack, rounded outward, and a part that was counted gets none. An estimated 700 takes 630 to 770, and 780 is flagged, with no offer. Answers keep their figures.
 - A count of a group that no site counted gets a note, even if it's an age or a sex. So does one whose sum is withheld, or needs a size.
 - No place or group that opens the summary is taken for everyone. "720 people in Darfur" counts a group, which some site has to have named too.
 

@@ -15,8 +15,9 @@ import ./sums { Sum }
 import ./tally { Tally }
 import ./workings { explain_parts }
 
-// Whether the sums keep to one unit, or turn households into people as a question would.
-type Basis = counts | sizes
+// Whether the sums keep to one unit, or turn households into people as a question would. A size is
+// only an average, so those people may be given slack.
+type Basis = counts | sizes | loose_sizes
 
 // What a statement comes to, beside the sum that it has to meet. For an "all", both count the
 // exceptions. `whole` is the sum that a share was taken of.
@@ -50,7 +51,7 @@ pub fn check_summary(text: Str, section: Section, tally: Tally, shape: Counts) -
 fn check_count(text: Str, statement: Statement, tally: Tally, loose: Tally) -> Finding? {
   uncounted = explain_uncounted(statement, tally)
   has_households = tally.sites.any(site => not site.counts.households.entries.is_empty())
-  for basis in Basis.all {
+  for basis in [Basis.counts, Basis.sizes] {
     if basis == :sizes and not (statement.unit == :people and has_households) { break }
     misfit = misfit_of(statement, tally, loose, basis) catch refusal {
       reason = uncounted else "It can't be set against the sites. {explain_refusal(refusal)}"
@@ -81,7 +82,8 @@ fn misfit_of(statement: Statement, tally: Tally, loose: Tally, basis: Basis) -> 
     fails Refusal {
   as_written = try compare(statement, tally, basis)
   if as_written.is_met() { return none }
-  loosely = try compare(loosened(statement), loose, basis)
+  loosely =
+    try compare(loosened(statement), loose, if basis == :sizes { :loose_sizes } else { basis })
   if loosely.is_met() { return none }
   has_slack = (loosely.stated, loosely.added) != (as_written.stated, as_written.added)
   Comparison { ..as_written, has_slack }
@@ -141,6 +143,7 @@ fn sum_of(tally: Tally, unit: Unit, features: [Feature], basis: Basis) -> (Sum, 
   sum = match basis {
     :counts => tally.sum(unit, features)
     :sizes => Sum { parts: tally.how_many(unit, features).parts }
+    :loose_sizes => Sum { parts: tally.how_many(unit, features).parts.map(it => it.loosened()) }
   }
 
   range =

@@ -18,6 +18,11 @@ pub data Part {
   households: List<Range> = [],
 }
 
+// People who were worked out from a household size may be off by a tenth.
+pub fn Part.loosened(self) -> Part {
+  if @size is none { self } else { Part { ..self, range: @range.map(it => it.loosened(true)) } }
+}
+
 pub data Sum { parts: List<Part> }
 
 // Returns none if any part is withheld.
