@@ -64,3 +64,15 @@ test "a part leaves each total as it is, and is flagged only if it outgrows one"
   expect is_flagged(report.replace("BOTH", "{people.total() + 1} people in 0 households"))
   expect is_flagged(report.replace("BOTH", "0 people in {households.total() + 1} households"))
 }
+
+test "those surveyed are a group if an earlier sentence has a count in their unit" {
+  text = "600 households were displaced. We surveyed 60 households. 20 of them had no latrine."
+  expect notes_on(text) == []
+  expect rows_of(text) == [
+    "households 600+",
+    "households > displaced 600",
+    "households > surveyed 60",
+    "surveyed households > had no latrine 20",
+    "surveyed households > had a latrine 40",
+  ]
+}
