@@ -1,6 +1,6 @@
 // Counts that could be taken for a site's total.
-import ./populations { is_flagged }
-import ./reports { notes_on, rows_of }
+import ./populations { Home, HomeKind, Kind, homes_of, is_flagged, members_of, number_of }
+import ./reports { notes_on, rows_of, summary_of }
 import ./sites { assess }
 
 test "people and their households both had no shelter" {
@@ -75,4 +75,36 @@ test "those surveyed are a group if an earlier sentence has a count in their uni
     "surveyed households > had no latrine 20",
     "surveyed households > had a latrine 40",
   ]
+}
+
+table Sample  | pattern: Str {
+  of_homes    | "We VERB HOMES."
+  of_people   | "We VERB PEOPLE."
+  of_both     | "We VERB a total of PEOPLE in HOMES."
+  passive     | "PEOPLE in HOMES were VERB."
+  of_children | "We VERB CHILDREN."
+  echoed      | "We VERB HOMES. Of the HOMES, none fled."
+}
+
+test "a sample that follows other counts never limits its site, or the summary" (
+  sampled: [Home; 2],
+  others: [Home; 3],
+  kinds: (HomeKind, Kind),
+  is_assessed: Bool,
+) {
+  set_time_limit(120s)
+  homes = sampled.map(it => it) + others.map(it => it)
+  people = members_of(homes)
+  sample = each(Sample.all).pattern
+    .replace("VERB", if is_assessed { "assessed" } else { "surveyed" })
+    .replace("HOMES", "{sampled.size} households")
+    .replace("PEOPLE", "{members_of(sampled).size} people")
+    .replace("CHILDREN", "{number_of(members_of(sampled), [:child])} children")
+  report = "{homes_of(homes, [kinds.0]).size} households {kinds.0.predicate}. "
+    + "{number_of(people, [kinds.1])} people {kinds.1.predicate}. {sample}"
+  expect (report, notes_on(report)) == (report, [])
+
+  truth = "There are {people.size} people in {homes.size} households. {number_of(people, [:child])} people were children."
+  flags = summary_of("# Site\n{report}\n# Total\n{truth} {sample}").findings
+  expect (report, flags.filter(it => it.topic != :unchecked)) == (report, [])
 }
