@@ -234,9 +234,11 @@ Where a wording could be meant either way, the page follows one rule, or leaves 
 - The households are left out if only people can be so, as with "were injured", or if the people are of one kind, as in "50 boys in 30 households".
 - The verb has to follow them. "We counted 150 people in 30 households without shelter" still gives a total of people.
 
-**"We surveyed 60 households"** (or "assessed") is a part if the site has another total of households, before or after it. Otherwise it's the total.
+**"We surveyed 60 households"** (or "assessed") is a part if the site has another total of households, before or after it, or if an earlier sentence has any count or share of households. Otherwise it's the total.
 
-- Counts in one sentence go together, so in "We surveyed 300 people in 60 households", another total in either unit makes parts of both. If only surveys give totals, the verb that came first gives the site's.
+- Counts in one sentence go together, so in "We surveyed 300 people in 60 households", another total or an earlier count in either unit makes parts of both.
+- Once a survey has given the total, its verb means everyone, so "We surveyed 40 households" then clashes with the 60. A count in the same sentence isn't an earlier one, so "600 households were displaced; we surveyed 60 households" is still flagged.
+- In the summary, those surveyed are a part if they would be at any site.
 - What follows "and found that" is of those surveyed.
 - A later sentence's "20 had no latrine" is of the whole site, as it is after "interviewed". Write "20 of them" for those surveyed. "60 households were surveyed" is always a group.
 

@@ -74,7 +74,13 @@ test "those surveyed are a group if an earlier sentence has a count in their uni
     "households > surveyed 60",
     "surveyed households > had no latrine 20",
     "surveyed households > had a latrine 40",
+    "households > not surveyed 540+",
   ]
+}
+
+test "a later \"of the 60\" means the sample, even if an earlier group has that count too" {
+  text = "60 households fled. We surveyed 60 households. Of the 60 households, 20 had no soap."
+  expect rows_of(text)[0] == "households 60+"
 }
 
 table Sample  | pattern: Str {

@@ -98,7 +98,7 @@ fn read_site(text: Str, passages: [Passage]) -> Section {
     site = section.forget_site()
   }
 
-  // Those surveyed are a part if there's another total.
+  // Those surveyed are a part if there's another total, or an earlier count.
   if section.statements.any(it => it.survey is not none) {
     narrative = Narrative(totals_in(section.statements), groups)
     section = read_given(text, :site, passages, passages[0], narrative)
@@ -109,7 +109,7 @@ fn read_site(text: Str, passages: [Passage]) -> Section {
 }
 
 // The sites say who everyone is. So no place or group that opens the summary is taken for them all,
-// and those surveyed are a part if any site has another total.
+// and those surveyed are a part if they would be at any site.
 fn read_summary(text: Str, passages: [Passage], opening: Passage, sites: [Section]) -> Section {
   totals = sites.flat_map(site => totals_in(site.statements))
   read_given(text, :summary, passages, opening, Narrative(totals))

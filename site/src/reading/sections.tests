@@ -80,15 +80,20 @@ test "no words after \"It follows that\" state a count or a size" (picks: [u8; 1
 }
 
 test groups_in {
-  "We surveyed 60 households. There are 240 households."          => ["surveyed", ""]
-  "There are 240 households in Kalma. We surveyed 60 households." => ["", "surveyed"]
-  "We assessed 240 households. We surveyed 60 of them."           => ["", "surveyed"]
-  "420 people. We assessed 100 children."                         => ["", "children, assessed"]
-  "420 people. We surveyed 60 households."                        => ["", ""]
-  "We surveyed 420 people in 80 households."                      => ["", ""]
-  "420 people in 80 households were surveyed."                    => ["", "surveyed"]
-  "240 households. We surveyed 60 households (300 people)."       => ["", "surveyed", "surveyed"]
-  "We surveyed 60 households. Of the 60 households, 20 fled."     => ["", "", "fled"]
+  "We surveyed 60 households. There are 240 households."           => ["surveyed", ""]
+  "There are 240 households in Kalma. We surveyed 60 households."  => ["", "surveyed"]
+  "We assessed 240 households. We surveyed 60 of them."            => ["", "surveyed"]
+  "420 people. We assessed 100 children."                          => ["", "children, assessed"]
+  "420 people. We surveyed 60 households."                         => ["", ""]
+  "We surveyed 420 people in 80 households."                       => ["", ""]
+  "420 people in 80 households were surveyed."                     => ["", "surveyed"]
+  "240 households. We surveyed 60 households (300 people)."        => ["", "surveyed", "surveyed"]
+  "600 households fled. We surveyed 60 of them."                   => ["fled", "fled, surveyed"]
+  "600 households fled. We surveyed 300 people in 60 households."  => ["fled", "surveyed", "surveyed"]
+  "600 people fled. We surveyed 60 households."                    => ["fled", ""]
+  "We surveyed 60 households. 20 households fled."                 => ["", "fled"]
+  "We surveyed 60 poor households. Of the 60 households, 20 fled." => ["poor", "", "fled"]
+  "We surveyed 60 households. Of the 60 households, 20 fled."      => ["", "", "fled"]
 }
 
 expect groups_in("240 households. We surveyed 60 households. Of the 60 households, 20 fled.")

@@ -12,7 +12,7 @@ import ./lines { Layout, Lines, Sequel, Topic }
 import ./mentions { Mention, find_mentions, opening_place, said_of_subject }
 import ./openings { with_among }
 import ./pieces { Piece }
-import ./surveys { mark_surveys }
+import ./surveys { Total, mark_surveys }
 import ./tokens { Span }
 import ./total_groups { Status, TotalGroup, restate_question, restated, status_among }
 import ./uncounted { Uncounted, find_uncounted, opens_quotation }
@@ -28,6 +28,7 @@ pub data Statement {
   whole: List<Feature>,
   has_verb: Bool,
   survey: Feature? = none,  // Set after "We surveyed", whether or not that made it a part.
+  is_opening: Bool = true,  // No earlier sentence has a count in its unit.
   named_as: Status? = none,  // Set for "300 refugees", and not for "300 people are refugees".
   lists: List<List<Feature>> = [],  // Each list of counts that it's a part of, taken together.
 }
@@ -65,12 +66,12 @@ pub type Narrative {
   uncounted: Uncounted? = none,  // Set if a group has been named since the last number.
   heading: Topic? = none,        // What the labelled figure that's being read comes under.
   lines: Lines = Lines(),
-  totals: List<Statement>,
+  totals: List<Total>,
   groups: List<TotalGroup>,
 }
 
 // `totals` and `groups` are the site's, where they're known from an earlier reading.
-pub fn Narrative.new(totals: [Statement] = [], groups: [TotalGroup] = []) -> Narrative {
+pub fn Narrative.new(totals: [Total] = [], groups: [TotalGroup] = []) -> Narrative {
   Narrative { totals, groups }
 }
 
@@ -78,6 +79,7 @@ pub fn Narrative.read(edit self, written: [Piece], layout: Layout = Layout {}) {
   sentence = with_among(written)
   var mentions = find_mentions(sentence)
   mark_surveys(edit mentions, @statements, @totals)
+  first_new = @statements.size
 
   // "The rest were women" carries on from the sentence before.
   carries_on = mentions.first()?.sense is some(:count(amount, _)) and amount.is_further
@@ -123,6 +125,11 @@ pub fn Narrative.read(edit self, written: [Piece], layout: Layout = Layout {}) {
     latest.together = latest.ended_list(@earlier[@sentence_start..], place)
     @earlier.push(latest)
     @uncounted = none
+  }
+
+  for at in first_new..@statements.size {
+    unit = @statements[at].unit
+    @statements[at].is_opening = @statements[..first_new].all(it => it.unit != unit)
   }
 
   for span in head_counts_in(sentence) {
