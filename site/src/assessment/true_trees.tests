@@ -184,3 +184,41 @@ test "a count in the summary is flagged just when it's outside the sum of the si
 }
 
 type Few = Int where 0 <= it <= 13
+
+// Ways to say of one site that COUNT people were something.
+table Naming | pattern: Str {
+  opening    | "In NAME, COUNT people SAID."
+  inner      | "COUNT people in NAME SAID."
+  closing    | "COUNT people SAID in NAME."
+  remark     | "Needs are highest in NAME, where COUNT people SAID."
+  label      | "NAME: COUNT people SAID"
+  subject    | "NAME has COUNT people who SAID."
+  owner      | "COUNT of NAME's people SAID."
+  heading    | "## Needs in NAME\n### Details\nCOUNT people SAID."
+}
+
+test "a count for one site is flagged just when it fits neither that nor the sum, with no offer" (
+  visits: [Visit; 2],
+  naming: Naming,
+  count: Few,
+) {
+  set_time_limit(120s)
+  kind = visits[0].counted[0].1
+  reports = reports_of(visits)
+  wording = "people {kind.predicate}"
+  parts = reports.map(it => inserted_range("{it}At least 0 {wording}.", wording))
+  fits_sum = parts.sum(it => it.low) <= count <= parts.sum(it => it.high else panic("no limit"))
+
+  at = each(0, 1)
+  fits_site = parts[at].low <= count <= (parts[at].high else panic("no limit"))
+  pattern = naming.pattern.replace("NAME", "Site {at}").replace("SAID", kind.predicate)
+  report =
+    "{reports.join("")}# Total\n{visits.sum(it => number_of(it.people, [kind]))} {wording}.\n"
+  truth = pattern.replace("COUNT", "{number_of(visits[at].people, [kind])}")
+  expect (truth, summary_of(report + truth).findings) == (truth, [])
+
+  findings = summary_of(report + pattern.replace("COUNT", "{count}")).findings
+  expect findings.map(it => it.topic.name)
+    == if fits_sum or fits_site { [] } else { ["off_the_sum"] }
+  expect findings.all(it => it.replacement is none)
+}
