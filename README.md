@@ -155,6 +155,15 @@ A heading of "All sites", "Summary", "Total" or "Overall", in any case and anywh
 - A count of a group that no site counted gets a note, even if it's an age or a sex. So does one whose sum is withheld, or needs a size.
 - No place or group that opens the summary is taken for everyone. "720 people in Darfur" counts a group, which some site has to have named too.
 
+**A sentence that names a site** may be about just that site, and so may one under a deeper heading that does.
+
+- The name has to be the site's whole heading, as whole words, in any case. It adds nothing to the group that's counted. A sentence that names no site is about them all, even with "there".
+- A count, a share or a percentage is fine if it fits the sum, or fits a named site's own figures, with the same slack. So "In South, 340 people had no shelter" passes if 340 is the sum, and a sentence that swaps North's count with South's passes too.
+- Otherwise it's flagged, with the sum and the named sites' figures, and nothing is offered. The named sites aren't added together, so a true count for two of three sites is flagged. If one of those figures is withheld or needs a size, and none of the others fits, it's "Not checked".
+- It isn't set against the summary's other counts.
+- A name that's an ordinary word still names its site, but stays in the group where the count needs it, as in "had no water" beside "# Water". So does the "South" of "South Sudan".
+- "North: 420" is read only as a part of a count above or before it. A share that says only where they are, as in "74% of them in South", isn't read.
+
 **The table** sets the rows against the sites, with all sites last. Its copy is tab-separated, writes a range as "40 to 340", gives each row a name that stands alone, and marks estimates, withheld figures and rows that may overlap. A row is marked if it may overlap any above it. On a phone each row is a card.
 
 Every row is worked out at every site, so hundreds of groups that only one site each counts can take seconds.

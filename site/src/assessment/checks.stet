@@ -31,12 +31,18 @@ data Comparison {
 
 // `shape` has the groups that the sites counted.
 pub fn check_summary(text: Str, section: Section, tally: Tally, shape: Counts) -> List<Finding> {
+  // The sum of all sites is never offered for a count that names one.
+  claim every finding in result {
+    finding.replacement is none
+      or any it in section.statements { it.span == finding.span and it.sites.is_empty() }
+  }
+
   if section.statements.is_empty() { return [] }
   loose = tally.loosened()
   findings = section.statements.filter_map(it => check_count(text, it, tally, loose))
   if section.percentages.is_empty() { return findings }
 
-  written = settle_loosely(section).counts
+  written = settle_loosely(section.about_all_sites()).counts
   findings + section.percentages.filter_map(percentage => {
     check_percentage(percentage, written, entry => {
       // The percentage of a count that's off may be right once the count is.
@@ -50,26 +56,43 @@ pub fn check_summary(text: Str, section: Section, tally: Tally, shape: Counts) -
 // `loose` is the same tally, with each rough figure given its slack.
 fn check_count(text: Str, statement: Statement, tally: Tally, loose: Tally) -> Finding? {
   uncounted = explain_uncounted(statement, tally)
-  has_households = tally.sites.any(site => not site.counts.households.entries.is_empty())
-  for basis in [Basis.counts, Basis.sizes] {
-    if basis == :sizes and not (statement.unit == :people and has_households) { break }
-    misfit = misfit_of(statement, tally, loose, basis) catch refusal {
-      reason = uncounted else "It can't be set against the sites. {explain_refusal(refusal)}"
-      return Finding { topic: :unchecked, span: statement.span, reasons: [reason] }
+
+  // It's enough to fit the sum, or any one site that's named.
+  tallies = [tally] + tally.singled_out(statement.sites)
+  loosely = [loose] + loose.singled_out(statement.sites)
+  var misfits = List<Comparison>(), refusals = List<Refusal>()
+  for at, each_tally in tallies {
+    misfit = first_misfit(statement, each_tally, loosely[at], uncounted is none) catch refusal {
+      refusals.push(refusal)
+      continue
     }
 
-    if misfit is some(found) {
-      var flag = explain_misfit(statement, found)
-      if uncounted is some(reason) { flag.reasons.push(reason) }
-      return Finding { ..flag, replacement: corrected(text, statement, tally) }
-    }
-
-    if uncounted is some(reason) {
-      return Finding { topic: :unchecked, span: statement.span, reasons: [reason] }
-    }
+    misfits.push(misfit else return unchecked(statement, try uncounted))
   }
 
-  none
+  if refusals is [refusal, ..] {
+    reason = uncounted else "It can't be set against the sites. {explain_refusal(refusal)}"
+    return unchecked(statement, reason)
+  }
+
+  var reasons = explain_misfits(statement, misfits)
+  if uncounted is some(reason) { reasons.push(reason) }
+  replacement = corrected(text, statement, tally)
+  Finding { topic: :off_the_sum, span: statement.span, reasons, replacement }
+}
+
+fn unchecked(statement: Statement, reason: Str) -> Finding {
+  Finding { topic: :unchecked, span: statement.span, reasons: [reason] }
+}
+
+// A count of people that meets the sites' own is set against their households too, if some site
+// counted its group.
+fn first_misfit(statement: Statement, tally: Tally, loose: Tally, is_counted: Bool) -> Comparison?
+    fails Refusal {
+  if misfit_of(statement, tally, loose, :counts) is some(misfit) { return misfit }
+  has_households = tally.sites.any(site => not site.counts.households.entries.is_empty())
+  if not is_counted or statement.unit != :people or not has_households { return none }
+  misfit_of(statement, tally, loose, :sizes)
 }
 
 fn explain_uncounted(statement: Statement, tally: Tally) -> Text? {
@@ -142,8 +165,8 @@ fn sum_of(tally: Tally, unit: Unit, features: [Feature], basis: Basis) -> (Sum, 
 
   sum = match basis {
     :counts => tally.sum(unit, features)
-    :sizes => Sum { parts: tally.how_many(unit, features).parts }
-    :loose_sizes => Sum { parts: tally.how_many(unit, features).parts.map(it => it.loosened()) }
+    :sizes => Sum { parts: tally.answers(unit, features) }
+    :loose_sizes => Sum { parts: tally.answers(unit, features).map(it => it.loosened()) }
   }
 
   range =
@@ -151,27 +174,32 @@ fn sum_of(tally: Tally, unit: Unit, features: [Feature], basis: Basis) -> (Sum, 
   (sum, range)
 }
 
-fn explain_misfit(statement: Statement, misfit: Comparison) -> Finding {
-  var reasons: List<Text> = [explain_difference(statement, misfit)]
-  reasons.extend(explain_parts(misfit.sum.parts))
-  if misfit.has_slack {
+// The first misfit is with the sum, and each of the others is with a site that's named.
+fn explain_misfits(statement: Statement, misfits: [Comparison]) -> List<Text> {
+  var reasons: List<Text> = [explain_difference(statement, misfits[0], "the sites'")]
+  if statement.sites.is_empty() { reasons.extend(explain_parts(misfits[0].sum.parts)) }
+  for misfit in misfits[1..] {
+    reasons.push(explain_difference(statement, misfit, "{misfit.sum.parts[0].site}'s"))
+  }
+
+  if misfits.any(it => it.has_slack) {
     reasons.push("They don't meet even if each rough figure is off by a tenth.")
   }
 
-  Finding { topic: :off_the_sum, span: statement.span, reasons }
+  reasons
 }
 
-fn explain_difference(statement: Statement, misfit: Comparison) -> Text {
+fn explain_difference(statement: Statement, misfit: Comparison, owner: Str) -> Text {
   Comparison { stated, sum, added, whole, .. } = misfit
   figure = labelled(sum, added)
   if statement.amount.quantity is :all {
-    return "That leaves out the sites' {figure} {full_name(statement.unit, statement.exceptions())}."
+    return "That leaves out {owner} {figure} {full_name(statement.unit, statement.exceptions())}."
   }
 
   gap = stated.gap_to(added).with_commas()
   size = if stated.is_exact() and added.is_exact() { gap } else { "at least {gap}" }
   difference =
-    "{size} {if stated.low > added.low { "more" } else { "fewer" }} than the sites' {figure}"
+    "{size} {if stated.low > added.low { "more" } else { "fewer" }} than {owner} {figure}"
   (whole_sum, range) = whole else return "That's {difference}."
   name = full_name(statement.unit, statement.whole)
   "Of the {labelled(whole_sum, range)} {name}, that's {stated.spelled_out()}, which is {difference}."
@@ -181,8 +209,9 @@ fn labelled(sum: Sum, range: Range) -> Text {
   "{if sum.is_estimate() { "estimated " } else { "" }}{range.spelled_out()}"
 }
 
-// The statement with the sum in the place of its number, if the sum is exact.
+// The statement with the sum in the place of its number, if the sum is exact and no site is named.
 fn corrected(text: Str, statement: Statement, tally: Tally) -> Text? {
+  if not statement.sites.is_empty() { return none }
   sum = tally.sum(statement.unit, statement.features)
   range = try sum.range()
   if not range.is_exact() or sum.is_estimate() { return none }

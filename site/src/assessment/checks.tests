@@ -137,7 +137,7 @@ test "a group that opens the summary is everyone only at the sites where it's th
     == ["off_the_sum: That's 200 more than the sites' 3,500. → 3,500 IDPs"]
 }
 
-expect topics("We counted 420 people in North.") == ["unchecked"]
+expect topics("We counted 420 people in Darfur.") == ["unchecked"]
 
 test "a percentage in brackets is checked against the sums" {
   expect checked("330 (55%) were children") == ["mismatched: Among the people, 330 of 720 is 46%."]

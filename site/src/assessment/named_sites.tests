@@ -36,3 +36,92 @@ test "a sentence that names no site is about them all" {
     "off_the_sum: That's 90 fewer than the sites' 340. | North: 90 | South: 250 → 340 people there have no shelter",
   ]
 }
+
+// Each count that's read, with its group and the sites that it names.
+fn read_in(sentence: Str, report: Str = two_sites) -> Text {
+  text = "{report}{sentence}"
+  summary_of(text).section.statements
+    .map(it => {
+      words = [Text(it.number?.of(text) else "")] + it.features.map(feature => feature.label())
+      (words + it.sites.map(site => "@{site}")).join(" ")
+    })
+    .join("; ")
+}
+
+test read_in {
+  "250 people had no shelter in the SOUTH camp."    => "250 had no shelter @South"
+  "250 people in south alone had no shelter."       => "250 had no shelter @South"
+  "250 South residents had no shelter."             => "250 had no shelter @South"
+  "Of South's 300 people, 100 were children."       => "300 @South; 100 children @South"
+  "The population of South is 300."                 => "300 @South"
+  "Children in South: 100"                          => "100 children @South"
+  "Unlike North, South hosts 300 people."           => "300 @North @South"
+  "In both North and South we counted 720 people."  => "720 @North @South"
+  "north: 420 people\nsouth: 300 people"            => "420 @North @South; 300 @North @South"
+  "340 had no shelter:\n- North: 90\n- South: 250"  => "340 had no shelter; 90 had no shelter @North; 250 had no shelter @South"
+  "330 were children, 230 in North."                => "330 children @North; 230 children @North"
+  "9 people came from South Sudan."                 => "9 came from South Sudan @South"
+  "In Southern areas and the north-east, 9 people." => "9"
+  "Latrines:\nNorth: 6\nSouth: 4"                   => ""
+  "340 had no shelter, 74% of them in South."       => "340 had no shelter @South"
+}
+
+test "the name has to be the whole heading, and the longest that fits" {
+  report =
+    "# Hill camp:\n9 people.\n# Hill\n5 people.\n# Évora 2\n3 people.\n# Annex\n1 man.\n# Total\n"
+  expect read_in("9 people in hill camp.", report: report) == "9 @Hill camp:"
+  expect read_in("3 people live in ÉVORA 2.", report: report) == "3 @Évora 2"
+  expect read_in("Évora is far: 3 people. See the annex: 1 man.", report: report) == "3; 1 men"
+}
+
+test "a heading that's an ordinary word too is kept where the count needs it" {
+  report = "# Water\n9 people.\n# Children\n5 people.\n# A\n3 people.\n# Total\n"
+  expect read_in("4 people had no water.", report: report) == "4 had no water @Water"
+  expect read_in("2 of the children were ill.", report: report) == "2 children ill @Children"
+  expect read_in("A total of 17 people.", report: report) == "17 @A"
+  expect read_in("A has 3 people. 3 people live in A.", report: report) == "3 @A; 3 @A"
+}
+
+test "a deeper heading names a site until the next that's as deep" {
+  text = "## In North\n1 man.\n### Men\n2 men.\n## South\n3 men.\n## Needs\n4 men.\n## North\n# Health\n5 men."
+  expect read_in(text) == "1 men @North; 2 men @North; 3 men @South; 4 men; 5 men"
+  expect read_in("1 man.", report: "## North\n9 people.\n## Total\n# North and others\n") == "1 men"
+}
+
+test "a count that names a site isn't set against the summary's others" {
+  expect checked("There are 720 people. In South, 300 people. North: 420 people.") == []
+  expect checked("100 people were injured. In South, 200 people were injured.") == []
+}
+
+test "a share is of the sum or of the site, and slack applies to both" {
+  expect checked("In South, {each("47%", "83%", "about 80%", "about 270 people")} had no shelter.")
+    == []
+  expect checked("In South, half had no shelter.") == [
+    "off_the_sum: Of the 720 people, that's 360, which is 20 more than the sites' 340. | Of the 300 people, that's 150, which is 100 fewer than South's 250.",
+  ]
+  expect checked("South has 320 people.", report: two_sites.replace("300", "about 300")) == []
+}
+
+test "a site's households become people at its own size, whatever the others lack" {
+  report = "# A\n80 households. Household size is 5.\n# B\n50 households. 9 had no soap.\n# Total\n"
+  expect checked("A has 420 people. In A, 100 people had no soap.", report: report) == []
+  expect checked("A has 500 people.", report: report)[0].starts_with("unchecked: ")
+  expect checked("A has 500 people.", report: report.replace("9 had", "Family size is 6. 9 had"))
+    == [
+      "off_the_sum: That's 200 fewer than the sites' estimated 700. | That's 100 more than A's estimated 400. | They don't meet even if each rough figure is off by a tenth.",
+    ]
+}
+
+test "a clash at another site doesn't stop a count from fitting its own" {
+  report = two_sites.replace("90 people", "900 people")
+  expect checked("In South, 250 people had no shelter.", report: report) == []
+  expect checked("In South, 200 people had no shelter.", report: report) == [
+    "unchecked: It can't be set against the sites. The part from North would rest on counts that clash.",
+  ]
+}
+
+test "questions are about all of the sites, as before" {
+  expect checked("How many people in South had no shelter?")
+    == ["unanswered: Nothing in the report says how many were in South."]
+  expect checked("## South\nHow many had no shelter?") == checked("How many had no shelter?")
+}

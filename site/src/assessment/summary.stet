@@ -31,7 +31,7 @@ pub fn Summary.sites_that_withhold(self) -> List<Text> {
 
 // `others` are the report's other sections.
 pub fn summarize(text: Str, section: Section, others: [Site]) -> Site {
-  Settled { counts, share_clashes } = settle(section)
+  Settled { counts, share_clashes } = settle(section.about_all_sites())
   sites = others.filter(it => it.section.role == :site)
   skipped = others
     .filter(it => it.section.role == :skipped)

@@ -72,6 +72,11 @@ pub fn Tally.loosened(self) -> Tally {
   }
 }
 
+// A tally of each site that has one of these headings, by itself.
+pub fn Tally.singled_out(self, headings: [Text]) -> List<Tally> {
+  @sites.filter(site => headings.has(site.section.name)).map(site => Tally { sites: [site] })
+}
+
 // Some phrase of these that no site counted. It's empty if none counted anything in the unit.
 pub fn Tally.uncounted(self, unit: Unit, features: [Feature]) -> List<Feature>? {
   if not @sites.any(site => site.has_counted([], unit)) { return [] }
@@ -186,6 +191,24 @@ pub fn Tally.how_many(self, named: Unit?, features: [Feature]) -> Answer fails R
     if @objection_to(leaf, unit) is some(refusal) { fail refusal }
   }
 
+  parts = @answers(unit, features)
+  prove every populations: List<List<Member>> {
+    if parts.all(part => part.size is none) and @allows(unit, populations) {
+      hold(parts, @true_counts(unit, features, populations))
+    }
+  }
+
+  figure = Sum { parts }.figure() else panic("an answer is refused, and never withheld")
+  Answer { unit, figure, parts }
+}
+
+// Each site's part of an answer, even if none of them counted the group.
+pub fn Tally.answers(self, unit: Unit, features: [Feature]) -> List<Part> fails Refusal {
+  claim if succeeds {
+    result.size == @sites.size
+      and every at, part in result { @sites[at].gives(part, unit, features) }
+  }
+
   var parts = List<Part>(), refusals = List<(Text, Refusal)>()
   for done, site in @sites {
     invariant not refusals.is_empty()
@@ -200,14 +223,7 @@ pub fn Tally.how_many(self, named: Unit?, features: [Feature]) -> Answer fails R
   }
 
   if not refusals.is_empty() { fail Refusal.at_sites(refusals) }
-  prove every populations: List<List<Member>> {
-    if parts.all(part => part.size is none) and @allows(unit, populations) {
-      hold(parts, @true_counts(unit, features, populations))
-    }
-  }
-
-  figure = Sum { parts }.figure() else panic("an answer is refused, and never withheld")
-  Answer { unit, figure, parts }
+  parts
 }
 
 fn Tally.is_of_people(self, leaf: Feature) -> Bool {

@@ -4,6 +4,7 @@ import ./amounts { Amount }
 import ./features { Feature }
 import ./pieces { Piece, word_of }
 import ./predicates { main_verb, read_predicate }
+import ./settings { at_named_site }
 import ./subjects { read_subject }
 import ./verbs { is_sure_verb, is_verb }
 import ./vocabulary { is_conjunction, is_filler, is_preposition }
@@ -18,12 +19,18 @@ pub data Description {
   has_subject: Bool = false,
   has_verb: Bool = true,      // It's false for a fragment such as "220 in the church".
   is_definite: Bool = false,  // "Of the children" means some that were counted earlier.
+  is_at_site: Bool = false,   // Its own words name a site, as in "250 in South".
   subject: List<Feature> = [],
   predicate: List<Feature> = [],
   modifiers: List<Feature> = [],  // Those of the subject's that aren't in its noun phrase.
 }
 
 pub fn Description.features(self) -> List<Feature> { @subject + @predicate }
+
+// Whether it says where they are and no more, as "250 of them in South" does.
+pub fn Description.is_only_site(self) -> Bool {
+  @is_at_site and not @has_subject and @predicate.is_empty()
+}
 
 // What they're called. "Displaced people" are called displaced, and "people displaced" aren't.
 pub fn Description.names(self) -> List<Feature> { @subject.filter(it => not @modifiers.has(it)) }
@@ -35,6 +42,18 @@ pub fn Description.narrow(edit self, feature: Feature, amount: Amount) {
 
 // Returns none if the words aren't about people or households, as with "latrines were full".
 pub fn read_description(pieces: [Piece]) -> Description? {
+  if pieces.any(it => it.word == at_named_site) {
+    others = pieces.filter(it => it.word != at_named_site)
+    is_bare = others.all(it => is_filler(it.word))
+    description = if is_bare {
+      Description { has_verb: false }
+    } else {
+      try read_description(others)
+    }
+
+    return Description { ..description, is_at_site: true }
+  }
+
   is_partitive = word_of(pieces, 0) == "of"
   determiner = if is_partitive { word_of(pieces, 1) } else { "" }
   rest = pieces[skip_determiners(pieces)..]

@@ -3,7 +3,7 @@
 import ./conditions { state }
 import ./features { Feature, all_of }
 import ./pieces { Piece, word_of }
-import ./settings { is_only_setting }
+import ./settings { at_named_site, is_only_setting }
 import ./shelters { shelter_in }
 import ./subjects { read_noun_phrase }
 import ./uncounted { is_casualty }
@@ -100,7 +100,7 @@ pub fn survey_in(lead: [Piece]) -> Feature? {
 
 fn telling_words(pieces: [Piece]) -> List<Piece> {
   pieces.filter(
-    it => not is_filler(it.word) and it.word is not "a" | "the" | "all" | "only" | "just"
+    it => not is_filler(it.word) and it.word is not "a" | "the" | "all" | "only" | "just" and it.word != at_named_site
   )
 }
 

@@ -39,6 +39,8 @@ pub fn Mention.pointer(self) -> Pointer? {
   if @sense is :count(_, description) | :frame(_, description) { description.pointer } else { none }
 }
 
+pub fn Mention.is_labelled(self) -> Bool { @number is some(number) and @span.start < number.start }
+
 pub fn find_mentions(sentence: [Piece]) -> List<Mention> {
   clauses = complete(split_clauses(sentence))
   mentions = clauses.map(clause => read_clause(clause))

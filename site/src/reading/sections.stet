@@ -10,6 +10,7 @@ import ./brackets { Percentage, take_percentages }
 import ./pieces { fold }
 import ./questions { Question, read_question, read_summary_question }
 import ./settings { Place }
+import ./site_names { SiteNames }
 import ./sizes { find_size }
 import ./statements { Narrative, Skipped, Statement }
 import ./surveys { totals_in }
@@ -41,6 +42,11 @@ pub data Section {
 
 pub fn Section.title(self) -> Text {
   if @name.is_empty() { "Untitled" } else { @name }
+}
+
+// The summary, without the counts that may be about just one site.
+pub fn Section.about_all_sites(self) -> Section {
+  Section { ..self, statements: @statements.filter(it => it.sites.is_empty()) }
 }
 
 // What features that were read in another section come to in this one. "Were IDPs" says nothing at
@@ -112,7 +118,8 @@ fn read_site(text: Str, passages: [Passage]) -> Section {
 // and those surveyed are a part if they would be at any site.
 fn read_summary(text: Str, passages: [Passage], opening: Passage, sites: [Section]) -> Section {
   totals = sites.flat_map(site => totals_in(site.statements))
-  read_given(text, :summary, passages, opening, Narrative(totals))
+  names = SiteNames(sites.map(site => site.name))
+  read_given(text, :summary, passages, opening, Narrative(totals), names: names)
 }
 
 // `opening` is the passage whose heading names the section.
@@ -122,6 +129,7 @@ fn read_given(
   passages: [Passage],
   opening: Passage,
   take narrative: Narrative,
+  names: SiteNames = SiteNames(),
 ) -> Section {
   var section = Section {
     role,
@@ -136,11 +144,12 @@ fn read_given(
     questions: [],
   }
 
-  for passage in passages {
+  for at, passage in passages {
     if passage.heading is some(span) { section.skipped.extend(passed_over(tokenize(text, span))) }
     narrative.end_lists()
+    headed = names.over(passages[..=at], opening.depth)
     for sentence in take sentences(text, passage.body()) {
-      section.read_sentence(text, sentence, edit narrative)
+      section.read_sentence(text, sentence, edit narrative, names, headed)
     }
   }
 
@@ -160,11 +169,14 @@ fn span_from(opening: Passage, passages: [Passage]) -> Span {
   span
 }
 
+// `headed` are the sites that the headings over it name.
 fn Section.read_sentence(
   edit self,
   text: Str,
   take sentence: List<Token>,
   edit narrative: Narrative,
+  names: SiteNames,
+  headed: [Text],
 ) {
   @percentages.extend(take_percentages(edit sentence))
   if @role == :summary and read_summary_question(text, sentence) is some(question) {
@@ -175,6 +187,7 @@ fn Section.read_sentence(
     @questions.push(Question { ..question, description })
   } else if sentence[0].word != "how" and sentence.last()?.word != "?" {
     var tokens = sentence.filter(token => token.word is not "." | "!")
+    sites = names.take_from(edit tokens) + headed
     if @role == :summary { tokens = without_all_sites(tokens) }
     if conclusion_in(tokens) is some(at) {
       numbers = fold(tokens[at..]).filter(piece => piece.is_amount())
@@ -183,7 +196,7 @@ fn Section.read_sentence(
     }
 
     while take_size(edit tokens) is some(size) { @sizes.push(size) }
-    narrative.read(fold(tokens), layout: layout_of(text, sentence))
+    narrative.read(fold(tokens), layout: layout_of(text, sentence), sites: sites)
   } else {
     @skipped.extend(passed_over(sentence))
   }

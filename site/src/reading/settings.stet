@@ -3,6 +3,9 @@ import ./pieces { Piece, word_of }
 import ./verbs { known_verb }
 import ./vocabulary { is_article, is_month, is_preposition }
 
+// Stands for "in South" in the summary. Nothing that's typed comes to one word with a space in it.
+pub const at_named_site: Text = "at site"
+
 // Whether the words add nothing to a count, as in "counted here on 12 March".
 pub fn is_only_setting(pieces: [Piece]) -> Bool { beyond_setting(pieces).is_empty() }
 
@@ -16,6 +19,7 @@ fn beyond_setting(pieces: [Piece]) -> List<Piece> {
       or word is "in" | "at" | "on" | "of" | "by" | "inside" | "across"
       or (word is "from" | "to" and (is_time(next) or is_month(word_of(pieces, at + 2))))
       or (word == "for" and next is "this" | "our")
+      or word == at_named_site
       or is_whole_site(piece.written)
       or is_time(word)
       or is_article(piece.written)

@@ -29,6 +29,8 @@ pub data Statement {
   has_verb: Bool,
   survey: Feature? = none,  // Set after "We surveyed", whether or not that made it a part.
   is_opening: Bool = true,  // No earlier sentence has a count in its unit.
+  // The headings of the sites that it may be about, if it's in the summary.
+  sites: List<Text> = [],
   named_as: Status? = none,  // Set for "300 refugees", and not for "300 people are refugees".
   lists: List<List<Feature>> = [],  // Each list of counts that it's a part of, taken together.
 }
@@ -75,7 +77,8 @@ pub fn Narrative.new(totals: [Total] = [], groups: [TotalGroup] = []) -> Narrati
   Narrative { totals, groups }
 }
 
-pub fn Narrative.read(edit self, written: [Piece], layout: Layout = Layout {}) {
+// `sites` are those that the sentence names, or that its headings do.
+pub fn Narrative.read(edit self, written: [Piece], layout: Layout = Layout {}, sites: [Text] = []) {
   sentence = with_among(written)
   var mentions = find_mentions(sentence)
   mark_surveys(edit mentions, @statements, @totals)
@@ -130,6 +133,7 @@ pub fn Narrative.read(edit self, written: [Piece], layout: Layout = Layout {}) {
   for at in first_new..@statements.size {
     unit = @statements[at].unit
     @statements[at].is_opening = @statements[..first_new].all(it => it.unit != unit)
+    @statements[at].sites = sites
   }
 
   for span in head_counts_in(sentence) {
@@ -245,6 +249,11 @@ fn Narrative.record(
   } else {
     @parent_of(mention, description) else fail Doubt.no_antecedent
   }
+
+  // Neither "North: 6" alone nor "74% of them in South" gives a number of some group at the site.
+  is_unsaid =
+    (mention.is_labelled() and not parent.is_listed) or stated?.quantity is not some(:count(_))
+  if description.is_only_site() and is_unsaid { fail Doubt.no_antecedent }
 
   unit = unit_of(description, parent)
   is_item = @is_item(mention, description, parent)
@@ -378,7 +387,9 @@ fn Narrative.parent_of(self, mention: Mention, description: Description) -> Pare
 
   previous = in_sentence.last() else return @at_top()
   is_all = mention.sense is :count(amount, _) and amount.quantity is :all and not amount.is_further
-  if mention.joint == :breakdown or (is_all and not description.has_subject) {
+  if mention.joint == :breakdown
+      or description.is_only_site()
+      or (is_all and not description.has_subject) {
     return part_of(previous, description)
   }
 
