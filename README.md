@@ -161,6 +161,7 @@ A heading of "All sites", "Summary", "Total" or "Overall", in any case and anywh
 - A count, a share or a percentage is fine if it fits the sum, or fits a named site's own figures, with the same slack. So "In South, 340 people had no shelter" passes if 340 is the sum, and a sentence that swaps North's count with South's passes too.
 - Otherwise it's flagged, with the sum and the named sites' figures, and nothing is offered. The named sites aren't added together, so a true count for two of three sites is flagged. If one of those figures is withheld or needs a size, and none of the others fits, it's "Not checked".
 - It isn't set against the summary's other counts.
+- Where a count says only where they are, its percentage may also be of that group at all sites, as in "340 had no shelter, 250 (74%) of them in South".
 - A name that's an ordinary word still names its site, but stays in the group where the count needs it, as in "had no water" beside "# Water". So does the "South" of "South Sudan".
 - "North: 420" is read only as a part of a count above or before it. A share that says only where they are, as in "74% of them in South", isn't read.
 

@@ -6,9 +6,10 @@ import ../reading/features { Feature }
 import ../reading/sections { Section }
 import ../reading/statements { Statement }
 import ./answers { Counts, Refusal }
-import ./findings { Finding, check_percentage }
+import ./census { Census, Entry }
+import ./findings { Finding, check_percentage, note_on }
 import ./names { full_name }
-import ./percentages { ratios_of }
+import ./percentages { Ratio, explain_ratios, ratio_to, ratios_of }
 import ./sentences { explain_refusal }
 import ./settling { loosened, settle_loosely }
 import ./sums { Sum }
@@ -44,13 +45,46 @@ pub fn check_summary(text: Str, section: Section, tally: Tally, shape: Counts) -
 
   written = settle_loosely(section.about_all_sites()).counts
   findings + section.percentages.filter_map(percentage => {
-    check_percentage(percentage, written, entry => {
-      // The percentage of a count that's off may be right once the count is.
-      Statement { span, unit, .. } = entry.statement
-      if findings.any(it => it.topic == :off_the_sum and it.span == span) { return none }
-      ratios_of(entry, shape.census(unit), features => loose.sum(unit, features).figure())
-    })
+    // The percentage of a count that's off may be right once the count is.
+    counts = section.statements.filter(it => percentage.numbers.any(number => number == it.number))
+    if findings.any(it => it.topic == :off_the_sum and counts.any(count => count.span == it.span)) {
+      return none
+    }
+
+    if counts.all(it => it.sites.is_empty()) {
+      return check_percentage(percentage, written, entry => summed_ratios(entry, loose, shape))
+    }
+
+    var ratios = List<Ratio>()
+    for count in counts { ratios.extend(try named_ratios(count, loose, shape)) }
+
+    note_on(percentage, explain_ratios(percentage, ratios))
   })
+}
+
+fn summed_ratios(entry: Entry, tally: Tally, shape: Counts) -> List<Ratio>? {
+  unit = entry.statement.unit
+  ratios_of(entry, shape.census(unit), features => tally.sum(unit, features).figure())
+}
+
+// The groups that a count which names a site could be a percentage of, at all sites and at that
+// one. Returns none if one of them is withheld.
+fn named_ratios(statement: Statement, tally: Tally, shape: Counts) -> List<Ratio>? {
+  Statement { unit, features, whole, .. } = statement
+  entry = Census(unit, [loosened(statement)]).entries[0]
+  var ratios = try summed_ratios(entry, tally, shape)
+
+  // In "340 had no shelter, 250 (74%) of them in South", it's of the same group at all sites.
+  if features == whole
+      and ratio_to(entry, whole, try tally.sum(unit, whole).figure()) is some(ratio) {
+    ratios.push(ratio)
+  }
+
+  for alone in tally.singled_out(statement.sites) {
+    ratios.extend((try summed_ratios(entry, alone, shape)).map(it => it.at(alone.sites[0].name())))
+  }
+
+  ratios
 }
 
 // `loose` is the same tally, with each rough figure given its slack.

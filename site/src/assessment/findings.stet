@@ -143,7 +143,11 @@ pub fn check_percentage(
   counts: Counts,
   summed: fn(Entry) -> List<Ratio>?,
 ) -> Finding? {
-  reasons = explain_misfit(percentage, counts, summed)
+  note_on(percentage, explain_misfit(percentage, counts, summed))
+}
+
+// Returns none if there's no reason for one.
+pub fn note_on(percentage: Percentage, reasons: [Text]) -> Finding? {
   if reasons.is_empty() { return none }
   span = Span { start: percentage.numbers[0].start, end: percentage.span.end }
   Finding { topic: :mismatched, span, reasons }

@@ -125,3 +125,24 @@ test "questions are about all of the sites, as before" {
     == ["unanswered: Nothing in the report says how many were in South."]
   expect checked("## South\nHow many had no shelter?") == checked("How many had no shelter?")
 }
+
+test "a percentage in brackets may be of the sum or of the site" {
+  sentence = each(
+    "In South, 250 people (83%) had no shelter.",
+    "In South, 250 people (35%) had no shelter.",
+    "There are 720 people.\n## South\n100 (33%) were children.",
+    "In South, 50 of the 100 children (50%) had no shelter.",
+    "340 people had no shelter, 250 (74%) of them in South.",
+    "North: 420 people (58%)",
+  )
+  expect checked(sentence) == []
+}
+
+test "one that fits neither is flagged with both, unless its count is" {
+  expect checked("In South, 250 people (74%) had no shelter.") == [
+    "mismatched: Among the people, 250 of 720 is 35%. | Among the people in South, 250 of 300 is 83%.",
+  ]
+  expect checked("North: 420 people (70%)") == ["mismatched: Among the people, 420 of 720 is 58%."]
+  expect checked("In South, 200 people (50%) had no shelter.")
+    == checked("In South, 200 people had no shelter.")
+}

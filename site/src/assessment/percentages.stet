@@ -40,6 +40,16 @@ pub fn explain_misfit(
   reasons
 }
 
+// Says how the count stands to each of the groups. It's empty if any of them fits.
+pub fn explain_ratios(percentage: Percentage, ratios: [Ratio]) -> List<Text> {
+  if ratios.any(it => it.fits(percentage)) { return [] }
+  ratios.map(it => it.in_words(percentage.written))
+}
+
+pub fn Ratio.at(self, site: Str) -> Ratio {
+  Ratio { ..self, whole_name: "{@whole_name} in {site}" }
+}
+
 fn Ratio.fits(self, percentage: Percentage) -> Bool {
   percentage.share is some(share) and can_be(share, @part, @whole)
 }
@@ -53,18 +63,22 @@ pub fn ratios_of(
 ) -> List<Ratio>? {
   var ratios = List<Ratio>()
   for features in wholes_of(entry, census, figure_of) {
-    figure = try figure_of(features)
-    if figure.measure.range.high == 0 { continue }
-    ratios.push(Ratio {
-      part: entry.range,
-      whole: figure.measure.range,
-      group: group_of(features),
-      whole_name: full_name(census.unit, features),
-      is_rough: figure.is_rough or entry.statement.amount.is_rough,
-    })
+    if ratio_to(entry, features, try figure_of(features)) is some(ratio) { ratios.push(ratio) }
   }
 
   ratios
+}
+
+// Returns none if nobody has the features, whose `figure` this is.
+pub fn ratio_to(entry: Entry, features: [Feature], figure: Figure) -> Ratio? {
+  if figure.measure.range.high == 0 { return none }
+  Ratio {
+    part: entry.range,
+    whole: figure.measure.range,
+    group: group_of(features),
+    whole_name: full_name(entry.statement.unit, features),
+    is_rough: figure.is_rough or entry.statement.amount.is_rough,
+  }
 }
 
 // The counted groups that hold an entry's. A group that's known exactly from the others is as good
