@@ -155,7 +155,7 @@ A heading of "All sites", "Summary", "Total" or "Overall", in any case and anywh
 - A count of a group that no site counted gets a note, even if it's an age or a sex. So does one whose sum is withheld, or needs a size.
 - No place or group that opens the summary is taken for everyone. "720 people in Darfur" counts a group, which some site has to have named too.
 
-**A sentence that names a site** may be about just that site, and so may one under a deeper heading that does.
+**A sentence that names a site** may be about just that site, and so may one under a deeper heading that does, and the lines under its colon.
 
 - The name has to be the site's whole heading, as whole words, in any case. It adds nothing to the group that's counted. A sentence that names no site is about them all, even with "there".
 - A count, a share or a percentage is fine if it fits the sum, or fits a named site's own figures, with the same slack. So "In South, 340 people had no shelter" passes if 340 is the sum, and a sentence that swaps North's count with South's passes too.

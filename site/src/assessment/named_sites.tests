@@ -146,3 +146,10 @@ test "one that fits neither is flagged with both, unless its count is" {
   expect checked("In South, 200 people (50%) had no shelter.")
     == checked("In South, 200 people had no shelter.")
 }
+
+test "the lines under a colon are a part of the sentence that names the site" {
+  text = "North:\n- 420 people. 230 were children.\n- Needs:\n  - 90 had no shelter\n\nWe counted 720 people."
+  expect read_in(text) == "420 @North; 230 children @North; 90 had no shelter @North; 720"
+  expect read_in("North is larger. In all:\n- 720 people") == "720"
+  expect checked("South:\n200 people\n")[0].ends_with("That's 100 fewer than South's 300.")
+}

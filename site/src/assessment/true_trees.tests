@@ -194,6 +194,7 @@ table Naming | pattern: Str {
   label      | "NAME: COUNT people SAID"
   subject    | "NAME has COUNT people who SAID."
   owner      | "COUNT of NAME's people SAID."
+  listed     | "In NAME:\n- COUNT people SAID"
   heading    | "## Needs in NAME\n### Details\nCOUNT people SAID."
 }
 

@@ -40,7 +40,8 @@ pub fn layout_of(text: Str, sentence: [Token]) -> Layout {
 // What a line ended with, of which the items under it are parts.
 pub type Topic = title | counted(Antecedent) | uncounted(Uncounted)
 
-data Line { layout: Layout, topic: Topic = :title }
+// `sites` are those that its last sentence names.
+data Line { layout: Layout, topic: Topic = :title, sites: List<Text> = [] }
 
 // The latest line, after those that it's under.
 pub type Lines { open: List<Line> = [] }
@@ -73,6 +74,11 @@ pub fn Lines.enter(edit self, layout: Layout) -> Sequel {
 }
 
 pub fn Lines.set_topic(edit self, topic: Topic) { @open[@open.size - 1].topic = topic }
+
+pub fn Lines.set_sites(edit self, sites: [Text]) { @open[@open.size - 1].sites = sites }
+
+// The sites that are named by the latest sentence, or by a line that it's an item of.
+pub fn Lines.sites(self) -> List<Text> { @open.flat_map(it => it.sites) }
 
 fn Lines.line_above(self, layout: Layout) -> Int? {
   previous = (try @open.last()).layout

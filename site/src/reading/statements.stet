@@ -88,6 +88,7 @@ pub fn Narrative.read(edit self, written: [Piece], layout: Layout = Layout {}, s
   carries_on = mentions.first()?.sense is some(:count(amount, _)) and amount.is_further
   if mentions.first() is some(first) and first.pointer() is none { @uncounted = none }
   sequel = @lines.enter(Layout { ..layout, is_labelled: opens_with_label(sentence) })
+  @lines.set_sites(sites)
   if not carries_on { @take_up(sequel, edit mentions) }
 
   var place = opening_place(sentence), named = find_uncounted(sentence)
@@ -133,7 +134,7 @@ pub fn Narrative.read(edit self, written: [Piece], layout: Layout = Layout {}, s
   for at in first_new..@statements.size {
     unit = @statements[at].unit
     @statements[at].is_opening = @statements[..first_new].all(it => it.unit != unit)
-    @statements[at].sites = sites
+    @statements[at].sites = @lines.sites()
   }
 
   for span in head_counts_in(sentence) {
