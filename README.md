@@ -163,6 +163,7 @@ A heading of "All sites", "Summary", "Total" or "Overall", in any case and anywh
 - It isn't set against the summary's other counts.
 - Where a count says only where they are, its percentage may also be of that group at all sites, as in "340 had no shelter, 250 (74%) of them in South".
 - A name that's an ordinary word still names its site, but stays in the group where the count needs it, as in "had no water" beside "# Water". So does the "South" of "South Sudan".
+- In "90 people had no shelter in North and 250 in South", or "another 250", both counts are of the same group.
 - "North: 420" is read only as a part of a count above or before it. A share that says only where they are, as in "74% of them in South", isn't read.
 
 **The table** sets the rows against the sites, with all sites last. Its copy is tab-separated, writes a range as "40 to 340", gives each row a name that stands alone, and marks estimates, withheld figures and rows that may overlap. A row is marked if it may overlap any above it. On a phone each row is a card.

@@ -153,3 +153,19 @@ test "the lines under a colon are a part of the sentence that names the site" {
   expect read_in("North is larger. In all:\n- 720 people") == "720"
   expect checked("South:\n200 people\n")[0].ends_with("That's 100 fewer than South's 300.")
 }
+
+test "a count at a second site is of the same group as the first" {
+  (sentence, second) = each(
+    ("90 people had no shelter in North and 250 in South.", "250 had no shelter"),
+    ("21% had no shelter in North, 83% in South.", "83% had no shelter"),
+    ("50 children in North and 60 in South had no shelter.", "60 children had no shelter"),
+    ("We counted 420 people in North, of whom 230 were children, and 300 in South.", "300"),
+    ("330 were children, 230 in North, and 390 were adults, 200 in South.", "200 adults"),
+    ("90 people in North had no shelter and another 250 in South.", "another 250 had no shelter"),
+    ("420 people live in North and 300 are staying in South.", "300"),
+  )
+  expect read_in(sentence).split_text("; ").map(it => Text(it)).last() == "{second} @North @South"
+  expect checked(sentence) == []
+}
+
+expect checked("In North, 90 people had no shelter. In South, another 250 had no shelter.") == []

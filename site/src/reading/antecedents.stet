@@ -23,6 +23,7 @@ pub data Antecedent {
   is_part: Bool = false,  // It's a bare count that breaks down an earlier one.
   is_widened: Bool = false,  // Its "the injured" had to mean all of them.
   is_frame: Bool = false,
+  is_at_site: Bool = false,  // Its own words name a site.
   is_aside: Bool = false,
   opens_sentence: Bool = false,
 }

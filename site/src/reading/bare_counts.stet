@@ -2,6 +2,7 @@
 import ./clauses { Clause }
 import ./pieces { Piece, has_amount, word_of }
 import ./predicates { opens_with_verb, own_verb }
+import ./settings { at_named_site }
 import ./subjects { read_subject }
 
 // Gives the positions of their clauses.
@@ -55,12 +56,13 @@ pub fn is_ending(clause: Clause) -> Bool {
   clause.joint == :comma and not clause.is_label and opens_with_verb(clause.pieces)
 }
 
-// "25 men" and "10 under five" do. "100 in huts" and "12 missing" have just left out the verb.
+// "25 men" and "10 under five" do, and so does the summary's "90 in North". "100 in huts" and "12
+// missing" have just left out the verb.
 fn only_says_who(pieces: [Piece]) -> Bool {
   if pieces[0].meaning is :amount(amount) and amount.is_further { return false }
   words = after_amount(pieces)
   not words.is_empty()
-    and words[read_subject(words)?.size else 0..].all(it => it.meaning is :age(_))
+    and words[read_subject(words)?.size else 0..].all(it => it.meaning is :age(_) or it.word == at_named_site)
 }
 
 fn after_amount(pieces: [Piece]) -> [Piece] {

@@ -150,5 +150,11 @@ fn mark_site(edit tokens: List<Token>, take span: Span) {
 
   span.start = tokens.get(start)?.span.start else span.start
   tokens.truncate(start)
+
+  // Without its place, "are staying" would be a group of its own.
+  if edit tokens.last() is some(verb) and verb.word is "stay" | "stayed" | "staying" | "sheltering" {
+    verb.word = "living"
+  }
+
   tokens.push(Token { word: at_named_site, written: "there", span })
 }

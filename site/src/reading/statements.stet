@@ -237,15 +237,25 @@ fn Narrative.record(
   said: [List<Feature>],
   place: [Feature],
 ) -> Antecedent {
-  (stated, description) = match mention.sense {
+  (stated, written) = match mention.sense {
     :count(amount, description) => (some(amount), copy description)
     :frame(amount, description) => (amount, copy description)
     :other => fail Doubt.not_a_head_count
   }
 
   if mention.doubt is some(doubt) { fail doubt }
-  parent = if broken_down is some(whole) and description.pointer is none {
-    if whole.is_item { fail Doubt.unclear_whole }
+  twin = @twin_of(mention, written)
+  description = if twin is some(other) {
+    predicate = if written.predicate.is_empty() { other.predicate } else { written.predicate }
+    Description { ..written, subject: other.subject, predicate }
+  } else {
+    written
+  }
+
+  parent = if twin is some(other) {
+    Parent { unit: other.unit, features: other.parent, is_listed: other.is_listed }
+  } else if broken_down is some(whole) and description.pointer is none {
+    if whole.is_item and not description.is_only_site() { fail Doubt.unclear_whole }
     Parent { unit: whole.unit, features: whole.features(), is_listed: true }
   } else {
     @parent_of(mention, description) else fail Doubt.no_antecedent
@@ -274,6 +284,7 @@ fn Narrative.record(
     is_item,
     is_widened,
     is_frame,
+    is_at_site: description.is_at_site,
   }
 
   if stated is some(amount) {
@@ -297,6 +308,20 @@ fn Narrative.record(
   }
 
   counted
+}
+
+// The count at another site whose words this one leaves out, as the 300 does in "420 people in
+// North, of whom 230 were children, and 300 in South".
+fn Narrative.twin_of(self, mention: Mention, description: Description) -> Antecedent? {
+  if not description.is_at_site or description.has_subject or description.pointer is not none { return none }
+  in_sentence = @earlier[@sentence_start..].filter(it => it.is_aside == mention.is_aside)
+  twin = try match mention.joint {
+    :conjunction | :semicolon => in_sentence.last_where(it => it.is_at_site)
+    :comma => in_sentence.last()
+    :start | :breakdown => none
+  }
+
+  if twin.is_at_site and not twin.is_frame { twin } else { none }
 }
 
 // The lists that a count with these features went back to, as "30 of them" does after "25 men and
@@ -334,7 +359,11 @@ fn Narrative.part_and_whole(
     fail Doubt.no_antecedent
   }
 
-  left_out = if amount.is_further { @all_but_the_last(parent + subject, amount) } else { [] }
+  // "Another 250" of the group that was just counted can only be at another site.
+  is_elsewhere = amount.quantity is :count(_) and not @lines.sites().is_empty()
+    and @earlier.last_where(it => not it.is_aside) is some(last)
+    and is_same(group_of(last.features()), group_of(counted.features()))
+  left_out = if amount.is_further and not is_elsewhere { @all_but_the_last(parent + subject, amount) } else { [] }
 
   // The share in "In tents: 40%" isn't of those in tents.
   around = place.filter(it => predicate.all(said => said.group != it.group)) + parent + left_out
