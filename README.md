@@ -164,7 +164,8 @@ A heading of "All sites", "Summary", "Total" or "Overall", in any case and anywh
 - Where a count says only where they are, its percentage may also be of that group at all sites, as in "340 had no shelter, 250 (74%) of them in South".
 - A name that's an ordinary word still names its site, but stays in the group where the count needs it, as in "had no water" beside "# Water". So does the "South" of "South Sudan".
 - In "90 people had no shelter in North and 250 in South", or "another 250", both counts are of the same group.
-- "North: 420" is read only as a part of a count above or before it. A share that says only where they are, as in "74% of them in South", isn't read.
+- "North: 420" is read only as a part of a count above or before it. A share that says only where they are, as in "74% of them in South", isn't read. After "340 had no shelter", a new sentence needs "250 of them were in South", since a bare 250 counts all of South.
+- Questions are still about all sites, even under a site's name, and "in South" is a group in them. But one that names a site called just "Camp", "Town" or the like is refused, since it would be offered the sum.
 
 **The table** sets the rows against the sites, with all sites last. Its copy is tab-separated, writes a range as "40 to 340", gives each row a name that stands alone, and marks estimates, withheld figures and rows that may overlap. A row is marked if it may overlap any above it. On a phone each row is a card.
 

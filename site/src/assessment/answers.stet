@@ -61,6 +61,7 @@ pub type Refusal =
   | estimate_too_large
   | disputed
   | nothing_added
+  | names_site(Text)
   | at_sites(List<(Text, Refusal)>)  // Each site that can't give its part of a sum, and why.
 
 // If households were turned into people, `size` and `households` are what was multiplied. An answer

@@ -160,6 +160,7 @@ pub fn respond(
   how_many: fn(Description) -> Answer fails Refusal,
 ) -> Finding? {
   if question.has_unclear_list { return refuse(question, :unclear_list) }
+  if question.overlooked_site is some(site) { return refuse(question, :names_site(site)) }
   description = question.description else return refuse(question, :unreadable)
   answer = how_many(description) catch refusal { return refuse(question, refusal) }
 

@@ -169,3 +169,13 @@ test "a count at a second site is of the same group as the first" {
 }
 
 expect checked("In North, 90 people had no shelter. In South, another 250 had no shelter.") == []
+
+test "but the sum isn't offered for a question about a site that's called Camp" {
+  report = two_sites.replace("North", "Camp")
+  reason = "A question in the summary is about all of the sites. To ask about Camp, write it under that heading."
+  expect checked("How many people in the camp had no shelter?", report: report)
+    == ["unanswered: {reason}"]
+  expect checked("It follows that 90 people in the camp had no shelter.", report: report)
+    == ["out_of_date: {reason}"]
+  expect checked("How many had no shelter?", report: report)[0].ends_with("340 had no shelter.")
+}

@@ -69,6 +69,7 @@ pub fn explain_refusal(refusal: Refusal) -> Text {
       "At the stated size, those households would hold more people than were counted."
     :disputed => "The answer would rest on counts that clash. Settle those first."
     :nothing_added => "Nothing is added while two sites have the same name."
+    :names_site(site) => "A question in the summary is about all of the sites. To ask about {site}, write it under that heading."
     :at_sites(refusals) => refusals.map(((site, it)) => explain_at(site, it)).join(" ")
   }
 }

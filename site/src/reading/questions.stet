@@ -23,6 +23,7 @@ pub data Question {
   description: Description?,
   has_unclear_list: Bool = false,
   given: Given? = none,
+  overlooked_site: Text? = none,  // A site that it names, though its description doesn't.
 }
 
 fn span_of(tokens: [Token]) -> Span {

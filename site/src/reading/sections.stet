@@ -181,7 +181,7 @@ fn Section.read_sentence(
   @percentages.extend(take_percentages(edit sentence))
   if @role == :summary and read_summary_question(text, sentence) is some(question) {
     // It's taken at its word, so that no count in the summary can change its answer.
-    @questions.push(question)
+    @questions.push(Question { ..question, overlooked_site: names.overlooked_in(question.wording) })
   } else if @role != :summary and read_question(text, sentence) is some(question) {
     description = question.description.map(it => narrative.in_context(it))
     @questions.push(Question { ..question, description })

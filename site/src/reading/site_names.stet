@@ -75,6 +75,13 @@ pub fn SiteNames.take_from(self, edit tokens: List<Token>) -> List<Text> {
   named
 }
 
+// A site such as "Camp" that the words name. A question's reader would pass over that name, since
+// "in the camp" usually means everyone.
+pub fn SiteNames.overlooked_in(self, wording: Str) -> Text? {
+  var tokens = tokens_of(wording)
+  @take_from(edit tokens).first_where(name => words_of(name).all(it => it == "the" or is_whole_site(it)))
+}
+
 // Reads the names that open the words, as in "North, South and in East".
 fn SiteNames.list_in(self, words: [Text]) -> Found<List<Text>>? {
   name = try @names.first_where(it => it.opens(words))
