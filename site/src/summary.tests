@@ -121,3 +121,17 @@ test "a report's parts are skipped or checked, and the guide lists their heading
   expect guide.contains("Methodology, Limitation and Annex")
     and guide.contains("WASH, Food security")
 }
+
+test "a false count for one site has no Update, and a topic that's added has a note" {
+  set_time_limit(120s)
+  tab = open_with(
+    "{two_sites}In South, 200 people had no shelter.\n# Sanitation\n50 people were ill."
+  )
+  expect tab.texts(css(".note h3")) == ["Doesn't add up", "Taken for a place"]
+  expect tab.texts(css(".note-off_the_sum .reason")) == [
+    "That's at least 140 fewer than the sites' 340 or more.",
+    "That's 50 fewer than South's 250.",
+  ]
+  expect tab.count(css(".note button.primary")) == 0
+  expect tab.texts(css(".mark-warning")) == ["# Sanitation"]
+}

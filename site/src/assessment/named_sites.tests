@@ -179,3 +179,25 @@ test "but the sum isn't offered for a question about a site that's called Camp" 
     == ["out_of_date: {reason}"]
   expect checked("How many had no shelter?", report: report)[0].ends_with("340 had no shelter.")
 }
+
+const vocabulary: List<Text> = (
+  "South South's North in of the and , ; : ( ) - 250 9 83% (83%) half all another rest people children "
+    + "them whom were had no shelter has camp we counted surveyed households staying both"
+).split(' ')
+  .list()
+  .map(word => Text(word))
+
+test "no jumble of words that names a site is offered anything, or changes a figure" (
+  picks: [u8; 14],
+) {
+  set_time_limit(120s)
+  jumble = picks.map(pick => vocabulary[pick % vocabulary.size]).join(" ")
+  for sentence in [
+    "{jumble} South",
+    "North {jumble}",
+    "9 people in North {jumble}",
+    "## South\n{jumble}",
+  ] {
+    expect checked(sentence).all(it => not it.contains("→"))
+  }
+}

@@ -79,6 +79,9 @@ pub view Guide() {
         <li>
           "In the summary, a site that's silent on a group may have any number of them that its other counts allow. The counts that you write there are checked against the sites, and are never used."
         </li>
+        <li>
+          "To write about one site there, use its whole heading, as in “In Hill camp, 90 people had no shelter.” That count may fit the site or the sum. A sentence that names no site is about them all."
+        </li>
       </ul>
       <p>
         "The page knows patterns of English, and can misread. Check that the structure says what you meant. Your report never leaves this browser."
