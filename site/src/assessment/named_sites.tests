@@ -49,21 +49,23 @@ fn read_in(sentence: Str, report: Str = two_sites) -> Text {
 }
 
 test read_in {
-  "250 people had no shelter in the SOUTH camp."    => "250 had no shelter @South"
-  "250 people in south alone had no shelter."       => "250 had no shelter @South"
-  "250 South residents had no shelter."             => "250 had no shelter @South"
-  "Of South's 300 people, 100 were children."       => "300 @South; 100 children @South"
-  "The population of South is 300."                 => "300 @South"
-  "Children in South: 100"                          => "100 children @South"
-  "Unlike North, South hosts 300 people."           => "300 @North @South"
-  "In both North and South we counted 720 people."  => "720 @North @South"
-  "north: 420 people\nsouth: 300 people"            => "420 @North @South; 300 @North @South"
-  "340 had no shelter:\n- North: 90\n- South: 250"  => "340 had no shelter; 90 had no shelter @North; 250 had no shelter @South"
-  "330 were children, 230 in North."                => "330 children @North; 230 children @North"
-  "9 people came from South Sudan."                 => "9 came from South Sudan @South"
-  "In Southern areas and the north-east, 9 people." => "9"
-  "Latrines:\nNorth: 6\nSouth: 4"                   => ""
-  "340 had no shelter, 74% of them in South."       => "340 had no shelter @South"
+  "250 people had no shelter in the SOUTH camp."     => "250 had no shelter @South"
+  "250 people in south alone had no shelter."        => "250 had no shelter @South"
+  "250 South residents had no shelter."              => "250 had no shelter @South"
+  "Of South's 300 people, 100 were children."        => "300 @South; 100 children @South"
+  "The population of South is 300."                  => "300 @South"
+  "Children in South: 100"                           => "100 children @South"
+  "Unlike North, South hosts 300 people."            => "300 @North @South"
+  "In both North and South we counted 720 people."   => "720 @North @South"
+  "north: 420 people\nsouth: 300 people"             => "420 @North @South; 300 @North @South"
+  "340 had no shelter:\n- North: 90\n- South: 250"   => "340 had no shelter; 90 had no shelter @North; 250 had no shelter @South"
+  "330 were children, 230 in North."                 => "330 children @North; 230 children @North"
+  "9 people came from South Sudan."                  => "9 came from South Sudan @South"
+  "In Southern areas and the north-east, 9 people."  => "9"
+  "Latrines:\nNorth: 6\nSouth: 4"                    => ""
+  "Household size is 5 in North and 6 in South."     => ""
+  "It is worst in South, where\n250 people are ill." => "250 ill @South"
+  "340 had no shelter, 74% of them in South."        => "340 had no shelter @South"
 }
 
 test "the name has to be the whole heading, and the longest that fits" {
@@ -200,4 +202,9 @@ test "no jumble of words that names a site is offered anything, or changes a fig
   ] {
     expect checked(sentence).all(it => not it.contains("→"))
   }
+}
+
+test "a name that ends as a possessive does, or comes before a capital, is still the site's" {
+  report = two_sites.replace("South", "St Mary's")
+  expect checked("100 people in St Mary's were children. North Children: 230", report: report) == []
 }

@@ -62,7 +62,9 @@ fn only_says_who(pieces: [Piece]) -> Bool {
   if pieces[0].meaning is :amount(amount) and amount.is_further { return false }
   words = after_amount(pieces)
   not words.is_empty()
-    and words[read_subject(words)?.size else 0..].all(it => it.meaning is :age(_) or it.word == at_named_site)
+    and words[read_subject(words)?.size else 0..].all(
+      it => it.meaning is :age(_) or it.word == at_named_site
+    )
 }
 
 fn after_amount(pieces: [Piece]) -> [Piece] {

@@ -100,7 +100,9 @@ pub fn survey_in(lead: [Piece]) -> Feature? {
 
 fn telling_words(pieces: [Piece]) -> List<Piece> {
   pieces.filter(
-    it => not is_filler(it.word) and it.word is not "a" | "the" | "all" | "only" | "just" and it.word != at_named_site
+    it => not is_filler(it.word)
+      and it.word is not "a" | "the" | "all" | "only" | "just"
+      and it.word != at_named_site
   )
 }
 

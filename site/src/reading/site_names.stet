@@ -4,7 +4,9 @@ import unicode
 import ./headings { Passage }
 import ./leads { is_counting_verb }
 import ./numbers { Found, read_number }
+import ./pieces { fold }
 import ./settings { at_named_site, is_whole_site }
+import ./subjects { read_noun_phrase }
 import ./tokens { Span, Token, sentences }
 import ./vocabulary { is_have, noun }
 
@@ -79,7 +81,8 @@ pub fn SiteNames.take_from(self, edit tokens: List<Token>) -> List<Text> {
 // "in the camp" usually means everyone.
 pub fn SiteNames.overlooked_in(self, wording: Str) -> Text? {
   var tokens = tokens_of(wording)
-  @take_from(edit tokens).first_where(name => words_of(name).all(it => it == "the" or is_whole_site(it)))
+  @take_from(edit tokens)
+    .first_where(name => words_of(name).all(it => it == "the" or is_whole_site(it)))
 }
 
 // Reads the names that open the words, as in "North, South and in East".
@@ -120,15 +123,17 @@ fn is_locative(word: Str) -> Bool {
 
 // As the possessive does in "South's 300 people" and "South's injured children".
 fn describes_next(rest: [Token]) -> Bool {
-  read_number(rest.map(it => it.word)) is not none
-    or rest[..min(2, rest.size)].any(it => noun(it.word) is not none or it.word == "population")
+  pieces = fold(rest)
+  pieces is [next, ..]
+    and (next.is_amount() or next.word == "population" or read_noun_phrase(pieces) is not none)
 }
 
 // A heading such as "Water", "Children" or "A" is an ordinary word too, which a count may need. And
 // "South Sudan" is another place.
 fn is_place(before: [Token], name: [Token], rest: [Token]) -> Bool {
   (previous, next) = (before.last()?.word else "", rest.first()?.word else "")
-  is_continued = rest is [it, ..] and is_title_case(it.written) and not is_idle(next)
+  is_continued =
+    rest is [it, ..] and is_title_case(it.written) and not is_idle(next) and noun(next) is none
   if noun(name[name.size - 1].word) is not none or is_continued { return false }
 
   // A line in lower case is read with the one above, so a label may follow a noun.
@@ -159,7 +164,8 @@ fn mark_site(edit tokens: List<Token>, take span: Span) {
   tokens.truncate(start)
 
   // Without its place, "are staying" would be a group of its own.
-  if edit tokens.last() is some(verb) and verb.word is "stay" | "stayed" | "staying" | "sheltering" {
+  if edit tokens.last() is some(verb)
+      and verb.word is "stay" | "stayed" | "staying" | "sheltering" {
     verb.word = "living"
   }
 

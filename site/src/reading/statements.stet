@@ -261,10 +261,9 @@ fn Narrative.record(
     @parent_of(mention, description) else fail Doubt.no_antecedent
   }
 
-  // Neither "North: 6" alone nor "74% of them in South" gives a number of some group at the site.
-  is_unsaid =
-    (mention.is_labelled() and not parent.is_listed) or stated?.quantity is not some(:count(_))
-  if description.is_only_site() and is_unsaid { fail Doubt.no_antecedent }
+  if description.is_only_site() and @counts_no_group(mention, stated, parent) {
+    fail Doubt.no_antecedent
+  }
 
   unit = unit_of(description, parent)
   is_item = @is_item(mention, description, parent)
@@ -313,7 +312,10 @@ fn Narrative.record(
 // The count at another site whose words this one leaves out, as the 300 does in "420 people in
 // North, of whom 230 were children, and 300 in South".
 fn Narrative.twin_of(self, mention: Mention, description: Description) -> Antecedent? {
-  if not description.is_at_site or description.has_subject or description.pointer is not none { return none }
+  if not description.is_at_site or description.has_subject or description.pointer is not none {
+    return none
+  }
+
   in_sentence = @earlier[@sentence_start..].filter(it => it.is_aside == mention.is_aside)
   twin = try match mention.joint {
     :conjunction | :semicolon => in_sentence.last_where(it => it.is_at_site)
@@ -322,6 +324,14 @@ fn Narrative.twin_of(self, mention: Mention, description: Description) -> Antece
   }
 
   if twin.is_at_site and not twin.is_frame { twin } else { none }
+}
+
+// Whether a number that says only where it is leaves unsaid what it counts there, as those of "74%
+// of them in South", of "North: 6" alone and of a first "and 6 in South" do.
+fn Narrative.counts_no_group(self, mention: Mention, amount: Amount?, parent: Parent) -> Bool {
+  amount?.quantity is not some(:count(_))
+    or (mention.is_labelled() and not parent.is_listed)
+    or (mention.joint == :conjunction and @earlier.size == @sentence_start)
 }
 
 // The lists that a count with these features went back to, as "30 of them" does after "25 men and
@@ -360,10 +370,15 @@ fn Narrative.part_and_whole(
   }
 
   // "Another 250" of the group that was just counted can only be at another site.
-  is_elsewhere = amount.quantity is :count(_) and not @lines.sites().is_empty()
+  is_elsewhere = amount.quantity is :count(_)
+    and not @lines.sites().is_empty()
     and @earlier.last_where(it => not it.is_aside) is some(last)
     and is_same(group_of(last.features()), group_of(counted.features()))
-  left_out = if amount.is_further and not is_elsewhere { @all_but_the_last(parent + subject, amount) } else { [] }
+  left_out = if amount.is_further and not is_elsewhere {
+    @all_but_the_last(parent + subject, amount)
+  } else {
+    []
+  }
 
   // The share in "In tents: 40%" isn't of those in tents.
   around = place.filter(it => predicate.all(said => said.group != it.group)) + parent + left_out

@@ -70,7 +70,7 @@ fn is_wrapped(sentence: [Token], ahead: [Token], has_bullet: Bool) -> Bool {
   }
 
   is_unfinished = last.written is "," | ";" | "(" | "a" | "an" | "the" | "whom" | "which"
-      | "including"
+      | "including" | "where"
     or is_conjunction(last.word)
     or is_preposition(last.word)
     or is_negation(last.word)

@@ -13,10 +13,16 @@ pub view Overview(summary: Summary) {
       <p class="withholding">"Nothing is added, since two sites have the same name."</p>
     }
     empty = summary.skipped.filter(it => not it.has_counts).map(it => it.name)
-    if not empty.is_empty() { <p>"Skips "<b>{in_a_list(empty)}</b>", where no count was read."</p> }
+    if not empty.is_empty() {
+      <p>"Skips "<b>{in_a_list(empty)}</b>", where no count was read."</p>
+    }
     counted = summary.skipped.filter(it => it.has_counts).map(it => it.name)
     if not counted.is_empty() {
-      <p>"Skips "<b>{in_a_list(counted)}</b>", whose counts are neither added nor set against the sums."</p>
+      <p>
+        "Skips "
+        <b>{in_a_list(counted)}</b>
+        ", whose counts are neither added nor set against the sums."
+      </p>
     }
     clashing = summary.sites_that_withhold()
     if not clashing.is_empty() {
