@@ -34,7 +34,7 @@ Below, "true count" means the count in any population that the statements are tr
 - A count or an "all" is either flagged or kept in full, even if it's a repeat.
 - A share is flagged, or kept as the head counts that it could be of its whole, to within a person (`Share.of_whole`). The ratio itself isn't kept. That a whole is worked out before its share is only tested.
 
-That each head count in the text becomes a statement or gets a note is only tested, on drawn sentences. So are when slack is given, which way it reaches, and how wide a share's is. That those to whom something happened aren't taken for everyone, and that labelled figures mean the same on one line as on a line each, are only tested too.
+That each head count in the text becomes a statement or gets a note is only tested, on drawn sentences. So are when slack is given, which way it reaches, and how wide a share's is. That those to whom something happened, or a sample, aren't taken for everyone, and that labelled figures mean the same on one line as on a line each, are only tested too.
 
 **Groups that may overlap are never simply added.** These are proved:
 
@@ -75,8 +75,9 @@ Finding every such whole, catching clashes among several counts, and marking no 
 - A site withholds its part of a row only if it has a clash or an impossible share (`Tally.sum`).
 - Households become people only at their own site's stated size, and the answer is then an estimate, as it is if any part is one (`Tally.how_many`, `Counts.part_of`).
 - A count or a share that's true of all the sites together always meets their sum in its own unit (`compare`).
+- A count that was found to name a site is offered nothing when it's checked against the sums (`check_summary`). Finding the names is only tested.
 
-The rest is only tested, partly on true reports of drawn sites. That's which text is a site's and which the summary's, and so that no count there changes a figure. It's also the summary's tree, and that the order of the sites doesn't change it; which questions are refused, which phrases are converted, and the figure of such an estimate; that just the right sums are withheld, called silent or marked as rough; that a count that's off is flagged, with what difference and offer; and the table.
+The rest is only tested, partly on true reports of drawn sites. That's which text is a site's, which is the summary's and which is skipped, and so that no count outside the sites changes a figure. It's also the summary's tree, and that the order of the sites doesn't change it; which questions are refused, which phrases are converted, and the figure of such an estimate; that just the right sums are withheld, called silent or marked as rough; that a count that's off is flagged, with what difference and offer; that one which fits a named site, or the slack of a household size, isn't; and the table.
 
 **Also only tested:** the order of the rows, the names of groups, the explanations, the question that's made from two picked groups, whether an inserted answer's figure is still right, the code that gathers a site's rows and notes (`assess`, `respond`), all that's drawn, saving and undo.
 
@@ -148,14 +149,14 @@ A heading of "All sites", "Summary", "Total" or "Overall", in any case and anywh
 
 **Counts in the summary** are checked against the sums and against each other, and are never evidence.
 
-- One that the sum can't meet is flagged with the difference. If the sum is exact, the page offers to put it in, even for a share, though not for "everyone" or "the rest". Each count is set against its own sum, and not several at once.
+- One that the sum can't meet is flagged with the difference. If the sum is exact and no site is named, the page offers to put it in, even for a share, though not for "everyone" or "the rest". Each count is set against its own sum, and not several at once.
 - Rough figures, at a site or in the summary, get their slack before anything is flagged. The difference is between the figures as they're written.
 - Shares and percentages in brackets are checked too. A percentage isn't, while its own count is flagged.
 - A count of people is also set against the sites' households, as a question would be. A size is only an average, so each site's part that rests on one gets a tenth of slack, rounded outward, and a part that was counted gets none. An estimated 700 takes 630 to 770, and 780 is flagged, with no offer. Answers keep their figures.
 - A count of a group that no site counted gets a note, even if it's an age or a sex. So does one whose sum is withheld, or needs a size.
 - No place or group that opens the summary is taken for everyone. "720 people in Darfur" counts a group, which some site has to have named too.
 
-**A sentence that names a site** may be about just that site, and so may one under a deeper heading that does, and the lines under its colon.
+**A sentence of the summary that names a site** may be about just that site. So may the lines under its colon, and a sentence under a deeper heading that names one.
 
 - The name has to be the site's whole heading, as whole words, in any case. It adds nothing to the group that's counted. A sentence that names no site is about them all, even with "there".
 - A count, a share or a percentage is fine if it fits the sum, or fits a named site's own figures, with the same slack. So "In South, 340 people had no shelter" passes if 340 is the sum, and a sentence that swaps North's count with South's passes too.
@@ -259,7 +260,7 @@ Where a wording could be meant either way, the page follows one rule, or leaves 
 | In site/src | |
 |-|-|
 | counting/ | Groups, ranges and the ledger. A simplex solver proposes a sum of stated counts, and a small proved check accepts it only if it holds for every possible person. That sum is also the working that the page shows |
-| reading/ | From text to statements, by way of tokens, pieces, clauses and mentions |
+| reading/ | From text to statements, by way of tokens, pieces, clauses and mentions. headings.stet tells the sites from the report's other parts, and site_names.stet finds the sites that the summary names |
 | assessment/ | From statements to the tree, the answers and the notes. settling.stet gives slack, and sets impossible shares aside. tally.stet adds up the sites, summary.stet makes a tree of the sums, checks.stet sets the summary's counts against them, and sheet.stet makes the table. Its proofs/ has what only the tree's proof uses |
 | draft.stet, selection.stet | The page's state |
 | app.stet, views/ | What's drawn |

@@ -74,7 +74,7 @@ pub view Guide() {
           "Beside a summary, the parts headed {in_a_list(skipped_headings)} are skipped. Their counts are neither added nor set against the sums."
         </li>
         <li>
-          "Nor are these sites: {in_a_list(summed_up_headings)}. Their text is the summary's. Any other heading that has counts is taken for a separate place."
+          "The text under {in_a_list(summed_up_headings)} is the summary's. These headings, and the skipped ones, may be in any case and have a colon or a plural. Any other heading that has counts is taken for a separate place."
         </li>
         <li>
           "In the summary, a site that's silent on a group may have any number of them that its other counts allow. The counts that you write there are checked against the sites, and are never used."
