@@ -12,6 +12,7 @@ Press Enter after the question, and it becomes:
 - An inserted answer is checked again after every edit. If it no longer follows, the page offers to update it.
 - Pick a row to see its working, such as "190 = 420 people − 230 children".
 - A line that starts with `#` begins another site. `# All sites` begins a summary, which adds the sites up and checks the figures that you write in it.
+- A heading may end with the date of the visit, as in `# South (4 March 2026)`.
 - **What can I write?** lists the wordings that the page knows, and **Start from** has examples.
 
 The report is kept in your browser, and is sent nowhere. The page is written in Stet, whose pages are experimental, and it has been tried only in Chromium.
@@ -158,7 +159,7 @@ A heading of "All sites", "Summary", "Total" or "Overall", in any case and anywh
 
 **A sentence of the summary that names a site** may be about just that site. So may the lines under its colon, and a sentence under a deeper heading that names one.
 
-- The name has to be the site's whole heading, as whole words, in any case. It adds nothing to the group that's counted. A sentence that names no site is about them all, even with "there".
+- The name has to be the site's whole heading, with or without its date, as whole words, in any case. It adds nothing to the group that's counted. A sentence that names no site is about them all, even with "there".
 - A count, a share or a percentage is fine if it fits the sum, or fits a named site's own figures, with the same slack. So "In South, 340 people had no shelter" passes if 340 is the sum, and a sentence that swaps North's count with South's passes too.
 - Otherwise it's flagged, with the sum and the named sites' figures, and nothing is offered. The named sites aren't added together, so a true count for two of three sites is flagged. If one of those figures is withheld or needs a size, and none of the others fits, it's "Not checked".
 - It isn't set against the summary's other counts.
@@ -171,6 +172,18 @@ A heading of "All sites", "Summary", "Total" or "Overall", in any case and anywh
 **The table** sets the rows against the sites, with all sites last. Its copy is tab-separated, writes a range as "40 to 340", gives each row a name that stands alone, and marks estimates, withheld figures and rows that may overlap. A row is marked if it may overlap any above it. On a phone each row is a card.
 
 Every row is worked out at every site, so hundreds of groups that only one site each counts can take seconds.
+
+## Dates in headings
+
+Any heading may end with a date in round brackets, including the summary's and those of a report's other parts. The date is no part of the name, and is never read as a count. A report with no dated heading is untouched by these rules. All of this is only tested.
+
+- It's written "4 March 2026", "4 Mar 2026" or "2026-03-04", in any case, and is shown as it was written. The first two may leave out the year. "Sept" will do for "Sep", and a heading's closing colon may come after the date.
+- Anything else in brackets stays in the name, such as "(Zone 2)", "(4/3/2026)", "(4th March)" or "(4 Mar 26)". So does a date with nothing before it.
+- A day that doesn't exist, such as "31 April" or "2026-13-01", is still the heading's date, and gets a note. "29 February" with no year is fine.
+- Two sites whose headings differ only by date have the same name, so nothing is added. They may be two visits to one place.
+- In the summary, "In South (4 Mar)" is read just as "In South" is, if South has a date. It may be written in any of the three ways, and isn't checked against the heading's.
+- A tab shows the name, and then the date. A deeper heading's date isn't its site's.
+- If any site has a date, the table and its copy begin with a row called "Date". Its cell is empty for a site with no date, and for all sites, even if the summary has one.
 
 ## What the page decides
 
