@@ -54,6 +54,12 @@ pub const south =
 // Two sites, and a summary with nothing in it yet.
 pub const two_sites = north + south + "# All sites\n"
 
+pub const dated_sites = "# North (3 March 2026)\n"
+  + "We counted 420 people, of whom 230 were children. 90 people had no shelter.\n"
+  + "# South (4 Mar)\n"
+  + "We counted 300 people, of whom 100 were children. 250 people had no shelter.\n"
+  + "# All sites\n"
+
 pub fn summary_of(text: Str) -> Site {
   assess(text).first_where(site => site.summary is not none) else panic("{text}")
 }

@@ -1,9 +1,15 @@
 // Cuts a report at its headings, and tells which of the passages belong together.
 import unicode
+import ./dates { HeadingDate, date_of_heading }
 import ./tokens { Span }
 
 // A line that starts with #, and the text under it. Only a report's first passage has no heading.
-pub data Passage { heading: Span?, name: Text, depth: Int, span: Span }
+// `name` leaves out the date.
+pub data Passage { heading: Span?, name: Text, date: HeadingDate? = none, depth: Int, span: Span }
+
+pub fn Passage.heading_before_date(self) -> Span? {
+  @heading.map(it => Span { ..it, end: @date?.span.start else it.end })
+}
 
 pub fn Passage.body(self) -> Span {
   Span { start: @heading?.end else @span.start, end: @span.end }
@@ -65,9 +71,12 @@ pub fn passages_of(text: Str) -> List<Passage> {
   for line in text.split('\n') {
     if line.starts_with("#") {
       passages[passages.size - 1].span.end = start
+      heading = Span { start, end: start + line.size }
+      date = date_of_heading(line, start)
       passages.push(Passage {
-        heading: Span { start, end: start + line.size },
-        name: line.replace("#", "").trim(),
+        heading,
+        name: date?.name_in(text, heading) else line.replace("#", "").trim(),
+        date,
         depth: line.bytes.find_where(it => it != '#') else line.size,
         span: Span { start, end: text.size },
       })

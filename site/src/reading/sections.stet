@@ -28,6 +28,7 @@ pub type Role = site | skipped | summary
 pub data Section {
   role: Role,
   name: Text,
+  date: Text?,  // As it's written in the heading.
   heading: Span?,
   span: Span,
   passages: List<Passage>,
@@ -134,6 +135,7 @@ fn read_given(
   var section = Section {
     role,
     name: opening.name,
+    date: opening.date?.written,
     heading: opening.heading,
     span: span_from(opening, passages),
     passages,
@@ -145,7 +147,10 @@ fn read_given(
   }
 
   for at, passage in passages {
-    if passage.heading is some(span) { section.skipped.extend(passed_over(tokenize(text, span))) }
+    if passage.heading_before_date() is some(span) {
+      section.skipped.extend(passed_over(tokenize(text, span)))
+    }
+
     narrative.end_lists()
     headed = names.over(passages[..=at], opening.depth)
     for sentence in take sentences(text, passage.body()) {

@@ -1,0 +1,57 @@
+// Reports whose headings give the dates of the visits.
+import ./reports { dated_sites, rows_at, summary_of }
+import ./sites { assess }
+
+// Each note in the report, with all of its reasons and what it offers.
+fn notes_in(text: Str) -> List<Text> {
+  assess(text).flat_map(site => site.findings).map(it => {
+    offer = it.replacement.map(words => " → {words}") else ""
+    "{it.topic.name}: {it.reasons.join(" | ")}{offer}"
+  })
+}
+
+fn total_of(text: Str) -> Text { rows_at(summary_of(text))[0] }
+
+test "dated sites are added up with no note" {
+  expect notes_in(dated_sites) == []
+  expect rows_at(summary_of(dated_sites)) == [
+    "people 720",
+    "people > children 330",
+    "people > adults 390",
+    "people > had no shelter 340",
+    "people > had shelter 380",
+  ]
+}
+
+test "the summary may name a dated site without its date" {
+  expect notes_in("{dated_sites}Needs are highest in South, where 250 people have no shelter.")
+    == []
+  expect notes_in("{dated_sites}In South, 200 people had no shelter.")
+    == ["off_the_sum: That's 140 fewer than the sites' 340. | That's 50 fewer than South's 250."]
+}
+
+test "the summary's heading may be dated" {
+  text = dated_sites.replace("All sites", "All sites (2026-03-10)") + "We counted 700 people."
+  expect notes_in(text)
+    == ["off_the_sum: That's 20 fewer than the sites' 720. | North: 420 | South: 300 → 720 people"]
+}
+
+test "so may those of the report's other parts" {
+  text = "# Background (1 MARCH)\nAbout 5,000 people were displaced by the flood.\n{dated_sites}"
+  expect summary_of(text).summary?.skipped.map(it => it.name) == ["Background"]
+  expect total_of(text) == "people 720" and notes_in(text) == []
+
+  concluded = "{dated_sites}# Conclusions (9 Mar):\nWe counted 720 people."
+  expect total_of(concluded) == "people 720" and notes_in(concluded) == []
+}
+
+test "two visits to one site aren't added" {
+  text = dated_sites.replace("North (3 March 2026)", each("South (3 March 2026)", "south"))
+  expect rows_at(summary_of(text)) == []
+  expect summary_of(text).findings.map(it => it.topic.name) == ["not_added"]
+}
+
+test "a deeper heading's date isn't its site's" {
+  text = "# A\n## Visit (4 Mar)\n9 people.\n# B (5 Mar)\n## Visit (6 Mar)\n5 people.\n# Total"
+  expect assess(text).map(it => it.section.date else "") == ["", "5 Mar", ""]
+}
