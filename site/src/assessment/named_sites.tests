@@ -1,5 +1,5 @@
 // Sentences in the summary that name a site.
-import ./reports { rows_at, summary_of, two_sites }
+import ./reports { dated_sites, rows_at, summary_of, two_sites }
 
 // Each note in the summary, with all of its reasons and what it offers.
 fn checked(sentence: Str, report: Str = two_sites) -> List<Text> {
@@ -207,4 +207,61 @@ test "no jumble of words that names a site is offered anything, or changes a fig
 test "a name that ends as a possessive does, or comes before a capital, is still the site's" {
   report = two_sites.replace("South", "St Mary's")
   expect checked("100 people in St Mary's were children. North Children: 230", report: report) == []
+}
+
+test "a true sentence may name a site with its date, however that's written" {
+  sentence = each(
+    "In South (4 Mar), 250 people had no shelter.",
+    "We counted 720 people: 420 in North (3 March 2026) and 300 in South (4 Mar).",
+    "North (3 March 2026): 420 people\nSouth (4 Mar): 300 people",
+    "In North (3 March 2026) and South (4 Mar) together, 340 people had no shelter.",
+    "250 people in South (4 Mar) had no shelter (83%).",
+    "250 people in the South camp (4 Mar) had no shelter.",
+    "Of South (4 Mar)'s 300 people, 100 were children.",
+    "South (4 Mar):\n- 300 people",
+    "## South (4 Mar)\n300 people were counted.",
+  )
+  date = each("4 Mar", "4 MARCH 2026", "2026-03-04")
+  expect checked(sentence.replace("4 Mar", date), report: dated_sites) == []
+}
+
+test "a false one is flagged as it is without the date, and nothing is offered" {
+  expect checked("In South (4 Mar), 200 people had no shelter.", report: dated_sites)
+    == ["off_the_sum: That's 140 fewer than the sites' 340. | That's 50 fewer than South's 250."]
+}
+
+test "other brackets after a dated site's name are still read" {
+  expect read_in("It's worst in South (250 people).", report: dated_sites) == "250 @South"
+}
+
+test "a date after a site that has none is read as it was before headings had dates" {
+  sentence = "250 people in South (2026-03-04) had no shelter."
+  report = each(Text(two_sites), dated_sites.replace(" (4 Mar)", ""))
+  expect checked(sentence, report: report) == ["passed_over: "]
+}
+
+test "a question that names a dated site is never offered the sum" {
+  name = each("South", "Camp")
+  question = each(
+    "How many people in NAME had no shelter?",
+    "How many people had no shelter in NAME (4 Mar)?",
+    "It follows that 250 people in NAME (4 Mar) had no shelter.",
+  )
+  notes = checked(question.replace("NAME", name), report: dated_sites.replace("South", name))
+  expect notes.size == 1 and not notes[0].contains("→")
+}
+
+test "any jumble of words reads the same with the sites' dates as without" (picks: [u8; 14]) {
+  set_time_limit(120s)
+  words = picks.map(pick => vocabulary[pick % vocabulary.size]) + [Text("in"), Text("South")]
+  dated = words.map(it => match it {
+    "North" => Text("North (3 March 2026)")
+    "South" => "South (2026-03-04)"
+    "South's" => "South (4 Mar)'s"
+    else => it
+  })
+
+  undated_sites = dated_sites.replace(" (3 March 2026)", "").replace(" (4 Mar)", "")
+  expect checked(dated.join(" "), report: dated_sites)
+    == checked(words.join(" "), report: undated_sites)
 }

@@ -1,6 +1,6 @@
 // Reads the date of a visit, as in the heading "# South (4 March 2026)".
 import unicode
-import ./tokens { Span }
+import ./tokens { Span, Token }
 import ./vocabulary { is_month }
 
 // A day as it's written, which the calendar may not have.
@@ -26,9 +26,17 @@ pub fn HeadingDate.name_in(self, text: Str, heading: Span) -> Text {
 
 fn bare(words: Str) -> Text { unicode.trim(words.replace("#", "")) }
 
+// How many of a sentence's tokens are the date in brackets that they open with, if they do.
+pub fn bracketed_date_size(tokens: [Token]) -> Int? {
+  if tokens.first()?.word != "(" { return none }
+  end = try tokens.find_where(it => it.word == ")")
+  words = tokens[1..end].map(it => it.word).join(" ").replace(" - ", "-")
+  if read_day(words) is none { none } else { end + 1 }
+}
+
 // Reads "4 March 2026", "4 Mar" or "2026-03-04". A word processor may have made its spaces
 // unbreakable.
-pub fn read_day(written: Str) -> Day? {
+fn read_day(written: Str) -> Day? {
   spaced = written.lower_ascii().replace("\u{a0}", " ").replace("\u{202f}", " ")
   match spaced.words().list() {
     [day, month] => Day { year: none, month: try month_of(month), number: try digits(day, 1, 2) }

@@ -119,7 +119,7 @@ fn read_site(text: Str, passages: [Passage]) -> Section {
 // and those surveyed are a part if they would be at any site.
 fn read_summary(text: Str, passages: [Passage], opening: Passage, sites: [Section]) -> Section {
   totals = sites.flat_map(site => totals_in(site.statements))
-  names = SiteNames(sites.map(site => site.name))
+  names = SiteNames(sites.map(site => site.passages[0]))
   read_given(text, :summary, passages, opening, Narrative(totals), names: names)
 }
 
@@ -183,6 +183,7 @@ fn Section.read_sentence(
   names: SiteNames,
   headed: [Text],
 ) {
+  names.drop_dates(edit sentence)
   @percentages.extend(take_percentages(edit sentence))
   if @role == :summary and read_summary_question(text, sentence) is some(question) {
     // It's taken at its word, so that no count in the summary can change its answer.

@@ -1,6 +1,7 @@
 // Finds the sites that a sentence of the summary names. A name says where a count is, and not who
 // is in it, so one word that adds nothing to a group is put in its place.
 import unicode
+import ./dates { bracketed_date_size }
 import ./headings { Passage }
 import ./leads { is_counting_verb }
 import ./numbers { Found, read_number }
@@ -10,13 +11,19 @@ import ./subjects { read_noun_phrase }
 import ./tokens { Span, Token, sentences }
 import ./vocabulary { is_have, noun }
 
-data Name { heading: Text, words: List<Text> }
+data Name { heading: Text, words: List<Text>, is_dated: Bool }
 
 // The longest are first, so that "North camp" isn't taken for "North".
 pub type SiteNames { names: List<Name> }
 
-pub fn SiteNames.new(headings: [Text] = []) -> SiteNames {
-  names = headings.map(it => Name { heading: it, words: words_of(it) })
+// `openings` are the passages whose headings name the sites.
+pub fn SiteNames.new(openings: [Passage] = []) -> SiteNames {
+  names = openings.map(it => Name {
+    heading: it.name,
+    words: words_of(it.name),
+    is_dated: it.date is not none,
+  })
+
   SiteNames { names: names.filter(it => not it.words.is_empty()).sorted_by(it => -it.words.size) }
 }
 
@@ -46,6 +53,33 @@ pub fn SiteNames.over(self, passages: [Passage], depth: Int) -> List<Text> {
   }
 
   named
+}
+
+// Takes the date out of each "South (4 Mar)", so that it's read just as "South" is. The name's last
+// word then spans the date, which a question's wording has to keep.
+pub fn SiteNames.drop_dates(self, edit tokens: List<Token>) {
+  if not @names.any(it => it.is_dated) { return }
+  var words = keys_of(tokens), at = 0
+  while at < tokens.size {
+    name = @names.first_where(it => it.opens(words[at..])) else {
+      at += 1
+      continue
+    }
+
+    at += name.words.size
+    if not name.is_dated { continue }
+    end = at + (words[at..].find_where(it => not is_idle(it)) else 0)
+    var until = end + (bracketed_date_size(tokens[end..]) else continue)
+    if words[until..] is ["'", "s", ..] {
+      tokens[end - 1].word += "'s"
+      tokens[end - 1].written += "'s"
+      until += 2
+    }
+
+    tokens[end - 1].span.end = tokens[until - 1].span.end
+    tokens.remove_range(end, until)
+    words.remove_range(end, until)
+  }
 }
 
 // Returns the headings of the sites that the tokens name.
