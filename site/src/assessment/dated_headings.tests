@@ -55,3 +55,28 @@ test "a deeper heading's date isn't its site's" {
   text = "# A\n## Visit (4 Mar)\n9 people.\n# B (5 Mar)\n## Visit (6 Mar)\n5 people.\n# Total"
   expect assess(text).map(it => it.section.date else "") == ["", "5 Mar", ""]
 }
+
+test "a day that doesn't exist gets a note, and changes no figure" {
+  date = each("31 April 2026", "29 February 2026", "30 FEB", "0 Mar", "2026-02-29", "2026-13-01")
+  text = dated_sites.replace("3 March 2026", date)
+  expect notes_in(text) == ["no_such_day: There's no such day as {date}."]
+  expect assess(text)[0].findings[0].span.of(text) == "({date})"
+  expect assess(text)[0].section.date == date and total_of(text) == "people 720"
+  expect notes_in("{text}In North ({date}), 90 people had no shelter.") == notes_in(text)
+}
+
+test "a leap day gets none, with no year or in a leap year" {
+  expect notes_in(dated_sites.replace("3 March 2026", each("29 February", "2028-02-29"))) == []
+}
+
+test "any heading gets that note, once" {
+  text = each(
+    "# North (31 April)",
+    "{dated_sites}# Background (31 April)",
+    "{dated_sites}# Health (31 April)",
+    "{dated_sites}## Needs (31 April)",
+    "# A\n## Visit (31 April)\n9 people.\n# Total",
+    "# A\n9 people.\n# Total (31 April)",
+  )
+  expect notes_in(text) == ["no_such_day: There's no such day as 31 April."]
+}

@@ -4,6 +4,7 @@ import ../counting/group { Member, head_count }
 import ../counting/ledger { Conflict }
 import ../counting/units { Unit }
 import ../reading/brackets { Percentage }
+import ../reading/dates { HeadingDate }
 import ../reading/descriptions { Description }
 import ../reading/questions { Question }
 import ../reading/sections { Section, StatedSize }
@@ -27,6 +28,7 @@ pub table Topic | title: Str                 | is_problem: Bool {
   answered      | "Ready to insert"          | false
   unanswered    | "Can't answer yet"         | true
   unchecked     | "Not checked"              | true
+  no_such_day   | "No such day"              | true
   separate      | "Taken for a place"        | true
   left_out      | "Left out of the counts"   | true
   passed_over   | "Not read as a head count" | false
@@ -48,6 +50,7 @@ pub fn findings_of(section: Section, counts: Counts, share_clashes: [ShareClash]
 
 fn other_notes(section: Section, counts: Counts, share_clashes: [ShareClash]) -> List<Finding> {
   share_clashes.map(clash => explain_shares(clash.last))
+    + section.passages.filter_map(passage => check_date(try passage.date))
     + size_problems(section.sizes)
     + too_many_households(counts)
     + section.percentages.filter_map(percentage => check_percentage(percentage, counts, _ => []))
@@ -89,6 +92,12 @@ fn explain_shares(last: Statement) -> Finding {
   whole = full_name(last.unit, last.whole)
   reason = "The shares that are given of the {whole} can't all be true, however many those are."
   Finding { topic: :impossible, span: last.span, reasons: [reason] }
+}
+
+fn check_date(date: HeadingDate) -> Finding? {
+  if date.day.exists() { return none }
+  reason = "There's no such day as {date.written}."
+  Finding { topic: :no_such_day, span: date.span, reasons: [reason] }
 }
 
 fn size_problems(sizes: [StatedSize]) -> List<Finding> {

@@ -1,10 +1,18 @@
 // Reads the date of a visit, as in the heading "# South (4 March 2026)".
+import time
 import unicode
 import ./tokens { Span, Token }
 import ./vocabulary { is_month }
 
 // A day as it's written, which the calendar may not have.
 pub data Day { year: Int?, month: Int, number: Int }
+
+const a_leap_year = 2000
+
+// With no year, it's enough that some year has it.
+pub fn Day.exists(self) -> Bool {
+  time.Date.of(@year else a_leap_year, @month, @number) is not none
+}
 
 // `span` includes the brackets, and `written` is what they hold.
 pub data HeadingDate { span: Span, written: Text, day: Day }

@@ -71,3 +71,23 @@ test "a head count in a dated heading's name is still listed" {
   text = "# Camp of 40 people (4 Mar)"
   expect read_sections(text)[0].skipped.map(it => Text(it.span.of(text))) == ["40 people"]
 }
+
+// The calendar, by the rhyme.
+fn days_in(year: Int?, month: Int) -> Int {
+  is_leap = year.map(it => it % 4 == 0 and (it % 100 != 0 or it % 400 == 0)) else true
+  match month {
+    4 | 6 | 9 | 11 => 30
+    2 => if is_leap { 29 } else { 28 }
+    1..=12 => 31
+    else => 0
+  }
+}
+
+test "a day exists just when its month has it" {
+  (year, month) = (each(1900, 2000, 2026, 2028), each(0..=13))
+  for number in 0..=99 {
+    day = read_day("{year}-{month.zero_pad(2)}-{number.zero_pad(2)}") else panic("it's a date")
+    expect day.exists() == (1 <= number <= days_in(year, month))
+    expect Day { ..day, year: none }.exists() == (1 <= number <= days_in(none, month))
+  }
+}

@@ -36,11 +36,11 @@ pub fn marks_of(site: Site) -> List<Mark> {
 }
 
 table style_of(topic: Topic) -> Style {
-  :impossible or :off_the_sum          => :clash
-  :answered                            => :question
+  :impossible or :off_the_sum => :clash
+  :answered                   => :question
   :mismatched or :not_added or :out_of_date or :unanswered => :warning
-  :unchecked or :separate or :left_out => :warning
-  :passed_over                         => :passed_over
+  :unchecked or :no_such_day or :separate or :left_out => :warning
+  :passed_over                => :passed_over
 }
 
 // Keeps the marks on their words between an edit and the next reading.
