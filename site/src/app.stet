@@ -52,7 +52,9 @@ view SiteTabs() {
     view label(number) {
       name = draft.sites.get(number)?.section.name else ""
       if name.is_empty() { "Site {number + 1}" } else { {name} }
-      if draft.sites.get(number)?.section.date is some(date) { " " <small class="tab-date">{date}</small> }
+      if draft.sites.get(number)?.section.date is some(date) {
+        " " <small class="tab-date">{date}</small>
+      }
     }
   </tabs.Tabs>
   <tabs.Panel id="sites" class="column"><SiteFigures key={selection.site_number}/></tabs.Panel>

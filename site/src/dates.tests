@@ -27,3 +27,23 @@ test "a dated part is skipped by name, and a day that doesn't exist is marked" {
   expect tab.texts(css(".note .reason")) == ["There's no such day as 31 April 2026."]
   expect tab.texts(css(".mark-warning")) == ["(31 April 2026)"]
 }
+
+test "the table and its copy begin with the dates, and a phone's card has just the dated sites" {
+  set_time_limit(120s)
+  tab = open_with(
+    dated_sites.replace("# All sites", "# East (Zone 2)\nWe counted 80 people.\n# All sites")
+  )
+  first_row = css(".by-site tbody tr:first-child td")
+  expect tab.texts(css(".by-site th")) == ["Group", "North", "South", "East (Zone 2)", "All sites"]
+  expect tab.texts(first_row) == ["Date", "3 March 2026", "4 Mar", "", ""]
+  expect tab.bounding_boxes(first_row).map(box => box.x)
+    == tab.bounding_boxes(css(".by-site th")).map(box => box.x)
+
+  tab.click("Copy the table")
+  expect (tab.copied() else "").lines()[1] == "Date\t3 March 2026\t4 Mar\t\t"
+
+  tab.resize(360, 700)
+  expect not tab.overflows_horizontally(css("html"))
+  expect tab.bounding_boxes(first_row).all(box => box.x + box.width <= 360.0)
+  expect tab.bounding_boxes(first_row).count(box => box.height > 0.0) == 3
+}

@@ -12,8 +12,9 @@ pub data Cell { range: Range?, is_estimate: Bool }
 // It has a cell for each site, and then one for them all.
 pub data Line { id: Text, name: Text, may_overlap: Bool, cells: List<Cell> }
 
-// `headings` are those of the cells.
-pub data Sheet { headings: List<Text>, lines: List<Line> }
+// `headings` are those of the cells. If any site has a date, `dates` has one for each heading,
+// which may be empty.
+pub data Sheet { headings: List<Text>, dates: List<Text>?, lines: List<Line> }
 
 // Returns none unless this is a summary that adds its sites.
 pub fn sheet_of(site: Site) -> Sheet? {
@@ -30,7 +31,9 @@ pub fn sheet_of(site: Site) -> Sheet? {
     })
   }
 
-  Sheet { headings: tally.sites.map(it => it.name()) + [Text("All sites")], lines }
+  headings = tally.sites.map(it => it.name()) + [Text("All sites")]
+  dates = tally.sites.map(it => Text(it.section.date else "")) + [Text("")]
+  Sheet { headings, dates: if dates.all(it => it.is_empty()) { none } else { dates }, lines }
 }
 
 // "All others" has to say others than whom.
@@ -56,7 +59,9 @@ pub fn Sheet.tab_separated(self) -> Text {
     [name] + line.cells.map(cell => cell.for_spreadsheet())
   })
 
-  clipboard_text.write([[Text("Group")] + @headings] + lines)
+  var top: List<List<Text>> = [[Text("Group")] + @headings]
+  if @dates is some(dates) { top.push([Text("Date")] + dates) }
+  clipboard_text.write(top + lines)
 }
 
 // A spreadsheet may take "1,200" for a decimal, and "4-12" for a date.

@@ -1,4 +1,4 @@
-import ./reports { north, south, summary_of, two_sites }
+import ./reports { dated_sites, north, south, summary_of, two_sites }
 
 // The lines of the copy, with a bar for each tab.
 fn copied(text: Str) -> List<Text> {
@@ -52,3 +52,59 @@ test "a site's name can't become a formula, or shift the columns" {
 }
 
 expect sheet_of(summary_of("{north}{north}# Total")) is none
+
+test "the sites' dates have the first row, and the summary's has no cell" {
+  ending = each("All sites", "All sites (2026-03-10)\nWe counted 700 people.")
+  expect copied(dated_sites.replace("All sites", ending))[..3]
+    == ["Group|North|South|All sites", "Date|3 March 2026|4 Mar|", "people|420|300|720"]
+}
+
+test "a site with no date has an empty cell" {
+  text = dated_sites.replace("# All sites", "# East (Zone 2)\nWe counted 80 people.\n# All sites")
+  expect copied(text)[..3] == [
+    "Group|North|South|East (Zone 2)|All sites",
+    "Date|3 March 2026|4 Mar||",
+    "people|420|300|80|800",
+  ]
+  expect copied(dated_sites.replace(" (3 March 2026)", ""))[1] == "Date||4 Mar|"
+}
+
+test "there's no such row unless a site that's added has a date" {
+  undated = dated_sites.replace(" (3 March 2026)", "").replace(" (4 Mar)", "")
+  expect copied(undated)[..2] == ["Group|North|South|All sites", "people|420|300|720"]
+
+  others = "# Background (1 Mar)\n9 people.\n# West (2 Mar)\nWe were turned back.\n"
+  expect copied(others + undated.replace("All sites", "All sites (9 Mar)")) == copied(undated)
+}
+
+type Form = undated | long | short | numeric
+
+// The day may be one that doesn't exist.
+data Visited { form: Form, day: u8 }
+
+fn Visited.date(self) -> Text {
+  match @form {
+    :undated => ""
+    :long => "{@day % 40} February 2026"
+    :short => "{@day % 40} MAY"
+    :numeric => "2026-04-{(@day % 40).zero_pad(2)}"
+  }
+}
+
+test "dates on any of a report's headings change nothing in the copy but that row" (
+  visits: [Visited; 6],
+) {
+  set_time_limit(120s)
+  var text =
+    "# Context\n5,000 people.\n{north}## Needs\n9 were ill.\n{south}# Health\n7 people.\n# Total\n"
+  var expected = copied(text)
+  for at, name in ["North", "South", "Context", "Needs", "Health", "Total"] {
+    if visits[at].form != :undated { text = text.replace(name, "{name} ({visits[at].date()})") }
+  }
+
+  if visits[..2].any(it => it.form != :undated) {
+    expected.insert(1, "Date|{visits[0].date()}|{visits[1].date()}|")
+  }
+
+  expect copied(text) == expected
+}

@@ -10,13 +10,7 @@ data Record { id: Text, name: Text, may_overlap: Bool, figures: List<Text> }
 Record is fields.Fields
 
 pub view BySite(sheet: Sheet) {
-  live records = sheet.lines.map(line => Record {
-    id: line.id,
-    name: line.name,
-    may_overlap: line.may_overlap,
-    figures: line.cells.map(cell => cell.in_figures()),
-  })
-
+  live records = records_of(sheet)
   live columns = columns_for(sheet.headings)
   var query = data_table.Query { page_size: 100 }
   live table =
@@ -32,7 +26,8 @@ pub view BySite(sheet: Sheet) {
     <data_table.Table table={@table} label="Site by site" class="pin-first">
       view cell(record, field) {
         if field.to_int() is some(at) {
-          {record.figures.get(at) else ""}
+          figure = record.figures.get(at) else ""
+          if figure.is_empty() { <span class="blank"></span> } else { {figure} }
         } else {
           <span class="name">{record.name}</span>
           if record.may_overlap { " " <small>"may overlap"</small> }
@@ -41,6 +36,18 @@ pub view BySite(sheet: Sheet) {
     </data_table.Table>
     if @table.page_count > 1 { <data_table.Footer table={@table}/> }
   </div>
+}
+
+fn records_of(sheet: Sheet) -> List<Record> {
+  groups = sheet.lines.map(line => Record {
+    id: line.id,
+    name: line.name,
+    may_overlap: line.may_overlap,
+    figures: line.cells.map(cell => cell.in_figures()),
+  })
+
+  dates = sheet.dates else return groups
+  [Record { id: "(dates)", name: "Date", may_overlap: false, figures: dates }] + groups
 }
 
 // A figure's field is its position. The rows stay in the tree's order, so none can be sorted.
