@@ -35,7 +35,8 @@ main { display: grid; grid-template-columns: minmax(0, 1fr) minmax(0, 1.1fr); al
 .column > header { display: flex; align-items: center; justify-content: space-between; min-height: 2rem; margin-bottom: -0.4rem }
 .toolbar { display: flex; align-items: center; gap: 0.15rem }
 [role=tabpanel].column { margin: 0; padding: 0 }
-.tab-date { color: var(--muted-foreground); font-size: 0.75rem; font-weight: 400 }
+[role=tablist]:has(.tab-date) { flex-wrap: wrap; row-gap: 0 }
+.tab-date { margin-inline-start: 0.15rem; color: var(--muted-foreground); font-size: 0.75rem; font-weight: 400 }
 .hint { color: var(--muted-foreground); font-size: 0.8125rem }
 
 main h2 {

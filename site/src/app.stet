@@ -51,10 +51,11 @@ view SiteTabs() {
   >
     view label(number) {
       name = draft.sites.get(number)?.section.name else ""
-      if name.is_empty() { "Site {number + 1}" } else { {name} }
-      if draft.sites.get(number)?.section.date is some(date) {
-        " " <small class="tab-date">{date}</small>
-      }
+      date = draft.sites.get(number)?.section.date
+      <span>
+        if name.is_empty() { "Site {number + 1}" } else { {name} }
+        if date is some(written) { " " <small class="tab-date">{written}</small> }
+      </span>
     }
   </tabs.Tabs>
   <tabs.Panel id="sites" class="column"><SiteFigures key={selection.site_number}/></tabs.Panel>

@@ -14,6 +14,9 @@ test "a tab shows the name, and then the date as it was written" {
 
   write(tab, dated_sites.replace("All sites", "All sites (2026-03-10)") + "We counted 700 people.")
   expect tab.texts(css("[role=tab]")).last() == "All sites 2026-03-10"
+  tab.resize(360, 700)
+  expect tab.bounding_boxes(css("[role=tab]"))
+    .all(box => 0.0 <= box.x and box.x + box.width <= 360.0)
   tab.click("Update")
   expect tab.value("Narrative").ends_with("# All sites (2026-03-10)\nWe counted 720 people.")
 }
