@@ -70,7 +70,7 @@ Finding every such whole, catching clashes among several counts, and marking no 
 
 **A figure for all sites holds the true count.** These are proved, of the sites that the summary is given:
 
-- No two have the same name, and they're refused only if two do (`Tally`, `Tally.new`).
+- No two have the same name, and they're refused only if two do (`Tally`, `Tally.new`). Telling a name from its date is only tested.
 - Each gives one part. The parts add lows to lows and highs to highs, in any order (`Tally.sum`, `Sum.range`, `order_changes_no_sum`).
 - A sum holds the true count, even where a site never mentions the group (`Tally.sum`). So does an answer for which no households became people (`Tally.how_many`). What the group's words come to at each site, as where "IDPs" are everyone, is taken as read.
 - A site withholds its part of a row only if it has a clash or an impossible share (`Tally.sum`).
@@ -181,9 +181,9 @@ Any heading may end with a date in round brackets, including the summary's and t
 - Anything else in brackets stays in the name, such as "(Zone 2)", "(4/3/2026)", "(4th March)" or "(4 Mar 26)". So does a date with nothing before it.
 - A day that doesn't exist, such as "31 April" or "2026-13-01", is still the heading's date, and gets a note. "29 February" with no year is fine.
 - Two sites whose headings differ only by date have the same name, so nothing is added. They may be two visits to one place.
-- In the summary, "In South (4 Mar)" is read just as "In South" is, if South has a date. It may be written in any of the three ways, and isn't checked against the heading's.
-- A tab shows the name, and then the date. A deeper heading's date isn't its site's.
-- If any site has a date, the table and its copy begin with a row called "Date". Its cell is empty for a site with no date, and for all sites, even if the summary has one.
+- In the summary, "In South (4 Mar)" is read just as "In South" is, if South has a date. It may be written in any of the three ways, and isn't checked against the heading's. It has to be in brackets after the name, and a line break before its year ends the sentence.
+- A tab shows the name, and then the date. A deeper heading's date isn't its site's. A report of one section has no tabs.
+- If any site has a date, the table and its copy begin with a row called "Date". Its cell is empty for a site with no date, and for all sites, even if the summary has one. On a phone, its card lists just the dated sites.
 
 ## What the page decides
 
@@ -273,7 +273,7 @@ Where a wording could be meant either way, the page follows one rule, or leaves 
 | In site/src | |
 |-|-|
 | counting/ | Groups, ranges and the ledger. A simplex solver proposes a sum of stated counts, and a small proved check accepts it only if it holds for every possible person. That sum is also the working that the page shows |
-| reading/ | From text to statements, by way of tokens, pieces, clauses and mentions. headings.stet tells the sites from the report's other parts, and site_names.stet finds the sites that the summary names |
+| reading/ | From text to statements, by way of tokens, pieces, clauses and mentions. headings.stet tells the sites from the report's other parts, dates.stet reads their dates, and site_names.stet finds the sites that the summary names |
 | assessment/ | From statements to the tree, the answers and the notes. settling.stet gives slack, and sets impossible shares aside. tally.stet adds up the sites, summary.stet makes a tree of the sums, checks.stet sets the summary's counts against them, and sheet.stet makes the table. Its proofs/ has what only the tree's proof uses |
 | draft.stet, selection.stet | The page's state |
 | app.stet, views/ | What's drawn |

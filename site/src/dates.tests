@@ -50,3 +50,15 @@ test "the table and its copy begin with the dates, and a phone's card has just t
   expect tab.bounding_boxes(first_row).all(box => box.x + box.width <= 360.0)
   expect tab.bounding_boxes(first_row).count(box => box.height > 0.0) == 3
 }
+
+test "the guide says how to write a date, and its sample has one" {
+  set_time_limit(120s)
+  tab = open_with(dated_sites)
+  tab.click("What can I write?")
+  expect tab.texts(css(".guide li")).any(it => it.contains("“4 Mar 2026” or “2026-03-04”"))
+  sample = tab.texts(css(".guide dd")).first_where(it => it.starts_with("# Riverside"))
+    else panic("no sample")
+  tab.click("Close")
+  write(tab, "# North\n{sample}")
+  expect tab.texts(css(".tab-date")) == ["4 March 2026"]
+}

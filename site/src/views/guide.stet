@@ -17,6 +17,7 @@ table Pattern | purpose: Str                   | sample: Str {
   households  | "Count households"             | "Of the 80 households, 30 had no latrine. Household size was 5.2."
   asking      | "Ask, and press Enter"         | "How many people were children or had no shelter?"
   site        | "Start another site"           | "# Hill camp"
+  dated       | "Give the date of the visit"   | "# Riverside (4 March 2026)"
   summary     | "Add the sites up"             | "# All sites"
   summing     | "Have a sum checked there"     | "Across all sites, we counted 420 people."
 }
@@ -80,7 +81,10 @@ pub view Guide() {
           "In the summary, a site that's silent on a group may have any number of them that its other counts allow. The counts that you write there are checked against the sites, and are never used."
         </li>
         <li>
-          "To write about one site there, use its whole heading, as in “In Hill camp, 90 people had no shelter.” That count may fit the site or the sum. A sentence that names no site is about them all."
+          "To write about one site there, use its whole heading, with or without its date, as in “In Hill camp, 90 people had no shelter.” That count may fit the site or the sum. A sentence that names no site is about them all."
+        </li>
+        <li>
+          "Any heading may end with a date in round brackets, written “4 March 2026”, “4 Mar 2026” or “2026-03-04”. The first two may leave out the year. Anything else in brackets stays in the name. Two sites that differ only by date aren't added up."
         </li>
       </ul>
       <p>
