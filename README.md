@@ -24,63 +24,91 @@ The report is kept in your browser, and is sent nowhere. The page is written in 
 
 ## The rules, and what's proved
 
-The proofs start from the statements *as the page has read them*, and end at the rows, answers and flags that the views are given. Reading English is only tested, partly on true reports of drawn people and households. A misread sentence gives a sound answer to the wrong question, so check that the structure says what you meant.
+The proofs cover the arithmetic, starting from the statements *as the page has read them*. Reading English is only tested, partly on true reports of drawn people and households. A misread sentence can give a wrong figure with no warning, so check that the structure says what you meant. REVIEWS.md lists wordings that are misread today.
 
-Below, "true count" means the count in any population that the statements are true of, leaving aside those marked as clashing. assessment/truth.stet defines that. It takes a share exactly, unless it has been given slack, so no population has "half of 85", and for such a report those claims promise nothing about figures that rest on the share, or about estimates. No proof says that a call ends, or doesn't panic.
+Below, the "true count" is the real number, provided that every statement that isn't marked as clashing is true (assessment/truth.stet). These limits apply throughout:
+
+- A rough figure is taken at its word, unless it has been given slack. If "about 400" is really 410, a figure that rests on it may be off too.
+- So is a fraction. Nobody can count "half of 85", so for such a report nothing is promised about figures that rest on that share, or about estimates.
+- Each figure is proved where it's worked out. Carrying it to the right row or note, and to the screen, is only tested.
+- No proof says that a call ends, or doesn't panic.
 
 **Nothing is lost or invented on the way to the sums.** These are proved (`settle`, `Counts.new`, `Census`):
 
-- Each statement is entered in the census of its own unit, as it was read or with its slack, unless it's a share that's flagged as impossible. Slack only widens it, and a count's is a tenth, rounded outward (`Range.loosened`).
+- Each statement goes with the people or with the households, as it was read or with its slack. Only a share that's flagged as impossible is set aside.
+- Slack only widens a statement. A count's is a tenth, rounded outward (`Range.loosened`).
 - Every fact that a sum can use follows from the statements that it cites.
 - A count or an "all" is either flagged or kept in full, even if it's a repeat.
-- A share is flagged, or kept as the head counts that it could be of its whole, to within a person (`Share.of_whole`). The ratio itself isn't kept. That a whole is worked out before its share is only tested.
+- A share is flagged, or kept as the head counts that it could stand for, to within a person (`Share.of_whole`). The ratio itself isn't kept.
 
-That each head count in the text becomes a statement or gets a note is only tested, on drawn sentences. So are when slack is given, which way it reaches, and how wide a share's is. That those to whom something happened, or a sample, aren't taken for everyone, and that labelled figures mean the same on one line as on a line each, are only tested too.
+These are only tested:
+
+- Each head count in the text becomes a statement or gets a note.
+- A sample, or those to whom something happened, aren't taken for everyone.
+- Labelled figures mean the same on one line as on a line each.
+- A whole is worked out before its share.
+- Slack is given when it should be, reaches the right way, and is a tenth for a share too.
 
 **Groups that may overlap are never simply added.** These are proved:
 
 - A derived range holds the true count, however the groups overlap (`Census.figure`, `Counts.how_many`).
-- A row is shown inside another only if it must be, by its words or by an undisputed count of nobody, such as a "none" or an "all" (`outline_of`). So is a group that the details call "Inside", and likewise for "Can't overlap" (`relation`).
-- Nobody can be in two rows under one whole, unless a row marked "may overlap" starts a new run between them. That covers the rows that share a remainder, and the remainder is just the rest of the whole (`outline_of`, `lay_out`).
-- Each group that was counted has one row, and there's no remainder that the words leave nobody in (`outline_of`, by `is_empty`, whose finding every empty group is only tested).
+- A row is shown inside another only if it must be, by its words or by an undisputed "none", "all" or 0 (`outline_of`). The same goes for "Inside" and "Can't overlap" in a row's details (`relation`).
+- The rows under one whole can be added up as far as the next that's marked "may overlap", since nobody can be in two of them. Their remainder is just the rest of the whole (`outline_of`, `lay_out`).
+- Each group that was counted has one row (`outline_of`).
+- No remainder is shown for a group that's found to be impossible, such as children who are adults (`outline_of`). Finding every such group is only tested.
 
 That a range is as narrow as it can be is only tested, against every population of three people and on worked examples. In a very tangled report it may be wider. It's also only tested that groups *are* nested, or given one remainder, where they could be, and that the counts that "them" means together get a row.
 
 **Households and people are never mixed without a stated household size, and the result is then labeled an estimate.** These are proved:
 
-- A site has a size just when the report states one, and all that it states agree (`Counts.new`).
-- If any phrase of a question wasn't counted in the answer's unit, the question is refused, or else answered in people by that size, as an estimate (`Counts.how_many`). Just those phrases are converted (`Counts.query_for`).
-- The product is right to the nearest person (`HouseholdSize.people_in`).
-- If each converted group of households really has that size on average, an estimate holds the true count. If no counts clash either, it isn't refused as too large, and a converted group's range is no wider than its product (`Counts.estimate`).
-- An estimate's sentence begins "It follows that an estimated" (`answer_sentence`), and one that no longer reads as an estimate isn't taken as up to date (`is_current`).
+- A site has a size just when one was read there, and all that were read agree (`Counts.new`).
+- If a question has a group that wasn't counted in the answer's unit, it's refused, or else answered in people by that size, as an estimate (`Counts.how_many`). Only such groups are turned into people (`Counts.query_for`).
+- Households times their size is right to the nearest person (`HouseholdSize.people_in`).
+- If those households really have that size on average, the estimate holds the true count. If no counts clash either, it isn't refused as too large, and their people's range is no wider than households times size (`Counts.estimate`).
+- An estimate's sentence begins "It follows that an estimated" (`answer_sentence`).
+- At a site, an inserted answer that used a size is out of date once it stops reading as an estimate (`is_current`). In the summary, that's only tested.
 
-Telling a stated size from other numbers, splitting a question into phrases, and telling which unit each was counted in (`Counts.is_in_unit`), are only tested. So are the figures in an estimate's sentence, and the badge on the screen.
+Telling a size from other numbers, and whether it's of all the households, is only tested. So are splitting a question into groups, telling which unit each was counted in (`Counts.is_in_unit`), the figures in an estimate's sentence, and the badge on the screen.
 
 **Derived counts and bounds are whole numbers and never negative.** Every figure is a `Range` of `Count`s, and those types can hold nothing else. Wherever the compiler can't prove that, it's checked as the value is made.
 
-**Impossible counts are flagged.** These are proved:
+**Impossible counts are flagged.** That the simplest kind is caught is proved, and so is that a clash is no false alarm:
 
-- A true report has no clash among its head counts, and none of its rows' figures is withheld, but for shares that are flagged as impossible (`settle`, `Census.new`, `row_for`).
-- The counts that a clash marks can't all be true, and no figure that's given rests on one of them (`Census`, `Census.vouch_for`).
-- Shares that are flagged as impossible together, such as 60% girls and 60% boys, are entered with no count, so no figure rests on them (`settle`).
-- A stated part that's larger than a stated whole it's found to be inside is always a clash (`outgrown_wholes_are_flagged`), and every clash gets a note (`findings_of`). A rough count is as large as its slack allows.
+- A count is always a clash if it's larger than the count of a group that its words are found to put it in, as with 250 girls and 230 children (`outgrown_wholes_are_flagged`). A rough count may first get its slack.
+- Every clash gets a note (`findings_of`).
+- The counts that a clash marks can't all be true, and no figure is worked out from one of them (`Census`, `Census.vouch_for`).
+- A true report has no clash among its head counts. None of its rows' figures is withheld, unless a share is flagged as impossible (`settle`, `Census.new`, `row_for`).
+- No figure rests on shares that are flagged as impossible together, such as 60% girls and 60% boys (`settle`).
 - If a note says that there are more households than people, there are (`too_many_households`).
 
-Finding every such whole, catching clashes among several counts, and marking no more counts than need be are only tested. So are finding shares that no whole could have, telling which those are (`impossible_shares`, `ShareClash.involves`) and giving them a note. They're flagged even if their whole may be empty. That too many households always get their note, and the check of a percentage in brackets, are only tested too. A clash that arises only because people can't be halved may be missed.
+These are only tested:
 
-**A figure for all sites holds the true count.** These are proved, of the sites that the summary is given:
+- Every group that holds a count is found.
+- Other clashes are caught, such as those among several counts, or with an "all" or a share. No more counts are marked than need be.
+- Just those shares that no whole could have are flagged as impossible together (`impossible_shares`, `ShareClash.involves`). They're flagged even if their whole may be empty.
+- Too many households always get their note, and a percentage in brackets is checked.
 
-- No two have the same name, and they're refused only if two do (`Tally`, `Tally.new`). Telling a name from its date is only tested.
-- Each gives one part. The parts add lows to lows and highs to highs, in any order (`Tally.sum`, `Sum.range`, `order_changes_no_sum`).
-- A sum holds the true count, even where a site never mentions the group (`Tally.sum`). So does an answer for which no households became people (`Tally.how_many`). What the group's words come to at each site, as where "IDPs" are everyone, is taken as read.
+Some clashes are missed: one with a share of an uncertain whole, or one that arises only because people can't be halved. And a count in the summary that names a site isn't set against the other counts there, so it can outgrow its whole unflagged.
+
+**A figure for all sites holds the true count,** if the sites that are added are all of the places, and nobody is counted at two. The page goes by the headings for that, so check the list of sites that the summary says it adds. These are proved:
+
+- Sites are added unless two have the same name (`Tally`, `Tally.new`). Telling when two headings give the same name is only tested.
+- Each site gives one part. The parts add lows to lows and highs to highs, in any order (`Tally.sum`, `Sum.range`, `order_changes_no_sum`).
+- A sum holds the true count, even where a site never mentions the group (`Tally.sum`). So does an answer for which no households became people (`Tally.how_many`). What a group's words mean at each site, as where "IDPs" are everyone, is only tested.
 - A site withholds its part of a row only if it has a clash or an impossible share (`Tally.sum`).
-- Households become people only at their own site's stated size, and the answer is then an estimate, as it is if any part is one (`Tally.how_many`, `Counts.part_of`).
-- A count or a share that's true of all the sites together always meets their sum in its own unit (`compare`).
-- A count that was found to name a site is offered nothing when it's checked against the sums (`check_summary`). Finding the names is only tested.
+- Households become people only at their own site's stated size. The answer is then an estimate, as it is if any site's part is one (`Tally.how_many`, `Counts.part_of`).
+- A count or a share that's true of all the sites together always fits their sum in its own unit (`compare`). A count of people may still be flagged against the sites' households.
+- A count that was found to name a site is never offered the sum (`check_summary`). Finding the names is only tested.
 
-The rest is only tested, partly on true reports of drawn sites. That's which text is a site's, which is the summary's and which is skipped, and so that no count outside the sites changes a figure. It's also the summary's tree, and that the order of the sites doesn't change it; which questions are refused, which phrases are converted, and the figure of such an estimate; that just the right sums are withheld, called silent or marked as rough; that a count that's off is flagged, with what difference and offer; that one which fits a named site, or the slack of a household size, isn't; and the table.
+The rest of the summary is only tested, partly on true reports of drawn sites:
 
-**Also only tested:** the order of the rows, the names of groups, the explanations, the question that's made from two picked groups, whether an inserted answer's figure is still right, the code that gathers a site's rows and notes (`assess`, `respond`), all that's drawn, saving and undo.
+- Which text is a site's, the summary's or skipped, and so that no count outside the sites changes a figure.
+- The summary's tree and table, and that the order of the sites doesn't change the tree.
+- Which questions are refused, which groups are turned into people, and the figure of such an estimate.
+- Which sums are withheld, called silent or marked as rough.
+- Which counts are flagged, with what difference and offer.
+
+**Also only tested:** the order of the rows, the names of groups, the explanations, the question that's made from two picked groups, whether an inserted answer's figure is still right, saving and undo.
 
 ## Totals, rough counts and cross-checks
 
