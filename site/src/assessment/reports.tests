@@ -21,6 +21,19 @@ pub fn notes_on(text: Str) -> List<Text> {
   assess(text)[0].findings.map(it => it.replacement else it.reasons.first() else it.topic.title)
 }
 
+// Each note's kind, and the words that it's about.
+pub fn quotes_in(text: Str) -> List<Text> {
+  assess(text).flat_map(site => site.findings).map(it => "{it.topic.name}: {it.span.of(text)}")
+}
+
+// The figure that answers "How many {wording}?", whatever else gets a note.
+pub fn answer_to(report: Str, wording: Str) -> Text {
+  assess("{report} How many {wording}?")[0].findings
+    .first_where(it => it.topic == :answered)?.replacement
+    .map(it => Text(it.replace("It follows that ", "").replace(" {wording}.", "")))
+    else "refused"
+}
+
 // The range that answers "How many {wording}?", as it's read back once it's in the report. The
 // report must then have no note at all.
 pub fn inserted_range(report: Str, wording: Str) -> Range {
