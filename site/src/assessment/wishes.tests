@@ -1,5 +1,6 @@
 // What's only recommended, awaited or doubted.
-import ./reports { answer_to, quotes_in }
+import ./populations { Kind }
+import ./reports { answer_to, quotes_in, rows_of }
 
 const report = "We counted 420 people. 230 were children. 100 children were vaccinated."
 
@@ -25,4 +26,86 @@ test "a recommendation in the summary isn't set against the sums" {
     + "# South\nWe counted 300 people. 250 people had no shelter.\n"
     + "# All sites\n# Recommendations\nEnsure that all people have shelter."
   expect quotes_in(text) == ["passed_over: all people have shelter"]
+}
+
+const wishes: List<Text> = [
+  "We must ensure that WISH.",
+  "Ensure WISH.",
+  "Please make sure that WISH.",
+  "We recommend that, by June, WISH.",
+  "It is recommended that WISH.",
+  "Recommendation: WISH.",
+  "We urge that water is trucked in, and that WISH.",
+  "It is essential that WISH.",
+  "We suggest that WISH.",
+  "We hope WISH.",
+  "Send tents so that WISH.",
+  "Until WISH, stay alert.",
+  "The school stays shut unless WISH.",
+  "Once WISH, the school can open.",
+  "We await confirmation that WISH.",
+  "If WISH, the risk is low.",
+  "It is unclear whether WISH.",
+  "We doubt that WISH.",
+  "It is unlikely that WISH.",
+  "Ensure that:\n- WISH\n\n",
+  "We recommend the following:\n- Water first. WISH.\n\n",
+]
+
+const wished_counts: List<Text> = [
+  "all WHO have soap",
+  "no children have soap",
+  "NUMBER WHO have soap",
+  "40% of the WHO have soap",
+  "NUMBER WHO and 7 men have soap",
+  "5 men, NUMBER WHO and 7 girls have soap",
+  "7 men have soap and NUMBER WHO have food",
+  "7 men have soap, and NUMBER WHO have food",
+  "NUMBER WHO have soap, including 7 girls",
+  "NUMBER households have soap",
+]
+
+test "what's only wished for is listed, and the report reads as it does without it" (
+  picks: [u8; 3],
+  kind: Kind,
+) {
+  set_time_limit(120s)
+  counts = wished_counts[picks[0] % wished_counts.size]
+    .replace("WHO", kind.subject)
+    .replace("NUMBER", "{picks[1]}")
+  wish = wishes[picks[2] % wishes.size].replace("WISH", counts)
+  later = "90 had no shelter."
+  (text, plain) = ("{report} {wish} {later}", "{report} {later}")
+  expect (text, rows_of(text)) == (text, rows_of(plain))
+
+  quotes = quotes_in(text)
+  expect (text, not quotes.is_empty() and quotes.all(it => it.starts_with("passed_over")))
+    == (text, true)
+}
+
+test "a fact beside a wish is read as it is by itself" {
+  text = each(
+    "Until all children are vaccinated, FACT.",
+    "Until now FACT.",
+    "Until the flood, FACT.",
+    "We recommend that all children be vaccinated, because FACT.",
+    "We recommend more tents, as FACT.",
+    "It is unclear whether all children were vaccinated, but FACT.",
+    "Ensure that all children are vaccinated; FACT.",
+    "FACT, and we must ensure that all children are vaccinated.",
+    "To ensure that the list was right, leaders checked that FACT.",
+    "We must report that FACT.",
+    "It is important to note that FACT.",
+    "Reports suggest that FACT.",
+    "As recommended, FACT.",
+    "Ensure that:\n- all children are vaccinated\n\nFACT.",
+  )
+  fact = "90 people had no shelter"
+  expect (text, rows_of("{report} {text.replace("FACT", fact)}"))
+    == (text, rows_of("{report} {fact}."))
+}
+
+test "a part of what's wished for isn't a part of an earlier count" {
+  text = "{report} We recommend that 130 children be vaccinated. 30 of them are girls."
+  expect rows_of(text) == rows_of(report) and quotes_in(text).size == 2
 }
