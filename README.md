@@ -234,6 +234,16 @@ The brief leaves these open.
 - A question begins "How many". What comes after "It follows that" is never evidence.
 - A number that wasn't read as a head count, as in "12 latrines", "we spoke to 30 women" or "30 may be ill", is listed under the report. So is a head count in a heading, in a question that doesn't begin "How many", or in the name of a group, as in "80 households with 420 people". Dates and ages aren't, and nor is a number under ten that each member has, as in "12 women had two children".
 
+## What's left out
+
+A count that's left out gets a note, or is listed as not read, and changes no figure. Its parts are left out with it, and so is a later "of them" that would mean it. All of this is only tested.
+
+**What's only recommended, awaited or doubted** is listed as not read.
+
+- That's whatever follows a word such as "ensure", "recommend", "we must", "hope", "it is essential that", "so that", "until", "unless", "if" or "whether", and any "that all children be…". "We found that", "ensured that" and "until now" still give facts.
+- It reaches to a semicolon, a "but" or a "because", or else to the end of the sentence and the lines under its colon. An opening such as "Until all are vaccinated," ends at its comma, and so does a wish for a thing, such as "We recommend more tents,".
+- The page goes by a list of such words (reading/wishes.stet), and not by the heading. Under "# Recommendations", a bare "All people have shelter" is a fact. A household size is used even in a wish.
+
 ## How lists are read
 
 Where a wording could be meant either way, the page follows one rule, or leaves the count out and says so. All of this is only tested, on examples and on true reports of drawn populations.

@@ -1,5 +1,7 @@
 # Reviews
 
+What has been mended is struck from these lists, and the other bugs keep their numbers.
+
 ## 2027-01-08, of ff3a265
 
 I tried about 400 wordings by `stet eval`: dated headings, summaries, ordinary prose that looks like a count, and the gaps that README.md names. In Chromium I tried Enter, Update and Add (twice each), editing an earlier count, a reload, two tabs, replacing a report and undoing that, and a phone's width. The first example of each of bugs 1 to 8 was seen there too.
@@ -9,12 +11,6 @@ The arithmetic held. In 400 true reports of drawn people, at one to three sites,
 ### Bugs, worst first
 
 Bugs 1 to 5, 7 and 8 give a wrong figure with no note, under "no clash found". "The report" is North (420 people, 230 children, 90 with no shelter), South (300, 100, 250) and then "# All sites".
-
-**1. A recommendation, or a doubt, is taken for a fact.**
-
-- Input: "We counted 420 people. 230 were children. We must ensure that all children are vaccinated. How many children were not vaccinated?"
-- Right: no figure, since nothing says how many are vaccinated. "Our aim is that all households have a latrine" is rightly listed as not read.
-- Seen: "It follows that 0 children were not vaccinated", and a row of 230 vaccinated. "Ensure all…", "We recommend that all…", "Until all…" and "It is unclear whether all children were vaccinated" give that row too. In the report, "Ensure that all people have shelter." under "# Recommendations" is flagged, and offered "380 people have shelter".
 
 **2. A share, an "all" or a "none" of the group just counted is applied to the whole site.**
 

@@ -196,7 +196,7 @@ fn explain_skip(skipped: Skipped) -> Finding {
 }
 
 table reason_for(doubt: Doubt) -> Str? {
-  :not_a_head_count or :no_antecedent => none
+  :not_a_head_count or :no_antecedent or :not_a_fact => none
   :not_whole                          => "Write a count as a whole number, zero or more, or a share as at most 100%, with no exceptions."
   :mixed_units                        => "People and households can't be parts of each other."
   :uncounted_whole                    => "This seems to be a part of a group that wasn't counted. Name the group, as in “12 of the injured were children.”"

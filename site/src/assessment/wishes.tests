@@ -39,6 +39,7 @@ const wishes: List<Text> = [
   "It is essential that WISH.",
   "We suggest that WISH.",
   "We hope WISH.",
+  "Check that WISH.",
   "Send tents so that WISH.",
   "Until WISH, stay alert.",
   "The school stays shut unless WISH.",
@@ -48,8 +49,8 @@ const wishes: List<Text> = [
   "It is unclear whether WISH.",
   "We doubt that WISH.",
   "It is unlikely that WISH.",
-  "Ensure that:\n- WISH\n\n",
-  "We recommend the following:\n- Water first. WISH.\n\n",
+  "Ensure that:\n- WISH",
+  "We recommend the following:\n- Water first. WISH.",
 ]
 
 const wished_counts: List<Text> = [
@@ -75,7 +76,7 @@ test "what's only wished for is listed, and the report reads as it does without 
     .replace("NUMBER", "{picks[1]}")
   wish = wishes[picks[2] % wishes.size].replace("WISH", counts)
   later = "90 had no shelter."
-  (text, plain) = ("{report} {wish} {later}", "{report} {later}")
+  (text, plain) = ("{report} {wish}\n\n{later}", "{report} {later}")
   expect (text, rows_of(text)) == (text, rows_of(plain))
 
   quotes = quotes_in(text)
@@ -98,6 +99,8 @@ test "a fact beside a wish is read as it is by itself" {
     "It is important to note that FACT.",
     "Reports suggest that FACT.",
     "As recommended, FACT.",
+    "Tents must be sent, and FACT.",
+    "Leaders insist that FACT.",
     "Ensure that:\n- all children are vaccinated\n\nFACT.",
   )
   fact = "90 people had no shelter"

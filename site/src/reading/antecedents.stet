@@ -26,6 +26,7 @@ pub data Antecedent {
   is_at_site: Bool = false,  // Its own words name a site.
   is_aside: Bool = false,
   opens_sentence: Bool = false,
+  is_left_out: Bool = false,  // Its parts are left out too, and other counts read as without it.
 }
 
 pub fn Antecedent.features(self) -> List<Feature> { @parent + @subject + @predicate }

@@ -1,5 +1,6 @@
 // Tells which lines are the items of a list, and which line each of those is under.
 import ./antecedents { Antecedent }
+import ./statements { Doubt }
 import ./tokens { Token, bullet_size }
 import ./uncounted { Uncounted }
 
@@ -40,8 +41,8 @@ pub fn layout_of(text: Str, sentence: [Token]) -> Layout {
 // What a line ended with, of which the items under it are parts.
 pub type Topic = title | counted(Antecedent) | uncounted(Uncounted)
 
-// `sites` are those that its last sentence names.
-data Line { layout: Layout, topic: Topic = :title, sites: List<Text> = [] }
+// `sites` are those that its last sentence names, and `doubt` is why its items are left out.
+data Line { layout: Layout, topic: Topic = :title, sites: List<Text> = [], doubt: Doubt? = none }
 
 // The latest line, after those that it's under.
 pub type Lines { open: List<Line> = [] }
@@ -79,6 +80,11 @@ pub fn Lines.set_sites(edit self, sites: [Text]) { @open[@open.size - 1].sites =
 
 // The sites that are named by the latest sentence, or by a line that it's an item of.
 pub fn Lines.sites(self) -> List<Text> { @open.flat_map(it => it.sites) }
+
+pub fn Lines.set_doubt(edit self, doubt: Doubt?) { @open[@open.size - 1].doubt = doubt }
+
+// Why the latest line is left out, as it is under "Ensure that:".
+pub fn Lines.doubt(self) -> Doubt? { @open[..@open.size - 1].filter_map(it => it.doubt).first() }
 
 fn Lines.line_above(self, layout: Layout) -> Int? {
   previous = (try @open.last()).layout

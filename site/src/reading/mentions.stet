@@ -41,6 +41,11 @@ pub fn Mention.pointer(self) -> Pointer? {
 
 pub fn Mention.is_labelled(self) -> Bool { @number is some(number) and @span.start < number.start }
 
+// Whether its number, or what's said after that, is among the words at `span`.
+pub fn Mention.reaches(self, span: Span) -> Bool {
+  span.overlaps(Span { ..@span, start: @number?.start else @span.start })
+}
+
 pub fn find_mentions(sentence: [Piece]) -> List<Mention> {
   clauses = complete(split_clauses(sentence))
   mentions = clauses.map(clause => read_clause(clause))
@@ -216,7 +221,7 @@ fn read_count(lead: [Piece], amount: Amount, rest: [Piece]) -> Description? {
 }
 
 // Whether the count's first verb is one such as "may be" or "are expected". "In May" has none.
-fn is_guess(rest: [Piece]) -> Bool {
+pub fn is_guess(rest: [Piece]) -> Bool {
   for at, piece in rest {
     is_month = is_preposition(word_of(rest, at - 1))
     if piece.written is "will" | "would" | "may" | "might" and not is_month { return true }

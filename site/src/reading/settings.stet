@@ -85,7 +85,7 @@ pub fn is_building(word: Str) -> Bool {
   word is "school" | "church" | "mosque" | "centre" | "center" | "stadium" | "market" | "clinic"
 }
 
-fn is_time(word: Str) -> Bool {
+pub fn is_time(word: Str) -> Bool {
   word is "monday" | "tuesday" | "wednesday" | "thursday" | "friday" | "saturday" | "sunday"
     or word is "today" | "yesterday" | "morning" | "afternoon" | "week" | "visit" | "assessment"
     or is_month(word)

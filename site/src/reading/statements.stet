@@ -6,7 +6,7 @@ import ./amounts { Amount }
 import ./antecedents { Antecedent }
 import ./descriptions { Description, Pointer }
 import ./features { Feature, age_axis, all_of, group_of }
-import ./head_counts { head_counts_in }
+import ./head_counts { head_counts_in, is_head_count }
 import ./labels { opens_with_label }
 import ./lines { Layout, Lines, Sequel, Topic }
 import ./mentions { Mention, find_mentions, opening_place, said_of_subject }
@@ -17,6 +17,7 @@ import ./tokens { Span }
 import ./total_groups { Status, TotalGroup, restate_question, restated, status_among }
 import ./uncounted { Uncounted, find_uncounted, opens_quotation }
 import ./vocabulary { noun }
+import ./wishes { wished_zeros, wishes_in }
 
 // Says how many have all of the features. `whole` is what a share or an "all" is taken of.
 pub data Statement {
@@ -53,6 +54,7 @@ pub type Doubt =
   | unread_opening
   | uncounted_whole
   | unchecked
+  | not_a_fact
 
 // A number that wasn't taken as a count, and why.
 pub data Skipped { span: Span, doubt: Doubt }
@@ -91,6 +93,9 @@ pub fn Narrative.read(edit self, written: [Piece], layout: Layout = Layout {}, s
   @lines.set_sites(sites)
   if not carries_on { @take_up(sequel, edit mentions) }
 
+  wishes = wishes_in(sentence)
+  @leave_out(wishes.map(span => Skipped { span, doubt: :not_a_fact }), sentence, edit mentions)
+
   var place = opening_place(sentence), named = find_uncounted(sentence)
   var topics = List<Topic>()  // What each mention came after.
   for at, mention in mentions {
@@ -113,7 +118,9 @@ pub fn Narrative.read(edit self, written: [Piece], layout: Layout = Layout {}, s
     said = said_of_subject(mentions[at..])
     antecedent = @record(Mention { ..mention, sense }, whole, said, place) catch doubt {
       @skipped.push(Skipped { span: mention.span, doubt })
-      Antecedent { is_listed: @is_listed_in_a_part(mention) }
+      is_left_out =
+        is_left_out_in(sentence, mention) or (doubt == :no_antecedent and @follows_left_out())
+      Antecedent { is_listed: @is_listed_in_a_part(mention), is_left_out }
     }
 
     var latest = Antecedent {
@@ -123,7 +130,8 @@ pub fn Narrative.read(edit self, written: [Piece], layout: Layout = Layout {}, s
       continues_list: mention.continues_list or @heading is not none,
       is_part: whole is not none,
       is_aside: mention.is_aside,
-      opens_sentence: at == 0 or @heading is some(:title),
+      opens_sentence: @earlier[@earlier.size - at..].all(it => it.is_left_out)
+        or @heading is some(:title),
     }
 
     latest.together = latest.ended_list(@earlier[@sentence_start..], place)
@@ -137,7 +145,7 @@ pub fn Narrative.read(edit self, written: [Piece], layout: Layout = Layout {}, s
     @statements[at].sites = @lines.sites()
   }
 
-  for span in head_counts_in(sentence) {
+  for span in head_counts_in(sentence) + wished_zeros(sentence, wishes) {
     if mentions.any(it => it.number?.start == span.start) { continue }
     @skipped.push(Skipped { span, doubt: :not_a_head_count })
   }
@@ -166,6 +174,37 @@ fn Narrative.take_up(edit self, sequel: Sequel, edit mentions: List<Mention>) {
   } else if not mentions.is_empty() {
     mentions[0].joint = :breakdown
   }
+}
+
+// Marks the counts in those stretches of the sentence. One that ends with its colon takes in the
+// lines under it.
+fn Narrative.leave_out(
+  edit self,
+  stretches: [Skipped],
+  sentence: [Piece],
+  edit mentions: List<Mention>,
+) {
+  for edit mention in mentions {
+    doubt = stretches.first_where(it => mention.reaches(it.span))?.doubt else @lines.doubt()
+    if doubt is not none { mention.doubt = doubt }
+  }
+
+  open = stretches.first_where(it => {
+    sentence is [.., last] and last.word == ":" and it.span.overlaps(last.span)
+  })
+
+  @lines.set_doubt(open?.doubt)
+}
+
+// Whether it counts people or households, and only can't be used.
+fn is_left_out_in(sentence: [Piece], mention: Mention) -> Bool {
+  if mention.doubt is not some(:not_a_fact) { return false }
+  at = sentence.find_where(it => it.span == mention.number) else return true
+  mention.sense is not :other or is_head_count(sentence, at)
+}
+
+fn Narrative.follows_left_out(self) -> Bool {
+  @earlier[@sentence_start..].last()?.is_left_out else false
 }
 
 // What the mention would be a part of, if it came after a colon.
@@ -510,8 +549,9 @@ fn stays_in_frame(description: Description, previous: Antecedent, frame: Anteced
 
 // A count with no noun, as in "30 had no latrine", is of whatever the last sentence opened with.
 fn Narrative.at_top(self) -> Parent {
-  last = @earlier.last_where(it => not it.is_aside) else return Parent { unit: :people }
-  opener = @earlier.last_where(it => it.opens_sentence) else last
+  last = @earlier.last_where(it => not it.is_aside and not it.is_left_out)
+    else return Parent { unit: :people }
+  opener = @earlier.last_where(it => it.opens_sentence and not it.is_left_out) else last
   Parent { unit: if last.unit is none { none } else { opener.unit } }
 }
 
@@ -607,6 +647,7 @@ fn Narrative.all_but_the_last(self, within: [Feature], amount: Amount) -> List<F
 fn Narrative.start_of_run(self, last: Antecedent) -> Int {
   before = @earlier[..@sentence_start].find_last_where(it => {
     it.parent == last.parent
+      and not it.is_left_out
       and (it.unit != last.unit or it.features() == it.parent or it.is_inborn() != last.is_inborn())
   })
 

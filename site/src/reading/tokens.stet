@@ -8,6 +8,8 @@ pub data Span { start: Int, end: Int }
 
 pub fn Span.of(self, text: Str) -> Str { text[@start..@end] }
 
+pub fn Span.overlaps(self, other: Span) -> Bool { @start < other.end and other.start < @end }
+
 // `word` is in lower case, for matching, and `written` is as the author typed it.
 pub data Token { word: Text, written: Text, span: Span }
 
