@@ -244,6 +244,12 @@ A count that's left out gets a note, or is listed as not read, and changes no fi
 - It reaches to a semicolon, a "but" or a "because", or else to the end of the sentence and the lines under its colon. An opening such as "Until all are vaccinated," ends at its comma, and so does a wish for a thing, such as "We recommend more tents,".
 - The page goes by a list of such words (reading/wishes.stet), and not by the heading. Under "# Recommendations", a bare "All people have shelter" is a fact. A household size is used even in a wish.
 
+**A count whose verb is hedged** is listed as not read, as with "must be vaccinated", "should receive food", "could have died", "nearly died", "rarely had food" and "denied having fever".
+
+- The whole count goes, even in "30 were ill and must be treated", and so do those that share its verb.
+- "No longer" before a verb is read as "do not", so "90 no longer have shelter" leaves the others with shelter.
+- The page goes by a list of hedges (reading/hedges.stet), and by the verbs that it knows. With any other verb, as in "must leave" or "are no longer ill", the count is a group of its own. Other words leave the verb true, even in "previously had shelter".
+
 ## How lists are read
 
 Where a wording could be meant either way, the page follows one rule, or leaves the count out and says so. All of this is only tested, on examples and on true reports of drawn populations.

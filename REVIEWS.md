@@ -104,12 +104,8 @@ Unless it says otherwise, each gives its wrong figure with no note, under "no cl
 - Seen: "It follows that 60 households are there", and a row of 40 with no latrine.
 - 420, "30 children were vaccinated and 100 were not." gives 100 children, 70 of them unvaccinated, and 320 adults. If the total is stated, as with "There are 80 households. 20 had a latrine and 60 did not.", the true report is flagged as impossible.
 
-**3. "No longer have shelter" is read as having shelter.** Other words before a verb are lost in the same way.
+**3. What's said of someone else is taken to be said of the count.**
 
-- Input: 420, "90 people no longer have shelter. How many people have shelter?"
-- Right: 330, as with "do not have shelter", or else a refusal.
-- Seen: "between 90 and 420 people have shelter", since those 90 are counted as having it. With 420 for 90, it's "It follows that 420 people have shelter", where nobody has.
-- After "230 were children", "230 children must be vaccinated" gives "0 children were not vaccinated". "30 people should receive food" have received it, "30 people nearly died" have died, and "30 people denied having fever" have fever.
 - "30 women said their children were ill" and "30 women whose husbands were injured had no shelter" give at least 30 ill, or injured, women.
 
 **4. The members of a committee, a team or a tent are taken for all of the site's.**

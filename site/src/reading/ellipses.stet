@@ -3,6 +3,7 @@ import ../counting/range { Range }
 import ./amounts { Amount }
 import ./bare_counts { find_bare_counts, is_ending, may_share_verb }
 import ./clauses { Clause, Form }
+import ./hedges { is_hedge }
 import ./leads { lead_of, opens_subject, read_lead, survey_in }
 import ./pieces { Piece, has_amount, span_of, word_of }
 import ./predicates { main_verb, own_verb, read_predicate }
@@ -179,10 +180,11 @@ fn previous_item(clauses: [Clause], at: Int) -> Int? {
 
 // Finds the verb in "12 women and 8 men were hurt" or "90 people, including 40 children, were ill".
 fn later_predicate(clauses: [Clause]) -> List<Piece> {
-  if clauses.first_where(it => not it.is_label and is_sure_verb(it.pieces[0].word))
-      is some(ending) {
-    return ending.pieces
-  }
+  sure = clauses.first_where(it => {
+    not it.is_label and (is_sure_verb(it.pieces[0].word) or is_hedge(it.pieces, 0))
+  })
+
+  if sure is some(ending) { return ending.pieces }
 
   // An unknown verb may only describe, so it isn't taken from beyond a count with its own.
   end = clauses.find_where(it => not it.is_aside and own_verb(it.pieces) is not none)

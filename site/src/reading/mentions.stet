@@ -4,6 +4,7 @@ import ./clauses { Clause, Form, Joint, split_clauses }
 import ./descriptions { Description, Pointer, pointer_of, read_description }
 import ./ellipses { complete }
 import ./features { Feature }
+import ./hedges { has_hedge, with_hedge }
 import ./labels { Run, run_of }
 import ./leads { is_finding, lead_of, read_lead, survey_in }
 import ./openings { has_unread_opening }
@@ -155,9 +156,14 @@ fn mention_in(clause: Clause, pieces: [Piece], sense: Sense) -> Mention {
     survey,
     is_finding: is_finding(lead_of(clause.pieces)),
     as_part: read_as_part(clause),
-    doubt: if clause.pieces.any(it => it.meaning is :gap) { :unclear_list } else { none },
+    doubt: doubt_in(clause, if sense is :other { clause.pieces[..] } else { pieces }),
     run: none,
   }
+}
+
+fn doubt_in(clause: Clause, said: [Piece]) -> Doubt? {
+  if has_hedge(said) { return :not_a_fact }
+  if clause.pieces.any(it => it.meaning is :gap) { :unclear_list } else { none }
 }
 
 fn read_as_part(clause: Clause) -> Sense? {
@@ -186,7 +192,7 @@ pub fn read_frame(pieces: [Piece]) -> Sense? {
 fn read_part_of_whole(clause: Clause, first: Piece, rest: [Piece]) -> List<Mention>? {
   :amount(amount) = first.meaning else return none
   start = if word_of(rest, 0) == "out" { 1 } else { 0 }
-  verb = try main_verb(rest)
+  verb = with_hedge(rest, try main_verb(rest))
   :frame(some(total), whole) = try read_frame(rest[start..verb]) else return none
   part = Sense.count(amount, Description { predicate: read_predicate(rest[verb..]) })
   joint: Joint = if clause.joint == :start { :start } else { :comma }

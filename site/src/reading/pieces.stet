@@ -2,8 +2,10 @@
 // what a number is doing there.
 import ./ages { read_age }
 import ./amounts { Amount, read_amount }
+import ./hedges { may_hedge }
 import ./numbers { is_numeral, read_number, word_at }
 import ./tokens { Span, Token }
+import ./verbs { is_sure_verb, is_verb }
 import ./vocabulary { Ages, is_label, is_month, noun }
 
 // A gap stands for the rest of a list that couldn't be read, and goes wherever its phrase does.
@@ -47,6 +49,7 @@ pub fn fold(tokens: [Token]) -> List<Piece> {
     }
 
     if piece.is_amount() { make_definite(edit pieces) }
+    if word_at(words, at - 1) == "longer" and is_verb(piece.word) { make_plain_denial(edit pieces) }
     pieces.extend(spelled_out(piece))
     at += size
   }
@@ -63,6 +66,18 @@ fn make_definite(edit before: List<Piece>) {
 
   before[at] = before[at].reworded("the")
   before.truncate(at + 1)
+}
+
+// Turns the "no longer" that comes before a verb into "do not", or after "can" into "not".
+fn make_plain_denial(edit before: List<Piece>) {
+  at = before.size - 2
+  if word_of(before, at) != "no" or word_of(before, at + 1) != "longer" { return }
+  before[at + 1] = before[at + 1].reworded("not")
+  if is_sure_verb(word_of(before, at - 1)) or may_hedge(word_of(before, at - 1)) {
+    _ = before.remove(at)
+  } else {
+    before[at] = before[at].reworded("do")
+  }
 }
 
 fn rejoined(tokens: [Token]) -> Text {

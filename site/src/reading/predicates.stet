@@ -3,6 +3,7 @@
 import ../counting/group { having }
 import ./conditions { read_condition, read_opening }
 import ./features { Feature, age_group, all_of, any_of, being, group_of }
+import ./hedges { is_hedge, with_hedge }
 import ./pieces { Piece, word_of, written }
 import ./settings { is_only_setting, place_in }
 import ./subjects { parts_two_nouns, read_noun_phrase, read_subject }
@@ -88,9 +89,10 @@ pub fn main_verb(pieces: [Piece]) -> Int? {
 // Finds where what's said of a count starts: "also had" in "12 men also had fever".
 pub fn own_verb(clause: [Piece]) -> Int? {
   start = try clause.find_where(it => it.is_amount())
-  if main_verb(clause[start..]) is some(at) { return start + at }
+  if main_verb(clause[start..]) is some(at) { return with_hedge(clause, start + at) }
   for at in start + 1..clause.size {
     if clause[at].word is "who" | "that" | "which" { break }
+    if is_hedge(clause, at) { return at }
     if is_filler(clause[at].word) and is_sure_verb(word_of(clause, at + 1)) { return at }
   }
 

@@ -7,6 +7,7 @@ import ./antecedents { Antecedent }
 import ./descriptions { Description, Pointer }
 import ./features { Feature, age_axis, all_of, group_of }
 import ./head_counts { head_counts_in, is_head_count }
+import ./hedges { is_hedge }
 import ./labels { opens_with_label }
 import ./lines { Layout, Lines, Sequel, Topic }
 import ./mentions { Mention, find_mentions, opening_place, said_of_subject }
@@ -200,7 +201,7 @@ fn Narrative.leave_out(
 fn is_left_out_in(sentence: [Piece], mention: Mention) -> Bool {
   if mention.doubt is not some(:not_a_fact) { return false }
   at = sentence.find_where(it => it.span == mention.number) else return true
-  mention.sense is not :other or is_head_count(sentence, at)
+  mention.sense is not :other or is_head_count(sentence, at) or is_hedge(sentence, at + 1)
 }
 
 fn Narrative.follows_left_out(self) -> Bool {
@@ -248,6 +249,7 @@ fn Narrative.is_listed_in_a_part(self, mention: Mention) -> Bool {
 fn Narrative.broken_down_by(self, mention: Mention, later: [Mention]) -> Antecedent? {
   if mention.form != :bare { return none }
   whole = try @earlier[@sentence_start..].last_where(it => not it.is_aside and not it.is_part)
+  if whole.is_left_out and whole.has_verb() { return whole }
   if whole.unit is none or not whole.has_verb() or whole.rules_out(mention) { return none }
 
   // A list goes on until its "and".
@@ -294,6 +296,7 @@ fn Narrative.record(
   parent = if twin is some(other) {
     Parent { unit: other.unit, features: other.parent, is_listed: other.is_listed }
   } else if broken_down is some(whole) and description.pointer is none {
+    if whole.is_left_out { fail Doubt.no_antecedent }
     if whole.is_item and not description.is_only_site() { fail Doubt.unclear_whole }
     Parent { unit: whole.unit, features: whole.features(), is_listed: true }
   } else {
