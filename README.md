@@ -250,6 +250,10 @@ A count that's left out gets a note, or is listed as not read, and changes no fi
 - "No longer" before a verb is read as "do not", so "90 no longer have shelter" leaves the others with shelter.
 - The page goes by a list of hedges (reading/hedges.stet), and by the verbs that it knows. With any other verb, as in "must leave" or "are no longer ill", the count is a group of its own. Other words leave the verb true, even in "previously had shelter".
 
+**"And 60 did not"** is read as if the left-out words were written, and so are "100 were not", "had not", "could not", and a "60 did" after "had no". The words are those said of the count just before. They may come from the sentence before, if that's just one count and its verb, and isn't under a colon.
+
+- Otherwise the count is left out, with a note. That's so if the verbs don't match, if the earlier one has an "and" or an "or", if an earlier count's verb would do as well, or if both are negative, as in "20 had no latrine and 60 did not". It's so too for a bare "60 without" or "20 were both".
+
 ## How lists are read
 
 Where a wording could be meant either way, the page follows one rule, or leaves the count out and says so. All of this is only tested, on examples and on true reports of drawn populations.

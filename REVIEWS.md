@@ -57,7 +57,6 @@ Bugs 1 to 5, 7 and 8 give a wrong figure with no note, under "no clash found". "
 
 **9. True sentences are flagged as impossible.**
 
-- "We counted 420 people. 90 people were ill and 30 were injured; 20 were both." should have an overlap of 20, or list the 20 as not read. The page says "The people are counted as 420 and also as 20", and withholds the remainders.
 - "We counted 420 people. 12 people were ill. Another 12 people were ill." should have 24 ill, or leave the second count out. The page says "There can't be any ill people who were not ill", and still answers that 12 were ill.
 
 **10. A count after an age vanishes.**
@@ -96,13 +95,6 @@ Unless it says otherwise, each gives its wrong figure with no note, under "no cl
 - Right: the 110 are adults, so at most 230 are girls. That's the answer if "190 people were adults." is typed by hand. Or else the 110 is left out, with a note.
 - Seen: "It follows that 190 people were adults. 110 of them were female. It follows that 110 people were girls.", and a row of 120 boys.
 - Likewise, after "90 people had no shelter. It follows that 330 people had shelter.", "60 of them were children" gives 60 children with *no* shelter.
-
-**2. "And 60 did not" is taken for the total.**
-
-- Input: "20 households had a latrine and 60 did not. How many households are there?"
-- Right: 80, or else a note on the 60.
-- Seen: "It follows that 60 households are there", and a row of 40 with no latrine.
-- 420, "30 children were vaccinated and 100 were not." gives 100 children, 70 of them unvaccinated, and 320 adults. If the total is stated, as with "There are 80 households. 20 had a latrine and 60 did not.", the true report is flagged as impossible.
 
 **3. What's said of someone else is taken to be said of the count.**
 

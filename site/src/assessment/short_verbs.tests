@@ -25,7 +25,6 @@ table Contrast | said: Str                    | short: Str     | full: Str {
   were         | "were vaccinated"            | "were not yet" | "were not vaccinated"
   lived        | "lived in tents"             | "did not"      | "did not live in tents"
   received     | "had received food"          | "had not"      | "had not received food"
-  owed         | "owed money"                 | "did not"      | "did not owe money"
   could        | "could read"                 | "could not"    | "could not read"
   had_none     | "had no soap"                | "did"          | "had soap"
   were_not     | "were not visited on Monday" | "were"         | "were visited on Monday"
@@ -35,6 +34,7 @@ const clear: List<Text> = [
   "FIRST households SAID and SECOND OTHER.",
   "FIRST children SAID, but SECOND OTHER.",
   "FIRST SAID; however, SECOND OTHER.",
+  "FIRST women with fever SAID and SECOND men with fever OTHER.",
   "FIRST women SAID, SECOND men OTHER.",
   "Of the 300 children, FIRST SAID while SECOND OTHER.",
   "300 people fled, of whom FIRST SAID and SECOND OTHER.",
@@ -93,3 +93,8 @@ test "a count whose words can't be told is left out with a note, and changes no 
 }
 
 expect rows_of("The 420 people are: 230 children and 190 adults.")[0] == "people 420"
+
+test "the first count keeps its own verb, whatever that's like" {
+  said = each("owed money", "relocated", "own a radio", "still have soap", "also lived in tents")
+  expect (said, rows_of("20 households {said} and 60 did not.")[0]) == (said, "households 80")
+}

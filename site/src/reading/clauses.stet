@@ -26,6 +26,7 @@ pub data Clause {
   joint: Joint,
   follows_comma: Bool = false,  // As with ", and".
   follows_colon: Bool = false,
+  precedes_colon: Bool = false,
   is_aside: Bool = false,  // What comes after an aside carries on from what came before it.
   is_homes: Bool = false,  // It has the households of "420 people in 85 households".
   is_label: Bool = false,  // It's the "Men" of "Men: 80", and the next clause is its figure.
@@ -57,6 +58,7 @@ pub fn split_clauses(sentence: [Piece]) -> List<Clause> {
     if may_be_list and list_conjunction(sentence, at) is some(word) {
       current.pieces.push(piece.reworded(word))
     } else if joint_at(sentence, at, current) is some(joint) {
+      current.precedes_colon = piece.word == ":"
       is_kept = current.pieces.is_empty() and current.joint is :semicolon | :breakdown
       clauses.push(Clause {
         joint: if is_kept { current.joint } else { joint },

@@ -76,7 +76,7 @@ fn with_words_after_homes(clauses: [Clause], at: Int) -> Clause {
 }
 
 // Borrowed words don't widen the stretch of the report that's highlighted.
-fn followed_by(pieces: [Piece], borrowed: [Piece]) -> List<Piece> {
+pub fn followed_by(pieces: [Piece], borrowed: [Piece]) -> List<Piece> {
   pieces + borrowed.map(it => Piece { ..it, span: span_of(pieces) })
 }
 

@@ -11,6 +11,7 @@ import ./openings { has_unread_opening }
 import ./pieces { Piece, has_amount, span_of, word_of }
 import ./predicates { main_verb, read_predicate }
 import ./settings { is_only_setting }
+import ./short_verbs { short_verb, with_full_verbs }
 import ./statements { Doubt }
 import ./tokens { Span }
 import ./verbs { is_sure_verb }
@@ -47,8 +48,9 @@ pub fn Mention.reaches(self, span: Span) -> Bool {
   span.overlaps(Span { ..@span, start: @number?.start else @span.start })
 }
 
-pub fn find_mentions(sentence: [Piece]) -> List<Mention> {
-  clauses = complete(split_clauses(sentence))
+// `before` is the sentence that this one carries on from, if any.
+pub fn find_mentions(sentence: [Piece], before: [Piece] = []) -> List<Mention> {
+  clauses = complete(with_full_verbs(split_clauses(sentence), before))
   mentions = clauses.map(clause => read_clause(clause))
   has_place = not opening_place(sentence).is_empty()
   var found = List<Mention>()
@@ -163,6 +165,7 @@ fn mention_in(clause: Clause, pieces: [Piece], sense: Sense) -> Mention {
 
 fn doubt_in(clause: Clause, said: [Piece]) -> Doubt? {
   if has_hedge(said) { return :not_a_fact }
+  if short_verb(Clause { ..clause, pieces: said }) is not none { return :missing_words }
   if clause.pieces.any(it => it.meaning is :gap) { :unclear_list } else { none }
 }
 

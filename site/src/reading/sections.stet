@@ -203,9 +203,12 @@ fn Section.read_sentence(
 
     while take_size(edit tokens) is some(size) { @sizes.push(size) }
     narrative.read(fold(tokens), layout: layout_of(text, sentence), sites: sites)
+    return
   } else {
     @skipped.extend(passed_over(sentence))
   }
+
+  narrative.interrupt()
 }
 
 // The head counts in a heading, or in a question that the page doesn't answer.

@@ -56,6 +56,7 @@ pub type Doubt =
   | uncounted_whole
   | unchecked
   | not_a_fact
+  | missing_words
 
 // A number that wasn't taken as a count, and why.
 pub data Skipped { span: Span, doubt: Doubt }
@@ -71,6 +72,7 @@ pub type Narrative {
   uncounted: Uncounted? = none,  // Set if a group has been named since the last number.
   heading: Topic? = none,        // What the labelled figure that's being read comes under.
   lines: Lines = Lines(),
+  last_sentence: List<Piece> = [],  // It's empty after an item of a list, a heading or a question.
   totals: List<Total>,
   groups: List<TotalGroup>,
 }
@@ -83,14 +85,15 @@ pub fn Narrative.new(totals: [Total] = [], groups: [TotalGroup] = []) -> Narrati
 // `sites` are those that the sentence names, or that its headings do.
 pub fn Narrative.read(edit self, written: [Piece], layout: Layout = Layout {}, sites: [Text] = []) {
   sentence = with_among(written)
-  var mentions = find_mentions(sentence)
+  sequel = @lines.enter(Layout { ..layout, is_labelled: opens_with_label(sentence) })
+  var mentions = find_mentions(sentence, before: if sequel.is_item { [] } else { @last_sentence })
+  @last_sentence = if sequel.is_item { [] } else { sentence }
   mark_surveys(edit mentions, @statements, @totals)
   first_new = @statements.size
 
   // "The rest were women" carries on from the sentence before.
   carries_on = mentions.first()?.sense is some(:count(amount, _)) and amount.is_further
   if mentions.first() is some(first) and first.pointer() is none { @uncounted = none }
-  sequel = @lines.enter(Layout { ..layout, is_labelled: opens_with_label(sentence) })
   @lines.set_sites(sites)
   if not carries_on { @take_up(sequel, edit mentions) }
 
@@ -160,7 +163,13 @@ pub fn Narrative.read(edit self, written: [Piece], layout: Layout = Layout {}, s
 }
 
 // No line after a heading is an item of a line before it.
-pub fn Narrative.end_lists(edit self) { @lines = Lines() }
+pub fn Narrative.end_lists(edit self) {
+  @lines = Lines()
+  @interrupt()
+}
+
+// No sentence after a question or its answer takes its words from the one before that.
+pub fn Narrative.interrupt(edit self) { @last_sentence = [] }
 
 // An item on a line of its own is read as if it came straight after the colon of the line above.
 fn Narrative.take_up(edit self, sequel: Sequel, edit mentions: List<Mention>) {
@@ -199,7 +208,7 @@ fn Narrative.leave_out(
 
 // Whether it counts people or households, and only can't be used.
 fn is_left_out_in(sentence: [Piece], mention: Mention) -> Bool {
-  if mention.doubt is not some(:not_a_fact) { return false }
+  if mention.doubt is not some(:not_a_fact | :missing_words) { return false }
   at = sentence.find_where(it => it.span == mention.number) else return true
   mention.sense is not :other or is_head_count(sentence, at) or is_hedge(sentence, at + 1)
 }
