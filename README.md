@@ -254,6 +254,13 @@ A count that's left out gets a note, or is listed as not read, and changes no fi
 
 - Otherwise the count is left out, with a note. That's so if the verbs don't match, if the earlier one has an "and" or an "or", if an earlier count's verb would do as well, or if both are negative, as in "20 had no latrine and 60 did not". It's so too for a bare "60 without" or "20 were both".
 
+**A share, an "all" or a "none" that doesn't say of whom** is left out if it opens its sentence, and the last sentence with a head count gave no total. The note suggests "of them". So "We screened 50 children. 40% were malnourished" gives no row.
+
+- A share is still the whole site's if no count in that sentence has a noun, as in "230 were children. 20% had no shelter". An "all" or a "none" isn't.
+- It opens its sentence if it's the first count there, even after "Only" or "We found that". The counts after it go too, as far as one that has its own noun and verb.
+- "Overall", "in total", "of the total", a place or a site's name says of whom. So do "everyone" and "nobody", which still mean the whole site.
+- A head count is a number of people or households, even one that wasn't read. Shares, questions and inserted answers are passed over, and the lines under a colon go with their sentence.
+
 ## How lists are read
 
 Where a wording could be meant either way, the page follows one rule, or leaves the count out and says so. All of this is only tested, on examples and on true reports of drawn populations.

@@ -12,12 +12,6 @@ The arithmetic held. In 400 true reports of drawn people, at one to three sites,
 
 Bugs 1 to 5, 7 and 8 give a wrong figure with no note, under "no clash found". "The report" is North (420 people, 230 children, 90 with no shelter), South (300, 100, 250) and then "# All sites".
 
-**2. A share, an "all" or a "none" of the group just counted is applied to the whole site.**
-
-- Input: "We counted 420 people. 230 were children. We screened 50 children. 40% were malnourished. How many people were malnourished?"
-- Right: 20 of the 50, as with "50 children, and 40% were…", so at least 20 people. Or else the share is left out, with a note.
-- Seen: "between 166 and 170 people were malnourished". After "50 children were screened.", "None were malnourished." gives 0 for the site, and "All were malnourished." gives 420. "We counted 420 people. 40 people were injured. All were men." gives 420 men and 0 women.
-
 **3. One group's household size is used for all households.**
 
 - Input: "There are 80 households. Among female-headed households, the average household size was 3. How many people are there?"

@@ -197,12 +197,13 @@ fn explain_skip(skipped: Skipped) -> Finding {
 
 table reason_for(doubt: Doubt) -> Str? {
   :not_a_head_count or :no_antecedent or :not_a_fact => none
-  :not_whole                          => "Write a count as a whole number, zero or more, or a share as at most 100%, with no exceptions."
-  :mixed_units                        => "People and households can't be parts of each other."
-  :uncounted_whole                    => "This seems to be a part of a group that wasn't counted. Name the group, as in “12 of the injured were children.”"
-  :unchecked                          => "A conclusion isn't used as a count. To have it checked, start its sentence with “It follows that” and its figure."
-  :unclear_list                       => "It isn't clear where the list after this count ends. Give each item its own verb, as in “30 had no latrine, had no water or had no soap.”"
-  :unread_opening                     => "The words before this count name a group, and it isn't clear who that is. Name it plainly, as in “Among children, 12 were ill”, or leave those words out."
-  :missing_words => "It isn't clear what's said of this count. Write it out, as in “60 did not have a latrine.”"
-  :unclear_whole                      => "This could be a part of more than one count. Give its whole a sentence of its own, as in “40 people were injured: 25 men and 15 women.”"
+  :not_whole                                         => "Write a count as a whole number, zero or more, or a share as at most 100%, with no exceptions."
+  :mixed_units                                       => "People and households can't be parts of each other."
+  :uncounted_whole                                   => "This seems to be a part of a group that wasn't counted. Name the group, as in “12 of the injured were children.”"
+  :unchecked                                         => "A conclusion isn't used as a count. To have it checked, start its sentence with “It follows that” and its figure."
+  :unclear_list                                      => "It isn't clear where the list after this count ends. Give each item its own verb, as in “30 had no latrine, had no water or had no soap.”"
+  :unread_opening                                    => "The words before this count name a group, and it isn't clear who that is. Name it plainly, as in “Among children, 12 were ill”, or leave those words out."
+  :missing_words                                     => "It isn't clear what's said of this count. Write it out, as in “60 did not have a latrine.”"
+  :loose_share                                       => "This could be of the group just counted, or of everyone. Say which, as in “40% of them” or “40% of the people”."
+  :unclear_whole                                     => "This could be a part of more than one count. Give its whole a sentence of its own, as in “40 people were injured: 25 men and 15 women.”"
 }

@@ -29,8 +29,8 @@ pub fn quotes_in(text: Str) -> List<Text> {
 // The figure that answers "How many {wording}?", whatever else gets a note.
 pub fn answer_to(report: Str, wording: Str) -> Text {
   assess("{report} How many {wording}?")[0].findings
-    .first_where(it => it.topic == :answered)?.replacement
-    .map(it => Text(it.replace("It follows that ", "").replace(" {wording}.", "")))
+      .first_where(it => it.topic == :answered)?.replacement
+      .map(it => Text(it.replace("It follows that ", "").replace(" {wording}.", "")))
     else "refused"
 }
 

@@ -3,7 +3,9 @@ import ./pieces { Piece, word_of }
 import ./verbs { is_sure_verb }
 import ./vocabulary { is_be, is_filler, is_have, is_negation, is_preposition }
 
-pub fn has_hedge(pieces: [Piece]) -> Bool { any at in 0..pieces.size { is_hedge(pieces, at) } }
+pub fn has_hedge(pieces: [Piece]) -> Bool {
+  any at in 0..pieces.size { is_hedge(pieces, at) }
+}
 
 pub fn is_hedge(pieces: [Piece], at: Int) -> Bool { hedged_verb(pieces, at) is not none }
 
@@ -23,8 +25,8 @@ fn hedged_verb(pieces: [Piece], at: Int) -> Int? {
   word = pieces[verb].word
   hedges = match piece.word {
     // Those who "could not be reached" weren't, and "can walk" is a group of its own.
-    "can" | "could" => (is_be(word) or is_have(word))
-      and not pieces[at..verb].any(it => is_negation(it.word))
+    "can" | "could" =>
+      (is_be(word) or is_have(word)) and not pieces[at..verb].any(it => is_negation(it.word))
     "may" => piece.written == "may" and not is_preposition(word_of(pieces, at - 1))
     else => true
   }

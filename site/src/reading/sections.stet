@@ -8,6 +8,7 @@ import ./headings { Passage, divide, passages_of, skipped_headings, summary_open
 import ./lines { layout_of }
 import ./brackets { Percentage, take_percentages }
 import ./pieces { fold }
+import ./presumptions { Presumption }
 import ./questions { Question, read_question, read_summary_question }
 import ./settings { Place }
 import ./site_names { SiteNames }
@@ -37,6 +38,7 @@ pub data Section {
   sizes: List<StatedSize>,
   percentages: List<Percentage>,
   questions: List<Question>,
+  presumptions: List<Presumption> = [],
   place: Place? = none,           // The place that's the whole site, if one was named.
   groups: List<TotalGroup> = [],  // The groups that everyone at the site is in.
 }
@@ -92,22 +94,43 @@ fn read_with_summary(text: Str, passages: [Passage], opening: Passage) -> List<S
   sections.sorted_by(it => it.span.start)
 }
 
-// What a count means can depend on those after it, so a site may be read several times.
 fn read_site(text: Str, passages: [Passage]) -> Section {
-  var section = read_given(text, :site, passages, passages[0], Narrative())
+  read_checked(mistaken => read_site_without(text, passages, mistaken))
+}
+
+// Reads a section again, if some of its words were wrongly presumed to be about everyone.
+fn read_checked(read_without: fn([Span]) -> Section) -> Section {
+  first = read_without([])
+  mistaken = first.mistaken_presumptions()
+  if mistaken.is_empty() { return first }
+
+  // In "420 IDPs. 60% were IDPs", only the share itself keeps the 420 from being the total.
+  second = read_without(mistaken)
+  still_mistaken = second.mistaken_presumptions().filter(it => mistaken.has(it))
+  if still_mistaken == mistaken { second } else { read_without(still_mistaken) }
+}
+
+fn Section.mistaken_presumptions(self) -> List<Span> {
+  @presumptions.filter(it => not it.is_borne_out(@statements)).map(it => it.span)
+}
+
+// What a count means can depend on those after it, so a site may be read several times.
+fn read_site_without(text: Str, passages: [Passage], mistaken: [Span]) -> Section {
+  var section = read_given(text, :site, passages, passages[0], Narrative(mistaken: mistaken))
   var site = section.forget_site()
 
   // The households of "3,400 IDPs in 600 displaced households" are read once the IDPs are everyone.
   var groups = List<TotalGroup>()
   while next_total_group(section.statements, groups) is some(found) {
     groups.push(found)
-    section = read_given(text, :site, passages, passages[0], Narrative(groups: groups))
+    narrative = Narrative(groups: groups, mistaken: mistaken)
+    section = read_given(text, :site, passages, passages[0], narrative)
     site = section.forget_site()
   }
 
   // Those surveyed are a part if there's another total, or an earlier count.
   if section.statements.any(it => it.survey is not none) {
-    narrative = Narrative(totals_in(section.statements), groups)
+    narrative = Narrative(totals_in(section.statements), groups, mistaken)
     section = read_given(text, :site, passages, passages[0], narrative)
     if site is some(place) { section.forget_place(place) }
   }
@@ -120,7 +143,16 @@ fn read_site(text: Str, passages: [Passage]) -> Section {
 fn read_summary(text: Str, passages: [Passage], opening: Passage, sites: [Section]) -> Section {
   totals = sites.flat_map(site => totals_in(site.statements))
   names = SiteNames(sites.map(site => site.passages[0]))
-  read_given(text, :summary, passages, opening, Narrative(totals), names: names)
+  read_checked(mistaken => {
+    read_given(
+      text,
+      :summary,
+      passages,
+      opening,
+      Narrative(totals, mistaken: mistaken),
+      names: names,
+    )
+  })
 }
 
 // `opening` is the passage whose heading names the section.
@@ -160,6 +192,7 @@ fn read_given(
 
   section.statements = narrative.statements
   section.skipped = narrative.skipped + section.skipped
+  section.presumptions = narrative.presumptions
   section
 }
 
@@ -194,7 +227,9 @@ fn Section.read_sentence(
   } else if sentence[0].word != "how" and sentence.last()?.word != "?" {
     var tokens = sentence.filter(token => token.word is not "." | "!")
     sites = names.take_from(edit tokens) + headed
+    written_size = tokens.size
     if @role == :summary { tokens = without_all_sites(tokens) }
+    says_all_sites = tokens.size < written_size
     if conclusion_in(tokens) is some(at) {
       numbers = fold(tokens[at..]).filter(piece => piece.is_amount())
       @skipped.extend(numbers.map(it => Skipped { span: it.span, doubt: :unchecked }))
@@ -202,7 +237,7 @@ fn Section.read_sentence(
     }
 
     while take_size(edit tokens) is some(size) { @sizes.push(size) }
-    narrative.read(fold(tokens), layout: layout_of(text, sentence), sites: sites)
+    narrative.read(fold(tokens), layout_of(text, sentence), sites, says_all_sites)
     return
   } else {
     @skipped.extend(passed_over(sentence))

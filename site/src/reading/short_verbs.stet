@@ -21,8 +21,9 @@ pub fn short_verb(clause: Clause) -> Int? {
   is_short = if opening.is_negative {
     next == "" or is_conjunction(next)
   } else {
-    follows_subject =
-      before.is_amount() or noun(before.word) is not none or before.word is "them" | "also" | "still"
+    follows_subject = before.is_amount()
+      or noun(before.word) is not none
+      or before.word is "them" | "also" | "still"
     next == "" and follows_subject and not clause.precedes_colon
   }
 

@@ -13,6 +13,7 @@ import ./lines { Layout, Lines, Sequel, Topic }
 import ./mentions { Mention, find_mentions, opening_place, said_of_subject }
 import ./openings { with_among }
 import ./pieces { Piece }
+import ./presumptions { Counted, Presumption, counted_in, loose_share }
 import ./surveys { Total, mark_surveys }
 import ./tokens { Span }
 import ./total_groups { Status, TotalGroup, restate_question, restated, status_among }
@@ -57,6 +58,7 @@ pub type Doubt =
   | unchecked
   | not_a_fact
   | missing_words
+  | loose_share
 
 // A number that wasn't taken as a count, and why.
 pub data Skipped { span: Span, doubt: Doubt }
@@ -67,7 +69,9 @@ data Parent { unit: Unit?, features: List<Feature> = [], is_listed: Bool = false
 pub type Narrative {
   pub readonly statements: List<Statement> = [],
   pub readonly skipped: List<Skipped> = [],
+  pub readonly presumptions: List<Presumption> = [],
   earlier: List<Antecedent> = [],
+  counted: Counted? = none,  // The last sentence with a head count, and the lines under its colon.
   sentence_start: Int = 0,
   uncounted: Uncounted? = none,  // Set if a group has been named since the last number.
   heading: Topic? = none,        // What the labelled figure that's being read comes under.
@@ -75,15 +79,28 @@ pub type Narrative {
   last_sentence: List<Piece> = [],  // It's empty after an item of a list, a heading or a question.
   totals: List<Total>,
   groups: List<TotalGroup>,
+  mistaken: List<Span>,
 }
 
-// `totals` and `groups` are the site's, where they're known from an earlier reading.
-pub fn Narrative.new(totals: [Total] = [], groups: [TotalGroup] = []) -> Narrative {
-  Narrative { totals, groups }
+// `totals` and `groups` are the site's, where they're known from an earlier reading. `mistaken` are
+// the presumptions that it didn't bear out.
+pub fn Narrative.new(
+  totals: [Total] = [],
+  groups: [TotalGroup] = [],
+  mistaken: [Span] = [],
+) -> Narrative {
+  Narrative { totals, groups, mistaken }
 }
 
-// `sites` are those that the sentence names, or that its headings do.
-pub fn Narrative.read(edit self, written: [Piece], layout: Layout = Layout {}, sites: [Text] = []) {
+// `sites` are those that the sentence names, or that its headings do. `says_all_sites` is set if
+// words such as "across all sites" were taken out of it.
+pub fn Narrative.read(
+  edit self,
+  written: [Piece],
+  layout: Layout = Layout {},
+  sites: [Text] = [],
+  says_all_sites: Bool = false,
+) {
   sentence = with_among(written)
   sequel = @lines.enter(Layout { ..layout, is_labelled: opens_with_label(sentence) })
   var mentions = find_mentions(sentence, before: if sequel.is_item { [] } else { @last_sentence })
@@ -97,10 +114,21 @@ pub fn Narrative.read(edit self, written: [Piece], layout: Layout = Layout {}, s
   @lines.set_sites(sites)
   if not carries_on { @take_up(sequel, edit mentions) }
 
-  wishes = wishes_in(sentence)
-  @leave_out(wishes.map(span => Skipped { span, doubt: :not_a_fact }), sentence, edit mentions)
-
   var place = opening_place(sentence), named = find_uncounted(sentence)
+  wishes = wishes_in(sentence)
+  var stretches = wishes.map(span => Skipped { span, doubt: :not_a_fact })
+  is_part = sequel.is_item and sequel.topic is not :title
+  if not is_part
+      and not says_all_sites
+      and @mistaken_share(sentence, mentions, named) is some(span) {
+    stretches.push(Skipped { span, doubt: :loose_share })
+  }
+
+  @leave_out(stretches, sentence, edit mentions)
+  if counted_in(sentence, mentions) is some(counted) {
+    @counted = if is_part and @counted is some(whole) { whole.joined(counted) } else { counted }
+  }
+
   var topics = List<Topic>()  // What each mention came after.
   for at, mention in mentions {
     if named.last_where(it => it.span.end <= mention.span.start) is some(group)
@@ -186,6 +214,21 @@ fn Narrative.take_up(edit self, sequel: Sequel, edit mentions: List<Mention>) {
   }
 }
 
+// A share that opens the sentence, if it's known not to come after the total. A group that's named
+// before its colon is its whole.
+fn Narrative.mistaken_share(
+  edit self,
+  sentence: [Piece],
+  mentions: [Mention],
+  named: [Uncounted],
+) -> Span? {
+  last = copy (try @counted)
+  span = try loose_share(sentence, mentions, last)
+  if mentions[0].joint == :breakdown and named.any(it => it.span.end <= span.start) { return none }
+  @presumptions.push(Presumption { span, counts: last.span })
+  if @mistaken.has(span) { span } else { none }
+}
+
 // Marks the counts in those stretches of the sentence. One that ends with its colon takes in the
 // lines under it.
 fn Narrative.leave_out(
@@ -208,7 +251,7 @@ fn Narrative.leave_out(
 
 // Whether it counts people or households, and only can't be used.
 fn is_left_out_in(sentence: [Piece], mention: Mention) -> Bool {
-  if mention.doubt is not some(:not_a_fact | :missing_words) { return false }
+  if mention.doubt is not some(:not_a_fact | :missing_words | :loose_share) { return false }
   at = sentence.find_where(it => it.span == mention.number) else return true
   mention.sense is not :other or is_head_count(sentence, at) or is_hedge(sentence, at + 1)
 }

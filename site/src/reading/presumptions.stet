@@ -1,0 +1,89 @@
+// "40% were ill" is about everyone only if the last sentence with a head count gave the total. That
+// can depend on later counts, so it's presumed at first, and checked once they've all been read.
+import ./head_counts { is_head_count }
+import ./mentions { Mention, opening_place }
+import ./pieces { Piece }
+import ./settings { at_named_site, is_whole_site }
+import ./statements { Statement }
+import ./tokens { Span }
+import ./verbs { is_sure_verb }
+
+// The words at `span` were taken to be about everyone. `counts` is where the total would be.
+pub data Presumption { span: Span, counts: Span? }
+
+pub fn Presumption.is_borne_out(self, statements: [Statement]) -> Bool {
+  @counts is some(counts) and statements.any(it => it.is_total() and it.span.overlaps(counts))
+}
+
+// Where a sentence has head counts, whether or not they were read.
+pub data Counted { span: Span, has_noun: Bool }
+
+pub fn Counted.joined(self, later: Counted) -> Counted {
+  Counted { span: Span { ..@span, end: later.span.end }, has_noun: @has_noun or later.has_noun }
+}
+
+// A share, an "all" and a "none" are no head counts.
+pub fn counted_in(pieces: [Piece], mentions: [Mention]) -> Counted? {
+  var found: Counted? = none
+  for at, Piece { word, span, meaning, .. } in pieces {
+    :amount(amount) = meaning else continue
+    if amount.quantity is not :count(_) or word is "none" | "nobody" | "no-one" { continue }
+    has_noun = match mentions.first_where(it => it.number == span)?.sense {
+      some(:count(_, description) | :frame(_, description)) => description.has_subject
+      _ if is_head_count(pieces, at) => true
+      else => continue
+    }
+
+    counted = Counted { span, has_noun }
+    found = found?.joined(counted) else counted
+  }
+
+  found
+}
+
+// The share, "all" or "none" that opens the sentence without saying of whom, with the counts that
+// lean on it. `last` is the last sentence with a head count.
+pub fn loose_share(sentence: [Piece], mentions: [Mention], last: Counted) -> Span? {
+  first = try mentions.first()
+  :count(amount, description) = first.sense else return none
+  at = try sentence.find_where(it => it.span == first.number)
+
+  // "230 were children. 20% had no shelter" has just the one subject.
+  is_loose = match amount.quantity {
+    :share(_) => last.has_noun
+    else => sentence[at].word is "all" | "none"
+  }
+
+  if not is_loose
+      or description.has_subject
+      or description.pointer is not none
+      or first.is_labelled()
+      or first.doubt is not none
+      or says_where(sentence, at) {
+    return none
+  }
+
+  end = mentions.first_where(it => stands_alone(it))?.span.start
+  Span { start: first.span.start, end: end else sentence[sentence.size - 1].span.end }
+}
+
+// As "In the school, 40%", "Overall, 40%" and "40% in the camp" do. The share is at `share`.
+fn says_where(sentence: [Piece], share: Int) -> Bool {
+  rest = sentence[share + 1..]
+  subject = sentence[..share] + rest[..rest.find_where(it => is_sure_verb(it.word)) else rest.size]
+  not opening_place(sentence).is_empty()
+    or sentence.any(it => it.word is "overall" | "altogether" or it.word == at_named_site)
+    or subject.any(it => is_whole_site(it.word) or it.word is "all" | "total" | "population")
+}
+
+fn stands_alone(mention: Mention) -> Bool {
+  if mention.is_aside or mention.joint == :breakdown or mention.pointer() is not none {
+    return false
+  }
+
+  match mention.sense {
+    :count(_, it) => it.has_subject and (mention.form != :bare or mention.is_labelled())
+    :frame(_, _) => true
+    :other => false
+  }
+}
