@@ -20,3 +20,64 @@ expect answer_to(
   "We counted 420 people, of whom 230 were children. Of this total, 90 had no shelter.",
   "people had shelter",
 ) == "330"
+
+// Each way for counts to follow an opening.
+const sequels: List<Text> = [
+  "OPENING, 12 were children.",
+  "OPENING 12 were children and 5 were women.",
+  "OPENING, 12 children were ill and 5 women were ill.",
+  "OPENING, 25% were children.",
+  "OPENING, we counted 12 children.",
+  "OPENING: 12 children and 5 women.",
+  "OPENING, children: 12, women: 5.",
+  "OPENING:\n- 12 were children\n- 5 women were ill",
+  "OPENING, 12 were children. 3 of them were girls.",
+]
+
+test "\"Of this number\" and \"In this group\" are read as \"Of these\" is" (picks: [u8; 2]) {
+  set_time_limit(120s)
+  openings: List<Text> = [
+    "Of this number", "Out of that number", "In this group", "Among this group",
+    "Within that group",
+  ]
+  pattern = "{injured} {sequels[picks[0] % sequels.size]}"
+  text = pattern.replace("OPENING", openings[picks[1] % openings.size])
+  expect (text, rows_of(text)) == (text, rows_of(pattern.replace("OPENING", "Of these")))
+}
+
+const unclear: List<Text> = [
+  "Of the rest", "Of the latter", "Among the cases", "Among the others", "Of the remainder",
+  "Of the victims", "Of the affected population", "Of the total injured", "Of this total",
+  "Out of that total", "Of this figure", "In the latter group", "In these", "In these cases",
+  "From the rest", "Of the remaining 380 people",
+]
+
+test "after any other such opening, the counts get a note and change no figure" (picks: [u8; 2]) {
+  set_time_limit(120s)
+  counts = sequels[picks[0] % sequels.size].replace("OPENING", unclear[picks[1] % unclear.size])
+  later = "\n\n90 had no shelter."
+  text = "{injured} {counts}{later}"
+  expect (text, rows_of(text)) == (text, rows_of("{injured}{later}"))
+  expect (text, quotes_in(text).any(it => it.starts_with("left_out"))) == (text, true)
+}
+
+test "an opening that means everyone, or no group, changes nothing" {
+  (report, opening) = each(
+    (injured, each("Of the total", "Of the camp's population", "Of course", "In this camp")),
+    (injured, each("For this reason", "In most cases", "Among the main concerns")),
+    (
+      each("420 people live in Kalma, of whom 40 were ill.", "The camp hosts 420 IDPs."),
+      each("Of this total", "Of that total"),
+    ),
+  )
+  text = "{report} {opening}, 90 had no shelter."
+  expect (text, rows_of(text), notes_on(text)) == (text, rows_of("{report} 90 had no shelter."), [])
+}
+
+test "such an opening reaches as far as a semicolon, wherever its clause starts" {
+  text =
+    "We counted 420 people. 40 people were injured; of the rest, 110 were women; 9 people fled."
+  expect quotes_in(text) == ["left_out: 110 were women"]
+  expect quotes_in("{injured} Of the 40 cases, 11 children were ill.")
+    == ["passed_over: 40 cases", "left_out: 11 children were ill"]
+}
