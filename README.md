@@ -261,6 +261,11 @@ A count that's left out gets a note, or is listed as not read, and changes no fi
 - "Overall", "in total", "of the total", a place or a site's name says of whom. So do "everyone" and "nobody", which still mean the whole site.
 - A head count is a number of people or households, even one that wasn't read. Shares, questions and inserted answers are passed over, and the lines under a colon go with their sentence.
 
+**An opening that points back** is read as "Of these" if it says "this number" or "this group", or "that" for "this". After any other, the counts are left out as far as a semicolon, with a note, and so are the lines under its colon.
+
+- That's any "Of the…" or "Among the…" that isn't read as a group, such as "Of the rest", "Of the latter" and "Among the cases". After "in", "within", "from" or "for", it takes a word such as "these", "latter", "group" or "the rest". "Among the findings", "concerns" or "needs" points to nobody.
+- "Of the total" and "Of the population" mean everyone. So do "this total" and "that total" if the last sentence with a head count gave a total, or their own sentence did.
+
 ## How lists are read
 
 Where a wording could be meant either way, the page follows one rule, or leaves the count out and says so. All of this is only tested, on examples and on true reports of drawn populations.

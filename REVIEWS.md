@@ -18,12 +18,6 @@ Bugs 1 to 5, 7 and 8 give a wrong figure with no note, under "no clash found". "
 - Right: refused. README.md says that a size "has to be of all the households", and "the average household size for female-headed households" is refused.
 - Seen: "an estimated 240 people". The same comes of "…was 3 among female-headed households" and "20 were female-headed, with an average household size of 3".
 
-**4. An opening that points back at a group is dropped, so a part becomes the whole site's count.**
-
-- Input: "We counted 420 people. 40 people were injured. Of this number, 12 were children. How many people were adults?"
-- Right: 12 injured children, as with "Of these", and so 28 to 408 adults. Or else a note.
-- Seen: 12 children in all, and "408 people were adults". With 50 for 12, the part outgrows its 40 and isn't flagged, which SPEC.md asks for. "Of that total", "In this group", "Among the cases" and "Of the latter" are dropped too. So is "Of the rest" in "90 people had no shelter. Of the rest, 110 were women", which gives exactly 110 women.
-
 **5. A bound or a hedge is read as exact.**
 
 - Input: "We counted 420 people. ≥30 people were ill. How many people were not ill?"

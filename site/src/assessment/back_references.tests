@@ -46,10 +46,23 @@ test "\"Of this number\" and \"In this group\" are read as \"Of these\" is" (pic
 }
 
 const unclear: List<Text> = [
-  "Of the rest", "Of the latter", "Among the cases", "Among the others", "Of the remainder",
-  "Of the victims", "Of the affected population", "Of the total injured", "Of this total",
-  "Out of that total", "Of this figure", "In the latter group", "In these", "In these cases",
-  "From the rest", "Of the remaining 380 people",
+  "Of the rest",
+  "Of the latter",
+  "Among the cases",
+  "Among the others",
+  "Of the remainder",
+  "Of the victims",
+  "Among confirmed cases",
+  "Of the affected population",
+  "Of the total injured",
+  "Of this total",
+  "Out of that total",
+  "Of this figure",
+  "In the latter group",
+  "In these",
+  "In these cases",
+  "From the rest",
+  "Of the remaining 380 people",
 ]
 
 test "after any other such opening, the counts get a note and change no figure" (picks: [u8; 2]) {

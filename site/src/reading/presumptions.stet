@@ -1,5 +1,6 @@
-// "40% were ill" is about everyone only if the last sentence with a head count gave the total. That
-// can depend on later counts, so it's presumed at first, and checked once they've all been read.
+// "40% were ill" and "Of this total" are about everyone only if the last sentence with a head count
+// gave the total. That can depend on later counts, so it's presumed at first, and checked once
+// they've all been read.
 import ./head_counts { is_head_count }
 import ./mentions { Mention, opening_place }
 import ./pieces { Piece }

@@ -4,6 +4,7 @@ import ../counting/nesting { is_empty, is_same, is_within }
 import ../counting/units { Unit }
 import ./amounts { Amount }
 import ./antecedents { Antecedent }
+import ./back_references { BackReference, back_references_in, with_of_these }
 import ./descriptions { Description, Pointer }
 import ./features { Feature, age_axis, all_of, group_of }
 import ./head_counts { head_counts_in, is_head_count }
@@ -59,6 +60,7 @@ pub type Doubt =
   | not_a_fact
   | missing_words
   | loose_share
+  | unclear_reference
 
 // A number that wasn't taken as a count, and why.
 pub data Skipped { span: Span, doubt: Doubt }
@@ -101,7 +103,7 @@ pub fn Narrative.read(
   sites: [Text] = [],
   says_all_sites: Bool = false,
 ) {
-  sentence = with_among(written)
+  sentence = with_among(with_of_these(written))
   sequel = @lines.enter(Layout { ..layout, is_labelled: opens_with_label(sentence) })
   var mentions = find_mentions(sentence, before: if sequel.is_item { [] } else { @last_sentence })
   @last_sentence = if sequel.is_item { [] } else { sentence }
@@ -117,6 +119,7 @@ pub fn Narrative.read(
   var place = opening_place(sentence), named = find_uncounted(sentence)
   wishes = wishes_in(sentence)
   var stretches = wishes.map(span => Skipped { span, doubt: :not_a_fact })
+  stretches.extend(@unclear_references(sentence, mentions))
   is_part = sequel.is_item and sequel.topic is not :title
   if not is_part
       and not says_all_sites
@@ -225,8 +228,30 @@ fn Narrative.mistaken_share(
   last = copy (try @counted)
   span = try loose_share(sentence, mentions, last)
   if mentions[0].joint == :breakdown and named.any(it => it.span.end <= span.start) { return none }
-  @presumptions.push(Presumption { span, counts: last.span })
-  if @mistaken.has(span) { span } else { none }
+  if @presume(span, last) { none } else { span }
+}
+
+// What follows each opening that points back, unless that's to the total.
+fn Narrative.unclear_references(
+  edit self,
+  sentence: [Piece],
+  mentions: [Mention],
+) -> List<Skipped> {
+  var unclear = List<Skipped>()
+  for BackReference { at, span, says_total } in back_references_in(sentence) {
+    last = counted_in(sentence[..at], mentions) else copy @counted
+    if not (says_total and @presume(span, last)) {
+      unclear.push(Skipped { span, doubt: :unclear_reference })
+    }
+  }
+
+  unclear
+}
+
+// Takes the words at `span` to come after the total, unless an earlier reading showed otherwise.
+fn Narrative.presume(edit self, span: Span, last: Counted?) -> Bool {
+  @presumptions.push(Presumption { span, counts: last?.span })
+  not @mistaken.has(span)
 }
 
 // Marks the counts in those stretches of the sentence. One that ends with its colon takes in the
@@ -251,14 +276,15 @@ fn Narrative.leave_out(
 
 // Whether it counts people or households, and only can't be used.
 fn is_left_out_in(sentence: [Piece], mention: Mention) -> Bool {
-  if mention.doubt is not some(:not_a_fact | :missing_words | :loose_share) { return false }
+  if mention.doubt is not some(:not_a_fact | :missing_words | :loose_share | :unclear_reference) {
+    return false
+  }
+
   at = sentence.find_where(it => it.span == mention.number) else return true
   mention.sense is not :other or is_head_count(sentence, at) or is_hedge(sentence, at + 1)
 }
 
-fn Narrative.follows_left_out(self) -> Bool {
-  @earlier[@sentence_start..].last()?.is_left_out else false
-}
+fn Narrative.follows_left_out(self) -> Bool { @earlier.last()?.is_left_out else false }
 
 // What the mention would be a part of, if it came after a colon.
 fn Narrative.topic_before(self, mention: Mention) -> Topic {
