@@ -112,3 +112,6 @@ test "a part of what's wished for isn't a part of an earlier count" {
   text = "{report} We recommend that 130 children be vaccinated. 30 of them are girls."
   expect rows_of(text) == rows_of(report) and quotes_in(text).size == 2
 }
+
+expect quotes_in("{report} Once no children have fever, the school can open.")
+  == ["passed_over: no children"]

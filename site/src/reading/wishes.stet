@@ -50,7 +50,7 @@ fn opens_wish(sentence: [Piece], at: Int) -> Bool {
     "until" => not is_date(next)
     "sure" => before is "make" | "making"
     "soon" => before == "as" and next.word == "as"
-    "once" | "perhaps" | "maybe" => next.is_amount() and before != "at"
+    "once" | "perhaps" | "maybe" => takes_clause and next.word != "that" and before != "at"
     "suggest" | "ask" | "want" | "insist" | "require" => before == "we" and takes_clause
     "check" | "verify" | "confirm" | "see" => before is "" | "to" | "please" and takes_clause
     "confirmation" => before is "await" | "awaiting" | "pending" | "for"
@@ -58,7 +58,7 @@ fn opens_wish(sentence: [Piece], at: Int) -> Bool {
       takes_clause or next.word == ":"
     "hope" | "hopes" | "hoped" | "doubt" | "doubts" | "aim" | "aims" | "plan" | "plans" =>
       (takes_clause or next.word == "to") and (at == 0 or written == word)
-    "that" => next.is_amount() and has_bare_be(sentence[at..])
+    "that" => takes_clause and has_bare_be(sentence[at..])
     else => is_wishful(word) and next.word == "that"
   }
 
