@@ -98,3 +98,8 @@ test "the first count keeps its own verb, whatever that's like" {
   said = each("owed money", "relocated", "own a radio", "still have soap", "also lived in tents")
   expect (said, rows_of("20 households {said} and 60 did not.")[0]) == (said, "households 80")
 }
+
+test "a verb whose count comes after it isn't short" {
+  opening = each("40 fled. Among them", "Among the 40 people who fled", "Among the 40 people")
+  expect (opening, notes_on("{opening} were 12 children.")) == (opening, [])
+}

@@ -26,7 +26,7 @@ pub data Clause {
   joint: Joint,
   follows_comma: Bool = false,  // As with ", and".
   follows_colon: Bool = false,
-  precedes_colon: Bool = false,
+  runs_on: Bool = false,  // The next clause completes it, after a colon or with no mark at all.
   is_aside: Bool = false,  // What comes after an aside carries on from what came before it.
   is_homes: Bool = false,  // It has the households of "420 people in 85 households".
   is_label: Bool = false,  // It's the "Men" of "Men: 80", and the next clause is its figure.
@@ -58,7 +58,7 @@ pub fn split_clauses(sentence: [Piece]) -> List<Clause> {
     if may_be_list and list_conjunction(sentence, at) is some(word) {
       current.pieces.push(piece.reworded(word))
     } else if joint_at(sentence, at, current) is some(joint) {
-      current.precedes_colon = piece.word == ":"
+      current.runs_on = piece.word == ":"
       is_kept = current.pieces.is_empty() and current.joint is :semicolon | :breakdown
       clauses.push(Clause {
         joint: if is_kept { current.joint } else { joint },
@@ -70,6 +70,7 @@ pub fn split_clauses(sentence: [Piece]) -> List<Clause> {
     } else if introduces_households(sentence, at) and has_amount(current.pieces) {
       clauses.push(Clause { joint: :breakdown, is_aside: true, is_homes: true, depth })
     } else if starts_clause(sentence, at, current.pieces) {
+      current.runs_on = true
       clauses.push(Clause { joint: :comma, is_aside: is_in_brackets, depth, pieces: [piece] })
     } else {
       current.pieces.push(piece)

@@ -8,8 +8,8 @@ import ./predicates { own_verb }
 import ./verbs { is_sure_verb, known_verb }
 import ./vocabulary { is_be, is_conjunction, is_filler, is_negation, is_preposition, noun }
 
-// Where the clause's verb starts, if nothing comes of it. "The 420 people are:" goes on after its
-// colon, and "lost all they had" lacks nothing.
+// Where the clause's verb starts, if nothing comes of it. "The 420 people are:" and "Among them were"
+// go on in the next clause, and "lost all they had" lacks nothing.
 pub fn short_verb(clause: Clause) -> Int? {
   pieces = clause.pieces
   at = pieces.find_where(it => is_sure_verb(it.word))
@@ -24,7 +24,7 @@ pub fn short_verb(clause: Clause) -> Int? {
     follows_subject = before.is_amount()
       or noun(before.word) is not none
       or before.word is "them" | "also" | "still"
-    next == "" and follows_subject and not clause.precedes_colon
+    next == "" and follows_subject and not clause.runs_on
   }
 
   if is_short { at } else { none }
