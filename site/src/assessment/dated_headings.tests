@@ -51,6 +51,13 @@ test "two visits to one site aren't added" {
   expect summary_of(text).findings.map(it => it.topic.name) == ["not_added"]
 }
 
+test "nor are they if one heading has a closing colon" {
+  (first, second) = each(("North (3 March)", "North (10 March):"), ("North:", "North"))
+  text = "# {first}\nWe counted 420 people.\n# {second}\nWe counted 450 people.\n# All sites"
+  expect rows_at(summary_of(text)) == []
+  expect notes_in(text) == notes_in(text.replace(":", "")) and notes_in(text).size == 1
+}
+
 test "a deeper heading's date isn't its site's" {
   text = "# A\n## Visit (4 Mar)\n9 people.\n# B (5 Mar)\n## Visit (6 Mar)\n5 people.\n# Total"
   expect assess(text).map(it => it.section.date else "") == ["", "5 Mar", ""]
