@@ -58,6 +58,20 @@ test "nor are they if one heading has a closing colon" {
   expect notes_in(text) == notes_in(text.replace(":", "")) and notes_in(text).size == 1
 }
 
+test "a colon after any heading changes no figure and no note" (picks: [(u8, u8); 3]) {
+  names: List<Text> = ["North", "north", "South", "Background", "Health", "All sites"]
+  endings: List<Text> = ["", ":", " :", " (3 March):", ": (3 March)", ": (3 March) :", ": #"]
+  sections = picks.map(((name, ending)) => {
+    "# {names[name % names.size]}{endings[ending % endings.size]}\nWe counted 9 people.\n"
+  })
+
+  text = "{sections.join("")}# East\nWe counted 5 people.\n# Total"
+  plain = text.replace(":", "")
+  expect (text, rows_at(summary_of(text))) == (text, rows_at(summary_of(plain)))
+  expect (text, assess(text).map(site => site.findings.map(it => it.topic)))
+    == (text, assess(plain).map(site => site.findings.map(it => it.topic)))
+}
+
 test "a deeper heading's date isn't its site's" {
   text = "# A\n## Visit (4 Mar)\n9 people.\n# B (5 Mar)\n## Visit (6 Mar)\n5 people.\n# Total"
   expect assess(text).map(it => it.section.date else "") == ["", "5 Mar", ""]
