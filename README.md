@@ -150,7 +150,7 @@ A heading of "All sites", "Summary", "Total" or "Overall", in any case and anywh
 - Only headings as deep as the summary's begin sites, and a deeper one carries on its section. That goes for a site's own "## Summary" or "## Total" too. Text under no such heading, or under a second summary heading outside any section, is the summary's.
 - If summary headings differ in depth, the shallowest that has a site beside it sets the depth. One may end with a colon.
 - A section in which no count was read isn't a site, and has no tab. The summary names those that it adds and those that it skips.
-- If two sites have the same name, in any case, nothing is added, and a note says why.
+- If two sites have the same name, in any case and with or without a closing colon, nothing is added, and a note says why.
 
 **A report's parts are no places.** The page can't know what's a place, so it goes by the heading. At the summary's depth, these never begin a site, in any case, with or without a colon or a plural:
 
@@ -206,7 +206,7 @@ Every row is worked out at every site, so hundreds of groups that only one site 
 Any heading may end with a date in round brackets, including the summary's and those of a report's other parts. The date is no part of the name, and is never read as a count. A report with no dated heading is untouched by these rules. All of this is only tested.
 
 - It's written "4 March 2026", "4 Mar 2026" or "2026-03-04", in any case, and is shown as it was written. The first two may leave out the year. "Sept" will do for "Sep", and a heading's closing colon may come after the date.
-- Anything else in brackets stays in the name, such as "(Zone 2)", "(4/3/2026)", "(4th March)" or "(4 Mar 26)". So does a date with nothing before it.
+- Anything else in brackets stays in the name, such as "(Zone 2)", "(4/3/2026)", "(4th March)" or "(4 Mar 26)". So does a date with nothing before it. "North (3rd March)" is therefore another site than "North (10 March)", and the two are added.
 - A day that doesn't exist, such as "31 April" or "2026-13-01", is still the heading's date, and gets a note. "29 February" with no year is fine.
 - Two sites whose headings differ only by date have the same name, so nothing is added. They may be two visits to one place.
 - In the summary, "In South (4 Mar)" is read just as "In South" is, if South has a date. It may be written in any of the three ways, and isn't checked against the heading's. It has to be in brackets after the name, and a line break before its year ends the sentence.

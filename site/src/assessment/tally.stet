@@ -1,10 +1,10 @@
 // Adds up the sites. It's never given the summary's own text, so nothing there can change a figure.
-import unicode
 import ../counting/group { Group, Member, head_count }
 import ../counting/nesting { is_same }
 import ../counting/range { Range, covers }
 import ../counting/units { Unit }
 import ../reading/features { Feature, group_of, number_with }
+import ../reading/headings { key_of }
 import ../reading/sections { Section }
 import ./answers { Answer, Counts, Refusal, leaves_of }
 import ./census { Census }
@@ -16,8 +16,7 @@ pub data Addend { section: Section, counts: Counts }
 
 pub fn Addend.name(self) -> Text { @section.title() }
 
-// The same for two names that differ only in case or spacing.
-pub fn Addend.name_key(self) -> Text { unicode.name_key(@section.name.words().list().join(" ")) }
+pub fn Addend.name_key(self) -> Text { key_of(@section.name) }
 
 pub type Tally { pub readonly sites: List<Addend> }
   // No site is in it twice.

@@ -16,8 +16,13 @@ pub fn Passage.body(self) -> Span {
 }
 
 pub fn Passage.begins_summary(self) -> Bool {
-  name = @name.lower_ascii()
-  (name.strip_suffix(":") else name) is "all sites" | "summary" | "total" | "overall"
+  key_of(@name) is "all sites" | "summary" | "total" | "overall"
+}
+
+// The same for two headings that differ only in case, in spacing or by a closing colon.
+pub fn key_of(name: Str) -> Text {
+  end = name.bytes.find_last_where(it => it != ':' and not it.is_space()) else -1
+  unicode.name_key(name[..end + 1].words().list().join(" "))
 }
 
 // The headings of a report's parts that are no places. Beside a summary, the first are skipped, and
@@ -33,7 +38,7 @@ pub const summed_up_headings: List<Text> = [
 
 // Its case, a colon and a plural make no difference.
 pub fn Passage.is_one_of(self, headings: [Text]) -> Bool {
-  name = unicode.name_key((@name.strip_suffix(":") else @name).words().list().join(" "))
+  name = key_of(@name)
   headings.map(it => it.lower_ascii()).any(it => name == it or is_plural_of(name, it))
 }
 
