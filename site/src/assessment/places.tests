@@ -85,3 +85,16 @@ test figures_in {
   "There are 80 households. Kalma camp hosts 420 people."                                    => ["420", "80"]
   "We counted 420 people. The school shelters 80 children."                                  => ["420", "80"]
 }
+
+test "beside a building, tents are a second place" {
+  text = each(
+    "200 people live in the school. 150 people live in tents.",
+    "In the school: 200. In tents: 150.",
+  )
+  expect inserted_range(text, "people are there").in_words() == "at least 200"
+  parts = assess(text)[0].rows.filter(it => it.kind == :part)
+  expect parts.map(it => it.position.parent) == ["people", "people"]
+}
+
+expect figures_in("200 people live in the school. 150 of them live in tents.") == ["200", "150"]
+expect figures_in("420 people live in the camp. 150 people live in tents.") == ["420", "150"]
