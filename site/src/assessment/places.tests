@@ -98,3 +98,48 @@ test "beside a building, tents are a second place" {
 
 expect figures_in("200 people live in the school. 150 of them live in tents.") == ["200", "150"]
 expect figures_in("420 people live in the camp. 150 people live in tents.") == ["420", "150"]
+
+const two_places: List<Text> = [
+  "200 people live in FIRST. 150 people live in SECOND.",
+  "200 people were in FIRST and 250 were in SECOND.",
+  "We counted 200 people in FIRST and 150 in SECOND.",
+  "We counted 200 people in FIRST. 150 people live in SECOND.",
+  "FIRST shelters 200 people. 150 people are staying in SECOND.",
+  "40 households live in FIRST. 30 households live in SECOND.",
+  "200 IDPs live in FIRST. 150 people live in SECOND.",
+  "In FIRST: 200, in SECOND: 150.",
+  "200 people live in FIRST, of whom 150 live in SECOND.",
+  "200 people live in FIRST. 150 children live in SECOND.",
+]
+
+const dwellings: List<Text> = [
+  "tents",
+  "huts",
+  "makeshift shelters",
+  "the tents",
+  "shacks",
+  "tents near the school",
+]
+
+test "beside any building, dwellings give the figures that a church does" (picks: [u8; 3]) {
+  set_time_limit(120s)
+  buildings: List<Text> = ["the school", "the village clinic", "Riverside school", "Kalma Hospital"]
+  pattern =
+    two_places[picks[0] % two_places.size].replace("FIRST", buildings[picks[1] % buildings.size])
+  text = pattern.replace("SECOND", dwellings[picks[2] % dwellings.size])
+  expect (text, figures_in(text)) == (text, figures_in(pattern.replace("SECOND", "the church")))
+}
+
+test "a settlement holds its dwellings, and so does a building that they're said to be at" {
+  (site, dwelling) = each(
+    (each("the village", "Kalma", "Stadium camp", "Block A"), each(dwellings)),
+    ("the school", "tents at the school"),
+  )
+  text = "420 people live in {site}. 150 people live in {dwelling}."
+  expect (text, figures_in(text)) == (text, ["420", "150"])
+}
+
+expect figures_in("The district hosts 420 people. 150 people live in tents.") == ["420", "150"]
+
+expect figures_in("The warehouse shelters 200 people. 150 people live in tents or huts.")
+  == ["200+", "200", "150"]
