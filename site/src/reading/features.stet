@@ -14,6 +14,7 @@ pub data Feature {
   unit: Unit? = none,         // Set if it can be said of only one unit, as an age can.
   households: Group? = none,  // For "lived in households that…", which households those are.
   place: Place? = none,       // For "were in Kalma camp", which place that is.
+  dwelling: Place? = none,    // For "lived in tents", the place that they are beside a building.
   parts: List<Feature> = [],  // What it's made of, if it has an "and" or an "or".
 }
 
@@ -76,6 +77,7 @@ pub fn any_of(features: [Feature]) -> Feature {
     group,
     affirmed: features.map(it => it.affirmed).join(" or "),
     denied: features.map(it => it.denied).join(" and "),
+    dwelling: if features.all(it => it.dwelling is not none) { features.first()?.dwelling } else { none },
     parts: features,
   }
 }

@@ -10,7 +10,7 @@ import ./leads { is_finding, lead_of, read_lead, survey_in }
 import ./openings { has_unread_opening }
 import ./pieces { Piece, has_amount, span_of, word_of }
 import ./predicates { main_verb, read_predicate }
-import ./settings { is_only_setting }
+import ./settings { is_dwelling, is_only_setting }
 import ./short_verbs { short_verb, with_full_verbs }
 import ./statements { Doubt }
 import ./tokens { Span }
@@ -87,10 +87,6 @@ pub fn opening_place(sentence: [Piece]) -> List<Feature> {
   has_homes = opening.any(it => is_dwelling(it.word))
   read_predicate(opening)
     .filter(it => has_homes or it.place is not none or it.households is not none)
-}
-
-fn is_dwelling(word: Str) -> Bool {
-  word is "tents" | "huts" | "shelters" | "houses" | "buildings"
 }
 
 // What the sentence says of the first mention's subject, there and in each count that leans on it.

@@ -5,7 +5,7 @@ import ./conditions { read_condition, read_opening }
 import ./features { Feature, age_group, all_of, any_of, being, group_of }
 import ./hedges { is_hedge, with_hedge }
 import ./pieces { Piece, word_of, written }
-import ./settings { is_only_setting, place_in }
+import ./settings { dwelling_in, is_only_setting, place_in }
 import ./subjects { parts_two_nouns, read_noun_phrase, read_subject }
 import ./verbs { is_sure_verb, is_verb, known_verb }
 import ./vocabulary {
@@ -146,7 +146,8 @@ fn read_verb_phrase(pieces: [Piece]) -> List<Feature> {
     kind
   } else {
     condition = read_condition(pieces) else return []
-    return [Feature { ..condition, place: if opening.is_negative { none } else { place_in(rest) } }]
+    if opening.is_negative { return [condition] }
+    return [Feature { ..condition, place: place_in(rest), dwelling: dwelling_in(rest) }]
   }
 
   if opening.is_negative { [all_of(features).negated()] } else { features }

@@ -35,6 +35,7 @@ pub data Place {
   name: Text,
   words: List<Text>,
   is_settlement: Bool = false,  // It could have others inside it, unlike a school or a block.
+  is_building: Bool = false,    // It has no tents inside it, unlike a camp or a block.
   is_subject: Bool = false,     // It was said to have its count, as in "Kalma hosts 420 people".
 }
 
@@ -50,7 +51,38 @@ pub fn place_in(pieces: [Piece]) -> Place? {
     beyond_setting(pieces[start..]).map(piece => piece.word).filter(word => not is_whole_site(word))
   is_settlement =
     words.all(word => not is_building(word) and word is not "block" | "zone" | "sector" | "ward")
-  Place { name: try place_name(pieces[start..]), words, is_settlement }
+  name = try place_name(pieces[start..])
+  Place { name, words, is_settlement, is_building: names_building(first_phrase(pieces[start + 1..])) }
+}
+
+// The place in a phrase such as "lived in tents". Those "in tents at the school" are at the school.
+pub fn dwelling_in(pieces: [Piece]) -> Place? {
+  start = if is_staying(word_of(pieces, 0)) { 1 } else { 0 }
+  if word_of(pieces, start) != "in" { return none }
+  phrase = first_phrase(pieces[start + 1..])
+  word = (try phrase.last_where(it => is_dwelling(it.word) or it.word is "tent" | "hut")).word
+  place_in(pieces[start + 1 + phrase.size..]) else Place { name: word, words: [word] }
+}
+
+// The words as far as a preposition.
+fn first_phrase(pieces: [Piece]) -> [Piece] {
+  pieces[..pieces.find_where(piece => is_preposition(piece.word)) else pieces.size]
+}
+
+// "The village school" does, and "Stadium camp" doesn't.
+pub fn names_building(phrase: [Piece]) -> Bool {
+  phrase.last_where(it => is_roofed(it.word) or is_whole_site(it.word)) is some(head)
+    and is_roofed(head.word)
+}
+
+// These others are places only if they have a name, or shelter people.
+fn is_roofed(word: Str) -> Bool {
+  is_building(word)
+    or word is "hospital" | "warehouse" | "hall" | "barn" | "factory" | "hotel" | "temple" | "building"
+}
+
+pub fn is_dwelling(word: Str) -> Bool {
+  word is "tents" | "huts" | "shelters" | "houses" | "buildings" | "shacks" | "tukuls" | "caravans"
 }
 
 fn is_staying(word: Str) -> Bool {
@@ -63,8 +95,7 @@ fn place_name(pieces: [Piece]) -> Text? {
 
   if word_of(pieces, 0) is not "in" | "at" { return none }
 
-  rest = pieces[1..]
-  phrase = rest[..rest.find_where(piece => is_preposition(piece.word)) else rest.size]
+  phrase = first_phrase(pieces[1..])
   names = phrase.filter(piece => piece.written[0] is not 'a'..='z' and not is_time(piece.word))
   if names.any(piece => not piece.word[0].is_digit()) {
     return names.map(piece => piece.word).join(" ")

@@ -2,7 +2,7 @@
 import ./features { Feature }
 import ./pieces { Piece, word_of }
 import ./predicates { own_verb, read_predicate }
-import ./settings { Place, is_building, is_only_setting, is_whole_site }
+import ./settings { Place, is_building, is_only_setting, is_whole_site, names_building }
 import ./vocabulary { is_article, is_be, is_conjunction, is_filler, is_have, is_preposition, noun }
 
 // Returns none unless the words before a count say that some place has it. "The camp" and "It" are
@@ -21,8 +21,9 @@ pub fn shelter_in(lead: [Piece]) -> Feature? {
   // Anything that shelters people is a place, but a list may "have" or "hold" them.
   words = subject.filter(it => not is_article(it.written)).map(it => it.word)
   is_sure = is_sheltering(lead[verb].word) or is_be(lead[verb].word)
+  if feature.place is none and not is_sure { return none }
   place = feature.place
-    else if is_sure { Place { name: words.join(" "), words } } else { return none }
+    else Place { name: words.join(" "), words, is_building: names_building(subject) }
   Feature { ..feature, place: Place { ..place, is_subject: true } }
 }
 

@@ -22,7 +22,7 @@ pub fn site_of(statements: [Statement]) -> Place? {
 
 // Whether the other count shows that the first one's place is only a part of the site.
 fn is_rival(other: Statement, first: Statement, site: Place) -> Bool {
-  if place_of(other) is some(place) {
+  if place_beside(site, other) is some(place) {
     if site.is_subject or place.is_subject {
       return not place.is_all_of(site) and (place.is_settlement or not site.is_settlement)
     }
@@ -45,6 +45,13 @@ fn place_of(statement: Statement) -> Place? {
   if statement.amount.quantity is not :count(_) { return none }
   if statement.features is [feature] { return feature.place }
   statement.features.filter_map(it => it.place).first_where(it => it.is_subject)
+}
+
+// Tents are a place only beside a building, since a camp or a village holds its own.
+fn place_beside(site: Place, statement: Statement) -> Place? {
+  if place_of(statement) is some(place) { return place }
+  [feature] = statement.features else return none
+  if site.is_building and statement.amount.quantity is :count(_) { feature.dwelling } else { none }
 }
 
 // Whether the feature says more than that someone is at the site.
