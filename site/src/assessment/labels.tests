@@ -145,3 +145,13 @@ test "any amount is the same count after a label as before a noun" (low: u8, mor
 }
 
 expect notes_on("{total} 12 were ill (ages: 5 to 10).") == []
+
+test "a later label keeps its count, even if that has a noun" {
+  text = "{total} Injured: 40 people, missing: 12 people."
+  expect notes_on(text) == []
+  expect inserted_range(text, "people were injured or missing").in_figures() == "40–52"
+  expect rows_of("{total} Injured: 40, missing: 12 children.").has("people > missing, children 12")
+}
+
+expect rows_of("{total} Injured: 25 men, 15 women.")[1..3]
+  == ["people > injured, men 25", "people > injured, women 15"]
