@@ -155,3 +155,53 @@ test "a later label keeps its count, even if that has a noun" {
 
 expect rows_of("{total} Injured: 25 men, 15 women.")[1..3]
   == ["people > injured, men 25", "people > injured, women 15"]
+
+const group_labels: List<Text> = [
+  "Injured", "Missing", "Dead", "Sick or wounded", "Refugees", "Women and children", "In tents",
+  "In the church", "Displaced", "Total",
+]
+
+const worded_figures: List<Text> = [
+  "40 people", "12 children", "about 8 girls", "25 men, 15 women", "3 boys and 4 girls", "9",
+]
+
+test "each label is read as in a sentence of its own, whatever follows its figure" (
+  picks: [u8; 7],
+) {
+  set_time_limit(120s)
+  items = List.filled_by(3, at => {
+    // A bare figure keeps the place of a worded one before it, so only the first may be bare.
+    size = if at == 0 { worded_figures.size } else { worded_figures.size - 1 }
+    "{group_labels[picks[at] % group_labels.size]}: {worded_figures[picks[3 + at] % size]}"
+  })
+
+  joints: List<Text> = [", ", "; ", "\n"]
+  run = ([items[0]] + items[1..].map(it => it.lower_ascii())).join(joints[picks[6] % joints.size])
+  (inline, apart) = ("{total} {run}.", "{total} {items.join(". ")}.")
+  expect (inline, rows_of(inline), notes_on(inline)) == (inline, rows_of(apart), notes_on(apart))
+}
+
+test "so it is after an \"and\", a dash or a bracket" {
+  text = each(
+    "Injured: 40 people and missing: 12 children.",
+    "Injured - 40 people, missing - 12 children.",
+    "Injured (40 people), missing (12 children).",
+    "40 were injured, missing: 12 children.",
+  )
+  expect (text, rows_of("{total} {text}"))
+    == (text, rows_of("{total} Injured: 40 people. Missing: 12 children."))
+}
+
+test "under a whole, each such label is a part of it" {
+  pattern =
+    "{total} " + each("90 fled (RUN).", "90 fled: RUN.", "90 fled:\n- RUN", "Among children, RUN.")
+  text = pattern.replace("RUN", "injured: 40, missing: 12 people, ill: 3 people")
+  expect (text, rows_of(text))
+    == (text, rows_of(pattern.replace("RUN", "injured: 40, missing: 12, ill: 3")))
+}
+
+test "a remark before a colon is no label" {
+  remark = each("as follows", "by sex", "mostly adults", "broken down by sex")
+  text = "{total} {each("Injured: 40", "40 were injured")}, {remark}: 25 men, 15 women."
+  expect (text, rows_of(text).has("injured people > men 25")) == (text, true)
+}
