@@ -63,7 +63,6 @@ README.md gives each of these as a rule or a gap, and each could hurt a user.
 - **The sum is offered for what's plainly one site's figure.** The report offers 340 for "At one site, 250 people had no shelter", for that count under a line that says just "South (4 Mar)", and for a question under "## South". With North dated, it's offered for the 90 of "In North (3 March" / "2026), 90 people had no shelter", wrapped there.
 - **A site whose count wasn't read is left out of an exact sum.** If South says only "We met 300 people.", the summary's true 720 is flagged, and offered 420. South is named as skipped.
 - **"Women aged 15-49" has nobody under 18.** It's the usual band for reproductive age. With 100 of them and 30 girls aged 15-17, those in either are exactly 130, though the girls may be among the 100.
-- **A later label is lost.** "Injured: 40, missing: 12 children" gives 12 injured children, nobody missing, and no note.
 - **A share of an uncertain whole misses a clash.** "We counted 420 people. Between 100 and 200 were children. 90% of the children were girls. 50 were boys." isn't flagged, though at most 21 could be boys.
 
 ## 2027-01-08, second review, of e827f38

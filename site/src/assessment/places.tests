@@ -117,6 +117,7 @@ const dwellings: List<Text> = [
   "huts",
   "makeshift shelters",
   "the tents",
+  "a tent",
   "shacks",
   "tents near the school",
 ]

@@ -1,7 +1,7 @@
 // Cuts a sentence into clauses that each state one count at most.
 import ./head_counts { is_head_count }
 import ./items { first_item, stands_alone }
-import ./labels { is_figure, is_label_of, opens_with_label }
+import ./labels { is_figure, is_label_of, opens_with_label, parts_labels, worded_labels }
 import ./leads { is_counting_verb, read_lead }
 import ./numbers { Found }
 import ./pieces { Piece, has_amount, span_of, word_of }
@@ -26,10 +26,12 @@ pub data Clause {
   joint: Joint,
   follows_comma: Bool = false,  // As with ", and".
   follows_colon: Bool = false,
+  is_included: Bool = false,  // It follows "including" or the like, and not a mark.
   runs_on: Bool = false,  // The next clause completes it, after a colon or with no mark at all.
   is_aside: Bool = false,  // What comes after an aside carries on from what came before it.
   is_homes: Bool = false,  // It has the households of "420 people in 85 households".
   is_label: Bool = false,  // It's the "Men" of "Men: 80", and the next clause is its figure.
+  is_worded: Bool = false,  // It's a label whose figure has words of its own.
   depth: Int = 0,          // How many brackets it's in.
   form: Form = :verbless,
   continues_list: Bool = false,
@@ -42,6 +44,7 @@ pub fn split_clauses(sentence: [Piece]) -> List<Clause> {
   for at, piece in sentence {
     if at < list_end { continue }
     may_be_list = not is_before_label(sentence[at..], clauses[clauses.size - 1])
+      and not (piece.word == "," and parts_labels(sentence, at, clauses[clauses.size - 1].pieces))
     if may_be_list and spell_out_list(clauses, sentence[at..]) is some(list) {
       clauses[clauses.size - 1].pieces.extend(list.value)
       list_end = at + list.size
@@ -64,6 +67,7 @@ pub fn split_clauses(sentence: [Piece]) -> List<Clause> {
         joint: if is_kept { current.joint } else { joint },
         follows_comma: word_of(sentence, at - 1) == ",",
         follows_colon: piece.word == ":",
+        is_included: piece.word is "including" | "incl" | "comprising",
         is_aside: is_in_brackets,
         depth,
       })
@@ -80,6 +84,11 @@ pub fn split_clauses(sentence: [Piece]) -> List<Clause> {
   clauses.retain(clause => not clause.pieces.is_empty())
   for at in 1..clauses.size {
     clauses[at - 1].is_label = is_label_of(clauses[at - 1], clauses[at])
+  }
+
+  for at in worded_labels(clauses) {
+    clauses[at].is_label = true
+    clauses[at].is_worded = true
   }
 
   for at in 0..clauses.size {
@@ -112,6 +121,7 @@ fn joint_at(sentence: [Piece], at: Int, current: Clause) -> Joint? {
     ";" => :semicolon
     ":" | "(" | "—" | "–" | "-" | "including" | "incl" | "comprising" => :breakdown
     "and" if is_figure(current) and opens_with_label(rest) => :conjunction
+    "and" if parts_labels(sentence, at, current.pieces) => :conjunction
     "and" | "but" | "while" | "whereas"
       if current.pieces.is_empty() or leads_to_count(rest) or has_next_count(current, rest) =>
         :conjunction

@@ -109,7 +109,7 @@ pub fn FirstItem.is_echoed_in(self, words: [Piece]) -> Bool {
   }
 }
 
-fn opens_remark(word: Str) -> Bool {
+pub fn opens_remark(word: Str) -> Bool {
   word is "mostly" | "mainly" | "largely" | "some" | "many" | "most" | "each" | "several"
     or word is "often" | "usually" | "especially" | "particularly" | "such" | "like" | "so"
     or word is "probably" | "possibly" | "presumed" | "because" | "due" | "however"

@@ -1,19 +1,47 @@
 // Labelled figures, as in "Men: 80, women: 110". None is a part of the one before. Each is read as
 // if it stood where its run starts.
 import ./clauses { Clause }
+import ./items { opens_remark }
 import ./mentions { read_frame }
 import ./openings { is_source, is_statement, names_people }
 import ./pieces { Piece, has_amount, word_of }
+import ./predicates { own_verb }
+import ./subjects { read_subject }
+import ./uncounted { describe_group, opens_quotation }
+import ./vocabulary { noun }
 
 // `from` has the position of the clause at which the run starts, or in a Mention, of the mention.
 pub type Run = own_sentence | from(Int)
 
 // Whether the words open with a label, a colon and a bare figure.
 pub fn opens_with_label(pieces: [Piece]) -> Bool {
-  at = pieces.find_where(it => it.is_amount() or is_mark(it.word)) else return false
-  word_of(pieces, at) == ":"
-    and (pieces.get(at + 1)?.is_amount() else false)
-    and is_mark(word_of(pieces, at + 2))
+  labelled_amount(pieces) is some(at) and is_mark(word_of(pieces, at + 1))
+}
+
+// Where the number is, if the words open with a label, a colon and a number.
+fn labelled_amount(pieces: [Piece]) -> Int? {
+  at = try pieces.find_where(it => it.is_amount() or is_mark(it.word))
+  if pieces[at].word == ":" and (try pieces.get(at + 1)).is_amount() { at + 1 } else { none }
+}
+
+// Whether the comma or "and" at `at` parts two labels, as in "Ill: 40 people and missing: 12 boys".
+// `count` has the words of the clause so far.
+pub fn parts_labels(sentence: [Piece], at: Int, count: [Piece]) -> Bool {
+  rest = sentence[at + 1..]
+  if labelled_amount(rest) is none or sentence[..at].all(it => it.word != ":") { return false }
+  if count.size <= 1 { return count.all(it => it.is_amount()) }
+
+  // The noun of "25 men and women: …" goes on.
+  words = count[1..] + sentence[at..]
+  count[0].is_amount() and read_subject(words)?.size == count.size - 1
+}
+
+// Whether the line has a label of its own, as "missing: 12 boys" has under "Ill: 40 people".
+pub fn is_next_label(above: [Piece], line: [Piece]) -> Bool {
+  (some(_), some(at), [.., last]) =
+    (labelled_amount(above), labelled_amount(line), above) else return false
+  (last.is_amount() or last.word == ")" or noun(last.word) is not none)
+    and (line[0].word is "in" | "total" or describe_group(line[..at - 1]) is not none)
 }
 
 // Whether this ends a label or a figure, as the end of the sentence does too.
@@ -29,6 +57,39 @@ pub fn is_label_of(clause: Clause, next: Clause) -> Bool {
   is_figure(next)
     and not has_amount(clause.pieces)
     and clause.pieces[0].word is not "mostly" | "mainly" | "largely" | "especially" | "who"
+}
+
+// The positions of the labels whose figures have words of their own, as in "Ill: 40, missing: 12
+// boys". The first clause is one only if a later one is, since by itself it needs no run.
+pub fn worded_labels(clauses: [Clause]) -> List<Int> {
+  var found = List<Int>(), is_in_run = false
+  for at in 1..clauses.size {
+    (label, figure) = (clauses[at - 1], clauses[at])
+    if not may_label(label, figure) { continue }
+
+    // "40 were injured, men and women: 25 men" only says who they were.
+    is_group = figure.follows_colon
+      and noun(label.pieces[0].word) is none
+      and describe_group(label.pieces) is not none
+    if not is_figure(figure) and (at == 1 or is_in_run or is_group) { found.push(at - 1) }
+    if own_verb(figure.pieces) is none and (at == 1 or is_group or is_figure(figure)) {
+      is_in_run = true
+    }
+  }
+
+  if found == [0] { [] } else { found }
+}
+
+// A remark such as "by sex" or "as follows" is no label.
+fn may_label(label: Clause, figure: Clause) -> Bool {
+  figure.joint == :breakdown
+    and not figure.is_included
+    and figure.pieces[0].is_amount()
+    and not has_amount(label.pieces)
+    and not opens_remark(label.pieces[0].word)
+    and label.pieces[0].word is not "of" | "among"
+    and not opens_quotation(label.pieces)
+    and label.pieces.all(it => it.word is not "by" | "follows")
 }
 
 // Where the run starts that has the label at `at`.

@@ -35,6 +35,7 @@ pub data Mention {
   as_part: Sense?,  // A bare count's sense if it's a part, when the sentence's lead doesn't matter.
   doubt: Doubt?,    // Set if the words around it leave no telling who was counted.
   run: Run?,        // Set for a labelled figure that doesn't go on from the words just before it.
+  label: Span? = none,  // Set if it has a label and words of its own too, as "missing: 12 boys" has.
 }
 
 pub fn Mention.pointer(self) -> Pointer? {
@@ -56,14 +57,12 @@ pub fn find_mentions(sentence: [Piece], before: [Piece] = []) -> List<Mention> {
   var found = List<Mention>()
   for at, in_clause in mentions {
     is_unclear = has_unread_opening(clauses, mentions, at, has_place)
-    run = if at > 0 and clauses[at - 1].is_label {
-      run_among(clauses, mentions, at - 1)
-    } else {
-      none
-    }
-
+    is_labelled = at > 0 and clauses[at - 1].is_label
+    is_worded = is_labelled and clauses[at - 1].is_worded
+    run = if is_labelled { run_among(clauses, mentions, at - 1) } else { none }
+    label = if is_worded { some(span_of(clauses[at - 1].pieces)) } else { none }
     found.extend(in_clause.map(it => {
-      Mention { ..it, run, doubt: if is_unclear { :unread_opening } else { it.doubt } }
+      Mention { ..it, run, label, doubt: if is_unclear { :unread_opening } else { it.doubt } }
     }))
   }
 
@@ -73,7 +72,8 @@ pub fn find_mentions(sentence: [Piece], before: [Piece] = []) -> List<Mention> {
 // The run of the label at `at`, by the position of its first mention.
 fn run_among(clauses: [Clause], mentions: [List<Mention>], at: Int) -> Run? {
   :from(start) = run_of(clauses, at) else return :own_sentence
-  if start == at { none } else { :from(mentions[..start].sum(it => it.size)) }
+  is_plain = at == 0 or not clauses[at].is_worded
+  if start == at and is_plain { none } else { :from(mentions[..start].sum(it => it.size)) }
 }
 
 // The place that opens a sentence such as "In the school, 40 people were ill".

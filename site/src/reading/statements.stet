@@ -132,10 +132,14 @@ pub fn Narrative.read(
     @counted = if is_part and @counted is some(whole) { whole.joined(counted) } else { counted }
   }
 
+  // A later label is read with its own count, once its run is known.
+  named.retain(group => not mentions.any(it => it.run is not none and it.label == group.span))
+  is_labelled =
+    opens_with_label(sentence) or mentions.any(it => it.label?.start == sentence[0].span.start)
   var topics = List<Topic>()  // What each mention came after.
   for at, mention in mentions {
     if named.last_where(it => it.span.end <= mention.span.start) is some(group)
-        and not mentions[at..].any(it => group.rules_out(it)) {
+        and not group.rules_out_any(mentions[at..]) {
       @uncounted = group
     }
 
@@ -147,7 +151,15 @@ pub fn Narrative.read(
     }))
 
     // The place of "In tents: 40, men: 80" is only the first label's.
-    if @heading is not none and opens_with_label(sentence) { place = [] }
+    if @heading is not none { place = if is_labelled { [] } else { opening_place(sentence) } }
+    if @heading is not none and mention.label is some(label) {
+      from_label = sentence.filter(it => it.span.start >= label.start)
+      place = place + opening_place(from_label)
+      @narrow_heading(find_uncounted(from_label).first_where(it => {
+        it.span == label and not it.rules_out_any(mentions[at..])
+      }))
+    }
+
     whole = @broken_down_by(mention, mentions[at + 1..])
     sense = if whole is none { mention.sense } else { mention.as_part else :other }
     said = said_of_subject(mentions[at..])
@@ -298,6 +310,27 @@ fn Narrative.come_under(edit self, heading: Topic?) {
   if heading is some(topic) {
     @uncounted = if topic is :uncounted(group) { group } else { none }
   }
+}
+
+// Makes the label's group the whole of its count, within whatever its run comes under.
+fn Narrative.narrow_heading(edit self, label: Uncounted?) {
+  group = label else return
+  (unit, features) = match @heading {
+    some(:counted(whole)) => (whole.unit, whole.just_named())
+    some(:uncounted(whole)) => (whole.description.map(it => it.unit else :people), whole.description?.features() else [])
+    else => {
+      @uncounted = group
+      return
+    }
+  }
+
+  description = if unit is some(outer) and group.description is some(it) and (it.unit else outer) == outer {
+    some(Description { ..it, unit: outer, subject: features + it.subject })
+  } else {
+    none
+  }
+
+  @uncounted = Uncounted { ..group, description }
 }
 
 fn Narrative.topic_after(
@@ -538,10 +571,11 @@ fn Narrative.parent_of(self, mention: Mention, description: Description) -> Pare
   }
 
   if description.pointer is some(pointer) { return @pointed_to(pointer, mention) }
-  if @uncounted is not none and mention.joint == :breakdown { return @at_top() }
   if @heading is some(topic) {
     return if topic is :counted(whole) { part_of(whole, description) } else { @at_top() }
   }
+
+  if @uncounted is not none and mention.joint == :breakdown { return @at_top() }
 
   // After bare parts, the sentence goes on from their whole, unless it says more of the parts.
   is_rest = mention.sense is :count(rest, _) and rest.quantity is :all and rest.is_further

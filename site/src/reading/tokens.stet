@@ -1,5 +1,5 @@
 // Cuts a report into sentences, and those into words and marks.
-import ./labels { opens_with_label }
+import ./labels { is_next_label, opens_with_label }
 import ./pieces { fold }
 import ./vocabulary { is_be, is_conjunction, is_have, is_month, is_negation, is_preposition }
 
@@ -88,7 +88,7 @@ fn is_wrapped(sentence: [Token], ahead: [Token], has_bullet: Bool) -> Bool {
   below = first_line(ahead[min(line.size + 1, ahead.size)..])
   is_label = is_labeled(line) and (is_labeled(below) or not is_lower_case(below))
   is_question = line.map(it => it.word) is ["how", "many", ..] | ["it", "follows", ..]
-  not is_label and not is_question
+  not is_label and not is_next_label(fold(sentence), fold(line)) and not is_question
 }
 
 fn first_line(tokens: [Token]) -> [Token] {

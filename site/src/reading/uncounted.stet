@@ -14,7 +14,13 @@ import ./vocabulary { Noun, is_bodily, noun, plural }
 pub data Uncounted { span: Span, description: Description? }
 
 // The adults show that "Most are children (230 children, 190 adults)" breaks down the whole site.
-pub fn Uncounted.rules_out(self, mention: Mention) -> Bool {
+// Those under a label of their own show nothing.
+pub fn Uncounted.rules_out_any(self, mentions: [Mention]) -> Bool {
+  size = mentions[1..].find_where(it => it.run is some(:own_sentence) or it.label is not none)
+  mentions[..size.map(it => it + 1) else mentions.size].any(it => @rules_out(it))
+}
+
+fn Uncounted.rules_out(self, mention: Mention) -> Bool {
   (some(whole), :count(_, part)) = (@description, mention.sense) else return false
   mention.form == :verbless and is_empty(group_of(whole.features() + part.features()))
 }
