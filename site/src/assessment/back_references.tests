@@ -76,7 +76,16 @@ test "after any other such opening, the counts get a note and change no figure" 
 
 test "an opening that means everyone, or no group, changes nothing" {
   (report, opening) = each(
-    (injured, each("Of the total", "Of the camp's population", "Of course", "In this camp")),
+    (
+      injured,
+      each(
+        "Of the total",
+        "Of the camp's population",
+        "Of the whole camp",
+        "Of course",
+        "In this camp",
+      ),
+    ),
     (injured, each("For this reason", "In most cases", "Among the main concerns")),
     (
       each("420 people live in Kalma, of whom 40 were ill.", "The camp hosts 420 IDPs."),
@@ -94,3 +103,11 @@ test "such an opening reaches as far as a semicolon, wherever its clause starts"
   expect quotes_in("{injured} Of the 40 cases, 11 children were ill.")
     == ["passed_over: 40 cases", "left_out: 11 children were ill"]
 }
+
+test "an opening that names its group is still read" {
+  opening = each("Of the 50 injured", "Of the 50 who were injured", "Among those who were injured")
+  text = "We counted 420 people. {opening}, 6 girls were ill."
+  expect (text, notes_on(text), rows_of(text).any(it => it.ends_with(" 6"))) == (text, [], true)
+}
+
+expect rows_of("Of the camp's 420 residents, 6 were ill.")[..2] == ["people 420", "people > ill 6"]

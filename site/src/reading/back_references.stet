@@ -2,7 +2,7 @@
 import ./labels { is_mark }
 import ./mentions { read_frame }
 import ./pieces { Piece, has_amount, span_of, word_of }
-import ./predicates { opens_with_verb }
+import ./predicates { own_verb }
 import ./settings { is_only_setting, is_whole_site }
 import ./subjects { read_subject }
 import ./tokens { Span }
@@ -33,7 +33,9 @@ pub fn back_references_in(sentence: [Piece]) -> List<BackReference> {
     opening = opening_at(sentence, at) else continue
     after = sentence[at + opening.size..]
     reach = after[..after.find_where(it => it.word == ";") else after.size]
-    says_total = word_of(opening, 1) is "this" | "that" and names_total(opening[2..])
+    says_total = word_of(opening, 1) is "this" | "that"
+      and word_of(opening, 2) is "total" | "population"
+      and names_everyone(opening[2..])
     if not reach.is_empty() and (says_total or points_back(opening, reach)) {
       span = span_of(if at == 0 { opening + reach } else { reach })
       found.push(BackReference { at, span, says_total })
@@ -57,13 +59,17 @@ fn opening_at(sentence: [Piece], at: Int) -> List<Piece>? {
   has_number = is_partitive(sentence[at].word)
     and word_of(sentence, at + 1) is "the" | "these" | "those"
     and (sentence.get(at + 2)?.is_amount() else false)
-    and not opens_with_verb(sentence[at + 3..])
+    and not is_sure_verb(word_of(sentence, at + 3))
   start = at + if has_number { 3 } else { 2 }
   size = try sentence[start..].find_where(it => {
     is_mark(it.word) or it.is_amount() or is_sure_verb(it.word) or it.word is "we" | "there" | "only"
   })
 
+  // So is that of "of the camp's 420 people", which has no verb.
   end = start + size
+  count = sentence[end..end + (sentence[end..].find_where(it => is_mark(it.word)) else sentence.size - end)]
+  if sentence[end].is_amount() and own_verb(count) is none { return none }
+
   next = sentence.get(if is_mark(sentence[end].word) { end + 1 } else { end })
   has_count = (next?.is_amount() else true) or next?.word is some("we" | "there" | "only")
   if before is "" | ";" or has_count { sentence[at..end] } else { none }
@@ -80,8 +86,12 @@ fn points_back(opening: [Piece], counts: [Piece]) -> Bool {
   }
 
   if is_rest { return true }
-  if not (is_definite or is_word_for_group(last)) or read_frame(opening) is not none { return false }
-  if names_total(opening[2..]) or opening.any(it => is_word_for_things(it.word)) { return false }
+  if not is_definite and not is_word_for_group(last) { return false }
+
+  // The verb of "Of the 40 who fled" is the opening's own.
+  size = counts.find_where(it => is_mark(it.word) or it.is_amount()) else counts.size
+  if (read_frame(opening) else read_frame(opening + counts[..size])) is not none { return false }
+  if names_everyone(opening[2..]) or opening.any(it => is_word_for_things(it.word)) { return false }
 
   // In "Of the 12 wells, 4 were dry", the 4 are wells too.
   not has_amount(opening)
@@ -89,13 +99,16 @@ fn points_back(opening: [Piece], counts: [Piece]) -> Bool {
       and read_subject(counts[at + 1..]) is not none)
 }
 
-// As "total", "camp's population" and "total counted in Kalma" do, and "total injured" doesn't.
-fn names_total(words: [Piece]) -> Bool {
-  words.any(it => it.word is "total" | "population") and is_only_setting(words.filter(it => {
-    it.word is not "population" | "number" | "entire" | "whole" | "grand"
+// As "total", "whole camp" and "Kalma population" do, and "total injured" doesn't.
+fn names_everyone(words: [Piece]) -> Bool {
+  others = words.filter(it => {
+    it.word is not "population" | "community" | "number" | "entire" | "whole" | "grand"
       and not it.word.ends_with("'s")
       and it.written == it.word
-  }))
+  })
+
+  is_only_setting(others)
+    and words.any(it => it.word is "total" | "population" | "community" or is_whole_site(it.word))
 }
 
 fn is_partitive(word: Str) -> Bool { word is "of" | "among" | "amongst" }

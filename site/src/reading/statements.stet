@@ -151,13 +151,15 @@ pub fn Narrative.read(
     }))
 
     // The place of "In tents: 40, men: 80" is only the first label's.
-    if @heading is not none { place = if is_labelled { [] } else { opening_place(sentence) } }
+    if @heading is not none {
+      place = if is_labelled { [] } else { opening_place(sentence) }
+    }
+
     if @heading is not none and mention.label is some(label) {
       from_label = sentence.filter(it => it.span.start >= label.start)
       place = place + opening_place(from_label)
-      @narrow_heading(find_uncounted(from_label).first_where(it => {
-        it.span == label and not it.rules_out_any(mentions[at..])
-      }))
+      @narrow_heading(find_uncounted(from_label)
+        .first_where(it => { it.span == label and not it.rules_out_any(mentions[at..]) }))
     }
 
     whole = @broken_down_by(mention, mentions[at + 1..])
@@ -317,14 +319,17 @@ fn Narrative.narrow_heading(edit self, label: Uncounted?) {
   group = label else return
   (unit, features) = match @heading {
     some(:counted(whole)) => (whole.unit, whole.just_named())
-    some(:uncounted(whole)) => (whole.description.map(it => it.unit else :people), whole.description?.features() else [])
+    some(:uncounted(whole)) =>
+      (whole.description.map(it => it.unit else :people), whole.description?.features() else [])
     else => {
       @uncounted = group
       return
     }
   }
 
-  description = if unit is some(outer) and group.description is some(it) and (it.unit else outer) == outer {
+  description = if unit is some(outer)
+      and group.description is some(it)
+      and (it.unit else outer) == outer {
     some(Description { ..it, unit: outer, subject: features + it.subject })
   } else {
     none
