@@ -299,7 +299,7 @@ Where a wording could be meant either way, the page follows one rule, or leaves 
 
 - In brackets after a count, or after its colon, "including" or "of whom", each is a part of that count: "40 were injured (men: 25, women: 15)". An opening such as "Among children" or "In the school" holds for them all.
 - **A comma alone makes no part.** In "Injured: 40, men: 25, women: 15" and "40 were injured, men: 25", the men and women are the whole site's. Use brackets if you mean the injured: "Injured: 40 (men: 25, women: 15)".
-- A figure may have a noun, and a list of its own. In "Injured: 25 men, 15 women, missing: 12 children", the men and women are injured and the children are missing. A remark such as "by sex:" or "as follows:" is no label.
+- A figure may have a noun, and a list of its own. In "Injured: 25 men, 15 women, missing: 12 children", the men and women are injured and the children are missing. A remark such as "by sex:", "as follows:" or "the worst cases:" is no label. Nor, after a count that has no label itself, are words with a noun first, a verb or a preposition, so the counts after "40 were injured, wounded in the fire:" are its parts.
 - Before a noun, a label has to name people or a place, even in a sentence of its own. Any other is taken for a title, so "Fever: 12 people" and "Died: 3 people" give the site's total. Write "12 people had fever" or "Died: 3".
 - A range after a label is a count, so "Women: 15-49" is 15 to 49 women. Write "aged" or "years" for an age.
 - A dash or brackets may stand for the colons, as in "Men (80), women (110)".

@@ -201,7 +201,15 @@ test "under a whole, each such label is a part of it" {
 }
 
 test "a remark before a colon is no label" {
-  remark = each("as follows", "by sex", "mostly adults", "broken down by sex")
+  remark = each("as follows", "by sex", "mostly adults", "broken down by sex", "the worst cases")
   text = "{total} {each("Injured: 40", "40 were injured")}, {remark}: 25 men, 15 women."
   expect (text, rows_of(text).has("injured people > men 25")) == (text, true)
+}
+
+test "nor is one that says more of the count before it" {
+  text = each(
+    "40 were injured, badly wounded in the fire: 25 men, 15 women.",
+    "Injured: 40 people, living in tents (25 men, 15 women).",
+  )
+  expect (text, rows_of("{total} {text}").has("injured people > men 25")) == (text, true)
 }

@@ -8,7 +8,8 @@ import ./pieces { Piece, has_amount, word_of }
 import ./predicates { own_verb }
 import ./subjects { read_subject }
 import ./uncounted { describe_group, opens_quotation }
-import ./vocabulary { noun }
+import ./verbs { is_sure_verb }
+import ./vocabulary { is_preposition, noun }
 
 // `from` has the position of the clause at which the run starts, or in a Mention, of the mention.
 pub type Run = own_sentence | from(Int)
@@ -62,22 +63,29 @@ pub fn is_label_of(clause: Clause, next: Clause) -> Bool {
 // The positions of the labels whose figures have words of their own, as in "Ill: 40, missing: 12
 // boys". The first clause is one only if a later one is, since by itself it needs no run.
 pub fn worded_labels(clauses: [Clause]) -> List<Int> {
-  var found = List<Int>(), is_in_run = false
+  var found = List<Int>()
+  var has_colons: Bool? = none  // It's set once a labelled figure has opened a run.
   for at in 1..clauses.size {
     (label, figure) = (clauses[at - 1], clauses[at])
     if not may_label(label, figure) { continue }
-
-    // "40 were injured, men and women: 25 men" only says who they were.
-    is_group = figure.follows_colon
-      and noun(label.pieces[0].word) is none
-      and describe_group(label.pieces) is not none
-    if not is_figure(figure) and (at == 1 or is_in_run or is_group) { found.push(at - 1) }
-    if own_verb(figure.pieces) is none and (at == 1 or is_group or is_figure(figure)) {
-      is_in_run = true
+    is_label = at == 1
+      or has_colons == figure.follows_colon
+      or (figure.follows_colon and names_own_group(label.pieces))
+    if is_label and not is_figure(figure) { found.push(at - 1) }
+    if has_colons is none and (is_label or is_figure(figure)) and own_verb(figure.pieces) is none {
+      has_colons = figure.follows_colon
     }
   }
 
   if found == [0] { [] } else { found }
+}
+
+// Whether the words are a label even with none before them, as "missing" is. After "40 were ill",
+// "men and women" and "displaced from Kalma" only say more of the 40.
+fn names_own_group(words: [Piece]) -> Bool {
+  noun(words[0].word) is none
+    and words.all(it => not is_preposition(it.word) and not is_sure_verb(it.word))
+    and describe_group(words) is not none
 }
 
 // A remark such as "by sex" or "as follows" is no label.
@@ -87,7 +95,7 @@ fn may_label(label: Clause, figure: Clause) -> Bool {
     and figure.pieces[0].is_amount()
     and not has_amount(label.pieces)
     and not opens_remark(label.pieces[0].word)
-    and label.pieces[0].word is not "of" | "among"
+    and label.pieces[0].word is not "of" | "among" | "the"
     and not opens_quotation(label.pieces)
     and label.pieces.all(it => it.word is not "by" | "follows")
 }
