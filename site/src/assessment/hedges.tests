@@ -68,6 +68,7 @@ test "\"no longer\" before a verb is read as \"do not\" is" (pick: u8) {
 test "other words before a verb leave it true" {
   (said, fact) = each(
     ("later died", "died"),
+    ("with a jerry can had soap", "had soap"),
     ("urgently need food", "need food"),
     ("who arrived in May were ill", "were ill"),
     ("could not be reached", "were not reached"),

@@ -1,7 +1,7 @@
 // Words that keep the verb after them from being so, as in "must be fed" and "nearly died".
 import ./pieces { Piece, word_of }
 import ./verbs { is_sure_verb }
-import ./vocabulary { is_be, is_filler, is_have, is_negation, is_preposition }
+import ./vocabulary { is_filler, is_negation, is_preposition }
 
 pub fn has_hedge(pieces: [Piece]) -> Bool {
   any at in 0..pieces.size { is_hedge(pieces, at) }
@@ -25,8 +25,7 @@ fn hedged_verb(pieces: [Piece], at: Int) -> Int? {
   word = pieces[verb].word
   hedges = match piece.word {
     // Those who "could not be reached" weren't, and "can walk" is a group of its own.
-    "can" | "could" =>
-      (is_be(word) or is_have(word)) and not pieces[at..verb].any(it => is_negation(it.word))
+    "can" | "could" => word is "be" | "have" and not pieces[at..verb].any(it => is_negation(it.word))
     "may" => piece.written == "may" and not is_preposition(word_of(pieces, at - 1))
     else => true
   }
