@@ -76,3 +76,5 @@ test "other words before a verb leave it true" {
   expect (said, answer_to("{total} 30 people {said}.", "people {fact}").contains("30"))
     == (said, true)
 }
+
+expect rows_of("{total} 30 nearly died:\n- 10 boys\n- 20 girls") == ["people 420"]

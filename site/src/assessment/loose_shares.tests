@@ -32,9 +32,14 @@ const openings: List<Text> = [
 ]
 
 const endings: List<Text> = [
-  "had fever.", "had fever and 60% had a cough.", "had fever, 3 boys and 2 girls.",
-  "had fever, of whom 2 died.", "had fever. 2 of them died.", "had fever. The rest had a cough.",
+  "had fever.",
+  "had fever and 60% had a cough.",
+  "had fever, 3 boys and 2 girls.",
+  "had fever, of whom 2 died.",
+  "had fever. 2 of them died.",
+  "had fever. The rest had a cough.",
   "had fever. 10% had a cough.",
+  "had fever and 12 had a rash. 10% had a cough.",
 ]
 
 const after_groups: List<Text> = [

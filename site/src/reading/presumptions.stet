@@ -16,7 +16,8 @@ pub fn Presumption.is_borne_out(self, statements: [Statement]) -> Bool {
   @counts is some(counts) and statements.any(it => it.is_total() and it.span.overlaps(counts))
 }
 
-// Where a sentence has head counts, whether or not they were read.
+// Where a sentence has head counts. One that wasn't read is taken to have a noun, since it may be
+// of any group.
 pub data Counted { span: Span, has_noun: Bool }
 
 pub fn Counted.joined(self, later: Counted) -> Counted {
@@ -29,8 +30,9 @@ pub fn counted_in(pieces: [Piece], mentions: [Mention]) -> Counted? {
   for at, Piece { word, span, meaning, .. } in pieces {
     :amount(amount) = meaning else continue
     if amount.quantity is not :count(_) or word is "none" | "nobody" | "no-one" { continue }
-    has_noun = match mentions.first_where(it => it.number == span)?.sense {
-      some(:count(_, description) | :frame(_, description)) => description.has_subject
+    mention = mentions.first_where(it => it.number == span)
+    has_noun = match mention?.sense {
+      some(:count(_, it) | :frame(_, it)) => it.has_subject or mention?.doubt is not none
       _ if is_head_count(pieces, at) => true
       else => continue
     }

@@ -95,42 +95,42 @@ fn read_with_summary(text: Str, passages: [Passage], opening: Passage) -> List<S
 }
 
 fn read_site(text: Str, passages: [Passage]) -> Section {
-  read_checked(mistaken => read_site_without(text, passages, mistaken))
+  read_checked(trusted => read_site_with(text, passages, trusted))
 }
 
 // Reads a section again, if some of its words were wrongly presumed to be about everyone.
-fn read_checked(read_without: fn([Span]) -> Section) -> Section {
-  first = read_without([])
-  mistaken = first.mistaken_presumptions()
-  if mistaken.is_empty() { return first }
+fn read_checked(read_with: fn(List<Span>?) -> Section) -> Section {
+  first = read_with(none)
+  trusted = first.sound_presumptions()
+  if trusted.size == first.presumptions.size { return first }
 
   // In "420 IDPs. 60% were IDPs", only the share itself keeps the 420 from being the total.
-  second = read_without(mistaken)
-  still_mistaken = second.mistaken_presumptions().filter(it => mistaken.has(it))
-  if still_mistaken == mistaken { second } else { read_without(still_mistaken) }
+  second = read_with(trusted)
+  others = second.sound_presumptions().filter(it => not trusted.has(it))
+  if others.is_empty() { second } else { read_with(trusted + others) }
 }
 
-fn Section.mistaken_presumptions(self) -> List<Span> {
-  @presumptions.filter(it => not it.is_borne_out(@statements)).map(it => it.span)
+fn Section.sound_presumptions(self) -> List<Span> {
+  @presumptions.filter(it => it.is_borne_out(@statements)).map(it => it.span)
 }
 
 // What a count means can depend on those after it, so a site may be read several times.
-fn read_site_without(text: Str, passages: [Passage], mistaken: [Span]) -> Section {
-  var section = read_given(text, :site, passages, passages[0], Narrative(mistaken: mistaken))
+fn read_site_with(text: Str, passages: [Passage], trusted: List<Span>?) -> Section {
+  var section = read_given(text, :site, passages, passages[0], Narrative(trusted: trusted))
   var site = section.forget_site()
 
   // The households of "3,400 IDPs in 600 displaced households" are read once the IDPs are everyone.
   var groups = List<TotalGroup>()
   while next_total_group(section.statements, groups) is some(found) {
     groups.push(found)
-    narrative = Narrative(groups: groups, mistaken: mistaken)
+    narrative = Narrative(groups: groups, trusted: trusted)
     section = read_given(text, :site, passages, passages[0], narrative)
     site = section.forget_site()
   }
 
   // Those surveyed are a part if there's another total, or an earlier count.
   if section.statements.any(it => it.survey is not none) {
-    narrative = Narrative(totals_in(section.statements), groups, mistaken)
+    narrative = Narrative(totals_in(section.statements), groups, trusted)
     section = read_given(text, :site, passages, passages[0], narrative)
     if site is some(place) { section.forget_place(place) }
   }
@@ -143,13 +143,13 @@ fn read_site_without(text: Str, passages: [Passage], mistaken: [Span]) -> Sectio
 fn read_summary(text: Str, passages: [Passage], opening: Passage, sites: [Section]) -> Section {
   totals = sites.flat_map(site => totals_in(site.statements))
   names = SiteNames(sites.map(site => site.passages[0]))
-  read_checked(mistaken => {
+  read_checked(trusted => {
     read_given(
       text,
       :summary,
       passages,
       opening,
-      Narrative(totals, mistaken: mistaken),
+      Narrative(totals, trusted: trusted),
       names: names,
     )
   })

@@ -81,17 +81,17 @@ pub type Narrative {
   last_sentence: List<Piece> = [],  // It's empty after an item of a list, a heading or a question.
   totals: List<Total>,
   groups: List<TotalGroup>,
-  mistaken: List<Span>,
+  trusted: List<Span>?,
 }
 
-// `totals` and `groups` are the site's, where they're known from an earlier reading. `mistaken` are
-// the presumptions that it didn't bear out.
+// `totals` and `groups` are the site's, where they're known from an earlier reading. `trusted` are
+// the presumptions that it bore out.
 pub fn Narrative.new(
   totals: [Total] = [],
   groups: [TotalGroup] = [],
-  mistaken: [Span] = [],
+  trusted: List<Span>? = none,
 ) -> Narrative {
-  Narrative { totals, groups, mistaken }
+  Narrative { totals, groups, trusted }
 }
 
 // `sites` are those that the sentence names, or that its headings do. `says_all_sites` is set if
@@ -265,7 +265,7 @@ fn Narrative.unclear_references(
 // Takes the words at `span` to come after the total, unless an earlier reading showed otherwise.
 fn Narrative.presume(edit self, span: Span, last: Counted?) -> Bool {
   @presumptions.push(Presumption { span, counts: last?.span })
-  not @mistaken.has(span)
+  @trusted?.has(span) else true
 }
 
 // Marks the counts in those stretches of the sentence. One that ends with its colon takes in the
@@ -349,7 +349,7 @@ fn Narrative.topic_after(
   last = counts.last_where(it => not it.is_aside) else return :title
 
   // "There are 3 blocks:" and "30 women told us:" are only titles. "We spoke to 30 women:" isn't.
-  is_of_things = last.unit is none and sentence.all(it => noun(it.word) is none)
+  is_of_things = last.unit is none and not last.is_left_out and sentence.all(it => noun(it.word) is none)
   is_title = is_of_things or opens_quotation(sentence.filter(it => it.word != ":"))
   if is_title { :title } else { :counted(last) }
 }
