@@ -1,13 +1,14 @@
 // Labelled figures, as in "Men: 80, women: 110". None is a part of the one before. Each is read as
 // if it stood where its run starts.
 import ./clauses { Clause }
+import ./features { Feature }
 import ./items { opens_remark }
-import ./mentions { read_frame }
+import ./mentions { Mention, opening_place, read_frame }
 import ./openings { is_source, is_statement, names_people }
 import ./pieces { Piece, has_amount, word_of }
 import ./predicates { own_verb }
 import ./subjects { read_subject }
-import ./uncounted { describe_group, opens_quotation }
+import ./uncounted { Uncounted, describe_group, find_uncounted, opens_quotation }
 import ./verbs { is_sure_verb }
 import ./vocabulary { is_preposition, noun }
 
@@ -98,6 +99,25 @@ fn may_label(label: Clause, figure: Clause) -> Bool {
     and label.pieces[0].word is not "of" | "among" | "the"
     and not opens_quotation(label.pieces)
     and label.pieces.all(it => it.word is not "by" | "follows")
+}
+
+// Where a labelled count is. The place of "In tents: 40, men: 80" is only the first label's.
+pub fn place_of_label(sentence: [Piece], mentions: [Mention], mention: Mention) -> List<Feature> {
+  is_first_label =
+    opens_with_label(sentence) or mentions.any(it => it.label?.start == sentence[0].span.start)
+  (if is_first_label { [] } else { opening_place(sentence) })
+    + opening_place(from_label(sentence, mention))
+}
+
+// The group that's named by the worded label of the first of the mentions.
+pub fn group_of_label(sentence: [Piece], mentions: [Mention]) -> Uncounted? {
+  find_uncounted(from_label(sentence, mentions[0]))
+    .first_where(it => it.span == mentions[0].label and not it.rules_out_any(mentions))
+}
+
+// The sentence that a worded label would open, or else no words.
+fn from_label(sentence: [Piece], mention: Mention) -> [Piece] {
+  sentence[sentence.find_where(it => it.span.start == mention.label?.start) else sentence.size..]
 }
 
 // Where the run starts that has the label at `at`.

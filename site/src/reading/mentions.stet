@@ -35,7 +35,8 @@ pub data Mention {
   as_part: Sense?,  // A bare count's sense if it's a part, when the sentence's lead doesn't matter.
   doubt: Doubt?,    // Set if the words around it leave no telling who was counted.
   run: Run?,        // Set for a labelled figure that doesn't go on from the words just before it.
-  label: Span? = none,  // Set if it has a label and words of its own too, as "missing: 12 boys" has.
+  // Set if it has a label and words of its own too, as "missing: 12 boys" has.
+  label: Span? = none,
 }
 
 pub fn Mention.pointer(self) -> Pointer? {

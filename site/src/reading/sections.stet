@@ -144,14 +144,7 @@ fn read_summary(text: Str, passages: [Passage], opening: Passage, sites: [Sectio
   totals = sites.flat_map(site => totals_in(site.statements))
   names = SiteNames(sites.map(site => site.passages[0]))
   read_checked(trusted => {
-    read_given(
-      text,
-      :summary,
-      passages,
-      opening,
-      Narrative(totals, trusted: trusted),
-      names: names,
-    )
+    read_given(text, :summary, passages, opening, Narrative(totals, trusted: trusted), names: names)
   })
 }
 

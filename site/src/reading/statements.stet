@@ -9,7 +9,7 @@ import ./descriptions { Description, Pointer }
 import ./features { Feature, age_axis, all_of, group_of }
 import ./head_counts { head_counts_in, is_head_count }
 import ./hedges { is_hedge }
-import ./labels { opens_with_label }
+import ./labels { group_of_label, opens_with_label, place_of_label }
 import ./lines { Layout, Lines, Sequel, Topic }
 import ./mentions { Mention, find_mentions, opening_place, said_of_subject }
 import ./openings { with_among }
@@ -117,25 +117,15 @@ pub fn Narrative.read(
   if not carries_on { @take_up(sequel, edit mentions) }
 
   var place = opening_place(sentence), named = find_uncounted(sentence)
-  wishes = wishes_in(sentence)
-  var stretches = wishes.map(span => Skipped { span, doubt: :not_a_fact })
-  stretches.extend(@unclear_references(sentence, mentions))
   is_part = sequel.is_item and sequel.topic is not :title
-  if not is_part
-      and not says_all_sites
-      and @mistaken_share(sentence, mentions, named) is some(span) {
-    stretches.push(Skipped { span, doubt: :loose_share })
-  }
-
-  @leave_out(stretches, sentence, edit mentions)
+  has_whole = is_part or says_all_sites or opens_under_group(mentions, named)
+  @leave_out(@doubtful_stretches(sentence, mentions, has_whole), sentence, edit mentions)
   if counted_in(sentence, mentions) is some(counted) {
     @counted = if is_part and @counted is some(whole) { whole.joined(counted) } else { counted }
   }
 
   // A later label is read with its own count, once its run is known.
   named.retain(group => not mentions.any(it => it.run is not none and it.label == group.span))
-  is_labelled =
-    opens_with_label(sentence) or mentions.any(it => it.label?.start == sentence[0].span.start)
   var topics = List<Topic>()  // What each mention came after.
   for at, mention in mentions {
     if named.last_where(it => it.span.end <= mention.span.start) is some(group)
@@ -150,16 +140,9 @@ pub fn Narrative.read(
       :own_sentence => if sequel.is_item { sequel.topic } else { :title }
     }))
 
-    // The place of "In tents: 40, men: 80" is only the first label's.
     if @heading is not none {
-      place = if is_labelled { [] } else { opening_place(sentence) }
-    }
-
-    if @heading is not none and mention.label is some(label) {
-      from_label = sentence.filter(it => it.span.start >= label.start)
-      place = place + opening_place(from_label)
-      @narrow_heading(find_uncounted(from_label)
-        .first_where(it => { it.span == label and not it.rules_out_any(mentions[at..]) }))
+      place = place_of_label(sentence, mentions, mention)
+      @narrow_heading(group_of_label(sentence, mentions[at..]))
     }
 
     whole = @broken_down_by(mention, mentions[at + 1..])
@@ -194,7 +177,7 @@ pub fn Narrative.read(
     @statements[at].sites = @lines.sites()
   }
 
-  for span in head_counts_in(sentence) + wished_zeros(sentence, wishes) {
+  for span in head_counts_in(sentence) + wished_zeros(sentence) {
     if mentions.any(it => it.number?.start == span.start) { continue }
     @skipped.push(Skipped { span, doubt: :not_a_head_count })
   }
@@ -231,35 +214,36 @@ fn Narrative.take_up(edit self, sequel: Sequel, edit mentions: List<Mention>) {
   }
 }
 
-// A share that opens the sentence, if it's known not to come after the total. A group that's named
-// before its colon is its whole.
-fn Narrative.mistaken_share(
-  edit self,
-  sentence: [Piece],
-  mentions: [Mention],
-  named: [Uncounted],
-) -> Span? {
-  last = copy (try @counted)
-  span = try loose_share(sentence, mentions, last)
-  if mentions[0].joint == :breakdown and named.any(it => it.span.end <= span.start) { return none }
-  if @presume(span, last) { none } else { span }
+// As the share does in "Injured: 40% were men".
+fn opens_under_group(mentions: [Mention], named: [Uncounted]) -> Bool {
+  mentions is [first, ..]
+    and first.joint == :breakdown
+    and named.any(it => it.span.end <= first.span.start)
 }
 
-// What follows each opening that points back, unless that's to the total.
-fn Narrative.unclear_references(
+// The stretches of the sentence whose counts can't be used. `has_whole` says that a share which
+// opens it needn't say of whom.
+fn Narrative.doubtful_stretches(
   edit self,
   sentence: [Piece],
   mentions: [Mention],
+  has_whole: Bool,
 ) -> List<Skipped> {
-  var unclear = List<Skipped>()
+  var stretches = wishes_in(sentence).map(span => Skipped { span, doubt: :not_a_fact })
+  counted = copy @counted
   for BackReference { at, span, says_total } in back_references_in(sentence) {
-    last = counted_in(sentence[..at], mentions) else copy @counted
-    if not (says_total and @presume(span, last)) {
-      unclear.push(Skipped { span, doubt: :unclear_reference })
-    }
+    if says_total and @presume(span, counted_in(sentence[..at], mentions) else counted) { continue }
+    stretches.push(Skipped { span, doubt: :unclear_reference })
   }
 
-  unclear
+  if not has_whole
+      and counted is some(last)
+      and loose_share(sentence, mentions, last) is some(span)
+      and not @presume(span, last) {
+    stretches.push(Skipped { span, doubt: :loose_share })
+  }
+
+  stretches
 }
 
 // Takes the words at `span` to come after the total, unless an earlier reading showed otherwise.
@@ -349,7 +333,8 @@ fn Narrative.topic_after(
   last = counts.last_where(it => not it.is_aside) else return :title
 
   // "There are 3 blocks:" and "30 women told us:" are only titles. "We spoke to 30 women:" isn't.
-  is_of_things = last.unit is none and not last.is_left_out and sentence.all(it => noun(it.word) is none)
+  is_of_things =
+    last.unit is none and not last.is_left_out and sentence.all(it => noun(it.word) is none)
   is_title = is_of_things or opens_quotation(sentence.filter(it => it.word != ":"))
   if is_title { :title } else { :counted(last) }
 }

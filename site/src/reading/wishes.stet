@@ -29,7 +29,8 @@ pub fn wishes_in(sentence: [Piece]) -> List<Span> {
 }
 
 // Each "no children" of a wish, which has no number to be listed by.
-pub fn wished_zeros(sentence: [Piece], wishes: [Span]) -> List<Span> {
+pub fn wished_zeros(sentence: [Piece]) -> List<Span> {
+  wishes = wishes_in(sentence)
   var zeros = List<Span>()
   for at, piece in sentence {
     if piece.word != "no" or not wishes.any(it => it.overlaps(piece.span)) { continue }
