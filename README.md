@@ -45,6 +45,7 @@ These are only tested:
 
 - Each head count in the text becomes a statement or gets a note.
 - A sample, or those to whom something happened, aren't taken for everyone.
+- A wish isn't taken for a fact, and what's left out changes no figure.
 - Labelled figures mean the same on one line as on a line each.
 - A whole is worked out before its share.
 - Slack is given when it should be, reaches the right way, and is a tenth for a share too.
@@ -224,7 +225,7 @@ The brief leaves these open.
 - "The affected population" and "the female population" are groups, and "the displaced population" is read as "displaced people" is. "A total of" adds nothing after a verb that says what was done to them, so "We treated a total of 40 people" counts those treated.
 - "The school shelters 200 people" is read as "200 people live in the school" is, and so are "hosts", "houses", "holds", "has" and "is home to". A named settlement, as in "Kalma hosts 420 people", is the whole site wherever it comes, unless there's a second one or another total.
 - An opening such as "In the school" or "In the tents" holds for its sentence. So do "Among children", "For children", "As for children" and "Regarding children".
-- After any other opening that names people or households, such as "Apart from children" or even "With help from volunteers", the counts are left out as far as a semicolon, with a note. "According to the mothers", "Based on talks with residents" and "Women said" only give a source. An opening that names nobody, such as "For now", is ignored.
+- After any other opening that names people or households, such as "Apart from children" or even "With help from volunteers", the counts are left out as far as a semicolon, with a note. "According to the mothers", "Based on talks with residents" and "Women said" only give a source. An opening that names nobody, such as "For now", is ignored, unless it points back to a group.
 - When counts clash, any of them may be the wrong one. All are marked in the tree, and so is the count that a clashing share was taken of. No figure that rests on one is given, and none of them nests or parts two groups.
 - A percentage stands for every count that rounds to it.
 - "1 in 50" and "nine out of ten" are shares, but "6 out of 20" counts the twenty. An "all" or a "none" with an exception is left out, with a note.
@@ -335,7 +336,7 @@ Where a wording could be meant either way, the page follows one rule, or leaves 
 | In site/src | |
 |-|-|
 | counting/ | Groups, ranges and the ledger. A simplex solver proposes a sum of stated counts, and a small proved check accepts it only if it holds for every possible person. That sum is also the working that the page shows |
-| reading/ | From text to statements, by way of tokens, pieces, clauses and mentions. headings.stet tells the sites from the report's other parts, dates.stet reads their dates, and site_names.stet finds the sites that the summary names |
+| reading/ | From text to statements, by way of tokens, pieces, clauses and mentions. headings.stet tells the sites from the report's other parts, dates.stet reads their dates, and site_names.stet finds the sites that the summary names. wishes.stet, hedges.stet, short_verbs.stet, presumptions.stet and back_references.stet each have a rule of "What's left out" |
 | assessment/ | From statements to the tree, the answers and the notes. settling.stet gives slack, and sets impossible shares aside. tally.stet adds up the sites, summary.stet makes a tree of the sums, checks.stet sets the summary's counts against them, and sheet.stet makes the table. Its proofs/ has what only the tree's proof uses |
 | draft.stet, selection.stet | The page's state |
 | app.stet, views/ | What's drawn |

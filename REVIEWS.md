@@ -10,7 +10,7 @@ The arithmetic held. In 400 true reports of drawn people, at one to three sites,
 
 ### Bugs, worst first
 
-Bugs 1 to 5, 7 and 8 give a wrong figure with no note, under "no clash found". "The report" is North (420 people, 230 children, 90 with no shelter), South (300, 100, 250) and then "# All sites".
+Bugs 3, 5, 7 and 8 give a wrong figure with no note, under "no clash found". "The report" is North (420 people, 230 children, 90 with no shelter), South (300, 100, 250) and then "# All sites".
 
 **3. One group's household size is used for all households.**
 

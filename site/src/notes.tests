@@ -160,3 +160,19 @@ test "the displaced and labelled figures are shown as groups, with their parts i
   ]
   expect tab.texts(css(".verdict")) == ["5 counts read, no clash found"]
 }
+
+test "a wish is listed, and a share that could be anyone's gets a note until it says whose" {
+  set_time_limit(120s)
+  text = "We counted 420 people. We screened 50 children. 40% were malnourished. "
+    + "20 households had a latrine and 60 did not. Ensure that all people have shelter."
+  tab = open_with(text)
+  expect tab.texts(css(".note h3")) == ["Left out of the counts"]
+  expect tab.texts(css(".quote")) == ["“40% were malnourished”"]
+  expect tab.has_text(css(".reason"), "“40% of them”")
+  expect tab.texts(css(".passed-over")) == ["Not read as a head count: “all people have shelter”"]
+  expect rows(tab).has("households 80") and rows(tab).all(it => not it.contains("malnourished"))
+
+  write(tab, text.replace("40%", "40% of them"))
+  expect rows(tab).has("malnourished 20")
+  expect tab.texts(css(".verdict")) == ["5 counts read, no clash found"]
+}

@@ -72,6 +72,24 @@ test "any jumble of words can be read" (picks: [u8; 24]) {
   }
 }
 
+const fragments: List<Text> = (
+  "ensure|until|whether|that|must|nearly|no longer|no|did not|were|were not|had|without|40%|all|none|"
+    + "of|in|out|among|this|the|these|number|total|the rest|20|9 people|3 boys|ill|soap|missing|"
+    + "tents|the school|and|also|,|:|;|(|)|.|\n|\n- "
+).split('|')
+  .list()
+  .map(word => Text(word))
+
+test "so can any jumble of wishes, hedges, short verbs, openings and labels" (picks: [u8; 12]) {
+  set_time_limit(120s)
+  for size in 1..=picks.size {
+    text = picks[..size].map(pick => fragments[pick % fragments.size]).join(" ")
+    for opening in ["", "9 people had soap and 5 ", "9 boys fled. ", "Ill: 9 people, "] {
+      expect not read_sections("{opening}{text}").is_empty()
+    }
+  }
+}
+
 test "no words after \"It follows that\" state a count or a size" (picks: [u8; 12]) {
   inner = words.filter(word => word is not "." | "?" | "\n")
   jumble = picks.map(pick => inner[pick % inner.size]).join(" ")

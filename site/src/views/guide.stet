@@ -58,6 +58,12 @@ pub view Guide() {
         <li>
           "In “Injured: 40, men: 25, women: 15”, the men and women are the whole site's. To make them parts of the 40, put them in brackets."
         </li>
+        <li>
+          "After a count of some group, say whose share you mean: “40% of them” or “40% of the people”. A bare “40%”, “all” or “none” is left out."
+        </li>
+        <li>
+          "What's only recommended or doubted isn't counted, as with “Ensure that all people have shelter” and “130 children must be vaccinated”."
+        </li>
         <li>"Infants are under one. “Elderly”, “older people” and “over 60” all start at 60."</li>
         <li>
           "Other groups may overlap unless you say otherwise. Use the same words for the same group."
