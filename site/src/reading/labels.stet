@@ -115,9 +115,10 @@ pub fn group_of_label(sentence: [Piece], mentions: [Mention]) -> Uncounted? {
     .first_where(it => it.span == mentions[0].label and not it.rules_out_any(mentions))
 }
 
-// The sentence that a worded label would open, or else no words.
-fn from_label(sentence: [Piece], mention: Mention) -> [Piece] {
-  sentence[sentence.find_where(it => it.span.start == mention.label?.start) else sentence.size..]
+// A worded label and its count, as a sentence of their own. It's empty if there's no such label.
+fn from_label(sentence: [Piece], mention: Mention) -> List<Piece> {
+  label = mention.label else return []
+  sentence.filter(it => label.start <= it.span.start < mention.span.end)
 }
 
 // Where the run starts that has the label at `at`.
