@@ -205,6 +205,6 @@ table reason_for(doubt: Doubt) -> Str? {
   :unread_opening                                    => "The words before this count name a group, and it isn't clear who that is. Name it plainly, as in “Among children, 12 were ill”, or leave those words out."
   :missing_words                                     => "It isn't clear what's said of this count. Write it out, as in “60 did not have a latrine.”"
   :loose_share                                       => "This could be of the group just counted, or of everyone. Say which, as in “40% of them” or “40% of the people”."
-  :unclear_reference => "The words before this count point back to a group, and it isn't clear which. Name the group, as in “Of the injured, 12 were children”, or write “Of these” for the last count."
+  :unclear_reference                                 => "The words before this count point back to a group, and it isn't clear which. Name the group, as in “Of the injured, 12 were children”, or write “Of these” for the last count."
   :unclear_whole                                     => "This could be a part of more than one count. Give its whole a sentence of its own, as in “40 people were injured: 25 men and 15 women.”"
 }

@@ -50,7 +50,8 @@ pub fn back_references_in(sentence: [Piece]) -> List<BackReference> {
 fn opening_at(sentence: [Piece], at: Int) -> List<Piece>? {
   before = word_of(sentence, if word_of(sentence, at - 1) == "out" { at - 2 } else { at - 1 })
   if not (is_mark(before) or is_conjunction(before) or before == "while")
-      or not (is_partitive(sentence[at].word) or sentence[at].word is "in" | "within" | "from" | "for")
+      or not (is_partitive(sentence[at].word)
+        or sentence[at].word is "in" | "within" | "from" | "for")
       or is_mark(word_of(sentence, at + 1)) {
     return none
   }
@@ -62,12 +63,17 @@ fn opening_at(sentence: [Piece], at: Int) -> List<Piece>? {
     and not is_sure_verb(word_of(sentence, at + 3))
   start = at + if has_number { 3 } else { 2 }
   size = try sentence[start..].find_where(it => {
-    is_mark(it.word) or it.is_amount() or is_sure_verb(it.word) or it.word is "we" | "there" | "only"
+    is_mark(it.word)
+      or it.is_amount()
+      or is_sure_verb(it.word)
+      or it.word is "we" | "there" | "only"
   })
 
   // So is that of "of the camp's 420 people", which has no verb.
   end = start + size
-  count = sentence[end..end + (sentence[end..].find_where(it => is_mark(it.word)) else sentence.size - end)]
+  count = sentence[
+    end..end + (sentence[end..].find_where(it => is_mark(it.word)) else sentence.size - end)
+  ]
   if sentence[end].is_amount() and own_verb(count) is none { return none }
 
   next = sentence.get(if is_mark(sentence[end].word) { end + 1 } else { end })

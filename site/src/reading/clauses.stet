@@ -27,12 +27,12 @@ pub data Clause {
   follows_comma: Bool = false,  // As with ", and".
   follows_colon: Bool = false,
   is_included: Bool = false,  // It follows "including" or the like, and not a mark.
-  runs_on: Bool = false,  // The next clause completes it, after a colon or with no mark at all.
-  is_aside: Bool = false,  // What comes after an aside carries on from what came before it.
-  is_homes: Bool = false,  // It has the households of "420 people in 85 households".
-  is_label: Bool = false,  // It's the "Men" of "Men: 80", and the next clause is its figure.
-  is_worded: Bool = false,  // It's a label whose figure has words of its own.
-  depth: Int = 0,          // How many brackets it's in.
+  runs_on: Bool = false,      // The next clause completes it, after a colon or with no mark at all.
+  is_aside: Bool = false,     // What comes after an aside carries on from what came before it.
+  is_homes: Bool = false,     // It has the households of "420 people in 85 households".
+  is_label: Bool = false,     // It's the "Men" of "Men: 80", and the next clause is its figure.
+  is_worded: Bool = false,    // It's a label whose figure has words of its own.
+  depth: Int = 0,             // How many brackets it's in.
   form: Form = :verbless,
   continues_list: Bool = false,
   pieces: List<Piece> = [],

@@ -77,7 +77,11 @@ pub fn any_of(features: [Feature]) -> Feature {
     group,
     affirmed: features.map(it => it.affirmed).join(" or "),
     denied: features.map(it => it.denied).join(" and "),
-    dwelling: if features.all(it => it.dwelling is not none) { features.first()?.dwelling } else { none },
+    dwelling: if features.all(it => it.dwelling is not none) {
+      features.first()?.dwelling
+    } else {
+      none
+    },
     parts: features,
   }
 }

@@ -25,7 +25,8 @@ fn hedged_verb(pieces: [Piece], at: Int) -> Int? {
   word = pieces[verb].word
   hedges = match piece.word {
     // Those who "could not be reached" weren't, and "can walk" is a group of its own.
-    "can" | "could" => word is "be" | "have" and not pieces[at..verb].any(it => is_negation(it.word))
+    "can" | "could" =>
+      word is "be" | "have" and not pieces[at..verb].any(it => is_negation(it.word))
     "may" => piece.written == "may" and not is_preposition(word_of(pieces, at - 1))
     else => true
   }

@@ -162,7 +162,7 @@ fn mention_in(clause: Clause, pieces: [Piece], sense: Sense) -> Mention {
 
 fn doubt_in(clause: Clause, said: [Piece]) -> Doubt? {
   if has_hedge(said) { return :not_a_fact }
-  if short_verb(Clause { ..clause, pieces: said }) is not none { return :missing_words }
+  if short_verb(said, clause.runs_on) is not none { return :missing_words }
   if clause.pieces.any(it => it.meaning is :gap) { :unclear_list } else { none }
 }
 

@@ -30,7 +30,7 @@ pub fn counted_in(pieces: [Piece], mentions: [Mention]) -> Counted? {
   for at, Piece { word, span, meaning, .. } in pieces {
     :amount(amount) = meaning else continue
     if amount.quantity is not :count(_) or word is "none" | "nobody" | "no-one" { continue }
-    mention = mentions.first_where(it => it.number == span)
+    mention: read Mention? = mentions.first_where(it => it.number == span)
     has_noun = match mention?.sense {
       some(:count(_, it) | :frame(_, it)) => it.has_subject or mention?.doubt is not none
       _ if is_head_count(pieces, at) => true

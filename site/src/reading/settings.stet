@@ -52,7 +52,12 @@ pub fn place_in(pieces: [Piece]) -> Place? {
   is_settlement =
     words.all(word => not is_building(word) and word is not "block" | "zone" | "sector" | "ward")
   name = try place_name(pieces[start..])
-  Place { name, words, is_settlement, is_building: names_building(first_phrase(pieces[start + 1..])) }
+  Place {
+    name,
+    words,
+    is_settlement,
+    is_building: names_building(first_phrase(pieces[start + 1..])),
+  }
 }
 
 // The place in a phrase such as "lived in tents". Those "in tents at the school" are at the school.
@@ -78,7 +83,8 @@ pub fn names_building(phrase: [Piece]) -> Bool {
 // These others are places only if they have a name, or shelter people.
 fn is_roofed(word: Str) -> Bool {
   is_building(word)
-    or word is "hospital" | "warehouse" | "hall" | "barn" | "factory" | "hotel" | "temple" | "building"
+    or word is "hospital" | "warehouse" | "hall" | "barn" | "factory" | "hotel" | "temple"
+      | "building"
 }
 
 pub fn is_dwelling(word: Str) -> Bool {

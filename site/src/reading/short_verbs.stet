@@ -8,10 +8,9 @@ import ./predicates { own_verb }
 import ./verbs { is_sure_verb, known_verb }
 import ./vocabulary { is_be, is_conjunction, is_filler, is_negation, is_preposition, noun }
 
-// Where the clause's verb starts, if nothing comes of it. "The 420 people are:" and "Among them were"
+// Where a clause's verb starts, if nothing comes of it. "The 420 people are:" and "Among them were"
 // go on in the next clause, and "lost all they had" lacks nothing.
-pub fn short_verb(clause: Clause) -> Int? {
-  pieces = clause.pieces
+pub fn short_verb(pieces: [Piece], runs_on: Bool) -> Int? {
   at = pieces.find_where(it => is_sure_verb(it.word))
     else try pieces.find_where(it => it.word is "with" | "without")
   opening = read_opening(pieces[at..])
@@ -24,7 +23,7 @@ pub fn short_verb(clause: Clause) -> Int? {
     follows_subject = before.is_amount()
       or noun(before.word) is not none
       or before.word is "them" | "also" | "still"
-    next == "" and follows_subject and not clause.runs_on
+    next == "" and follows_subject and not runs_on
   }
 
   if is_short { at } else { none }
@@ -34,8 +33,8 @@ pub fn short_verb(clause: Clause) -> Int? {
 // this one carries on from.
 pub fn with_full_verbs(written: [Clause], before: [Piece]) -> List<Clause> {
   var clauses: List<Clause> = written
-  for at, Clause { pieces, .. } in written {
-    verb = short_verb(written[at]) else continue
+  for at, Clause { pieces, runs_on, .. } in written {
+    verb = short_verb(pieces, runs_on) else continue
     (subject, short) = (pieces[..verb], pieces[verb..])
     if own_verb(pieces) is none or written[at + 1..].any(it => is_ending(it)) { continue }
     if not written[..at].any(it => has_amount(it.pieces)) {
@@ -69,7 +68,7 @@ fn only_verb_before(clauses: [Clause], at: Int, helper: Helper) -> (Int, Int)? {
   var nearest: (Int, Int)? = none
   for number, clause in reverse clauses[..at] {
     if clause.is_aside != clauses[at].is_aside { continue }
-    if short_verb(clause) is not none { break }
+    if short_verb(clause.pieces, clause.runs_on) is not none { break }
     match (own_verb(clause.pieces), nearest) {
       (some(verb), none) => nearest = (number, verb)
       (some(verb), some(_)) if helper_in(clause.pieces[verb..]) == helper => return none
