@@ -115,3 +115,14 @@ test "a part of what's wished for isn't a part of an earlier count" {
 
 expect quotes_in("{report} Once no children have fever, the school can open.")
   == ["passed_over: no children"]
+
+const homes = "There are 80 households."
+
+test "a survey's finding is read after its question" {
+  question = each("When asked if they had soap,", "We checked whether they had soap:")
+  text = "{homes} {question} 20 households had no soap."
+  expect (text, answer_to(text, "households had soap"), quotes_in(text)) == (text, "60", [])
+}
+
+expect quotes_in("{homes} We asked whether all households had soap.")
+  == ["passed_over: all households had soap"]
