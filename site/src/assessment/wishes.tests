@@ -126,3 +126,42 @@ test "a survey's finding is read after its question" {
 
 expect quotes_in("{homes} We asked whether all households had soap.")
   == ["passed_over: all households had soap"]
+
+const askings: List<Text> = [
+  "When asked",
+  "Asked",
+  "We asked",
+  "We asked them",
+  "We checked",
+  "Leaders were asked",
+  "We went from tent to tent and checked",
+]
+
+// What's asked, and how many counts it has.
+const questions: List<(Text, Int)> = [
+  ("they had soap", 0),
+  ("soap was sold", 0),
+  ("all people had soap", 1),
+  ("5 men had soap and 7 women had food", 2),
+  ("5 men, 7 women and 3 boys had soap", 3),
+]
+
+const findings: List<Text> = [
+  "90 people had no soap",
+  "only 90 people had soap",
+  "25 men and 15 women had no soap",
+  "90 people had no soap, including 12 girls",
+  "20 households had no soap",
+]
+
+test "what's asked is listed, and what's found is read as it is by itself" (picks: [u8; 5]) {
+  set_time_limit(120s)
+  (words, marks): (List<Text>, List<Text>) = (["if", "whether"], [", ", ": ", ":\n- "])
+  (question, size) = questions[picks[0] % questions.size]
+  asked = "{askings[picks[1] % askings.size]} {words[picks[2] % words.size]} {question}"
+  finding = findings[picks[3] % findings.size]
+  text = "{report} {asked}{marks[picks[4] % marks.size]}{finding}."
+  expect (text, rows_of(text)) == (text, rows_of("{report} {finding}."))
+  expect (text, quotes_in(text).map(it => it.starts_with("passed_over")))
+    == (text, List.filled(size, true))
+}
