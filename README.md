@@ -244,6 +244,7 @@ A count that's left out gets a note, or is listed as not read, and changes no fi
 
 - That's whatever follows a word such as "ensure", "recommend", "we must", "hope", "it is essential that", "so that", "until", "unless", "if" or "whether", and any "that all children be…". "We found that", "ensured that" and "until now" still give facts.
 - It reaches to a semicolon, a "but" or a "because", or else to the end of the sentence and the lines under its colon. An opening such as "Until all are vaccinated," ends at its comma, and so does a wish for a thing, such as "We recommend more tents,".
+- After "asked" or "checked", an "if" or a "whether" reaches only to the next comma or colon. So "When asked if they had soap, 20 households had no soap" gives the 20. A comma doesn't end it before "or", or before the verb of a list, as in "whether 5 men, 7 women and 3 boys were ill". If the question has a count itself, even an "all", the finding needs its own noun and verb.
 - The page goes by a list of such words (reading/wishes.stet), and not by the heading. Under "# Recommendations", a bare "All people have shelter" is a fact. A household size is used even in a wish.
 
 **A count whose verb is hedged** is listed as not read, as with "must be vaccinated", "should receive food", "could have died", "nearly died", "rarely had food" and "denied having fever".

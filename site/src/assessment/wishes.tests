@@ -165,3 +165,23 @@ test "what's asked is listed, and what's found is read as it is by itself" (pick
   expect (text, quotes_in(text).map(it => it.starts_with("passed_over")))
     == (text, List.filled(size, true))
 }
+
+test "a finding is still a part of those who were asked" {
+  text = "{homes} " + each(
+    "Of the 60 households surveyed, when asked if they had soap, 20 households had no soap.",
+    "We surveyed 60 households. When asked if they had soap, 20 of them had no soap.",
+  )
+  expect (text, rows_of(text).has("surveyed households > had no soap 20")) == (text, true)
+}
+
+test "a question's own counts and their parts aren't findings" {
+  text = "{report} " + each(
+    "We asked whether 50 people had soap, including 7 women.",
+    "We asked whether 50 people had soap: 7 women and 3 men.",
+    "We asked if, in March, all people had soap.",
+    "We checked whether:\n- all people had soap",
+    "We checked whether 5 men had soap, or 7 women had food.",
+    "We asked leaders to ensure that 5 men had soap, and 7 women had food.",
+  )
+  expect (text, rows_of(text)) == (text, rows_of(report))
+}

@@ -27,6 +27,7 @@ pub data Antecedent {
   is_aside: Bool = false,
   opens_sentence: Bool = false,
   is_left_out: Bool = false,  // Its parts are left out too, and other counts read as without it.
+  is_asked: Bool = false,     // It's in a survey's question, as in "We asked whether all had soap".
 }
 
 pub fn Antecedent.features(self) -> List<Feature> { @parent + @subject + @predicate }

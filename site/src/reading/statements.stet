@@ -20,7 +20,7 @@ import ./tokens { Span }
 import ./total_groups { Status, TotalGroup, restate_question, restated, status_among }
 import ./uncounted { Uncounted, find_uncounted, opens_quotation }
 import ./vocabulary { noun }
-import ./wishes { wished_zeros, wishes_in }
+import ./wishes { Wish, wished_zeros, wishes_in, with_findings_apart }
 
 // Says how many have all of the features. `whole` is what a share or an "all" is taken of.
 pub data Statement {
@@ -103,7 +103,7 @@ pub fn Narrative.read(
   sites: [Text] = [],
   says_all_sites: Bool = false,
 ) {
-  sentence = with_among(with_of_these(written))
+  sentence = with_among(with_of_these(with_findings_apart(written)))
   sequel = @lines.enter(Layout { ..layout, is_labelled: opens_with_label(sentence) })
   var mentions = find_mentions(sentence, before: if sequel.is_item { [] } else { @last_sentence })
   @last_sentence = if sequel.is_item { [] } else { sentence }
@@ -119,7 +119,8 @@ pub fn Narrative.read(
   var place = opening_place(sentence), named = find_uncounted(sentence)
   is_part = sequel.is_item and sequel.topic is not :title
   has_whole = is_part or says_all_sites or opens_under_group(mentions, named)
-  @leave_out(@doubtful_stretches(sentence, mentions, has_whole), sentence, edit mentions)
+  wishes = wishes_in(sentence)
+  @leave_out(@doubtful_stretches(sentence, wishes, mentions, has_whole), sentence, edit mentions)
   if counted_in(sentence, mentions) is some(counted) {
     @counted = if is_part and @counted is some(whole) { whole.joined(counted) } else { counted }
   }
@@ -162,6 +163,7 @@ pub fn Narrative.read(
       continues_list: mention.continues_list or @heading is not none,
       is_part: whole is not none,
       is_aside: mention.is_aside,
+      is_asked: wishes.any(it => it.is_asked and mention.reaches(it.span)),
       opens_sentence: @earlier[@earlier.size - at..].all(it => it.is_left_out)
         or @heading is some(:title),
     }
@@ -226,10 +228,11 @@ fn opens_under_group(mentions: [Mention], named: [Uncounted]) -> Bool {
 fn Narrative.doubtful_stretches(
   edit self,
   sentence: [Piece],
+  wishes: [Wish],
   mentions: [Mention],
   has_whole: Bool,
 ) -> List<Skipped> {
-  var stretches = wishes_in(sentence).map(span => Skipped { span, doubt: :not_a_fact })
+  var stretches = wishes.map(it => Skipped { span: it.span, doubt: :not_a_fact })
   counted = copy @counted
   for BackReference { at, span, says_total } in back_references_in(sentence) {
     if says_total and @presume(span, counted_in(sentence[..at], mentions) else counted) { continue }
@@ -575,6 +578,12 @@ fn Narrative.parent_of(self, mention: Mention, description: Description) -> Pare
   })
 
   previous = in_sentence.last() else return @at_top()
+
+  // What a survey found is no part of a count in its question.
+  if previous.is_asked and description.has_subject and mention.form is :own_verb | :later_verb {
+    return @at_top()
+  }
+
   is_all = mention.sense is :count(amount, _) and amount.quantity is :all and not amount.is_further
   if mention.joint == :breakdown
       or description.is_only_site()

@@ -7,11 +7,13 @@ import ./predicates { own_verb }
 import ./settings { is_time }
 import ./subjects { read_subject }
 import ./tokens { Span }
-import ./verbs { is_sure_verb }
-import ./vocabulary { is_conjunction, is_filler }
+import ./verbs { is_sure_verb, is_verb }
+import ./vocabulary { is_conjunction, is_filler, noun }
 
-pub fn wishes_in(sentence: [Piece]) -> List<Span> {
-  var wishes = List<Span>(), at = 0
+pub data Wish { span: Span, is_asked: Bool }
+
+pub fn wishes_in(sentence: [Piece]) -> List<Wish> {
+  var wishes = List<Wish>(), at = 0
   while at < sentence.size {
     if not opens_wish(sentence, at) {
       at += 1
@@ -21,19 +23,40 @@ pub fn wishes_in(sentence: [Piece]) -> List<Span> {
     var end = at + 1
     while end < sentence.size and not ends_wish(sentence, at, end) { end += 1 }
 
-    wishes.push(span_of(sentence[at..end]))
+    wishes.push(Wish { span: span_of(sentence[at..end]), is_asked: is_asked(sentence, at) })
     at = end
   }
 
   wishes
 }
 
+// A finding with its own noun and verb owes nothing to the counts or the people that a survey's
+// question names. So this rewords the mark after such a question to a semicolon.
+pub fn with_findings_apart(take sentence: List<Piece>) -> List<Piece> {
+  for wish in wishes_in(sentence) {
+    mark = sentence.find_where(it => it.span.start >= wish.span.end) else continue
+    rest = sentence[mark + 1..]
+    at = rest.find_where(it => it.word is not "and" | "only" | "just") else continue
+    is_finding = wish.is_asked
+      and sentence.any(it => it.span.overlaps(wish.span) and names_anyone(it))
+      and sentence[mark].word is "," | ":"
+      and rest[at].is_amount()
+      and read_subject(rest[at + 1..]) is not none
+      and own_verb(rest) is not none
+    if is_finding { sentence[mark] = sentence[mark].reworded(";") }
+  }
+
+  sentence
+}
+
+fn names_anyone(piece: Piece) -> Bool { piece.is_amount() or noun(piece.word) is not none }
+
 // Each "no children" of a wish, which has no number to be listed by.
 pub fn wished_zeros(sentence: [Piece]) -> List<Span> {
   wishes = wishes_in(sentence)
   var zeros = List<Span>()
   for at, piece in sentence {
-    if piece.word != "no" or not wishes.any(it => it.overlaps(piece.span)) { continue }
+    if piece.word != "no" or not wishes.any(it => it.span.overlaps(piece.span)) { continue }
     zeros.push(span_of(sentence[at..=at + (read_subject(sentence[at + 1..]) else continue).size]))
   }
 
@@ -105,6 +128,7 @@ fn ends_wish(sentence: [Piece], start: Int, at: Int) -> Bool {
     "as" => word_of(sentence, at - 1) is not "well" | "soon" | "such"
       and (has_count or next is "there" | "we" | "the" or is_filler(next))
     ")" => wish.all(it => it.word != "(")
+    "," | ":" if is_asked(sentence, start) => next != "or" and not is_unfinished(wish)
     "," | ":" if next is "" | "that" or word_of(sentence, at + 2) == "that" => false
     "," if is_fronted(sentence, start) =>
       not is_conjunction(next) and next != "including" and not ends_in_subject(wish)
@@ -112,6 +136,22 @@ fn ends_wish(sentence: [Piece], start: Int, at: Int) -> Bool {
     "and" => has_count and not holds_clause(wish)
     else => false
   }
+}
+
+// Whether the doubt is a survey's question, as in "We asked them whether".
+fn is_asked(sentence: [Piece], start: Int) -> Bool {
+  sentence[start].word is "if" | "whether"
+    and sentence[start_of_phrase(sentence, start)..start].any(it => it.word is "asked" | "checked")
+}
+
+// As "whether" and "whether 5 men" are, in "We asked whether 5 men, 7 women and 3 boys were fed".
+fn is_unfinished(question: [Piece]) -> Bool {
+  first = question.get(1) else return true
+  (first.is_amount() or is_mark(first.word)) and not has_verb(question)
+}
+
+fn has_verb(words: [Piece]) -> Bool {
+  words.any(it => is_verb(it.word) or it.word.ends_with("ed"))
 }
 
 // Whether the wish comes before what its sentence states, as "Until all are fed," does.
