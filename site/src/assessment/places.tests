@@ -144,3 +144,16 @@ expect figures_in("The district hosts 420 people. 150 people live in tents.") ==
 
 expect figures_in("The warehouse shelters 200 people. 150 people live in tents or huts.")
   == ["200+", "200", "150"]
+
+test "those in another place aren't inside the first" {
+  (text, people) = each(
+    ("200 people live in the school and another 150 live in tents.", "at least 350"),
+    ("200 people live in the school. A further 150 people live in tents.", "at least 350"),
+    ("200 people live in the school and another 250 live in the church.", "at least 450"),
+  )
+  expect (text, inserted_range(text, "people are there").in_words()) == (text, people)
+}
+
+expect rows_of(
+  "We counted 420 people. 200 people live in the school and another 150 live in tents."
+).has("people > all others 70")
