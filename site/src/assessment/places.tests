@@ -157,3 +157,34 @@ test "those in another place aren't inside the first" {
 expect rows_of(
   "We counted 420 people. 200 people live in the school and another 150 live in tents."
 ).has("people > all others 70")
+
+const first_places: List<Text> = [
+  "FIRST people live in PLACE", "FIRST people were in PLACE", "We counted FIRST people in PLACE",
+  "PLACE shelters FIRST people", "FIRST IDPs live in PLACE", "FIRST people (9 boys) live in PLACE",
+]
+
+const elsewhere: List<Text> = [
+  "live in tents",
+  "people live in huts",
+  "are in the mosque",
+  "people were in Otash",
+  "sleep outside",
+]
+
+test "those who are counted besides a place's are added to them" (
+  picks: [u8; 5],
+  first: u8,
+  second: u8,
+) {
+  set_time_limit(120s)
+  places: List<Text> = ["the school", "Riverside school", "Kalma", "Block A"]
+  links: List<Text> = [" and ", ", and ", "; ", ". "]
+  words: List<Text> = ["another", "a further", "an additional"]
+  (inside, outside) = (Int(first) + 10, Int(second) + 1)
+  opening = first_places[picks[0] % first_places.size]
+    .replace("FIRST", "{inside}")
+    .replace("PLACE", places[picks[1] % places.size])
+  others = "{words[picks[2] % words.size]} {outside} {elsewhere[picks[3] % elsewhere.size]}"
+  text = "{opening}{links[picks[4] % links.size]}{others}."
+  expect (text, figures_in(text)[0]) == (text, "{inside + outside}+")
+}
