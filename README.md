@@ -222,6 +222,7 @@ The brief leaves these open.
 - Any other two groups may overlap unless the report says otherwise, even "in tents" and "in the school". Few synonyms are known, so "homeless" isn't "had no shelter".
 - A total is a count of plain people or households. "420 farmers" is a group, and leaves the total at 420 or more. A place in the opening count is taken as the whole site, unless a second place is counted in the same way. Any words that say more make a group, as "outside the camp" and "in Kalma before the flood" do.
 - Beside a building, tents, huts, shelters, houses and the like are a second place, just as "in the church" is. So "200 people live in the school. 150 people live in tents" gives at least 200. "150 of them" and "tents at the school" are inside the school, and a camp, a village or a block holds its tents.
+- A place isn't the whole site if "another", "a further" or the like counts others after it, in the same sentence or the next. So "200 people live in the school and another 150 live in tents" gives at least 350. After a building's parts, as in "of whom 80 are children", it takes ", and", a semicolon or a new sentence to leave the building. After any other count, they're only apart from that one. If the place only opens its sentence, as in "In the school, there are 200 people", the later count is listed as not read.
 - "The affected population" and "the female population" are groups, and "the displaced population" is read as "displaced people" is. "A total of" adds nothing after a verb that says what was done to them, so "We treated a total of 40 people" counts those treated.
 - "The school shelters 200 people" is read as "200 people live in the school" is, and so are "hosts", "houses", "holds", "has" and "is home to". A named settlement, as in "Kalma hosts 420 people", is the whole site wherever it comes, unless there's a second one or another total.
 - An opening such as "In the school" or "In the tents" holds for its sentence. So do "Among children", "For children", "As for children" and "Regarding children".

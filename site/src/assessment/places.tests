@@ -168,7 +168,7 @@ const elsewhere: List<Text> = [
   "people live in huts",
   "are in the mosque",
   "people were in Otash",
-  "sleep outside",
+  "people sleep outside",
 ]
 
 test "those who are counted besides a place's are added to them" (
@@ -187,4 +187,21 @@ test "those who are counted besides a place's are added to them" (
   others = "{words[picks[2] % words.size]} {outside} {elsewhere[picks[3] % elsewhere.size]}"
   text = "{opening}{links[picks[4] % links.size]}{others}."
   expect (text, figures_in(text)[0]) == (text, "{inside + outside}+")
+}
+
+test "another place is apart from a building, and not just from its parts" {
+  parts = each(", of whom 80 are children", ", including 30 boys and 50 girls")
+  text = "200 people live in the school{parts}{each(", and", ";", ".")} another 150 live in tents."
+  expect (text, figures_in(text)[0]) == (text, "350+")
+}
+
+test "a place stays the whole site if the others are only apart from some of its people" {
+  text = each(
+    "420 people live in the school. 30 are ill and another 20 are injured.",
+    "420 people live in the school. 30 of them are ill and another 20 live in tents.",
+    "Of the 420 people in the school, 80 are children, and another 20 live in tents.",
+    "420 people live in Kalma. 200 live in tents and another 150 live in the church.",
+    "We counted 420 people in Kalma. 40 people in Kalma were ill. Another 30 were injured.",
+  )
+  expect (text, figures_in(text)[0]) == (text, "420")
 }

@@ -32,7 +32,7 @@ pub data Antecedent {
 
 pub fn Antecedent.features(self) -> List<Feature> { @parent + @subject + @predicate }
 
-fn Antecedent.own_features(self) -> List<Feature> { @subject + @predicate }
+pub fn Antecedent.own_features(self) -> List<Feature> { @subject + @predicate }
 
 pub fn Antecedent.is_inborn(self) -> Bool {
   group_of(@own_features()).axes().all(axis => axis == age_axis or axis == female_axis)

@@ -33,6 +33,10 @@ pub fn Feature.leaves(self) -> List<Feature> {
   if @parts.is_empty() { [self] } else { @parts.flat_map(part => part.leaves()) }
 }
 
+pub fn says_where(features: [Feature]) -> Bool {
+  features.any(it => it.place is not none or it.dwelling is not none)
+}
+
 pub spec fn has_all(member: Member, features: [Feature]) -> Bool {
   every feature in features { is_in(member, feature.group) }
 }

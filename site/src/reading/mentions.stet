@@ -26,6 +26,7 @@ pub data Mention {
   span: Span,
   number: Span?,  // It's none for a frame such as "Of the children".
   joint: Joint,
+  follows_comma: Bool,  // As with ", and".
   is_aside: Bool,
   form: Form,
   continues_list: Bool,
@@ -42,6 +43,8 @@ pub data Mention {
 pub fn Mention.pointer(self) -> Pointer? {
   if @sense is :count(_, description) | :frame(_, description) { description.pointer } else { none }
 }
+
+pub fn Mention.is_further(self) -> Bool { @sense is :count(amount, _) and amount.is_further }
 
 pub fn Mention.is_labelled(self) -> Bool { @number is some(number) and @span.start < number.start }
 
@@ -142,12 +145,13 @@ pub fn thing_size(pieces: [Piece]) -> Int {
 // `pieces` are the words that state it, of which the first number is its own.
 fn mention_in(clause: Clause, pieces: [Piece], sense: Sense) -> Mention {
   (span, number) = (span_of(pieces), pieces.first_where(it => it.is_amount()))
-  Clause { joint, is_aside, form, continues_list, .. } = clause
+  Clause { joint, follows_comma, is_aside, form, continues_list, .. } = clause
   survey = survey_in(lead_of(clause.pieces))
   Mention {
     span,
     number: number?.span,
     joint,
+    follows_comma,
     is_aside,
     form,
     continues_list,

@@ -6,7 +6,7 @@ import ./amounts { Amount }
 import ./antecedents { Antecedent }
 import ./back_references { BackReference, back_references_in, with_of_these }
 import ./descriptions { Description, Pointer }
-import ./features { Feature, age_axis, all_of, group_of }
+import ./features { Feature, age_axis, all_of, group_of, says_where }
 import ./head_counts { head_counts_in, is_head_count }
 import ./hedges { is_hedge }
 import ./labels { group_of_label, opens_with_label, place_of_label }
@@ -111,7 +111,7 @@ pub fn Narrative.read(
   first_new = @statements.size
 
   // "The rest were women" carries on from the sentence before.
-  carries_on = mentions.first()?.sense is some(:count(amount, _)) and amount.is_further
+  carries_on = mentions.first()?.is_further() else false
   if mentions.first() is some(first) and first.pointer() is none { @uncounted = none }
   @lines.set_sites(sites)
   if not carries_on { @take_up(sequel, edit mentions) }
@@ -135,6 +135,7 @@ pub fn Narrative.read(
     }
 
     named.retain(it => it.span.start >= mention.span.end)
+    @pass_over_parts_of_place(mention)
     topics.push(@topic_before(mention))
     @come_under(mention.run.map(run => match run {
       :from(first) => topics[first]
@@ -286,6 +287,24 @@ fn is_left_out_in(sentence: [Piece], mention: Mention) -> Bool {
 }
 
 fn Narrative.follows_left_out(self) -> Bool { @earlier.last()?.is_left_out else false }
+
+// In "200 people live in the school, of whom 80 are boys, and another 150 live in tents", the boys
+// are an aside, and the 150 are apart from the school.
+fn Narrative.pass_over_parts_of_place(edit self, mention: Mention) {
+  :count(amount, description) = mention.sense else return
+  ends_list = mention.follows_comma or mention.joint is :start | :semicolon
+  if not amount.is_further or not ends_list or description.pointer is not none { return }
+
+  at = @earlier.find_last_where(it => not it.is_aside and says_where(it.own_features())) else return
+  whole = @earlier[at].features()
+  is_left = says_where(description.features())
+    and not @earlier[at].is_frame
+    and whole.any(it => it.place?.is_building else false)
+    and @earlier[at + 1..].all(it => it.is_aside or it.parent == whole)
+  if is_left {
+    for part in at + 1..@earlier.size { @earlier[part].is_aside = true }
+  }
+}
 
 // What the mention would be a part of, if it came after a colon.
 fn Narrative.topic_before(self, mention: Mention) -> Topic {
@@ -616,7 +635,19 @@ fn Narrative.parent_of(self, mention: Mention, description: Description) -> Pare
   if not description.has_subject {
     is_said_of_it = mention.joint != :conjunction or description.has_verb or mention.is_finding
     is_only = in_sentence.size == 1 and is_said_of_it
-    return subject_left_out(previous, is_only)
+    parent = try subject_left_out(previous, is_only)
+
+    // After "The school shelters 200 people", "another 150" aren't in the school.
+    if not mention.is_further() or previous.is_frame or not previous.predicate.is_empty() {
+      return parent
+    }
+
+    features = parent.features.filter(it => {
+      place = it.place else return true
+      previous.parent.has(it) or not (place.is_subject or says_where(description.features()))
+    })
+
+    return Parent { ..parent, features }
   }
 
   if in_sentence.last_where(it => it.is_frame) is some(frame)

@@ -6,7 +6,7 @@ import ../counting/units { Unit }
 import ./descriptions { Description }
 import ./features { Feature, all_of, group_of }
 import ./statements { Statement }
-import ./whole_site { adds_to, site_of }
+import ./whole_site { adds_to, is_elsewhere_than, site_of }
 
 pub type Status = displaced | idp | refugee | returnee
 
@@ -47,7 +47,8 @@ pub fn next_total_group(statements: [Statement], known: [TotalGroup]) -> TotalGr
       and (it.survey is none or first.survey is not none)
   })
 
-  if has_plain_total or statements.any(it => total.is_ruled_out_by(it)) { none } else { total }
+  has_others = statements.any(it => total.is_ruled_out_by(it) or is_elsewhere_than(it, first))
+  if has_plain_total or has_others { none } else { total }
 }
 
 fn status_of(feature: Feature) -> Status? {

@@ -1,6 +1,7 @@
 // Tells when a place that a report names is the whole site.
 import ../counting/group { Group }
-import ./features { Feature }
+import ../counting/nesting { is_within }
+import ./features { Feature, group_of }
 import ./settings { Place }
 import ./statements { Statement }
 
@@ -22,6 +23,7 @@ pub fn site_of(statements: [Statement]) -> Place? {
 
 // Whether the other count shows that the first one's place is only a part of the site.
 fn is_rival(other: Statement, first: Statement, site: Place) -> Bool {
+  if is_elsewhere_than(other, first) { return true }
   if place_beside(site, other) is some(place) {
     if site.is_subject or place.is_subject {
       return not place.is_all_of(site) and (place.is_settlement or not site.is_settlement)
@@ -40,6 +42,15 @@ fn is_rival(other: Statement, first: Statement, site: Place) -> Bool {
     and (first.features.size == 1 or not site.is_settlement)
 }
 
+// Whether the other count leaves out all who are in the first one's place, as "another 150" does.
+pub fn is_elsewhere_than(other: Statement, first: Statement) -> Bool {
+  other.amount.is_further and other.features.any(it => {
+    it.group is :outside(left_out)
+      and it.leaves().any(leaf => leaf.place is not none)
+      and is_within(group_of(first.features), left_out)
+  })
+}
+
 // The place that shelters a count, or that's all that is said of it.
 fn place_of(statement: Statement) -> Place? {
   if statement.amount.quantity is not :count(_) { return none }
@@ -50,8 +61,19 @@ fn place_of(statement: Statement) -> Place? {
 // Tents are a place only beside a building, since a camp or a village holds its own.
 fn place_beside(site: Place, statement: Statement) -> Place? {
   if place_of(statement) is some(place) { return place }
-  [feature] = statement.features else return none
-  if site.is_building and statement.amount.quantity is :count(_) { feature.dwelling } else { none }
+  if statement.amount.quantity is not :count(_) { return none }
+
+  // "Another" may leave out some later count, and not the first place's.
+  [feature] = statement.features.filter(it => {
+    not (statement.amount.is_further and it.group is :outside(_))
+  }) else return none
+
+  // A settlement holds its buildings too.
+  if feature.place is some(place) and (place.is_settlement or not site.is_settlement) {
+    return place
+  }
+
+  if site.is_building { feature.dwelling } else { none }
 }
 
 // Whether the feature says more than that someone is at the site.
