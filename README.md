@@ -313,6 +313,11 @@ Where a wording could be meant either way, the page follows one rule, or leaves 
 - The parts end at a count that the words rule out, which is the whole site's. After a plain "230 were children", one such count makes the entire list the site's.
 - After an item of a list, bare counts carry on the list, or are left out if its "and" has closed it. "Of whom 100 were refugees" opens a list, since it says who they were, and "of whom 40 were injured" doesn't.
 
+**A count with its own verb** takes no words from the next count, and lends it just its noun. So in "40 people still have no shelter and 90 are ill", the two groups may overlap, as they do without "still".
+
+- That's so whatever adverb comes before the verb: one that ends in "-ly", or a listed one such as "also", "never", "often" or "later" (reading/adverbs.stet). "Still", "also", "now", "currently", "already" and "reportedly" add nothing, and any other makes a narrower group, as "recently arrived" is. After an earlier verb, as in "those who arrived recently had no food", such another stays with that one.
+- Words that may only say who they are, as "injured in the fire" and "recently displaced by the flood" do, are no verb. So in "12 men injured in the fire and 15 women were treated", both were treated.
+
 **After counts that share a verb,** "them", "these" and "the injured" mean those counts together: "25 men and 15 women were injured. 30 of them needed surgery". Those together then have a row, with the later count inside it.
 
 - "Of whom" does so only if the verb comes between. In "We treated 25 men and 15 women, of whom 3 fled", it means the women.

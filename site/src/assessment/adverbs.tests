@@ -57,7 +57,7 @@ test "a count with its own verb reads as before a full stop, whatever word comes
 
   // With no noun, a count is only read before a few such words and verbs.
   count = if noun.is_empty() {
-    "{first} still have fever"
+    "{first} still have measles"
   } else {
     "{first} {noun} {adverb} {verbs[picks[2] % verbs.size]}"
   }
@@ -91,3 +91,14 @@ fn counts_in(text: Str) -> List<Text> {
     if names.contains("food") { "food" } else { names }
   })
 }
+
+test "words that only say who they are leave a count the next one's verb" {
+  who = each("injured in the fire", "recently displaced by the flood", "still in tents")
+  rows = rows_of("{total} 12 men {who} and 15 women were treated.")
+  expect (who, rows[1].ends_with(", treated 12")) == (who, true)
+}
+
+expect rows_of("{total} 25 men and 15 women must also be treated.") == ["people 420"]
+
+expect rows_of("{total} 50 people arrived recently. 40% of those who arrived recently had fever.")
+  .has("people who arrived recently > had fever 20")

@@ -34,6 +34,7 @@ pub data Clause {
   is_worded: Bool = false,    // It's a label whose figure has words of its own.
   depth: Int = 0,             // How many brackets it's in.
   form: Form = :verbless,
+  unsure_verb: Int? = none,  // Where its own verb starts, if that could be taken to say who.
   continues_list: Bool = false,
   pieces: List<Piece> = [],
 }

@@ -1,5 +1,6 @@
 // Reads what follows a number or a "how many": who is meant, and what is said of them.
 import ../counting/units { Unit }
+import ./adverbs { after_adverbs }
 import ./amounts { Amount }
 import ./features { Feature }
 import ./pieces { Piece, word_of }
@@ -40,6 +41,11 @@ pub fn Description.narrow(edit self, feature: Feature, amount: Amount) {
   if amount.quantity is :count(_) { @subject.push(feature) } else { @predicate.push(feature) }
 }
 
+// Takes the words after the noun for what's said of them, as "drowned" is.
+pub fn Description.with_modifiers_said(self) -> Description {
+  Description { ..self, subject: @names(), predicate: @modifiers + @predicate, modifiers: [] }
+}
+
 // Returns none if the words aren't about people or households, as with "latrines were full".
 pub fn read_description(pieces: [Piece]) -> Description? {
   if pieces.any(it => it.word == at_named_site) {
@@ -62,7 +68,13 @@ pub fn read_description(pieces: [Piece]) -> Description? {
   if read_subject(rest) is some(found) {
     after = rest[found.size..]
     if is_conjunction(word_of(after, 0)) or word_of(after, 0) is "per" | "each" { return none }
-    (modifiers, predicate) = read_rest(after)
+    has_verb_first = is_verb(word_of(after_adverbs(after), 0))
+    (modifiers, predicate) = if has_verb_first {
+      ([], read_predicate(after))
+    } else {
+      read_rest(after)
+    }
+
     subject = found.value.features + modifiers
     return Description {
       unit: found.value.unit,

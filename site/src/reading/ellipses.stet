@@ -10,12 +10,15 @@ import ./predicates { main_verb, own_verb, read_predicate }
 import ./shelters { with_shelter_words }
 import ./subjects { read_noun_phrase, read_subject }
 import ./uncounted { describe_group }
+import ./unsure_verbs { unsure_verb }
 import ./verbs { is_sure_verb }
 import ./vocabulary { is_be }
 
 pub fn complete(written: [Clause]) -> List<Clause> {
   sheltered = with_shelters(written)
-  clauses = List.filled_by(written.size, at => with_words_after_homes(sheltered, at))
+  var clauses = List.filled_by(written.size, at => with_words_after_homes(sheltered, at))
+  for at in 0..clauses.size { clauses[at].unsure_verb = unsure_verb(clauses, at) }
+
   counts = clauses.map(it => Clause { ..it, pieces: as_zero(it.pieces) else it.pieces })
   bare = find_bare_counts(counts)
   List.filled_by(clauses.size, at => {
@@ -23,7 +26,7 @@ pub fn complete(written: [Clause]) -> List<Clause> {
     if has_exception(clauses, at) { pieces = pieces.map(it => with_exception(it)) }
     form: Form = if bare.has(at) {
       :bare
-    } else if own_verb(counts[at].pieces) is not none {
+    } else if verb_of(counts[at]) is not none {
       :own_verb
     } else if own_verb(pieces) is not none {
       :later_verb
@@ -33,6 +36,10 @@ pub fn complete(written: [Clause]) -> List<Clause> {
 
     Clause { ..clauses[at], form, continues_list: previous_item(clauses, at) is not none, pieces }
   })
+}
+
+fn verb_of(clause: Clause) -> Int? {
+  if clause.unsure_verb is some(at) { at } else { own_verb(clause.pieces) }
 }
 
 fn with_shelters(take clauses: List<Clause>) -> List<Clause> {
@@ -102,6 +109,7 @@ fn as_zero(pieces: [Piece]) -> List<Piece>? {
 fn completed(clauses: [Clause], at: Int, is_bare: Bool) -> List<Piece> {
   Clause { pieces, joint, .. } = clauses[at]
   if not has_amount(pieces) or main_verb(pieces) is not none { return pieces }
+  if clauses[at].unsure_verb is not none { return pieces }
   if pieces.size == 1
       and joint == :breakdown
       and at > 0
@@ -192,10 +200,11 @@ fn later_predicate(clauses: [Clause]) -> List<Piece> {
     return ending.pieces
   }
 
-  for Clause { pieces, joint, is_aside, .. } in clauses {
+  for clause in clauses {
+    Clause { pieces, joint, is_aside, .. } = clause
     if is_aside { continue }
     if joint is not :comma | :conjunction or not pieces[0].is_amount() { break }
-    verb = own_verb(pieces) else continue
+    verb = verb_of(clause) else continue
     return if joint == :conjunction { pieces[verb..] } else { [] }
   }
 

@@ -9,10 +9,10 @@ pub fn has_hedge(pieces: [Piece]) -> Bool {
 
 pub fn is_hedge(pieces: [Piece], at: Int) -> Bool { hedged_verb(pieces, at) is not none }
 
-// Where the verb at `verb` starts, with any hedge that it has.
+// Where the verb that starts at `verb` does so with any hedge that it has.
 pub fn with_hedge(pieces: [Piece], verb: Int) -> Int {
   for at in 0..verb {
-    if hedged_verb(pieces, at) == verb { return at }
+    if hedged_verb(pieces, at) is some(hedged) and hedged >= verb { return at }
   }
 
   verb

@@ -75,7 +75,7 @@ fn kind_of_population(words: [Piece]) -> Feature? {
   if features.is_empty() { none } else { all_of(features) }
 }
 
-fn is_stricken(word: Str) -> Bool { is_casualty(word) or word.ends_with("affected") }
+pub fn is_stricken(word: Str) -> Bool { is_casualty(word) or word.ends_with("affected") }
 
 // Whether a count after these words still needs a verb, as after "Yesterday" or "We found that".
 pub fn opens_subject(lead: [Piece]) -> Bool {

@@ -124,7 +124,13 @@ fn read_clause(clause: Clause) -> List<Mention> {
     (lead, rest) = (pieces[..at], pieces[at + 1..])
     if read_part_of_whole(clause, piece, rest) is some(both) { return both }
     if read_count(lead, amount, rest) is some(description) {
-      return [mention_in(clause, pieces[at..], :count(amount, description))]
+      said = if clause.unsure_verb is none {
+        description
+      } else {
+        description.with_modifiers_said()
+      }
+
+      return [mention_in(clause, pieces[at..], :count(amount, said))]
     }
 
     // A stray "all" or a "(55%)" isn't worth a remark.

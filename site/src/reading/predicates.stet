@@ -1,6 +1,7 @@
 // Reads what is said of a subject, with its ands and ors. An "or" before a verb binds loosest, so
 // "were girls and were ill or had no shelter" has two alternatives.
 import ../counting/group { having }
+import ./adverbs { with_adverbs }
 import ./conditions { read_condition, read_opening }
 import ./features { Feature, age_group, all_of, any_of, being, group_of }
 import ./hedges { is_hedge, with_hedge }
@@ -71,19 +72,28 @@ fn read_joined(pieces: [Piece], joint: Int) -> List<Feature> {
   read_predicate(left) + read_predicate(second)
 }
 
-// Finds a verb that starts a new phrase, as "were" does in "without shelter were ill".
+// Finds where a verb starts a new phrase, as "were" does in "without shelter were ill", and "still
+// have" in "people still have fever".
 pub fn main_verb(pieces: [Piece]) -> Int? {
-  find_joint(pieces, at => {
-    before = pieces[at - 1].word
-    is_attached = is_sure_verb(before)
-      or is_filler(before)
-      or is_negation(before)
-      or is_conjunction(before)
-      or is_article(before)
-      or is_preposition(before)
-      or before == "neither"
-    is_sure_verb(pieces[at].word) and not is_attached
-  })
+  for at in 1..pieces.size {
+    if not is_sure_verb(pieces[at].word) { continue }
+    start = with_adverbs(pieces, at)
+    if start > 0 and not holds_verb(pieces[start - 1].word) { return start }
+    if not holds_verb(pieces[at - 1].word) { return at }
+  }
+
+  none
+}
+
+// Whether a verb after this word is in the same phrase.
+fn holds_verb(word: Str) -> Bool {
+  is_sure_verb(word)
+    or is_filler(word)
+    or is_negation(word)
+    or is_conjunction(word)
+    or is_article(word)
+    or is_preposition(word)
+    or word == "neither"
 }
 
 // Finds where what's said of a count starts: "also had" in "12 men also had fever".

@@ -150,9 +150,7 @@ fn is_unfinished(question: [Piece]) -> Bool {
   (first.is_amount() or is_mark(first.word)) and not has_verb(question)
 }
 
-fn has_verb(words: [Piece]) -> Bool {
-  words.any(it => is_verb(it.word) or it.word.ends_with("ed"))
-}
+fn has_verb(words: [Piece]) -> Bool { words.any(it => is_verb(it.word) or it.word.ends_with("ed")) }
 
 // Whether the wish comes before what its sentence states, as "Until all are fed," does.
 fn is_fronted(sentence: [Piece], start: Int) -> Bool {
