@@ -1,4 +1,5 @@
 // A label before counts that only say who, as in "Vaccinated: 100 children".
+import ../reading/sections { read_sections }
 import ./reports { inserted_range, notes_on, quotes_in, rows_of, summary_of }
 
 const total = "We counted 420 people."
@@ -71,4 +72,94 @@ test "a title or a lead-in adds nothing" {
     ),
   )
   expect (text, rows_of(text), notes_on(text)) == (text, rows_of(plain), [])
+}
+
+// Where a label and its counts can stand, and what the report says besides.
+table Setting | pattern: Str                               | others: Str {
+  alone       | "LABEL: ONE, TWO."                         | ""
+  listed      | "LABEL: ONE and TWO."                      | ""
+  parted      | "LABEL: ONE; TWO."                         | ""
+  dashed      | "LABEL - ONE and TWO."                     | ""
+  bracketed   | "LABEL (ONE, TWO)."                        | ""
+  bullets     | "LABEL:\n- ONE\n- TWO"                     | ""
+  lines       | "LABEL:\nONE\nTWO"                         | ""
+  indented    | "\n- LABEL\n  - ONE\n  - TWO"              | ""
+  over_title  | "LABEL:\n- By sex: ONE, TWO"               | ""
+  under_title | "Findings:\n- LABEL: ONE\n- LABEL: TWO"    | ""
+  repeated    | "LABEL: ONE, label: TWO."                  | ""
+  later       | "Ill: 40 people, label: ONE and TWO."      | "Ill: 40 people."
+  after_count | "40 were ill, label: ONE and TWO."         | "40 were ill."
+  after_stop  | "40 were ill; label: ONE and TWO."         | "40 were ill."
+  before_more | "LABEL: ONE, TWO, ill: 40 people."         | "Ill: 40 people."
+  before_verb | "LABEL: ONE, TWO, and 40 people were ill." | "40 people were ill."
+}
+
+const pairs: List<(Text, Text)> = [
+  ("25 men", "15 women"),
+  ("30 people", "9 children under five"),
+  ("about 12 girls", "7 boys"),
+  ("20 refugees", "at least 3 elderly women"),
+  ("14 of the children", "no adults"),
+]
+
+fn set_out(setting: Setting, label: Str, pair: (Text, Text)) -> Text {
+  setting.pattern
+    .replace("LABEL", label)
+    .replace("label", label.lower_ascii())
+    .replace("ONE", pair.0)
+    .replace("TWO", pair.1)
+}
+
+// What each count of the last section is of, and how many.
+fn counts_in(text: Str) -> List<Text> {
+  sections = read_sections(text)
+  sections[sections.size - 1].statements
+    .map(it => {
+      count = if it.amount.quantity is :count(range) { range.in_figures() } else { "a share" }
+      "{count} {it.unit.name}: {it.features.map(feature => feature.affirmed).join(", ")}"
+    })
+    .sorted()
+}
+
+const openings: List<Text> = ["{total} ", "{total} 230 were children. ", vaccinations]
+
+const sayings: List<(Text, Text)> = [
+  ("Vaccinated", "were vaccinated"),
+  ("Not vaccinated", "were not vaccinated"),
+  ("Died", "died"),
+  ("No shelter", "had no shelter"),
+  ("Without soap", "had no soap"),
+  ("Drowned", "drowned"),
+  ("Fully vaccinated", "were fully vaccinated"),
+  ("Total treated", "were treated"),
+]
+
+test "wherever it stands, a label that says something gives the counts of that sentence" (
+  setting: Setting,
+  picks: [u8; 3],
+) {
+  set_time_limit(120s)
+  (label, said) = sayings[picks[0] % sayings.size]
+  (pair, opening) = (pairs[picks[1] % pairs.size], openings[picks[2] % openings.size])
+  text = opening + set_out(setting, label, pair)
+  plain = "{opening}{setting.others} {pair.0} {said}. {pair.1} {said}."
+  expect (text, counts_in(text)) == (text, counts_in(plain))
+}
+
+const topics: List<Text> = [
+  "Measles", "Casualties", "Deaths", "Suspected cholera", "New cases", "Health", "Otash",
+]
+
+test "wherever it stands, any other label's counts get notes, and change no figure" (
+  setting: Setting,
+  picks: [u8; 3],
+) {
+  set_time_limit(120s)
+  (pair, opening) = (pairs[picks[1] % pairs.size], openings[picks[2] % openings.size])
+  later = "\n\n90 had no shelter."
+  text = opening + set_out(setting, topics[picks[0] % topics.size], pair) + later
+  expect (text, counts_in(text)) == (text, counts_in(opening + setting.others + later))
+
+  notes = quotes_in(text).filter(it => it.starts_with("left_out"))
+  expect (text, notes) == (text, ["left_out: {pair.0}", "left_out: {pair.1}"])
 }
