@@ -98,8 +98,8 @@ const pairs: List<(Text, Text)> = [
   ("25 men", "15 women"),
   ("30 people", "9 children under five"),
   ("about 12 girls", "7 boys"),
-  ("20 refugees", "at least 3 elderly women"),
-  ("14 of the children", "no adults"),
+  ("at least 3 elderly women", "20 refugees"),
+  ("no adults", "14 of the children"),
 ]
 
 fn set_out(setting: Setting, label: Str, pair: (Text, Text)) -> Text {
@@ -162,4 +162,45 @@ test "wherever it stands, any other label's counts get notes, and change no figu
 
   notes = quotes_in(text).filter(it => it.starts_with("left_out"))
   expect (text, notes) == (text, ["left_out: {pair.0}", "left_out: {pair.1}"])
+}
+
+test "a title, a lead-in or the site's name adds nothing, wherever it stands" {
+  set_time_limit(120s)
+  title = each(
+    "Total",
+    "Population",
+    "Head count",
+    "Breakdown",
+    "Demographics",
+    "By sex",
+    "By age",
+    "Findings",
+    "We counted the following",
+    "Leaders said",
+    "The camp is crowded",
+    "Kalma",
+    "Kalma camp census (3 March)",
+  )
+  opening = each("# Kalma\n{total}", "We counted 420 people in Kalma.")
+  text = "{opening} {title}:{each(" 25 men, 15 women.", "\n- Men: 25\n- Women: 15")}"
+  expect (text, rows_of(text), notes_on(text)) == (text, rows_of("{total} 25 men, 15 women."), [])
+}
+
+test counts_in {
+  // The site's first count gives the total, if it's plain, and its label is then a title.
+  "Kalma: 420 people, 80 households."                  => ["420 people: ", "80 households: "]
+  "Kalma:\n- Households: 80\n- 230 children"           => ["230 people: were children", "80 households: "]
+  "Kalma: 420 people. Otash: 300 people."              => ["420 people: "]
+  "There are 80 households. Kalma: 420 people."        => ["80 households: "]
+  "Measles: 12 children, 30 people."                   => []
+  "Measles: 12 children. Kalma: 420 people."           => ["420 people: "]
+  "# North\n420 people.\n# Total\nMeasles: 17 people." => []
+
+  // A count that says more is read without its label, and so are its parts.
+  "Health: 30 children were ill, 20 boys."             => ["20 people: were children, were ill, were boys", "30 people: were children, were ill"]
+  "Health: of the 230 children, 30 were ill."          => ["230 people: were children", "30 people: were children, were ill"]
+  "Health:\n- Injured: 3 boys"                         => ["3 people: were injured, were boys"]
+  "Measles: 12 children, including 5 girls; 3 women."  => []
+  "Measles, by sex:\n- Boys: 7\n- Children: 5 girls"   => []
+  "Measles: 12 children. 5 of them died."              => []
 }

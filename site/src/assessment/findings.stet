@@ -206,5 +206,6 @@ table reason_for(doubt: Doubt) -> Str? {
   :missing_words                                     => "It isn't clear what's said of this count. Write it out, as in “60 did not have a latrine.”"
   :loose_share                                       => "This could be of the group just counted, or of everyone. Say which, as in “40% of them” or “40% of the people”."
   :unclear_reference                                 => "The words before this count point back to a group, and it isn't clear which. Name the group, as in “Of the injured, 12 were children”, or write “Of these” for the last count."
+  :unknown_label                                     => "It isn't clear what the label says of this count. Write it as a sentence, such as “12 children had measles.”"
   :unclear_whole                                     => "This could be a part of more than one count. Give its whole a sentence of its own, as in “40 people were injured: 25 men and 15 women.”"
 }

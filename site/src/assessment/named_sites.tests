@@ -73,7 +73,8 @@ test "the name has to be the whole heading, and the longest that fits" {
     "# Hill camp:\n9 people.\n# Hill\n5 people.\n# Évora 2\n3 people.\n# Annex\n1 man.\n# Total\n"
   expect read_in("9 people in hill camp.", report: report) == "9 @Hill camp:"
   expect read_in("3 people live in ÉVORA 2.", report: report) == "3 @Évora 2"
-  expect read_in("Évora is far: 3 people. See the annex: 1 man.", report: report) == "3; 1 men"
+  expect read_in("Évora is far: we counted 3 people. See the annex: 1 man.", report: report)
+    == "3; 1 men"
 }
 
 test "a heading that's an ordinary word too is kept where the count needs it" {

@@ -1,4 +1,5 @@
 // Cuts a sentence into clauses that each state one count at most.
+import ./captions { Caption }
 import ./head_counts { is_head_count }
 import ./items { first_item, stands_alone }
 import ./labels { is_figure, is_label_of, opens_with_label, parts_labels, worded_labels }
@@ -36,6 +37,7 @@ pub data Clause {
   form: Form = :verbless,
   unsure_verb: Int? = none,  // Where its own verb starts, if that could be taken to say who.
   continues_list: Bool = false,
+  caption: Caption = Caption {},  // Set if it's a count that only says who, after a label.
   pieces: List<Piece> = [],
 }
 
@@ -257,7 +259,7 @@ fn is_cut_short(clauses: [Clause], at: Int) -> Bool {
   false
 }
 
-fn lacks_verb(clause: Clause) -> Bool {
+pub fn lacks_verb(clause: Clause) -> Bool {
   clause.joint == :start
     and (clause.pieces.first()?.is_amount() else false)
     and own_verb(clause.pieces) is none

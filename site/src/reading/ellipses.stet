@@ -100,7 +100,7 @@ fn with_exception(piece: Piece) -> Piece {
 }
 
 // "No children were hurt" is a count of zero.
-fn as_zero(pieces: [Piece]) -> List<Piece>? {
+pub fn as_zero(pieces: [Piece]) -> List<Piece>? {
   if pieces[0].word != "no" or read_subject(pieces[1..]) is none { return none }
   zero = Amount { quantity: :count(Range.exactly(0)) }
   [Piece { ..pieces[0], meaning: :amount(zero) }] + pieces[1..]

@@ -1,12 +1,14 @@
 // Labelled figures, as in "Men: 80, women: 110". None is a part of the one before. Each is read as
 // if it stood where its run starts.
-import ./clauses { Clause }
+import ./captions { is_bare_count, is_caption }
+import ./clauses { Clause, lacks_verb }
+import ./conditions { read_opening }
 import ./features { Feature }
 import ./items { opens_remark }
 import ./mentions { Mention, opening_place, read_frame }
 import ./openings { is_source, is_statement, names_people }
 import ./pieces { Piece, has_amount, word_of }
-import ./predicates { own_verb }
+import ./predicates { opens_with_verb, own_verb }
 import ./subjects { read_subject }
 import ./uncounted { Uncounted, describe_group, find_uncounted, opens_quotation }
 import ./verbs { is_sure_verb }
@@ -72,6 +74,7 @@ pub fn worded_labels(clauses: [Clause]) -> List<Int> {
     is_label = at == 1
       or has_colons == figure.follows_colon
       or (figure.follows_colon and names_own_group(label.pieces))
+      or (figure.follows_colon and is_bare_count(figure.pieces) and is_later_label(clauses, at - 1))
     if is_label and not is_figure(figure) { found.push(at - 1) }
     if has_colons is none and (is_label or is_figure(figure)) and own_verb(figure.pieces) is none {
       has_colons = figure.follows_colon
@@ -89,16 +92,33 @@ fn names_own_group(words: [Piece]) -> Bool {
     and describe_group(words) is not none
 }
 
-// A remark such as "by sex" or "as follows" is no label.
+// Whether words that name no people are a label after a count, as "died" and "measles" are in "40
+// were ill, died: 3 boys". In "40 people, mostly men, died: 3 boys", they're the count's verb.
+pub fn is_later_label(clauses: [Clause], at: Int) -> Bool {
+  Clause { pieces, joint, .. } = clauses[at]
+  if is_remark(pieces) or not is_caption(pieces) { return false }
+  if joint is :semicolon | :breakdown { return true }
+  is_ending = at > 1 and lacks_verb(clauses[0]) and opens_with_verb(pieces)
+  not is_ending
+    and (pieces[0].word == "without"
+      or (read_opening(pieces).helper is none and not is_preposition(pieces[0].word)))
+    and pieces[1..].all(it => not is_preposition(it.word) and not is_sure_verb(it.word))
+}
+
 fn may_label(label: Clause, figure: Clause) -> Bool {
   figure.joint == :breakdown
     and not figure.is_included
-    and figure.pieces[0].is_amount()
+    and (figure.pieces[0].is_amount() or is_bare_count(figure.pieces))
     and not has_amount(label.pieces)
-    and not opens_remark(label.pieces[0].word)
-    and label.pieces[0].word is not "of" | "among" | "the"
-    and not opens_quotation(label.pieces)
-    and label.pieces.all(it => it.word is not "by" | "follows")
+    and not is_remark(label.pieces)
+}
+
+// As "by sex" and "as follows" are.
+fn is_remark(words: [Piece]) -> Bool {
+  opens_remark(words[0].word)
+    or words[0].word is "of" | "among" | "the"
+    or opens_quotation(words)
+    or words.any(it => it.word is "by" | "follows")
 }
 
 // Where a labelled count is. The place of "In tents: 40, men: 80" is only the first label's.

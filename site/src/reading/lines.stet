@@ -1,5 +1,6 @@
 // Tells which lines are the items of a list, and which line each of those is under.
 import ./antecedents { Antecedent }
+import ./captions { Caption }
 import ./statements { Doubt }
 import ./tokens { Token, bullet_size }
 import ./uncounted { Uncounted }
@@ -42,7 +43,13 @@ pub fn layout_of(text: Str, sentence: [Token]) -> Layout {
 pub type Topic = title | counted(Antecedent) | uncounted(Uncounted)
 
 // `sites` are those that its last sentence names, and `doubt` is why its items are left out.
-data Line { layout: Layout, topic: Topic = :title, sites: List<Text> = [], doubt: Doubt? = none }
+data Line {
+  layout: Layout,
+  topic: Topic = :title,
+  sites: List<Text> = [],
+  doubt: Doubt? = none,
+  caption: Caption = Caption {},
+}
 
 // The latest line, after those that it's under.
 pub type Lines { open: List<Line> = [] }
@@ -85,6 +92,11 @@ pub fn Lines.set_doubt(edit self, doubt: Doubt?) { @open[@open.size - 1].doubt =
 
 // Why the latest line is left out, as it is under "Ensure that:".
 pub fn Lines.doubt(self) -> Doubt? { @open[..@open.size - 1].filter_map(it => it.doubt).first() }
+
+pub fn Lines.set_caption(edit self, caption: Caption) { @open[@open.size - 1].caption = caption }
+
+// What the labels over the latest line come to.
+pub fn Lines.caption(self) -> Caption { @open[..@open.size - 1].last()?.caption else Caption {} }
 
 fn Lines.line_above(self, layout: Layout) -> Int? {
   previous = (try @open.last()).layout

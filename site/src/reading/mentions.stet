@@ -1,5 +1,6 @@
 // Finds the counts in one sentence, without yet asking which earlier count each is a part of.
 import ./amounts { Amount }
+import ./captions { Caption, add_captions }
 import ./clauses { Clause, Form, Joint, split_clauses }
 import ./descriptions { Description, Pointer, pointer_of, read_description }
 import ./ellipses { complete }
@@ -38,6 +39,7 @@ pub data Mention {
   run: Run?,        // Set for a labelled figure that doesn't go on from the words just before it.
   // Set if it has a label and words of its own too, as "missing: 12 boys" has.
   label: Span? = none,
+  caption: Caption,
 }
 
 pub fn Mention.pointer(self) -> Pointer? {
@@ -53,9 +55,16 @@ pub fn Mention.reaches(self, span: Span) -> Bool {
   span.overlaps(Span { ..@span, start: @number?.start else @span.start })
 }
 
-// `before` is the sentence that this one carries on from, if any.
-pub fn find_mentions(sentence: [Piece], before: [Piece] = []) -> List<Mention> {
-  clauses = complete(with_full_verbs(split_clauses(sentence), before))
+// `before` is the sentence that this one carries on from, if any, and `above` is the caption that
+// it's under. Also returns the caption for any lines under it.
+pub fn find_mentions(
+  sentence: [Piece],
+  before: [Piece] = [],
+  above: Caption = Caption {},
+) -> (List<Mention>, Caption) {
+  written = with_full_verbs(split_clauses(sentence), before)
+  var clauses = complete(written)
+  below = add_captions(edit clauses, written, above)
   mentions = clauses.map(clause => read_clause(clause))
   has_place = not opening_place(sentence).is_empty()
   var found = List<Mention>()
@@ -70,7 +79,7 @@ pub fn find_mentions(sentence: [Piece], before: [Piece] = []) -> List<Mention> {
     }))
   }
 
-  found
+  (found, below)
 }
 
 // The run of the label at `at`, by the position of its first mention.
@@ -167,6 +176,7 @@ fn mention_in(clause: Clause, pieces: [Piece], sense: Sense) -> Mention {
     as_part: read_as_part(clause),
     doubt: doubt_in(clause, if sense is :other { clause.pieces[..] } else { pieces }),
     run: none,
+    caption: clause.caption,
   }
 }
 

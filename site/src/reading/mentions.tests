@@ -1,7 +1,7 @@
 import ./phrases { pieces_of }
 
 fn mentions_in(text: Str) -> List<Text> {
-  find_mentions(pieces_of(text)).map(mention => match mention.sense {
+  find_mentions(pieces_of(text)).0.map(mention => match mention.sense {
     :count(_, _) => Text(mention.span.of(text))
     :frame(_, _) => "within {mention.span.of(text)}"
     :other => "not {mention.span.of(text)}"

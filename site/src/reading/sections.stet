@@ -5,9 +5,10 @@ import ./all_sites { without_all_sites }
 import ./features { Feature }
 import ./head_counts { head_counts_in }
 import ./headings { Passage, divide, passages_of, skipped_headings, summary_openings }
+import ./labels { is_mark }
 import ./lines { layout_of }
 import ./brackets { Percentage, take_percentages }
-import ./pieces { fold }
+import ./pieces { Piece, fold }
 import ./presumptions { Presumption }
 import ./questions { Question, read_question, read_summary_question }
 import ./settings { Place }
@@ -116,21 +117,29 @@ fn Section.sound_presumptions(self) -> List<Span> {
 
 // What a count means can depend on those after it, so a site may be read several times.
 fn read_site_with(text: Str, passages: [Passage], trusted: List<Span>?) -> Section {
-  var section = read_given(text, :site, passages, passages[0], Narrative(trusted: trusted))
+  var names: List<List<Piece>> = [pieces_of(passages[0].name)]
+  var section = read_given(text, :site, passages, passages[0], Narrative([], [], trusted, names))
   var site = section.forget_site()
+
+  // After "We counted 420 people in Kalma", the label of "Kalma: 230 children" is the site's name.
+  if site is some(place) and section.skipped.any(it => it.doubt == :unknown_label) {
+    names.push(pieces_of(place.words.join(" ")))
+    section = read_given(text, :site, passages, passages[0], Narrative([], [], trusted, names))
+    site = section.forget_site()
+  }
 
   // The households of "3,400 IDPs in 600 displaced households" are read once the IDPs are everyone.
   var groups = List<TotalGroup>()
   while next_total_group(section.statements, groups) is some(found) {
     groups.push(found)
-    narrative = Narrative(groups: groups, trusted: trusted)
+    narrative = Narrative([], groups, trusted, copy names)
     section = read_given(text, :site, passages, passages[0], narrative)
     site = section.forget_site()
   }
 
   // Those surveyed are a part if there's another total, or an earlier count.
   if section.statements.any(it => it.survey is not none) {
-    narrative = Narrative(totals_in(section.statements), groups, trusted)
+    narrative = Narrative(totals_in(section.statements), groups, trusted, names)
     section = read_given(text, :site, passages, passages[0], narrative)
     if site is some(place) { section.forget_place(place) }
   }
@@ -187,6 +196,10 @@ fn read_given(
   section.skipped = narrative.skipped + section.skipped
   section.presumptions = narrative.presumptions
   section
+}
+
+fn pieces_of(name: Str) -> List<Piece> {
+  fold(tokenize(name, Span { start: 0, end: name.size })).filter(it => not is_mark(it.word))
 }
 
 fn span_from(opening: Passage, passages: [Passage]) -> Span {

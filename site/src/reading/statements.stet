@@ -16,6 +16,7 @@ import ./openings { with_among }
 import ./pieces { Piece }
 import ./presumptions { Counted, Presumption, counted_in, loose_share }
 import ./surveys { Total, mark_surveys }
+import ./titles { is_name_of_site }
 import ./tokens { Span }
 import ./total_groups { Status, TotalGroup, restate_question, restated, status_among }
 import ./uncounted { Uncounted, find_uncounted, opens_quotation }
@@ -61,6 +62,7 @@ pub type Doubt =
   | missing_words
   | loose_share
   | unclear_reference
+  | unknown_label
 
 // A number that wasn't taken as a count, and why.
 pub data Skipped { span: Span, doubt: Doubt }
@@ -82,16 +84,18 @@ pub type Narrative {
   totals: List<Total>,
   groups: List<TotalGroup>,
   trusted: List<Span>?,
+  site_names: List<List<Piece>>?,
 }
 
 // `totals` and `groups` are the site's, where they're known from an earlier reading. `trusted` are
-// the presumptions that it bore out.
+// the presumptions that it bore out. `site_names` are what it's called, and the summary has none.
 pub fn Narrative.new(
   totals: [Total] = [],
   groups: [TotalGroup] = [],
   trusted: List<Span>? = none,
+  site_names: List<List<Piece>>? = none,
 ) -> Narrative {
-  Narrative { totals, groups, trusted }
+  Narrative { totals, groups, trusted, site_names }
 }
 
 // `sites` are those that the sentence names, or that its headings do. `says_all_sites` is set if
@@ -105,7 +109,9 @@ pub fn Narrative.read(
 ) {
   sentence = with_among(with_of_these(with_findings_apart(written)))
   sequel = @lines.enter(Layout { ..layout, is_labelled: opens_with_label(sentence) })
-  var mentions = find_mentions(sentence, before: if sequel.is_item { [] } else { @last_sentence })
+  before = if sequel.is_item { [] } else { @last_sentence }
+  var (mentions, below) = find_mentions(sentence, before: before, above: @lines.caption())
+  @lines.set_caption(below)
   @last_sentence = if sequel.is_item { [] } else { sentence }
   mark_surveys(edit mentions, @statements, @totals)
   first_new = @statements.size
@@ -152,8 +158,9 @@ pub fn Narrative.read(
     said = said_of_subject(mentions[at..])
     antecedent = @record(Mention { ..mention, sense }, whole, said, place) catch doubt {
       @skipped.push(Skipped { span: mention.span, doubt })
-      is_left_out =
-        is_left_out_in(sentence, mention) or (doubt == :no_antecedent and @follows_left_out())
+      is_left_out = is_left_out_in(sentence, mention)
+        or doubt == :unknown_label
+        or (doubt == :no_antecedent and @follows_left_out())
       Antecedent { is_listed: @is_listed_in_a_part(mention), is_left_out }
     }
 
@@ -408,6 +415,11 @@ fn Narrative.record(
   }
 
   if mention.doubt is some(doubt) { fail doubt }
+  is_plain = written.features().is_empty() and place.is_empty() and @uncounted is none
+  if not mention.caption.unknown.all(label => @stands_for_site(label, is_plain)) {
+    fail Doubt.unknown_label
+  }
+
   twin = @twin_of(mention, written)
   description = if twin is some(other) {
     predicate = if written.predicate.is_empty() { other.predicate } else { written.predicate }
@@ -472,6 +484,26 @@ fn Narrative.record(
   }
 
   counted
+}
+
+// Whether the label is the site's name, or has the site's first count, of plain people or
+// households. `is_plain` is said of the count that's being read.
+fn Narrative.stands_for_site(self, label: [Piece], is_plain: Bool) -> Bool {
+  names = @site_names else return false
+  if names.any(name => is_name_of_site(label, name)) { return true }
+
+  start = label[0].span.start
+  if @statements.first() is some(first) {
+    return first.is_total()
+      and first.span.start > start
+      and not @left_out_between(start, first.span.start)
+  }
+
+  is_plain and not @left_out_between(start, Int.max_value())
+}
+
+fn Narrative.left_out_between(self, start: Int, end: Int) -> Bool {
+  @skipped.any(it => it.doubt == :unknown_label and start < it.span.start < end)
 }
 
 // The count at another site whose words this one leaves out, as the 300 does in "420 people in

@@ -35,23 +35,32 @@ pub fn find_uncounted(sentence: [Piece]) -> List<Uncounted> {
     // "Mostly women" and "who were farmers" are remarks on the count before them.
     is_remark =
       follows_count and not (is_vague(pieces[0].word) and pieces.any(it => is_sure_verb(it.word)))
-    is_report = opens_quotation(pieces) or word_of(pieces, pieces.size - 1) == "follows"
-    is_comparison = pieces.any(it => it.word is "majority" | "minority" | "largest" | "smallest")
-    if has_amount(pieces) or is_remark or is_report or is_comparison { continue }
+    if has_amount(pieces) or is_remark or is_about_no_group(pieces) { continue }
 
     span = span_of(pieces)
-    description = describe_group(pieces)
     next = sentence.first_where(it => it.span.start >= span.end and it.word is not "," | ":")?.word
     if next is some("we" | "there") { continue }
-    if description is not none
-        or next is some("including" | "incl")
-        or is_vague_about_people(pieces)
-        or pieces.any(it => names_a_kind(it.word)) {
-      found.push(Uncounted { span, description })
+    if next is some("including" | "incl") or names_uncounted(pieces) {
+      found.push(Uncounted { span, description: describe_group(pieces) })
     }
   }
 
   found
+}
+
+pub fn names_uncounted(pieces: [Piece]) -> Bool {
+  not is_about_no_group(pieces)
+    and (describe_group(pieces) is not none
+      or is_vague_about_people(pieces)
+      or pieces.any(it => names_a_kind(it.word)))
+}
+
+fn is_about_no_group(pieces: [Piece]) -> Bool {
+  opens_quotation(pieces) or word_of(pieces, pieces.size - 1) == "follows" or is_comparison(pieces)
+}
+
+pub fn is_comparison(pieces: [Piece]) -> Bool {
+  pieces.any(it => it.word is "majority" | "minority" | "largest" | "smallest")
 }
 
 pub fn opens_quotation(pieces: [Piece]) -> Bool {

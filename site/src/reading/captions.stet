@@ -1,0 +1,151 @@
+// Carries a label to the counts after it that only say who, as in "Measles: 12 children". A label
+// that names people is their whole instead, and one with a bare figure is a part of that count.
+import ./bare_counts { may_share_verb }
+import ./clauses { Clause }
+import ./ellipses { as_zero }
+import ./head_counts { is_head_count }
+import ./labels { is_later_label, run_of }
+import ./mentions { opening_place, read_frame }
+import ./openings { is_statement }
+import ./pieces { Piece, has_amount, word_of }
+import ./settings { is_only_setting }
+import ./titles { is_title }
+import ./uncounted { names_uncounted }
+import ./verbs { is_verb }
+import ./vocabulary { noun }
+
+// What the labels over a count come to. `unknown` are those that leave no telling who is meant.
+pub data Caption { unknown: List<List<Piece>> = [] }
+
+// A count that `is_part` of an earlier one goes with that one, and not with the label.
+data Reach { caption: Caption, is_part: Bool = false }
+
+fn Reach.in_force(self) -> Caption {
+  if @is_part { Caption {} } else { @caption }
+}
+
+// Gives the completed clauses their captions, and returns the one for any lines under the sentence.
+// `above` is what the sentence itself is under.
+pub fn add_captions(edit clauses: List<Clause>, written: [Clause], above: Caption) -> Caption {
+  var reaches = List<Reach>()
+  for clause in clauses {
+    reaches.push(reach_of(clause, clauses, reaches) else Reach { caption: above })
+  }
+
+  below = reach_of(Clause { joint: :breakdown, follows_colon: true }, clauses, reaches)
+  for at, reach in reaches {
+    caption = reach.in_force()
+    if caption == (Caption {}) { continue }
+    pieces = if takes_wrong_verb(clauses, at) {
+      copy written[at].pieces
+    } else {
+      copy clauses[at].pieces
+    }
+
+    if is_bare_count(pieces) { clauses[at] = Clause { ..clauses[at], pieces, caption } }
+  }
+
+  below?.in_force() else above
+}
+
+// `reaches` are those of the clauses before this one. Returns none if it starts afresh.
+fn reach_of(clause: Clause, clauses: [Clause], reaches: [Reach]) -> Reach? {
+  at = reaches.size
+  if clause.is_homes { return reaches[at - 1] }
+  if clause.is_label {
+    :from(start) = run_of(clauses, at) else return none
+    if start < at { return reaches[start] }
+  }
+
+  head = try clauses[..at].find_last_where(it => it.depth <= clause.depth and not it.is_homes)
+  Reach { caption, is_part } = reaches[head]
+  if clause.joint == :semicolon { return Reach { caption } }
+
+  is_bare_label = clauses[head].is_label and not clauses[head].is_worded
+  if clause.joint == :breakdown and not clause.is_included and not is_bare_label {
+    if caption_after(clauses, head, clause, reaches[head].in_force()) is some(inner) {
+      return Reach { caption: inner }
+    }
+  }
+
+  opens_parts = clause.form == :bare
+    or (clause.joint == :breakdown and not is_bare_label)
+    or word_of(clause.pieces, 0) is "of" | "among"
+  Reach { caption, is_part: is_part or (opens_parts and clauses[..=head].any(it => has_count(it))) }
+}
+
+fn has_count(clause: Clause) -> Bool {
+  any at in 0..clause.pieces.size { is_head_count(clause.pieces, at) }
+}
+
+// What the clause at `at` makes of `outer` for the counts from `next` on, if it's a label.
+fn caption_after(clauses: [Clause], at: Int, next: Clause, outer: Caption) -> Caption? {
+  if has_amount(clauses[at].pieces) { return none }
+  is_first = clauses[..at].all(it => not has_amount(it.pieces))
+  if not is_first and not clauses[at].is_worded and not is_later_label(clauses, at) { return none }
+
+  // The label of "Measles, by sex:" is its first clause.
+  last = clauses[at].pieces
+  is_added = is_first
+    and clauses[at].joint == :comma
+    and (last[0].word == "by" or is_only_setting(last))
+    and is_title(last)
+  words = if is_added and at > 0 { clauses[at - 1].pieces } else { last }
+
+  // The "Injured" of "Health: injured: 3 boys" says who they are, and "Children" wouldn't.
+  if names_group(words) {
+    return if only_says_who(words) { outer } else { Caption {} }
+  }
+
+  if is_title(words) or is_place(words) { return outer }
+
+  // The bracket of "The camp is crowded (230 children)" follows no label.
+  if not next.follows_colon and (is_statement(words) or words[0].word.ends_with("'s")) {
+    return outer
+  }
+
+  Caption { ..outer, unknown: outer.unknown + [words] }
+}
+
+// Whether the label would be lost, unless it's carried to its counts.
+pub fn is_caption(label: [Piece]) -> Bool { not names_group(label) and not is_title(label) }
+
+fn names_group(label: [Piece]) -> Bool { names_uncounted(label) or read_frame(label) is not none }
+
+fn is_place(label: [Piece]) -> Bool {
+  not opening_place(label + [label[0].reworded(":")]).is_empty()
+}
+
+// As the children would in "Vaccinated: 100 children, and 90 people had no shelter".
+fn takes_wrong_verb(clauses: [Clause], at: Int) -> Bool {
+  if clauses[at].form != :later_verb { return false }
+  gap = clauses[at..].find_where(it => it.form == :own_verb and not it.is_aside) else return false
+  clauses[at + gap].joint == :conjunction and not may_share_verb(clauses[at + gap], gap)
+}
+
+// Whether the clause is a count that only says who, by a noun or an age. The share of "60% girls"
+// could be of the label's group, unlike that of "60% of the girls".
+pub fn is_bare_count(written: [Piece]) -> Bool {
+  pieces = as_zero(written) else written
+  at = pieces.find_where(it => it.is_amount()) else return false
+  :amount(amount) = pieces[at].meaning else return false
+  is_count = match amount.quantity {
+    :count(_) => true
+    :share(_) => word_of(pieces, at + 1) == "of"
+    :all => not amount.is_further
+    :invalid => false
+  }
+
+  lead = pieces[..at].filter(it => it.word is not "only" | "just")
+  is_count
+    and word_of(lead, 0) != "of"
+    and is_only_setting(lead)
+    and only_says_who(pieces[at + 1..])
+}
+
+fn only_says_who(words: [Piece]) -> Bool {
+  others = words.filter(it => noun(it.word) is none and it.meaning is not :age(_))
+  others.size < words.size
+    and others.all(it => not is_verb(it.word) and not it.is_amount())
+    and is_only_setting(others.filter(it => it.word is not "and" | "or" | "among"))
+}
