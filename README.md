@@ -303,9 +303,20 @@ Where a wording could be meant either way, the page follows one rule, or leaves 
 - In brackets after a count, or after its colon, "including" or "of whom", each is a part of that count: "40 were injured (men: 25, women: 15)". An opening such as "Among children" or "In the school" holds for them all.
 - **A comma alone makes no part.** In "Injured: 40, men: 25, women: 15" and "40 were injured, men: 25", the men and women are the whole site's. Use brackets if you mean the injured: "Injured: 40 (men: 25, women: 15)".
 - A figure may have a noun, and a list of its own. In "Injured: 25 men, 15 women, missing: 12 children", the men and women are injured and the children are missing. A remark such as "by sex:", "as follows:" or "the worst cases:" is no label. Nor, after a count that has no label itself, are words with a noun first, a verb or a preposition, so the counts after "40 were injured, wounded in the fire:" are its parts.
-- Before a noun, a label has to name people or a place, even in a sentence of its own. Any other is taken for a title, so "Fever: 12 people" and "Died: 3 people" give the site's total. Write "12 people had fever" or "Died: 3".
+- A label that names no people follows the next rule. So "40 were injured, died: 3 children" counts the children who died, though in "40 people, mostly men, died: 25 men" that word is the 40's verb.
 - A range after a label is a count, so "Women: 15-49" is 15 to 49 women. Write "aged" or "years" for an age.
 - A dash or brackets may stand for the colons, as in "Men (80), women (110)".
+
+**A label before counts that only say who,** by a noun or an age, is never thrown away. That's so at a site and in the summary, for a first or a later label, and for the lines under it. A label that names people, such as "Injured" or "Refugees", is their whole. Any other goes by these rules:
+
+- **If it says something of them, it's said of each count.** "Vaccinated: 100 children" is "100 children were vaccinated", and so with "Not vaccinated", "Died", "No latrine", "Without soap", "Living in tents", "Female" and "Total treated". The page goes by the form of the words, by the verbs that it knows and by a few adjectives (reading/sayings.stet). "Must be vaccinated" and "Expected" are listed as not read, as their sentences are.
+- **A title adds nothing.** That's "Total", "Population", "Head count", "Breakdown", "Demographics", "By sex", "By age", "Findings", a date, or a lead-in such as "The figures are as follows", "Leaders said" or "The camp is crowded". All of its words have to be on a list (reading/titles.stet), so "Casualties are as follows" is no title.
+- **Nor does a site's name.** That's its whole heading, or the place that's taken for the whole site, and in the summary any site's heading.
+- **After any other label, the counts are left out,** with a note that suggests a sentence. So it is with "Measles: 12 children", "Casualties: 25 men and 15 women" and "Block A: 20 women".
+- The exception is a label whose first count is the first that's read at its site, and is of plain people or households. It's then a title, so "Kalma: 420 people, 80 households" gives the totals. So does an opening "Fever: 12 people". "Kalma: 420 IDPs" is left out unless Kalma is the heading, and the summary has no such exception.
+- A label reaches to the end of its sentence, past a semicolon, or as far as the next label or its own closing bracket. One under another adds to it, as "Boys: 30" and "By sex" do under "Vaccinated:". Under "Health:", a "Vaccinated:" or an "Injured:" is still read.
+- A count that says more is read without the label, and so are its parts. So "Nutrition: 30 malnourished children" and "Health: 30 children had diarrhoea" are read, but "Measles: 12 young children" gives 12 young children in all. A share takes the label only if it says of whom, as in "Vaccinated: 40% of the children".
+- Before a bare figure, a label is read as it would be after it, so "Died: 3" is read and "No latrine: 20" is listed as not read.
 
 **After a count with its own verb,** bare counts that follow a comma are its parts, whatever the numbers are: "40 people were injured, 25 men and 15 women".
 
@@ -343,7 +354,7 @@ Where a wording could be meant either way, the page follows one rule, or leaves 
 | In site/src | |
 |-|-|
 | counting/ | Groups, ranges and the ledger. A simplex solver proposes a sum of stated counts, and a small proved check accepts it only if it holds for every possible person. That sum is also the working that the page shows |
-| reading/ | From text to statements, by way of tokens, pieces, clauses and mentions. headings.stet tells the sites from the report's other parts, dates.stet reads their dates, and site_names.stet finds the sites that the summary names. wishes.stet, hedges.stet, short_verbs.stet, presumptions.stet and back_references.stet each have a rule of "What's left out" |
+| reading/ | From text to statements, by way of tokens, pieces, clauses and mentions. headings.stet tells the sites from the report's other parts, dates.stet reads their dates, and site_names.stet finds the sites that the summary names. wishes.stet, hedges.stet, short_verbs.stet, presumptions.stet and back_references.stet each have a rule of "What's left out". captions.stet carries a label to its counts, and titles.stet and sayings.stet tell what it adds |
 | assessment/ | From statements to the tree, the answers and the notes. settling.stet gives slack, and sets impossible shares aside. tally.stet adds up the sites, summary.stet makes a tree of the sums, checks.stet sets the summary's counts against them, and sheet.stet makes the table. Its proofs/ has what only the tree's proof uses |
 | draft.stet, selection.stet | The page's state |
 | app.stet, views/ | What's drawn |

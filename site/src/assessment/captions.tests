@@ -204,3 +204,31 @@ test counts_in {
   "Measles, by sex:\n- Boys: 7\n- Children: 5 girls"   => []
   "Measles: 12 children. 5 of them died."              => []
 }
+
+test "what's said by a label is read as its sentence is" {
+  (labelled, sentence) = each(
+    ("Vaccinated: boys: 30, girls: 20.", "30 boys were vaccinated. 20 girls were vaccinated."),
+    ("Vaccinated: 100 children (60 girls).", "100 children were vaccinated (60 girls)."),
+    (
+      "Died: 25 men and 15 women. 30 of them were ill.",
+      "25 men and 15 women died. 30 of them were ill.",
+    ),
+    ("Died: 3 people\nnot returned: 9 boys", "3 people died. 9 boys had not returned."),
+    ("No shelter: 150 people in 30 households.", "150 people in 30 households had no shelter."),
+    ("Vaccinated: 40% of the children.", "40% of the children were vaccinated."),
+    (
+      "Tested: 30 people. Tested positive: 3 people.",
+      "30 people were tested. 3 people tested positive.",
+    ),
+    (
+      "Female: 120 children. Aged 5-17: 60 boys.",
+      "120 children were female. 60 boys were aged 5-17.",
+    ),
+    ("In the school:\n- 30 children", "30 children were in the school."),
+    ("Refugees:\n- Died: 3 men, 4 women", "3 refugee men died. 4 refugee women died."),
+    ("40 were ill (died: 3 men, 4 women).", "40 were ill, of whom 3 men and 4 women died."),
+    ("Must be vaccinated: 130 children.", "130 children must be vaccinated."),
+    ("40 people, mostly men, died: 25 men.", "40 people died: 25 men."),
+  )
+  expect (labelled, counts_in("{total} {labelled}")) == (labelled, counts_in("{total} {sentence}"))
+}

@@ -1,21 +1,28 @@
-// Carries a label to the counts after it that only say who, as in "Measles: 12 children". A label
+// Carries a label to the counts after it that only say who, as in "Vaccinated: 12 boys". A label
 // that names people is their whole instead, and one with a bare figure is a part of that count.
 import ./bare_counts { may_share_verb }
-import ./clauses { Clause }
-import ./ellipses { as_zero }
+import ./clauses { Clause, Form }
+import ./ellipses { as_zero, followed_by }
 import ./head_counts { is_head_count }
 import ./labels { is_later_label, run_of }
 import ./mentions { opening_place, read_frame }
 import ./openings { is_statement }
 import ./pieces { Piece, has_amount, word_of }
+import ./sayings { said_by }
 import ./settings { is_only_setting }
 import ./titles { is_title }
 import ./uncounted { names_uncounted }
 import ./verbs { is_verb }
 import ./vocabulary { noun }
 
-// What the labels over a count come to. `unknown` are those that leave no telling who is meant.
-pub data Caption { unknown: List<List<Piece>> = [] }
+// What the labels over a count come to. `said` is their verb, as "were vaccinated" is, and
+// `unknown` are those that leave no telling who is meant.
+pub data Caption { said: List<Piece> = [], unknown: List<List<Piece>> = [] }
+
+fn Caption.saying(self, verb: [Piece]) -> Caption {
+  earlier = if @said.is_empty() { [] } else { @said + [verb[0].reworded("and")] }
+  Caption { ..self, said: earlier + verb }
+}
 
 // A count that `is_part` of an earlier one goes with that one, and not with the label.
 data Reach { caption: Caption, is_part: Bool = false }
@@ -29,10 +36,10 @@ fn Reach.in_force(self) -> Caption {
 pub fn add_captions(edit clauses: List<Clause>, written: [Clause], above: Caption) -> Caption {
   var reaches = List<Reach>()
   for clause in clauses {
-    reaches.push(reach_of(clause, clauses, reaches) else Reach { caption: above })
+    reaches.push(reach_of(clause, clauses, written, reaches) else Reach { caption: above })
   }
 
-  below = reach_of(Clause { joint: :breakdown, follows_colon: true }, clauses, reaches)
+  below = reach_of(Clause { joint: :breakdown, follows_colon: true }, clauses, written, reaches)
   for at, reach in reaches {
     caption = reach.in_force()
     if caption == (Caption {}) { continue }
@@ -42,14 +49,16 @@ pub fn add_captions(edit clauses: List<Clause>, written: [Clause], above: Captio
       copy clauses[at].pieces
     }
 
-    if is_bare_count(pieces) { clauses[at] = Clause { ..clauses[at], pieces, caption } }
+    if not is_bare_count(pieces) { continue }
+    form: Form = if caption.said.is_empty() { :verbless } else { :label }
+    clauses[at] = Clause { ..clauses[at], pieces: followed_by(pieces, caption.said), form, caption }
   }
 
   below?.in_force() else above
 }
 
 // `reaches` are those of the clauses before this one. Returns none if it starts afresh.
-fn reach_of(clause: Clause, clauses: [Clause], reaches: [Reach]) -> Reach? {
+fn reach_of(clause: Clause, clauses: [Clause], written: [Clause], reaches: [Reach]) -> Reach? {
   at = reaches.size
   if clause.is_homes { return reaches[at - 1] }
   if clause.is_label {
@@ -63,7 +72,7 @@ fn reach_of(clause: Clause, clauses: [Clause], reaches: [Reach]) -> Reach? {
 
   is_bare_label = clauses[head].is_label and not clauses[head].is_worded
   if clause.joint == :breakdown and not clause.is_included and not is_bare_label {
-    if caption_after(clauses, head, clause, reaches[head].in_force()) is some(inner) {
+    if caption_after(written, head, clause, reaches[head].in_force()) is some(inner) {
       return Reach { caption: inner }
     }
   }
@@ -78,9 +87,10 @@ fn has_count(clause: Clause) -> Bool {
   any at in 0..clause.pieces.size { is_head_count(clause.pieces, at) }
 }
 
-// What the clause at `at` makes of `outer` for the counts from `next` on, if it's a label.
+// What the clause at `at` makes of `outer` for the counts from `next` on, if it's a label. `next` has
+// no words if it stands for the lines below.
 fn caption_after(clauses: [Clause], at: Int, next: Clause, outer: Caption) -> Caption? {
-  if has_amount(clauses[at].pieces) { return none }
+  if has_amount(clauses[at].pieces) or as_zero(clauses[at].pieces) is not none { return none }
   is_first = clauses[..at].all(it => not has_amount(it.pieces))
   if not is_first and not clauses[at].is_worded and not is_later_label(clauses, at) { return none }
 
@@ -93,11 +103,22 @@ fn caption_after(clauses: [Clause], at: Int, next: Clause, outer: Caption) -> Ca
   words = if is_added and at > 0 { clauses[at - 1].pieces } else { last }
 
   // The "Injured" of "Health: injured: 3 boys" says who they are, and "Children" wouldn't.
+  known = Caption { ..outer, unknown: [] }
   if names_group(words) {
-    return if only_says_who(words) { outer } else { Caption {} }
+    return if only_says_who(words) { outer } else { known }
   }
 
-  if is_title(words) or is_place(words) { return outer }
+  if is_title(words) { return outer }
+
+  // A place is already read with the counts of its own sentence, if it opens that or starts a run.
+  if is_place(words) {
+    if not next.pieces.is_empty() and (at == 0 or clauses[at].is_worded) { return outer }
+    return outer.saying([words[0].reworded("were"), words[0].reworded(words[0].word)] + words[1..])
+  }
+
+  // After "40 were ill, died:", the lines could be of the 40 or of everyone.
+  is_clear = is_first or clauses[at].is_worded or clauses[at].joint == :breakdown
+  if is_clear and said_by(words) is some(verb) { return known.saying(verb) }
 
   // The bracket of "The camp is crowded (230 children)" follows no label.
   if not next.follows_colon and (is_statement(words) or words[0].word.ends_with("'s")) {
@@ -125,8 +146,8 @@ fn takes_wrong_verb(clauses: [Clause], at: Int) -> Bool {
 
 // Whether the clause is a count that only says who, by a noun or an age. The share of "60% girls"
 // could be of the label's group, unlike that of "60% of the girls".
-pub fn is_bare_count(written: [Piece]) -> Bool {
-  pieces = as_zero(written) else written
+pub fn is_bare_count(pieces: [Piece]) -> Bool {
+  if as_zero(pieces) is some(zero) { return only_says_who(zero[1..]) }
   at = pieces.find_where(it => it.is_amount()) else return false
   :amount(amount) = pieces[at].meaning else return false
   is_count = match amount.quantity {

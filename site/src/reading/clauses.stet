@@ -21,6 +21,7 @@ pub type Form =
   | own_verb    // "40 were ill".
   | later_verb  // The men of "25 men and 15 women were ill".
   | bare        // The men and women of "40 were ill, 25 men and 15 women".
+  | label       // The children of "Vaccinated: 100 children".
   | verbless    // Any other, as in "We counted 25 men".
 
 pub data Clause {

@@ -9,6 +9,7 @@ import ./mentions { Mention, opening_place, read_frame }
 import ./openings { is_source, is_statement, names_people }
 import ./pieces { Piece, has_amount, word_of }
 import ./predicates { opens_with_verb, own_verb }
+import ./sayings { said_by }
 import ./subjects { read_subject }
 import ./uncounted { Uncounted, describe_group, find_uncounted, opens_quotation }
 import ./verbs { is_sure_verb }
@@ -45,7 +46,9 @@ pub fn is_next_label(above: [Piece], line: [Piece]) -> Bool {
   (some(_), some(at), [.., last]) =
     (labelled_amount(above), labelled_amount(line), above) else return false
   (last.is_amount() or last.word == ")" or noun(last.word) is not none)
-    and (line[0].word is "in" | "total" or describe_group(line[..at - 1]) is not none)
+    and (line[0].word is "in" | "total"
+      or describe_group(line[..at - 1]) is not none
+      or (at > 1 and is_short_caption(line[..at - 1])))
 }
 
 // Whether this ends a label or a figure, as the end of the sentence does too.
@@ -96,13 +99,21 @@ fn names_own_group(words: [Piece]) -> Bool {
 // were ill, died: 3 boys". In "40 people, mostly men, died: 3 boys", they're the count's verb.
 pub fn is_later_label(clauses: [Clause], at: Int) -> Bool {
   Clause { pieces, joint, .. } = clauses[at]
-  if is_remark(pieces) or not is_caption(pieces) { return false }
-  if joint is :semicolon | :breakdown { return true }
-  is_ending = at > 1 and lacks_verb(clauses[0]) and opens_with_verb(pieces)
-  not is_ending
-    and (pieces[0].word == "without"
-      or (read_opening(pieces).helper is none and not is_preposition(pieces[0].word)))
-    and pieces[1..].all(it => not is_preposition(it.word) and not is_sure_verb(it.word))
+  if joint is :semicolon | :breakdown { return not is_remark(pieces) and is_caption(pieces) }
+  before = clauses[at - 1]
+  follows_count = has_amount(before.pieces) and before.joint != :breakdown and not before.is_aside
+  is_ending = not follows_count and lacks_verb(clauses[0]) and opens_with_verb(pieces)
+  not is_ending and is_short_caption(pieces)
+}
+
+// "Were ill" and "hurt in the fire" may go on from the count before them.
+fn is_short_caption(words: [Piece]) -> Bool {
+  not is_remark(words)
+    and (words[0].word == "without"
+      or (read_opening(words).helper is none and not is_preposition(words[0].word)))
+    and words[1..].all(it => not is_preposition(it.word))
+    and (words[1..].all(it => not is_sure_verb(it.word)) or said_by(words) is not none)
+    and is_caption(words)
 }
 
 fn may_label(label: Clause, figure: Clause) -> Bool {
@@ -118,7 +129,7 @@ fn is_remark(words: [Piece]) -> Bool {
   opens_remark(words[0].word)
     or words[0].word is "of" | "among" | "the"
     or opens_quotation(words)
-    or words.any(it => it.word is "by" | "follows")
+    or words.any(it => it.word == "follows" or (it.word == "by" and said_by(words) is none))
 }
 
 // Where a labelled count is. The place of "In tents: 40, men: 80" is only the first label's.

@@ -656,7 +656,7 @@ fn Narrative.parent_of(self, mention: Mention, description: Description) -> Pare
   // A count that has both a noun and a verb stands by itself, and any other carries on the list.
   is_sheltered = description.subject.any(it => it.place?.is_subject else false)
   stands_alone = description.has_subject
-    and (not description.predicate.is_empty() or is_sheltered or mention.joint == :semicolon)
+    and (has_own_predicate(mention, description) or is_sheltered or mention.joint == :semicolon)
   if previous.is_listed
       and not previous.is_frame
       and not stands_alone
@@ -710,8 +710,13 @@ fn leans_back(mention: Mention, description: Description) -> Bool {
     return false
   }
 
-  stands_alone = description.has_subject and not description.predicate.is_empty()
+  stands_alone = description.has_subject and has_own_predicate(mention, description)
   description.pointer is not none or (mention.joint == :breakdown and not stands_alone)
+}
+
+// What a label says of a count doesn't change whose part it is.
+fn has_own_predicate(mention: Mention, description: Description) -> Bool {
+  not description.predicate.is_empty() and mention.form != :label
 }
 
 // In "Among those in tents, 5 boys were ill and 9 women were ill", the women are in tents too. "And

@@ -1,6 +1,7 @@
 // Tells the labels that add nothing to their counts, as "Total" and "The figures are as follows"
 // do.
 import unicode
+import ./adverbs { after_adverbs }
 import ./leads { is_counting_verb }
 import ./openings { is_source }
 import ./pieces { Piece, word_of }
@@ -9,7 +10,8 @@ import ./uncounted { is_comparison, opens_quotation }
 import ./vocabulary { Noun, is_be, is_filler, is_have, noun }
 
 pub fn is_title(label: [Piece]) -> Bool {
-  first = label.first() else return true
+  if after_adverbs(label.map(it => it.reworded(it.word))).is_empty() { return true }
+  first = label[0]
   is_told = opens_quotation(label) and label[label.size - 1].word is not "reported" | "following"
   is_of_everyone = first.word is "the" | "these" and is_plain_noun(word_of(label, 1))
 
@@ -39,7 +41,7 @@ pub fn is_name_of_site(label: [Piece], name: [Piece]) -> Bool {
     and is_title(label.filter(it => not keys.has(unicode.name_key(it.word))))
 }
 
-fn is_plain(piece: Piece) -> Bool {
+pub fn is_plain(piece: Piece) -> Bool {
   word = piece.word
   is_only_setting([piece.reworded(word)])
     or word[0].is_digit()
@@ -62,7 +64,7 @@ const title_words = Set.of(
     note update updated report reported situation picture site grand combined together key main
     current latest general basic addition particular short brief namely follow following below given
     shown show showed gave give collected gathered observed noted visited include included comprise
-    comprised consist consisted made up break broken down divided into and for from we they it these
+    comprised consist consisted made up break broken down out divided into and for from we they it these
     those them whom team leader committee official authorities management community see table annex
     overview
     """.words()
