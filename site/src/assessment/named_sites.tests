@@ -57,7 +57,7 @@ test read_in {
   "Children in South: 100"                           => "100 children @South"
   "Unlike North, South hosts 300 people."            => "300 @North @South"
   "In both North and South we counted 720 people."   => "720 @North @South"
-  "north: 420 people\nsouth: 300 people"             => "420 @North @South; 300 @North @South"
+  "north: 420 people\nsouth: 300 people"             => "420 @North; 300 @South"
   "340 had no shelter:\n- North: 90\n- South: 250"   => "340 had no shelter; 90 had no shelter @North; 250 had no shelter @South"
   "330 were children, 230 in North."                 => "330 children @North; 230 children @North"
   "9 people came from South Sudan."                  => "9 came from South Sudan @South"
