@@ -47,6 +47,8 @@ These are only tested:
 - A sample, or those to whom something happened, aren't taken for everyone.
 - A wish isn't taken for a fact, and what's left out changes no figure.
 - Labelled figures mean the same on one line as on a line each.
+- A label is said of the counts that only say who, or they get a note, unless it's a title.
+- A count with its own verb takes none from the next.
 - A whole is worked out before its share.
 - Slack is given when it should be, reaches the right way, and is a tenth for a share too.
 
@@ -303,7 +305,7 @@ Where a wording could be meant either way, the page follows one rule, or leaves 
 - In brackets after a count, or after its colon, "including" or "of whom", each is a part of that count: "40 were injured (men: 25, women: 15)". An opening such as "Among children" or "In the school" holds for them all.
 - **A comma alone makes no part.** In "Injured: 40, men: 25, women: 15" and "40 were injured, men: 25", the men and women are the whole site's. Use brackets if you mean the injured: "Injured: 40 (men: 25, women: 15)".
 - A figure may have a noun, and a list of its own. In "Injured: 25 men, 15 women, missing: 12 children", the men and women are injured and the children are missing. A remark such as "by sex:", "as follows:" or "the worst cases:" is no label. Nor, after a count that has no label itself, are words with a noun first, a verb or a preposition, so the counts after "40 were injured, wounded in the fire:" are its parts.
-- A label that names no people follows the next rule. So "40 were injured, died: 3 children" counts the children who died, though in "40 people, mostly men, died: 25 men" that word is the 40's verb.
+- Before a count that only says who, "died", "without soap" and "measles" are labels even there, and so is any label after a semicolon. So "40 were injured, died: 3 children" counts all the children who died. In "40 people, mostly men, died: 25 men", that word is the 40's verb.
 - A range after a label is a count, so "Women: 15-49" is 15 to 49 women. Write "aged" or "years" for an age.
 - A dash or brackets may stand for the colons, as in "Men (80), women (110)".
 
@@ -314,7 +316,7 @@ Where a wording could be meant either way, the page follows one rule, or leaves 
 - **Nor does a site's name.** That's its whole heading, or the place that's taken for the whole site, and in the summary any site's heading.
 - **After any other label, the counts are left out,** with a note that suggests a sentence. So it is with "Measles: 12 children", "Casualties: 25 men and 15 women" and "Block A: 20 women".
 - The exception is a label whose first count is the first that's read at its site, and is of plain people or households. It's then a title, so "Kalma: 420 people, 80 households" gives the totals. So does an opening "Fever: 12 people". "Kalma: 420 IDPs" is left out unless Kalma is the heading, and the summary has no such exception.
-- A label reaches to the end of its sentence, past a semicolon, or as far as the next label or its own closing bracket. One under another adds to it, as "Boys: 30" and "By sex" do under "Vaccinated:". Under "Health:", a "Vaccinated:" or an "Injured:" is still read.
+- A label reaches to the end of its sentence, past a semicolon, or as far as the next label or its own closing bracket. If it follows a count, and its own counts are labelled or on lines below, they're left out, as under "40 were ill, died:". One label under another adds to it, as "Boys: 30" and "By sex" do under "Vaccinated:". Under "Health:", a "Vaccinated:" or an "Injured:" is still read.
 - A count that says more is read without the label, and so are its parts. So "Nutrition: 30 malnourished children" and "Health: 30 children had diarrhoea" are read, but "Measles: 12 young children" gives 12 young children in all. A share takes the label only if it says of whom, as in "Vaccinated: 40% of the children".
 - Before a bare figure, a label is read as it would be after it, so "Died: 3" is read and "No latrine: 20" is listed as not read.
 

@@ -176,3 +176,18 @@ test "a wish is listed, and a share that could be anyone's gets a note until it 
   expect rows(tab).has("malnourished 20")
   expect tab.texts(css(".verdict")) == ["5 counts read, no clash found"]
 }
+
+test "a label is said of its count, or else the count gets a note until it's a sentence" {
+  set_time_limit(120s)
+  text = "We counted 420 people. 230 were children. Vaccinated: 100 children. Measles: 12 children."
+  tab = open_with(text)
+  expect rows(tab)
+    == ["people 420", "children 230", "vaccinated 100", "not vaccinated 130", "adults 190"]
+  expect tab.texts(css(".note h3")) == ["Left out of the counts"]
+  expect tab.texts(css(".quote")) == ["“12 children”"]
+  expect tab.has_text(css(".reason"), "“12 children had measles.”")
+
+  write(tab, text.replace("Measles: 12 children", "12 children had measles"))
+  expect rows(tab).has("had measles 12")
+  expect tab.texts(css(".verdict")) == ["4 counts read, no clash found"]
+}

@@ -87,8 +87,8 @@ fn has_count(clause: Clause) -> Bool {
   any at in 0..clause.pieces.size { is_head_count(clause.pieces, at) }
 }
 
-// What the clause at `at` makes of `outer` for the counts from `next` on, if it's a label. `next` has
-// no words if it stands for the lines below.
+// What the clause at `at` makes of `outer` for the counts from `next` on, if it's a label. `next`
+// has no words if it stands for the lines below.
 fn caption_after(clauses: [Clause], at: Int, next: Clause, outer: Caption) -> Caption? {
   if has_amount(clauses[at].pieces) or as_zero(clauses[at].pieces) is not none { return none }
   is_first = clauses[..at].all(it => not has_amount(it.pieces))

@@ -75,6 +75,7 @@ test "any jumble of words can be read" (picks: [u8; 24]) {
 const fragments: List<Text> = (
   "ensure|until|whether|that|must|nearly|no longer|no|did not|were|were not|had|without|40%|all|none|"
     + "of|in|out|among|this|the|these|number|total|the rest|20|9 people|3 boys|ill|soap|missing|"
+    + "vaccinated|died|by|asked|recently|another 9|"
     + "tents|the school|and|also|,|:|;|(|)|.|\n|\n- "
 ).split('|')
   .list()

@@ -59,6 +59,9 @@ pub view Guide() {
           "In “Injured: 40, men: 25, women: 15”, the men and women are the whole site's. To make them parts of the 40, put them in brackets."
         </li>
         <li>
+          "“Vaccinated: 100 children” is read as “100 children were vaccinated”, and a title such as “Total” adds nothing. After a label such as “Measles”, a bare “12 children” is left out, so write “12 children had measles”."
+        </li>
+        <li>
           "After a count of some group, say whose share you mean: “40% of them” or “40% of the people”. A bare “40%”, “all” or “none” is left out."
         </li>
         <li>
