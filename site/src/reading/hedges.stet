@@ -9,7 +9,7 @@ pub fn has_hedge(pieces: [Piece]) -> Bool {
 
 pub fn is_hedge(pieces: [Piece], at: Int) -> Bool { hedged_verb(pieces, at) is not none }
 
-// Where the verb that starts at `verb` does so with any hedge that it has.
+// Where a verb starts, with any hedge that it has. `verb` is where it starts without one.
 pub fn with_hedge(pieces: [Piece], verb: Int) -> Int {
   for at in 0..verb {
     if hedged_verb(pieces, at) is some(hedged) and hedged >= verb { return at }
