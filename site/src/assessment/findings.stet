@@ -6,9 +6,10 @@ import ../counting/units { Unit }
 import ../reading/brackets { Percentage }
 import ../reading/dates { HeadingDate }
 import ../reading/descriptions { Description }
+import ../reading/doubts { Doubt, Skipped }
 import ../reading/questions { Question }
 import ../reading/sections { Section, StatedSize }
-import ../reading/statements { Doubt, Skipped, Statement }
+import ../reading/statements { Statement }
 import ../reading/tokens { Span }
 import ./answers { Answer, Counts, Refusal }
 import ./census { Census, Entry }

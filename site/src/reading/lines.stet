@@ -1,7 +1,7 @@
 // Tells which lines are the items of a list, and which line each of those is under.
 import ./antecedents { Antecedent }
 import ./captions { Caption }
-import ./statements { Doubt }
+import ./doubts { Doubt }
 import ./tokens { Token, bullet_size }
 import ./uncounted { Uncounted }
 

@@ -3,6 +3,7 @@ import ./amounts { Amount }
 import ./captions { Caption, add_captions }
 import ./clauses { Clause, Form, Joint, split_clauses }
 import ./descriptions { Description, Pointer, pointer_of, read_description }
+import ./doubts { Doubt }
 import ./ellipses { complete }
 import ./features { Feature }
 import ./hedges { has_hedge, with_hedge }
@@ -13,7 +14,6 @@ import ./pieces { Piece, has_amount, span_of, word_of }
 import ./predicates { main_verb, read_predicate }
 import ./settings { is_dwelling, is_only_setting }
 import ./short_verbs { short_verb, with_full_verbs }
-import ./statements { Doubt }
 import ./tokens { Span }
 import ./verbs { is_sure_verb }
 import ./vocabulary { is_preposition }

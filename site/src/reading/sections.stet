@@ -2,19 +2,20 @@
 // own, unless there's a summary and the heading isn't as deep as that one's.
 import ../counting/units { HouseholdSize, Unit }
 import ./all_sites { without_all_sites }
+import ./brackets { Percentage, take_percentages }
+import ./doubts { Skipped }
 import ./features { Feature }
 import ./head_counts { head_counts_in }
 import ./headings { Passage, divide, passages_of, skipped_headings, summary_openings }
 import ./labels { is_mark }
 import ./lines { layout_of }
-import ./brackets { Percentage, take_percentages }
 import ./pieces { Piece, fold }
 import ./presumptions { Presumption }
 import ./questions { Question, read_question, read_summary_question }
 import ./settings { Place }
 import ./site_names { SiteNames }
 import ./sizes { find_size }
-import ./statements { Narrative, Skipped, Statement }
+import ./statements { Narrative, Statement }
 import ./surveys { totals_in }
 import ./tokens { Span, Token, sentences, tokenize }
 import ./total_groups { TotalGroup, next_total_group }
@@ -194,7 +195,7 @@ fn read_given(
 
   section.statements = narrative.statements
   section.skipped = narrative.skipped + section.skipped
-  section.presumptions = narrative.presumptions
+  section.presumptions = narrative.presumptions.made
   section
 }
 

@@ -4,24 +4,24 @@ import ../counting/nesting { is_empty, is_same, is_within }
 import ../counting/units { Unit }
 import ./amounts { Amount }
 import ./antecedents { Antecedent }
-import ./back_references { BackReference, back_references_in, with_of_these }
+import ./back_references { with_of_these }
 import ./descriptions { Description, Pointer }
+import ./doubts { Doubt, Skipped, Stretch, doubt_below, mark_doubts, takes_its_parts }
 import ./features { Feature, age_axis, all_of, group_of, says_where }
-import ./head_counts { head_counts_in, is_head_count }
-import ./hedges { is_hedge }
+import ./head_counts { head_counts_in }
 import ./labels { group_of_label, opens_with_label, place_of_label }
 import ./lines { Layout, Lines, Sequel, Topic }
 import ./mentions { Mention, find_mentions, opening_place, said_of_subject }
 import ./openings { with_among }
 import ./pieces { Piece }
-import ./presumptions { Counted, Presumption, counted_in, loose_share }
+import ./presumptions { Presumptions }
 import ./surveys { Total, mark_surveys }
 import ./titles { is_name_of_site }
 import ./tokens { Span }
 import ./total_groups { Status, TotalGroup, restate_question, restated, status_among }
 import ./uncounted { Uncounted, find_uncounted, opens_quotation }
 import ./vocabulary { noun }
-import ./wishes { Wish, wished_zeros, wishes_in, with_findings_apart }
+import ./wishes { wished_zeros, wishes_in, with_findings_apart }
 
 // Says how many have all of the features. `whole` is what a share or an "all" is taken of.
 pub data Statement {
@@ -48,34 +48,14 @@ pub fn Statement.exceptions(self) -> List<Feature> {
   @whole + [all_of(@features[@whole.size..]).negated()]
 }
 
-pub type Doubt =
-  | not_a_head_count
-  | not_whole
-  | no_antecedent
-  | mixed_units
-  | unclear_whole
-  | unclear_list
-  | unread_opening
-  | uncounted_whole
-  | unchecked
-  | not_a_fact
-  | missing_words
-  | loose_share
-  | unclear_reference
-  | unknown_label
-
-// A number that wasn't taken as a count, and why.
-pub data Skipped { span: Span, doubt: Doubt }
-
 // What a new count falls within. It `is_listed` if it's an item in that group's breakdown.
 data Parent { unit: Unit?, features: List<Feature> = [], is_listed: Bool = false }
 
 pub type Narrative {
   pub readonly statements: List<Statement> = [],
   pub readonly skipped: List<Skipped> = [],
-  pub readonly presumptions: List<Presumption> = [],
+  pub readonly presumptions: Presumptions,
   earlier: List<Antecedent> = [],
-  counted: Counted? = none,  // The last sentence with a head count, and the lines under its colon.
   sentence_start: Int = 0,
   uncounted: Uncounted? = none,  // Set if a group has been named since the last number.
   heading: Topic? = none,        // What the labelled figure that's being read comes under.
@@ -83,7 +63,6 @@ pub type Narrative {
   last_sentence: List<Piece> = [],  // It's empty after an item of a list, a heading or a question.
   totals: List<Total>,
   groups: List<TotalGroup>,
-  trusted: List<Span>?,
   site_names: List<List<Piece>>?,
 }
 
@@ -95,7 +74,7 @@ pub fn Narrative.new(
   trusted: List<Span>? = none,
   site_names: List<List<Piece>>? = none,
 ) -> Narrative {
-  Narrative { totals, groups, trusted, site_names }
+  Narrative { presumptions: Presumptions(trusted), totals, groups, site_names }
 }
 
 // `sites` are those that the sentence names, or that its headings do. `says_all_sites` is set if
@@ -126,10 +105,11 @@ pub fn Narrative.read(
   is_part = sequel.is_item and sequel.topic is not :title
   has_whole = is_part or says_all_sites or opens_under_group(mentions, named)
   wishes = wishes_in(sentence)
-  @leave_out(@doubtful_stretches(sentence, wishes, mentions, has_whole), sentence, edit mentions)
-  if counted_in(sentence, mentions) is some(counted) {
-    @counted = if is_part and @counted is some(whole) { whole.joined(counted) } else { counted }
-  }
+  stretches = wishes.map(it => Stretch { span: it.span, doubt: :not_a_fact })
+    + @presumptions.unclear_in(sentence, mentions, has_whole)
+  mark_doubts(edit mentions, stretches, @lines.doubt())
+  @lines.set_doubt(doubt_below(sentence, stretches))
+  @presumptions.pass(sentence, mentions, is_part)
 
   // A later label is read with its own count, once its run is known.
   named.retain(group => not mentions.any(it => it.run is not none and it.label == group.span))
@@ -158,9 +138,7 @@ pub fn Narrative.read(
     said = said_of_subject(mentions[at..])
     antecedent = @record(Mention { ..mention, sense }, whole, said, place) catch doubt {
       @skipped.push(Skipped { span: mention.span, doubt })
-      is_left_out = is_left_out_in(sentence, mention)
-        or doubt == :unknown_label
-        or (doubt == :no_antecedent and @follows_left_out())
+      is_left_out = takes_its_parts(sentence, mention, doubt, @follows_left_out())
       Antecedent { is_listed: @is_listed_in_a_part(mention), is_left_out }
     }
 
@@ -229,68 +207,6 @@ fn opens_under_group(mentions: [Mention], named: [Uncounted]) -> Bool {
   mentions is [first, ..]
     and first.joint == :breakdown
     and named.any(it => it.span.end <= first.span.start)
-}
-
-// The stretches of the sentence whose counts can't be used. `has_whole` says that a share which
-// opens it needn't say of whom.
-fn Narrative.doubtful_stretches(
-  edit self,
-  sentence: [Piece],
-  wishes: [Wish],
-  mentions: [Mention],
-  has_whole: Bool,
-) -> List<Skipped> {
-  var stretches = wishes.map(it => Skipped { span: it.span, doubt: :not_a_fact })
-  counted = copy @counted
-  for BackReference { at, span, says_total } in back_references_in(sentence) {
-    if says_total and @presume(span, counted_in(sentence[..at], mentions) else counted) { continue }
-    stretches.push(Skipped { span, doubt: :unclear_reference })
-  }
-
-  if not has_whole
-      and counted is some(last)
-      and loose_share(sentence, mentions, last) is some(span)
-      and not @presume(span, last) {
-    stretches.push(Skipped { span, doubt: :loose_share })
-  }
-
-  stretches
-}
-
-// Takes the words at `span` to come after the total, unless an earlier reading showed otherwise.
-fn Narrative.presume(edit self, span: Span, last: Counted?) -> Bool {
-  @presumptions.push(Presumption { span, counts: last?.span })
-  @trusted?.has(span) else true
-}
-
-// Marks the counts in those stretches of the sentence. One that ends with its colon takes in the
-// lines under it.
-fn Narrative.leave_out(
-  edit self,
-  stretches: [Skipped],
-  sentence: [Piece],
-  edit mentions: List<Mention>,
-) {
-  for edit mention in mentions {
-    doubt = stretches.first_where(it => mention.reaches(it.span))?.doubt else @lines.doubt()
-    if doubt is not none { mention.doubt = doubt }
-  }
-
-  open = stretches.first_where(it => {
-    sentence is [.., last] and last.word == ":" and it.span.overlaps(last.span)
-  })
-
-  @lines.set_doubt(open?.doubt)
-}
-
-// Whether it counts people or households, and only can't be used.
-fn is_left_out_in(sentence: [Piece], mention: Mention) -> Bool {
-  if mention.doubt is not some(:not_a_fact | :missing_words | :loose_share | :unclear_reference) {
-    return false
-  }
-
-  at = sentence.find_where(it => it.span == mention.number) else return true
-  mention.sense is not :other or is_head_count(sentence, at) or is_hedge(sentence, at + 1)
 }
 
 fn Narrative.follows_left_out(self) -> Bool { @earlier.last()?.is_left_out else false }
