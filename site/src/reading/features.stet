@@ -62,13 +62,18 @@ pub fn group_of(features: [Feature]) -> Group {
   group
 }
 
+// Drops a feature such as "were people", which only gives the unit.
+pub fn telling(features: [Feature]) -> List<Feature> {
+  features.filter(it => it.group is not :everyone)
+}
+
 pub fn all_of(features: [Feature]) -> Feature {
   if features is [only] { return only }
-  telling = features.filter(it => it.group is not :everyone)
+  said = telling(features)
   Feature {
     group: group_of(features),
-    affirmed: telling.map(it => it.affirmed).join(" and "),
-    denied: telling.map(it => it.denied).join(" or "),
+    affirmed: said.map(it => it.affirmed).join(" and "),
+    denied: said.map(it => it.denied).join(" or "),
     parts: features,
   }
 }

@@ -7,10 +7,11 @@ import ./antecedents { Antecedent }
 import ./back_references { with_of_these }
 import ./descriptions { Description, Pointer }
 import ./doubts { Doubt, Skipped, Stretch, doubt_below, mark_doubts, takes_its_parts }
-import ./features { Feature, age_axis, all_of, group_of, says_where }
+import ./features { Feature, age_axis, all_of, group_of, says_where, telling }
 import ./head_counts { head_counts_in }
 import ./labels { group_of_label, opens_with_label, place_of_label }
 import ./lines { Layout, Lines, Sequel, Topic }
+import ./memory { Memory, is_too_narrow }
 import ./mentions { Mention, find_mentions, opening_place, said_of_subject }
 import ./openings { with_among }
 import ./pieces { Piece }
@@ -55,8 +56,7 @@ pub type Narrative {
   pub readonly statements: List<Statement> = [],
   pub readonly skipped: List<Skipped> = [],
   pub readonly presumptions: Presumptions,
-  earlier: List<Antecedent> = [],
-  sentence_start: Int = 0,
+  memory: Memory = Memory(),
   uncounted: Uncounted? = none,  // Set if a group has been named since the last number.
   heading: Topic? = none,        // What the labelled figure that's being read comes under.
   lines: Lines = Lines(),
@@ -121,8 +121,10 @@ pub fn Narrative.read(
     }
 
     named.retain(it => it.span.start >= mention.span.end)
-    @pass_over_parts_of_place(mention)
-    topics.push(@topic_before(mention))
+    @memory.pass_over_parts_of_place(mention)
+    topics.push(
+      if @uncounted is some(group) { :uncounted(group) } else { @memory.topic_before(mention) }
+    )
     @come_under(mention.run.map(run => match run {
       :from(first) => topics[first]
       :own_sentence => if sequel.is_item { sequel.topic } else { :title }
@@ -133,12 +135,12 @@ pub fn Narrative.read(
       @narrow_heading(group_of_label(sentence, mentions[at..]))
     }
 
-    whole = @broken_down_by(mention, mentions[at + 1..])
+    whole = @memory.broken_down_by(mention, mentions[at + 1..])
     sense = if whole is none { mention.sense } else { mention.as_part else :other }
     said = said_of_subject(mentions[at..])
     antecedent = @record(Mention { ..mention, sense }, whole, said, place) catch doubt {
       @skipped.push(Skipped { span: mention.span, doubt })
-      is_left_out = takes_its_parts(sentence, mention, doubt, @follows_left_out())
+      is_left_out = takes_its_parts(sentence, mention, doubt, @memory.follows_left_out())
       Antecedent { is_listed: @is_listed_in_a_part(mention), is_left_out }
     }
 
@@ -150,12 +152,11 @@ pub fn Narrative.read(
       is_part: whole is not none,
       is_aside: mention.is_aside,
       is_asked: wishes.any(it => it.is_asked and mention.reaches(it.span)),
-      opens_sentence: @earlier[@earlier.size - at..].all(it => it.is_left_out)
-        or @heading is some(:title),
+      opens_sentence: @memory.latest(at).all(it => it.is_left_out) or @heading is some(:title),
     }
 
-    latest.together = latest.ended_list(@earlier[@sentence_start..], place)
-    @earlier.push(latest)
+    latest.together = latest.ended_list(@memory.in_sentence(), place)
+    @memory.add(latest)
     @uncounted = none
   }
 
@@ -190,13 +191,13 @@ pub fn Narrative.interrupt(edit self) { @last_sentence = [] }
 // An item on a line of its own is read as if it came straight after the colon of the line above.
 fn Narrative.take_up(edit self, sequel: Sequel, edit mentions: List<Mention>) {
   match sequel.topic {
-    :counted(whole) => @earlier.push(whole)
+    :counted(whole) => @memory.add(whole)
     :uncounted(group) if sequel.is_item => @uncounted = group
     else => {}
   }
 
   if not sequel.is_item or sequel.topic is :title {
-    @sentence_start = @earlier.size
+    @memory.start_sentence()
   } else if not mentions.is_empty() {
     mentions[0].joint = :breakdown
   }
@@ -207,33 +208,6 @@ fn opens_under_group(mentions: [Mention], named: [Uncounted]) -> Bool {
   mentions is [first, ..]
     and first.joint == :breakdown
     and named.any(it => it.span.end <= first.span.start)
-}
-
-fn Narrative.follows_left_out(self) -> Bool { @earlier.last()?.is_left_out else false }
-
-// In "200 people live in the school, of whom 80 are boys, and another 150 live in tents", the boys
-// are an aside, and the 150 are apart from the school.
-fn Narrative.pass_over_parts_of_place(edit self, mention: Mention) {
-  :count(amount, description) = mention.sense else return
-  ends_list = mention.follows_comma or mention.joint is :start | :semicolon
-  if not amount.is_further or not ends_list or description.pointer is not none { return }
-
-  at = @earlier.find_last_where(it => not it.is_aside and says_where(it.own_features())) else return
-  whole = @earlier[at].features()
-  is_left = says_where(description.features())
-    and not @earlier[at].is_frame
-    and whole.any(it => it.place?.is_building else false)
-    and @earlier[at + 1..].all(it => it.is_aside or it.parent == whole)
-  if is_left {
-    for part in at + 1..@earlier.size { @earlier[part].is_aside = true }
-  }
-}
-
-// What the mention would be a part of, if it came after a colon.
-fn Narrative.topic_before(self, mention: Mention) -> Topic {
-  if @uncounted is some(group) { return :uncounted(group) }
-  in_sentence = @earlier[@sentence_start..]
-  :counted(in_sentence.last_where(it => mention.is_aside or not it.is_aside) else return :title)
 }
 
 fn Narrative.come_under(edit self, heading: Topic?) {
@@ -274,7 +248,7 @@ fn Narrative.topic_after(
   named: [Uncounted],
 ) -> Topic {
   if named.last() is some(group) { return :uncounted(group) }
-  counts = @earlier[@earlier.size - mentions.size..]
+  counts = @memory.latest(mentions.size)
   last = counts.last_where(it => not it.is_aside) else return :title
 
   // "There are 3 blocks:" and "30 women told us:" are only titles. "We spoke to 30 women:" isn't.
@@ -291,28 +265,12 @@ fn Narrative.is_listed_in_a_part(self, mention: Mention) -> Bool {
   parent.is_listed and not parent.features.is_empty()
 }
 
-// The count that a bare one is a part of, if any. This goes by the words, and never the numbers.
-fn Narrative.broken_down_by(self, mention: Mention, later: [Mention]) -> Antecedent? {
-  if mention.form != :bare { return none }
-  whole = try @earlier[@sentence_start..].last_where(it => not it.is_aside and not it.is_part)
-  if whole.is_left_out and whole.has_verb() { return whole }
-  if whole.unit is none or not whole.has_verb() or whole.rules_out(mention) { return none }
-
-  // A list goes on until its "and".
-  if whole.is_item and whole.joint != :conjunction { return none }
-
-  // The men show that "110 were women, 30 elderly and 80 men" is all one list.
-  others = later[..later.find_where(it => it.form != :bare and not it.is_aside) else later.size]
-  is_one_list = whole.subject.is_empty() and others.any(it => whole.rules_out(it))
-  if is_one_list { none } else { whole }
-}
-
 // Reads "of the children" in a question as it would be read in a statement.
 pub fn Narrative.in_context(self, question: Description) -> Description {
   description = restate_question(question, @groups)
   if not description.is_definite { return description }
   unit = description.unit else :people
-  subject = @recall(description.subject, unit, @earlier.size)
+  subject = @memory.recall_in_question(description.subject, unit)
   if is_too_narrow(subject, description.subject, [description.predicate]) { return description }
   Description { ..description, subject }
 }
@@ -362,7 +320,7 @@ fn Narrative.record(
   is_item = @is_item(mention, description, parent)
   (predicate, pointer) = (restated(description.predicate, unit, @groups), description.pointer)
   named = telling(restated(description.subject, unit, @groups))
-  recalled = if description.is_definite { @recall(named, unit, @sentence_start) } else { named }
+  recalled = if description.is_definite { @memory.recall(named, unit) } else { named }
   is_widened = is_too_narrow(recalled, named, said)
   subject = if is_widened { named } else { recalled }
   is_frame = mention.sense is :frame(_, _)
@@ -395,7 +353,7 @@ fn Narrative.record(
       has_verb,
       survey: mention.survey,
       named_as: status_among(names),
-      lists: @lists_behind(features),
+      lists: @memory.lists_behind(features),
     })
   }
 
@@ -429,7 +387,7 @@ fn Narrative.twin_of(self, mention: Mention, description: Description) -> Antece
     return none
   }
 
-  in_sentence = @earlier[@sentence_start..].filter(it => it.is_aside == mention.is_aside)
+  in_sentence = @memory.in_sentence().filter(it => it.is_aside == mention.is_aside)
   twin = try match mention.joint {
     :conjunction | :semicolon => in_sentence.last_where(it => it.is_at_site)
     :comma => in_sentence.last()
@@ -444,20 +402,11 @@ fn Narrative.twin_of(self, mention: Mention, description: Description) -> Antece
 fn Narrative.counts_no_group(self, mention: Mention, amount: Amount?, parent: Parent) -> Bool {
   amount?.quantity is not some(:count(_))
     or (mention.is_labelled() and not parent.is_listed)
-    or (mention.joint == :conjunction and @earlier.size == @sentence_start)
-}
-
-// The lists that a count with these features went back to, as "30 of them" does after "25 men and
-// 15 women were injured".
-fn Narrative.lists_behind(self, features: [Feature]) -> List<List<Feature>> {
-  @earlier
-    .filter(it => it.together?.subject.any(feature => not feature.parts.is_empty()) else false)
-    .map(it => telling(it.with_its_list()))
-    .filter(list => list.all(feature => features.has(feature)))
+    or (mention.joint == :conjunction and @memory.in_sentence().is_empty())
 }
 
 fn Narrative.is_item(self, mention: Mention, description: Description, parent: Parent) -> Bool {
-  previous = @earlier[@sentence_start..].last_where(it => not it.is_aside) else return false
+  previous = @memory.in_sentence().last_where(it => not it.is_aside) else return false
   if mention.joint is :start | :semicolon { return false }
 
   // "Of whom 100 were refugees" opens a list of who they were, and "of whom 40 were ill" doesn't.
@@ -485,10 +434,10 @@ fn Narrative.part_and_whole(
   // "Another 250" of the group that was just counted can only be at another site.
   is_elsewhere = amount.quantity is :count(_)
     and not @lines.sites().is_empty()
-    and @earlier.last_where(it => not it.is_aside) is some(last)
+    and @memory.earlier.last_where(it => not it.is_aside) is some(last)
     and is_same(group_of(last.features()), group_of(counted.features()))
   left_out = if amount.is_further and not is_elsewhere {
-    @all_but_the_last(parent + subject, amount)
+    @memory.all_but_the_last(parent + subject, amount)
   } else {
     []
   }
@@ -499,11 +448,6 @@ fn Narrative.part_and_whole(
   // In "half of them women", the noun names the part and not the whole.
   whole = if predicate.is_empty() { around } else { around + subject }
   (telling(around + subject + predicate), telling(whole))
-}
-
-// Drops a feature such as "were people", which only gives the unit.
-fn telling(features: [Feature]) -> List<Feature> {
-  features.filter(it => it.group is not :everyone)
 }
 
 // A count of people can't be a part of a group of households, or the other way round.
@@ -540,7 +484,7 @@ fn Narrative.parent_of(self, mention: Mention, description: Description) -> Pare
   // After bare parts, the sentence goes on from their whole, unless it says more of the parts.
   is_rest = mention.sense is :count(rest, _) and rest.quantity is :all and rest.is_further
   sees_parts = is_rest or mention.joint == :breakdown
-  in_sentence = @earlier[@sentence_start..].filter(it => {
+  in_sentence = @memory.in_sentence().filter(it => {
     (mention.is_aside or not it.is_aside) and (sees_parts or not it.is_part)
   })
 
@@ -647,19 +591,19 @@ fn stays_in_frame(description: Description, previous: Antecedent, frame: Anteced
 
 // A count with no noun, as in "30 had no latrine", is of whatever the last sentence opened with.
 fn Narrative.at_top(self) -> Parent {
-  last = @earlier.last_where(it => not it.is_aside and not it.is_left_out)
+  last = @memory.earlier.last_where(it => not it.is_aside and not it.is_left_out)
     else return Parent { unit: :people }
-  opener = @earlier.last_where(it => it.opens_sentence and not it.is_left_out) else last
+  opener = @memory.earlier.last_where(it => it.opens_sentence and not it.is_left_out) else last
   Parent { unit: if last.unit is none { none } else { opener.unit } }
 }
 
 fn Narrative.pointed_to(self, pointer: Pointer, mention: Mention) -> Parent? {
-  last = try @earlier.last_where(it => {
+  last = try @memory.earlier.last_where(it => {
     mention.is_aside or not it.is_aside or (pointer == :which and it.unit == :households)
   })
 
   means_list = pointer is :these | :them and not mention.is_aside and mention.form != :bare
-  previous = if means_list { @whole_of_list(last) else last } else { last }
+  previous = if means_list { @memory.whole_of_list(last) else last } else { last }
 
   // In "230 of them were children and 90 of them were ill", both are parts of the same whole.
   is_parallel = previous.pointer is not none
@@ -673,13 +617,6 @@ fn Narrative.pointed_to(self, pointer: Pointer, mention: Mention) -> Parent? {
   }
 
   Parent { unit: try previous.unit, features, is_listed: true }
-}
-
-// After "40 were ill: 25 men and 9 women", "them" means the 40.
-fn Narrative.whole_of_list(self, last: Antecedent) -> read Antecedent? {
-  if not last.continues_list or last.has_verb() { return none }
-  whole = try @earlier.last_where(it => not it.is_aside and (it.has_verb() or not it.is_listed))
-  if whole.has_verb() and whole.features() == last.parent { whole } else { none }
 }
 
 // In "30 children were ill and 12 were injured", the 12 are children. In "110 women and 80 men; 12
@@ -696,58 +633,4 @@ fn subject_left_out(previous: Antecedent, is_only: Bool) -> Parent? {
     unit: try previous.unit,
     features: previous.parent + if is_topic { subject } else { [] },
   }
-}
-
-// "The children" are the ones counted in this sentence, or else all of them if they've been
-// counted, or else the last that were.
-fn Narrative.recall(self, subject: [Feature], unit: Unit, sentence_start: Int) -> List<Feature> {
-  if subject.is_empty() { return subject }
-  named = group_of(subject)
-  var found: List<Feature>? = none
-  for at, it in @earlier {
-    if it.unit != unit { continue }
-    meant = it.known_as(named) else continue
-    has_them_all = found is some(features) and is_same(group_of(features), named)
-    if at >= sentence_start or not has_them_all { found = meant }
-  }
-
-  found else subject
-}
-
-// "7 of the injured were adults" can't be about the injured children who were counted before.
-fn is_too_narrow(recalled: [Feature], named: [Feature], said: [List<Feature>]) -> Bool {
-  recalled != named
-    and said.any(it => is_empty(group_of(recalled + it)) and not is_empty(group_of(named + it)))
-}
-
-// What "another 40" and "the rest" leave out: the last count, and those that stand beside it.
-fn Narrative.all_but_the_last(self, within: [Feature], amount: Amount) -> List<Feature> {
-  last = @earlier.last_where(it => {
-    not it.is_aside and (not it.is_part or is_within(group_of(within), group_of(it.parent)))
-  }) else fail Doubt.no_antecedent
-
-  start = if amount.quantity is :all { @start_of_run(last) } else { @sentence_start }
-  beside = @earlier[start..].filter(it => {
-    it.unit == last.unit
-      and it.parent == last.parent
-      and (it.subject == last.subject or it.predicate == last.predicate)
-      and not is_within(group_of(within), group_of(it.features()))
-  })
-
-  if beside.is_empty() { fail Doubt.no_antecedent }
-  beside.map(
-    it => all_of(telling(it.features()).filter(feature => not within.has(feature))).negated()
-  )
-}
-
-// "The rest" also leave out the counts of the sentences before, as far back as those are of one
-// sort: all by age and sex, or all by something else.
-fn Narrative.start_of_run(self, last: Antecedent) -> Int {
-  before = @earlier[..@sentence_start].find_last_where(it => {
-    it.parent == last.parent
-      and not it.is_left_out
-      and (it.unit != last.unit or it.features() == it.parent or it.is_inborn() != last.is_inborn())
-  })
-
-  before.map(at => at + 1) else 0
 }
