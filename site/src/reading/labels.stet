@@ -3,15 +3,14 @@
 import ./captions { is_bare_count, is_caption }
 import ./clauses { Clause, lacks_verb }
 import ./conditions { read_opening }
-import ./features { Feature }
 import ./items { opens_remark }
-import ./mentions { Mention, opening_place, read_frame }
+import ./mentions { read_frame }
 import ./openings { is_source, is_statement, names_people }
 import ./pieces { Piece, has_amount, word_of }
 import ./predicates { opens_with_verb, own_verb }
 import ./sayings { said_by }
 import ./subjects { read_subject }
-import ./uncounted { Uncounted, describe_group, find_uncounted, opens_quotation }
+import ./uncounted { describe_group, opens_quotation }
 import ./verbs { is_sure_verb }
 import ./vocabulary { is_preposition, noun }
 
@@ -130,26 +129,6 @@ fn is_remark(words: [Piece]) -> Bool {
     or words[0].word is "of" | "among" | "the"
     or opens_quotation(words)
     or words.any(it => it.word == "follows" or (it.word == "by" and said_by(words) is none))
-}
-
-// Where a labelled count is. The place of "In tents: 40, men: 80" is only the first label's.
-pub fn place_of_label(sentence: [Piece], mentions: [Mention], mention: Mention) -> List<Feature> {
-  is_first_label =
-    opens_with_label(sentence) or mentions.any(it => it.label?.start == sentence[0].span.start)
-  (if is_first_label { [] } else { opening_place(sentence) })
-    + opening_place(from_label(sentence, mention))
-}
-
-// The group that's named by the worded label of the first of the mentions.
-pub fn group_of_label(sentence: [Piece], mentions: [Mention]) -> Uncounted? {
-  find_uncounted(from_label(sentence, mentions[0]))
-    .first_where(it => it.span == mentions[0].label and not it.rules_out_any(mentions))
-}
-
-// A worded label and its count, as a sentence of their own. It's empty if there's no such label.
-fn from_label(sentence: [Piece], mention: Mention) -> List<Piece> {
-  label = mention.label else return []
-  sentence.filter(it => label.start <= it.span.start < mention.span.end)
 }
 
 // Where the run starts that has the label at `at`.

@@ -9,13 +9,14 @@ import ./descriptions { Description, Pointer }
 import ./doubts { Doubt, Skipped, Stretch, doubt_below, mark_doubts, takes_its_parts }
 import ./features { Feature, age_axis, all_of, group_of, says_where, telling }
 import ./head_counts { head_counts_in }
-import ./labels { group_of_label, opens_with_label, place_of_label }
+import ./labels { opens_with_label }
 import ./lines { Layout, Lines, Sequel, Topic }
 import ./memory { Memory, is_too_narrow }
-import ./mentions { Mention, find_mentions, opening_place, said_of_subject }
+import ./mentions { Mention, find_mentions, said_of_subject }
 import ./openings { with_among }
 import ./pieces { Piece }
 import ./presumptions { Presumptions }
+import ./scopes { Scope, Scopes }
 import ./surveys { Total, mark_surveys }
 import ./titles { is_name_of_site }
 import ./tokens { Span }
@@ -58,7 +59,6 @@ pub type Narrative {
   pub readonly presumptions: Presumptions,
   memory: Memory = Memory(),
   uncounted: Uncounted? = none,  // Set if a group has been named since the last number.
-  heading: Topic? = none,        // What the labelled figure that's being read comes under.
   lines: Lines = Lines(),
   last_sentence: List<Piece> = [],  // It's empty after an item of a list, a heading or a question.
   totals: List<Total>,
@@ -101,7 +101,7 @@ pub fn Narrative.read(
   @lines.set_sites(sites)
   if not carries_on { @take_up(sequel, edit mentions) }
 
-  var place = opening_place(sentence), named = find_uncounted(sentence)
+  named = find_uncounted(sentence)
   is_part = sequel.is_item and sequel.topic is not :title
   has_whole = is_part or says_all_sites or opens_under_group(mentions, named)
   wishes = wishes_in(sentence)
@@ -111,51 +111,33 @@ pub fn Narrative.read(
   @lines.set_doubt(doubt_below(sentence, stretches))
   @presumptions.pass(sentence, mentions, is_part)
 
-  // A later label is read with its own count, once its run is known.
-  named.retain(group => not mentions.any(it => it.run is not none and it.label == group.span))
-  var topics = List<Topic>()  // What each mention came after.
+  above: Topic = if sequel.is_item { sequel.topic } else { :title }
+  var scopes = Scopes(sentence, mentions, named, @uncounted.take(), above)
   for at, mention in mentions {
-    if named.last_where(it => it.span.end <= mention.span.start) is some(group)
-        and not group.rules_out_any(mentions[at..]) {
-      @uncounted = group
-    }
-
-    named.retain(it => it.span.start >= mention.span.end)
     @memory.pass_over_parts_of_place(mention)
-    topics.push(
-      if @uncounted is some(group) { :uncounted(group) } else { @memory.topic_before(mention) }
-    )
-    @come_under(mention.run.map(run => match run {
-      :from(first) => topics[first]
-      :own_sentence => if sequel.is_item { sequel.topic } else { :title }
-    }))
-
-    if @heading is not none {
-      place = place_of_label(sentence, mentions, mention)
-      @narrow_heading(group_of_label(sentence, mentions[at..]))
-    }
-
+    scope = scopes.next(sentence, mentions, @memory)
     whole = @memory.broken_down_by(mention, mentions[at + 1..])
     sense = if whole is none { mention.sense } else { mention.as_part else :other }
     said = said_of_subject(mentions[at..])
-    antecedent = @record(Mention { ..mention, sense }, whole, said, place) catch doubt {
+    antecedent = @record(Mention { ..mention, sense }, whole, said, scope) catch doubt {
       @skipped.push(Skipped { span: mention.span, doubt })
       is_left_out = takes_its_parts(sentence, mention, doubt, @memory.follows_left_out())
-      Antecedent { is_listed: @is_listed_in_a_part(mention), is_left_out }
+      Antecedent { is_listed: @is_listed_in_a_part(mention, scope), is_left_out }
     }
 
     var latest = Antecedent {
       ..antecedent,
       joint: mention.joint,
       form: mention.form,
-      continues_list: mention.continues_list or @heading is not none,
+      continues_list: mention.continues_list or scope.run_topic is not none,
       is_part: whole is not none,
       is_aside: mention.is_aside,
       is_asked: wishes.any(it => it.is_asked and mention.reaches(it.span)),
-      opens_sentence: @memory.latest(at).all(it => it.is_left_out) or @heading is some(:title),
+      opens_sentence: @memory.latest(at).all(it => it.is_left_out)
+        or scope.run_topic is some(:title),
     }
 
-    latest.together = latest.ended_list(@memory.in_sentence(), place)
+    latest.together = latest.ended_list(@memory.in_sentence(), scope.place)
     @memory.add(latest)
     @uncounted = none
   }
@@ -171,12 +153,8 @@ pub fn Narrative.read(
     @skipped.push(Skipped { span, doubt: :not_a_head_count })
   }
 
-  // A later "them" may mean this group or the last count, so who they are can't be told.
-  if named.last() is some(group) {
-    @uncounted = Uncounted { span: group.span, description: none }
-  }
-
-  @lines.set_topic(@topic_after(sentence, mentions, named))
+  @uncounted = scopes.carried_on()
+  @lines.set_topic(@topic_after(sentence, mentions, scopes.closing_group()))
 }
 
 // No line after a heading is an item of a line before it.
@@ -210,44 +188,13 @@ fn opens_under_group(mentions: [Mention], named: [Uncounted]) -> Bool {
     and named.any(it => it.span.end <= first.span.start)
 }
 
-fn Narrative.come_under(edit self, heading: Topic?) {
-  @heading = heading
-  if heading is some(topic) {
-    @uncounted = if topic is :uncounted(group) { group } else { none }
-  }
-}
-
-// Makes the label's group the whole of its count, within whatever its run comes under.
-fn Narrative.narrow_heading(edit self, label: Uncounted?) {
-  group = label else return
-  (unit, features) = match @heading {
-    some(:counted(whole)) => (whole.unit, whole.just_named())
-    some(:uncounted(whole)) =>
-      (whole.description.map(it => it.unit else :people), whole.description?.features() else [])
-    else => {
-      @uncounted = group
-      return
-    }
-  }
-
-  description = if unit is some(outer)
-      and group.description is some(it)
-      and (it.unit else outer) == outer {
-    some(Description { ..it, unit: outer, subject: features + it.subject })
-  } else {
-    none
-  }
-
-  @uncounted = Uncounted { ..group, description }
-}
-
 fn Narrative.topic_after(
   self,
   sentence: [Piece],
   mentions: [Mention],
-  named: [Uncounted],
+  closing: Uncounted?,
 ) -> Topic {
-  if named.last() is some(group) { return :uncounted(group) }
+  if closing is some(group) { return :uncounted(group) }
   counts = @memory.latest(mentions.size)
   last = counts.last_where(it => not it.is_aside) else return :title
 
@@ -259,9 +206,9 @@ fn Narrative.topic_after(
 }
 
 // Whether a number that wasn't read is an item in the breakdown of less than the whole site.
-fn Narrative.is_listed_in_a_part(self, mention: Mention) -> Bool {
+fn Narrative.is_listed_in_a_part(self, mention: Mention, scope: Scope) -> Bool {
   item = Description { has_subject: true, pointer: mention.pointer() }
-  parent = (@parent_of(mention, item) catch _ { return true }) else return true
+  parent = (@parent_of(mention, item, scope) catch _ { return true }) else return true
   parent.is_listed and not parent.features.is_empty()
 }
 
@@ -280,7 +227,7 @@ fn Narrative.record(
   mention: Mention,
   broken_down: Antecedent?,
   said: [List<Feature>],
-  place: [Feature],
+  scope: Scope,
 ) -> Antecedent {
   (stated, written) = match mention.sense {
     :count(amount, description) => (some(amount), copy description)
@@ -289,7 +236,7 @@ fn Narrative.record(
   }
 
   if mention.doubt is some(doubt) { fail doubt }
-  is_plain = written.features().is_empty() and place.is_empty() and @uncounted is none
+  is_plain = written.features().is_empty() and scope.place.is_empty() and scope.uncounted is none
   if not mention.caption.unknown.all(label => @stands_for_site(label, is_plain)) {
     fail Doubt.unknown_label
   }
@@ -309,7 +256,7 @@ fn Narrative.record(
     if whole.is_item and not description.is_only_site() { fail Doubt.unclear_whole }
     Parent { unit: whole.unit, features: whole.features(), is_listed: true }
   } else {
-    @parent_of(mention, description) else fail Doubt.no_antecedent
+    @parent_of(mention, description, scope) else fail Doubt.no_antecedent
   }
 
   if description.is_only_site() and @counts_no_group(mention, stated, parent) {
@@ -338,11 +285,11 @@ fn Narrative.record(
   }
 
   if stated is some(amount) {
-    (features, whole) = @part_and_whole(counted, amount, place)
+    (features, whole) = @part_and_whole(counted, amount, scope.place)
     has_verb = description.has_verb and not predicate.is_empty()
 
     // The people of "IDPs: 3,400 people" are named by their label.
-    names = description.names() + (@uncounted?.description?.names() else [])
+    names = description.names() + (scope.uncounted?.description?.names() else [])
     @statements.push(Statement {
       span: mention.span,
       number: mention.number,
@@ -468,18 +415,18 @@ fn unit_of(description: Description, parent: Parent) -> Unit {
 }
 
 // Returns none if the count leans on something that wasn't read as a head count.
-fn Narrative.parent_of(self, mention: Mention, description: Description) -> Parent? {
-  if @uncounted is some(group) and leans_back(mention, description) {
+fn Narrative.parent_of(self, mention: Mention, description: Description, scope: Scope) -> Parent? {
+  if scope.uncounted is some(group) and leans_back(mention, description) {
     whole = group.description else fail Doubt.uncounted_whole
     return Parent { unit: whole.unit else :people, features: whole.features(), is_listed: true }
   }
 
   if description.pointer is some(pointer) { return @pointed_to(pointer, mention) }
-  if @heading is some(topic) {
+  if scope.run_topic is some(topic) {
     return if topic is :counted(whole) { part_of(whole, description) } else { @at_top() }
   }
 
-  if @uncounted is not none and mention.joint == :breakdown { return @at_top() }
+  if scope.uncounted is not none and mention.joint == :breakdown { return @at_top() }
 
   // After bare parts, the sentence goes on from their whole, unless it says more of the parts.
   is_rest = mention.sense is :count(rest, _) and rest.quantity is :all and rest.is_further
