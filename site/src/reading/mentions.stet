@@ -46,6 +46,8 @@ pub fn Mention.pointer(self) -> Pointer? {
   if @sense is :count(_, description) | :frame(_, description) { description.pointer } else { none }
 }
 
+pub fn Mention.is_all(self) -> Bool { @sense is :count(amount, _) and amount.quantity is :all }
+
 pub fn Mention.is_further(self) -> Bool { @sense is :count(amount, _) and amount.is_further }
 
 pub fn Mention.is_labelled(self) -> Bool { @number is some(number) and @span.start < number.start }

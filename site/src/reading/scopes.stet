@@ -46,7 +46,7 @@ pub fn Scopes.next(edit self, sentence: [Piece], mentions: [Mention], memory: Me
     if uncounted is some(group) { :uncounted(group) } else { memory.topic_before(mention) }
   )
   topic: Topic = match mention.run {
-    none => return Scope { uncounted, run_topic: none, place: @place }
+    none => return Scope { uncounted, run_topic: none, place: copy @place }
     some(:from(first)) => @topics[first]
     some(:own_sentence) => @above
   }

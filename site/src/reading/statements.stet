@@ -1,19 +1,20 @@
 // Works out which earlier count each new one is a part of, from "of whom", "including", "the
 // children" and the like.
-import ../counting/nesting { is_empty, is_same, is_within }
+import ../counting/nesting { is_same }
 import ../counting/units { Unit }
 import ./amounts { Amount }
 import ./antecedents { Antecedent }
 import ./back_references { with_of_these }
-import ./descriptions { Description, Pointer }
+import ./descriptions { Description }
 import ./doubts { Doubt, Skipped, Stretch, doubt_below, mark_doubts, takes_its_parts }
-import ./features { Feature, age_axis, all_of, group_of, says_where, telling }
+import ./features { Feature, age_axis, all_of, group_of, telling }
 import ./head_counts { head_counts_in }
 import ./labels { opens_with_label }
 import ./lines { Layout, Lines, Sequel, Topic }
 import ./memory { Memory, is_too_narrow }
 import ./mentions { Mention, find_mentions, said_of_subject }
 import ./openings { with_among }
+import ./parents { Parent, is_listed_in_a_part, parent_of }
 import ./pieces { Piece }
 import ./presumptions { Presumptions }
 import ./scopes { Scope, Scopes }
@@ -49,9 +50,6 @@ pub fn Statement.is_total(self) -> Bool { @features.is_empty() and @amount.quant
 pub fn Statement.exceptions(self) -> List<Feature> {
   @whole + [all_of(@features[@whole.size..]).negated()]
 }
-
-// What a new count falls within. It `is_listed` if it's an item in that group's breakdown.
-data Parent { unit: Unit?, features: List<Feature> = [], is_listed: Bool = false }
 
 pub type Narrative {
   pub readonly statements: List<Statement> = [],
@@ -122,7 +120,7 @@ pub fn Narrative.read(
     antecedent = @record(Mention { ..mention, sense }, whole, said, scope) catch doubt {
       @skipped.push(Skipped { span: mention.span, doubt })
       is_left_out = takes_its_parts(sentence, mention, doubt, @memory.follows_left_out())
-      Antecedent { is_listed: @is_listed_in_a_part(mention, scope), is_left_out }
+      Antecedent { is_listed: is_listed_in_a_part(mention, scope, @memory), is_left_out }
     }
 
     var latest = Antecedent {
@@ -205,13 +203,6 @@ fn Narrative.topic_after(
   if is_title { :title } else { :counted(last) }
 }
 
-// Whether a number that wasn't read is an item in the breakdown of less than the whole site.
-fn Narrative.is_listed_in_a_part(self, mention: Mention, scope: Scope) -> Bool {
-  item = Description { has_subject: true, pointer: mention.pointer() }
-  parent = (@parent_of(mention, item, scope) catch _ { return true }) else return true
-  parent.is_listed and not parent.features.is_empty()
-}
-
 // Reads "of the children" in a question as it would be read in a statement.
 pub fn Narrative.in_context(self, question: Description) -> Description {
   description = restate_question(question, @groups)
@@ -256,7 +247,7 @@ fn Narrative.record(
     if whole.is_item and not description.is_only_site() { fail Doubt.unclear_whole }
     Parent { unit: whole.unit, features: whole.features(), is_listed: true }
   } else {
-    @parent_of(mention, description, scope) else fail Doubt.no_antecedent
+    parent_of(mention, description, scope, @memory)
   }
 
   if description.is_only_site() and @counts_no_group(mention, stated, parent) {
@@ -412,172 +403,4 @@ fn unit_of(description: Description, parent: Parent) -> Unit {
   }
 
   unit
-}
-
-// Returns none if the count leans on something that wasn't read as a head count.
-fn Narrative.parent_of(self, mention: Mention, description: Description, scope: Scope) -> Parent? {
-  if scope.uncounted is some(group) and leans_back(mention, description) {
-    whole = group.description else fail Doubt.uncounted_whole
-    return Parent { unit: whole.unit else :people, features: whole.features(), is_listed: true }
-  }
-
-  if description.pointer is some(pointer) { return @pointed_to(pointer, mention) }
-  if scope.run_topic is some(topic) {
-    return if topic is :counted(whole) { part_of(whole, description) } else { @at_top() }
-  }
-
-  if scope.uncounted is not none and mention.joint == :breakdown { return @at_top() }
-
-  // After bare parts, the sentence goes on from their whole, unless it says more of the parts.
-  is_rest = mention.sense is :count(rest, _) and rest.quantity is :all and rest.is_further
-  sees_parts = is_rest or mention.joint == :breakdown
-  in_sentence = @memory.in_sentence().filter(it => {
-    (mention.is_aside or not it.is_aside) and (sees_parts or not it.is_part)
-  })
-
-  previous = in_sentence.last() else return @at_top()
-
-  // What a survey found is no part of a count in its question.
-  if previous.is_asked and description.has_subject and mention.form is :own_verb | :later_verb {
-    return @at_top()
-  }
-
-  is_all = mention.sense is :count(amount, _) and amount.quantity is :all and not amount.is_further
-  if mention.joint == :breakdown
-      or description.is_only_site()
-      or (is_all and not description.has_subject) {
-    return part_of(previous, description)
-  }
-
-  // Counts that share a verb have the same whole.
-  if mention.continues_list
-      and previous.form == :later_verb
-      and in_sentence.last_where(it => not it.continues_list) is some(first)
-      and not first.subject.is_empty() {
-    return Parent {
-      unit: first.unit,
-      features: if first.is_frame { first.features() } else { first.parent },
-    }
-  }
-
-  // A count that has both a noun and a verb stands by itself, and any other carries on the list.
-  is_sheltered = description.subject.any(it => it.place?.is_subject else false)
-  stands_alone = description.has_subject
-    and (has_own_predicate(mention, description) or is_sheltered or mention.joint == :semicolon)
-  if previous.is_listed
-      and not previous.is_frame
-      and not stands_alone
-      and mention.sense is not :frame(_, _) {
-    return Parent { unit: try previous.unit, features: previous.parent, is_listed: true }
-  }
-
-  if not description.has_subject {
-    is_said_of_it = mention.joint != :conjunction or description.has_verb or mention.is_finding
-    is_only = in_sentence.size == 1 and is_said_of_it
-    parent = try subject_left_out(previous, is_only)
-
-    // After "The school shelters 200 people", "another 150" aren't in the school.
-    if not mention.is_further() or previous.is_frame or not previous.predicate.is_empty() {
-      return parent
-    }
-
-    features = parent.features.filter(it => {
-      place = it.place else return true
-      previous.parent.has(it) or not (place.is_subject or says_where(description.features()))
-    })
-
-    return Parent { ..parent, features }
-  }
-
-  if in_sentence.last_where(it => it.is_frame) is some(frame)
-      and mention.joint != :semicolon
-      and mention.sense is :count(_, _)
-      and (previous.is_frame or not stands_alone or stays_in_frame(description, previous, frame)) {
-    return Parent { unit: frame.unit, features: frame.features() }
-  }
-
-  @at_top()
-}
-
-// People and their households aren't parts of each other when the same is said of both.
-fn part_of(whole: Antecedent, description: Description) -> Parent? {
-  is_same_unit = (description.unit else whole.unit) == whole.unit
-  features = whole.just_named().filter(it => {
-    is_same_unit or not is_within(group_of(description.features()), it.households else it.group)
-  })
-
-  Parent { unit: try whole.unit, features, is_listed: true }
-}
-
-// Whether the count needs a whole from the words before it. After a colon, one with both a noun and
-// a verb explains those words instead, and "of these 420 people" names its own whole.
-fn leans_back(mention: Mention, description: Description) -> Bool {
-  is_plain = description.has_subject and description.features().is_empty()
-  if mention.sense is :frame(some(_), _) or (is_plain and description.pointer == :these) {
-    return false
-  }
-
-  stands_alone = description.has_subject and has_own_predicate(mention, description)
-  description.pointer is not none or (mention.joint == :breakdown and not stands_alone)
-}
-
-// What a label says of a count doesn't change whose part it is.
-fn has_own_predicate(mention: Mention, description: Description) -> Bool {
-  not description.predicate.is_empty() and mention.form != :label
-}
-
-// In "Among those in tents, 5 boys were ill and 9 women were ill", the women are in tents too. "And
-// 90 people were ill" would be the site's, and so would those whom the frame rules out.
-fn stays_in_frame(description: Description, previous: Antecedent, frame: Antecedent) -> Bool {
-  previous.parent == frame.features()
-    and not previous.subject.is_empty()
-    and not description.subject.is_empty()
-    and description.unit == frame.unit
-    and not is_empty(group_of(frame.features() + description.features()))
-}
-
-// A count with no noun, as in "30 had no latrine", is of whatever the last sentence opened with.
-fn Narrative.at_top(self) -> Parent {
-  last = @memory.earlier.last_where(it => not it.is_aside and not it.is_left_out)
-    else return Parent { unit: :people }
-  opener = @memory.earlier.last_where(it => it.opens_sentence and not it.is_left_out) else last
-  Parent { unit: if last.unit is none { none } else { opener.unit } }
-}
-
-fn Narrative.pointed_to(self, pointer: Pointer, mention: Mention) -> Parent? {
-  last = try @memory.earlier.last_where(it => {
-    mention.is_aside or not it.is_aside or (pointer == :which and it.unit == :households)
-  })
-
-  means_list = pointer is :these | :them and not mention.is_aside and mention.form != :bare
-  previous = if means_list { @memory.whole_of_list(last) else last } else { last }
-
-  // In "230 of them were children and 90 of them were ill", both are parts of the same whole.
-  is_parallel = previous.pointer is not none
-    and (mention.joint == :conjunction or (pointer == :them and previous.pointer == :them))
-  features = if is_parallel {
-    previous.parent
-  } else if means_list {
-    previous.with_its_list()
-  } else {
-    previous.just_named()
-  }
-
-  Parent { unit: try previous.unit, features, is_listed: true }
-}
-
-// In "30 children were ill and 12 were injured", the 12 are children. In "110 women and 80 men; 12
-// were injured", they aren't taken for men.
-fn subject_left_out(previous: Antecedent, is_only: Bool) -> Parent? {
-  subject = if previous.form == :own_verb and previous.together is some(all) {
-    (all.subject + all.shared).filter(it => not previous.predicate.has(it))
-  } else {
-    previous.subject
-  }
-
-  is_topic = is_only or previous.is_frame or not previous.predicate.is_empty()
-  Parent {
-    unit: try previous.unit,
-    features: previous.parent + if is_topic { subject } else { [] },
-  }
 }
