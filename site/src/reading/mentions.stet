@@ -42,9 +42,15 @@ pub data Mention {
   caption: Caption,
 }
 
-pub fn Mention.pointer(self) -> Pointer? {
-  if @sense is :count(_, description) | :frame(_, description) { description.pointer } else { none }
+pub fn Mention.amount(self) -> Amount? {
+  if @sense is :count(amount, _) | :frame(some(amount), _) { amount } else { none }
 }
+
+pub fn Mention.description(self) -> read Description? {
+  if @sense is :count(_, description) | :frame(_, description) { description } else { none }
+}
+
+pub fn Mention.pointer(self) -> Pointer? { @description()?.pointer }
 
 pub fn Mention.is_all(self) -> Bool { @sense is :count(amount, _) and amount.quantity is :all }
 

@@ -7,21 +7,22 @@ import ./antecedents { Antecedent }
 import ./back_references { with_of_these }
 import ./descriptions { Description }
 import ./doubts { Doubt, Skipped, Stretch, doubt_below, mark_doubts, takes_its_parts }
-import ./features { Feature, age_axis, all_of, group_of, telling }
+import ./features { Feature, all_of, group_of, telling }
 import ./head_counts { head_counts_in }
 import ./labels { opens_with_label }
 import ./lines { Layout, Lines, Sequel, Topic }
 import ./memory { Memory, is_too_narrow }
 import ./mentions { Mention, find_mentions, said_of_subject }
 import ./openings { with_among }
-import ./parents { Parent, is_listed_in_a_part, parent_of }
+import ./parents { is_listed_in_a_part }
 import ./pieces { Piece }
+import ./placing { Placed, place_count }
 import ./presumptions { Presumptions }
 import ./scopes { Scope, Scopes }
 import ./surveys { Total, mark_surveys }
 import ./titles { is_name_of_site }
 import ./tokens { Span }
-import ./total_groups { Status, TotalGroup, restate_question, restated, status_among }
+import ./total_groups { Status, TotalGroup, restate_question }
 import ./uncounted { Uncounted, find_uncounted, opens_quotation }
 import ./vocabulary { noun }
 import ./wishes { wished_zeros, wishes_in, with_findings_apart }
@@ -213,6 +214,7 @@ pub fn Narrative.in_context(self, question: Description) -> Description {
   Description { ..description, subject }
 }
 
+// Adds the mention's statement, if it has a number, or fails with the reason to skip it.
 fn Narrative.record(
   edit self,
   mention: Mention,
@@ -220,82 +222,32 @@ fn Narrative.record(
   said: [List<Feature>],
   scope: Scope,
 ) -> Antecedent {
-  (stated, written) = match mention.sense {
-    :count(amount, description) => (some(amount), copy description)
-    :frame(amount, description) => (amount, copy description)
-    :other => fail Doubt.not_a_head_count
-  }
-
+  description = mention.description() else fail Doubt.not_a_head_count
   if mention.doubt is some(doubt) { fail doubt }
-  is_plain = written.features().is_empty() and scope.place.is_empty() and scope.uncounted is none
+  is_plain =
+    description.features().is_empty() and scope.place.is_empty() and scope.uncounted is none
   if not mention.caption.unknown.all(label => @stands_for_site(label, is_plain)) {
     fail Doubt.unknown_label
   }
 
-  twin = @twin_of(mention, written)
-  description = if twin is some(other) {
-    predicate = if written.predicate.is_empty() { other.predicate } else { written.predicate }
-    Description { ..written, subject: other.subject, predicate }
-  } else {
-    written
-  }
-
-  parent = if twin is some(other) {
-    Parent { unit: other.unit, features: other.parent, is_listed: other.is_listed }
-  } else if broken_down is some(whole) and description.pointer is none {
-    if whole.is_left_out { fail Doubt.no_antecedent }
-    if whole.is_item and not description.is_only_site() { fail Doubt.unclear_whole }
-    Parent { unit: whole.unit, features: whole.features(), is_listed: true }
-  } else {
-    parent_of(mention, description, scope, @memory)
-  }
-
-  if description.is_only_site() and @counts_no_group(mention, stated, parent) {
-    fail Doubt.no_antecedent
-  }
-
-  unit = unit_of(description, parent)
-  is_item = @is_item(mention, description, parent)
-  (predicate, pointer) = (restated(description.predicate, unit, @groups), description.pointer)
-  named = telling(restated(description.subject, unit, @groups))
-  recalled = if description.is_definite { @memory.recall(named, unit) } else { named }
-  is_widened = is_too_narrow(recalled, named, said)
-  subject = if is_widened { named } else { recalled }
-  is_frame = mention.sense is :frame(_, _)
-  counted = Antecedent {
+  Placed { count, unit, has_verb, named_as } =
+    place_count(mention, said, broken_down, scope, @memory, @groups)
+  amount = mention.amount() else return count
+  (features, whole) = @part_and_whole(count, amount, scope.place)
+  @statements.push(Statement {
+    span: mention.span,
+    number: mention.number,
     unit,
-    parent: restated(parent.features, unit, @groups),
-    subject,
-    predicate,
-    pointer,
-    is_listed: parent.is_listed,
-    is_item,
-    is_widened,
-    is_frame,
-    is_at_site: description.is_at_site,
-  }
+    amount,
+    features,
+    whole,
+    has_verb,
+    survey: mention.survey,
+    named_as,
+    lists: @memory.lists_behind(features),
+  })
 
-  if stated is some(amount) {
-    (features, whole) = @part_and_whole(counted, amount, scope.place)
-    has_verb = description.has_verb and not predicate.is_empty()
-
-    // The people of "IDPs: 3,400 people" are named by their label.
-    names = description.names() + (scope.uncounted?.description?.names() else [])
-    @statements.push(Statement {
-      span: mention.span,
-      number: mention.number,
-      unit,
-      amount,
-      features,
-      whole,
-      has_verb,
-      survey: mention.survey,
-      named_as: status_among(names),
-      lists: @memory.lists_behind(features),
-    })
-  }
-
-  counted
+  count
 }
 
 // Whether the label is the site's name, or has the site's first count, of plain people or
@@ -316,45 +268,6 @@ fn Narrative.stands_for_site(self, label: [Piece], is_plain: Bool) -> Bool {
 
 fn Narrative.left_out_between(self, start: Int, end: Int) -> Bool {
   @skipped.any(it => it.doubt == :unknown_label and start < it.span.start < end)
-}
-
-// The count at another site whose words this one leaves out, as the 300 does in "420 people in
-// North, of whom 230 were children, and 300 in South".
-fn Narrative.twin_of(self, mention: Mention, description: Description) -> Antecedent? {
-  if not description.is_at_site or description.has_subject or description.pointer is not none {
-    return none
-  }
-
-  in_sentence = @memory.in_sentence().filter(it => it.is_aside == mention.is_aside)
-  twin = try match mention.joint {
-    :conjunction | :semicolon => in_sentence.last_where(it => it.is_at_site)
-    :comma => in_sentence.last()
-    :start | :breakdown => none
-  }
-
-  if twin.is_at_site and not twin.is_frame { twin } else { none }
-}
-
-// Whether a number that says only where it is leaves unsaid what it counts there, as those of "74%
-// of them in South", of "North: 6" alone and of a first "and 6 in South" do.
-fn Narrative.counts_no_group(self, mention: Mention, amount: Amount?, parent: Parent) -> Bool {
-  amount?.quantity is not some(:count(_))
-    or (mention.is_labelled() and not parent.is_listed)
-    or (mention.joint == :conjunction and @memory.in_sentence().is_empty())
-}
-
-fn Narrative.is_item(self, mention: Mention, description: Description, parent: Parent) -> Bool {
-  previous = @memory.in_sentence().last_where(it => not it.is_aside) else return false
-  if mention.joint is :start | :semicolon { return false }
-
-  // "Of whom 100 were refugees" opens a list of who they were, and "of whom 40 were ill" doesn't.
-  if mention.joint == :comma and (description.pointer is not none or previous.is_frame) {
-    opening = description.predicate.first() else return false
-    return opening.group.axes().all(axis => axis == age_axis)
-  }
-
-  stands_alone = mention.joint == :conjunction and description.has_subject
-  parent.is_listed or previous.form == :later_verb or (previous.has_verb() and not stands_alone)
 }
 
 fn Narrative.part_and_whole(
@@ -386,21 +299,4 @@ fn Narrative.part_and_whole(
   // In "half of them women", the noun names the part and not the whole.
   whole = if predicate.is_empty() { around } else { around + subject }
   (telling(around + subject + predicate), telling(whole))
-}
-
-// A count of people can't be a part of a group of households, or the other way round.
-fn unit_of(description: Description, parent: Parent) -> Unit {
-  needed = all_of(description.features()).leaves().filter_map(feature => feature.unit)
-  inherited = if parent.is_listed or not parent.features.is_empty() { parent.unit } else { none }
-  unit = description.unit
-    else inherited
-    else needed.first()
-    else parent.unit
-    else fail Doubt.no_antecedent
-  if needed.any(other => other != unit) { fail Doubt.mixed_units }
-  if parent.unit != unit and telling(parent.features).any(it => it.place is none) {
-    fail Doubt.mixed_units
-  }
-
-  unit
 }
