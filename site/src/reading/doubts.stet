@@ -1,9 +1,10 @@
 // Why a number isn't taken as a count, and what's left out with it.
-import ./head_counts { is_head_count }
+import ./head_counts { head_counts_in, is_head_count }
 import ./hedges { is_hedge }
 import ./mentions { Mention }
 import ./pieces { Piece }
 import ./tokens { Span }
+import ./wishes { wished_zeros }
 
 pub type Doubt =
   | not_a_head_count
@@ -65,4 +66,11 @@ pub fn takes_its_parts(
 fn counts_heads(sentence: [Piece], mention: Mention) -> Bool {
   at = sentence.find_where(it => it.span == mention.number) else return true
   mention.sense is not :other or is_head_count(sentence, at) or is_hedge(sentence, at + 1)
+}
+
+// The sentence's head counts that no mention has, and that would otherwise vanish.
+pub fn unmentioned_counts(sentence: [Piece], mentions: [Mention]) -> List<Skipped> {
+  (head_counts_in(sentence) + wished_zeros(sentence))
+    .filter(span => not mentions.any(it => it.number?.start == span.start))
+    .map(span => Skipped { span, doubt: :not_a_head_count })
 }

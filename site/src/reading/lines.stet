@@ -42,61 +42,64 @@ pub fn layout_of(text: Str, sentence: [Token]) -> Layout {
 // What a line ended with, of which the items under it are parts.
 pub type Topic = title | counted(Antecedent) | uncounted(Uncounted)
 
-// `sites` are those that its last sentence names, and `doubt` is why its items are left out.
-data Line {
-  layout: Layout,
+// What a line's last sentence hands down to the lines under it.
+pub data Handover {
   topic: Topic = :title,
-  sites: List<Text> = [],
-  doubt: Doubt? = none,
+  sites: List<Text> = [],  // Those that it names.
+  doubt: Doubt? = none,    // Why its items are left out, as they are under "Ensure that:".
   caption: Caption = Caption {},
 }
+
+data Line { layout: Layout, handover: Handover = Handover {} }
 
 // The latest line, after those that it's under.
 pub type Lines { open: List<Line> = [] }
 
 pub fn Lines.new() -> Lines { Lines {} }
 
-// What the sentence carries on from. That's the line that it's an item of, or else the line whose
-// list has just ended.
-pub data Sequel { topic: Topic = :title, is_item: Bool = false }
+// What a sentence takes from the lines above it. The topic is that of the line that it's an item
+// of, or else of the line whose list has just ended. Only a line's first sentence has one.
+pub data Sequel { above: Handover, is_item: Bool }
+
+pub fn Sequel.item_of(self) -> Topic {
+  if @is_item { @above.topic } else { :title }
+}
+
+// Whether it's an item under some group, and not just under a title.
+pub fn Sequel.is_part(self) -> Bool { @is_item and @above.topic is not :title }
 
 pub fn Lines.enter(edit self, layout: Layout) -> Sequel {
   if layout.indent is none and edit @open.last() is some(line) {
     line.layout.ending = layout.ending
-    return Sequel {}
+    return Sequel { above: @handed_down(:title), is_item: false }
   }
 
   outer = @line_above(layout)
-  sequel = if outer is some(at) {
-    Sequel {
-      topic: @open[..at + 1].last_where(it => it.topic is not :title)?.topic else :title,
-      is_item: true,
-    }
-  } else {
-    Sequel { topic: if @open.size > 1 { @open[0].topic } else { :title } }
+  topic: Topic = match outer {
+    some(at) =>
+      @open[..=at].last_where(it => it.handover.topic is not :title)?.handover.topic else :title
+    none => if @open.size > 1 { @open[0].handover.topic } else { :title }
   }
 
   @open.truncate(outer.map(at => at + 1) else 0)
   @open.push(Line { layout })
-  sequel
+  Sequel { above: @handed_down(topic), is_item: outer is not none }
 }
 
-pub fn Lines.set_topic(edit self, topic: Topic) { @open[@open.size - 1].topic = topic }
+// All that the latest line is handed by those that it's under.
+fn Lines.handed_down(self, take topic: Topic) -> Handover {
+  above = @open[..@open.size - 1]
+  Handover {
+    topic,
+    sites: above.flat_map(it => it.handover.sites),
+    doubt: above.filter_map(it => it.handover.doubt).first(),
+    caption: above.last()?.handover.caption else Caption {},
+  }
+}
 
-pub fn Lines.set_sites(edit self, sites: [Text]) { @open[@open.size - 1].sites = sites }
-
-// The sites that are named by the latest sentence, or by a line that it's an item of.
-pub fn Lines.sites(self) -> List<Text> { @open.flat_map(it => it.sites) }
-
-pub fn Lines.set_doubt(edit self, doubt: Doubt?) { @open[@open.size - 1].doubt = doubt }
-
-// Why the latest line is left out, as it is under "Ensure that:".
-pub fn Lines.doubt(self) -> Doubt? { @open[..@open.size - 1].filter_map(it => it.doubt).first() }
-
-pub fn Lines.set_caption(edit self, caption: Caption) { @open[@open.size - 1].caption = caption }
-
-// What the labels over the latest line come to.
-pub fn Lines.caption(self) -> Caption { @open[..@open.size - 1].last()?.caption else Caption {} }
+pub fn Lines.hand_down(edit self, take handover: Handover) {
+  @open[@open.size - 1].handover = handover
+}
 
 fn Lines.line_above(self, layout: Layout) -> Int? {
   previous = (try @open.last()).layout

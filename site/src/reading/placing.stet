@@ -1,10 +1,12 @@
 // Fills in all that a count leaves unsaid: its unit, the group that it's within, and who "the
 // children" are.
+import ../counting/nesting { is_same }
 import ../counting/units { Unit }
+import ./amounts { Amount }
 import ./antecedents { Antecedent }
 import ./descriptions { Description }
 import ./doubts { Doubt }
-import ./features { Feature, age_axis, all_of, telling }
+import ./features { Feature, age_axis, all_of, group_of, telling }
 import ./memory { Memory, is_too_narrow }
 import ./mentions { Mention }
 import ./parents { Parent, parent_of }
@@ -122,4 +124,38 @@ fn is_item(mention: Mention, description: Description, parent: Parent, memory: M
 
   stands_alone = mention.joint == :conjunction and description.has_subject
   parent.is_listed or previous.form == :later_verb or (previous.has_verb() and not stands_alone)
+}
+
+// All that's true of those counted, and the group that a share of them would be taken of. `sites`
+// are those that their sentence may be about.
+pub fn part_and_whole(
+  counted: Antecedent,
+  amount: Amount,
+  place: [Feature],
+  sites: [Text],
+  memory: Memory,
+) -> (List<Feature>, List<Feature>) {
+  Antecedent { parent, subject, predicate, .. } = counted
+  if amount.quantity is :invalid { fail Doubt.not_whole }
+  if amount.quantity is not :count(_) and predicate.is_empty() and not counted.is_listed {
+    fail Doubt.no_antecedent
+  }
+
+  // "Another 250" of the group that was just counted can only be at another site.
+  is_elsewhere = amount.quantity is :count(_)
+    and not sites.is_empty()
+    and memory.earlier.last_where(it => not it.is_aside) is some(last)
+    and is_same(group_of(last.features()), group_of(counted.features()))
+  left_out = if amount.is_further and not is_elsewhere {
+    memory.all_but_the_last(parent + subject, amount)
+  } else {
+    []
+  }
+
+  // The share in "In tents: 40%" isn't of those in tents.
+  around = place.filter(it => predicate.all(said => said.group != it.group)) + parent + left_out
+
+  // In "half of them women", the noun names the part and not the whole.
+  whole = if predicate.is_empty() { around } else { around + subject }
+  (telling(around + subject + predicate), telling(whole))
 }

@@ -9,13 +9,14 @@ import ./head_counts { head_counts_in }
 import ./headings { Passage, divide, passages_of, skipped_headings, summary_openings }
 import ./labels { is_mark }
 import ./lines { layout_of }
+import ./narrative { Narrative }
 import ./pieces { Piece, fold }
 import ./presumptions { Presumption }
 import ./questions { Question, read_question, read_summary_question }
 import ./settings { Place }
 import ./site_names { SiteNames }
 import ./sizes { find_size }
-import ./statements { Narrative, Statement }
+import ./statements { Statement }
 import ./surveys { totals_in }
 import ./tokens { Span, Token, sentences, tokenize }
 import ./total_groups { TotalGroup, next_total_group }
