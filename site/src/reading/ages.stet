@@ -1,9 +1,8 @@
 // Reads ages, such as "under five", "aged 6 to 59 months" and "60 or older".
 import ./amounts { read_amount }
-import ./labels { is_mark }
 import ./numbers { Found, read_number, word_at }
 import ./verbs { is_sure_verb }
-import ./vocabulary { Ages, is_be, noun }
+import ./vocabulary { Ages, is_be, is_mark, noun }
 
 const oldest = 120
 
@@ -20,7 +19,7 @@ pub fn read_age(words: [Text], at: Int) -> Found<Ages>? {
   end = after + (ending?.size else 0)
 
   is_age = is_aged
-    or ((years.value.is_comparison or ending is not none) and is_label(words, at, end))
+    or ((years.value.is_comparison or ending is not none) and labels_a_figure(words, at, end))
     or (ending is not none
       and not is_people(word_at(words, after + 1))
       and reads_as_age(words, at, after))
@@ -133,7 +132,7 @@ fn read_open_end(words: [Text]) -> Found<OpenEnd>? {
 }
 
 // Whether the words from `at` to `end` are the label of a bare figure, as in "Under five: 60".
-fn is_label(words: [Text], at: Int, end: Int) -> Bool {
+fn labels_a_figure(words: [Text], at: Int, end: Int) -> Bool {
   if not is_mark(word_at(words, at - 1)) or word_at(words, end) != ":" { return false }
   figure = read_amount(words[end + 1..]) else return false
   is_mark(word_at(words, end + 1 + figure.size))

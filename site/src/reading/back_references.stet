@@ -1,5 +1,4 @@
 // Openings that point back to a group without naming its people, as "Of the rest" does.
-import ./labels { is_mark }
 import ./mentions { read_frame }
 import ./pieces { Piece, has_amount, span_of, word_of }
 import ./predicates { own_verb }
@@ -7,7 +6,7 @@ import ./settings { is_only_setting, is_whole_site }
 import ./subjects { read_subject }
 import ./tokens { Span }
 import ./verbs { is_sure_verb }
-import ./vocabulary { is_conjunction }
+import ./vocabulary { is_conjunction, is_mark }
 
 // Rewords each opening such as "Of this number" or "In this group" to "of these".
 pub fn with_of_these(take sentence: List<Piece>) -> List<Piece> {

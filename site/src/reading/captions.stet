@@ -4,10 +4,11 @@ import ./bare_counts { may_share_verb }
 import ./clauses { Clause, Form }
 import ./ellipses { as_zero, followed_by }
 import ./head_counts { is_head_count }
-import ./labels { is_later_label, run_of }
+import ./labels { is_later_label }
 import ./mentions { opening_place, read_frame }
 import ./openings { is_statement }
 import ./pieces { Piece, has_amount, word_of }
+import ./runs { run_of }
 import ./sayings { said_by }
 import ./settings { is_only_setting }
 import ./titles { is_title }

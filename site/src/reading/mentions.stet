@@ -7,11 +7,11 @@ import ./doubts { Doubt }
 import ./ellipses { complete }
 import ./features { Feature }
 import ./hedges { has_hedge, with_hedge }
-import ./labels { Run, run_of }
 import ./leads { is_finding, lead_of, read_lead, survey_in }
 import ./openings { has_unread_opening }
 import ./pieces { Piece, has_amount, span_of, word_of }
 import ./predicates { main_verb, read_predicate }
+import ./runs { Run, run_of }
 import ./settings { is_dwelling, is_only_setting }
 import ./short_verbs { short_verb, with_full_verbs }
 import ./tokens { Span }
@@ -25,7 +25,8 @@ pub type Sense =
 
 pub data Mention {
   span: Span,
-  number: Span?,  // It's none for a frame such as "Of the children".
+  number: Span?,    // It's none for a frame such as "Of the children".
+  clause: Int = 0,  // The position of its clause in the sentence.
   joint: Joint,
   follows_comma: Bool,  // As with ", and".
   is_aside: Bool,
@@ -80,21 +81,22 @@ pub fn find_mentions(
     is_unclear = has_unread_opening(clauses, mentions, at, has_place)
     is_labelled = at > 0 and clauses[at - 1].is_label
     is_worded = is_labelled and clauses[at - 1].is_worded
-    run = if is_labelled { run_among(clauses, mentions, at - 1) } else { none }
+    run = if is_labelled { run_behind(clauses, at - 1) } else { none }
     label = if is_worded { some(span_of(clauses[at - 1].pieces)) } else { none }
     found.extend(in_clause.map(it => {
-      Mention { ..it, run, label, doubt: if is_unclear { :unread_opening } else { it.doubt } }
+      doubt: Doubt? = if is_unclear { :unread_opening } else { it.doubt }
+      Mention { ..it, clause: at, run, label, doubt }
     }))
   }
 
   (found, below)
 }
 
-// The run of the label at `at`, by the position of its first mention.
-fn run_among(clauses: [Clause], mentions: [List<Mention>], at: Int) -> Run? {
-  :from(start) = run_of(clauses, at) else return :own_sentence
+// The run of the label at `at`, unless its figure just goes on from the words before it.
+fn run_behind(clauses: [Clause], at: Int) -> Run? {
+  run = run_of(clauses, at)
   is_plain = at == 0 or not clauses[at].is_worded
-  if start == at and is_plain { none } else { :from(mentions[..start].sum(it => it.size)) }
+  if run == :from(at) and is_plain { none } else { run }
 }
 
 // The place that opens a sentence such as "In the school, 40 people were ill".

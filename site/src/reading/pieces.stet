@@ -6,7 +6,7 @@ import ./hedges { may_hedge }
 import ./numbers { is_numeral, read_number, word_at }
 import ./tokens { Span, Token }
 import ./verbs { is_sure_verb, is_verb }
-import ./vocabulary { Ages, is_label, is_month, noun }
+import ./vocabulary { Ages, is_month, is_numbered, noun }
 
 // A gap stands for the rest of a list that couldn't be read, and goes wherever its phrase does.
 pub type Meaning = word | age(Ages) | amount(Amount) | gap
@@ -132,7 +132,7 @@ fn is_date_or_name(words: [Text], at: Int, follows_capital: Bool) -> Bool {
     and earlier is not "in" | "during"
     and not is_numeral(earlier)
     and not (earlier == "since" and not ends_phrase(words[at + 1..]))
-  takes_name = is_label(before)
+  takes_name = is_numbered(before)
     and (follows_capital or earlier is not "the" | "this" | "that" | "our" | "last" | "each")
   is_day = number <= 31 and (takes_day or is_month(after))
   is_year = 1900 <= number <= 2100 and (is_month(before) or before is "in" | "since" | "during")

@@ -47,7 +47,7 @@ pub fn Scopes.next(edit self, sentence: [Piece], mentions: [Mention], memory: Me
   )
   topic: Topic = match mention.run {
     none => return Scope { uncounted, run_topic: none, place: copy @place }
-    some(:from(first)) => @topics[first]
+    some(:from(clause)) => @topics[mentions.partition_point(it => it.clause < clause)]
     some(:own_sentence) => @above
   }
 

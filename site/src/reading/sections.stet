@@ -7,7 +7,6 @@ import ./doubts { Skipped }
 import ./features { Feature }
 import ./head_counts { head_counts_in }
 import ./headings { Passage, divide, passages_of, skipped_headings, summary_openings }
-import ./labels { is_mark }
 import ./lines { layout_of }
 import ./narrative { Narrative }
 import ./pieces { Piece, fold }
@@ -20,6 +19,7 @@ import ./statements { Statement }
 import ./surveys { totals_in }
 import ./tokens { Span, Token, sentences, tokenize }
 import ./total_groups { TotalGroup, next_total_group }
+import ./vocabulary { is_mark }
 import ./whole_site { adds_to, at_site, site_of }
 
 pub data StatedSize { span: Span, size: HouseholdSize? }

@@ -72,7 +72,7 @@ pub fn is_month(word: Str) -> Bool {
 }
 
 // A number after one of these is a name, as in "Block 4".
-pub fn is_label(word: Str) -> Bool {
+pub fn is_numbered(word: Str) -> Bool {
   word is "block" | "zone" | "sector" | "ward" | "camp" | "site" | "day" | "week" | "phase"
     | "round"
 }
@@ -93,3 +93,6 @@ pub fn is_filler(word: Str) -> Bool {
   word is "who" | "that" | "which" | "also" | "still" | "already" | "now" | "currently" | "yet"
     or word is "reportedly" | "either" | "both"
 }
+
+// Whether this ends a label or a figure, as the end of the sentence does too.
+pub fn is_mark(word: Str) -> Bool { word is "" | "," | ";" | ":" | "(" | ")" }

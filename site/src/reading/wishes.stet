@@ -1,6 +1,5 @@
 // Finds the words of a sentence that only say what's recommended, awaited or doubted.
 import ./head_counts { is_head_count }
-import ./labels { is_mark }
 import ./mentions { is_guess }
 import ./pieces { Piece, has_amount, span_of, word_of }
 import ./predicates { own_verb }
@@ -8,7 +7,7 @@ import ./settings { is_time }
 import ./subjects { read_subject }
 import ./tokens { Span }
 import ./verbs { is_sure_verb, is_verb }
-import ./vocabulary { is_conjunction, is_filler, noun }
+import ./vocabulary { is_conjunction, is_filler, is_mark, noun }
 
 pub data Wish { span: Span, is_asked: Bool }
 
