@@ -84,7 +84,8 @@ pub fn Antecedent.ended_list(self, before: [Antecedent], place: [Feature]) -> To
   }
 
   // The items after a colon have no verb to share, unless one follows them or is their label.
-  shares_verb = items.size > 1 and (@has_verb() or @form == :label or items[0].joint != :breakdown)
+  shares_verb =
+    items.size > 1 and (@has_verb() or @form == :label_verb or items[0].joint != :breakdown)
   if not shares_verb { return none }
   shared = @own_features().filter(feature => items.all(it => it.own_features().has(feature)))
   kinds = items.map(it => all_of(it.own_features().filter(feature => not shared.has(feature))))

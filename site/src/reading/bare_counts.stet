@@ -53,7 +53,7 @@ fn is_verbless_item(clause: Clause) -> Bool {
 // As "were ill" is, in "40 people (10%) were ill". The "injured" of "420 people, injured: 40"
 // isn't.
 pub fn is_ending(clause: Clause) -> Bool {
-  clause.joint == :comma and not clause.is_label and opens_with_verb(clause.pieces)
+  clause.joint == :comma and not clause.is_label() and opens_with_verb(clause.pieces)
 }
 
 // "25 men" and "10 under five" do, and so does the summary's "90 in North". "100 in huts" and "12

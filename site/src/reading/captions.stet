@@ -1,18 +1,16 @@
-// Carries a label to the counts after it that only say who, as in "Vaccinated: 12 boys". A label
-// that names people is their whole instead, and one with a bare figure is a part of that count.
+// Carries a label to the counts after it that only say who, as in "Vaccinated: 12 boys".
+// labels.stet says which kinds of label are carried.
 import ./bare_counts { may_share_verb }
 import ./clauses { Clause, Form }
 import ./ellipses { as_zero, followed_by }
 import ./head_counts { is_head_count }
-import ./labels { is_later_label }
-import ./mentions { opening_place, read_frame }
+import ./labelling { is_later_label }
+import ./labels { kind_of_label }
 import ./openings { is_statement }
 import ./pieces { Piece, has_amount, word_of }
 import ./runs { run_of }
-import ./sayings { said_by }
 import ./settings { is_only_setting }
 import ./titles { is_title }
-import ./uncounted { names_uncounted }
 import ./verbs { is_verb }
 import ./vocabulary { noun }
 
@@ -32,15 +30,19 @@ fn Reach.in_force(self) -> Caption {
   if @is_part { Caption {} } else { @caption }
 }
 
-// Gives the completed clauses their captions, and returns the one for any lines under the sentence.
+// A sentence's captions: each clause's, and the one for any lines under it.
+pub data Captions { of_clauses: List<Caption>, below: Caption }
+
+// Gives each completed clause that only says who the verb of its caption. No other clause has one.
 // `above` is what the sentence itself is under.
-pub fn add_captions(edit clauses: List<Clause>, written: [Clause], above: Caption) -> Caption {
+pub fn add_captions(edit clauses: List<Clause>, written: [Clause], above: Caption) -> Captions {
   var reaches = List<Reach>()
   for clause in clauses {
     reaches.push(reach_of(clause, clauses, written, reaches) else Reach { caption: above })
   }
 
   below = reach_of(Clause { joint: :breakdown, follows_colon: true }, clauses, written, reaches)
+  var of_clauses = List.filled(clauses.size, Caption {})
   for at, reach in reaches {
     caption = reach.in_force()
     if caption == (Caption {}) { continue }
@@ -51,18 +53,19 @@ pub fn add_captions(edit clauses: List<Clause>, written: [Clause], above: Captio
     }
 
     if not is_bare_count(pieces) { continue }
-    form: Form = if caption.said.is_empty() { :verbless } else { :label }
-    clauses[at] = Clause { ..clauses[at], pieces: followed_by(pieces, caption.said), form, caption }
+    form: Form = if caption.said.is_empty() { :verbless } else { :label_verb }
+    clauses[at] = Clause { ..clauses[at], pieces: followed_by(pieces, caption.said), form }
+    of_clauses[at] = caption
   }
 
-  below?.in_force() else above
+  Captions { of_clauses, below: below?.in_force() else above }
 }
 
 // `reaches` are those of the clauses before this one. Returns none if it starts afresh.
 fn reach_of(clause: Clause, clauses: [Clause], written: [Clause], reaches: [Reach]) -> Reach? {
   at = reaches.size
   if clause.is_homes { return reaches[at - 1] }
-  if clause.is_label {
+  if clause.is_label() {
     :from(start) = run_of(clauses, at) else return none
     if start < at { return reaches[start] }
   }
@@ -71,7 +74,7 @@ fn reach_of(clause: Clause, clauses: [Clause], written: [Clause], reaches: [Reac
   Reach { caption, is_part } = reaches[head]
   if clause.joint == :semicolon { return Reach { caption } }
 
-  is_bare_label = clauses[head].is_label and not clauses[head].is_worded
+  is_bare_label = clauses[head].label?.figure == :bare
   if clause.joint == :breakdown and not clause.is_included and not is_bare_label {
     if caption_after(written, head, clause, reaches[head].in_force()) is some(inner) {
       return Reach { caption: inner }
@@ -93,7 +96,8 @@ fn has_count(clause: Clause) -> Bool {
 fn caption_after(clauses: [Clause], at: Int, next: Clause, outer: Caption) -> Caption? {
   if has_amount(clauses[at].pieces) or as_zero(clauses[at].pieces) is not none { return none }
   is_first = clauses[..at].all(it => not has_amount(it.pieces))
-  if not is_first and not clauses[at].is_worded and not is_later_label(clauses, at) { return none }
+  is_worded = clauses[at].label?.figure == :worded
+  if not is_first and not is_worded and not is_later_label(clauses, at) { return none }
 
   // The label of "Measles, by sex:" is its first clause.
   last = clauses[at].pieces
@@ -103,39 +107,23 @@ fn caption_after(clauses: [Clause], at: Int, next: Clause, outer: Caption) -> Ca
     and is_title(last)
   words = if is_added and at > 0 { clauses[at - 1].pieces } else { last }
 
-  // The "Injured" of "Health: injured: 3 boys" says who they are, and "Children" wouldn't.
-  known = Caption { ..outer, unknown: [] }
-  if names_group(words) {
-    return if only_says_who(words) { outer } else { known }
-  }
-
-  if is_title(words) { return outer }
-
-  // A place is already read with the counts of its own sentence, if it opens that or starts a run.
-  if is_place(words) {
-    if not next.pieces.is_empty() and (at == 0 or clauses[at].is_worded) { return outer }
-    return outer.saying([words[0].reworded("were"), words[0].reworded(words[0].word)] + words[1..])
-  }
-
   // After "40 were ill, died:", the lines could be of the 40 or of everyone.
-  is_clear = is_first or clauses[at].is_worded or clauses[at].joint == :breakdown
-  if is_clear and said_by(words) is some(verb) { return known.saying(verb) }
-
-  // The bracket of "The camp is crowded (230 children)" follows no label.
-  if not next.follows_colon and (is_statement(words) or words[0].word.ends_with("'s")) {
-    return outer
+  is_clear = is_first or is_worded or clauses[at].joint == :breakdown
+  known = Caption { ..outer, unknown: [] }
+  match kind_of_label(words) {
+    :who | :title => outer
+    :group => known
+    // A place is already read with its own sentence's counts, if it opens that or starts a run.
+    :place if not next.pieces.is_empty() and (at == 0 or is_worded) => outer
+    :place =>
+      outer.saying([words[0].reworded("were"), words[0].reworded(words[0].word)] + words[1..])
+    :saying(verb) if is_clear => known.saying(verb)
+    :saying(_) | :unknown => {
+      // The bracket of "The camp is crowded (230 children)" follows no label.
+      is_prose = not next.follows_colon and (is_statement(words) or words[0].word.ends_with("'s"))
+      if is_prose { outer } else { Caption { ..outer, unknown: outer.unknown + [words] } }
+    }
   }
-
-  Caption { ..outer, unknown: outer.unknown + [words] }
-}
-
-// Whether the label would be lost, unless it's carried to its counts.
-pub fn is_caption(label: [Piece]) -> Bool { not names_group(label) and not is_title(label) }
-
-fn names_group(label: [Piece]) -> Bool { names_uncounted(label) or read_frame(label) is not none }
-
-fn is_place(label: [Piece]) -> Bool {
-  not opening_place(label + [label[0].reworded(":")]).is_empty()
 }
 
 // As the children would in "Vaccinated: 100 children, and 90 people had no shelter".
@@ -148,7 +136,7 @@ fn takes_wrong_verb(clauses: [Clause], at: Int) -> Bool {
 // Whether the clause is a count that only says who, by a noun or an age. The share of "60% girls"
 // could be of the label's group, unlike that of "60% of the girls".
 pub fn is_bare_count(pieces: [Piece]) -> Bool {
-  if as_zero(pieces) is some(zero) { return only_says_who(zero[1..]) }
+  if as_zero(pieces) is some(zero) { return is_only_nouns_and_ages(zero[1..]) }
   at = pieces.find_where(it => it.is_amount()) else return false
   :amount(amount) = pieces[at].meaning else return false
   is_count = match amount.quantity {
@@ -162,10 +150,11 @@ pub fn is_bare_count(pieces: [Piece]) -> Bool {
   is_count
     and word_of(lead, 0) != "of"
     and is_only_setting(lead)
-    and only_says_who(pieces[at + 1..])
+    and is_only_nouns_and_ages(pieces[at + 1..])
 }
 
-fn only_says_who(words: [Piece]) -> Bool {
+// As "women and children under five" are. Words that only give the setting may come between.
+pub fn is_only_nouns_and_ages(words: [Piece]) -> Bool {
   others = words.filter(it => noun(it.word) is none and it.meaning is not :age(_))
   others.size < words.size
     and others.all(it => not is_verb(it.word) and not it.is_amount())

@@ -1,8 +1,8 @@
 // Cuts a sentence into clauses that each state one count at most.
-import ./captions { Caption }
 import ./head_counts { is_head_count }
 import ./items { first_item, stands_alone }
-import ./labels { is_figure, is_label_of, opens_with_label, parts_labels, worded_labels }
+import ./labelling { is_figure, mark_labels, opens_with_label, parts_labels }
+import ./labels { Label }
 import ./leads { is_counting_verb, read_lead }
 import ./numbers { Found }
 import ./pieces { Piece, has_amount, span_of, word_of }
@@ -21,7 +21,7 @@ pub type Form =
   | own_verb    // "40 were ill".
   | later_verb  // The men of "25 men and 15 women were ill".
   | bare        // The men and women of "40 were ill, 25 men and 15 women".
-  | label       // The children of "Vaccinated: 100 children".
+  | label_verb  // The children of "Vaccinated: 100 children".
   | verbless    // Any other, as in "We counted 25 men".
 
 pub data Clause {
@@ -32,15 +32,15 @@ pub data Clause {
   runs_on: Bool = false,      // The next clause completes it, after a colon or with no mark at all.
   is_aside: Bool = false,     // What comes after an aside carries on from what came before it.
   is_homes: Bool = false,     // It has the households of "420 people in 85 households".
-  is_label: Bool = false,     // It's the "Men" of "Men: 80", and the next clause is its figure.
-  is_worded: Bool = false,    // It's a label whose figure has words of its own.
+  label: Label? = none,       // It's the "Men" of "Men: 80", and the next clause is its figure.
   depth: Int = 0,             // How many brackets it's in.
   form: Form = :verbless,
   unsure_verb: Int? = none,  // Where its own verb starts, if that could be taken to say who.
   continues_list: Bool = false,
-  caption: Caption = Caption {},  // Set if it's a count that only says who, after a label.
   pieces: List<Piece> = [],
 }
+
+pub fn Clause.is_label(self) -> Bool { @label is not none }
 
 pub fn split_clauses(sentence: [Piece]) -> List<Clause> {
   var clauses: List<Clause> = [Clause { joint: :start }]
@@ -86,15 +86,7 @@ pub fn split_clauses(sentence: [Piece]) -> List<Clause> {
   }
 
   clauses.retain(clause => not clause.pieces.is_empty())
-  for at in 1..clauses.size {
-    clauses[at - 1].is_label = is_label_of(clauses[at - 1], clauses[at])
-  }
-
-  for at in worded_labels(clauses) {
-    clauses[at].is_label = true
-    clauses[at].is_worded = true
-  }
-
+  mark_labels(edit clauses)
   for at in 0..clauses.size {
     if not is_cut_short(clauses, at) { continue }
     gap = Piece { word: "…", written: "…", span: span_of(clauses[at].pieces), meaning: :gap }
@@ -239,7 +231,7 @@ fn is_cut_short(clauses: [Clause], at: Int) -> Bool {
   var follows_remark = false
   for next in clauses[at + 1..] {
     if next.is_aside and not clauses[at].is_aside { continue }
-    if next.joint != :comma or next.is_label or next.is_aside != clauses[at].is_aside { break }
+    if next.joint != :comma or next.is_label() or next.is_aside != clauses[at].is_aside { break }
     is_last = next.pieces[0].word is "or" | "nor"
     pieces = next.pieces[Int(is_last)..]
     words = pieces[..pieces.find_where(it => is_conjunction(it.word)) else pieces.size]

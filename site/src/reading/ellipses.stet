@@ -189,7 +189,7 @@ fn previous_item(clauses: [Clause], at: Int) -> Int? {
 // Finds the verb in "12 women and 8 men were hurt" or "90 people, including 40 children, were ill".
 fn later_predicate(clauses: [Clause]) -> List<Piece> {
   sure = clauses.find_where(it => {
-    not it.is_label and (is_sure_verb(it.pieces[0].word) or is_hedge(it.pieces, 0))
+    not it.is_label() and (is_sure_verb(it.pieces[0].word) or is_hedge(it.pieces, 0))
   })
 
   if sure is some(at) { return clauses[at].pieces }

@@ -7,6 +7,7 @@ import ./doubts { Doubt }
 import ./ellipses { complete }
 import ./features { Feature }
 import ./hedges { has_hedge, with_hedge }
+import ./labels { Label }
 import ./leads { is_finding, lead_of, read_lead, survey_in }
 import ./openings { has_unread_opening }
 import ./pieces { Piece, has_amount, span_of, word_of }
@@ -36,11 +37,10 @@ pub data Mention {
   survey: Feature?,
   is_finding: Bool,
   as_part: Sense?,  // A bare count's sense if it's a part, when the sentence's lead doesn't matter.
-  doubt: Doubt?,    // Set if the words around it leave no telling who was counted.
-  run: Run?,        // Set for a labelled figure that doesn't go on from the words just before it.
-  // Set if it has a label and words of its own too, as "missing: 12 boys" has.
-  label: Span? = none,
-  caption: Caption,
+  doubt: Doubt?,  // Set if the words around it leave no telling who was counted.
+  label: Label? = none,  // The one just before it.
+  run: Run? = none,  // Set if it has a label, and doesn't go on from the words before that.
+  unknown_labels: List<List<Piece>> = [],  // Those over it that leave no telling who is meant.
 }
 
 pub fn Mention.amount(self) -> Amount? {
@@ -57,7 +57,15 @@ pub fn Mention.is_all(self) -> Bool { @sense is :count(amount, _) and amount.qua
 
 pub fn Mention.is_further(self) -> Bool { @sense is :count(amount, _) and amount.is_further }
 
-pub fn Mention.is_labelled(self) -> Bool { @number is some(number) and @span.start < number.start }
+// Its label, if it has words of its own too, as "missing: 12 boys" has.
+pub fn Mention.worded_label(self) -> Span? {
+  if @label?.figure == :worded { @label?.span } else { none }
+}
+
+// As "Men: 80" does, whose label became its words.
+pub fn Mention.starts_before_number(self) -> Bool {
+  @number is some(number) and @span.start < number.start
+}
 
 // Whether its number, or what's said after that, is among the words at `span`.
 pub fn Mention.reaches(self, span: Span) -> Bool {
@@ -73,29 +81,28 @@ pub fn find_mentions(
 ) -> (List<Mention>, Caption) {
   written = with_full_verbs(split_clauses(sentence), before)
   var clauses = complete(written)
-  below = add_captions(edit clauses, written, above)
+  captions = add_captions(edit clauses, written, above)
   mentions = clauses.map(clause => read_clause(clause))
   has_place = not opening_place(sentence).is_empty()
   var found = List<Mention>()
   for at, in_clause in mentions {
     is_unclear = has_unread_opening(clauses, mentions, at, has_place)
-    is_labelled = at > 0 and clauses[at - 1].is_label
-    is_worded = is_labelled and clauses[at - 1].is_worded
-    run = if is_labelled { run_behind(clauses, at - 1) } else { none }
-    label = if is_worded { some(span_of(clauses[at - 1].pieces)) } else { none }
+    label = if at > 0 { clauses[at - 1].label } else { none }
+    run = if label is none { none } else { run_behind(clauses, at - 1) }
+    unknown_labels = captions.of_clauses[at].unknown
     found.extend(in_clause.map(it => {
       doubt: Doubt? = if is_unclear { :unread_opening } else { it.doubt }
-      Mention { ..it, clause: at, run, label, doubt }
+      Mention { ..it, clause: at, label, run, unknown_labels, doubt }
     }))
   }
 
-  (found, below)
+  (found, captions.below)
 }
 
 // The run of the label at `at`, unless its figure just goes on from the words before it.
 fn run_behind(clauses: [Clause], at: Int) -> Run? {
   run = run_of(clauses, at)
-  is_plain = at == 0 or not clauses[at].is_worded
+  is_plain = at == 0 or clauses[at].label?.figure == :bare
   if run == :from(at) and is_plain { none } else { run }
 }
 
@@ -185,8 +192,6 @@ fn mention_in(clause: Clause, pieces: [Piece], sense: Sense) -> Mention {
     is_finding: is_finding(lead_of(clause.pieces)),
     as_part: read_as_part(clause),
     doubt: doubt_in(clause, if sense is :other { clause.pieces[..] } else { pieces }),
-    run: none,
-    caption: clause.caption,
   }
 }
 

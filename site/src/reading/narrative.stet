@@ -7,7 +7,7 @@ import ./descriptions { Description }
 import ./doubts {
   Doubt, Skipped, Stretch, doubt_below, mark_doubts, takes_its_parts, unmentioned_counts,
 }
-import ./labels { opens_with_label }
+import ./labelling { opens_with_label }
 import ./lines { Handover, Layout, Lines, Sequel, Topic }
 import ./memory { Memory, is_too_narrow }
 import ./mentions { Mention, find_mentions, said_of_subject }
@@ -198,7 +198,7 @@ fn Narrative.record(
   if mention.doubt is some(doubt) { fail doubt }
   is_plain =
     description.features().is_empty() and scope.place.is_empty() and scope.uncounted is none
-  if not mention.caption.unknown.all(label => @stands_for_site(label, is_plain)) {
+  if not mention.unknown_labels.all(label => @stands_for_site(label, is_plain)) {
     fail Doubt.unknown_label
   }
 

@@ -59,10 +59,10 @@ pub fn has_unread_opening(
   has_place: Bool,
 ) -> Bool {
   start = clauses[..at + 1].find_last_where(it => it.joint == :semicolon) else 0
-  is_introduced = not clauses[start].is_label and is_introducer(clauses[start].pieces[0].word)
+  is_introduced = not clauses[start].is_label() and is_introducer(clauses[start].pieces[0].word)
   var is_opening = true, is_unread = false
   for number in start..=at {
-    Clause { pieces, joint, is_aside, is_label, .. } = clauses[number]
+    Clause { pieces, joint, is_aside, label, .. } = clauses[number]
     if is_aside { continue }
     if joint == :conjunction {
       is_opening = is_opening or is_introducer(pieces[0].word)
@@ -72,7 +72,7 @@ pub fn has_unread_opening(
     if not is_opening { continue }
 
     // The opening of "Women, pregnant: 12" is the label's whole, unlike "Apart from women".
-    if is_label and joint == :comma and is_unread and is_introduced { return true }
+    if label is not none and joint == :comma and is_unread and is_introduced { return true }
 
     is_read = (number == 0 and has_place) or is_source(pieces)
     counted = mentions[number].find_where(it => it.sense is not :other) else {

@@ -208,7 +208,7 @@ fn Search.stands_by_itself(self) -> Bool {
 
 // What a label says of a count doesn't change whose part it is.
 fn Search.has_own_predicate(self) -> Bool {
-  not @description.predicate.is_empty() and @mention.form != :label
+  not @description.predicate.is_empty() and @mention.form != :label_verb
 }
 
 // People and their households aren't parts of each other when the same is said of both.

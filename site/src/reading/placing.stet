@@ -91,7 +91,7 @@ fn twin_of(mention: Mention, description: Description, memory: Memory) -> Antece
 // of them in South", of "North: 6" alone and of a first "and 6 in South" do.
 fn counts_no_group(mention: Mention, parent: Parent, memory: Memory) -> Bool {
   mention.amount()?.quantity is not some(:count(_))
-    or (mention.is_labelled() and not parent.is_listed)
+    or (mention.starts_before_number() and not parent.is_listed)
     or (mention.joint == :conjunction and memory.in_sentence().is_empty())
 }
 

@@ -109,7 +109,7 @@ fn loose_share(sentence: [Piece], mentions: [Mention], last: Counted) -> Span? {
   if not is_loose
       or description.has_subject
       or description.pointer is not none
-      or first.is_labelled()
+      or first.starts_before_number()
       or first.doubt is not none
       or says_where(sentence, at) {
     return none
@@ -134,7 +134,7 @@ fn stands_alone(mention: Mention) -> Bool {
   }
 
   match mention.sense {
-    :count(_, it) => it.has_subject and (mention.form != :bare or mention.is_labelled())
+    :count(_, it) => it.has_subject and (mention.form != :bare or mention.starts_before_number())
     :frame(_, _) => true
     :other => false
   }

@@ -1,7 +1,7 @@
 // Tells what each count of a sentence stands under, by the words before it that have no number.
 import ./descriptions { Description }
 import ./features { Feature }
-import ./labels { opens_with_label }
+import ./labelling { opens_with_label }
 import ./lines { Topic }
 import ./memory { Memory }
 import ./mentions { Mention, opening_place }
@@ -32,8 +32,9 @@ pub fn Scopes.new(
   take above: Topic,
 ) -> Scopes {
   // A later label is read with its own count, once its run is known.
-  groups =
-    named.filter(group => not mentions.any(it => it.run is not none and it.label == group.span))
+  groups = named.filter(
+    group => not mentions.any(it => it.run is not none and it.worded_label() == group.span)
+  )
   Scopes { groups, carried, above, place: opening_place(sentence) }
 }
 
@@ -103,8 +104,8 @@ fn group_under(topic: Topic, label: Uncounted?) -> Uncounted? {
 
 // Where a labelled count is. The place of "In tents: 40, men: 80" is only the first label's.
 fn place_of_label(sentence: [Piece], mentions: [Mention], mention: Mention) -> List<Feature> {
-  is_first_label =
-    opens_with_label(sentence) or mentions.any(it => it.label?.start == sentence[0].span.start)
+  is_first_label = opens_with_label(sentence)
+    or mentions.any(it => it.worded_label()?.start == sentence[0].span.start)
   (if is_first_label { [] } else { opening_place(sentence) })
     + opening_place(from_label(sentence, mention))
 }
@@ -112,11 +113,11 @@ fn place_of_label(sentence: [Piece], mentions: [Mention], mention: Mention) -> L
 // The group that's named by the worded label of the first of the mentions.
 fn group_of_label(sentence: [Piece], mentions: [Mention]) -> Uncounted? {
   find_uncounted(from_label(sentence, mentions[0]))
-    .first_where(it => it.span == mentions[0].label and not it.rules_out_any(mentions))
+    .first_where(it => it.span == mentions[0].worded_label() and not it.rules_out_any(mentions))
 }
 
 // A worded label and its count, as a sentence of their own. It's empty if there's no such label.
 fn from_label(sentence: [Piece], mention: Mention) -> List<Piece> {
-  label = mention.label else return []
+  label = mention.worded_label() else return []
   sentence.filter(it => label.start <= it.span.start < mention.span.end)
 }

@@ -1,5 +1,5 @@
 // Cuts a report into sentences, and those into words and marks.
-import ./labels { is_next_label, opens_with_label }
+import ./labelling { is_next_label, opens_with_label }
 import ./pieces { fold }
 import ./vocabulary { is_be, is_conjunction, is_have, is_month, is_negation, is_preposition }
 

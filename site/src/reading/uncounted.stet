@@ -16,7 +16,8 @@ pub data Uncounted { span: Span, description: Description? }
 // The adults show that "Most are children (230 children, 190 adults)" breaks down the whole site.
 // Those under a label of their own show nothing.
 pub fn Uncounted.rules_out_any(self, mentions: [Mention]) -> Bool {
-  size = mentions[1..].find_where(it => it.run is some(:own_sentence) or it.label is not none)
+  size =
+    mentions[1..].find_where(it => it.run is some(:own_sentence) or it.worded_label() is not none)
   mentions[..size.map(it => it + 1) else mentions.size].any(it => @rules_out(it))
 }
 
