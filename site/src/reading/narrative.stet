@@ -7,6 +7,7 @@ import ./descriptions { Description }
 import ./doubts {
   Doubt, Skipped, Stretch, doubt_below, mark_doubts, takes_its_parts, unmentioned_counts,
 }
+import ./hindsight { Hindsight }
 import ./labelling { opens_with_label }
 import ./lines { Handover, Layout, Lines, Sequel, Topic }
 import ./memory { Memory, is_too_narrow }
@@ -18,10 +19,9 @@ import ./placing { Placed, part_and_whole, place_count }
 import ./presumptions { Presumptions }
 import ./scopes { Scope, Scopes }
 import ./statements { Statement }
-import ./surveys { Total, mark_surveys }
+import ./surveys { mark_surveys }
 import ./titles { is_name_of_site }
-import ./tokens { Span }
-import ./total_groups { TotalGroup, restate_question }
+import ./total_groups { restate_question }
 import ./uncounted { Uncounted, find_uncounted, opens_quotation }
 import ./vocabulary { noun }
 import ./wishes { Wish, wishes_in, with_findings_apart }
@@ -34,20 +34,11 @@ pub type Narrative {
   carried: Uncounted? = none,  // A group that an earlier sentence named after the last number.
   lines: Lines = Lines(),
   last_sentence: List<Piece> = [],  // It's empty after an item of a list, a heading or a question.
-  totals: List<Total>,
-  groups: List<TotalGroup>,
-  site_names: List<List<Piece>>?,
+  known: Hindsight,
 }
 
-// `totals` and `groups` are the site's, where they're known from an earlier reading. `trusted` are
-// the presumptions that it bore out. `site_names` are what it's called, and the summary has none.
-pub fn Narrative.new(
-  totals: [Total] = [],
-  groups: [TotalGroup] = [],
-  trusted: List<Span>? = none,
-  site_names: List<List<Piece>>? = none,
-) -> Narrative {
-  Narrative { presumptions: Presumptions(trusted), totals, groups, site_names }
+pub fn Narrative.new(known: Hindsight = Hindsight {}) -> Narrative {
+  Narrative { presumptions: Presumptions(known.trusted), known }
 }
 
 // A sentence whose counts are ready to be read.
@@ -106,7 +97,7 @@ pub fn Narrative.interrupt(edit self) { @last_sentence = [] }
 
 // Reads "of the children" in a question as it would be read in a statement.
 pub fn Narrative.in_context(self, question: Description) -> Description {
-  description = restate_question(question, @groups)
+  description = restate_question(question, @known.groups)
   if not description.is_definite { return description }
   unit = description.unit else :people
   subject = @memory.recall_in_question(description.subject, unit)
@@ -118,7 +109,7 @@ pub fn Narrative.in_context(self, question: Description) -> Description {
 fn Narrative.mentions_in(self, sentence: [Piece], sequel: Sequel) -> (List<Mention>, Caption) {
   before = if sequel.is_item { [] } else { @last_sentence }
   var (mentions, below) = find_mentions(sentence, before: before, above: sequel.above.caption)
-  mark_surveys(edit mentions, @statements, @totals)
+  mark_surveys(edit mentions, @statements, @known.totals?.by_unit else [])
   if sequel.is_part() and not mentions.is_empty() and not carries_on(mentions) {
     mentions[0].joint = :breakdown
   }
@@ -204,7 +195,7 @@ fn Narrative.record(
 
   said = said_of_subject(sentence.mentions[at..])
   Placed { count, unit, has_verb, named_as } =
-    place_count(mention, said, broken_down, scope, @memory, @groups)
+    place_count(mention, said, broken_down, scope, @memory, @known.groups)
   amount = mention.amount() else return count
   (features, whole) = part_and_whole(count, amount, scope.place, sentence.sites, @memory)
   @statements.push(Statement {
@@ -228,7 +219,8 @@ fn Narrative.record(
 // Whether the label is the site's name, or has the site's first count, of plain people or
 // households. `is_plain` is said of the count that's being read.
 fn Narrative.stands_for_site(self, label: [Piece], is_plain: Bool) -> Bool {
-  names = @site_names else return false
+  names = @known.own_names
+  if names.is_empty() { return false }  // No label stands for the summary.
   if names.any(name => is_name_of_site(label, name)) { return true }
 
   start = label[0].span.start

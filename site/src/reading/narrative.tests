@@ -1,5 +1,5 @@
 import ./pieces { fold }
-import ./tokens { sentences }
+import ./tokens { Span, sentences }
 
 fn read(text: Str) -> List<Text> {
   var narrative = Narrative()
