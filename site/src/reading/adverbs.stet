@@ -1,6 +1,6 @@
 // Words such as "still" and "recently", which belong to the verb that they come before.
 import ./pieces { Piece }
-import ./verbs { is_verb }
+import ./verbs { is_verb, looks_like_verb }
 import ./vocabulary { is_filler, noun }
 
 fn is_adverb(piece: Piece) -> Bool {
@@ -30,6 +30,5 @@ pub fn with_adverbs(pieces: [Piece], verb: Int) -> Int {
 }
 
 fn may_be_verb(piece: Piece) -> Bool {
-  piece.meaning is :word
-    and (is_verb(piece.word) or piece.word.ends_with("ed") or piece.word.ends_with("ing"))
+  piece.meaning is :word and (looks_like_verb(piece.word) or piece.word.ends_with("ing"))
 }

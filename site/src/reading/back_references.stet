@@ -6,7 +6,7 @@ import ./settings { is_only_setting, is_whole_site }
 import ./subjects { read_subject }
 import ./tokens { Span }
 import ./verbs { is_sure_verb }
-import ./vocabulary { is_conjunction, is_mark }
+import ./vocabulary { is_conjunction, is_mark, is_partitive }
 
 // Rewords each opening such as "Of this number" or "In this group" to "of these".
 pub fn with_of_these(take sentence: List<Piece>) -> List<Piece> {
@@ -49,14 +49,14 @@ pub fn back_references_in(sentence: [Piece]) -> List<BackReference> {
 fn opening_at(sentence: [Piece], at: Int) -> List<Piece>? {
   before = word_of(sentence, if word_of(sentence, at - 1) == "out" { at - 2 } else { at - 1 })
   if not (is_mark(before) or is_conjunction(before) or before == "while")
-      or not (is_partitive(sentence[at].word)
+      or not (opens_part(sentence[at].word)
         or sentence[at].word is "in" | "within" | "from" | "for")
       or is_mark(word_of(sentence, at + 1)) {
     return none
   }
 
   // The number of "of the 40 cases" is the opening's own.
-  has_number = is_partitive(sentence[at].word)
+  has_number = opens_part(sentence[at].word)
     and word_of(sentence, at + 1) is "the" | "these" | "those"
     and (sentence.get(at + 2)?.is_amount() else false)
     and not is_sure_verb(word_of(sentence, at + 3))
@@ -85,7 +85,7 @@ fn points_back(opening: [Piece], counts: [Piece]) -> Bool {
   (first, last) = (opening[1], opening[opening.size - 1].word)
   is_rest = first.meaning is :amount(amount) and amount.is_further
   is_definite = first.word is "the" | "this" | "that" | "these" | "those" | "them" | "their"
-  if not is_partitive(opening[0].word) {
+  if not opens_part(opening[0].word) {
     return (is_rest and (opening.size == 2 or opening[0].word != "for"))
       or (is_definite and is_word_for_group(last))
   }
@@ -116,7 +116,8 @@ fn names_everyone(words: [Piece]) -> Bool {
     and words.any(it => it.word is "total" | "population" | "community" or is_whole_site(it.word))
 }
 
-fn is_partitive(word: Str) -> Bool { word is "of" | "among" | "amongst" }
+// Elsewhere an "amongst" only counts once it's been reworded, which takes a group that can be read.
+fn opens_part(word: Str) -> Bool { is_partitive(word) or word == "amongst" }
 
 fn is_word_for_group(word: Str) -> Bool {
   word is "these" | "those" | "them" | "latter" | "former" | "group" | "groups" | "subgroup"

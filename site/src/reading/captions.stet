@@ -12,7 +12,7 @@ import ./runs { run_of }
 import ./settings { is_only_setting }
 import ./titles { is_title }
 import ./verbs { is_verb }
-import ./vocabulary { noun }
+import ./vocabulary { is_partitive, noun }
 
 // What the labels over a count come to. `said` is their verb, as "were vaccinated" is, and
 // `unknown` are those that leave no telling who is meant.
@@ -83,7 +83,7 @@ fn reach_of(clause: Clause, clauses: [Clause], written: [Clause], reaches: [Reac
 
   opens_parts = clause.form == :bare
     or (clause.joint == :breakdown and not is_bare_label)
-    or word_of(clause.pieces, 0) is "of" | "among"
+    or is_partitive(word_of(clause.pieces, 0))
   Reach { caption, is_part: is_part or (opens_parts and clauses[..=head].any(it => has_count(it))) }
 }
 

@@ -10,7 +10,7 @@ import ./predicates { opens_with_verb, own_verb }
 import ./shelters { is_only_place }
 import ./subjects { read_noun_phrase }
 import ./verbs { is_sure_verb }
-import ./vocabulary { is_conjunction, noun }
+import ./vocabulary { is_conjunction, is_partitive, noun }
 
 // How a clause is joined to the one before. A `breakdown` follows "including", a colon or a
 // bracket.
@@ -279,11 +279,11 @@ fn starts_clause(sentence: [Piece], at: Int, so_far: [Piece]) -> Bool {
     // A clause that opens with "of whom 9" already has its count.
     is_pointer = word_of(so_far, 1) is "whom" | "which" | "these" | "them" and has_amount(so_far)
     return not is_pointer
-      and so_far[0].word is "of" | "among"
+      and is_partitive(so_far[0].word)
       and (so_far.size > 2 or noun(last.word) is not none)
   }
 
-  sentence[at].word is "of" | "among"
+  is_partitive(sentence[at].word)
     and word_of(sentence, at + 1) is "whom" | "which"
     and not last.is_amount()
     and last.word != "out"

@@ -4,7 +4,7 @@ import ../counting/group { Group, having }
 import ../counting/units { Unit }
 import ./features { Feature, being }
 import ./pieces { Piece, word_of, written }
-import ./verbs { Verb, is_do, is_lack, known_verb, regular_verb, stem }
+import ./verbs { Verb, is_do, is_lack, known_verb, looks_past, regular_verb, stem }
 import ./vocabulary {
   is_article, is_be, is_bodily, is_filler, is_have, is_negation, is_preposition,
 }
@@ -134,7 +134,7 @@ fn singular(word: Str) -> Text {
 }
 
 fn opposite_of(word: Str) -> Str? {
-  if word.ends_with("ed") and not word.starts_with("under") {
+  if looks_past(word) and not word.starts_with("under") {
     word.strip_prefix("un")
   } else {
     word.strip_prefix("non-")

@@ -7,7 +7,7 @@ import ./pieces { Piece, word_of }
 import ./predicates { main_verb, read_predicate }
 import ./settings { at_named_site }
 import ./subjects { read_subject }
-import ./verbs { is_sure_verb, is_verb }
+import ./verbs { is_sure_verb, is_verb, looks_past }
 import ./vocabulary { is_conjunction, is_filler, is_preposition }
 
 // "Of whom" points to the count just before, and "of these" to all of its list. "Of them" may also
@@ -60,8 +60,8 @@ pub fn read_description(pieces: [Piece]) -> Description? {
     return Description { ..description, is_at_site: true }
   }
 
-  is_partitive = word_of(pieces, 0) == "of"
-  determiner = if is_partitive { word_of(pieces, 1) } else { "" }
+  follows_of = word_of(pieces, 0) == "of"
+  determiner = if follows_of { word_of(pieces, 1) } else { "" }
   rest = pieces[skip_determiners(pieces)..]
   pointer = pointer_of(determiner)
   is_definite = determiner == "the"
@@ -134,7 +134,7 @@ fn stands_without_noun(pieces: [Piece]) -> Bool {
   if is_filler(word) or word.ends_with("ly") { return stands_without_noun(pieces[1..]) }
 
   is_condition =
-    word.ends_with("ed") or word is "sick" | "ill" | "missing" | "dead" | "pregnant" | "homeless"
+    looks_past(word) or word is "sick" | "ill" | "missing" | "dead" | "pregnant" | "homeless"
   is_condition
     and (next == "" or is_sure_verb(next) or is_conjunction(next) or is_preposition(next))
 }

@@ -12,7 +12,7 @@ import ./subjects { read_noun_phrase, read_subject }
 import ./uncounted { describe_group }
 import ./unsure_verbs { unsure_verb }
 import ./verbs { is_sure_verb }
-import ./vocabulary { is_be }
+import ./vocabulary { is_be, is_partitive }
 
 pub fn complete(written: [Clause]) -> List<Clause> {
   sheltered = with_shelters(written)
@@ -124,7 +124,7 @@ fn completed(clauses: [Clause], at: Int, is_bare: Bool) -> List<Piece> {
 
   head = clauses[first].pieces
   lead = lead_of(head)
-  if head[0].word is "of" | "among" { return pieces }
+  if is_partitive(head[0].word) { return pieces }
 
   // In "We treated 12 women and 8 men", the men were treated too.
   if not lead.is_empty() {
@@ -160,7 +160,7 @@ fn is_late_subject(clauses: [Clause], first: Int, at: Int) -> Bool {
 
   head = clauses[first].pieces
   if main_verb(head) is not none { return false }
-  if head[0].word is not "of" | "among" {
+  if not is_partitive(head[0].word) {
     return not head[0].is_amount() and opens_subject(lead_of(head))
   }
 

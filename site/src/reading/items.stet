@@ -7,7 +7,7 @@ import ./predicates { main_verb, own_verb }
 import ./settings { is_only_setting }
 import ./subjects { is_adjective, read_noun_phrase, read_subject }
 import ./verbs { is_sure_verb, known_verb }
-import ./vocabulary { Noun, is_article, is_bodily, is_filler, is_preposition, noun }
+import ./vocabulary { Noun, is_article, is_bodily, is_filler, is_partitive, is_preposition, noun }
 
 // What a list's first item is like.
 pub type FirstItem =
@@ -23,7 +23,7 @@ pub type Role = item | remark | doubtful
 pub fn first_item(clause: [Piece]) -> FirstItem? {
   said = try said_in(clause)
   if noun(word_of(said, said.size - 1)) is some(last) and read_opening(said).helper != :have {
-    return if last == (Noun { unit: last.unit }) { none } else { :kind(last) }
+    return if last.is_plain() { none } else { :kind(last) }
   }
 
   opening = read_opening(said)
@@ -123,7 +123,7 @@ pub fn opens_remark(word: Str) -> Bool {
 pub fn stands_alone(words: [Piece]) -> Bool {
   is_count = words[0].is_amount() and read_description(words[1..]) is not none
   is_zero = words[0].word == "no" and read_subject(words[1..]) is not none
-  is_count or is_zero or words[0].word is "of" | "among" or main_verb(words) is not none
+  is_count or is_zero or is_partitive(words[0].word) or main_verb(words) is not none
 }
 
 // "Tents" and "makeshift shelters" do. A name may only say where the place is.

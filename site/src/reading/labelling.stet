@@ -10,7 +10,7 @@ import ./sayings { said_by }
 import ./subjects { read_subject }
 import ./uncounted { describe_group, opens_quotation }
 import ./verbs { is_sure_verb }
-import ./vocabulary { is_mark, is_preposition, noun }
+import ./vocabulary { is_mark, is_partitive, is_preposition, noun }
 
 pub fn mark_labels(edit clauses: List<Clause>) {
   for at in 1..clauses.size {
@@ -133,7 +133,8 @@ fn may_label(label: Clause, figure: Clause) -> Bool {
 // As "by sex" and "as follows" are.
 fn is_remark(words: [Piece]) -> Bool {
   opens_remark(words[0].word)
-    or words[0].word is "of" | "among" | "the"
+    or is_partitive(words[0].word)
+    or words[0].word == "the"
     or opens_quotation(words)
     or words.any(it => it.word == "follows" or (it.word == "by" and said_by(words) is none))
 }

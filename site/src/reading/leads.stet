@@ -7,6 +7,7 @@ import ./settings { at_named_site, is_only_setting }
 import ./shelters { shelter_in }
 import ./subjects { read_noun_phrase }
 import ./uncounted { is_casualty }
+import ./verbs { looks_past }
 import ./vocabulary { is_be, is_filler, is_have, is_negation, is_preposition, noun }
 
 pub type Lead =
@@ -53,7 +54,7 @@ pub fn read_lead(pieces: [Piece]) -> Lead {
 // "The population reached a total of" do give the site's.
 fn without_idle_total(words: [Piece]) -> List<Piece> {
   [.., verb, total, of] = words else return words
-  is_deed = (verb.word.ends_with("ed") or verb.word is "hit" | "struck")
+  is_deed = (looks_past(verb.word) or verb.word is "hit" | "struck")
     and verb.word is not "reported" | "estimated" | "enumerated" | "numbered" | "accommodated"
     and words.all(it => it.word != "population")
   if is_deed and total.word == "total" and of.word == "of" {

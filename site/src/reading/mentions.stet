@@ -17,7 +17,7 @@ import ./settings { is_dwelling, is_only_setting }
 import ./short_verbs { short_verb, with_full_verbs }
 import ./tokens { Span }
 import ./verbs { is_sure_verb }
-import ./vocabulary { is_preposition }
+import ./vocabulary { is_partitive, is_preposition }
 
 pub type Sense =
   | count(Amount, Description)
@@ -213,7 +213,7 @@ fn read_as_part(clause: Clause) -> Sense? {
 }
 
 pub fn read_frame(pieces: [Piece]) -> Sense? {
-  if word_of(pieces, 0) is not "of" | "among" { return none }
+  if not is_partitive(word_of(pieces, 0)) { return none }
   at = if word_of(pieces, 1) == "the" { 2 } else { 1 }
   of = pieces[0].reworded("of")
   if (try pieces.get(at)).meaning is :amount(amount) {
@@ -247,7 +247,7 @@ fn read_count(lead: [Piece], amount: Amount, rest: [Piece]) -> Description? {
     try read_description(rest)
   }
 
-  if word_of(lead, 0) is "of" | "among" and pointer_of(word_of(lead, 1)) is some(pointer) {
+  if is_partitive(word_of(lead, 0)) and pointer_of(word_of(lead, 1)) is some(pointer) {
     return Description { ..description, pointer }
   }
 

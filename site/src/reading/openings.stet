@@ -5,7 +5,7 @@ import ./leads { lead_of }
 import ./mentions { Mention, read_frame }
 import ./pieces { Piece, word_of }
 import ./uncounted { is_casualty }
-import ./verbs { is_verb }
+import ./verbs { looks_like_verb }
 import ./vocabulary { is_preposition, noun }
 
 // Rewords each opening such as "For children" or "As for those in tents" to begin with "among".
@@ -117,9 +117,7 @@ fn is_introducer(word: Str) -> Bool {
 pub fn is_statement(pieces: [Piece]) -> Bool {
   if pieces[0].word == "we" { return true }
   not is_introducer(pieces[0].word)
-    and pieces[1..].any(
-      it => is_verb(it.word) or it.word is "said" | "say" | "told" or it.word.ends_with("ed")
-    )
+    and pieces[1..].any(it => looks_like_verb(it.word) or it.word is "said" | "say" | "told")
 }
 
 // "Missing" does in "the missing", and not in "missing records".

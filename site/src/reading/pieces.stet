@@ -6,7 +6,7 @@ import ./hedges { may_hedge }
 import ./numbers { is_numeral, read_number, word_at }
 import ./tokens { Span, Token }
 import ./verbs { is_sure_verb, is_verb }
-import ./vocabulary { Ages, is_month, is_numbered, noun }
+import ./vocabulary { Ages, is_month, is_numbered, is_partitive, noun }
 
 // A gap stands for the rest of a list that couldn't be read, and goes wherever its phrase does.
 pub type Meaning = word | age(Ages) | amount(Amount) | gap
@@ -60,9 +60,8 @@ pub fn fold(tokens: [Token]) -> List<Piece> {
 // Turns the "of all" or "of all the" that comes before a number into "of the".
 fn make_definite(edit before: List<Piece>) {
   at = before.size - if before.last()?.word == "the" { 2 } else { 1 }
-  if word_of(before, at) != "all" or word_of(before, at - 1) is not "of" | "among" | "for" {
-    return
-  }
+  link = word_of(before, at - 1)
+  if word_of(before, at) != "all" or not (is_partitive(link) or link == "for") { return }
 
   before[at] = before[at].reworded("the")
   before.truncate(at + 1)

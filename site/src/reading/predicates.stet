@@ -8,7 +8,7 @@ import ./hedges { is_hedge, with_hedge }
 import ./pieces { Piece, word_of, written }
 import ./settings { dwelling_in, is_only_setting, place_in }
 import ./subjects { parts_two_nouns, read_noun_phrase, read_subject }
-import ./verbs { is_sure_verb, is_verb, known_verb }
+import ./verbs { is_sure_verb, known_verb, looks_like_verb }
 import ./vocabulary {
   is_article, is_bodily, is_conjunction, is_filler, is_negation, is_preposition,
 }
@@ -111,10 +111,9 @@ pub fn own_verb(clause: [Piece]) -> Int? {
   if opens_with_verb(clause[at..]) { at } else { none }
 }
 
-// An unknown word is taken for a verb if it's in the past tense.
 pub fn opens_with_verb(pieces: [Piece]) -> Bool {
   first = pieces.first_where(it => it.word is "who" | "that" | "which" or not is_filler(it.word))
-  first is some(piece) and (is_verb(piece.word) or piece.word.ends_with("ed"))
+  first is some(piece) and looks_like_verb(piece.word)
 }
 
 // The "or", "and" or "but" at which phrases with their own verbs are parted first.

@@ -5,6 +5,7 @@ import ./labelling { is_figure }
 import ./mentions { read_frame }
 import ./openings { is_source, is_statement, names_people }
 import ./pieces { has_amount }
+import ./vocabulary { is_partitive }
 
 // A run is read as a sentence of its own, or else from the position of one of its sentence's
 // clauses.
@@ -51,7 +52,7 @@ fn opens_run(clauses: [Clause], at: Int) -> Bool {
 // Labels carry on such a list until it's closed by a semicolon or its "and".
 fn opens_list(clauses: [Clause], at: Int) -> Bool {
   clause = clauses[at]
-  if clause.is_label() { return clause.pieces[0].word is "of" | "among" }
+  if clause.is_label() { return is_partitive(clause.pieces[0].word) }
   at > 0 and clause.follows_colon and not is_figure(clause) and has_amount(clauses[at - 1].pieces)
 }
 

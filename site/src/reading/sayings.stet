@@ -7,7 +7,7 @@ import ./pieces { Piece, word_of }
 import ./settings { at_named_site, is_only_setting }
 import ./subjects { read_subject }
 import ./titles { is_plain }
-import ./verbs { is_sure_verb, known_verb }
+import ./verbs { is_sure_verb, known_verb, looks_past }
 import ./vocabulary { is_conjunction, is_preposition }
 
 // Returns none if there's no telling what the label says of them, as with "Measles".
@@ -68,7 +68,7 @@ fn is_deed(phrase: [Piece]) -> Bool {
 // As "treated for measles", "living in tents" and "female" are, unlike "suspected cholera".
 fn is_state(phrase: [Piece]) -> Bool {
   (word, next) = (phrase[0].word, word_of(phrase, 1))
-  is_adjective = (word.ends_with("ed") and word.size > 3)
+  is_adjective = (looks_past(word) and word.size > 3)
     or is_stricken(word)
     or word is "hurt" | "born" | "absent" | "hungry" | "unwell" | "unable" | "blind" | "deaf"
     or word is "lactating" | "breastfeeding" | "vulnerable" | "eligible"

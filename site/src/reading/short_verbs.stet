@@ -6,7 +6,9 @@ import ./ellipses { followed_by }
 import ./pieces { Piece, has_amount, word_of }
 import ./predicates { own_verb }
 import ./verbs { is_sure_verb, known_verb }
-import ./vocabulary { is_be, is_conjunction, is_filler, is_negation, is_preposition, noun }
+import ./vocabulary {
+  is_be, is_conjunction, is_filler, is_negation, is_partitive, is_preposition, noun,
+}
 
 // Where a clause's verb starts, if nothing comes of it. "The 420 people are:" and "Among them were"
 // go on in the next clause, and "lost all they had" lacks nothing.
@@ -77,7 +79,7 @@ fn only_verb_before(clauses: [Clause], at: Int, helper: Helper) -> (Int, Int)? {
     }
 
     // With no comma before it, the count is in the same list of parts.
-    opens_parts = clause.joint == :breakdown or clause.pieces[0].word is "of" | "among"
+    opens_parts = clause.joint == :breakdown or is_partitive(clause.pieces[0].word)
     if clause.joint == :semicolon and nearest is not none { break }
     if opens_parts and not clauses[at].follows_comma { break }
   }

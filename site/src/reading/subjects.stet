@@ -7,7 +7,7 @@ import ./numbers { Found }
 import ./pieces { Piece, word_of }
 import ./verbs { is_sure_verb }
 import ./vocabulary {
-  Noun, is_article, is_be, is_conjunction, is_filler, is_negation, is_preposition, noun, plural,
+  is_article, is_be, is_conjunction, is_filler, is_negation, is_preposition, noun, plural,
 }
 
 const max_adjectives = 3
@@ -144,7 +144,7 @@ fn describe(pieces: [Piece], unit: Unit) -> List<Feature> {
   }
 
   known = noun(first.word) else return [state(pieces[..size])] + rest
-  if known == (Noun { unit: known.unit }) { return rest }
+  if known.is_plain() { return rest }
 
   // A refugee household is a kind of household, and not a person who is a refugee.
   if known.unit != unit { return [state(pieces[..1])] + rest }

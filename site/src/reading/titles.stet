@@ -7,7 +7,8 @@ import ./openings { is_source }
 import ./pieces { Piece, word_of }
 import ./settings { at_named_site, is_only_setting, is_whole_site }
 import ./uncounted { is_comparison, opens_quotation }
-import ./vocabulary { Noun, is_be, is_filler, is_have, noun }
+import ./verbs { looks_past }
+import ./vocabulary { is_be, is_filler, is_have, is_plain_noun }
 
 pub fn is_title(label: [Piece]) -> Bool {
   if after_adverbs(label.map(it => it.reworded(it.word))).is_empty() { return true }
@@ -31,7 +32,7 @@ fn describes_site(label: [Piece]) -> Bool {
   (is_whole_site(subject.word) or subject.word == "population" or subject.word == at_named_site)
     and label[..label.size - 1].all(it => is_plain(it))
     and is_be(verb.word)
-    and (last.word.ends_with("crowded") or not last.word.ends_with("ed"))
+    and (last.word.ends_with("crowded") or not looks_past(last.word))
 }
 
 // Whether the label is a title but for the site's name, as "Kalma" and "Kalma census" are.
@@ -52,8 +53,6 @@ pub fn is_plain(piece: Piece) -> Bool {
     or title_words.has(word)
     or (word.strip_suffix("s") is some(singular) and title_words.has(singular))
 }
-
-fn is_plain_noun(word: Str) -> Bool { noun(word) is some(it) and it == (Noun { unit: it.unit }) }
 
 // Any of these may be a plural too.
 const title_words = Set.of(

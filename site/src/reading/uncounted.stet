@@ -7,8 +7,8 @@ import ./features { group_of }
 import ./mentions { Mention }
 import ./pieces { Piece, has_amount, span_of, word_of }
 import ./tokens { Span }
-import ./verbs { is_sure_verb }
-import ./vocabulary { Noun, is_bodily, noun, plural }
+import ./verbs { is_sure_verb, looks_past }
+import ./vocabulary { is_bodily, is_plain_noun, noun, plural }
 
 // `description` is none if there's no telling who they are.
 pub data Uncounted { span: Span, description: Description? }
@@ -87,7 +87,7 @@ fn without_capital(take pieces: List<Piece>) -> List<Piece> {
     word = pieces[at].word
     is_common = pieces[at].meaning is :age(_)
       or word is "new" | "young" | "old" | "older" | "other" | "poor" | "single" | "vulnerable"
-      or word.ends_with("ed")
+      or looks_past(word)
       or word.ends_with("ly")
       or word.ends_with("ing")
     if is_casualty(word) or (at == 0 and is_common) {
@@ -116,6 +116,4 @@ pub fn is_casualty(word: Str) -> Bool {
 
 fn is_plural_noun(word: Str) -> Bool { noun(word) is not none and plural(word) == word }
 
-fn names_a_kind(word: Str) -> Bool {
-  is_plural_noun(word) and noun(word) is some(it) and it != (Noun { unit: it.unit })
-}
+fn names_a_kind(word: Str) -> Bool { is_plural_noun(word) and not is_plain_noun(word) }

@@ -6,6 +6,7 @@ import ./leads { is_service, is_stricken, lead_of, opens_subject }
 import ./pieces { Piece, word_of }
 import ./predicates { main_verb, opens_with_verb, own_verb }
 import ./subjects { read_subject }
+import ./verbs { looks_past }
 import ./vocabulary { is_filler, is_preposition }
 
 // Where such a verb starts in the clause at `at`, if a later count's verb could be taken for its.
@@ -30,7 +31,7 @@ pub fn unsure_verb(clauses: [Clause], at: Int) -> Int? {
   says_who = is_stricken(first.word)
     or is_service(first.word)
     or word_of(words, 1) == "by"
-    or (not has_adverb and first.word.ends_with("ed") and is_preposition(word_of(words, 1)))
+    or (not has_adverb and looks_past(first.word) and is_preposition(word_of(words, 1)))
   is_own = if next.joint == :conjunction {
     not says_who or names_nobody(next.pieces)
   } else {

@@ -45,3 +45,8 @@ pub fn is_sure_verb(word: Str) -> Bool {
 pub fn is_verb(word: Str) -> Bool {
   is_sure_verb(word) or (known_verb(word) is not none and not word.ends_with("ing"))
 }
+
+// A word that isn't known is taken for a past tense or a participle by its ending.
+pub fn looks_past(word: Str) -> Bool { word.ends_with("ed") }
+
+pub fn looks_like_verb(word: Str) -> Bool { is_verb(word) or looks_past(word) }

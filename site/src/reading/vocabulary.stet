@@ -13,7 +13,12 @@ pub const adulthood = Ages { from: 18 * 12 }
 // `role` is for a noun that says something besides age and sex, and is its plural.
 pub data Noun { unit: Unit = :people, ages: Ages = Ages {}, sex: Sex? = none, role: Text? = none }
 
+// Whether it gives only the unit, as "people" and "families" do.
+pub fn Noun.is_plain(self) -> Bool { self == (Noun { unit: @unit }) }
+
 pub fn noun(word: Str) -> Noun? { plural_noun(plural(word)) }
+
+pub fn is_plain_noun(word: Str) -> Bool { noun(word)?.is_plain() else false }
 
 pub fn plural(word: Str) -> Text {
   match word {
@@ -82,6 +87,9 @@ pub fn is_article(word: Str) -> Bool { word is "a" | "an" | "the" | "any" | "the
 pub fn is_negation(word: Str) -> Bool { word is "no" | "not" | "never" | "without" }
 
 pub fn is_conjunction(word: Str) -> Bool { word is "and" | "or" | "but" | "nor" }
+
+// These come before a whole, as in "of whom" and "among the injured".
+pub fn is_partitive(word: Str) -> Bool { word is "of" | "among" }
 
 pub fn is_preposition(word: Str) -> Bool {
   word is "in" | "at" | "on" | "of" | "to" | "for" | "from" | "by" | "with" | "without" | "per"

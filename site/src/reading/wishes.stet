@@ -6,7 +6,7 @@ import ./predicates { own_verb }
 import ./settings { is_time }
 import ./subjects { read_subject }
 import ./tokens { Span }
-import ./verbs { is_sure_verb, is_verb }
+import ./verbs { is_sure_verb, looks_like_verb }
 import ./vocabulary { is_conjunction, is_filler, is_mark, noun }
 
 pub data Wish { span: Span, is_asked: Bool }
@@ -149,7 +149,7 @@ fn is_unfinished(question: [Piece]) -> Bool {
   (first.is_amount() or is_mark(first.word)) and not has_verb(question)
 }
 
-fn has_verb(words: [Piece]) -> Bool { words.any(it => is_verb(it.word) or it.word.ends_with("ed")) }
+fn has_verb(words: [Piece]) -> Bool { words.any(it => looks_like_verb(it.word)) }
 
 // Whether the wish comes before what its sentence states, as "Until all are fed," does.
 fn is_fronted(sentence: [Piece], start: Int) -> Bool {
