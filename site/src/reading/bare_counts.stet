@@ -25,7 +25,7 @@ pub fn find_bare_counts(clauses: [Clause]) -> List<Int> {
 // How many of the clauses, from the first, are bare counts.
 fn run_size(clauses: [Clause]) -> Int {
   size = clauses.find_where(it => not is_verbless_item(it)) else clauses.size
-  if size == 0 or clauses[0].joint != :comma or not only_says_who(clauses[0].pieces) { return 0 }
+  if size == 0 or clauses[0].joint != :comma or not is_only_subject(clauses[0].pieces) { return 0 }
   next = clauses.get(size) else return size
   if is_ending(next) { return 0 }
   if not may_share_verb(next, size) { return size }
@@ -56,9 +56,10 @@ pub fn is_ending(clause: Clause) -> Bool {
   clause.joint == :comma and not clause.is_label() and opens_with_verb(clause.pieces)
 }
 
-// "25 men" and "10 under five" do, and so does the summary's "90 in North". "100 in huts" and "12
-// missing" have just left out the verb.
-fn only_says_who(pieces: [Piece]) -> Bool {
+// "25 men" and "10 under five" are, and so is the summary's "90 in North". "100 in huts" and "12
+// missing" have just left out the verb. "12 ill men" is one too, since it can still be a part,
+// though it says too much to take a label's verb.
+fn is_only_subject(pieces: [Piece]) -> Bool {
   if pieces[0].meaning is :amount(amount) and amount.is_further { return false }
   words = after_amount(pieces)
   not words.is_empty()

@@ -1,7 +1,7 @@
 // Takes the "(55%)" out of "230 (55%) were children", so that the count is read as if it stood
 // alone.
 import ../counting/share { Share }
-import ./amounts { Amount, read_amount }
+import ./amounts { read_amount }
 import ./pieces { Piece, fold, has_amount, word_of }
 import ./predicates { own_verb }
 import ./tokens { Span, Token }
@@ -55,7 +55,7 @@ fn last_counts(pieces: [Piece]) -> List<Span> {
     if piece.meaning is :amount(amount) {
       if amount.quantity is not :count(_) { break }
       numbers.insert(0, piece.span)
-    } else if ends_phrase(piece.word) {
+    } else if cuts_off_percentage(piece.word) {
       break
     } else if piece.word is "and" | "including" and not numbers.is_empty() {
       // "25 men and 15 women were injured (10%)" is of both together, which isn't checked.
@@ -71,7 +71,7 @@ fn last_counts(pieces: [Piece]) -> List<Span> {
   numbers
 }
 
-fn ends_phrase(word: Str) -> Bool {
+fn cuts_off_percentage(word: Str) -> Bool {
   word is "," | ";" | ":" | "(" | ")" | "-" | "–" | "—" | "but" | "while" | "whom" | "which"
     or word is "most" | "mostly" | "majority" | "many" | "some"
 }

@@ -1,6 +1,6 @@
 // Cuts a sentence into clauses that each state one count at most.
 import ./head_counts { is_head_count }
-import ./items { first_item, stands_alone }
+import ./items { first_item, is_clause_or_count }
 import ./labelling { is_figure, mark_labels, opens_with_label, parts_labels }
 import ./labels { Label }
 import ./leads { is_counting_verb, read_lead }
@@ -236,7 +236,7 @@ fn is_cut_short(clauses: [Clause], at: Int) -> Bool {
     pieces = next.pieces[Int(is_last)..]
     words = pieces[..pieces.find_where(it => is_conjunction(it.word)) else pieces.size]
     if first.is_echoed_in(pieces) { return true }
-    if words.is_empty() or stands_alone(words) { break }
+    if words.is_empty() or is_clause_or_count(words) { break }
     if is_sure_verb(words[0].word) and not takes_verbs(clauses[..at + 1]) { break }
 
     role = first.role_of(words, "or")

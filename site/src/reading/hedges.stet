@@ -1,7 +1,39 @@
-// Words that keep the verb after them from being so, as in "must be fed" and "nearly died".
+// Words that keep a count from being a fact, as in "must be fed" and "nearly died". There are three
+// lists, since how much a word takes away depends on where it stands.
 import ./pieces { Piece, word_of }
 import ./verbs { is_sure_verb }
 import ./vocabulary { is_filler, is_negation, is_preposition }
+
+// These give no fact wherever they stand, so they're on each list.
+fn is_forecast(word: Str) -> Bool { word is "will" | "would" | "may" | "might" }
+
+// Before a count, as in "We could reach 300". "We can confirm" brings a fact, and "We must" opens a
+// wish, which reaches further. This goes by the written word, since "May" is a month.
+pub fn is_hypothetical(written: Str) -> Bool {
+  is_forecast(written)
+    or written is "could" | "should" | "if" | "If" | "expect" | "expects" | "expected"
+}
+
+// After a count, whether its first verb is one such as "may leave" or "are expected". The verb
+// needn't be known, so this list is the shortest: "must leave" and "can walk" are groups.
+pub fn is_guess(rest: [Piece]) -> Bool {
+  for at, piece in rest {
+    is_month = is_preposition(word_of(rest, at - 1))
+    if is_forecast(piece.written) and not is_month { return true }
+    if is_sure_verb(piece.word) { return word_of(rest, at + 1) == "expected" }
+  }
+
+  false
+}
+
+// Before a sure verb, which would otherwise be read as true of the count. So this is the longest.
+pub fn may_hedge(word: Str) -> Bool {
+  is_forecast(word)
+    or word is "must" | "should" | "shall" | "can" | "could"
+    or word is "nearly" | "almost" | "rarely" | "seldom" | "hardly" | "barely" | "scarcely"
+    or word is "denied" | "deny" | "denies" | "denying" | "avoided" | "feared"
+    or word is "possibly" | "probably" | "perhaps" | "allegedly" | "supposedly"
+}
 
 pub fn has_hedge(pieces: [Piece]) -> Bool {
   any at in 0..pieces.size { is_hedge(pieces, at) }
@@ -32,13 +64,6 @@ fn hedged_verb(pieces: [Piece], at: Int) -> Int? {
   }
 
   if hedges and is_sure_verb(word) { verb } else { none }
-}
-
-pub fn may_hedge(word: Str) -> Bool {
-  word is "must" | "should" | "shall" | "will" | "would" | "may" | "might" | "can" | "could"
-    or word is "nearly" | "almost" | "rarely" | "seldom" | "hardly" | "barely" | "scarcely"
-    or word is "denied" | "deny" | "denies" | "denying" | "avoided" | "feared"
-    or word is "possibly" | "probably" | "perhaps" | "allegedly" | "supposedly"
 }
 
 // These may come between a hedge and its verb.

@@ -17,7 +17,7 @@ pub type FirstItem =
   | state               // "Were ill".
   | deed                // "Fled".
 
-pub type Role = item | remark | doubtful
+pub type ListRole = item | remark | doubtful
 
 // Returns none if the clause says nothing of a count that a list could go on from.
 pub fn first_item(clause: [Piece]) -> FirstItem? {
@@ -52,11 +52,11 @@ fn said_in(clause: [Piece]) -> [Piece]? {
 }
 
 // What the words after a comma are, in a list that `closing` would end.
-pub fn FirstItem.role_of(self, words: [Piece], closing: Str) -> Role {
+pub fn FirstItem.role_of(self, words: [Piece], closing: Str) -> ListRole {
   word = words.first()?.word else return :remark
   is_or = closing != "and"
   if opens_remark(word)
-      or stands_alone(words)
+      or is_clause_or_count(words)
       or words.any(it => it.word is "said" | "told" | "being" | "majority") {
     return :remark
   }
@@ -78,7 +78,11 @@ pub fn FirstItem.role_of(self, words: [Piece], closing: Str) -> Role {
   if is_preposition(word) {
     :place(place) = self else return :remark
     if word == place[0].word { return :item }
-    return if says_where(word) and says_where(place[0].word) { :doubtful } else { :remark }
+    return if is_preposition_of_place(word) and is_preposition_of_place(place[0].word) {
+      :doubtful
+    } else {
+      :remark
+    }
   }
 
   // "Young men and women" may only say who they were.
@@ -120,7 +124,7 @@ pub fn opens_remark(word: Str) -> Bool {
 }
 
 // Whether the words are a clause or a count of their own.
-pub fn stands_alone(words: [Piece]) -> Bool {
+pub fn is_clause_or_count(words: [Piece]) -> Bool {
   is_count = words[0].is_amount() and read_description(words[1..]) is not none
   is_zero = words[0].word == "no" and read_subject(words[1..]) is not none
   is_count or is_zero or is_partitive(words[0].word) or main_verb(words) is not none
@@ -132,6 +136,6 @@ fn opens_alike(first: [Piece], second: [Piece]) -> Bool {
   (a == b or not (is_article(a) or is_article(b))) and second[0].written == b
 }
 
-fn says_where(word: Str) -> Bool { word is "in" | "at" | "on" | "under" | "outside" }
+fn is_preposition_of_place(word: Str) -> Bool { word is "in" | "at" | "on" | "under" | "outside" }
 
 fn is_small(word: Str) -> Bool { is_article(word) or is_preposition(word) or word == "them" }

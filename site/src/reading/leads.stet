@@ -2,6 +2,7 @@
 // women there are, and "We spoke to 30 women" doesn't.
 import ./conditions { state }
 import ./features { Feature, all_of }
+import ./hedges { is_hypothetical }
 import ./pieces { Piece, word_of }
 import ./settings { at_named_site, is_only_setting }
 import ./shelters { shelter_in }
@@ -105,11 +106,6 @@ fn telling_words(pieces: [Piece]) -> List<Piece> {
       and it.word is not "a" | "the" | "all" | "only" | "just"
       and it.word != at_named_site
   )
-}
-
-fn is_hypothetical(written: Str) -> Bool {
-  written is "if" | "If" | "would" | "could" | "will" | "may" | "might" | "should"
-    or written is "expect" | "expects" | "expected"
 }
 
 pub fn is_counting_verb(word: Str) -> Bool {

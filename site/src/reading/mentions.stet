@@ -6,7 +6,7 @@ import ./descriptions { Description, Pointer, pointer_of, read_description }
 import ./doubts { Doubt }
 import ./ellipses { complete }
 import ./features { Feature }
-import ./hedges { has_hedge, with_hedge }
+import ./hedges { has_hedge, is_guess, with_hedge }
 import ./labels { Label }
 import ./leads { is_finding, lead_of, read_lead, survey_in }
 import ./openings { has_unread_opening }
@@ -16,8 +16,7 @@ import ./runs { Run, run_of }
 import ./settings { is_dwelling, is_only_setting }
 import ./short_verbs { short_verb, with_full_verbs }
 import ./tokens { Span }
-import ./verbs { is_sure_verb }
-import ./vocabulary { is_partitive, is_preposition }
+import ./vocabulary { is_partitive }
 
 pub type Sense =
   | count(Amount, Description)
@@ -128,12 +127,12 @@ pub fn said_of_subject(mentions: [Mention]) -> List<List<Feature>> {
       break
     }
 
-    stands_alone = mention.form is :own_verb | :later_verb
+    has_noun_and_verb = mention.form is :own_verb | :later_verb
       and description.has_subject
       and description.pointer is none
     is_tied =
       at == 0 or mentions[at - 1].sense is :frame(_, _) or mentions[at - 1].form == :later_verb
-    if stands_alone and not is_tied { break }
+    if has_noun_and_verb and not is_tied { break }
     said.push(description.features())
   }
 
@@ -259,15 +258,4 @@ fn read_count(lead: [Piece], amount: Amount, rest: [Piece]) -> Description? {
   }
 
   description
-}
-
-// Whether the count's first verb is one such as "may be" or "are expected". "In May" has none.
-pub fn is_guess(rest: [Piece]) -> Bool {
-  for at, piece in rest {
-    is_month = is_preposition(word_of(rest, at - 1))
-    if piece.written is "will" | "would" | "may" | "might" and not is_month { return true }
-    if is_sure_verb(piece.word) { return word_of(rest, at + 1) == "expected" }
-  }
-
-  false
 }

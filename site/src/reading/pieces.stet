@@ -122,15 +122,15 @@ fn meaning_at(words: [Text], at: Int, follows_capital: Bool) -> (Meaning, Int) {
 fn is_date_or_name(words: [Text], at: Int, follows_capital: Bool) -> Bool {
   number = words[at].parse_digits(10) else return false
   (before, after) = (word_at(words, at - 1), word_at(words, at + 1))
-  is_guess = after == "may" and word_at(words, at + 2) is "be" | "have" | "need"
-  if noun(after) is not none or is_guess { return false }
+  is_may_a_verb = after == "may" and word_at(words, at + 2) is "be" | "have" | "need"
+  if noun(after) is not none or is_may_a_verb { return false }
 
   // No day follows "in March" or "3 March", and no name follows "the site" or "this week".
   earlier = word_at(words, at - 2)
   takes_day = is_month(before)
     and earlier is not "in" | "during"
     and not is_numeral(earlier)
-    and not (earlier == "since" and not ends_phrase(words[at + 1..]))
+    and not (earlier == "since" and not may_follow_date(words[at + 1..]))
   takes_name = is_numbered(before)
     and (follows_capital or earlier is not "the" | "this" | "that" | "our" | "last" | "each")
   is_day = number <= 31 and (takes_day or is_month(after))
@@ -138,6 +138,6 @@ fn is_date_or_name(words: [Text], at: Int, follows_capital: Bool) -> Bool {
   is_day or is_year or takes_name
 }
 
-fn ends_phrase(rest: [Text]) -> Bool {
+fn may_follow_date(rest: [Text]) -> Bool {
   word_at(rest, 0) is "" | "," | "we" | "there" or read_number(rest) is not none
 }

@@ -122,8 +122,8 @@ fn is_item(mention: Mention, description: Description, parent: Parent, memory: M
     return opening.group.axes().all(axis => axis == age_axis)
   }
 
-  stands_alone = mention.joint == :conjunction and description.has_subject
-  parent.is_listed or previous.form == :later_verb or (previous.has_verb() and not stands_alone)
+  has_new_subject = mention.joint == :conjunction and description.has_subject
+  parent.is_listed or previous.form == :later_verb or (previous.has_verb() and not has_new_subject)
 }
 
 // All that's true of those counted, and the group that a share of them would be taken of. `sites`

@@ -111,16 +111,16 @@ fn loose_share(sentence: [Piece], mentions: [Mention], last: Counted) -> Span? {
       or description.pointer is not none
       or first.starts_before_number()
       or first.doubt is not none
-      or says_where(sentence, at) {
+      or says_of_whom(sentence, at) {
     return none
   }
 
-  end = mentions.first_where(it => stands_alone(it))?.span.start
+  end = mentions.first_where(it => names_its_subject(it))?.span.start
   Span { start: first.span.start, end: end else sentence[sentence.size - 1].span.end }
 }
 
 // As "In the school, 40%", "Overall, 40%" and "40% in the camp" do. The share is at `share`.
-fn says_where(sentence: [Piece], share: Int) -> Bool {
+fn says_of_whom(sentence: [Piece], share: Int) -> Bool {
   rest = sentence[share + 1..]
   subject = sentence[..share] + rest[..rest.find_where(it => is_sure_verb(it.word)) else rest.size]
   not opening_place(sentence).is_empty()
@@ -128,7 +128,7 @@ fn says_where(sentence: [Piece], share: Int) -> Bool {
     or subject.any(it => is_whole_site(it.word) or it.word is "all" | "total" | "population")
 }
 
-fn stands_alone(mention: Mention) -> Bool {
+fn names_its_subject(mention: Mention) -> Bool {
   if mention.is_aside or mention.joint == :breakdown or mention.pointer() is not none {
     return false
   }

@@ -26,7 +26,7 @@ pub data Question {
   overlooked_site: Text? = none,  // A site that it names, though its description doesn't.
 }
 
-fn span_of(tokens: [Token]) -> Span {
+fn span_of_tokens(tokens: [Token]) -> Span {
   Span { start: tokens[0].span.start, end: tokens[tokens.size - 1].span.end }
 }
 
@@ -41,12 +41,12 @@ pub fn read_summary_question(text: Str, sentence: [Token]) -> Question? {
 
   question = try read_question(text, tokens, is_in_summary: true)
   given = question.given.map(it => Given { ..it, is_by_site_sizes })
-  Question { ..question, span: span_of(sentence), given }
+  Question { ..question, span: span_of_tokens(sentence), given }
 }
 
 pub fn read_question(text: Str, sentence: [Token], is_in_summary: Bool = false) -> Question? {
   words = sentence.map(token => token.word)
-  span = span_of(sentence)
+  span = span_of_tokens(sentence)
   mark = words[words.size - 1]
   end = if mark is "." | "?" | "!" { words.size - 1 } else { words.size }
   if mark == "?"
@@ -68,7 +68,7 @@ pub fn read_question(text: Str, sentence: [Token], is_in_summary: Bool = false) 
 
 fn question_about(text: Str, tokens: [Token], span: Span, is_in_summary: Bool) -> Question {
   if tokens.is_empty() { return Question { span, wording: "", description: none } }
-  wording = span_of(tokens).of(text)
+  wording = span_of_tokens(tokens).of(text)
   description = describe_wording(wording, is_in_summary: is_in_summary) catch UnclearList(_) {
     return Question { span, wording, description: none, has_unclear_list: true }
   }

@@ -97,7 +97,7 @@ pub fn SiteNames.take_from(self, edit tokens: List<Token>) -> List<Text> {
     named.extend(list.value)
     (name, rest) = (tokens[at..at + list.size], tokens[at + list.size..])
     at += list.size
-    if not is_place(kept, name, rest) {
+    if not means_the_site(kept, name, rest) {
       kept.extend(name)
     } else if name[name.size - 1].word.ends_with("'s") and describes_next(rest) {
       kept.push(Token { word: "the", written: "the", span: name[0].span })
@@ -164,7 +164,7 @@ fn describes_next(rest: [Token]) -> Bool {
 
 // A heading such as "Water", "Children" or "A" is an ordinary word too, which a count may need. And
 // "South Sudan" is another place.
-fn is_place(before: [Token], name: [Token], rest: [Token]) -> Bool {
+fn means_the_site(before: [Token], name: [Token], rest: [Token]) -> Bool {
   (previous, next) = (before.last()?.word else "", rest.first()?.word else "")
   is_continued =
     rest is [it, ..] and is_title_case(it.written) and not is_idle(next) and noun(next) is none

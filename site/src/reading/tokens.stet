@@ -25,7 +25,7 @@ pub fn sentences(text: Str, within: Span) -> List<List<Token>> {
   var bullet_end = within.start + bullet_size(within.of(text))
   for at, token in tokens {
     if token.span.end <= bullet_end { continue }
-    if token.word == "." and at > 0 and is_cut_short(tokens[at - 1].word, tokens[at + 1..]) {
+    if token.word == "." and at > 0 and is_abbreviation(tokens[at - 1].word, tokens[at + 1..]) {
       continue
     }
 
@@ -44,7 +44,7 @@ pub fn sentences(text: Str, within: Span) -> List<List<Token>> {
 }
 
 // A title such as "Dr." needs a name after it, and "Main St." may end a sentence.
-fn is_cut_short(word: Str, ahead: [Token]) -> Bool {
+fn is_abbreviation(word: Str, ahead: [Token]) -> Bool {
   is_before_figure = ahead is [next, ..] and next.word[0].is_digit()
   word is "approx" | "est" | "incl" | "e.g" | "i.e"
     or (word is "dr" | "mr" | "mrs" | "st" and not is_before_figure)

@@ -1,6 +1,6 @@
 // Finds the words of a sentence that only say what's recommended, awaited or doubted.
 import ./head_counts { is_head_count }
-import ./mentions { is_guess }
+import ./hedges { is_guess }
 import ./pieces { Piece, has_amount, span_of, word_of }
 import ./predicates { own_verb }
 import ./settings { is_time }
