@@ -5,7 +5,7 @@ import ./assessment/findings { Finding }
 import ./assessment/sites { Site, assess }
 import ./edits { Edit }
 import ./examples { Example }
-import ./reading/tokens { Span }
+import ./reading/words/tokens { Span }
 
 // The report is read again only at a pause, so that a long one never slows the typing.
 const pause = 200ms

@@ -4,8 +4,8 @@ import ../counting/group { Group, Member, head_count, is_in }
 import ../counting/ledger { records }
 import ../counting/range { Range, covers, lies_within }
 import ../counting/units { HouseholdSize, Unit }
-import ../reading/features { Feature, group_of, number_with, stands_for }
-import ../reading/sections { Section }
+import ../reading/phrases/features { Feature, group_of, number_with, stands_for }
+import ../reading/report/sections { Section }
 import ./census { Census, Figure }
 import ./sums { Part }
 

@@ -1,5 +1,5 @@
 // A label before counts that only say who, as in "Vaccinated: 100 children".
-import ../reading/sections { read_sections }
+import ../reading/report/sections { read_sections }
 import ./reports { inserted_range, notes_on, quotes_in, rows_of, summary_of }
 
 const total = "We counted 420 people."

@@ -6,9 +6,9 @@ import ../counting/ledger { Conflict, Ledger, Measure, records }
 import ../counting/nesting { is_within }
 import ../counting/range { Count, Range, covers, lies_within }
 import ../counting/units { Unit }
-import ../reading/amounts { Amount, Quantity }
-import ../reading/features { age_axis, female_axis, group_of, number_with, stands_for }
+import ../reading/phrases/features { age_axis, female_axis, group_of, number_with, stands_for }
 import ../reading/statements { Statement }
+import ../reading/words/amounts { Amount, Quantity }
 import ./truth { is_true_of }
 
 const any_count = Range { low: 0, high: none }

@@ -2,8 +2,8 @@
 import ../counting/group { Member }
 import ../counting/range { Count, Range, covers }
 import ../counting/units { Unit }
-import ../reading/features { Feature }
-import ../reading/sections { Section }
+import ../reading/phrases/features { Feature }
+import ../reading/report/sections { Section }
 import ../reading/statements { Statement }
 import ./answers { Counts, Refusal }
 import ./census { Census, Entry }

@@ -2,7 +2,7 @@
 import ../counting/group { Group, Member, is_in }
 import ../counting/nesting { is_empty, is_same, is_within }
 import ../counting/units { Unit }
-import ../reading/features { Feature, group_of }
+import ../reading/phrases/features { Feature, group_of }
 import ./census { Census }
 import ./names { essentials, full_name, joined, short_name }
 

@@ -4,8 +4,8 @@ import ../counting/group { Group }
 import ../counting/nesting { is_same }
 import ../counting/range { Count }
 import ../counting/units { Unit }
-import ../reading/features { Feature, all_of, group_of }
-import ../reading/questions { describe_wording }
+import ../reading/phrases/features { Feature, all_of, group_of }
+import ../reading/questions/questions { describe_wording }
 import ./answers { Answer, Refusal }
 import ./cohorts { Cohort }
 import ./names { essentials }

@@ -3,14 +3,14 @@
 import ../counting/group { Member, head_count }
 import ../counting/ledger { Conflict }
 import ../counting/units { Unit }
-import ../reading/brackets { Percentage }
-import ../reading/dates { HeadingDate }
-import ../reading/descriptions { Description }
-import ../reading/doubts { Doubt, Skipped }
-import ../reading/questions { Question }
-import ../reading/sections { Section, StatedSize }
+import ../reading/doubts/doubts { Doubt, Skipped }
+import ../reading/phrases/descriptions { Description }
+import ../reading/questions/questions { Question }
+import ../reading/report/brackets { Percentage }
+import ../reading/report/dates { HeadingDate }
+import ../reading/report/sections { Section, StatedSize }
 import ../reading/statements { Statement }
-import ../reading/tokens { Span }
+import ../reading/words/tokens { Span }
 import ./answers { Answer, Counts, Refusal }
 import ./census { Census, Entry }
 import ./names { full_name }

@@ -2,8 +2,8 @@
 import ../counting/group { Group }
 import ../counting/nesting { is_same, is_within }
 import ../counting/units { Unit }
-import ../reading/features { Feature, age_axis, age_group, being, group_of, noun_group }
-import ../reading/vocabulary { Ages, noun }
+import ../reading/phrases/features { Feature, age_axis, age_group, being, group_of, noun_group }
+import ../reading/words/vocabulary { Ages, noun }
 
 // A name that can stand by itself, such as "injured children with no shelter".
 pub fn full_name(unit: Unit, features: [Feature]) -> Text {

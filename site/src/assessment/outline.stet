@@ -3,7 +3,7 @@
 import ../counting/group { Group, Member, head_count, is_in }
 import ../counting/nesting { is_empty, is_same, is_within }
 import ../counting/range { Range, covers }
-import ../reading/features { Feature, all_of, group_of }
+import ../reading/phrases/features { Feature, all_of, group_of }
 import ./census { Census, Figure }
 import ./cohorts {
   Cohort, cohorts_of, has_nobody, may_have, must_be_apart, must_be_inside, relation, with_id,

@@ -3,8 +3,8 @@ import ../counting/group { Group }
 import ../counting/nesting { is_same }
 import ../counting/range { Count, Range }
 import ../counting/share { Share }
-import ../reading/features { Feature, group_of }
-import ../reading/brackets { Percentage }
+import ../reading/phrases/features { Feature, group_of }
+import ../reading/report/brackets { Percentage }
 import ./answers { Counts }
 import ./census { Census, Entry, Figure }
 import ./cohorts { cohorts_of, relation }

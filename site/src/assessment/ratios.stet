@@ -4,7 +4,7 @@ import ../counting/group { Group }
 import ../counting/ledger { Ledger }
 import ../counting/nesting { is_same }
 import ../counting/range { Count, Range }
-import ../reading/features { group_of }
+import ../reading/phrases/features { group_of }
 import ../reading/statements { Statement }
 import ./census { Census }
 

@@ -1,9 +1,9 @@
 // What the assessment's tests share.
 import ../counting/group { Group }
 import ../counting/range { Range }
-import ../reading/features { group_of }
-import ../reading/questions { describe_wording }
-import ../reading/sections { read_sections }
+import ../reading/phrases/features { group_of }
+import ../reading/questions/questions { describe_wording }
+import ../reading/report/sections { read_sections }
 import ./census { Census }
 import ./sites { Site, assess }
 

@@ -1,5 +1,5 @@
 // The sentences that the page writes into a report, and what it says when it can't.
-import ../reading/questions { Given, by_site_sizes }
+import ../reading/questions/questions { Given, by_site_sizes }
 import ./answers { Answer, Refusal }
 
 pub fn answer_sentence(answer: Answer, wording: Str) -> Text {

@@ -1,4 +1,4 @@
-import ../reading/sections { read_sections }
+import ../reading/report/sections { read_sections }
 import ./answers { Counts }
 import ./reports { brief }
 

@@ -1,9 +1,9 @@
 // Decides what a site's statements are taken to say, where they can't all stand as they're written.
 import ../counting/group { Member }
 import ../counting/units { Unit }
-import ../reading/amounts { Amount }
-import ../reading/sections { Section }
+import ../reading/report/sections { Section }
 import ../reading/statements { Statement }
+import ../reading/words/amounts { Amount }
 import ./answers { Counts }
 import ./ratios { ShareClash, impossible_shares }
 import ./truth { is_true_of }

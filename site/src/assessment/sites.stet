@@ -1,9 +1,9 @@
 // Everything that the page works out from a report, a site at a time.
 import ../counting/units { Unit }
-import ../reading/features { Feature }
-import ../reading/headings { Passage }
-import ../reading/sections { Section, read_sections }
-import ../reading/tokens { Span }
+import ../reading/phrases/features { Feature }
+import ../reading/report/headings { Passage }
+import ../reading/report/sections { Section, read_sections }
+import ../reading/words/tokens { Span }
 import ./answers { Answer, Counts, Refusal }
 import ./census { Census }
 import ./findings { Finding, findings_of }

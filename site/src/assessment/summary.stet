@@ -1,11 +1,11 @@
 // The summary's tree. Its rows are arranged as a site's are, and then given the sites' sums.
 import ../counting/nesting { is_same }
 import ../counting/range { Range }
-import ../reading/amounts { Amount }
-import ../reading/features { group_of }
-import ../reading/sections { Section }
+import ../reading/phrases/features { group_of }
+import ../reading/report/sections { Section }
 import ../reading/statements { Statement }
-import ../reading/tokens { Span }
+import ../reading/words/amounts { Amount }
+import ../reading/words/tokens { Span }
 import ./answers { Counts }
 import ./census { Entry }
 import ./checks { check_summary }

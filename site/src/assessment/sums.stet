@@ -3,7 +3,7 @@ import ../counting/bound { Working }
 import ../counting/ledger { Measure }
 import ../counting/range { Range, covers }
 import ../counting/units { HouseholdSize }
-import ../reading/tokens { Span }
+import ../reading/words/tokens { Span }
 import ./census { Figure }
 
 // `range` is none if it's withheld. `evidence` is where the site states the counts behind it.

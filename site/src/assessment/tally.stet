@@ -3,9 +3,9 @@ import ../counting/group { Group, Member, head_count }
 import ../counting/nesting { is_same }
 import ../counting/range { Range, covers }
 import ../counting/units { Unit }
-import ../reading/features { Feature, group_of, number_with }
-import ../reading/headings { key_of }
-import ../reading/sections { Section }
+import ../reading/phrases/features { Feature, group_of, number_with }
+import ../reading/report/headings { key_of }
+import ../reading/report/sections { Section }
 import ./answers { Answer, Counts, Refusal, leaves_of }
 import ./census { Census }
 import ./settling { settle_loosely }

@@ -2,7 +2,7 @@
 // calls it.
 import ../counting/group { Member }
 import ../counting/range { covers }
-import ../reading/features { has_all, number_with }
+import ../reading/phrases/features { has_all, number_with }
 import ../reading/statements { Statement }
 
 pub spec fn is_true_of(statement: Statement, population: [Member]) -> Bool {

@@ -1,9 +1,9 @@
 // What the reader makes of a count, and all that the sums are given.
 import ../counting/units { Unit }
-import ./amounts { Amount }
-import ./features { Feature, all_of }
-import ./tokens { Span }
-import ./total_groups { Status }
+import ./phrases/features { Feature, all_of }
+import ./rereading/total_groups { Status }
+import ./words/amounts { Amount }
+import ./words/tokens { Span }
 
 // Says how many have all of the features. `whole` is what a share or an "all" is taken of.
 pub data Statement {

@@ -2,7 +2,7 @@
 import icons { Icon }
 import widgets/dialog
 import ../assessment/names { in_a_list }
-import ../reading/headings { skipped_headings, summed_up_headings }
+import ../reading/report/headings { skipped_headings, summed_up_headings }
 
 table Pattern | purpose: Str                   | sample: Str {
   nesting     | "Put one group inside another" | "We counted 420 people, of whom 230 were children (120 girls)."

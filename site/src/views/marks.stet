@@ -2,7 +2,7 @@
 import ../assessment/findings { Topic }
 import ../assessment/sites { Site }
 import ../edits { Edit }
-import ../reading/tokens { Span }
+import ../reading/words/tokens { Span }
 import ./tints { tint }
 
 pub type Style = count | size | heading | answer | question | clash | warning | passed_over
