@@ -46,19 +46,49 @@ pub fn findings_of(section: Section, counts: Counts, share_clashes: [ShareClash]
     }
   }
 
-  clashes(counts.people) + clashes(counts.households) + other_notes(section, counts, share_clashes)
+  clashes(counts.people) + clashes(counts.households) + site_notes(section, counts, share_clashes)
 }
 
-fn other_notes(section: Section, counts: Counts, share_clashes: [ShareClash]) -> List<Finding> {
-  share_clashes.map(clash => explain_shares(clash.last))
-    + section.passages.filter_map(passage => check_date(try passage.date))
+// The summary's counts are set against each other, as a site's are. What comes of its sizes,
+// percentages and questions depends on the sites, so `percentage_notes` are given.
+pub fn summary_findings_of(
+  section: Section,
+  counts: Counts,
+  share_clashes: [ShareClash],
+  percentage_notes: [Finding],
+) -> List<Finding> {
+  claim every unit: Unit {
+    every entry in counts.census(unit).entries {
+      entry.conflict is none or is_flagged_in(result, entry)
+    }
+  }
+
+  notes = impossible_shares_and_days(section, share_clashes)
+    + too_many_households(counts)
+    + percentage_notes
+    + section.skipped.map(skipped => explain_skip(skipped))
+  clashes(counts.people) + clashes(counts.households) + notes
+}
+
+fn site_notes(section: Section, counts: Counts, share_clashes: [ShareClash]) -> List<Finding> {
+  impossible_shares_and_days(section, share_clashes)
     + size_problems(section.sizes)
     + too_many_households(counts)
-    + section.percentages.filter_map(percentage => check_percentage(percentage, counts, _ => []))
+    + check_own_percentages(section, counts)
     + section.questions.filter_map(question => {
       respond(question, counts, asked => counts.how_many(asked.unit, asked.features()))
     })
     + section.skipped.map(skipped => explain_skip(skipped))
+}
+
+fn impossible_shares_and_days(section: Section, share_clashes: [ShareClash]) -> List<Finding> {
+  share_clashes.map(clash => explain_shares(clash.last))
+    + section.passages.filter_map(passage => check_date(try passage.date))
+}
+
+// Sets them against just the section's own counts.
+pub fn check_own_percentages(section: Section, counts: Counts) -> List<Finding> {
+  section.percentages.filter_map(percentage => check_percentage(percentage, counts, _ => []))
 }
 
 spec fn is_flagged_in(findings: [Finding], entry: Entry) -> Bool {

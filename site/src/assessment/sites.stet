@@ -61,7 +61,7 @@ fn explain_separate_place(opening: Passage) -> Finding {
 
 pub fn Site.how_many(self, named: Unit?, features: [Feature]) -> Answer fails Refusal {
   summary = @summary else return @counts.how_many(named, features)
-  (summary.tally else fail Refusal.nothing_added).how_many(named, features)
+  summary.how_many(named, features)
 }
 
 // What's known of how the rows' groups stand to each other.

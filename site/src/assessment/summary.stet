@@ -1,16 +1,17 @@
 // The summary's tree. Its rows are arranged as a site's are, and then given the sites' sums.
 import ../counting/nesting { is_same }
 import ../counting/range { Range }
-import ../reading/phrases/features { group_of }
+import ../counting/units { Unit }
+import ../reading/phrases/features { Feature, group_of }
 import ../reading/report/sections { Section }
 import ../reading/statements { Statement }
 import ../reading/words/amounts { Amount }
 import ../reading/words/tokens { Span }
-import ./answers { Counts }
+import ./answers { Answer, Counts, Refusal }
 import ./census { Entry }
 import ./checks { check_summary }
 import ./cohorts { Cohort }
-import ./findings { Finding, findings_of, respond }
+import ./findings { Finding, check_own_percentages, respond, summary_findings_of }
 import ./outline { Row, full_outline_of }
 import ./settling { Settled, settle }
 import ./sites { Site }
@@ -29,46 +30,49 @@ pub fn Summary.sites_that_withhold(self) -> List<Text> {
   names.filter(name => @sums.any((_, sum) => sum.withheld_by().has(name)))
 }
 
+pub fn Summary.how_many(self, named: Unit?, features: [Feature]) -> Answer fails Refusal {
+  (@tally else fail Refusal.nothing_added).how_many(named, features)
+}
+
 // `others` are the report's other sections.
 pub fn summarize(text: Str, section: Section, others: [Site]) -> Site {
   Settled { counts, share_clashes } = settle(section.about_all_sites())
+  Adding { summary, rows, notes } = add_up(text, section, counts, others)
+
+  // Where the sites are added, the percentages have been checked along with the sums.
+  percentage_notes = if summary.tally is none { check_own_percentages(section, counts) } else { [] }
+  replies = section.questions.filter_map(question => {
+    respond(question, counts, asked => summary.how_many(asked.unit, asked.features()))
+  })
+
+  findings = summary_findings_of(section, counts, share_clashes, percentage_notes)
+    + replies
+    + section.sizes.map(it => explain_unused_size(it.span))
+    + notes
+  Site { section, counts, rows, findings, summary }
+}
+
+// `notes` say how the summary's counts stand to the sums, or else why there are no sums.
+data Adding { summary: Summary, rows: List<Row>, notes: List<Finding> }
+
+// `written` are the summary's own counts.
+fn add_up(text: Str, section: Section, written: Counts, others: [Site]) -> Adding {
   sites = others.filter(it => it.section.role == :site)
   skipped = others
     .filter(it => it.section.role == :skipped)
     .map(it => Skip { name: it.section.title(), has_counts: not it.section.statements.is_empty() })
-  var summary = Summary { tally: none, skipped, shape: counts, sums: Map() }
-  var rows = List<Row>(), notes = section.sizes.map(it => explain_unused_size(it.span))
-
-  // What's left in this is checked as at a site, so the counts are still set against each other.
-  var own = Section { ..section, sizes: [], questions: [] }
-  addends = sites.map(it => Addend { section: it.section, counts: it.counts })
-  tally: Tally? = Tally(addends) catch namesake {
-    notes.push(explain_namesake(sites[namesake.at].section))
-    none
+  tally = Tally(sites.map(it => Addend { section: it.section, counts: it.counts })) catch namesake {
+    return Adding {
+      summary: Summary { tally: none, skipped, shape: written, sums: Map() },
+      rows: [],
+      notes: [explain_namesake(sites[namesake.at].section)],
+    }
   }
 
-  if tally is some(added) {
-    summary.shape = Counts(Section { ..section, statements: statements_of_shape(added) })
-    (rows, summary.sums) = summed_rows(summary.shape, added, sites, counts)
-    notes.extend(check_summary(text, section, added, summary.shape))
-    own.percentages = []
-  }
-
-  summary.tally = tally
-  var site = Site {
-    section,
-    counts,
-    rows,
-    findings: findings_of(own, counts, share_clashes),
-    summary,
-  }
-
-  replies = section.questions.filter_map(question => {
-    respond(question, counts, asked => site.how_many(asked.unit, asked.features()))
-  })
-
-  site.findings.extend(replies + notes)
-  site
+  shape = Counts(Section { ..section, statements: statements_of_shape(tally) })
+  (rows, sums) = summed_rows(shape, tally, sites, written)
+  notes = check_summary(text, section, tally, shape)
+  Adding { summary: Summary { tally, skipped, shape, sums }, rows, notes }
 }
 
 fn explain_unused_size(span: Span) -> Finding {
