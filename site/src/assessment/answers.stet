@@ -47,6 +47,10 @@ pub fn Counts.census(self, unit: Unit) -> read Census {
   if unit == :people { @people } else { @households }
 }
 
+fn Counts.has_only_households(self) -> Bool {
+  @people.entries.is_empty() and not @households.entries.is_empty()
+}
+
 // A group of people that's known only as the members of some households.
 pub data Conversion { people: Group, households: Group }
 
@@ -265,10 +269,9 @@ pub fn Counts.part_of(self, unit: Unit, features: [Feature]) -> Answer fails Ref
   var conversions = combined(group, needed)
 
   // Where only households were counted, all the people there are live in those.
-  has_only_households = @people.entries.is_empty() and not @households.entries.is_empty()
   is_settled = conversions.any(it => it.people == group)
   if unit == :people
-      and has_only_households
+      and @has_only_households()
       and not is_settled
       and (@size is not none or group is :everyone) {
     conversions.push(Conversion { people: :everyone, households: :everyone })
@@ -296,6 +299,13 @@ pub fn Counts.has_counted(self, features: [Feature], unit: Unit) -> Bool {
 }
 
 pub fn leaves_of(features: [Feature]) -> List<Feature> { features.flat_map(it => it.leaves()) }
+
+// A question that names no unit is about people, unless none of its phrases could be.
+pub fn implied_unit(leaves: [Feature], is_counted_in_people: fn(Feature) -> Bool) -> Unit {
+  is_about_people =
+    leaves.is_empty() or leaves.any(leaf => leaf.unit == :people or is_counted_in_people(leaf))
+  if is_about_people { :people } else { :households }
+}
 
 fn Counts.query_for(self, named: Unit?, features: [Feature]) -> Query fails Refusal {
   claim if succeeds {
@@ -332,9 +342,7 @@ fn Counts.query_for(self, named: Unit?, features: [Feature]) -> Query fails Refu
   }
 
   leaves = leaves_of(features)
-  is_about_people =
-    leaves.is_empty() or leaves.any(leaf => leaf.unit == :people or @is_in_unit(leaf, :people))
-  unit = named else if is_about_people { Unit.people } else { Unit.households }
+  unit = named else implied_unit(leaves, leaf => @is_in_unit(leaf, :people))
 
   var conversions = List<Conversion>()
   for leaf in leaves {
@@ -342,10 +350,7 @@ fn Counts.query_for(self, named: Unit?, features: [Feature]) -> Query fails Refu
   }
 
   // A report that counts only households can still be asked how many people there are.
-  if unit == :people
-      and leaves.is_empty()
-      and @people.entries.is_empty()
-      and not @households.entries.is_empty() {
+  if unit == :people and leaves.is_empty() and @has_only_households() {
     conversions.push(Conversion { people: :everyone, households: :everyone })
   }
 

@@ -6,7 +6,7 @@ import ../counting/units { Unit }
 import ../reading/phrases/features { Feature, group_of, number_with }
 import ../reading/report/headings { key_of }
 import ../reading/report/sections { Section }
-import ./answers { Answer, Counts, Refusal, leaves_of }
+import ./answers { Answer, Counts, Refusal, implied_unit, leaves_of }
 import ./census { Census }
 import ./settling { settle_loosely }
 import ./sums { Part, Sum, hold, is_sum_of }
@@ -183,9 +183,7 @@ pub fn Tally.how_many(self, named: Unit?, features: [Feature]) -> Answer fails R
   }
 
   leaves = leaves_of(features)
-  is_about_people =
-    leaves.is_empty() or leaves.any(leaf => leaf.unit == :people or @is_of_people(leaf))
-  unit = named else if is_about_people { Unit.people } else { Unit.households }
+  unit = named else implied_unit(leaves, leaf => @is_of_people(leaf))
   for leaf in leaves {
     if @objection_to(leaf, unit) is some(refusal) { fail refusal }
   }
