@@ -1,4 +1,4 @@
-// Answers "how many", or says why it can't. This is the only place where the two censuses meet.
+// Answers "how many", or says why it can't. Households become people here, by the stated size.
 import ../counting/bound { Fact, fits, obeys }
 import ../counting/group { Group, Member, head_count, is_in }
 import ../counting/ledger { records }

@@ -15,7 +15,7 @@ import ./answers { Answer, Counts, Refusal }
 import ./census { Census, Entry }
 import ./names { full_name }
 import ./percentages { Ratio, explain_misfit }
-import ./ratios { ShareClash }
+import ./share_clashes as ratios { ShareClash }
 import ./sentences { answer_sentence, explain_refusal, is_current }
 import ./workings { explain_answer, explain_conflict }
 

@@ -5,7 +5,7 @@ import ../reading/report/sections { Section }
 import ../reading/statements { Statement }
 import ../reading/words/amounts { Amount }
 import ./answers { Counts }
-import ./ratios { ShareClash, impossible_shares }
+import ./share_clashes as ratios { ShareClash, impossible_shares }
 import ./truth { is_true_of }
 
 // `share_clashes` are among shares that the counts were made without.

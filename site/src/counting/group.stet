@@ -1,6 +1,6 @@
 // A group is a test that each member of a population passes or fails. A member is a person or a
-// household, and has a level on every axis: years on the axis of age, and 0 or 1 on an axis such as
-// "has shelter".
+// household, and has a level on every axis: months on the axis of age, and 0 or 1 on an axis such
+// as "has shelter".
 
 pub data Member { levels: Map<Text, Int> = Map() }
 
