@@ -1,5 +1,5 @@
 import test_tabs { css, open_tab }
-import ./assessment/reports { brief }
+import ./testing/reports { brief }
 import ./visits { open_with, write }
 
 with test_tabs

@@ -1,6 +1,6 @@
 // What the page shows of the dates in headings.
 import test_tabs { css }
-import ./assessment/reports { dated_sites }
+import ./testing/reports { dated_sites }
 import ./visits { open_with, rows, write }
 
 with test_tabs

@@ -1,5 +1,5 @@
 import test_tabs { css }
-import ./assessment/reports { north, south, two_sites }
+import ./testing/reports { north, south, two_sites }
 import ./visits { open_with, rows, write }
 
 with test_tabs

@@ -1,4 +1,4 @@
-import ./reports { brief, group_named, people_in }
+import ../testing/reports { brief, group_named, people_in }
 
 fn count(text: Str, wording: Str) -> Text {
   figure = people_in(text).figure(group_named(wording)) else return "withheld"

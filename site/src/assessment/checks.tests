@@ -1,4 +1,4 @@
-import ./reports { north, rows_at, south, summary_of, two_sites }
+import ../testing/reports { north, rows_at, south, summary_of, two_sites }
 
 // Each note in the summary, with what it offers.
 fn checked(sentence: Str, report: Str = two_sites) -> List<Text> {

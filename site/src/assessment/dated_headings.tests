@@ -1,5 +1,5 @@
 // Reports whose headings give the dates of the visits.
-import ./reports { dated_sites, rows_at, summary_of }
+import ../testing/reports { dated_sites, rows_at, summary_of }
 import ./sites { assess }
 
 // Each note in the report, with all of its reasons and what it offers.

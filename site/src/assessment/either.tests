@@ -1,4 +1,4 @@
-import ./reports { brief }
+import ../testing/reports { brief }
 import ./sites { assess }
 
 fn either(text: Str, first: Str, second: Str) -> Either {

@@ -1,4 +1,4 @@
-import ./reports { notes_on, rows_of }
+import ../testing/reports { notes_on, rows_of }
 import ./sites { assess }
 
 const homes = "We counted 420 people in 80 households. 30 households had no latrine."

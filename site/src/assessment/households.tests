@@ -1,7 +1,9 @@
 // True reports of drawn households, and of the people who live in them.
 import ../counting/range { Range }
-import ./populations { Home, HomeKind, HomeSize, Kind, homes_of, is_flagged, members_of, number_of }
-import ./reports { inserted_range, notes_on, rows_of }
+import ../testing/populations {
+  Home, HomeKind, HomeSize, Kind, homes_of, is_flagged, members_of, number_of,
+}
+import ../testing/reports { inserted_range, notes_on, rows_of }
 import ./sentences { explain_refusal }
 
 // They all give the same five counts.

@@ -1,5 +1,5 @@
 // Sentences in the summary that name a site.
-import ./reports { dated_sites, rows_at, summary_of, two_sites }
+import ../testing/reports { dated_sites, rows_at, summary_of, two_sites }
 
 // Each note in the summary, with all of its reasons and what it offers.
 fn checked(sentence: Str, report: Str = two_sites) -> List<Text> {

@@ -1,5 +1,5 @@
-import ./populations { Kind }
-import ./reports { brief, people_in }
+import ../testing/populations { Kind }
+import ../testing/reports { brief, people_in }
 
 // Each row as "whole > label count", with "+" before a remainder and "~" before a possible overlap.
 fn outline(text: Str) -> List<Text> {

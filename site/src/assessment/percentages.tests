@@ -1,4 +1,4 @@
-import ./reports { notes_on, rows_of }
+import ../testing/reports { notes_on, rows_of }
 import ./sites { assess }
 
 const report = "We counted 420 people, of whom 230 (55%) were children. 60 (26%) of the children were under five."

@@ -1,6 +1,6 @@
 // The parts of a report that aren't places, such as its methods and its conclusion.
-import ./populations { Kind }
-import ./reports { north, rows_at, south, summary_of, two_sites }
+import ../testing/populations { Kind }
+import ../testing/reports { north, rows_at, south, summary_of, two_sites }
 import ./sites { assess }
 
 // Each note in the report, with what it offers.

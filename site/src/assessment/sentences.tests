@@ -1,6 +1,6 @@
 import ../reading/report/sections { read_sections }
+import ../testing/reports { brief }
 import ./answers { Counts }
-import ./reports { brief }
 
 // The sentence that answers the question, which is also checked to read back as up to date.
 fn reply(report: Str, question: Str) -> Text {

@@ -1,6 +1,6 @@
 // Shares of a whole whose size isn't known for sure.
-import ./populations { is_flagged }
-import ./reports { group_named, notes_on, rows_of }
+import ../testing/populations { is_flagged }
+import ../testing/reports { group_named, notes_on, rows_of }
 import ./sites { assess }
 
 expect is_flagged("60% were children and 60% were adults.")

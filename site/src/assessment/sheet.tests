@@ -1,4 +1,4 @@
-import ./reports { dated_sites, north, south, summary_of, two_sites }
+import ../testing/reports { dated_sites, north, south, summary_of, two_sites }
 
 // The lines of the copy, with a bar for each tab.
 fn copied(text: Str) -> List<Text> {

@@ -1,6 +1,6 @@
+import ../testing/populations { Kind, Person }
+import ../testing/reports { inserted_range, notes_on }
 import ./either { ask_either }
-import ./populations { Kind, Person }
-import ./reports { inserted_range, notes_on }
 
 fn true_report(people: [Person], pairs: [(Kind, Kind)]) -> Text {
   var text = "We counted {people.size} people."

@@ -1,6 +1,6 @@
 // Rough counts and shares, at sites with a clash and without.
-import ./populations { is_flagged }
-import ./reports { notes_on, rows_of }
+import ../testing/populations { is_flagged }
+import ../testing/reports { notes_on, rows_of }
 import ./sites { assess }
 
 const rough = "We counted about 400 people. 230 were children."

@@ -1,4 +1,4 @@
-import ./reports { north, rows_at, south, summary_of, two_sites }
+import ../testing/reports { north, rows_at, south, summary_of, two_sites }
 import ./sheet { sheet_of }
 import ./sites { assess }
 

@@ -1,6 +1,6 @@
 // Questions in the summary.
+import ../testing/reports { north, south, summary_of, two_sites }
 import ./either { ask_either }
-import ./reports { north, south, summary_of, two_sites }
 import ./sites { assess }
 
 // Each answer that's offered in the summary, or else the reason for the note.

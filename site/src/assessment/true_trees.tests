@@ -1,9 +1,9 @@
 // The tree of a true report, set beside the people and households that it was written about.
 import ../counting/group { Member }
 import ../counting/units { Unit }
+import ../testing/populations { Home, HomeKind, Kind, Person, homes_of, members_of, number_of }
+import ../testing/reports { inserted_range, rows_at, summary_of }
 import ./outline { Row }
-import ./populations { Home, HomeKind, Kind, Person, homes_of, members_of, number_of }
-import ./reports { inserted_range, rows_at, summary_of }
 import ./sites { Site, assess }
 
 type Wording = exact | at_least | at_most | span | percent | all_or_none

@@ -1,5 +1,5 @@
 // Short reports in which several rules meet.
-import ./reports { answer_to, notes_on, quotes_in, rows_of, summary_of }
+import ../testing/reports { answer_to, notes_on, quotes_in, rows_of, summary_of }
 import ./sites { assess }
 
 test "a sample, a share and a label all fall within an opening group's total" {

@@ -1,4 +1,4 @@
-import ./reports { brief, group_named, people_in }
+import ../testing/reports { brief, group_named, people_in }
 
 fn working(text: Str, wording: Str) -> List<Text> {
   census = people_in(text)

@@ -1,5 +1,5 @@
 import ../assessment/outline { outline_of }
-import ../assessment/reports { people_in }
+import ../testing/reports { people_in }
 
 fn bars(text: Str) -> List<Bar> {
   rows = outline_of(people_in(text))

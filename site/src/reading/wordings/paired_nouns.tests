@@ -1,6 +1,6 @@
 // Words that stand before or after a pair of nouns.
-import ./populations { Kind, Person, number_of }
-import ./reports { group_named, inserted_range, people_in }
+import ../../testing/populations { Kind, Person, number_of }
+import ../../testing/reports { group_named, inserted_range, people_in }
 
 fn how_many(sentence: Str, wording: Str) -> Text {
   inserted_range("We counted 420 people. {sentence}", wording).in_figures()

@@ -1,7 +1,7 @@
 // Words that look as if they only say where or when the site was counted.
-import ../counting/range { Range }
-import ./reports { inserted_range, notes_on, rows_of }
-import ./sites { assess }
+import ../../assessment/sites { assess }
+import ../../counting/range { Range }
+import ../../testing/reports { inserted_range, notes_on, rows_of }
 
 test "children who were somewhere in particular aren't all of the children" {
   said = each(

@@ -1,5 +1,5 @@
 // Reports that are wrapped, or that set their counts out on lines.
-import ./reports { brief, notes_on, rows_of }
+import ../../testing/reports { brief, notes_on, rows_of }
 
 const total = "We counted 420 people."
 

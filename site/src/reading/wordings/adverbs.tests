@@ -1,6 +1,6 @@
 // A word such as "still" or "recently" before a count's verb.
-import ./reports { inserted_range, notes_on, rows_of }
-import ./sites { assess }
+import ../../assessment/sites { assess }
+import ../../testing/reports { inserted_range, notes_on, rows_of }
 
 const total = "We counted 420 people."
 

@@ -1,7 +1,7 @@
 // Amounts of several words, of which one alone would give another number.
-import ../counting/range { Range }
-import ./reports { group_named, inserted_range, notes_on, rows_of }
-import ./sites { assess }
+import ../../assessment/sites { assess }
+import ../../counting/range { Range }
+import ../../testing/reports { group_named, inserted_range, notes_on, rows_of }
 
 fn ill_children(sentence: Str) -> Text {
   inserted_range("We counted 3,000,000 children. {sentence}", "children were ill").in_figures()

@@ -1,6 +1,6 @@
 // "Neither" and "not both", beside other conditions.
-import ./populations { Kind, Person, number_of }
-import ./reports { inserted_range, notes_on }
+import ../../testing/populations { Kind, Person, number_of }
+import ../../testing/reports { inserted_range, notes_on }
 
 const report = "420 people. 230 children. 100 women. 40 were ill. 30 were injured."
 

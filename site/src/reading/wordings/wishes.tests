@@ -1,6 +1,6 @@
 // What's only recommended, awaited or doubted.
-import ./populations { Kind }
-import ./reports { answer_to, quotes_in, rows_of }
+import ../../testing/populations { Kind }
+import ../../testing/reports { answer_to, quotes_in, rows_of }
 
 const report = "We counted 420 people. 230 were children. 100 children were vaccinated."
 

@@ -1,7 +1,7 @@
 // The words that come before a count.
-import ./populations { Person, expect_true_of, is_flagged, number_of }
-import ./reports { group_named, inserted_range, rows_of }
-import ./sites { assess }
+import ../../assessment/sites { assess }
+import ../../testing/populations { Person, expect_true_of, is_flagged, number_of }
+import ../../testing/reports { group_named, inserted_range, rows_of }
 
 test "a count isn't taken for a name or a date, and passed over in silence" {
   sentence = each(

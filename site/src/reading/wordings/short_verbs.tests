@@ -1,5 +1,5 @@
 // Counts that leave out what's said of them, as in "and 60 did not".
-import ./reports { answer_to, notes_on, quotes_in, rows_of }
+import ../../testing/reports { answer_to, notes_on, quotes_in, rows_of }
 
 test "those who did not are the others, and not the total" {
   text = "20 households had a latrine and 60 did not."

@@ -1,7 +1,7 @@
 // "Them", "these" and "the injured", which go back to earlier counts.
-import ./populations { Person, expect_true_of, is_flagged, number_of }
-import ./reports { notes_on, rows_of }
-import ./sites { assess }
+import ../../assessment/sites { assess }
+import ../../testing/populations { Person, expect_true_of, is_flagged, number_of }
+import ../../testing/reports { notes_on, rows_of }
 
 const shared = "We counted 420 people. 25 men and 15 women were injured."
 const question = "How many injured women needed surgery?"

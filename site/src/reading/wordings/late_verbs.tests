@@ -1,6 +1,6 @@
 // Counts that are parted from their verb.
-import ../counting/nesting { is_same }
-import ./reports { inserted_range, people_in }
+import ../../counting/nesting { is_same }
+import ../../testing/reports { inserted_range, people_in }
 
 fn how_many(sentence: Str, wording: Str) -> Text {
   inserted_range("We counted 420 people. {sentence}", wording).in_figures()

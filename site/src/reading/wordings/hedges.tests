@@ -1,5 +1,5 @@
 // Words before a verb that deny it, or that stop short of saying that it's so.
-import ./reports { answer_to, notes_on, quotes_in, rows_of }
+import ../../testing/reports { answer_to, notes_on, quotes_in, rows_of }
 
 const total = "We counted 420 people."
 

@@ -1,8 +1,8 @@
 // Numbers that look like the site's household size.
-import ./populations { HomeSize }
-import ./reports { notes_on }
-import ./sentences { explain_refusal }
-import ./sites { assess }
+import ../../assessment/sentences { explain_refusal }
+import ../../assessment/sites { assess }
+import ../../testing/populations { HomeSize }
+import ../../testing/reports { notes_on }
 
 fn people_given(sentence: Str) -> Text {
   notes_on("80 households. {sentence} How many people live here?")[0]

@@ -1,7 +1,7 @@
 // Lists of conditions in a sentence that states a count.
-import ../counting/range { Range }
-import ./reports { group_named, inserted_range, rows_of }
-import ./sites { assess }
+import ../../assessment/sites { assess }
+import ../../counting/range { Range }
+import ../../testing/reports { group_named, inserted_range, rows_of }
 
 test "those with any of several symptoms needn't all have the first" {
   sentence = each(

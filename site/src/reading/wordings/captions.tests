@@ -1,6 +1,6 @@
 // A label before counts that only say who, as in "Vaccinated: 100 children".
-import ../reading/report/sections { read_sections }
-import ./reports { inserted_range, notes_on, quotes_in, rows_of, summary_of }
+import ../../testing/reports { inserted_range, notes_on, quotes_in, rows_of, summary_of }
+import ../report/sections { read_sections }
 
 const total = "We counted 420 people."
 

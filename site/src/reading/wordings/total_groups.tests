@@ -1,7 +1,7 @@
 // Reports that open with a count of the displaced.
-import ./populations { Home, Kind, Person, homes_of, members_of, number_of }
-import ./reports { inserted_range, notes_on, rows_of }
-import ./sites { assess }
+import ../../assessment/sites { assess }
+import ../../testing/populations { Home, Kind, Person, homes_of, members_of, number_of }
+import ../../testing/reports { inserted_range, notes_on, rows_of }
 
 expect inserted_range("The camp hosts 3,400 IDPs. 2,000 are children.", "are adults").in_figures()
   == "1,400"

@@ -1,7 +1,7 @@
 // Questions that list their groups with commas.
-import ./populations { Kind, Person, number_of }
-import ./reports { inserted_range, notes_on }
-import ./sites { assess }
+import ../../assessment/sites { assess }
+import ../../testing/populations { Kind, Person, number_of }
+import ../../testing/reports { inserted_range, notes_on }
 
 const needs = "We counted 420 people, of whom 230 were children. 90 people had no shelter. "
   + "40 people had a disability."

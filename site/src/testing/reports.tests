@@ -1,11 +1,11 @@
-// What the assessment's tests share.
+// Reports that several tests use, and ways to read back what the page makes of one.
+import ../assessment/census { Census }
+import ../assessment/sites { Site, assess }
 import ../counting/group { Group }
 import ../counting/range { Range }
 import ../reading/phrases/features { group_of }
 import ../reading/questions/questions { describe_wording }
 import ../reading/report/sections { read_sections }
-import ./census { Census }
-import ./sites { Site, assess }
 
 pub const brief = "We counted 420 people, of whom 230 were children; 60 of the children were under "
   + "five, and 90 people had no shelter."

@@ -1,7 +1,7 @@
 // People and households to write true reports about. Who is in a group is worked out here without
 // the reader.
+import ../assessment/sites { assess }
 import ./reports { inserted_range, notes_on }
-import ./sites { assess }
 
 pub type Age = toddler | pupil | parent | elder
 pub data Person { age: Age, is_female: Bool, is_ill: Bool, has_shelter: Bool }

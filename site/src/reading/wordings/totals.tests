@@ -1,7 +1,9 @@
 // Counts that could be taken for a site's total.
-import ./populations { Home, HomeKind, Kind, homes_of, is_flagged, members_of, number_of }
-import ./reports { notes_on, rows_of, summary_of }
-import ./sites { assess }
+import ../../assessment/sites { assess }
+import ../../testing/populations {
+  Home, HomeKind, Kind, homes_of, is_flagged, members_of, number_of,
+}
+import ../../testing/reports { notes_on, rows_of, summary_of }
 
 test "people and their households both had no shelter" {
   text = "We counted 420 people in 80 households. 150 people in 30 households had no shelter."

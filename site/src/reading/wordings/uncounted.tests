@@ -1,7 +1,7 @@
 // Parts of a group whose own size isn't read.
-import ./populations { Person, number_of }
-import ./reports { group_named, people_in }
-import ./sites { assess }
+import ../../assessment/sites { assess }
+import ../../testing/populations { Person, number_of }
+import ../../testing/reports { group_named, people_in }
 
 // What the page says of the whole site's children, whatever else it notes.
 fn children_in(text: Str) -> Text {

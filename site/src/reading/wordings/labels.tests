@@ -1,6 +1,6 @@
 // Labelled figures, such as "Men: 80, women: 110".
-import ./populations { Kind, Person, expect_true_of, number_of }
-import ./reports { inserted_range, notes_on, rows_of }
+import ../../testing/populations { Kind, Person, expect_true_of, number_of }
+import ../../testing/reports { inserted_range, notes_on, rows_of }
 
 const total = "We counted 420 people."
 

@@ -1,5 +1,5 @@
 // Openings that point back to a group, such as "Of this number" and "Of the rest".
-import ./reports { answer_to, notes_on, quotes_in, rows_of }
+import ../../testing/reports { answer_to, notes_on, quotes_in, rows_of }
 
 const injured = "We counted 420 people. 40 people were injured."
 

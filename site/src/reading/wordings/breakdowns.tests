@@ -1,6 +1,6 @@
 // Counts that follow a comma, as the parts of the count before it.
-import ./populations { Kind, Person, expect_true_of, is_flagged, number_of }
-import ./reports { notes_on, rows_of }
+import ../../testing/populations { Kind, Person, expect_true_of, is_flagged, number_of }
+import ../../testing/reports { notes_on, rows_of }
 
 const total = "We counted 420 people."
 

@@ -1,8 +1,8 @@
 // Sentences with two counts, and no comma between them.
-import ../counting/range { Count, Range }
-import ./populations { is_flagged }
-import ./reports { notes_on, rows_of }
-import ./sites { assess }
+import ../../assessment/sites { assess }
+import ../../counting/range { Count, Range }
+import ../../testing/populations { is_flagged }
+import ../../testing/reports { notes_on, rows_of }
 
 test "what a survey found is a part of those surveyed" {
   text = "There are 240 households. We surveyed 60 households and found that 20 had no latrine."
