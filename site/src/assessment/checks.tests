@@ -1,19 +1,11 @@
-import ../testing/reports { north, rows_at, south, summary_of, two_sites }
-
-// Each note in the summary, with what it offers.
-fn checked(sentence: Str, report: Str = two_sites) -> List<Text> {
-  summary = summary_of("{report}{sentence}")
-  expect rows_at(summary) == rows_at(summary_of(report))
-  summary.findings.map(it => {
-    "{it.topic.name}: {it.reasons[0]}{it.replacement.map(words => " → {words}") else ""}"
-  })
-}
+import ../testing/reports { checked, north, south, summary_of, two_sites }
 
 fn topics(sentence: Str, report: Str = two_sites) -> List<Text> {
   checked(sentence, report: report).map(it => Text(it.cut(':').0))
 }
 
-const twenty_short = "off_the_sum: That's 20 fewer than the sites' 720. → 720 people"
+const twenty_short =
+  "off_the_sum: That's 20 fewer than the sites' 720. | North: 420 | South: 300 → 720 people"
 
 test "a count that the sum can't meet is flagged with the difference, and offered the sum" {
   sentence = each(
@@ -44,12 +36,12 @@ test "a count that the sum can meet gets no note" {
 }
 
 test checked {
-  "30 people were injured"                     => ["off_the_sum: That's at least 10 fewer than the sites' 40 to 340."]
-  "341 people were injured"                    => ["off_the_sum: That's at least 1 more than the sites' 40 to 340."]
-  "400 people were children or had no shelter" => ["off_the_sum: That's at least 80 fewer than the sites' 480 to 620."]
-  "60% were children"                          => ["off_the_sum: Of the 720 people, that's 429 to 435, which is at least 99 more than the sites' 330. → 330 were children"]
-  "Nearly 700 people"                          => ["off_the_sum: That's 20 fewer than the sites' 720. → 720 people"]
-  "Everyone had shelter"                       => ["off_the_sum: That leaves out the sites' 340 people who had no shelter."]
+  "30 people were injured"                     => ["off_the_sum: That's at least 10 fewer than the sites' 40 to 340. | North: 40 | South: 0 to 300"]
+  "341 people were injured"                    => ["off_the_sum: That's at least 1 more than the sites' 40 to 340. | North: 40 | South: 0 to 300"]
+  "400 people were children or had no shelter" => ["off_the_sum: That's at least 80 fewer than the sites' 480 to 620. | North: 230 to 320 | South: 250 to 300"]
+  "60% were children"                          => ["off_the_sum: Of the 720 people, that's 429 to 435, which is at least 99 more than the sites' 330. | North: 230 | South: 100 → 330 were children"]
+  "Nearly 700 people"                          => ["off_the_sum: That's 20 fewer than the sites' 720. | North: 420 | South: 300 | They don't meet even if each rough figure is off by a tenth. → 720 people"]
+  "Everyone had shelter"                       => ["off_the_sum: That leaves out the sites' 340 people who had no shelter. | North: 90 | South: 250"]
 }
 
 test "the sum can be put in, however the count was written" {
@@ -76,8 +68,9 @@ test "a rough figure at a site gets its slack, and an estimate isn't offered" {
   report = two_sites.replace("420", "about 420")
   expect checked("We counted {each(678, 750, 762)} people", report: report) == []
   expect topics("We counted {each(677, 763)} people", report: report) == ["off_the_sum"]
-  expect checked("We counted 770 people", report: report)
-    == ["off_the_sum: That's 50 more than the sites' estimated 720."]
+  expect checked("We counted 770 people", report: report) == [
+    "off_the_sum: That's 50 more than the sites' estimated 720. | North: an estimated 420 | South: 300 | They don't meet even if each rough figure is off by a tenth.",
+  ]
   expect summary_of("{report}770 people").findings[0].reasons[1..] == [
     "North: an estimated 420",
     "South: 300",
@@ -122,8 +115,8 @@ test "a count of people meets the sites' households only at their own sizes, as 
     "# A\n80 households. Household size is 5.\n# B\n50 households. Household size is 6.\n# Total\n"
   expect checked("700 people in 130 households.", report: report) == []
   expect checked("900 people in 120 households.", report: report) == [
-    "off_the_sum: That's 200 more than the sites' estimated 700.",
-    "off_the_sum: That's 10 fewer than the sites' 130. → 130 households",
+    "off_the_sum: That's 200 more than the sites' estimated 700. | A: an estimated 400, from 80 households × 5 people per household | B: an estimated 300, from 50 households × 6 people per household | They don't meet even if each rough figure is off by a tenth.",
+    "off_the_sum: That's 10 fewer than the sites' 130. | A: 80 | B: 50 → 130 households",
   ]
   expect checked("700 people.", report: report.replace("Household size is 6.", "")) == [
     "unchecked: It can't be set against the sites. B needs a household size of its own, to turn its households into people.",
@@ -134,7 +127,7 @@ test "a group that opens the summary is everyone only at the sites where it's th
   report = "# A\nThe camp hosts 3,400 IDPs.\n# B\n300 people. 100 were IDPs.\n# Total\n"
   expect checked("There are 3,500 IDPs.", report: report) == []
   expect checked("There are 3,700 IDPs.", report: report)
-    == ["off_the_sum: That's 200 more than the sites' 3,500. → 3,500 IDPs"]
+    == ["off_the_sum: That's 200 more than the sites' 3,500. | A: 3,400 | B: 100 → 3,500 IDPs"]
 }
 
 expect topics("We counted 420 people in Darfur.") == ["unchecked"]
@@ -165,8 +158,9 @@ const by_sizes = "# North\n80 households. Average household size is 5.\n"
 
 test "people worked out from a size get a tenth of slack, and an answer doesn't" {
   expect checked("We counted {each(705, 760)} people.", report: by_sizes) == []
-  expect checked("We counted 780 people.", report: by_sizes)
-    == ["off_the_sum: That's 80 more than the sites' estimated 700."]
+  expect checked("We counted 780 people.", report: by_sizes) == [
+    "off_the_sum: That's 80 more than the sites' estimated 700. | North: an estimated 400, from 80 households × 5 people per household | South: an estimated 300, from 50 households × 6 people per household | They don't meet even if each rough figure is off by a tenth.",
+  ]
   expect checked("How many people are there?", report: by_sizes)[0]
     .contains("→ It follows that an estimated 700 people are there")
 }

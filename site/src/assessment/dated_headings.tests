@@ -1,14 +1,6 @@
 // Reports whose headings give the dates of the visits.
-import ../testing/reports { dated_sites, rows_at, summary_of }
+import ../testing/reports { dated_sites, notes_in, rows_at, summary_of }
 import ./sites { assess }
-
-// Each note in the report, with all of its reasons and what it offers.
-fn notes_in(text: Str) -> List<Text> {
-  assess(text).flat_map(site => site.findings).map(it => {
-    offer = it.replacement.map(words => " → {words}") else ""
-    "{it.topic.name}: {it.reasons.join(" | ")}{offer}"
-  })
-}
 
 fn total_of(text: Str) -> Text { rows_at(summary_of(text))[0] }
 

@@ -1,15 +1,5 @@
 // Sentences in the summary that name a site.
-import ../testing/reports { dated_sites, rows_at, summary_of, two_sites }
-
-// Each note in the summary, with all of its reasons and what it offers.
-fn checked(sentence: Str, report: Str = two_sites) -> List<Text> {
-  summary = summary_of("{report}{sentence}")
-  expect rows_at(summary) == rows_at(summary_of(report))
-  summary.findings.map(it => {
-    offer = it.replacement.map(words => " → {words}") else ""
-    "{it.topic.name}: {it.reasons.join(" | ")}{offer}"
-  })
-}
+import ../testing/reports { checked, dated_sites, summary_of, two_sites }
 
 test "a true sentence about a site gets no note" {
   sentence = each(

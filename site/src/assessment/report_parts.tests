@@ -1,14 +1,7 @@
 // The parts of a report that aren't places, such as its methods and its conclusion.
 import ../testing/populations { Kind }
-import ../testing/reports { north, rows_at, south, summary_of, two_sites }
+import ../testing/reports { north, notes_in, rows_at, south, summary_of, two_sites }
 import ./sites { assess }
-
-// Each note in the report, with what it offers.
-fn notes_in(text: Str) -> List<Text> {
-  assess(text).flat_map(site => site.findings).map(it => {
-    "{it.topic.name}: {it.reasons.first() else ""}{it.replacement.map(words => " → {words}") else ""}"
-  })
-}
 
 fn notes_after(ending: Str) -> List<Text> {
   expect rows_at(summary_of(two_sites + ending)) == rows_at(summary_of(two_sites))
@@ -17,7 +10,7 @@ fn notes_after(ending: Str) -> List<Text> {
 
 test notes_after {
   "# Conclusion\nWe counted 720 people, of whom 340 had no shelter."    => []
-  "# PRIORITY NEEDS:\n300 people have no shelter."                      => ["off_the_sum: That's 40 fewer than the sites' 340. → 340 people have no shelter"]
+  "# PRIORITY NEEDS:\n300 people have no shelter."                      => ["off_the_sum: That's 40 fewer than the sites' 340. | North: 90 | South: 250 → 340 people have no shelter"]
   "# Methodology\nWe surveyed 60 households and interviewed 12 people." => []
   "# Background\nAbout 5,000 people were displaced by the flood."       => []
 }

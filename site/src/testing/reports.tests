@@ -1,5 +1,6 @@
 // Reports that several tests use, and ways to read back what the page makes of one.
 import ../assessment/census { Census }
+import ../assessment/findings { Finding }
 import ../assessment/sites { Site, assess }
 import ../counting/group { Group }
 import ../counting/range { Range }
@@ -75,4 +76,22 @@ pub const dated_sites = "# North (3 March 2026)\n"
 
 pub fn summary_of(text: Str) -> Site {
   assess(text).first_where(site => site.summary is not none) else panic("{text}")
+}
+
+// The notes of every section.
+pub fn notes_in(text: Str) -> List<Text> {
+  assess(text).flat_map(site => site.findings).map(in_full)
+}
+
+// The summary's notes, once it has the sentence. No such sentence may change its rows.
+pub fn checked(sentence: Str, report: Str = two_sites) -> List<Text> {
+  summary = summary_of("{report}{sentence}")
+  expect rows_at(summary) == rows_at(summary_of(report))
+  summary.findings.map(in_full)
+}
+
+// A note's topic, all of its reasons, and what it offers.
+fn in_full(note: Finding) -> Text {
+  offer = note.replacement.map(words => " → {words}") else ""
+  "{note.topic.name}: {note.reasons.join(" | ")}{offer}"
 }

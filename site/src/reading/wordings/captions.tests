@@ -41,19 +41,15 @@ const vaccinations = "# North\n{total} 230 were children. 100 children were vacc
   + "# South\nWe counted 300 people. 100 were children. 50 children were vaccinated.\n"
   + "# All sites\n"
 
-// Each note on the summary's sentence, with any offer.
-fn checked(sentence: Str) -> List<Text> {
-  text = vaccinations + sentence
-  summary_of(text).findings.map(it => {
-    "{it.topic.name}: {it.span.of(text)}{it.replacement.map(offer => " > {offer}") else ""}"
-  })
-}
-
-test checked {
-  "Vaccinated: 150 children."             => []
-  "Vaccinated: 160 children."             => ["off_the_sum: 160 children > 150 children"]
-  "Measles: 17 children."                 => ["left_out: 17 children"]
-  "North: 420 people. South: 310 people." => ["off_the_sum: 310 people"]
+test "a labelled count in the summary is set against the sum of its own group" {
+  expect quotes_in("{vaccinations}Vaccinated: 150 children.") == []
+  (sentence, note, offer) = each(
+    ("Vaccinated: 160 children.", "off_the_sum: 160 children", some("150 children")),
+    ("Measles: 17 children.", "left_out: 17 children", none),
+    ("North: 420 people. South: 310 people.", "off_the_sum: 310 people", none),
+  )
+  expect quotes_in(vaccinations + sentence) == [note]
+  expect summary_of(vaccinations + sentence).findings[0].replacement == offer
 }
 
 test "a title or a lead-in adds nothing" {
