@@ -113,7 +113,7 @@ test "a clash at another site doesn't stop a count from fitting its own" {
   ]
 }
 
-test "questions are about all of the sites, as before" {
+test "a question is about all of the sites, even if it or its heading names one" {
   expect checked("How many people in South had no shelter?")
     == ["unanswered: Nothing in the report says how many were in South."]
   expect checked("## South\nHow many had no shelter?") == checked("How many had no shelter?")
@@ -225,7 +225,7 @@ test "other brackets after a dated site's name are still read" {
   expect read_in("It's worst in South (250 people).", report: dated_sites) == "250 @South"
 }
 
-test "a date after a site that has none is read as it was before headings had dates" {
+test "a date after a site whose heading has none is listed as not read" {
   sentence = "250 people in South (2026-03-04) had no shelter."
   report = each(Text(two_sites), dated_sites.replace(" (4 Mar)", ""))
   expect checked(sentence, report: report) == ["passed_over: "]

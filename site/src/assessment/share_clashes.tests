@@ -46,7 +46,7 @@ test "shares that can't all be true don't raise their whole" {
 }
 
 // The figures that are worked out for these groups, whether or not they have rows.
-fn figures_in(report: Str) -> List<Text?> {
+fn figures_by_age_and_sex(report: Str) -> List<Text?> {
   census = assess(report)[0].counts.people
   wordings: List<Text> = ["children", "adults", "girls", "boys", "infants", "ill girls"]
   wordings.map(it => census.figure(group_named(it))?.measure.range.in_figures())
@@ -65,5 +65,5 @@ test "shares that no whole could have add nothing to any figure" (
   clash = "{shares[0]}% of the children were {first}. {shares[1]}% of the children were {second}."
   report = each("{others} {clash}", "{clash} {others}")
   expect is_flagged(report)
-  expect (report, figures_in(report)) == (report, figures_in(others))
+  expect (report, figures_by_age_and_sex(report)) == (report, figures_by_age_and_sex(others))
 }

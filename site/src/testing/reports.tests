@@ -8,6 +8,8 @@ import ../reading/phrases/features { group_of }
 import ../reading/questions/questions { describe_wording }
 import ../reading/report/sections { read_sections }
 
+pub const total = "We counted 420 people."
+
 pub const brief = "We counted 420 people, of whom 230 were children; 60 of the children were under "
   + "five, and 90 people had no shelter."
 
@@ -31,8 +33,13 @@ pub fn quotes_in(text: Str) -> List<Text> {
 pub fn answer_to(report: Str, wording: Str) -> Text {
   assess("{report} How many {wording}?")[0].findings
       .first_where(it => it.topic == :answered)?.replacement
-      .map(it => Text(it.replace("It follows that ", "").replace(" {wording}.", "")))
+      .map(it => without_wording(it, wording))
     else "refused"
+}
+
+// Cuts an answer's sentence down to its figure.
+pub fn without_wording(answer: Str, wording: Str) -> Text {
+  answer.replace("It follows that ", "").replace(" {wording}.", "")
 }
 
 // The range that answers "How many {wording}?", as it's read back once it's in the report. The
@@ -47,6 +54,8 @@ pub fn inserted_range(report: Str, wording: Str) -> Range {
   expect site.findings == []
   range
 }
+
+pub fn how_many(report: Str, wording: Str) -> Text { inserted_range(report, wording).in_figures() }
 
 // Each row of the trees, as "whole > label count", with "≈" before an estimate.
 pub fn rows_of(text: Str) -> List<Text> { rows_at(assess(text)[0]) }

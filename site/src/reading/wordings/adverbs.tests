@@ -1,8 +1,6 @@
 // A word such as "still" or "recently" before a count's verb.
 import ../../assessment/sites { assess }
-import ../../testing/reports { inserted_range, notes_on, rows_of }
-
-const total = "We counted 420 people."
+import ../../testing/reports { inserted_range, notes_on, rows_of, total }
 
 test "\"still\" puts no group inside another" {
   (first, second) = each((40, 90), (90, 40))
@@ -81,11 +79,11 @@ test "such a word doesn't change who the other counts are of" (picks: [u8; 2]) {
   pattern = "{total} {patterns[picks[0] % patterns.size]}"
   (text, plain) =
     (pattern.replace("WORD", adverbs[picks[1] % adverbs.size]), pattern.replace("WORD", ""))
-  expect (text, counts_in(text)) == (text, counts_in(plain))
+  expect (text, groups_counted_in(text)) == (text, groups_counted_in(plain))
 }
 
 // Who each count is of, apart from those that need food.
-fn counts_in(text: Str) -> List<Text> {
+fn groups_counted_in(text: Str) -> List<Text> {
   assess(text)[0].section.statements.map(it => {
     names = it.features.map(feature => feature.label()).join(", ")
     if names.contains("food") { "food" } else { names }

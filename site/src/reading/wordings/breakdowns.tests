@@ -1,8 +1,6 @@
 // Counts that follow a comma, as the parts of the count before it.
-import ../../testing/populations { Kind, Person, expect_true_of, is_flagged, number_of }
-import ../../testing/reports { notes_on, rows_of }
-
-const total = "We counted 420 people."
+import ../../testing/populations { Person, expect_true_of, is_flagged, number_of }
+import ../../testing/reports { notes_on, rows_of, total }
 
 test "the counts after a comma are parts of the injured" {
   text = "{total} 40 people were injured, 25 men and 15 women."

@@ -1,8 +1,6 @@
 // A label before counts that only say who, as in "Vaccinated: 100 children".
-import ../../testing/reports { inserted_range, notes_on, quotes_in, rows_of, summary_of }
+import ../../testing/reports { inserted_range, notes_on, quotes_in, rows_of, summary_of, total }
 import ../report/sections { read_sections }
-
-const total = "We counted 420 people."
 
 fn range_of(report: Str, wording: Str) -> Text { inserted_range(report, wording).in_words() }
 
@@ -107,7 +105,7 @@ fn set_out(setting: Setting, label: Str, pair: (Text, Text)) -> Text {
 }
 
 // What each count of the last section is of, and how many.
-fn counts_in(text: Str) -> List<Text> {
+fn sorted_counts_in(text: Str) -> List<Text> {
   sections = read_sections(text)
   sections[sections.size - 1].statements
     .map(it => {
@@ -139,7 +137,7 @@ test "wherever it stands, a label that says something gives the counts of that s
   (pair, opening) = (pairs[picks[1] % pairs.size], openings[picks[2] % openings.size])
   text = opening + set_out(setting, label, pair)
   plain = "{opening}{setting.others} {pair.0} {said}. {pair.1} {said}."
-  expect (text, counts_in(text)) == (text, counts_in(plain))
+  expect (text, sorted_counts_in(text)) == (text, sorted_counts_in(plain))
 }
 
 const topics: List<Text> = [
@@ -154,7 +152,8 @@ test "wherever it stands, any other label's counts get notes, and change no figu
   (pair, opening) = (pairs[picks[1] % pairs.size], openings[picks[2] % openings.size])
   later = "\n\n90 had no shelter."
   text = opening + set_out(setting, topics[picks[0] % topics.size], pair) + later
-  expect (text, counts_in(text)) == (text, counts_in(opening + setting.others + later))
+  expect (text, sorted_counts_in(text))
+    == (text, sorted_counts_in(opening + setting.others + later))
 
   notes = quotes_in(text).filter(it => it.starts_with("left_out"))
   expect (text, notes) == (text, ["left_out: {pair.0}", "left_out: {pair.1}"])
@@ -182,7 +181,7 @@ test "a title, a lead-in or the site's name adds nothing, wherever it stands" {
   expect (text, rows_of(text), notes_on(text)) == (text, rows_of("{total} 25 men, 15 women."), [])
 }
 
-test counts_in {
+test sorted_counts_in {
   // The site's first count gives the total, if it's plain, and its label is then a title.
   "Kalma: 420 people, 80 households."                  => ["420 people: ", "80 households: "]
   "Kalma:\n- Households: 80\n- 230 children"           => ["230 people: were children", "80 households: "]
@@ -226,5 +225,6 @@ test "what's said by a label is read as its sentence is" {
     ("Must be vaccinated: 130 children.", "130 children must be vaccinated."),
     ("40 people, mostly men, died: 25 men.", "40 people died: 25 men."),
   )
-  expect (labelled, counts_in("{total} {labelled}")) == (labelled, counts_in("{total} {sentence}"))
+  expect (labelled, sorted_counts_in("{total} {labelled}"))
+    == (labelled, sorted_counts_in("{total} {sentence}"))
 }

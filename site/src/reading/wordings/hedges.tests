@@ -1,7 +1,5 @@
 // Words before a verb that deny it, or that stop short of saying that it's so.
-import ../../testing/reports { answer_to, notes_on, quotes_in, rows_of }
-
-const total = "We counted 420 people."
+import ../../testing/reports { answer_to, notes_on, quotes_in, rows_of, total }
 
 expect answer_to("{total} 90 people no longer have shelter.", "people have shelter") == "330"
 

@@ -1,8 +1,6 @@
 // Labelled figures, such as "Men: 80, women: 110".
 import ../../testing/populations { Kind, Person, expect_true_of, number_of }
-import ../../testing/reports { inserted_range, notes_on, rows_of }
-
-const total = "We counted 420 people."
+import ../../testing/reports { inserted_range, notes_on, rows_of, total }
 
 test "a labelled figure isn't a part of the one before" {
   report = "{total} Injured: 40, missing: 12, ill: 10.".replace(",", each(",", ";"))

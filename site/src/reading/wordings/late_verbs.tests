@@ -1,17 +1,15 @@
 // Counts that are parted from their verb.
 import ../../counting/nesting { is_same }
-import ../../testing/reports { inserted_range, people_in }
+import ../../testing/reports { how_many, people_in, total }
 
-fn how_many(sentence: Str, wording: Str) -> Text {
-  inserted_range("We counted 420 people. {sentence}", wording).in_figures()
-}
+expect how_many("{total} 12 men and 3 women drowned.", "people drowned") == "15–420"
+expect how_many("{total} 12 children (3 girls) drowned.", "were adults") == "0–408"
+expect how_many("{total} 12 children, including 3 girls, also had fever.", "were adults") == "0–408"
 
-expect how_many("12 men and 3 women drowned.", "people drowned") == "15–420"
-expect how_many("12 children (3 girls) drowned.", "were adults") == "0–408"
-expect how_many("12 children, including 3 girls, also had fever.", "were adults") == "0–408"
-
-expect how_many("Many were ill (12 boys), and 90 people had no shelter.", "boys had no shelter")
-  == "0–90"
+expect how_many(
+  "{total} Many were ill (12 boys), and 90 people had no shelter.",
+  "boys had no shelter",
+) == "0–90"
 
 table Parting | pattern: Str {
   listed      | "BOYS boys and WOMEN women VERB."
@@ -43,5 +41,5 @@ test "a count means the same however far it is from its verb" (boys: u8, women: 
 
 test "bare counts break down a count whose verb is unknown" {
   sentence = "40 people {each("", "(10%) ")}drowned, 25 men and 15 women."
-  expect how_many(sentence, "were men") == "25–405"
+  expect how_many("{total} {sentence}", "were men") == "25–405"
 }

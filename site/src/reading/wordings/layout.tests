@@ -1,7 +1,5 @@
 // Reports that are wrapped, or that set their counts out on lines.
-import ../../testing/reports { brief, notes_on, rows_of }
-
-const total = "We counted 420 people."
+import ../../testing/reports { brief, notes_on, rows_of, total }
 
 test "the lines under a colon are its parts" {
   expect rows_of("{total} 40 people were injured:\n- 25 men\n- 15 women")

@@ -1,7 +1,7 @@
 // Questions that list their groups with commas.
 import ../../assessment/sites { assess }
 import ../../testing/populations { Kind, Person, number_of }
-import ../../testing/reports { inserted_range, notes_on }
+import ../../testing/reports { inserted_range, notes_on, without_wording }
 
 const needs = "We counted 420 people, of whom 230 were children. 90 people had no shelter. "
   + "40 people had a disability."
@@ -11,22 +11,19 @@ const ages = "We counted 420 people: 230 children, 110 women and 80 men. 30 were
 const health =
   "We counted 420 people. 50 people were ill. 40 people were injured. " + "20 people were pregnant."
 
-// The figure in the answer, or else why there's none.
-fn how_many(report: Str, wording: Str) -> Text {
-  notes_on("{report} How many {wording}?")
-    .join(" ")
-    .replace("It follows that ", "")
-    .replace(" {wording}.", "")
+// Unlike `answer_to`, this also has the report's other notes, and the reason for a refusal.
+fn reply_to(report: Str, wording: Str) -> Text {
+  without_wording(notes_on("{report} How many {wording}?").join(" "), wording)
 }
 
 test "the commas of a list mean its closing word" {
   list = "people were children, had no shelter{each("", ",")}"
-  expect how_many(needs, "{list} or had a disability") == "between 230 and 360"
-  expect how_many(needs, "{list} and had a disability") == "at most 40"
+  expect reply_to(needs, "{list} or had a disability") == "between 230 and 360"
+  expect reply_to(needs, "{list} and had a disability") == "at most 40"
 }
 
-expect how_many(ages, "were children, women or elderly") == "between 340 and 370"
-expect how_many(health, "people were ill, injured or pregnant") == "between 50 and 110"
+expect reply_to(ages, "were children, women or elderly") == "between 340 and 370"
+expect reply_to(health, "people were ill, injured or pregnant") == "between 50 and 110"
 
 test "an answer that lists groups is rechecked in the same way" {
   wording = "people were children, had no shelter or had a disability"
@@ -86,25 +83,25 @@ test "all of several groups is no more than each, however the list is written" (
   }
 }
 
-expect how_many(health, "people were neither ill, injured nor pregnant") == "between 310 and 370"
-expect how_many(health, "ill, injured or pregnant people are there") == "between 50 and 110"
-expect how_many(needs, "people were children, had no shelter, or both") == "between 230 and 320"
-expect how_many(needs, "children, women and men had no shelter") == "90"
+expect reply_to(health, "people were neither ill, injured nor pregnant") == "between 310 and 370"
+expect reply_to(health, "ill, injured or pregnant people are there") == "between 50 and 110"
+expect reply_to(needs, "people were children, had no shelter, or both") == "between 230 and 320"
+expect reply_to(needs, "children, women and men had no shelter") == "90"
 
 test "a word that belongs to one item doesn't narrow the others" {
   report = "{ages} 60 were under five. 50 were ill. 20 women were pregnant. 400 had no shelter."
   for list in spellings(["elderly", "ill", "pregnant women"], "or") {
-    expect how_many(report, "were {list}") == "between 50 and 100"
+    expect reply_to(report, "were {list}") == "between 50 and 100"
   }
 
   for list in spellings(["children under five", "women", "men"], each("or", "and")) {
-    expect how_many(report, "{list} had no shelter") == "between 230 and 250"
+    expect reply_to(report, "{list} had no shelter") == "between 230 and 250"
   }
 
-  expect how_many(report, "men, women or children under five are there") == "250"
-  expect how_many(report, "were under five or older people or ill") == "between 90 and 140"
-  expect how_many(report, "boys or girls under five are there") == "60"
-  expect how_many(report, "women who were pregnant or elderly are there") == "between 20 and 50"
+  expect reply_to(report, "men, women or children under five are there") == "250"
+  expect reply_to(report, "were under five or older people or ill") == "between 90 and 140"
+  expect reply_to(report, "boys or girls under five are there") == "60"
+  expect reply_to(report, "women who were pregnant or elderly are there") == "between 20 and 50"
 }
 
 test "a comma that makes no list changes nothing" {

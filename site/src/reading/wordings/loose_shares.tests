@@ -1,7 +1,6 @@
 // A share, an "all" or a "none" that opens a sentence, and doesn't say of whom.
-import ../../testing/reports { answer_to, notes_on, quotes_in, rows_of, two_sites }
+import ../../testing/reports { answer_to, notes_on, quotes_in, rows_of, total, two_sites }
 
-const total = "We counted 420 people."
 const screened = "{total} 230 were children. We screened 50 children."
 
 test "a share after a group is left out, with a note that suggests \"of them\"" {

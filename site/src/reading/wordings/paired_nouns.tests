@@ -1,14 +1,10 @@
 // Words that stand before or after a pair of nouns.
 import ../../testing/populations { Kind, Person, number_of }
-import ../../testing/reports { group_named, inserted_range, people_in }
+import ../../testing/reports { group_named, how_many, people_in, total }
 
-fn how_many(sentence: Str, wording: Str) -> Text {
-  inserted_range("We counted 420 people. {sentence}", wording).in_figures()
-}
-
-expect how_many("There were 12 unaccompanied boys and girls.", "were girls") == "0–420"
-expect how_many("We found 12 injured men and women.", "were injured") == "12–420"
-expect how_many("300 women and children under five were ill.", "were under five") == "0–420"
+expect how_many("{total} There were 12 unaccompanied boys and girls.", "were girls") == "0–420"
+expect how_many("{total} We found 12 injured men and women.", "were injured") == "12–420"
+expect how_many("{total} 300 women and children under five were ill.", "were under five") == "0–420"
 
 table Pair        | words: Str {
   adults          | "ill men and women"

@@ -67,14 +67,14 @@ test "a site's only place is the whole site, whatever it's called" {
 }
 
 // The site's total, and the figure of each part.
-fn figures_in(text: Str) -> List<Text> {
+fn counted_figures_in(text: Str) -> List<Text> {
   expect notes_on(text) == []
   assess(text)[0].rows
     .filter(it => it.kind != :remainder)
     .map(it => it.range()?.in_figures() else "?")
 }
 
-test figures_in {
+test counted_figures_in {
   "The school shelters 200 people, the church 220 and the mosque 100."                       => ["220+", "200", "220", "100"]
   "The school has 5 people and the church has 7 people."                                     => ["7+", "5", "7"]
   "The warehouse houses 200 people and the barn houses 220."                                 => ["220+", "200", "220"]
@@ -96,8 +96,11 @@ test "beside a building, tents are a second place" {
   expect parts.map(it => it.position.parent) == ["people", "people"]
 }
 
-expect figures_in("200 people live in the school. 150 of them live in tents.") == ["200", "150"]
-expect figures_in("420 people live in the camp. 150 people live in tents.") == ["420", "150"]
+expect counted_figures_in("200 people live in the school. 150 of them live in tents.")
+  == ["200", "150"]
+
+expect counted_figures_in("420 people live in the camp. 150 people live in tents.")
+  == ["420", "150"]
 
 const two_places: List<Text> = [
   "200 people live in FIRST. 150 people live in SECOND.",
@@ -128,7 +131,8 @@ test "beside any building, dwellings give the figures that a church does" (picks
   pattern =
     two_places[picks[0] % two_places.size].replace("FIRST", buildings[picks[1] % buildings.size])
   text = pattern.replace("SECOND", dwellings[picks[2] % dwellings.size])
-  expect (text, figures_in(text)) == (text, figures_in(pattern.replace("SECOND", "the church")))
+  expect (text, counted_figures_in(text))
+    == (text, counted_figures_in(pattern.replace("SECOND", "the church")))
 }
 
 test "a settlement holds its dwellings, and so does a building that they're said to be at" {
@@ -137,12 +141,13 @@ test "a settlement holds its dwellings, and so does a building that they're said
     ("the school", "tents at the school"),
   )
   text = "420 people live in {site}. 150 people live in {dwelling}."
-  expect (text, figures_in(text)) == (text, ["420", "150"])
+  expect (text, counted_figures_in(text)) == (text, ["420", "150"])
 }
 
-expect figures_in("The district hosts 420 people. 150 people live in tents.") == ["420", "150"]
+expect counted_figures_in("The district hosts 420 people. 150 people live in tents.")
+  == ["420", "150"]
 
-expect figures_in("The warehouse shelters 200 people. 150 people live in tents or huts.")
+expect counted_figures_in("The warehouse shelters 200 people. 150 people live in tents or huts.")
   == ["200+", "200", "150"]
 
 test "those in another place aren't inside the first" {
@@ -186,13 +191,13 @@ test "those who are counted besides a place's are added to them" (
     .replace("PLACE", places[picks[1] % places.size])
   others = "{words[picks[2] % words.size]} {outside} {elsewhere[picks[3] % elsewhere.size]}"
   text = "{opening}{links[picks[4] % links.size]}{others}."
-  expect (text, figures_in(text)[0]) == (text, "{inside + outside}+")
+  expect (text, counted_figures_in(text)[0]) == (text, "{inside + outside}+")
 }
 
 test "another place is apart from a building, and not just from its parts" {
   parts = each(", of whom 80 are children", ", including 30 boys and 50 girls")
   text = "200 people live in the school{parts}{each(", and", ";", ".")} another 150 live in tents."
-  expect (text, figures_in(text)[0]) == (text, "350+")
+  expect (text, counted_figures_in(text)[0]) == (text, "350+")
 }
 
 test "a place stays the whole site if the others are only apart from some of its people" {
@@ -203,5 +208,5 @@ test "a place stays the whole site if the others are only apart from some of its
     "420 people live in Kalma. 200 live in tents and another 150 live in the church.",
     "We counted 420 people in Kalma. 40 people in Kalma were ill. Another 30 were injured.",
   )
-  expect (text, figures_in(text)[0]) == (text, "420")
+  expect (text, counted_figures_in(text)[0]) == (text, "420")
 }

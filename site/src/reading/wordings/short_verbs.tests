@@ -17,7 +17,7 @@ test "they're set against a stated total" {
   expect note.ends_with("which is 10 more than the 80 households.")
 }
 
-const total = "We counted 420 people in 80 households."
+const both_totals = "We counted 420 people in 80 households."
 
 table Contrast | said: Str                    | short: Str     | full: Str {
   had          | "had soap"                   | "did not"      | "did not have soap"
@@ -46,7 +46,7 @@ const clear: List<Text> = [
 ]
 
 // What each row and note comes to, whatever the rows are called.
-fn figures_in(text: Str) -> List<Text> {
+fn figures_and_topics_in(text: Str) -> List<Text> {
   rows_of(text).map(it => Text(it.cut_last(' ').1 else ""))
     + quotes_in(text).map(it => Text(it.cut(':').0))
 }
@@ -57,16 +57,16 @@ test "a short verb is read as if its words were written" (contrast: Contrast, pi
     .replace("FIRST", "{picks[1]}")
     .replace("SECOND", "{picks[2]}")
     .replace("SAID", contrast.said)
-  short = "{total} {pattern.replace("OTHER", contrast.short)}"
-  expect (short, figures_in(short))
-    == (short, figures_in("{total} {pattern.replace("OTHER", contrast.full)}"))
+  short = "{both_totals} {pattern.replace("OTHER", contrast.short)}"
+  expect (short, figures_and_topics_in(short))
+    == (short, figures_and_topics_in("{both_totals} {pattern.replace("OTHER", contrast.full)}"))
 }
 
 test "one that opens a sentence takes its words from a plain sentence before it" {
   (who, contrast) = (each("", "children", "households"), each(Contrast.all))
-  text = "{total} 20 {who} {contrast.said}. 50"
-  expect (text, figures_in("{text} {contrast.short}."))
-    == (text, figures_in("{text} {who} {contrast.full}."))
+  text = "{both_totals} 20 {who} {contrast.said}. 50"
+  expect (text, figures_and_topics_in("{text} {contrast.short}."))
+    == (text, figures_and_topics_in("{text} {who} {contrast.full}."))
 }
 
 test "a count whose words can't be told is left out with a note, and changes no figure" {
@@ -85,8 +85,8 @@ test "a count whose words can't be told is left out with a note, and changes no 
     ("20 had soap and 30 had water.", "60 did not"),
     ("20 were ill. It follows that 400 were not ill.", "60 were not"),
   )
-  text = "{total} {before} {short}. 9 fled."
-  without = "{total} {before.strip_suffix(" and") else before}. 9 fled."
+  text = "{both_totals} {before} {short}. 9 fled."
+  without = "{both_totals} {before.strip_suffix(" and") else before}. 9 fled."
   expect (text, rows_of(text)) == (text, rows_of(without))
   expect (text, quotes_in(text).map(it => it.starts_with("left_out") and it.contains("60")))
     == (text, [true])
