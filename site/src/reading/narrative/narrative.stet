@@ -1,5 +1,4 @@
 // Turns a section's sentences into statements, one sentence at a time.
-import ../../counting/units { Unit }
 import ../doubts/back_references { with_of_these }
 import ../doubts/doubts {
   Doubt, Skipped, Stretch, doubt_below, mark_doubts, takes_its_parts, unmentioned_counts,
@@ -46,8 +45,8 @@ data Sentence {
   pieces: [Piece],
   mentions: [Mention],
   wishes: [Wish],
-  sites: [Text],      // Those that it names, or that a line or a heading over it does.
-  new_units: [Unit],  // Those in which no earlier sentence has a count.
+  sites: [Text],         // Those that it names, or that a line or a heading over it does.
+  first_statement: Int,  // How many statements the earlier sentences gave.
 }
 
 // `sites` are those that the sentence names, or that its headings do. `says_all_sites` is set if
@@ -69,9 +68,8 @@ pub fn Narrative.read(
     + @presumptions.unclear_in(pieces, mentions, has_whole)
   mark_doubts(edit mentions, stretches, sequel.above.doubt)
 
-  all_sites = sequel.above.sites + sites
-  new_units = Unit.all.filter(unit => @statements.all(it => it.unit != unit))
-  sentence = Sentence { pieces, mentions, wishes, sites: all_sites, new_units }
+  (named_sites, first_statement) = (sequel.above.sites + sites, @statements.size)
+  sentence = Sentence { pieces, mentions, wishes, sites: named_sites, first_statement }
   carried = @take_up(sequel, mentions)
   var scopes = Scopes(pieces, mentions, named, carried, sequel.item_of())
   for at in 0..mentions.size { @read_mention(sentence, at, edit scopes) }
@@ -107,7 +105,7 @@ pub fn Narrative.in_context(self, question: Description) -> Description {
 
 // An item on a line of its own is read as if it came straight after the colon of the line above.
 fn Narrative.mentions_in(self, sentence: [Piece], sequel: Sequel) -> (List<Mention>, Caption) {
-  before = if sequel.is_item { [] } else { @last_sentence }
+  before: [Piece] = if sequel.is_item { [] } else { @last_sentence[..] }
   var (mentions, below) = find_mentions(sentence, before: before, above: sequel.above.caption)
   mark_surveys(edit mentions, @statements, @known.totals?.by_unit else [])
   if sequel.is_part() and not mentions.is_empty() and not carries_on(mentions) {
@@ -183,8 +181,9 @@ fn Narrative.record(
   broken_down: Antecedent?,
   scope: Scope,
 ) -> Antecedent {
-  var mention = copy sentence.mentions[at]
-  if broken_down is not none { mention.sense = mention.as_part.take() else :other }
+  written = sentence.mentions[at]
+  as_part = broken_down.map(_ => Mention { ..written, sense: written.as_part else :other })
+  mention: read Mention = as_part else written
   description = mention.description() else fail Doubt.not_a_head_count
   if mention.doubt is some(doubt) { fail doubt }
   is_plain =
@@ -198,6 +197,7 @@ fn Narrative.record(
     place_count(mention, said, broken_down, scope, @memory, @known.groups)
   amount = mention.amount() else return count
   (features, whole) = part_and_whole(count, amount, scope.place, sentence.sites, @memory)
+  is_opening = @statements[..sentence.first_statement].all(it => it.unit != unit)
   @statements.push(Statement {
     span: mention.span,
     number: mention.number,
@@ -207,7 +207,7 @@ fn Narrative.record(
     whole,
     has_verb,
     survey: mention.survey,
-    is_opening: sentence.new_units.has(unit),
+    is_opening,
     sites: sentence.sites,
     named_as,
     lists: @memory.lists_behind(features),
