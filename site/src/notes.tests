@@ -39,6 +39,20 @@ test "Enter answers a question at once, and otherwise starts a line" {
   expect tab.value("Narrative") == "{brief} {answer}\n"
 }
 
+test "the example in README.md runs as it's shown" {
+  set_time_limit(120s)
+  tab = open_tab("/")
+  tab.click("Start from")
+  tab.click("A blank page")
+  write(tab, "{brief} {question}")
+  expect rows(tab).has("under five 60") and rows(tab).has("adults 190")
+  tab.press("enter")
+  expect tab.value("Narrative") == "{brief} {answer}"
+
+  write(tab, "{brief.replace("60", "260")} {answer}")
+  expect tab.texts(css(".disputed .group-name")) == ["children", "under five"]
+}
+
 test "an answer uses the text as it is, even if the note hasn't caught up" {
   set_time_limit(120s)
   tab = open_with("{brief} {question}")
